@@ -1,0 +1,98 @@
+// Fields, and which of them each step of a record's trip reads and writes.
+//
+// A *step* is the feed, one of the user's stages or the drain. They're numbered in that order.
+
+pub type Width = Size where it >= 1
+
+// Names one field of every record. Use it only with the graph that it came from.
+pub type Field { internal number: Size, pub readonly width: Width }
+
+// The feed writes the inputs, and the drain reads everything but the temporaries.
+pub type Kind = input | output | temporary
+
+pub data Declared { name: Text, kind: Kind, width: Width }
+
+pub fn add(edit fields: List<Declared>, name: Str, kind: Kind, width: Width) -> Field {
+  number = fields.size
+  fields.push(Declared { name, kind, width })
+  Field { number, width }
+}
+
+// What a step uses, by number. It may also read what it writes.
+pub data Access { reads: List<Size>, writes: List<Size> }
+
+pub fn Access.uses(self, number: Int) -> Bool {
+  @reads.any(read => read == number) or @writes.any(written => written == number)
+}
+
+pub data Stage { name: Text, reads: List<Field>, writes: List<Field> }
+
+// Why a graph can't be run.
+pub type Problem =
+  | duplicate_stage(stage: Text)
+  | foreign_field(stage: Text)
+  | read_before_write(stage: Text, field: Text)
+  | never_written(field: Text)
+
+Problem is Shown {
+  fn text(self) -> Text {
+    match self {
+      :duplicate_stage(stage) => "two stages are named {stage}"
+      :foreign_field(stage) => "stage {stage} lists a field of another graph"
+      :read_before_write(stage, field) => "stage {stage} reads {field} before anything writes it"
+      :never_written(field) => "no stage writes {field}"
+    }
+  }
+}
+
+// Fails with the first problem in the stages' order, if there is one.
+pub fn check(fields: [Declared], stages: [Stage]) fails Problem {
+  var names = Set<Text>(), is_written = fields.map(field => field.kind == :input)
+  for stage in stages {
+    // A report couldn't say which of the two is the slowest.
+    if names.has(stage.name) { fail :duplicate_stage(stage.name) }
+    names.add(stage.name)
+
+    for field in stage.reads {
+      if not is_declared(fields, field) { fail :foreign_field(stage.name) }
+      if not is_written[field.number] {
+        fail :read_before_write(stage.name, fields[field.number].name)
+      }
+    }
+
+    for field in stage.writes {
+      if not is_declared(fields, field) { fail :foreign_field(stage.name) }
+      is_written[field.number] = true
+    }
+  }
+
+  if is_written.find(false) is some(number) { fail :never_written(fields[number].name) }
+}
+
+fn is_declared(fields: [Declared], field: Field) -> Bool {
+  field.number < fields.size and fields[field.number].width == field.width
+}
+
+// Returns the fields that each step uses. No step has a field twice.
+pub fn steps(fields: [Declared], stages: [Stage]) -> List<Access> {
+  var feed = Access { reads: [], writes: [] }, drain = Access { reads: [], writes: [] }
+  for number, field in fields {
+    if field.kind == :input { feed.writes.push(number) }
+    if field.kind != :temporary { drain.reads.push(number) }
+  }
+
+  var all: List<Access> = [feed]
+  for stage in stages { all.push(stage.access()) }
+  all.push(drain)
+  all
+}
+
+fn Stage.access(self) -> Access {
+  var access = Access { reads: [], writes: [] }
+  for field in @writes { access.writes.push_unique(field.number) }
+  for field in @reads {
+    if not access.uses(field.number) { access.reads.push(field.number) }
+  }
+
+  access
+}

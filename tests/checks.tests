@@ -1,0 +1,66 @@
+// What `plan` accepts and refuses.
+import stagering { Graph }
+
+test "a stage may read inputs, and what earlier stages wrote" {
+  var graph = Graph<Int>.new()
+  raw = graph.input("raw", 8)
+  half = graph.temporary("half", 4)
+  total = graph.output("total", 8)
+  expect graph.stage("halve", 0, reads: [raw], writes: [half]) == 0
+  expect graph.stage("add", 0, reads: [raw, half, half], writes: [total, raw]) == 1
+  expect graph.plan() succeeds
+}
+
+test "a graph needs no fields and no stages" { expect Graph<Int>.new().plan() succeeds }
+
+test "a read that comes before the first write is refused" {
+  var graph = Graph<Int>.new()
+  total = if each(true, false) { graph.output("total", 8) } else { graph.temporary("total", 8) }
+  graph.stage("early", 0, reads: [total], writes: each([], [total].list()))
+  graph.stage("late", 0, writes: [total])
+  expect graph.plan() fails :read_before_write("early", "total")
+}
+
+test "a field that nothing writes is refused" {
+  var graph = Graph<Int>.new()
+  _ = graph.input("raw", 8)
+  _ = if each(true, false) { graph.output("total", 8) } else { graph.temporary("total", 8) }
+  expect graph.plan() fails :never_written("total")
+}
+
+test "two stages can't have one name" {
+  var graph = Graph<Int>.new()
+  for name in ["parse", "count", "parse"] { graph.stage(name, 0) }
+  expect graph.plan() fails :duplicate_stage("parse")
+}
+
+test "a field that this graph doesn't have is refused" {
+  var graph = Graph<Int>.new(), other = Graph<Int>.new()
+  _ = graph.input("raw", 8)
+  narrower = other.input("narrower", 4)
+  extra = other.input("extra", 8)
+  stray = each(narrower, extra)
+  if each(true, false) {
+    graph.stage("parse", 0, reads: [stray])
+  } else {
+    graph.stage("parse", 0, writes: [stray])
+  }
+
+  expect graph.plan() fails :foreign_field("parse")
+}
+
+test "a problem names the stage and the field" {
+  problems: List<stagering.Problem> = [
+    :duplicate_stage("add"),
+    :foreign_field("add"),
+    :read_before_write("add", "total"),
+    :never_written("total"),
+  ]
+
+  expect problems.map(problem => "{problem}") == [
+    "two stages are named add",
+    "stage add lists a field of another graph",
+    "stage add reads total before anything writes it",
+    "no stage writes total",
+  ]
+}
