@@ -5,6 +5,7 @@
 pub module
 
 import ./fields
+import ./order { Order }
 
 pub type Field = fields.Field
 pub type Width = fields.Width
@@ -52,11 +53,18 @@ pub fn Graph.stage(
 }
 
 // A graph that has been checked.
-pub type Plan<S: Owned> { graph: Graph<S>, steps: List<fields.Access> }
+pub type Plan<S: Owned> { graph: Graph<S>, order: Order }
 
-// Checks who owns each field.
+// Checks who owns each field, and works out which stages wait for which.
 pub fn Graph.plan(take self) -> Plan<S> fails Problem {
   fields.check(@declared, @stages)
-  steps = fields.steps(@declared, @stages)
-  Plan { graph: self, steps }
+  order = Order.new(fields.steps(@declared, @stages))
+  Plan { graph: self, order }
+}
+
+// Whether the stages at two positions may work on the same records at the same time.
+pub fn Plan.are_side_by_side(self, a: Size, b: Size) -> Bool {
+  require a < @graph.stages.size, b < @graph.stages.size
+
+  a != b and not @order.is_before(min(a, b) + 1, max(a, b) + 1)
 }

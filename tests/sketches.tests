@@ -1,0 +1,62 @@
+// Small graphs for generated tests.
+import stagering { Field, Graph }
+
+pub type Kind = input | output | temporary
+pub type Width = Int where 1 <= it <= 9
+pub data FieldSketch { kind: Kind, width: Width }
+
+// The numbers pick fields. With so few, stages often use the same one.
+pub type Pick = Size where it < 8
+pub type Picks = List<Pick> where it.size <= 3
+pub data StageSketch { reads: Picks, writes: Picks }
+pub type StageSketches = List<StageSketch> where it.size <= 8
+pub data Sketch { fields: [FieldSketch; 8], stages: StageSketches }
+
+// A graph that can be planned. Each stage's state is its position.
+pub data Example { kinds: List<Kind>, fields: List<Field>, stages: List<Use>, graph: Graph<Size> }
+pub data Use { reads: List<Size>, writes: List<Size> }
+
+// Leaves out the reads that come too early, and makes an input of a field that nothing writes.
+pub fn Sketch.example(self) -> Example {
+  var graph = Graph<Size>.new(), kinds = List<Kind>(), fields = List<Field>(), stages = List<Use>()
+  for number, field in @fields {
+    is_written = @stages.any(stage => stage.writes.any(pick => pick == number))
+    kind: Kind = if is_written { field.kind } else { :input }
+    kinds.push(kind)
+    fields.push(match kind {
+      :input => graph.input("field {number}", field.width)
+      :output => graph.output("field {number}", field.width)
+      :temporary => graph.temporary("field {number}", field.width)
+    })
+  }
+
+  for position, stage in @stages {
+    var use = Use { reads: [], writes: [] }
+    for pick in stage.writes { use.writes.push_unique(pick) }
+    for pick in stage.reads {
+      if kinds[pick] == :input or stages.any(earlier => earlier.writes.has(pick)) {
+        use.reads.push_unique(pick)
+      }
+    }
+
+    reads = use.reads.map(number => fields[number])
+    graph.stage("stage {position}", position, reads, use.writes.map(number => fields[number]))
+    stages.push(use)
+  }
+
+  Example { kinds, fields, stages, graph }
+}
+
+pub fn Use.has(self, field: Size) -> Bool { @reads.has(field) or @writes.has(field) }
+
+// Whether a chain of stages leads from `from` to `to`, in which each two neighbors have a field in
+// common that one of them writes.
+pub fn Example.leads(self, from: Size, to: Size) -> Bool {
+  for next in from + 1..to + 1 {
+    (a, b) = (@stages[from], @stages[next])
+    is_linked = a.writes.any(field => b.has(field)) or a.reads.any(field => b.writes.has(field))
+    if is_linked and (next == to or @leads(next, to)) { return true }
+  }
+
+  false
+}
