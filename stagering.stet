@@ -5,6 +5,7 @@
 pub module
 
 import ./fields
+import ./layout { Layout }
 import ./order { Order }
 
 pub type Field = fields.Field
@@ -32,7 +33,7 @@ pub fn Graph.output(edit self, name: Str, width: Width) -> Field {
   fields.add(edit @declared, name, :output, width)
 }
 
-// Adds a field that only stages see.
+// Adds a field that only stages see. It may share its bytes with other temporaries.
 pub fn Graph.temporary(edit self, name: Str, width: Width) -> Field {
   fields.add(edit @declared, name, :temporary, width)
 }
@@ -53,13 +54,16 @@ pub fn Graph.stage(
 }
 
 // A graph that has been checked.
-pub type Plan<S: Owned> { graph: Graph<S>, order: Order }
+pub type Plan<S: Owned> { graph: Graph<S>, order: Order, layout: Layout }
 
-// Checks who owns each field, and works out which stages wait for which.
+// Checks who owns each field, and works out which stages wait for which, and which temporaries
+// share bytes.
 pub fn Graph.plan(take self) -> Plan<S> fails Problem {
   fields.check(@declared, @stages)
-  order = Order.new(fields.steps(@declared, @stages))
-  Plan { graph: self, order }
+  steps = fields.steps(@declared, @stages)
+  order = Order.new(steps)
+  layout = Layout.new(@declared, steps, order)
+  Plan { graph: self, order, layout }
 }
 
 // Whether the stages at two positions may work on the same records at the same time.
@@ -68,3 +72,11 @@ pub fn Plan.are_side_by_side(self, a: Size, b: Size) -> Bool {
 
   a != b and not @order.is_before(min(a, b) + 1, max(a, b) + 1)
 }
+
+// Whether two fields are kept in the same bytes.
+pub fn Plan.share_bytes(self, a: Field, b: Field) -> Bool {
+  @layout.column_of[a.number] == @layout.column_of[b.number]
+}
+
+// How many bytes of the ring a record takes.
+pub fn Plan.slot_size(self) -> Size { @layout.widths.sum() }
