@@ -1,0 +1,93 @@
+// The steps' cursors, and the rule for which of them may move.
+//
+// Batches are numbered from 0, and batch n is kept in page n % pages of the ring.
+import ./fields { Access }
+import ./order
+
+// One step's work on one batch.
+pub data Job { batch: Size, step: Size }
+
+// The order in which a plain loop would do the jobs.
+pub fn Job.is_before(self, other: Job) -> Bool {
+  @batch < other.batch or (@batch == other.batch and @step < other.step)
+}
+
+// A step has finished the batches before `next`, and is working on that one if it's busy.
+data Cursor { next: Size = 0, is_busy: Bool = false, waits_for: List<Size> }
+
+// The steps give the columns that they use. No job from `stop` on is started.
+pub type Schedule {
+  pub readonly steps: List<Access>,
+  pub readonly pages: Size,
+  pub readonly stop: Job?,
+  cursors: List<Cursor>,
+} where pages >= 1, cursors.size >= 2, cursors.size == steps.size
+
+pub fn Schedule.new(take steps: List<Access>, pages: Size) -> Schedule {
+  require steps.size >= 2, pages >= 1
+
+  cursors = List.filled_by(steps.size, step => Cursor { waits_for: order.waits_for(steps, step) })
+  Schedule { steps, pages, stop: none, cursors }
+}
+
+// Returns a job that could start now. Later steps come first, so that a batch leaves the ring as
+// soon as it can, and so that no thread waits in the feed while there's other work for it.
+pub fn Schedule.ready_job(self) -> Job? {
+  for step in reverse 0..@cursors.size {
+    if @is_ready(step) { return @next_job(step) }
+  }
+
+  none
+}
+
+fn Schedule.is_ready(self, step: Size) -> Bool {
+  cursor = @cursors[step]
+  if cursor.is_busy or not @is_wanted(@next_job(step)) { return false }
+  if step == 0 {
+    return cursor.next - @cursors[@cursors.size - 1].next < @pages
+  }
+
+  cursor.waits_for.all(earlier => @cursors[earlier].next > cursor.next)
+}
+
+fn Schedule.next_job(self, step: Size) -> Job { Job { batch: @cursors[step].next, step } }
+
+fn Schedule.is_wanted(self, job: Job) -> Bool {
+  if @stop is some(stop) { job.is_before(stop) } else { true }
+}
+
+// Claims a job, if there's one that can start.
+pub fn Schedule.start(edit self) -> Job? {
+  job = try @ready_job()
+  @cursors[job.step].is_busy = true
+  job
+}
+
+pub fn Schedule.is_running(self, job: Job) -> Bool {
+  job.step < @cursors.size and @cursors[job.step].is_busy and @cursors[job.step].next == job.batch
+}
+
+// Moves a step's cursor past the batch that it was working on.
+pub fn Schedule.finish(edit self, job: Job) {
+  require @is_running(job)
+
+  @cursors[job.step].is_busy = false
+  @cursors[job.step].next += 1
+}
+
+// Gives a job up, as when it fails or the feed has run dry. The jobs before it are still done.
+pub fn Schedule.stop_at(edit self, job: Job) {
+  require @is_running(job)
+
+  @cursors[job.step].is_busy = false
+  if @is_wanted(job) { @stop = job }
+}
+
+// Whether every job before the stop is finished.
+pub fn Schedule.is_over(self) -> Bool {
+  for step in 0..@cursors.size {
+    if @is_wanted(@next_job(step)) { return false }
+  }
+
+  true
+}
