@@ -5,8 +5,16 @@
 import ./fields { Access, Declared }
 import ./order { Order }
 
-// `widths` has the bytes that each column takes for a record.
-pub data Layout { column_of: List<Size>, widths: List<Size> }
+// `widths` has the bytes that each column takes for a record. The other lists go by field.
+pub data Layout { column_of: List<Size>, first_writer: List<Size>, widths: List<Size> }
+
+// Returns the columns that a step uses, given its fields.
+pub fn Layout.columns(self, access: Access) -> Access {
+  Access {
+    reads: access.reads.map(field => @column_of[field]),
+    writes: access.writes.map(field => @column_of[field]),
+  }
+}
 
 // The steps that use a field, in order. The first of them writes it.
 type Life { field: Size, users: List<Size>, is_temporary: Bool }
@@ -16,6 +24,7 @@ type Column { width: Size, tenant: Life }
 
 pub fn Layout.new(fields: [Declared], steps: [Access], order: Order) -> Layout {
   var lives = List.filled_by(fields.size, field => life_of(fields, steps, field))
+  first_writer = lives.map(life => life.users[0])
   lives.sort_by(life => (life.users[0], -fields[life.field].width))
 
   var column_of = List<Size>.filled(fields.size, 0), columns = List<Column>()
@@ -30,7 +39,7 @@ pub fn Layout.new(fields: [Declared], steps: [Access], order: Order) -> Layout {
     }
   }
 
-  Layout { column_of, widths: columns.map(column => column.width) }
+  Layout { column_of, first_writer, widths: columns.map(column => column.width) }
 }
 
 fn life_of(fields: [Declared], steps: [Access], field: Size) -> Life {

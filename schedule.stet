@@ -1,6 +1,6 @@
 // The steps' cursors, and the rule for which of them may move.
 //
-// Batches are numbered from 0, and batch n is kept in page n % pages of the ring.
+// Batches are numbered from 0, and take the ring's pages in rotation.
 import ./fields { Access }
 import ./order
 
@@ -29,6 +29,8 @@ pub fn Schedule.new(take steps: List<Access>, pages: Size) -> Schedule {
   cursors = List.filled_by(steps.size, step => Cursor { waits_for: order.waits_for(steps, step) })
   Schedule { steps, pages, stop: none, cursors }
 }
+
+pub fn Schedule.page_of(self, job: Job) -> Size { job.batch % @pages }
 
 // Returns a job that could start now. Later steps come first, so that a batch leaves the ring as
 // soon as it can, and so that no thread waits in the feed while there's other work for it.

@@ -1,16 +1,22 @@
 // A ring whose records stay put while a graph of stages works on them, on several threads.
 //
-// Declare the fields and the stages in a Graph, and have `plan` check it.
+// Declare the fields and the stages in a Graph, and have `plan` check it. Then `run` the plan.
 
 pub module
 
+import ./batch
 import ./fields
 import ./layout { Layout }
 import ./order { Order }
+import ./ring
 
 pub type Field = fields.Field
 pub type Width = fields.Width
 pub type Problem = fields.Problem
+pub type Reads = batch.Reads
+pub type Writes = batch.Writes
+pub type Options = ring.Options
+pub type Canceled = ring.Canceled
 
 // A record's fields and the stages that work on them. S tells the stages apart and holds what each
 // keeps from one batch to the next, so it's usually a variant with a case for each stage.
@@ -54,7 +60,12 @@ pub fn Graph.stage(
 }
 
 // A graph that has been checked.
-pub type Plan<S: Owned> { graph: Graph<S>, order: Order, layout: Layout }
+pub type Plan<S: Owned> {
+  graph: Graph<S>,
+  steps: List<fields.Access>,
+  order: Order,
+  layout: Layout,
+}
 
 // Checks who owns each field, and works out which stages wait for which, and which temporaries
 // share bytes.
@@ -63,7 +74,7 @@ pub fn Graph.plan(take self) -> Plan<S> fails Problem {
   steps = fields.steps(@declared, @stages)
   order = Order.new(steps)
   layout = Layout.new(@declared, steps, order)
-  Plan { graph: self, order, layout }
+  Plan { graph: self, steps, order, layout }
 }
 
 // Whether the stages at two positions may work on the same records at the same time.
@@ -80,3 +91,61 @@ pub fn Plan.share_bytes(self, a: Field, b: Field) -> Bool {
 
 // How many bytes of the ring a record takes.
 pub fn Plan.slot_size(self) -> Size { @layout.widths.sum() }
+
+// What the feed, each stage and the drain were left with.
+pub data Finished<Source, S, Sink> { source: Source, stages: List<S>, sink: Sink }
+
+type State<Source, S, Sink> = source(Source) | stage(S) | sink(Sink)
+
+// Passes records through the ring until `feed` has no more.
+//
+// - `feed` fills in the inputs of up to `size` records, and returns how many. 0 ends the run.
+// - `work` does one stage's work on a batch. It's given that stage's state.
+// - `drain` reads the inputs and outputs of a batch that every stage has finished.
+//
+// The feed, each stage and the drain get the batches in order and one at a time, on any thread.
+pub fn Plan.run<S: Copy + Owned, Source: Copy + Owned, Sink: Copy + Owned>(
+  take self,
+  take source: Source,
+  feed: concurrent fn(edit Source, edit Writes) -> Size,
+  work: concurrent fn(edit S, Reads, edit Writes),
+  take sink: Sink,
+  drain: concurrent fn(edit Sink, Reads),
+  options: Options = Options {},
+) -> Finished<Source, S, Sink> fails Canceled uses tasks {
+  var states: List<State<Source, S, Sink>> = [:source(source)]
+  for state in take @graph.states { states.push(:stage(state)) }
+  states.push(:sink(sink))
+
+  route = ring.Route { declared: take @graph.declared, steps: take @steps, layout: take @layout }
+  left = ring.run(route, options, states, (edit state, reads, edit writes) => {
+    match edit state {
+      :source(it) => return feed(edit it, edit writes)
+      :stage(it) => work(edit it, reads, edit writes)
+      :sink(it) => drain(edit it, reads)
+    }
+
+    reads.size
+  })
+
+  sort_out(left)
+}
+
+fn sort_out<Source: Owned, S: Owned, Sink: Owned>(
+  take states: List<State<Source, S, Sink>>,
+) -> Finished<Source, S, Sink> {
+  var source: Source? = none, stages = List<S>(), sink: Sink? = none
+  for state in take states {
+    match take state {
+      :source(it) => source = it
+      :stage(it) => stages.push(it)
+      :sink(it) => sink = it
+    }
+  }
+
+  Finished {
+    source: source else panic("the ring gives back every state"),
+    stages,
+    sink: sink else panic("the ring gives back every state"),
+  }
+}

@@ -12,13 +12,32 @@ pub data StageSketch { reads: Picks, writes: Picks }
 pub type StageSketches = List<StageSketch> where it.size <= 8
 pub data Sketch { fields: [FieldSketch; 8], stages: StageSketches }
 
-// A graph that can be planned. Each stage's state is its position.
-pub data Example { kinds: List<Kind>, fields: List<Field>, stages: List<Use>, graph: Graph<Size> }
+// A stage's state.
+pub data Mixer { position: Size, memory: u64 = 1 }
+
+// A stage's memory depends on every byte that it has seen, and on their order.
+pub fn Mixer.see(edit self, bytes: [u8]) {
+  for byte in bytes {
+    @memory = (@memory ^ u64(byte)).rotate_left(23) *% 0x9e37_79b9_7f4a_7c15 +% 1
+  }
+}
+
+// Some bytes are left as they were, to show up whatever an earlier record or field left in them.
+pub fn Mixer.change(edit self, edit bytes: [u8]) {
+  @see(bytes)
+  for edit byte in bytes {
+    @see([0])
+    if (@memory >> 40) % 3 != 0 { byte = u8.wrap(@memory >> 48) }
+  }
+}
+
+// A graph that can be planned.
+pub data Example { kinds: List<Kind>, fields: List<Field>, stages: List<Use>, graph: Graph<Mixer> }
 pub data Use { reads: List<Size>, writes: List<Size> }
 
 // Leaves out the reads that come too early, and makes an input of a field that nothing writes.
 pub fn Sketch.example(self) -> Example {
-  var graph = Graph<Size>.new(), kinds = List<Kind>(), fields = List<Field>(), stages = List<Use>()
+  var graph = Graph<Mixer>.new(), kinds = List<Kind>(), fields = List<Field>(), stages = List<Use>()
   for number, field in @fields {
     is_written = @stages.any(stage => stage.writes.any(pick => pick == number))
     kind: Kind = if is_written { field.kind } else { :input }
@@ -40,7 +59,12 @@ pub fn Sketch.example(self) -> Example {
     }
 
     reads = use.reads.map(number => fields[number])
-    graph.stage("stage {position}", position, reads, use.writes.map(number => fields[number]))
+    graph.stage(
+      "stage {position}",
+      Mixer { position },
+      reads,
+      use.writes.map(number => fields[number]),
+    )
     stages.push(use)
   }
 

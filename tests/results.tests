@@ -1,0 +1,119 @@
+// The ring against a plain loop, which gives each field its own bytes and does one record at a
+// time.
+import stagering { Options, Reads, Writes }
+import tasks
+import ./sketches { Example, Mixer, Sketch }
+
+// A record, as the bytes of each field.
+type Record = List<List<u8>>
+
+data Outcome { records: List<Record>, feed: Mixer, stages: List<Mixer> }
+
+fn by_plain_loop(example: Example, count: Size) -> Outcome {
+  var records = List<Record>(), feed = Mixer { position: 0 }
+  var stages = List.filled_by(example.stages.size, position => Mixer { position })
+  for _ in 0..count {
+    var record = example.fields.map(field => List.filled(field.width, u8(0)))
+    for field, kind in example.kinds {
+      if kind == :input { feed.change(edit record[field]) }
+    }
+
+    for position, use in example.stages {
+      for field in use.reads { stages[position].see(record[field]) }
+      for field in use.writes { stages[position].change(edit record[field]) }
+    }
+
+    for field, kind in example.kinds {
+      if kind == :temporary { record[field].clear() }
+    }
+
+    records.push(record)
+  }
+
+  Outcome { records, feed, stages }
+}
+
+// Lets the other threads go on for a while, in the middle of a job.
+fn dawdle(mixer: Mixer) { _ = tasks.sleep(1ms * Int((mixer.memory >> 32) % 4)) }
+
+fn feed(example: Example, count: Size, edit mixer: Mixer, edit writes: Writes) -> Size {
+  // Every third batch or so isn't full.
+  size = min(if writes.first % 3 == 1 { 1 } else { writes.size }, count - writes.first)
+  for record in 0..size {
+    for field, kind in example.kinds {
+      if kind == :input {
+        mixer.change(edit writes.bytes(example.fields[field], record))
+      }
+    }
+  }
+
+  dawdle(mixer)
+  size
+}
+
+fn work(example: Example, edit mixer: Mixer, reads: Reads, edit writes: Writes) {
+  use = example.stages[mixer.position]
+  for record in 0..reads.size {
+    for number in use.reads {
+      field = example.fields[number]
+      mixer.see(
+        if use.writes.has(number) {
+          writes.bytes(field, record)
+        } else {
+          reads.bytes(field, record)
+        }
+      )
+    }
+
+    for number in use.writes {
+      mixer.change(edit writes.bytes(example.fields[number], record))
+    }
+  }
+
+  dawdle(mixer)
+}
+
+fn drain(example: Example, edit records: List<Record>, reads: Reads) {
+  expect reads.first == records.size and reads.size > 0
+  for record in 0..reads.size {
+    var fields: Record = []
+    for number, field in example.fields {
+      if example.kinds[number] == :temporary {
+        fields.push([])
+      } else {
+        expect reads.column(field).size == reads.size * field.width
+        fields.push(copy reads.bytes(field, record))
+      }
+    }
+
+    records.push(fields)
+  }
+}
+
+fn by_ring(example: Example, count: Size, options: Options) -> Outcome {
+  finished = example.graph.plan().run(
+    source: Mixer { position: 0 },
+    feed: (edit mixer, edit writes) => feed(example, count, edit mixer, edit writes),
+    work: (edit mixer, reads, edit writes) => work(example, edit mixer, reads, edit writes),
+    sink: List<Record>(),
+    drain: (edit records, reads) => drain(example, edit records, reads),
+    options,
+  )
+
+  Outcome { records: finished.sink, feed: finished.source, stages: finished.stages }
+}
+
+type Few = Size where 1 <= it <= 4
+type Count = Size where it <= 30
+
+test "the results are a plain loop's" (
+  sketch: Sketch,
+  count: Count,
+  batch_size: Few,
+  batches: Few,
+  threads: Few,
+) {
+  example = sketch.example()
+  options = Options { batch_size, batches, threads }
+  expect simulate(only: [], () => by_ring(example, count, options)) == by_plain_loop(example, count)
+}
