@@ -23,8 +23,9 @@ Canceled is Shown {
 // What a plan has worked out. The steps give the fields that they use.
 pub data Route { declared: List<Declared>, steps: List<Access>, layout: Layout }
 
-// A job comes with its step's state, which only the thread that has the job can touch.
-type Turn<S> = work(Job, S) | over
+// A job comes with its step's state, which only the thread that has the job can touch. A run
+// is over once it has done every job before the one that it stopped at.
+type Turn<S> = work(Job, S) | over(stop: Job)
 
 port Jobs<S: Owned> {
   // Returns none if the thread has to wait.
@@ -47,7 +48,8 @@ locked type Ring<S: Owned> {
 
 Ring is Jobs<S> {
   fn start(edit self, edit loan: Loan) -> Turn<S>? {
-    job = @schedule.start() else return if @schedule.is_over() { :over } else { none }
+    job = @schedule.start()
+      else return if @schedule.is_over() { :over(try @schedule.stop) } else { none }
     edit page = @pages[@schedule.page_of(job)]
     if job.step == 0 { (page.first, page.size) = (@records, @batch_size) }
     page.lend(@route.steps[job.step], @route.layout.column_of, edit loan)
@@ -77,12 +79,12 @@ Ring is Jobs<S> {
 
 // Runs every step on each batch, and returns the steps' states. `perform` returns how many records
 // its batch has, which is up to the feed.
-pub fn run<S: Copy + Owned>(
+pub fn run<S: Copy + Owned, E: Copy>(
   route: Route,
   options: Options,
   take states: List<S>,
-  perform: concurrent fn(edit S, Reads, edit Writes) -> Size,
-) -> List<S> fails Canceled uses tasks {
+  perform: concurrent fn(edit S, Reads, edit Writes) -> Size fails E,
+) -> List<S> fails E | Canceled uses tasks {
   var resting = List<S?>()
   for state in take states { resting.push(state) }
   changed = tasks.Notify.new()
@@ -98,7 +100,7 @@ pub fn run<S: Copy + Owned>(
   // Any thread can do any job, so the run also ends where `cores.map` makes its calls in turn.
   threads = List.filled_by(min(options.threads else cores.count(), route.steps.size), n => n)
   with Jobs<S> = take ring {
-    _ = cores.map(threads, _ => work_through<S>(route, changed, perform))
+    _ = cores.map(threads, _ => work_through(route, changed, perform))
 
     // A cancel can make the feed's input look as if it had ended.
     if tasks.is_canceled() { fail Canceled {} }
@@ -107,27 +109,42 @@ pub fn run<S: Copy + Owned>(
 }
 
 // Does jobs until the run is over or canceled.
-fn work_through<S: Owned>(
+//
+// A failure is held back until the jobs before it are done, since one of those may fail too.
+// Passing it up then cancels any later job that's still waiting, such as a feed with no input.
+fn work_through<S: Owned, E: Copy>(
   route: Route,
   changed: tasks.Notify,
-  perform: concurrent fn(edit S, Reads, edit Writes) -> Size,
-) {
-  var loan = Loan.new(route.declared.size)
+  perform: concurrent fn(edit S, Reads, edit Writes) -> Size fails E,
+) fails E {
+  var loan = Loan.new(route.declared.size), failure: (Job, E)? = none
   while tasks.yield_now() {
-    :ok(:work(job, taken)) = changed.wait_for_item(() => Jobs<S>.start(edit loan)) else return
-    var state = taken
-    size = do_job(route, job.step, edit state, edit loan, perform)
-    Jobs<S>.finish(job, size, state, edit loan)
+    match changed.wait_for_item(() => Jobs<S>.start(edit loan)) {
+      :ok(:work(job, taken)) => {
+        var state = taken
+        size = do_job(route, job.step, edit state, edit loan, perform) catch problem {
+          failure = (job, problem)
+          0
+        }
+
+        Jobs<S>.finish(job, size, state, edit loan)
+      }
+      :ok(:over(stop)) => {
+        if failure is some((job, problem)) and job == stop { fail problem }
+        return
+      }
+      :not_yet | :done => return
+    }
   }
 }
 
-fn do_job<S: Owned>(
+fn do_job<S: Owned, E>(
   route: Route,
   step: Size,
   edit state: S,
   edit loan: Loan,
-  perform: concurrent fn(edit S, Reads, edit Writes) -> Size,
-) -> Size {
+  perform: concurrent fn(edit S, Reads, edit Writes) -> Size fails E,
+) -> Size fails E {
   written = route.steps[step].writes[..]
   for field in written {
     if route.layout.first_writer[field] == step { loan.zero(field, route.declared[field].width) }

@@ -104,15 +104,19 @@ type State<Source, S, Sink> = source(Source) | stage(S) | sink(Sink)
 // - `drain` reads the inputs and outputs of a batch that every stage has finished.
 //
 // The feed, each stage and the drain get the batches in order and one at a time, on any thread.
-pub fn Plan.run<S: Copy + Owned, Source: Copy + Owned, Sink: Copy + Owned>(
+//
+// If any of them fails, the earlier batches are still drained, and that batch and the later ones
+// aren't. The run fails with the first stage's failure in the first batch that has one, however the
+// threads were timed.
+pub fn Plan.run<S: Copy + Owned, Source: Copy + Owned, Sink: Copy + Owned, E: Copy>(
   take self,
   take source: Source,
-  feed: concurrent fn(edit Source, edit Writes) -> Size,
-  work: concurrent fn(edit S, Reads, edit Writes),
+  feed: concurrent fn(edit Source, edit Writes) -> Size fails E,
+  work: concurrent fn(edit S, Reads, edit Writes) fails E,
   take sink: Sink,
-  drain: concurrent fn(edit Sink, Reads),
+  drain: concurrent fn(edit Sink, Reads) fails E,
   options: Options = Options {},
-) -> Finished<Source, S, Sink> fails Canceled uses tasks {
+) -> Finished<Source, S, Sink> fails E | Canceled uses tasks {
   var states: List<State<Source, S, Sink>> = [:source(source)]
   for state in take @graph.states { states.push(:stage(state)) }
   states.push(:sink(sink))
