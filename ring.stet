@@ -6,6 +6,7 @@ import tasks
 import ./batch { Loan, Page, Reads, Writes }
 import ./fields { Access, Declared }
 import ./layout { Layout }
+import ./report { Report, Timing }
 import ./schedule { Job, Schedule }
 
 // The ring has slots for `batches` batches of `batch_size` records each. `threads` is an upper
@@ -20,8 +21,9 @@ Canceled is Shown {
   fn text(self) -> Text { "the ring was canceled before it had finished" }
 }
 
-// What a plan has worked out. The steps give the fields that they use.
-pub data Route { declared: List<Declared>, steps: List<Access>, layout: Layout }
+// What a plan has worked out. There's a name for each step, and the steps give the fields that they
+// use.
+pub data Route { names: List<Text>, declared: List<Declared>, steps: List<Access>, layout: Layout }
 
 // A job comes with its step's state, which only the thread that has the job can touch. A run
 // is over once it has done every job before the one that it stopped at.
@@ -30,10 +32,10 @@ type Turn<S> = work(Job, S) | over(stop: Job)
 port Jobs<S: Owned> {
   // Returns none if the thread has to wait.
   start(edit loan: Loan) -> Turn<S>?
-  finish(job: Job, size: Size, take state: S, edit loan: Loan)
+  finish(job: Job, size: Size, busy: Duration, take state: S, edit loan: Loan)
 
-  // Returns none unless the run is over.
-  take_states() -> List<S>?
+  // Gives back the states. Returns none unless the run is over.
+  close(elapsed: Duration) -> (List<S>, Report)?
 }
 
 locked type Ring<S: Owned> {
@@ -43,6 +45,7 @@ locked type Ring<S: Owned> {
   pages: List<Page>,
   states: List<S?>,
   records: Size = 0,
+  timings: List<Timing>,
   changed: tasks.Notify,
 }
 
@@ -56,10 +59,11 @@ Ring is Jobs<S> {
     :work(job, @states[job.step].take() else panic("a step has one job at a time"))
   }
 
-  fn finish(edit self, job: Job, size: Size, take state: S, edit loan: Loan) {
+  fn finish(edit self, job: Job, size: Size, busy: Duration, take state: S, edit loan: Loan) {
     edit page = @pages[@schedule.page_of(job)]
     page.take_back(@route.steps[job.step], @route.layout.column_of, edit loan)
     @states[job.step] = state
+    @timings[job.step].busy += busy
     if job.step == 0 {
       page.size = size
       @records += size
@@ -69,11 +73,12 @@ Ring is Jobs<S> {
     @changed.wake_all()
   }
 
-  fn take_states(edit self) -> List<S>? {
+  fn close(edit self, elapsed: Duration) -> (List<S>, Report)? {
     if not @schedule.is_over() { return none }
+    stop = try @schedule.stop
     var states = List<S>()
     for edit state in @states { states.push(state.take() else panic("no job is running")) }
-    states
+    (states, Report { records: @records, batches: stop.batch, elapsed, timings: @timings })
   }
 }
 
@@ -84,7 +89,8 @@ pub fn run<S: Copy + Owned, E: Copy>(
   options: Options,
   take states: List<S>,
   perform: concurrent fn(edit S, Reads, edit Writes) -> Size fails E,
-) -> List<S> fails E | Canceled uses tasks {
+) -> (List<S>, Report) fails E | Canceled uses tasks, Clock.monotonic {
+  start = Clock.monotonic()
   var resting = List<S?>()
   for state in take states { resting.push(state) }
   changed = tasks.Notify.new()
@@ -94,6 +100,7 @@ pub fn run<S: Copy + Owned, E: Copy>(
     schedule: Schedule.new(route.steps.map(step => route.layout.columns(step)), options.batches),
     pages: List.filled_by(options.batches, _ => Page.new(route.layout.widths, options.batch_size)),
     states: resting,
+    timings: route.names.map(name => Timing { name }),
     changed,
   }
 
@@ -104,7 +111,7 @@ pub fn run<S: Copy + Owned, E: Copy>(
 
     // A cancel can make the feed's input look as if it had ended.
     if tasks.is_canceled() { fail Canceled {} }
-    Jobs<S>.take_states() else fail Canceled {}
+    Jobs<S>.close(Clock.monotonic() - start) else fail Canceled {}
   }
 }
 
@@ -122,12 +129,13 @@ fn work_through<S: Owned, E: Copy>(
     match changed.wait_for_item(() => Jobs<S>.start(edit loan)) {
       :ok(:work(job, taken)) => {
         var state = taken
+        start = Clock.monotonic()
         size = do_job(route, job.step, edit state, edit loan, perform) catch problem {
           failure = (job, problem)
           0
         }
 
-        Jobs<S>.finish(job, size, state, edit loan)
+        Jobs<S>.finish(job, size, Clock.monotonic() - start, state, edit loan)
       }
       :ok(:over(stop)) => {
         if failure is some((job, problem)) and job == stop { fail problem }

@@ -8,6 +8,7 @@ import ./batch
 import ./fields
 import ./layout { Layout }
 import ./order { Order }
+import ./report
 import ./ring
 
 pub type Field = fields.Field
@@ -17,6 +18,8 @@ pub type Reads = batch.Reads
 pub type Writes = batch.Writes
 pub type Options = ring.Options
 pub type Canceled = ring.Canceled
+pub type Report = report.Report
+pub type Timing = report.Timing
 
 // A record's fields and the stages that work on them. S tells the stages apart and holds what each
 // keeps from one batch to the next, so it's usually a variant with a case for each stage.
@@ -92,8 +95,8 @@ pub fn Plan.share_bytes(self, a: Field, b: Field) -> Bool {
 // How many bytes of the ring a record takes.
 pub fn Plan.slot_size(self) -> Size { @layout.widths.sum() }
 
-// What the feed, each stage and the drain were left with.
-pub data Finished<Source, S, Sink> { source: Source, stages: List<S>, sink: Sink }
+// What the feed, each stage and the drain were left with, and how long each took.
+pub data Finished<Source, S, Sink> { source: Source, stages: List<S>, sink: Sink, report: Report }
 
 type State<Source, S, Sink> = source(Source) | stage(S) | sink(Sink)
 
@@ -116,13 +119,23 @@ pub fn Plan.run<S: Copy + Owned, Source: Copy + Owned, Sink: Copy + Owned, E: Co
   take sink: Sink,
   drain: concurrent fn(edit Sink, Reads) fails E,
   options: Options = Options {},
-) -> Finished<Source, S, Sink> fails E | Canceled uses tasks {
+) -> Finished<Source, S, Sink> fails E | Canceled uses tasks, Clock.monotonic {
   var states: List<State<Source, S, Sink>> = [:source(source)]
   for state in take @graph.states { states.push(:stage(state)) }
   states.push(:sink(sink))
 
-  route = ring.Route { declared: take @graph.declared, steps: take @steps, layout: take @layout }
-  left = ring.run(route, options, states, (edit state, reads, edit writes) => {
+  var names: List<Text> = ["(feed)"]
+  for stage in @graph.stages { names.push(stage.name) }
+  names.push("(drain)")
+
+  route = ring.Route {
+    names,
+    declared: take @graph.declared,
+    steps: take @steps,
+    layout: take @layout,
+  }
+
+  (left, timed) = ring.run(route, options, states, (edit state, reads, edit writes) => {
     match edit state {
       :source(it) => return feed(edit it, edit writes)
       :stage(it) => work(edit it, reads, edit writes)
@@ -132,11 +145,12 @@ pub fn Plan.run<S: Copy + Owned, Source: Copy + Owned, Sink: Copy + Owned, E: Co
     reads.size
   })
 
-  sort_out(left)
+  sort_out(left, timed)
 }
 
 fn sort_out<Source: Owned, S: Owned, Sink: Owned>(
   take states: List<State<Source, S, Sink>>,
+  take timed: Report,
 ) -> Finished<Source, S, Sink> {
   var source: Source? = none, stages = List<S>(), sink: Sink? = none
   for state in take states {
@@ -151,5 +165,6 @@ fn sort_out<Source: Owned, S: Owned, Sink: Owned>(
     source: source else panic("the ring gives back every state"),
     stages,
     sink: sink else panic("the ring gives back every state"),
+    report: timed,
   }
 }
