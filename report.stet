@@ -5,9 +5,15 @@ import unicode
 // time spent waiting for other stages, or for a thread.
 pub data Timing { name: Text, busy: Duration = 0s }
 
-// The timings are the feed's, each stage's and the drain's, in that order.
-pub data Report { records: Size, batches: Size, elapsed: Duration, timings: List<Timing> }
-  where timings.size >= 1
+// It counts the records and batches that have been drained. `elapsed` is from the start of the
+// first call to the end of the latest. The timings are the feed's, each stage's and the drain's, in
+// that order.
+pub data Report {
+  records: Size = 0,
+  batches: Size = 0,
+  elapsed: Duration = 0s,
+  timings: List<Timing>,
+} where timings.size >= 1
 
 // The stage that was busy for longest, which may be the feed or the drain. A stage has one thread
 // at a time, so no number of threads makes a run shorter than this. The earliest wins a tie.

@@ -1,23 +1,23 @@
 // A ring whose records stay put while a graph of stages works on them, on several threads.
 //
-// Declare the fields and the stages in a Graph, and have `plan` check it. Then `run` the plan.
+// Declare the fields and the stages in a Graph, and have `plan` check it. Make a Ring from the
+// plan, put it behind a locked port, and call `serve` on each thread.
 
 pub module
+
+part ring
 
 import ./batch
 import ./fields
 import ./layout { Layout }
 import ./order { Order }
 import ./report
-import ./ring
 
 pub type Field = fields.Field
 pub type Width = fields.Width
 pub type Problem = fields.Problem
 pub type Reads = batch.Reads
 pub type Writes = batch.Writes
-pub type Options = ring.Options
-pub type Canceled = ring.Canceled
 pub type Report = report.Report
 pub type Timing = report.Timing
 
@@ -95,47 +95,43 @@ pub fn Plan.share_bytes(self, a: Field, b: Field) -> Bool {
 // How many bytes of the ring a record takes.
 pub fn Plan.slot_size(self) -> Size { @layout.widths.sum() }
 
-// What the feed, each stage and the drain were left with, and how long each took.
-pub data Finished<Source, S, Sink> { source: Source, stages: List<S>, sink: Sink, report: Report }
+// Makes a ring for one run. `source` is the feed's state, and `sink` is the drain's.
+pub fn Plan.ring<S: Owned, Source: Owned, Sink: Owned>(
+  take self,
+  take source: Source,
+  take sink: Sink,
+  options: Options = Options {},
+) -> Ring<S, Source, Sink> uses tasks {
+  var names: List<Text> = ["(feed)"]
+  for stage in @graph.stages { names.push(stage.name) }
+  names.push("(drain)")
 
-type State<Source, S, Sink> = source(Source) | stage(S) | sink(Sink)
+  var states: List<State<S, Source, Sink>?> = [:source(source)]
+  for state in take @graph.states { states.push(:stage(state)) }
+  states.push(:sink(sink))
 
-// Passes records through the ring until `feed` has no more.
+  route = Route { declared: take @graph.declared, steps: take @steps, layout: take @layout }
+  new_ring(route, names, states, options)
+}
+
+// Works on a ring until its feed has run dry and every record is drained. Call it on as many
+// threads as you like, with the same functions.
 //
-// - `feed` fills in the inputs of up to `size` records, and returns how many. 0 ends the run.
+// - `feed` fills in the inputs of up to `size` records, and returns how many. 0 ends the input.
 // - `work` does one stage's work on a batch. It's given that stage's state.
 // - `drain` reads the inputs and outputs of a batch that every stage has finished.
 //
 // The feed, each stage and the drain get the batches in order and one at a time, on any thread.
 //
-// If any of them fails, the earlier batches are still drained, and that batch and the later ones
-// aren't. The run fails with the first stage's failure in the first batch that has one, however the
-// threads were timed.
-pub fn Plan.run<S: Copy + Owned, Source: Copy + Owned, Sink: Copy + Owned, E: Copy>(
-  take self,
-  take source: Source,
-  feed: concurrent fn(edit Source, edit Writes) -> Size fails E,
-  work: concurrent fn(edit S, Reads, edit Writes) fails E,
-  take sink: Sink,
-  drain: concurrent fn(edit Sink, Reads) fails E,
-  options: Options = Options {},
-) -> Finished<Source, S, Sink> fails E | Canceled uses tasks, Clock.monotonic {
-  var states: List<State<Source, S, Sink>> = [:source(source)]
-  for state in take @graph.states { states.push(:stage(state)) }
-  states.push(:sink(sink))
-
-  var names: List<Text> = ["(feed)"]
-  for stage in @graph.stages { names.push(stage.name) }
-  names.push("(drain)")
-
-  route = ring.Route {
-    names,
-    declared: take @graph.declared,
-    steps: take @steps,
-    layout: take @layout,
-  }
-
-  (left, timed) = ring.run(route, options, states, (edit state, reads, edit writes) => {
+// If any of them fails, the earlier batches are still drained, and the later ones aren't. Then just
+// one thread fails, with the first stage's failure in the first batch that has one.
+pub fn serve<S: Owned, Source: Owned, Sink: Owned, E>(
+  ring: port Ring<S, Source, Sink>,
+  feed: fn(edit Source, edit Writes) -> Size fails E,
+  work: fn(edit S, Reads, edit Writes) fails E,
+  drain: fn(edit Sink, Reads) fails E,
+) fails E | Canceled uses tasks, Clock.monotonic {
+  do_jobs(ring, (edit state, reads, edit writes) => {
     match edit state {
       :source(it) => return feed(edit it, edit writes)
       :stage(it) => work(edit it, reads, edit writes)
@@ -144,27 +140,4 @@ pub fn Plan.run<S: Copy + Owned, Source: Copy + Owned, Sink: Copy + Owned, E: Co
 
     reads.size
   })
-
-  sort_out(left, timed)
-}
-
-fn sort_out<Source: Owned, S: Owned, Sink: Owned>(
-  take states: List<State<Source, S, Sink>>,
-  take timed: Report,
-) -> Finished<Source, S, Sink> {
-  var source: Source? = none, stages = List<S>(), sink: Sink? = none
-  for state in take states {
-    match take state {
-      :source(it) => source = it
-      :stage(it) => stages.push(it)
-      :sink(it) => sink = it
-    }
-  }
-
-  Finished {
-    source: source else panic("the ring gives back every state"),
-    stages,
-    sink: sink else panic("the ring gives back every state"),
-    report: timed,
-  }
 }

@@ -1,5 +1,6 @@
 // Which failure a run ends with, and what's drained before it.
-import stagering { Graph, Options }
+import cores
+import stagering { Graph, Ring, Unfinished }
 import tasks
 
 // The steps are the feed, three stages that may run side by side, and the drain.
@@ -22,32 +23,38 @@ fn attempt(broken: [Broken], batch: Int, step: Int) {
   if broken.first_where(it => it.batch == batch and it.step == step) is some(it) { fail it }
 }
 
-// Five batches of one record come at once, and a sixth would come after a day.
-fn run(broken: [Broken], threads: Size) {
+locked port Steps = Ring<Int>
+
+fn ring() -> Ring<Int> {
   var graph = Graph<Int>.new()
   for step in 1..=3 { graph.stage("stage {step}", step) }
-  _ = graph.plan()
-    .run(
-      source: (),
+  graph.plan().ring((), ())
+}
+
+// Five batches of one record come at once, and a sixth would come after a day.
+fn run(broken: [Broken], threads: Size) {
+  cores.each(
+    threads,
+    _ => stagering.serve(
+      Steps,
       feed: (edit _, edit writes) => {
         if writes.first == 5 { _ = tasks.sleep(24h) } else { attempt(broken, writes.first, 0) }
         1
       },
       work: (edit step, reads, edit _) => attempt(broken, reads.first, step),
-      sink: (),
       drain: (edit _, reads) => {
         attempt(broken, reads.first, 4)
         Drained.add(reads.first)
       },
-      Options { threads },
-    )
+    ),
+  )
 }
 
 test "a run fails where a plain loop over the batches would, and doesn't wait for more input" (
   one: Broken,
   others: List<Broken>,
   threads: Threads,
-) with Drained = Batches {} {
+) with Drained = Batches {}, Steps = ring() {
   broken = others + [one]
   first = broken.min_by(it => (it.batch, it.step)) else panic("there's at least one")
   start = Clock.monotonic()
@@ -56,4 +63,6 @@ test "a run fails where a plain loop over the batches would, and doesn't wait fo
   expect failure == first
   expect Drained.all() == List.filled_by(first.batch, batch => batch)
   expect Clock.monotonic() - start < 1h
+  expect Steps.collect() fails Unfinished {}
+  expect Steps.report().batches == first.batch
 }

@@ -1,9 +1,12 @@
 // What a report says of a run.
+import cores
 import sim
-import stagering { Graph, Options, Report, Timing }
+import stagering { Graph, Options, Report, Ring, Timing }
 import tasks
 
 const names: List<Text> = ["(feed)", "parse", "check", "(drain)"]
+
+locked port Steps = Ring<Int>
 
 // Ten records go through in four batches. The slow step takes 5 ms for each, and the others 1 ms.
 fn report_on(slow: Int, threads: Size) -> Report {
@@ -12,20 +15,22 @@ fn report_on(slow: Int, threads: Size) -> Report {
   raw = graph.input("raw", 1)
   graph.stage("parse", 1, reads: [raw], writes: [raw])
   graph.stage("check", 2, reads: [raw])
-  finished = graph.plan()
-    .run(
-      source: (),
-      feed: (edit _, edit writes) => {
-        if writes.first < 10 { spend_time(0, slow) }
-        min(writes.size, 10 - writes.first)
-      },
-      work: (edit step, _, edit _) => spend_time(step, slow),
-      sink: (),
-      drain: (edit _, _) => spend_time(3, slow),
-      Options { batch_size: 3, threads },
+  with Steps = graph.plan().ring((), (), Options { batch_size: 3 }) {
+    cores.each(
+      threads,
+      _ => stagering.serve(
+        Steps,
+        feed: (edit _, edit writes) => {
+          if writes.first < 10 { spend_time(0, slow) }
+          min(writes.size, 10 - writes.first)
+        },
+        work: (edit step, _, edit _) => spend_time(step, slow),
+        drain: (edit _, _) => spend_time(3, slow),
+      ),
     )
 
-  finished.report
+    Steps.report()
+  }
 }
 
 fn spend_time(step: Int, slow: Int) {

@@ -1,6 +1,7 @@
 // The ring against a plain loop, which gives each field its own bytes and does one record at a
 // time.
-import stagering { Options, Reads, Writes }
+import cores
+import stagering { Options, Ring, Reads, Writes }
 import tasks
 import ./sketches { Example, Mixer, Sketch }
 
@@ -90,17 +91,23 @@ fn drain(example: Example, edit records: List<Record>, reads: Reads) {
   }
 }
 
-fn by_ring(example: Example, count: Size, options: Options) -> Outcome {
-  finished = example.graph.plan().run(
-    source: Mixer { position: 0 },
-    feed: (edit mixer, edit writes) => feed(example, count, edit mixer, edit writes),
-    work: (edit mixer, reads, edit writes) => work(example, edit mixer, reads, edit writes),
-    sink: List<Record>(),
-    drain: (edit records, reads) => drain(example, edit records, reads),
-    options,
-  )
+locked port Mixing = Ring<Mixer, Mixer, List<Record>>
 
-  Outcome { records: finished.sink, feed: finished.source, stages: finished.stages }
+fn by_ring(example: Example, count: Size, options: Options, threads: Size) -> Outcome {
+  with Mixing = example.graph.plan().ring(Mixer { position: 0 }, List<Record>(), options) {
+    cores.each(
+      threads,
+      _ => stagering.serve(
+        Mixing,
+        feed: (edit mixer, edit writes) => feed(example, count, edit mixer, edit writes),
+        work: (edit mixer, reads, edit writes) => work(example, edit mixer, reads, edit writes),
+        drain: (edit records, reads) => drain(example, edit records, reads),
+      ),
+    )
+
+    finished = Mixing.collect()
+    Outcome { records: finished.sink, feed: finished.source, stages: finished.stages }
+  }
 }
 
 type Few = Size where 1 <= it <= 4
@@ -114,6 +121,7 @@ test "the results are a plain loop's" (
   threads: Few,
 ) {
   example = sketch.example()
-  options = Options { batch_size, batches, threads }
-  expect simulate(only: [], () => by_ring(example, count, options)) == by_plain_loop(example, count)
+  options = Options { batch_size, batches }
+  expect simulate(only: [], () => by_ring(example, count, options, threads))
+    == by_plain_loop(example, count)
 }

@@ -1,7 +1,15 @@
 // What runs at the same time, and what happens when a run is cut short.
+import cores
 import sim
-import stagering { Canceled, Graph, Options, Plan, Writes }
+import stagering { Canceled, Graph, Options, Plan, Ring, Unfinished, Writes }
 import tasks
+
+// The feed and the drain can each note the seconds at which they ran.
+locked port Timed = Ring<Int, List<Int>, List<Int>>
+
+fn timed(take plan: Plan<Int>, options: Options = Options {}) -> Ring<Int, List<Int>, List<Int>> {
+  plan.ring(List<Int>(), List<Int>(), options)
+}
 
 // Stages that all read one input, and so may all run side by side.
 fn readers(count: Size) -> Plan<Int> {
@@ -11,88 +19,110 @@ fn readers(count: Size) -> Plan<Int> {
   graph.plan()
 }
 
-fn feed_batches(edit left: Int, writes: Writes) -> Size {
-  if left == 0 { return 0 }
-  left -= 1
-  writes.size
+fn feed_batches(count: Int, writes: Writes) -> Size {
+  if writes.first < count * writes.size { writes.size } else { 0 }
 }
 
-// How long one batch takes, if each of two readers needs a second for it.
-fn time_two_readers(threads: Size) -> Duration {
+// Serves some full batches, on each of which every stage spends the same time.
+fn serve_batches(count: Int, time: Duration) {
+  stagering.serve(
+    Timed,
+    feed: (edit _, edit writes) => feed_batches(count, writes),
+    work: (edit _, _, edit _) => { _ = tasks.sleep(time) },
+    drain: (edit _, _) => {},
+  )
+}
+
+test "stages that may run side by side do, given the threads" with Timed = timed(readers(2)) {
+  (threads, seconds) = each((1, 2), (2, 1), (9, 1))
   start = Clock.monotonic()
-  _ = readers(2)
-    .run(
-      source: 1,
-      feed: (edit left, edit writes) => feed_batches(edit left, writes),
-      work: (edit _, _, edit _) => { _ = tasks.sleep(1s) },
-      sink: (),
-      drain: (edit _, _) => {},
-      Options { threads },
-    )
-
-  Clock.monotonic() - start
-}
-
-test "stages that may run side by side do, given the threads" {
-  expect time_two_readers(2).seconds() == 1
-  expect time_two_readers(1).seconds() == 2
+  cores.each(threads, _ => serve_batches(1, 1s))
+  expect (Clock.monotonic() - start).seconds() == seconds
 }
 
 test "the feed runs ahead of a slow drain by the size of the ring, and no more" {
   sim.set_max_delay(0ms)
   start = Clock.monotonic()
-  finished = readers(1)
-    .run(
-      source: List<Int>(),
-      feed: (edit seconds, edit _) => {
-        seconds.push((Clock.monotonic() - start).seconds())
-        if seconds.size <= 5 { 1 } else { 0 }
-      },
-      work: (edit _, _, edit _) => {},
-      sink: (),
-      drain: (edit _, _) => { _ = tasks.sleep(1s) },
-      Options { batches: 3, threads: 3 },
+  with Timed = timed(readers(1), Options { batches: 3 }) {
+    cores.each(
+      3,
+      _ => stagering.serve(
+        Timed,
+        feed: (edit seconds, edit _) => {
+          seconds.push((Clock.monotonic() - start).seconds())
+          if seconds.size <= 5 { 1 } else { 0 }
+        },
+        work: (edit _, _, edit _) => {},
+        drain: (edit _, _) => { _ = tasks.sleep(1s) },
+      ),
     )
 
-  expect finished.source == [0, 0, 0, 1, 2, 3]
+    expect Timed.collect().source == [0, 0, 0, 1, 2, 3]
+  }
 }
 
-test "a batch is drained while the feed waits for the next" {
+test "a batch is drained while the feed waits for the next" with Timed = timed(readers(2)) {
   start = Clock.monotonic()
-  finished = readers(2)
-    .run(
-      source: (),
+  cores.each(
+    each(1..=4),
+    _ => stagering.serve(
+      Timed,
       feed: (edit _, edit writes) => {
         _ = tasks.sleep(10s)
         if writes.first < 3 { 1 } else { 0 }
       },
       work: (edit _, _, edit _) => {},
-      sink: List<Int>(),
       drain: (edit seconds, _) => seconds.push((Clock.monotonic() - start).seconds()),
-      Options { threads: each(1..=4) },
-    )
+    ),
+  )
 
-  expect finished.sink == [10, 20, 30]
+  expect Timed.collect().sink == [10, 20, 30]
 }
 
-fn run_until_interrupted(threads: Size) {
-  _ = readers(2)
-    .run(
-      source: (),
-      feed: (edit _, edit _) => if tasks.sleep(1s) is :woke { 1 } else { 0 },
-      work: (edit _, _, edit _) => {},
-      sink: (),
-      drain: (edit _, _) => {},
-      Options { threads },
-    )
+fn serve_until_interrupted() {
+  stagering.serve(
+    Timed,
+    feed: (edit _, edit _) => if tasks.sleep(1s) is :woke { 1 } else { 0 },
+    work: (edit _, _, edit _) => {},
+    drain: (edit _, _) => {},
+  )
 }
 
-test "a deadline isn't mistaken for the end of the input" {
-  threads = Size(each(1..=4))
-  expect simulate(
-    only: [],
-    () => tasks.within(3500ms, () => run_until_interrupted(threads)),
-  ) fails Canceled {}
+test "a deadline isn't mistaken for the end of the input" with Timed = timed(readers(2)) {
+  threads = each(1..=4)
+  expect simulate(only: [], () => {
+    tasks.within(3500ms, () => cores.each(threads, _ => serve_until_interrupted()))
+  }) fails Canceled {}
+
+  expect Timed.collect() fails Unfinished {}
+}
+
+test "canceling one thread stops the others" with Timed = timed(readers(2)) {
+  simulate(only: [], () => cores.each(3, thread => {
+    limit = if thread == 0 { 3500ms } else { forever }
+    expect tasks.limit_waits(limit, () => serve_until_interrupted()) fails Canceled {}
+  }))
+
+  expect Timed.collect() fails Unfinished {}
+}
+
+test "the states can be collected once, after the run" with Timed = timed(readers(2)) {
+  expect Timed.collect() fails Unfinished {}
+  _ = tasks.all(
+    () => serve_batches(3, 1s),
+    () => {
+      _ = tasks.sleep(5s)
+      expect Timed.collect() fails Unfinished {}
+      expect Timed.report().batches == 2
+    },
+  )
+
+  expect Timed.collect().stages == [0, 1]
+  expect Timed.collect() fails Unfinished {}
+
+  // A thread that comes late finds nothing to do.
+  serve_batches(9, 1s)
+  expect Timed.report().batches == 3
 }
 
 test "a run allocates its ring, and doesn't copy it" {
@@ -103,14 +133,9 @@ test "a run allocates its ring, and doesn't copy it" {
   graph.stage("change", 0, reads: [raw], writes: [raw])
   plan = graph.plan()
   allocated = sim.bytes_allocated(() => {
-    _ = plan.run(
-      source: 10,
-      feed: (edit left, edit writes) => feed_batches(edit left, writes),
-      work: (edit _, _, edit _) => { _ = tasks.sleep(1ms) },
-      sink: (),
-      drain: (edit _, _) => {},
-      Options { batch_size: 1000, batches: 2, threads: 3 },
-    )
+    with Timed = timed(plan, Options { batch_size: 1000, batches: 2 }) {
+      cores.each(3, _ => serve_batches(10, 1ms))
+    }
   })
 
   // One copy of a column would be a third megabyte.
@@ -119,13 +144,12 @@ test "a run allocates its ring, and doesn't copy it" {
 
 test "a feed that claims more records than there are slots panics" {
   sim.allow_panics(1)
-  expect tasks.isolated(() => {
-    _ = readers(1).run(
-      (),
-      (edit _, edit writes) => writes.size + 1,
-      (edit _, _, edit _) => {},
-      (),
-      (edit _, _) => {},
+  expect tasks.isolated(() => with Timed = timed(readers(1)) {
+    stagering.serve(
+      Timed,
+      feed: (edit _, edit writes) => writes.size + 1,
+      work: (edit _, _, edit _) => {},
+      drain: (edit _, _) => {},
     )
   }) fails tasks.StopReport { .. }
 }
