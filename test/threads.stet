@@ -1,0 +1,119 @@
+// Runs random graphs on real threads, which the other tests only simulate, against a plain loop.
+import cores
+import random
+import stagering { Field, Graph, Options, Reads, Ring, Writes }
+
+// A stage folds what it reads into its memory, and adds that to the field that it writes.
+data Stage { reads: List<Size>, writes: Size, memory: u64 = 1 }
+
+// The first field is the input, and the last is the output. The others are temporaries.
+data Chain { field_count: Size, stages: List<Stage> }
+
+data Outcome { memories: List<u64>, digest: u64 }
+
+locked port Stages = Ring<Stage, (), u64>
+
+fn main() {
+  var rng = random.new(1)
+  for batch_size in [1, 7, 500] {
+    for batches in [1, 2, 8] {
+      for threads in [2, 4, 9] {
+        options = Options { batch_size: Size(batch_size), batches: Size(batches) }
+        compare(random_chain(edit rng, 12), Size(500 * batch_size + 3), options, threads)
+      }
+    }
+  }
+
+  compare(random_chain(edit rng, 1000), 10_000, Options { batch_size: 256 }, 4)
+  compare(random_chain(edit rng, 4), 5_000_000, Options {}, 4)
+}
+
+fn compare(chain: Chain, records: Size, options: Options, threads: Int) {
+  if by_ring(chain, records, options, threads) != by_plain_loop(chain, records) {
+    panic("the ring disagrees with a plain loop, given {chain}, {options} and {threads} threads")
+  }
+}
+
+// Stages read recent fields, so that some run side by side and old temporaries are given up.
+fn random_chain(edit rng: random.Rng, stage_count: Size) -> Chain {
+  var field_count: Size = 1, stages = List<Stage>()
+  for position in 0..stage_count {
+    reads = List.filled_by(2, _ => Size(field_count - 1 - rng.below(min(field_count, 4))))
+    if position < stage_count - 1 and rng.below(3) == 0 {
+      stages.push(Stage { reads: [reads[0]], writes: reads[1] })
+    } else {
+      stages.push(Stage { reads, writes: field_count })
+      field_count += 1
+    }
+  }
+
+  Chain { field_count, stages }
+}
+
+fn fold(memory: u64, number: u64) -> u64 {
+  (memory ^ number).rotate_left(23) *% 0x9e37_79b9_7f4a_7c15 +% 1
+}
+
+fn by_plain_loop(chain: Chain, records: Size) -> Outcome {
+  var memories = chain.stages.map(stage => stage.memory), digest: u64 = 0
+  var record = List.filled(chain.field_count, u64(0))
+  for number in 0..records {
+    record.fill(0)
+    record[0] = u64(number)
+    for position, stage in chain.stages {
+      for field in stage.reads { memories[position] = fold(memories[position], record[field]) }
+      record[stage.writes] = record[stage.writes] +% memories[position]
+    }
+
+    digest = fold(digest, record[chain.field_count - 1])
+  }
+
+  Outcome { memories, digest }
+}
+
+fn by_ring(chain: Chain, records: Size, options: Options, threads: Int) -> Outcome {
+  var graph = Graph<Stage>.new(), fields: List<Field> = [graph.input("input", 8)]
+  for number in 1..chain.field_count - 1 { fields.push(graph.temporary("field {number}", 8)) }
+  output = graph.output("output", 8)
+  fields.push(output)
+  for position, stage in chain.stages {
+    graph.stage("{position}", stage, stage.reads.map(field => fields[field]), [
+      fields[stage.writes],
+    ])
+  }
+
+  with Stages = graph.plan().ring((), u64(0), options) {
+    cores.each(
+      threads,
+      _ => stagering.serve(
+        Stages,
+        feed: (edit _, edit writes) => {
+          size = min(writes.size, records - writes.first)
+          for i in 0..size { writes.set_number(fields[0], i, u64(writes.first + i)) }
+          size
+        },
+        work: (edit stage, reads, edit writes) => work(fields, edit stage, reads, edit writes),
+        drain: (edit digest, reads) => {
+          for i in 0..reads.size { digest = fold(digest, reads.number(output, i)) }
+        },
+      ),
+    )
+
+    finished = Stages.collect()
+    Outcome { memories: finished.stages.map(stage => stage.memory), digest: finished.sink }
+  }
+}
+
+fn work(fields: [Field], edit stage: Stage, reads: Reads, edit writes: Writes) {
+  written = fields[stage.writes]
+  for i in 0..reads.size {
+    before = writes.number(written, i)
+    for position in 0..stage.reads.size {
+      field = stage.reads[position]
+      number = if field == stage.writes { before } else { reads.number(fields[field], i) }
+      stage.memory = fold(stage.memory, number)
+    }
+
+    writes.set_number(written, i, before +% stage.memory)
+  }
+}
