@@ -2,7 +2,7 @@
 //
 // Batches are numbered from 0, and take the ring's pages in rotation.
 import ./fields { Access }
-import ./order
+import ./order { contend, has_to_wait }
 
 // One step's work on one batch.
 pub data Job { batch: Size, step: Size }
@@ -15,6 +15,10 @@ pub fn Job.is_before(self, other: Job) -> Bool {
 // A step has finished the batches before `next`, and is working on that one if it's busy.
 data Cursor { next: Size = 0, is_busy: Bool = false, waits_for: List<Size> }
 
+spec fn Cursor.started(self) -> Int {
+  if @is_busy { @next + 1 } else { @next }
+}
+
 // The steps give the columns that they use. No job from `stop` on is started.
 pub type Schedule {
   pub readonly steps: List<Access>,
@@ -22,9 +26,30 @@ pub type Schedule {
   pub readonly stop: Job?,
   cursors: List<Cursor>,
 } where pages >= 1, cursors.size >= 2, cursors.size == steps.size
+  // A cursor lists just the steps that it has to wait for.
+  claim every step, cursor in @cursors {
+    (every earlier in cursor.waits_for { has_to_wait(@steps, step, earlier) })
+      and every earlier in 0..step {
+        if has_to_wait(@steps, step, earlier) { cursor.waits_for.has(earlier) }
+      }
+  }
+  // It trails each of them.
+  claim every step, cursor in @cursors {
+    every earlier in 0..step {
+      if has_to_wait(@steps, step, earlier) { cursor.started() <= @cursors[earlier].next }
+    }
+  }
+  // The feed is at most a lap ahead of the drain.
+  claim @cursors[0].started() <= @cursors[@cursors.size - 1].next + @pages
+
+pub spec fn Schedule.has_finished(self, job: Job) -> Bool {
+  job.step < @cursors.size and job.batch < @cursors[job.step].next
+}
 
 pub fn Schedule.new(take steps: List<Access>, pages: Size) -> Schedule {
   require steps.size >= 2, pages >= 1
+  claim result.steps == steps and result.pages == pages and result.stop is none
+  claim every job: Job { not result.is_running(job) and not result.has_finished(job) }
 
   cursors = List.filled_by(steps.size, step => Cursor { waits_for: order.waits_for(steps, step) })
   Schedule { steps, pages, stop: none, cursors }
@@ -35,6 +60,12 @@ pub fn Schedule.page_of(self, job: Job) -> Size { job.batch % @pages }
 // Returns a job that could start now. Later steps come first, so that a batch leaves the ring as
 // soon as it can, and so that no thread waits in the feed while there's other work for it.
 pub fn Schedule.ready_job(self) -> Job? {
+  claim if result is some(job) {
+    job.step < @cursors.size and @is_ready(job.step) and job == @next_job(job.step)
+  } else {
+    every step in 0..@cursors.size { not @is_ready(step) }
+  }
+
   for step in reverse 0..@cursors.size {
     if @is_ready(step) { return @next_job(step) }
   }
@@ -60,6 +91,14 @@ fn Schedule.is_wanted(self, job: Job) -> Bool {
 
 // Claims a job, if there's one that can start.
 pub fn Schedule.start(edit self) -> Job? {
+  claim result == (old self).ready_job()
+  claim if result is some(job) { not (old self).is_running(job) and not @has_finished(job) }
+  claim every job: Job {
+    @is_running(job) == ((old self).is_running(job) or result == job)
+  }
+
+  claim every job: Job { @has_finished(job) == (old self).has_finished(job) }
+
   job = try @ready_job()
   @cursors[job.step].is_busy = true
   job
@@ -72,6 +111,13 @@ pub fn Schedule.is_running(self, job: Job) -> Bool {
 // Moves a step's cursor past the batch that it was working on.
 pub fn Schedule.finish(edit self, job: Job) {
   require @is_running(job)
+  claim every other: Job {
+    @is_running(other) == ((old self).is_running(other) and other != job)
+  }
+
+  claim every other: Job {
+    @has_finished(other) == ((old self).has_finished(other) or other == job)
+  }
 
   @cursors[job.step].is_busy = false
   @cursors[job.step].next += 1
@@ -80,6 +126,12 @@ pub fn Schedule.finish(edit self, job: Job) {
 // Gives a job up, as when it fails or the feed has run dry. The jobs before it are still done.
 pub fn Schedule.stop_at(edit self, job: Job) {
   require @is_running(job)
+  claim @stop == if (old @stop) is some(stop) and stop.is_before(job) { stop } else { job }
+  claim every other: Job {
+    @is_running(other) == ((old self).is_running(other) and other != job)
+  }
+
+  claim every other: Job { @has_finished(other) == (old self).has_finished(other) }
 
   @cursors[job.step].is_busy = false
   if @is_wanted(job) { @stop = job }
@@ -87,6 +139,8 @@ pub fn Schedule.stop_at(edit self, job: Job) {
 
 // Whether every job before the stop is finished.
 pub fn Schedule.is_over(self) -> Bool {
+  claim result == every step in 0..@cursors.size { not @is_wanted(@next_job(step)) }
+
   for step in 0..@cursors.size {
     if @is_wanted(@next_job(step)) { return false }
   }
