@@ -1,6 +1,9 @@
 // The steps' cursors, and the rule for which of them may move.
 //
 // Batches are numbered from 0, and take the ring's pages in rotation.
+
+part proofs/schedule
+
 import ./fields { Access }
 import ./order { contend, has_to_wait }
 
@@ -61,9 +64,9 @@ pub fn Schedule.page_of(self, job: Job) -> Size { job.batch % @pages }
 // soon as it can, and so that no thread waits in the feed while there's other work for it.
 pub fn Schedule.ready_job(self) -> Job? {
   claim if result is some(job) {
-    job.step < @cursors.size and @is_ready(job.step) and job == @next_job(job.step)
+    job.step < @cursors.size and @may_start(job.step) and job == @next_job(job.step)
   } else {
-    every step in 0..@cursors.size { not @is_ready(step) }
+    every step in 0..@cursors.size { not @may_start(step) }
   }
 
   for step in reverse 0..@cursors.size {
@@ -73,7 +76,20 @@ pub fn Schedule.ready_job(self) -> Job? {
   none
 }
 
+// The feed needs a free page, and any other step needs those that it waits for to be ahead of it.
+spec fn Schedule.may_start(self, step: Size) -> Bool {
+  step < @cursors.size
+    and not @cursors[step].is_busy
+    and @is_wanted(Job { batch: @cursors[step].next, step })
+    and (step > 0 or @cursors[0].next < @cursors[@cursors.size - 1].next + @pages)
+    and every earlier in 0..step {
+      if has_to_wait(@steps, step, earlier) { @cursors[earlier].next > @cursors[step].next }
+    }
+}
+
 fn Schedule.is_ready(self, step: Size) -> Bool {
+  claim result == @may_start(step)
+
   cursor = @cursors[step]
   if cursor.is_busy or not @is_wanted(@next_job(step)) { return false }
   if step == 0 {

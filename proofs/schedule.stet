@@ -1,0 +1,106 @@
+// What can never happen under a schedule, in whatever order its jobs start and end.
+
+part of schedule
+
+// Two jobs never work on the same bytes at once if either writes them.
+pub proof fn writers_work_alone(schedule: Schedule, a: Job, b: Job, column: Size) {
+  require schedule.is_running(a), schedule.is_running(b), a != b
+  require schedule.page_of(a) == schedule.page_of(b)
+  require schedule.steps[a.step].writes.has(column)
+  claim not schedule.steps[b.step].reads.has(column)
+  claim not schedule.steps[b.step].writes.has(column)
+
+  within_a_lap(schedule, a.step)
+  within_a_lap(schedule, b.step)
+  prove a.batch == b.batch
+  prove has_to_wait(schedule.steps, a.step, b.step)
+    or has_to_wait(schedule.steps, b.step, a.step)
+    or not (contend(schedule.steps[a.step], schedule.steps[b.step])
+      or contend(schedule.steps[b.step], schedule.steps[a.step]))
+}
+
+// A page is reused only after every step has finished with the batches that it held before.
+pub proof fn pages_are_finished_with(schedule: Schedule, job: Job, former: Job) {
+  require schedule.is_running(job), former.step < schedule.steps.size
+  require former.batch < job.batch, schedule.page_of(former) == schedule.page_of(job)
+  claim schedule.has_finished(former)
+
+  within_a_lap(schedule, job.step)
+  within_a_lap(schedule, former.step)
+}
+
+// Where two steps contend, they take each batch in the order that they were declared.
+pub proof fn order_is_kept(schedule: Schedule, earlier: Job, later: Job) {
+  require earlier.batch == later.batch, earlier.step < later.step < schedule.steps.size
+  require contend(schedule.steps[earlier.step], schedule.steps[later.step])
+  claim if schedule.is_running(later) or schedule.has_finished(later) {
+    schedule.has_finished(earlier)
+  }
+
+  prove has_to_wait(schedule.steps, later.step, earlier.step)
+}
+
+// A run isn't over while a job before its stop is unfinished.
+pub proof fn no_job_is_dropped(schedule: Schedule, job: Job) {
+  require schedule.is_over(), job.step < schedule.steps.size
+  claim schedule.stop is some(stop) and if job.is_before(stop) { schedule.has_finished(job) }
+}
+
+// Until the run is over, some job is running or can start.
+pub proof fn is_never_stuck(schedule: Schedule) {
+  require not schedule.is_over()
+  require every job: Job { not schedule.is_running(job) }
+  claim schedule.ready_job() is not none
+
+  prove every step in 0..schedule.cursors.size { not schedule.cursors[step].is_busy } by {
+    prove not schedule.is_running(schedule.next_job(step))
+  }
+
+  prove every step in 0..schedule.cursors.size {
+    if schedule.is_wanted(schedule.next_job(step)) { schedule.ready_job() is not none }
+  } by {
+    within_a_lap(schedule, step)
+    last = schedule.cursors.size - 1
+    if schedule.is_wanted(schedule.next_job(step)) {
+      hindmost_can_move(
+        schedule,
+        if schedule.cursors[step].next == schedule.cursors[last].next { step } else { last },
+      )
+    }
+  }
+}
+
+// Every cursor is between the drain's and a lap ahead of it.
+proof fn within_a_lap(schedule: Schedule, step: Size) {
+  require step < schedule.cursors.size
+
+  spec drained = schedule.cursors[schedule.cursors.size - 1].next
+  claim drained <= schedule.cursors[step].next
+  claim schedule.cursors[step].started() <= drained + schedule.pages
+
+  prove step == 0 or has_to_wait(schedule.steps, step, 0)
+  prove step == schedule.steps.size - 1
+    or has_to_wait(schedule.steps, schedule.steps.size - 1, step)
+}
+
+// Of the cursors that are level with the drain's, the first has nothing to wait for.
+proof fn hindmost_can_move(schedule: Schedule, step: Size) {
+  require step < schedule.cursors.size, schedule.is_wanted(schedule.next_job(step))
+
+  spec drained = schedule.cursors[schedule.cursors.size - 1].next
+
+  require schedule.cursors[step].next == drained
+  require every cursor in schedule.cursors { not cursor.is_busy }
+
+  claim schedule.ready_job() is not none
+
+  decreases step
+
+  waits_for = schedule.cursors[step].waits_for
+  if waits_for.first_where(earlier => schedule.cursors[earlier].next <= drained) is some(earlier) {
+    within_a_lap(schedule, earlier)
+    hindmost_can_move(schedule, earlier)
+  } else {
+    prove schedule.may_start(step)
+  }
+}
