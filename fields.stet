@@ -45,10 +45,47 @@ Problem is Shown {
   }
 }
 
+// Whether the feed or one of these stages writes a field.
+spec fn is_filled(fields: [Declared], stages: [Stage], number: Int) -> Bool {
+  0 <= number < fields.size
+    and (fields[number].kind == :input or any stage in stages { lists(stage.writes, number) })
+}
+
+pub spec fn lists(fields: [Field], number: Int) -> Bool {
+  any field in fields { field.number == number }
+}
+
+spec fn may_come_next(fields: [Declared], earlier: [Stage], stage: Stage) -> Bool {
+  (every other in earlier { other.name != stage.name })
+    and (every field in stage.writes { is_declared(fields, field) })
+    and every field in stage.reads {
+      is_declared(fields, field) and is_filled(fields, earlier, field.number)
+    }
+}
+
+// The stages have different names, list only declared fields, and read none before it's written.
+// Every field gets written.
+pub spec fn is_sound(fields: [Declared], stages: [Stage]) -> Bool {
+  (every position, stage in stages { may_come_next(fields, stages[..position], stage) })
+    and every number in 0..fields.size { is_filled(fields, stages, number) }
+}
+
 // Fails with the first problem in the stages' order, if there is one.
 pub fn check(fields: [Declared], stages: [Stage]) fails Problem {
+  claim succeeds == is_sound(fields, stages)
+
   var names = Set<Text>(), is_written = fields.map(field => field.kind == :input)
-  for stage in stages {
+  for position, stage in stages {
+    invariant every at in 0..position { may_come_next(fields, stages[..at], stages[at]) }
+    invariant every name: Text {
+      names.has(name) == any other in stages[..position] { other.name == name }
+    }
+
+    invariant is_written.size == fields.size
+    invariant every number in 0..fields.size {
+      is_written[number] == is_filled(fields, stages[..position], number)
+    }
+
     // A report couldn't say which of the two is the slowest.
     if names.has(stage.name) { fail :duplicate_stage(stage.name) }
     names.add(stage.name)
@@ -60,7 +97,14 @@ pub fn check(fields: [Declared], stages: [Stage]) fails Problem {
       }
     }
 
-    for field in stage.writes {
+    for at, field in stage.writes {
+      invariant is_written.size == fields.size
+      invariant every done in stage.writes[..at] { is_declared(fields, done) }
+      invariant every number in 0..fields.size {
+        is_written[number]
+          == (is_filled(fields, stages[..position], number) or lists(stage.writes[..at], number))
+      }
+
       if not is_declared(fields, field) { fail :foreign_field(stage.name) }
       is_written[field.number] = true
     }
@@ -73,8 +117,23 @@ fn is_declared(fields: [Declared], field: Field) -> Bool {
   field.number < fields.size and fields[field.number].width == field.width
 }
 
+// A field that's in both of a stage's lists counts as written.
+spec fn Access.is_of(self, stage: Stage) -> Bool {
+  every number: Size {
+    @writes.has(number) == lists(stage.writes, number)
+      and @reads.has(number) == (lists(stage.reads, number) and not lists(stage.writes, number))
+  }
+}
+
 // Returns the fields that each step uses. No step has a field twice.
 pub fn steps(fields: [Declared], stages: [Stage]) -> List<Access> {
+  claim result.size == stages.size + 2
+  claim every position, stage in stages { result[position + 1].is_of(stage) }
+  claim every number, field in fields {
+    result[0].writes.has(number) == (field.kind == :input)
+      and result[stages.size + 1].reads.has(number) == (field.kind != :temporary)
+  }
+
   var feed = Access { reads: [], writes: [] }, drain = Access { reads: [], writes: [] }
   for number, field in fields {
     if field.kind == :input { feed.writes.push(number) }
@@ -88,6 +147,8 @@ pub fn steps(fields: [Declared], stages: [Stage]) -> List<Access> {
 }
 
 fn Stage.access(self) -> Access {
+  claim result.is_of(self)
+
   var access = Access { reads: [], writes: [] }
   for field in @writes { access.writes.push_unique(field.number) }
   for field in @reads {

@@ -73,6 +73,8 @@ pub type Plan<S: Owned> {
 // Checks who owns each field, and works out which stages wait for which, and which temporaries
 // share bytes.
 pub fn Graph.plan(take self) -> Plan<S> fails Problem {
+  claim succeeds == fields.is_sound(@declared, @stages)
+
   fields.check(@declared, @stages)
   steps = fields.steps(@declared, @stages)
   order = Order.new(steps)
