@@ -17,7 +17,11 @@ pub data Report {
 
 // The stage that was busy for longest, which may be the feed or the drain. A stage has one thread
 // at a time, so no number of threads makes a run shorter than this. The earliest wins a tie.
-pub fn Report.slowest(self) -> Timing { @timings[@slowest_position()] }
+pub fn Report.slowest(self) -> Timing {
+  claim @timings.has(result) and every timing in @timings { timing.busy <= result.busy }
+
+  @timings[@slowest_position()]
+}
 
 fn Report.slowest_position(self) -> Size {
   var slowest: Size = 0
