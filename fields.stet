@@ -76,12 +76,10 @@ pub fn check(fields: [Declared], stages: [Stage]) fails Problem {
 
   var names = Set<Text>(), is_written = fields.map(field => field.kind == :input)
   for position, stage in stages {
-    invariant every at in 0..position { may_come_next(fields, stages[..at], stages[at]) }
     invariant every name: Text {
       names.has(name) == any other in stages[..position] { other.name == name }
     }
 
-    invariant is_written.size == fields.size
     invariant every number in 0..fields.size {
       is_written[number] == is_filled(fields, stages[..position], number)
     }
@@ -98,8 +96,6 @@ pub fn check(fields: [Declared], stages: [Stage]) fails Problem {
     }
 
     for at, field in stage.writes {
-      invariant is_written.size == fields.size
-      invariant every done in stage.writes[..at] { is_declared(fields, done) }
       invariant every number in 0..fields.size {
         is_written[number]
           == (is_filled(fields, stages[..position], number) or lists(stage.writes[..at], number))

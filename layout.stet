@@ -103,11 +103,6 @@ fn life_of(fields: [Declared], steps: [Access], field: Size) -> Life {
 
   var users = List<Size>()
   for step, access in steps {
-    invariant every user in users { users[0] <= user < step }
-    invariant every done in 0..step {
-      if touches(steps[done], field) { users.has(done) }
-    }
-
     if access.uses(field) { users.push(step) }
   }
 

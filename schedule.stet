@@ -43,7 +43,9 @@ pub type Schedule {
     }
   }
   // The feed is at most a lap ahead of the drain.
-  claim @cursors[0].started() <= @cursors[@cursors.size - 1].next + @pages
+  claim @cursors[0].started() <= @drained() + @pages
+
+spec fn Schedule.drained(self) -> Int { @cursors[@cursors.size - 1].next }
 
 pub spec fn Schedule.has_finished(self, job: Job) -> Bool {
   job.step < @cursors.size and job.batch < @cursors[job.step].next
@@ -81,7 +83,7 @@ spec fn Schedule.may_start(self, step: Size) -> Bool {
   step < @cursors.size
     and not @cursors[step].is_busy
     and @is_wanted(Job { batch: @cursors[step].next, step })
-    and (step > 0 or @cursors[0].next < @cursors[@cursors.size - 1].next + @pages)
+    and (step > 0 or @cursors[0].next < @drained() + @pages)
     and every earlier in 0..step {
       if has_to_wait(@steps, step, earlier) { @cursors[earlier].next > @cursors[step].next }
     }

@@ -10,13 +10,11 @@ pub proof fn writers_work_alone(schedule: Schedule, a: Job, b: Job, column: Size
   claim not schedule.steps[b.step].reads.has(column)
   claim not schedule.steps[b.step].writes.has(column)
 
-  within_a_lap(schedule, a.step)
-  within_a_lap(schedule, b.step)
-  prove a.batch == b.batch
-  prove has_to_wait(schedule.steps, a.step, b.step)
-    or has_to_wait(schedule.steps, b.step, a.step)
-    or not (contend(schedule.steps[a.step], schedule.steps[b.step])
-      or contend(schedule.steps[b.step], schedule.steps[a.step]))
+  // Jobs on one page have the same batch, so one of these steps would have waited for the other.
+  prove a.batch == b.batch by {
+    within_a_lap(schedule, a.step)
+    within_a_lap(schedule, b.step)
+  }
 }
 
 // A page is reused only after every step has finished with the batches that it held before.
@@ -24,9 +22,6 @@ pub proof fn pages_are_finished_with(schedule: Schedule, job: Job, former: Job) 
   require schedule.is_running(job), former.step < schedule.steps.size
   require former.batch < job.batch, schedule.page_of(former) == schedule.page_of(job)
   claim schedule.has_finished(former)
-
-  within_a_lap(schedule, job.step)
-  within_a_lap(schedule, former.step)
 }
 
 // Where two steps contend, they take each batch in the order that they were declared.
@@ -36,8 +31,6 @@ pub proof fn order_is_kept(schedule: Schedule, earlier: Job, later: Job) {
   claim if schedule.is_running(later) or schedule.has_finished(later) {
     schedule.has_finished(earlier)
   }
-
-  prove has_to_wait(schedule.steps, later.step, earlier.step)
 }
 
 // A run isn't over while a job before its stop is unfinished.
@@ -56,47 +49,33 @@ pub proof fn is_never_stuck(schedule: Schedule) {
     prove not schedule.is_running(schedule.next_job(step))
   }
 
+  // If any job is still wanted, so is one on the oldest batch in the ring.
   prove every step in 0..schedule.cursors.size {
     if schedule.is_wanted(schedule.next_job(step)) { schedule.ready_job() is not none }
   } by {
     within_a_lap(schedule, step)
-    last = schedule.cursors.size - 1
-    if schedule.is_wanted(schedule.next_job(step)) {
-      hindmost_can_move(
-        schedule,
-        if schedule.cursors[step].next == schedule.cursors[last].next { step } else { last },
-      )
-    }
+    is_level = schedule.cursors[step].next == schedule.drained()
+    hindmost_can_move(schedule, if is_level { step } else { schedule.cursors.size - 1 })
   }
 }
 
 // Every cursor is between the drain's and a lap ahead of it.
 proof fn within_a_lap(schedule: Schedule, step: Size) {
   require step < schedule.cursors.size
-
-  spec drained = schedule.cursors[schedule.cursors.size - 1].next
-  claim drained <= schedule.cursors[step].next
-  claim schedule.cursors[step].started() <= drained + schedule.pages
-
-  prove step == 0 or has_to_wait(schedule.steps, step, 0)
-  prove step == schedule.steps.size - 1
-    or has_to_wait(schedule.steps, schedule.steps.size - 1, step)
+  claim schedule.drained() <= schedule.cursors[step].next
+  claim schedule.cursors[step].started() <= schedule.drained() + schedule.pages
 }
 
 // Of the cursors that are level with the drain's, the first has nothing to wait for.
 proof fn hindmost_can_move(schedule: Schedule, step: Size) {
   require step < schedule.cursors.size, schedule.is_wanted(schedule.next_job(step))
-
-  spec drained = schedule.cursors[schedule.cursors.size - 1].next
-
-  require schedule.cursors[step].next == drained
+  require schedule.cursors[step].next == schedule.drained()
   require every cursor in schedule.cursors { not cursor.is_busy }
-
   claim schedule.ready_job() is not none
 
   decreases step
 
-  waits_for = schedule.cursors[step].waits_for
+  (waits_for, drained) = (schedule.cursors[step].waits_for, schedule.drained())
   if waits_for.first_where(earlier => schedule.cursors[earlier].next <= drained) is some(earlier) {
     within_a_lap(schedule, earlier)
     hindmost_can_move(schedule, earlier)
