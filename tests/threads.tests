@@ -153,3 +153,21 @@ test "a feed that claims more records than there are slots panics" {
     )
   }) fails tasks.StopReport { .. }
 }
+
+test "a stage's panic ends the run, even if only its own thread is isolated"
+    with Timed = timed(readers(2)) {
+  sim.allow_panics(1)
+  expect cores.each(
+    each(1..=4),
+    _ => tasks.isolated(
+      () => stagering.serve(
+        Timed,
+        feed: (edit _, edit writes) => feed_batches(100, writes),
+        work: (edit stage, reads, edit _) => if stage == 1 and reads.first > 0 { panic("a bug") },
+        drain: (edit _, _) => {},
+      )
+    ),
+  ) fails tasks.StopReport { .. }
+
+  expect Timed.collect() fails Unfinished {}
+}
