@@ -44,6 +44,7 @@ pub type Schedule {
   }
   // The feed is at most a lap ahead of the drain.
   claim @cursors[0].started() <= @drained() + @pages
+  claim every method { @steps == old @steps and @pages == old @pages }
 
 spec fn Schedule.drained(self) -> Int { @cursors[@cursors.size - 1].next }
 
@@ -109,7 +110,7 @@ fn Schedule.is_wanted(self, job: Job) -> Bool {
 
 // Claims a job, if there's one that can start.
 pub fn Schedule.start(edit self) -> Job? {
-  claim result == (old self).ready_job()
+  claim result == (old self).ready_job() and @stop == old @stop
   claim if result is some(job) { not (old self).is_running(job) and not @has_finished(job) }
   claim every job: Job {
     @is_running(job) == ((old self).is_running(job) or result == job)
@@ -129,6 +130,8 @@ pub fn Schedule.is_running(self, job: Job) -> Bool {
 // Moves a step's cursor past the batch that it was working on.
 pub fn Schedule.finish(edit self, job: Job) {
   require @is_running(job)
+
+  claim @stop == old @stop
   claim every other: Job {
     @is_running(other) == ((old self).is_running(other) and other != job)
   }
