@@ -15,3 +15,18 @@
 5. A stage that reads a field which nothing has written is refused before any thread starts.
 6. My records stay put: handing a batch from stage to stage never copies it.
 7. The ring never gets stuck while there's work left.
+
+## Other rules
+- Stages that share no written field are in no order, and nor are their other effects, such as
+  printing. To order two, have the first write a field that the second reads.
+- A field of another graph is refused, unless this graph has one of the same width in the same
+  position. Then it stands for that one.
+- A temporary takes over the whole of another's bytes. Two narrow ones never split a wide one.
+- The feed may fill only part of a batch. That batch goes round as it is, and the input goes on.
+- When a run fails, stages may already have worked on later batches.
+- Canceling one thread's `serve`, or its deadline passing, stops the whole ring with `Canceled`.
+- A program that contains a stage's panic has to cancel the ring's other threads, or they wait for
+  that stage for ever. `cores.each` does so if the failure is passed on to it.
+- Rule 6 doesn't hold if `serve` is called in a server's request, a pool task or `tasks.isolated`.
+  There Stet's runtime copies the columns that a stage writes. The results are the same.
+- A report times the feed and the drain too, and a stage's time includes any waits inside it.
