@@ -12,6 +12,7 @@ pub proof fn writers_work_alone(schedule: Schedule, a: Job, b: Job, column: Size
 
   // Jobs on one page have the same batch, so one of these steps would have waited for the other.
   prove a.batch == b.batch by {
+    // Both are less than a lap ahead of the drain.
     within_a_lap(schedule, a.step)
     within_a_lap(schedule, b.step)
   }
@@ -49,12 +50,14 @@ pub proof fn is_never_stuck(schedule: Schedule) {
     prove not schedule.is_running(schedule.next_job(step))
   }
 
-  // If any job is still wanted, so is one on the oldest batch in the ring.
   prove every step in 0..schedule.cursors.size {
     if schedule.is_wanted(schedule.next_job(step)) { schedule.ready_job() is not none }
   } by {
+    // If any job is still wanted, so is one on the oldest batch in the ring.
     within_a_lap(schedule, step)
     is_level = schedule.cursors[step].next == schedule.drained()
+
+    // That's this step's job, or else the drain's.
     hindmost_can_move(schedule, if is_level { step } else { schedule.cursors.size - 1 })
   }
 }
