@@ -13,15 +13,20 @@ fn fixture(width: fields.Width, size: Size = 3) -> Fixture {
   a = fields.add(edit declared, "a", :input, width)
   b = fields.add(edit declared, "b", :input, width)
   page.size = size
-  page.lend(write_both, own_columns, edit loan)
+  page.lend(write_both, edit loan)
+  loan.exchange(write_both, own_columns)
   for field in own_columns { loan.zero(field, width) }
   Fixture { a, b, page, loan }
 }
 
-fn Fixture.hand_to_reader(edit self) {
-  @page.take_back(write_both, own_columns, edit @loan)
-  @page.lend(read_first, own_columns, edit @loan)
+fn Fixture.hand_over(edit self, from: Access, to: Access) {
+  @loan.exchange(from, own_columns)
+  @page.take_back(from, edit @loan)
+  @page.lend(to, edit @loan)
+  @loan.exchange(to, own_columns)
 }
+
+fn Fixture.hand_to_reader(edit self) { @hand_over(write_both, read_first) }
 
 test "a number of any width reads back, and leaves its neighbors alone" {
   width = each(1..=8)
@@ -44,7 +49,7 @@ test "a column has each record's bytes in turn" {
   it.loan.writes.bytes(it.a, 1).copy_from("xy")
   it.loan.writes.column(it.a)[5] = '!'
   expect it.loan.writes.column(it.b) == "------".bytes
-  it.loan.shorten(1, 2, 1)
+  it.loan.shorten(1, 1)
   expect it.loan.writes.column(it.b) == "--".bytes
   it.hand_to_reader()
   expect it.loan.reads.column(it.a) == "aaxyc!".bytes
@@ -54,8 +59,7 @@ test "lending a page copies none of it" {
   var it = fixture(8, size: 100_000)
   allocated = sim.bytes_allocated(() => {
     it.hand_to_reader()
-    it.page.take_back(read_first, own_columns, edit it.loan)
-    it.page.lend(write_both, own_columns, edit it.loan)
+    it.hand_over(read_first, write_both)
     it.loan.zero(0, 8)
   })
 

@@ -115,7 +115,7 @@ internal fn Ring.start(edit self, edit loan: Loan) -> Turn<S, Source, Sink>? {
   job = try @schedule.start()
   edit page = @pages[@schedule.page_of(job)]
   if job.step == 0 { (page.first, page.size) = (@records_fed, @batch_size) }
-  page.lend(@route.steps[job.step], @route.layout.column_of, edit loan)
+  page.lend(@schedule.steps[job.step], edit loan)
   :work(job, @states[job.step].take() else panic("a step has one job at a time"))
 }
 
@@ -123,7 +123,7 @@ internal fn Ring.finish(edit self, done: Done, take state: State<S, Source, Sink
     uses tasks {
   job = done.job
   edit page = @pages[@schedule.page_of(job)]
-  page.take_back(@route.steps[job.step], @route.layout.column_of, edit loan)
+  page.take_back(@schedule.steps[job.step], edit loan)
   @states[job.step] = state
   if done.size is some(size) and size > 0 {
     page.size = size
@@ -164,6 +164,7 @@ fn do_jobs<S: Owned, Source: Owned, Sink: Owned, E>(
     match changed.wait_for_item(() => ring.start(edit loan)) {
       :ok(:work(job, taken)) => {
         var state = taken
+        loan.exchange(route.steps[job.step], route.layout.column_of)
         start = Clock.monotonic()
         size: Size? = do_job(route, job.step, edit state, edit loan, perform) catch problem {
           failure = (job, problem)
@@ -171,6 +172,7 @@ fn do_jobs<S: Owned, Source: Owned, Sink: Owned, E>(
         }
 
         done = Done { job, size, start, end: Clock.monotonic() }
+        loan.exchange(route.steps[job.step], route.layout.column_of)
 
         // A job that was cut short may look finished, as when a feed's read gets nothing.
         if not tasks.yield_now() { ring.cancel() }
@@ -203,7 +205,7 @@ fn do_job<T: Owned, E>(
   size = perform(edit state, loan.reads, edit loan.writes)
   if size > loan.writes.size { panic("the feed returned more records than a batch holds") }
   if size < loan.writes.size {
-    for field in written { loan.shorten(field, route.declared[field].width, size) }
+    for field in written { loan.shorten(field, size) }
   }
 
   size
