@@ -6,7 +6,9 @@
 part of stagering
 
 import tasks
-import ./batch { Loan, Page }
+import ./batch { Loan }
+import ./crew { Crew }
+import ./pages { Pages }
 import ./fields { Access, Declared }
 import ./schedule { Job, Schedule }
 
@@ -35,21 +37,31 @@ type Route { declared: List<Declared>, steps: List<Access>, layout: Layout }
 // What a step keeps from one batch to the next.
 type State<S, Source, Sink> = source(Source) | stage(S) | sink(Sink)
 
-// A job comes with its step's state. A run is over once it has done every job before its stop.
-type Turn<S, Source, Sink> = work(Job, State<S, Source, Sink>) | over(stop: Job) | canceled
+// What goes with a step from thread to thread.
+data Kit<S, Source, Sink> { state: State<S, Source, Sink>? = none, busy: Duration = 0s }
+
+// A run is over once it has done every job before its stop.
+type Turn = work(Job) | over(stop: Job) | canceled
 
 // How a job went. `size` is how many records its batch has, which is none if the job failed.
 data Done { job: Job, size: Size?, start: MonotonicTime, end: MonotonicTime }
+
+// What a thread has taken from the ring, and has to hand back. `kits` goes by step.
+data Hands<S, Source, Sink> {
+  thread: Size,
+  loan: Loan,
+  kits: List<Kit<S, Source, Sink>>,
+  done: Done? = none,
+}
 
 // The records, the cursors and the stages' states. Make a locked port from it, and have each thread
 // pass that to `serve`.
 pub port type Ring<S: Owned, Source: Owned = (), Sink: Owned = ()> {
   route: Route,
-  batch_size: Size,
   schedule: Schedule,
-  pages: List<Page>,
-  states: List<State<S, Source, Sink>?>,
-  changed: tasks.Notify,
+  pages: Pages,
+  kits: List<Kit<S, Source, Sink>>,
+  crew: Crew = Crew.new(),
   has_failed: Bool = false,
   is_canceled: Bool = false,
   records_fed: Size = 0,
@@ -61,24 +73,28 @@ pub port type Ring<S: Owned, Source: Owned = (), Sink: Owned = ()> {
 fn new_ring<S: Owned, Source: Owned, Sink: Owned>(
   take route: Route,
   names: [Text],
-  take states: List<State<S, Source, Sink>?>,
+  take states: List<State<S, Source, Sink>>,
   options: Options,
-) -> Ring<S, Source, Sink> uses tasks {
+) -> Ring<S, Source, Sink> {
   schedule = Schedule.new(route.steps.map(step => route.layout.columns(step)), options.batches)
-  pages = List.filled_by(options.batches, _ => Page.new(route.layout.widths, options.batch_size))
+  var kits = List<Kit<S, Source, Sink>>()
+  for state in take states { kits.push(Kit { state }) }
+  pages = Pages.new(route.layout.widths, options.batch_size, options.batches)
   Ring {
     route,
-    batch_size: options.batch_size,
     schedule,
     pages,
-    states,
-    changed: tasks.Notify.new(),
+    kits,
     totals: Report { timings: names.map(name => Timing { name }) },
   }
 }
 
 // Where the time has gone so far. It can be called while the ring runs, and however that ended.
-pub fn Ring.report(self) -> Report { @totals }
+pub fn Ring.report(self) -> Report {
+  var totals = @totals
+  for step, kit in @kits { totals.timings[step].busy = kit.busy }
+  totals
+}
 
 // Takes the states out of a ring that has drained all of its input. It fails if the ring is still
 // running, has failed or was canceled, or if they've been taken already.
@@ -86,8 +102,8 @@ pub fn Ring.collect(edit self) -> Finished<S, Source, Sink> fails Unfinished {
   if @has_failed or @is_canceled or not @schedule.is_over() { fail Unfinished {} }
 
   var source: Source? = none, stages = List<S>(), sink: Sink? = none
-  for edit resting in @states {
-    state = resting.take() else fail Unfinished {}
+  for edit kit in @kits {
+    state = kit.state.take() else fail Unfinished {}
     match take state {
       :source(it) => source = it
       :stage(it) => stages.push(it)
@@ -102,35 +118,99 @@ pub fn Ring.collect(edit self) -> Finished<S, Source, Sink> fails Unfinished {
   }
 }
 
-// What a thread needs to know outside the lock.
-internal fn Ring.briefing(self) -> (Route, tasks.Notify) { (@route, @changed) }
+// Returns the thread's number, and what it needs to know outside the lock.
+internal fn Ring.join(edit self, bell: tasks.Notify) -> (Size, Route) { (@crew.join(bell), @route) }
 
-// Returns none if the thread has to wait.
-internal fn Ring.start(edit self, edit loan: Loan) -> Turn<S, Source, Sink>? {
+// Takes back a thread's last job, and gives it the next. Returns none if it has to wait.
+internal fn Ring.trade(edit self, edit hands: Hands<S, Source, Sink>) -> Turn? uses tasks {
+  @take_back(edit hands)
   if @is_canceled { return :canceled }
-  if @schedule.is_over() {
-    return :over(@schedule.stop else panic("only a stop ends a run"))
+  if @schedule.stop is some(stop) and @schedule.is_over() {
+    @crew.wake_all()
+    return :over(stop)
   }
 
-  job = try @schedule.start()
-  edit page = @pages[@schedule.page_of(job)]
-  if job.step == 0 { (page.first, page.size) = (@records_fed, @batch_size) }
-  page.lend(@schedule.steps[job.step], edit loan)
-  :work(job, @states[job.step].take() else panic("a step has one job at a time"))
+  var turn: Turn? = none
+  if @step_for(hands.thread) is some(step) { turn = :work(@hand_out(step, edit hands)) }
+  @wake_for_ready_jobs()
+
+  // This comes last, since a thread would miss a wake from itself.
+  if turn is none { @crew.set_idle(hands.thread) }
+  turn
 }
 
-internal fn Ring.finish(edit self, done: Done, take state: State<S, Source, Sink>, edit loan: Loan)
-    uses tasks {
+internal fn Ring.cancel(edit self, edit hands: Hands<S, Source, Sink>) uses tasks {
+  @is_canceled = true
+  @take_back(edit hands)
+  @crew.wake_all()
+}
+
+// A thread stays with its batch, which is in its cache. Otherwise later steps come first, so that a
+// batch leaves the ring as soon as it can, and no thread waits in the feed while there's other
+// work.
+fn Ring.step_for(self, thread: Size) -> Size? {
+  var latest: Size? = none
+  for step in reverse 0..@kits.size {
+    if not @schedule.is_ready(step) { continue }
+    carrier = @carrier(step)
+    if carrier == thread { return step }
+    if latest is none and not (carrier is some(other) and @crew.is_idle(other)) { latest = step }
+  }
+
+  latest
+}
+
+// The thread that last worked on a ready step's batch, unless it has gone on to another.
+fn Ring.carrier(self, step: Size) -> Size? {
+  if step == 0 { return none }
+  job = @schedule.next_job(step)
+  thread = @pages.carrier(@schedule.page_of(job))
+  if @crew.batch_of(thread) == job.batch { thread } else { none }
+}
+
+fn Ring.wake_for_ready_jobs(edit self) uses tasks {
+  for step in reverse 0..@kits.size {
+    if not @crew.has_idle() { return }
+    if not @schedule.is_ready(step) { continue }
+    if @carrier(step) is some(carrier) and @crew.is_idle(carrier) {
+      @crew.wake(carrier)
+    } else if @crew.latest_idle(_ => true) is some(thread) {
+      @crew.wake(thread)
+    }
+  }
+}
+
+fn Ring.hand_out(edit self, step: Size, edit hands: Hands<S, Source, Sink>) -> Job {
+  // allow(slow-guard): it only looks at the steps that this one waits for.
+  job = @schedule.start(step)
+  place = @schedule.page_of(job)
+  if step == 0 { @pages.open(place, hands.thread, @crew.size()) }
+  @pages.carrier(place) = hands.thread
+  @crew.set_working(hands.thread, job.batch)
+
+  batch_size = @pages.batch_size
+  edit page = @pages.page(place)
+  if step == 0 { (page.first, page.size) = (@records_fed, batch_size) }
+  page.lend(@schedule.steps[step], edit hands.loan)
+  swap(edit hands.kits[step].state, edit @kits[step].state)
+  job
+}
+
+fn Ring.take_back(edit self, edit hands: Hands<S, Source, Sink>) {
+  done = hands.done.take() else return
   job = done.job
-  edit page = @pages[@schedule.page_of(job)]
-  page.take_back(@schedule.steps[job.step], edit loan)
-  @states[job.step] = state
+  place = @schedule.page_of(job)
+  edit page = @pages.page(place)
+  page.take_back(@schedule.steps[job.step], edit hands.loan)
+  swap(edit hands.kits[job.step].state, edit @kits[job.step].state)
+  @kits[job.step].busy += hands.kits[job.step].busy
   if done.size is some(size) and size > 0 {
     page.size = size
     if job.step == 0 { @records_fed += size }
-    if job.step == @states.size - 1 {
+    if job.step == @kits.size - 1 {
       @totals.records += size
       @totals.batches += 1
+      @pages.close(place)
     }
 
     @schedule.finish(job)
@@ -141,13 +221,6 @@ internal fn Ring.finish(edit self, done: Done, take state: State<S, Source, Sink
 
   @began = min(@began, done.start)
   @totals.elapsed = max(@totals.elapsed, done.end - @began)
-  @totals.timings[job.step].busy += done.end - done.start
-  @changed.wake_all()
-}
-
-internal fn Ring.cancel(edit self) uses tasks {
-  @is_canceled = true
-  @changed.wake_all()
 }
 
 // Does jobs until the run is over. `perform` returns how many records its batch has, which is up to
@@ -158,12 +231,15 @@ fn do_jobs<S: Owned, Source: Owned, Sink: Owned, E>(
   ring: port Ring<S, Source, Sink>,
   perform: fn(edit State<S, Source, Sink>, Reads, edit Writes) -> Size fails E,
 ) fails E | Canceled uses tasks, Clock.monotonic {
-  (route, changed) = ring.briefing()
-  var loan = Loan.new(route.declared.size), failure: (Job, E)? = none
+  bell = tasks.Notify.new()
+  (thread, route) = ring.join(bell)
+  kits = route.steps.map(_ => Kit<S, Source, Sink> {})
+  var hands = Hands { thread, loan: Loan.new(route.declared.size), kits }, failure: (Job, E)? = none
   loop {
-    match changed.wait_for_item(() => ring.start(edit loan)) {
-      :ok(:work(job, taken)) => {
-        var state = taken
+    match bell.wait_for_item(() => ring.trade(edit hands)) {
+      :ok(:work(job)) => {
+        edit loan = hands.loan
+        edit state = hands.kits[job.step].state else panic("a step has one job at a time")
         loan.exchange(route.steps[job.step], route.layout.column_of)
         start = Clock.monotonic()
         size: Size? = do_job(route, job.step, edit state, edit loan, perform) catch problem {
@@ -171,19 +247,20 @@ fn do_jobs<S: Owned, Source: Owned, Sink: Owned, E>(
           none
         }
 
-        done = Done { job, size, start, end: Clock.monotonic() }
+        end = Clock.monotonic()
         loan.exchange(route.steps[job.step], route.layout.column_of)
+        hands.kits[job.step].busy = end - start
+        hands.done = Done { job, size, start, end }
 
         // A job that was cut short may look finished, as when a feed's read gets nothing.
-        if not tasks.yield_now() { ring.cancel() }
-        ring.finish(done, state, edit loan)
+        if not tasks.yield_now() { ring.cancel(edit hands) }
       }
       :ok(:over(stop)) => {
         if take failure is some((job, problem)) and job == stop { fail problem }
         return
       }
       :ok(:canceled) | :not_yet | :done => {
-        ring.cancel()
+        ring.cancel(edit hands)
         fail Canceled {}
       }
     }

@@ -63,24 +63,12 @@ pub fn Schedule.new(take steps: List<Access>, pages: Size) -> Schedule {
 
 pub fn Schedule.page_of(self, job: Job) -> Size { job.batch % @pages }
 
-// Returns a job that could start now. Later steps come first, so that a batch leaves the ring as
-// soon as it can, and so that no thread waits in the feed while there's other work for it.
-pub fn Schedule.ready_job(self) -> Job? {
-  claim if result is some(job) {
-    job.step < @cursors.size and @may_start(job.step) and job == @next_job(job.step)
-  } else {
-    every step in 0..@cursors.size { not @may_start(step) }
-  }
-
-  for step in reverse 0..@cursors.size {
-    if @is_ready(step) { return @next_job(step) }
-  }
-
-  none
+spec fn Schedule.has_ready_job(self) -> Bool {
+  any step in 0..@cursors.size { @may_start(step) }
 }
 
 // The feed needs a free page, and any other step needs those that it waits for to be ahead of it.
-spec fn Schedule.may_start(self, step: Size) -> Bool {
+pub spec fn Schedule.may_start(self, step: Size) -> Bool {
   step < @cursors.size
     and not @cursors[step].is_busy
     and @is_wanted(Job { batch: @cursors[step].next, step })
@@ -90,7 +78,7 @@ spec fn Schedule.may_start(self, step: Size) -> Bool {
     }
 }
 
-fn Schedule.is_ready(self, step: Size) -> Bool {
+pub fn Schedule.is_ready(self, step: Size) -> Bool {
   claim result == @may_start(step)
 
   cursor = @cursors[step]
@@ -102,25 +90,25 @@ fn Schedule.is_ready(self, step: Size) -> Bool {
   cursor.waits_for.all(earlier => @cursors[earlier].next > cursor.next)
 }
 
-fn Schedule.next_job(self, step: Size) -> Job { Job { batch: @cursors[step].next, step } }
+pub fn Schedule.next_job(self, step: Size) -> Job { Job { batch: @cursors[step].next, step } }
 
 fn Schedule.is_wanted(self, job: Job) -> Bool {
   if @stop is some(stop) { job.is_before(stop) } else { true }
 }
 
-// Claims a job, if there's one that can start.
-pub fn Schedule.start(edit self) -> Job? {
-  claim result == (old self).ready_job() and @stop == old @stop
-  claim if result is some(job) { not (old self).is_running(job) and not @has_finished(job) }
+// Claims a step's next job.
+pub fn Schedule.start(edit self, step: Size) -> Job {
+  require @is_ready(step)
+  claim result == (old self).next_job(step) and @stop == old @stop
+  claim not (old self).is_running(result) and not @has_finished(result)
   claim every job: Job {
     @is_running(job) == ((old self).is_running(job) or result == job)
   }
 
   claim every job: Job { @has_finished(job) == (old self).has_finished(job) }
 
-  job = try @ready_job()
-  @cursors[job.step].is_busy = true
-  job
+  @cursors[step].is_busy = true
+  @next_job(step)
 }
 
 pub fn Schedule.is_running(self, job: Job) -> Bool {

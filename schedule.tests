@@ -11,9 +11,17 @@ fn numbers(columns: [Column]) -> List<Size> { columns.map(column => Size(column)
 
 fn step(reads: [Size] = [], writes: [Size] = []) -> Access { Access { reads, writes } }
 
+fn Schedule.start_latest(edit self) -> Job? {
+  for step in reverse 0..@steps.size {
+    if @is_ready(step) { return @start(step) }
+  }
+
+  none
+}
+
 fn start_all(edit schedule: Schedule) -> List<Job> {
   var jobs = List<Job>()
-  while schedule.start() is some(job) { jobs.push(job) }
+  while schedule.start_latest() is some(job) { jobs.push(job) }
   jobs
 }
 
@@ -26,22 +34,22 @@ test "two readers start on a batch together, and a writer waits for both" {
   schedule.finish(job(0, 0))
   expect start_all(edit schedule) == [job(0, 2), job(0, 1), job(1, 0)]
   schedule.finish(job(0, 2))
-  expect schedule.start() is none
+  expect schedule.start_latest() is none
   schedule.finish(job(0, 1))
   expect start_all(edit schedule) == [job(0, 3)]
 }
 
 test "the feed fills every page, and then waits for the drain" {
   var schedule = Schedule.new([step(), step()], 3)
-  expect schedule.start() == job(0, 0)
+  expect schedule.start_latest() == job(0, 0)
   schedule.finish(job(0, 0))
-  expect schedule.start() == job(0, 1)
+  expect schedule.start_latest() == job(0, 1)
   for batch in 1..3 {
     expect start_all(edit schedule) == [job(batch, 0)]
     schedule.finish(job(batch, 0))
   }
 
-  expect schedule.start() is none
+  expect schedule.start_latest() is none
   schedule.finish(job(0, 1))
   expect start_all(edit schedule) == [job(1, 1), job(3, 0)]
 }
@@ -77,7 +85,7 @@ test "jobs keep clear of each other, and all before the stop get done" (
   var history = History { uses, pages }, given_up = List<Job>()
   for move in moves {
     match move {
-      :start => if schedule.start() is some(started) { history.start(started) }
+      :start => if schedule.start_latest() is some(started) { history.start(started) }
       :finish(pick) | :give_up(pick) => if not history.running.is_empty() {
         ended = history.running.remove(Int(pick) % history.running.size)
         if move is :give_up(_) and pick % 4 == 3 {
@@ -107,7 +115,7 @@ test "jobs keep clear of each other, and all before the stop get done" (
   }
 
   stop = given_up.min_by(it => (it.batch, it.step)) else panic("the ring stopped by itself")
-  expect schedule.stop == stop and schedule.start() is none
+  expect schedule.stop == stop and schedule.start_latest() is none
   for batch in 0..=stop.batch {
     for step in 0..if batch < stop.batch { uses.size } else { stop.step } {
       expect history.finished.has(job(batch, step))

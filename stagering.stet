@@ -108,7 +108,7 @@ pub fn Plan.ring<S: Owned, Source: Owned, Sink: Owned>(
   for stage in @graph.stages { names.push(stage.name) }
   names.push("(drain)")
 
-  var states: List<State<S, Source, Sink>?> = [:source(source)]
+  var states: List<State<S, Source, Sink>> = [:source(source)]
   for state in take @graph.states { states.push(:stage(state)) }
   states.push(:sink(sink))
 

@@ -44,14 +44,14 @@ pub proof fn no_job_is_dropped(schedule: Schedule, job: Job) {
 pub proof fn is_never_stuck(schedule: Schedule) {
   require not schedule.is_over()
   require every job: Job { not schedule.is_running(job) }
-  claim schedule.ready_job() is not none
+  claim schedule.has_ready_job()
 
   prove every step in 0..schedule.cursors.size { not schedule.cursors[step].is_busy } by {
     prove not schedule.is_running(schedule.next_job(step))
   }
 
   prove every step in 0..schedule.cursors.size {
-    if schedule.is_wanted(schedule.next_job(step)) { schedule.ready_job() is not none }
+    if schedule.is_wanted(schedule.next_job(step)) { schedule.has_ready_job() }
   } by {
     // If any job is still wanted, so is one on the oldest batch in the ring.
     within_a_lap(schedule, step)
@@ -74,7 +74,7 @@ proof fn hindmost_can_move(schedule: Schedule, step: Size) {
   require step < schedule.cursors.size, schedule.is_wanted(schedule.next_job(step))
   require schedule.cursors[step].next == schedule.drained()
   require every cursor in schedule.cursors { not cursor.is_busy }
-  claim schedule.ready_job() is not none
+  claim schedule.has_ready_job()
 
   decreases step
 

@@ -142,6 +142,17 @@ test "a run allocates its ring, and doesn't copy it" {
   expect 2_000_000 <= allocated < 3_000_000
 }
 
+test "one thread needs only one page" {
+  var graph = Graph<Int>.new()
+  _ = graph.input("raw", 1000)
+  plan = graph.plan()
+  allocated = sim.bytes_allocated(() => {
+    with Timed = timed(plan, Options { batch_size: 1000 }) { serve_batches(10, 1ms) }
+  })
+
+  expect 1_000_000 <= allocated < 2_000_000
+}
+
 test "a feed that claims more records than there are slots panics" {
   sim.allow_panics(1)
   expect tasks.isolated(() => with Timed = timed(readers(1)) {
