@@ -96,6 +96,8 @@ pub fn Loan.zero(edit self, field: Size, width: Size) {
 
 pub fn Loan.shorten(edit self, field: Size, size: Size) { @writes.columns[field].shorten(size) }
 
+pub fn Loan.resize(edit self, size: Size) { (@reads.size, @writes.size) = (size, size) }
+
 // The slots of one batch. A column is none while its writer has it.
 pub type Page { pub first: Size = 0, pub size: Size = 0, columns: List<Frozen<Column>?> }
 
@@ -103,14 +105,25 @@ pub fn Page.new(widths: [Size], batch_size: Size) -> Page {
   Page { columns: widths.map(width => some(Frozen.of(Column.with_room(batch_size * width)))) }
 }
 
+// Lends one step's columns, apart from any that the loan has already for an earlier step.
 pub fn Page.lend(edit self, columns: Access, edit loan: Loan) {
-  (loan.reads.first, loan.reads.size) = (@first, @size)
-  (loan.writes.first, loan.writes.size) = (@first, @size)
-  for column in columns.reads { loan.held[column] = @columns[column] }
-  for column in columns.writes { loan.held[column] = @columns[column].take() }
+  (loan.reads.first, loan.writes.first) = (@first, @first)
+  loan.resize(@size)
+  for column in columns.reads {
+    if loan.held[column] is none { loan.held[column] = @columns[column] }
+  }
+
+  for column in columns.writes {
+    if @columns[column] is not none { loan.held[column] = @columns[column].take() }
+  }
 }
 
 pub fn Page.take_back(edit self, columns: Access, edit loan: Loan) {
-  for column in columns.reads { loan.held[column] = none }
-  for column in columns.writes { @columns[column] = loan.held[column].take() }
+  for column in columns.reads {
+    if @columns[column] is not none { loan.held[column] = none }
+  }
+
+  for column in columns.writes {
+    if @columns[column] is none { @columns[column] = loan.held[column].take() }
+  }
 }

@@ -19,6 +19,8 @@ pub fn Pages.new(take widths: List<Size>, batch_size: Size, count: Size) -> Page
   Pages { widths, batch_size, places: List.filled(count, none) }
 }
 
+pub fn Pages.in_use(self) -> Int { @made - @spares.size }
+
 // Finds a page for a new batch, which one of `threads` threads is about to feed.
 pub fn Pages.open(edit self, place: Size, thread: Size, threads: Size) {
   if @spares.find_last_where(spare => spare.carrier == thread) is some(own) {

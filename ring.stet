@@ -8,6 +8,7 @@ part of stagering
 import tasks
 import ./batch { Loan }
 import ./crew { Crew }
+import ./pace { Pace }
 import ./pages { Pages }
 import ./fields { Access, Declared }
 import ./schedule { Job, Schedule }
@@ -40,11 +41,14 @@ type State<S, Source, Sink> = source(Source) | stage(S) | sink(Sink)
 // What goes with a step from thread to thread.
 data Kit<S, Source, Sink> { state: State<S, Source, Sink>? = none, busy: Duration = 0s }
 
-// A run is over once it has done every job before its stop.
-type Turn = work(Job) | over(stop: Job) | canceled
+// The jobs that a thread has claimed, from one step up to another.
+data Leg { batch: Size, from: Size, to: Size }
 
-// How a job went. `size` is how many records its batch has, which is none if the job failed.
-data Done { job: Job, size: Size?, start: MonotonicTime, end: MonotonicTime }
+// A run is over once it has done every job before its stop.
+type Turn = work(Leg) | over(stop: Job) | canceled
+
+// The steps before `reached` were finished. If any are left, it failed or the feed has run dry.
+data Done { leg: Leg, reached: Size, has_failed: Bool, start: MonotonicTime, end: MonotonicTime }
 
 // What a thread has taken from the ring, and has to hand back. `kits` goes by step.
 data Hands<S, Source, Sink> {
@@ -61,6 +65,7 @@ pub port type Ring<S: Owned, Source: Owned = (), Sink: Owned = ()> {
   schedule: Schedule,
   pages: Pages,
   kits: List<Kit<S, Source, Sink>>,
+  pace: Pace,
   crew: Crew = Crew.new(),
   has_failed: Bool = false,
   is_canceled: Bool = false,
@@ -85,6 +90,7 @@ fn new_ring<S: Owned, Source: Owned, Sink: Owned>(
     schedule,
     pages,
     kits,
+    pace: Pace.new(names.size, options.batches),
     totals: Report { timings: names.map(name => Timing { name }) },
   }
 }
@@ -121,7 +127,7 @@ pub fn Ring.collect(edit self) -> Finished<S, Source, Sink> fails Unfinished {
 // Returns the thread's number, and what it needs to know outside the lock.
 internal fn Ring.join(edit self, bell: tasks.Notify) -> (Size, Route) { (@crew.join(bell), @route) }
 
-// Takes back a thread's last job, and gives it the next. Returns none if it has to wait.
+// Takes back a thread's last leg, and gives it the next. Returns none if it has to wait.
 internal fn Ring.trade(edit self, edit hands: Hands<S, Source, Sink>) -> Turn? uses tasks {
   @take_back(edit hands)
   if @is_canceled { return :canceled }
@@ -152,12 +158,20 @@ fn Ring.step_for(self, thread: Size) -> Size? {
   var latest: Size? = none
   for step in reverse 0..@kits.size {
     if not @schedule.is_ready(step) { continue }
-    carrier = @carrier(step)
-    if carrier == thread { return step }
-    if latest is none and not (carrier is some(other) and @crew.is_idle(other)) { latest = step }
+    if @carrier(step) == thread { return step }
+    if latest is none and @may_take(thread, step) { latest = step }
   }
 
   latest
+}
+
+// Whether a thread may start a ready step on a batch that isn't its own.
+fn Ring.may_take(self, thread: Size, step: Size) -> Bool {
+  if @carrier(step) is some(carrier) { return not (@pace.is_light or @crew.is_idle(carrier)) }
+  if step > 0 or not @pace.is_light { return true }
+
+  has_batch = @crew.batch_of(thread) is some(batch) and batch >= @totals.batches
+  not has_batch and @pages.in_use() < @pace.depth
 }
 
 // The thread that last worked on a ready step's batch, unless it has gone on to another.
@@ -174,53 +188,62 @@ fn Ring.wake_for_ready_jobs(edit self) uses tasks {
     if not @schedule.is_ready(step) { continue }
     if @carrier(step) is some(carrier) and @crew.is_idle(carrier) {
       @crew.wake(carrier)
-    } else if @crew.latest_idle(_ => true) is some(thread) {
+    } else if @crew.latest_idle(thread => @may_take(thread, step)) is some(thread) {
       @crew.wake(thread)
     }
   }
 }
 
-fn Ring.hand_out(edit self, step: Size, edit hands: Hands<S, Source, Sink>) -> Job {
+fn Ring.hand_out(edit self, from: Size, edit hands: Hands<S, Source, Sink>) -> Leg {
   // allow(slow-guard): it only looks at the steps that this one waits for.
-  job = @schedule.start(step)
+  job = @schedule.start(from)
+  var last = copy job
+  while last.step + 1 < @pace.leg_end(from) and @schedule.extend(last) { last.step += 1 }
+
   place = @schedule.page_of(job)
-  if step == 0 { @pages.open(place, hands.thread, @crew.size()) }
+  if from == 0 { @pages.open(place, hands.thread, @crew.size()) }
   @pages.carrier(place) = hands.thread
   @crew.set_working(hands.thread, job.batch)
 
   batch_size = @pages.batch_size
   edit page = @pages.page(place)
-  if step == 0 { (page.first, page.size) = (@records_fed, batch_size) }
-  page.lend(@schedule.steps[step], edit hands.loan)
-  swap(edit hands.kits[step].state, edit @kits[step].state)
-  job
+  if from == 0 { (page.first, page.size) = (@records_fed, batch_size) }
+  for step in from..=last.step {
+    page.lend(@schedule.steps[step], edit hands.loan)
+    swap(edit hands.kits[step].state, edit @kits[step].state)
+  }
+
+  Leg { batch: job.batch, from, to: last.step + 1 }
 }
 
 fn Ring.take_back(edit self, edit hands: Hands<S, Source, Sink>) {
   done = hands.done.take() else return
-  job = done.job
-  place = @schedule.page_of(job)
+  Leg { batch, from, to } = done.leg
+  (place, size) = (@schedule.page_of(Job { batch, step: from }), hands.loan.reads.size)
   edit page = @pages.page(place)
-  page.take_back(@schedule.steps[job.step], edit hands.loan)
-  swap(edit hands.kits[job.step].state, edit @kits[job.step].state)
-  @kits[job.step].busy += hands.kits[job.step].busy
-  if done.size is some(size) and size > 0 {
-    page.size = size
-    if job.step == 0 { @records_fed += size }
-    if job.step == @kits.size - 1 {
-      @totals.records += size
-      @totals.batches += 1
-      @pages.close(place)
-    }
-
-    @schedule.finish(job)
-  } else {
-    if done.size is none { @has_failed = true }
-    @schedule.stop_at(job)
+  page.size = size
+  for step in from..to {
+    page.take_back(@schedule.steps[step], edit hands.loan)
+    edit kit = hands.kits[step]
+    swap(edit kit.state, edit @kits[step].state)
+    @kits[step].busy += replace(edit kit.busy, 0s)
   }
+
+  // allow(slow-guard): it only looks at the steps that this one waits for.
+  for step in from..done.reached { @schedule.finish(Job { batch, step }) }
+  if done.reached < to { @schedule.stop_at(Job { batch, step: done.reached }) }
+  if done.has_failed { @has_failed = true }
 
   @began = min(@began, done.start)
   @totals.elapsed = max(@totals.elapsed, done.end - @began)
+  if from == 0 and done.reached > 0 { @records_fed += size }
+  if done.reached == @kits.size {
+    @totals.records += size
+    @totals.batches += 1
+    @pages.close(place)
+    most_depth = min(@crew.size(), @schedule.pages)
+    @pace.review(@totals.elapsed, @totals.batches, most_depth, step => @kits[step].busy)
+  }
 }
 
 // Does jobs until the run is over. `perform` returns how many records its batch has, which is up to
@@ -237,20 +260,8 @@ fn do_jobs<S: Owned, Source: Owned, Sink: Owned, E>(
   var hands = Hands { thread, loan: Loan.new(route.declared.size), kits }, failure: (Job, E)? = none
   loop {
     match bell.wait_for_item(() => ring.trade(edit hands)) {
-      :ok(:work(job)) => {
-        edit loan = hands.loan
-        edit state = hands.kits[job.step].state else panic("a step has one job at a time")
-        loan.exchange(route.steps[job.step], route.layout.column_of)
-        start = Clock.monotonic()
-        size: Size? = do_job(route, job.step, edit state, edit loan, perform) catch problem {
-          failure = (job, problem)
-          none
-        }
-
-        end = Clock.monotonic()
-        loan.exchange(route.steps[job.step], route.layout.column_of)
-        hands.kits[job.step].busy = end - start
-        hands.done = Done { job, size, start, end }
+      :ok(:work(leg)) => {
+        if take do_leg(route, leg, edit hands, perform) is some(met) { failure = met }
 
         // A job that was cut short may look finished, as when a feed's read gets nothing.
         if not tasks.yield_now() { ring.cancel(edit hands) }
@@ -265,6 +276,35 @@ fn do_jobs<S: Owned, Source: Owned, Sink: Owned, E>(
       }
     }
   }
+}
+
+// Returns the job that failed, if one did, and its failure.
+fn do_leg<S: Owned, Source: Owned, Sink: Owned, E>(
+  route: Route,
+  leg: Leg,
+  edit hands: Hands<S, Source, Sink>,
+  perform: fn(edit State<S, Source, Sink>, Reads, edit Writes) -> Size fails E,
+) -> (Job, E)? uses tasks, Clock.monotonic {
+  start = Clock.monotonic()
+  var step = leg.from, end = start, failure: (Job, E)? = none
+  while step < leg.to and not tasks.is_canceled() {
+    edit kit = hands.kits[step]
+    edit state = kit.state else panic("a step has one job at a time")
+    hands.loan.exchange(route.steps[step], route.layout.column_of)
+    size = do_job(route, step, edit state, edit hands.loan, perform) catch problem {
+      failure = (Job { batch: leg.batch, step }, problem)
+      0
+    }
+
+    hands.loan.exchange(route.steps[step], route.layout.column_of)
+    now = Clock.monotonic()
+    kit.busy = now - replace(edit end, now)
+    if size == 0 { break }
+    step += 1
+  }
+
+  hands.done = Done { leg, reached: step, has_failed: failure is not none, start, end }
+  failure
 }
 
 fn do_job<T: Owned, E>(
@@ -283,6 +323,7 @@ fn do_job<T: Owned, E>(
   if size > loan.writes.size { panic("the feed returned more records than a batch holds") }
   if size < loan.writes.size {
     for field in written { loan.shorten(field, size) }
+    loan.resize(size)
   }
 
   size

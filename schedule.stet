@@ -1,6 +1,7 @@
 // The steps' cursors, and the rule for which of them may move.
 //
-// Batches are numbered from 0, and take the ring's pages in rotation.
+// Batches are numbered from 0, and take the ring's pages in rotation. A thread may claim several
+// steps in a row on one batch, and do them in order. Those jobs are a *leg*.
 
 part proofs/schedule
 
@@ -15,11 +16,16 @@ pub fn Job.is_before(self, other: Job) -> Bool {
   @batch < other.batch or (@batch == other.batch and @step < other.step)
 }
 
-// A step has finished the batches before `next`, and is working on that one if it's busy.
-data Cursor { next: Size = 0, is_busy: Bool = false, waits_for: List<Size> }
+// A step has finished the batches before `next`, and is working on that one if it's busy. Then
+// `leader` is the first step of its leg.
+data Cursor { next: Size = 0, is_busy: Bool = false, leader: Size = 0, waits_for: List<Size> }
 
 spec fn Cursor.started(self) -> Int {
   if @is_busy { @next + 1 } else { @next }
+}
+
+fn Cursor.is_in_leg_of(self, other: Cursor) -> Bool {
+  @is_busy and other.is_busy and @next == other.next and @leader == other.leader
 }
 
 // The steps give the columns that they use. No job from `stop` on is started.
@@ -36,10 +42,12 @@ pub type Schedule {
         if has_to_wait(@steps, step, earlier) { cursor.waits_for.has(earlier) }
       }
   }
-  // It trails each of them.
+  // It trails each of them, unless the two are in one leg.
   claim every step, cursor in @cursors {
     every earlier in 0..step {
-      if has_to_wait(@steps, step, earlier) { cursor.started() <= @cursors[earlier].next }
+      if has_to_wait(@steps, step, earlier) {
+        cursor.started() <= @cursors[earlier].next or @cursors[earlier].is_in_leg_of(cursor)
+      }
     }
   }
   // The feed is at most a lap ahead of the drain.
@@ -87,6 +95,12 @@ pub fn Schedule.is_ready(self, step: Size) -> Bool {
     return cursor.next - @cursors[@cursors.size - 1].next < @pages
   }
 
+  @is_clear(step)
+}
+
+// Whether the steps that this one waits for have finished its next batch.
+pub fn Schedule.is_clear(self, step: Size) -> Bool {
+  cursor = @cursors[step]
   cursor.waits_for.all(earlier => @cursors[earlier].next > cursor.next)
 }
 
@@ -108,16 +122,48 @@ pub fn Schedule.start(edit self, step: Size) -> Job {
   claim every job: Job { @has_finished(job) == (old self).has_finished(job) }
 
   @cursors[step].is_busy = true
+  @cursors[step].leader = step
   @next_job(step)
+}
+
+// Adds the next step to a job's leg, if it has nothing else to wait for.
+pub fn Schedule.extend(edit self, job: Job) -> Bool {
+  require @is_running(job), job.step + 1 < @steps.size
+
+  spec next = Job { ..job, step: job.step + 1 }
+  claim @stop == old @stop
+  claim if result { not (old self).is_running(next) and not @has_finished(next) }
+  claim every other: Job {
+    @is_running(other) == ((old self).is_running(other) or (result and other == next))
+  }
+
+  claim every other: Job { @has_finished(other) == (old self).has_finished(other) }
+
+  step = job.step + 1
+  (cursor, last) = (@cursors[step], @cursors[job.step])
+  if cursor.is_busy or cursor.next != job.batch or not @is_wanted(@next_job(step)) { return false }
+  is_free = cursor.waits_for.all(earlier => {
+    @cursors[earlier].next > job.batch or @cursors[earlier].is_in_leg_of(last)
+  })
+
+  if not is_free { return false }
+  @cursors[step].leader = @cursors[job.step].leader
+  @cursors[step].is_busy = true
+  true
+}
+
+// Whether one thread has claimed both jobs together.
+pub spec fn Schedule.in_one_leg(self, a: Job, b: Job) -> Bool {
+  @is_running(a) and @is_running(b) and @cursors[a.step].is_in_leg_of(@cursors[b.step])
 }
 
 pub fn Schedule.is_running(self, job: Job) -> Bool {
   job.step < @cursors.size and @cursors[job.step].is_busy and @cursors[job.step].next == job.batch
 }
 
-// Moves a step's cursor past the batch that it was working on.
+// Moves a step's cursor past the batch that it was working on. A leg's jobs finish in order.
 pub fn Schedule.finish(edit self, job: Job) {
-  require @is_running(job)
+  require @is_running(job), @is_clear(job.step)
 
   claim @stop == old @stop
   claim every other: Job {
@@ -132,17 +178,22 @@ pub fn Schedule.finish(edit self, job: Job) {
   @cursors[job.step].next += 1
 }
 
-// Gives a job up, as when it fails or the feed has run dry. The jobs before it are still done.
+// Gives up a job and what's left of its leg, as when it fails or the feed has run dry. The jobs
+// before it are still done.
 pub fn Schedule.stop_at(edit self, job: Job) {
   require @is_running(job)
   claim @stop == if (old @stop) is some(stop) and stop.is_before(job) { stop } else { job }
   claim every other: Job {
-    @is_running(other) == ((old self).is_running(other) and other != job)
+    @is_running(other) == ((old self).is_running(other) and not (old self).in_one_leg(job, other))
   }
 
   claim every other: Job { @has_finished(other) == (old self).has_finished(other) }
 
-  @cursors[job.step].is_busy = false
+  leader = @cursors[job.step].leader
+  for edit cursor in @cursors {
+    if cursor.next == job.batch and cursor.leader == leader { cursor.is_busy = false }
+  }
+
   if @is_wanted(job) { @stop = job }
 }
 

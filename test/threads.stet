@@ -24,6 +24,14 @@ fn main() {
     }
   }
 
+  // These last long enough for the ring to change its pace many times.
+  for batch_size in [16, 256, 1024] {
+    for threads in [1, 2, 4, 9] {
+      options = Options { batch_size: Size(batch_size) }
+      compare(random_chain(edit rng, 12), 2_000_003, options, threads)
+    }
+  }
+
   compare(random_chain(edit rng, 1000), 10_000, Options { batch_size: 256 }, 4)
   compare(random_chain(edit rng, 4), 5_000_000, Options {}, 4)
 }

@@ -4,6 +4,7 @@ import cores
 import stagering { Options, Ring, Reads, Writes }
 import tasks
 import ./sketches { Example, Mixer, Sketch }
+import ./slow_clock { SlowClock }
 
 // A record, as the bytes of each field.
 type Record = List<List<u8>>
@@ -124,4 +125,16 @@ test "the results are a plain loop's" (
   options = Options { batch_size, batches }
   expect simulate(only: [], () => by_ring(example, count, options, threads))
     == by_plain_loop(example, count)
+}
+
+test "so are they when the stages are brief enough to be claimed together" (
+  sketch: Sketch,
+  batch_size: Few,
+  batches: Few,
+  threads: Few,
+) with Clock = SlowClock.new(tick: 30us) {
+  example = sketch.example()
+  options = Options { batch_size, batches }
+  expect simulate(only: [], () => by_ring(example, 80, options, threads))
+    == by_plain_loop(example, 80)
 }

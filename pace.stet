@@ -1,0 +1,110 @@
+// Decides, from the run's own timings, how finely its work is shared among threads.
+//
+// Passing a stage to another core can cost more than the stage's work on a batch. So a thread
+// claims several brief steps together, as one *leg*, and a ring of light batches keeps only as many
+// of them going at once as it finds to be fastest. None of this can change a result.
+
+// Timings are reviewed this often, which is long beside the clock's microsecond.
+const review_interval = 1ms
+
+// A batch that takes this long is *heavy*: moving it between cores costs little beside its work.
+const heavy_batch = 1ms
+
+// A leg this long is worth a visit to the lock.
+const long_leg = 20us
+
+// A trial comes after this many reviews. That doubles each time that one finds nothing better.
+const first_patience = 2
+const most_patience = 64
+
+// What a step had been busy for at the last review, and its time on a batch until then.
+data Meter { busy: Duration = 0s, last: Duration = forever, usual: Duration = 0s }
+
+// A trial tries another `depth` until the next review, and goes back unless that was faster.
+data Trial { former_depth: Size, time_to_beat: Duration }
+
+// While batches are light, `depth` is how many of them may be in the ring at once.
+pub type Pace {
+  pub readonly is_light: Bool = false,
+  pub readonly depth: Size,
+  leg_ends: List<Size>,
+  meters: List<Meter>,
+  reviewed_at: Duration = 0s,
+  reviewed_batches: Size = 0,
+  last_batch_time: Duration = forever,
+  trial: Trial? = none,
+  tries_deeper: Bool = false,
+  patience: Size = first_patience,
+  reviews_since_trial: Size = 0,
+}
+
+// Until they've been timed, batches count as heavy, and each step is a leg of its own.
+pub fn Pace.new(steps: Size, pages: Size) -> Pace {
+  Pace {
+    depth: pages,
+    leg_ends: List.filled_by(steps, step => Size(step + 1)),
+    meters: List.filled(steps, Meter {}),
+  }
+}
+
+// The step after the last that may be claimed along with this one.
+pub fn Pace.leg_end(self, step: Size) -> Size { @leg_ends[step] }
+
+// Call this when a batch has been drained, with the run's totals so far.
+pub fn Pace.review(
+  edit self,
+  elapsed: Duration,
+  batches: Size,
+  most_depth: Size,
+  busy_of: fn(Int) -> Duration,
+) {
+  if elapsed - @reviewed_at < review_interval { return }
+
+  new_batches = batches - replace(edit @reviewed_batches, batches)
+  for step, edit meter in @meters {
+    busy = busy_of(step)
+    last = (busy - meter.busy) / new_batches
+
+    // One slow timing may only mean that the thread lost its core for a while.
+    meter = Meter { busy, last, usual: min(last, meter.last) }
+  }
+
+  batch_time = (elapsed - replace(edit @reviewed_at, elapsed)) / new_batches
+  work = @meters.sum(meter => meter.usual)
+  @is_light = work < heavy_batch
+  @choose_depth(batch_time, most_depth)
+  @cut_legs(if @is_light and @depth == 1 { work } else { min(work / (2 * @depth), long_leg) })
+}
+
+fn Pace.choose_depth(edit self, batch_time: Duration, most: Size) {
+  if @trial.take() is some(trial) {
+    if batch_time < trial.time_to_beat {
+      (@last_batch_time, @patience) = (batch_time, first_patience)
+    } else {
+      (@depth, @patience) = (trial.former_depth, min(2 * @patience, most_patience))
+      @tries_deeper = not @tries_deeper
+    }
+
+    return
+  }
+
+  @depth = min(@depth, most)
+  time_to_beat = min(batch_time, replace(edit @last_batch_time, batch_time))
+  @reviews_since_trial += 1
+  if most == 1 or @reviews_since_trial < @patience { return }
+
+  @trial = Trial { former_depth: @depth, time_to_beat }
+  @reviews_since_trial = 0
+  @tries_deeper = @depth == 1 or (@tries_deeper and @depth < most)
+  @depth = if @tries_deeper { min(2 * @depth, most) } else { @depth.ceil_div(2) }
+}
+
+// Joins neighboring steps into legs that take no longer than `limit`.
+fn Pace.cut_legs(edit self, limit: Duration) {
+  var end = @meters.size, time = 0s
+  for step, meter in reverse @meters {
+    if time + meter.usual > limit { (end, time) = (step + 1, 0s) }
+    time += meter.usual
+    @leg_ends[step] = end
+  }
+}

@@ -1,0 +1,47 @@
+// A run in which each step takes the same time on every batch.
+data Run { pace: Pace, busy: List<Duration>, elapsed: Duration = 0s, batches: Size = 0 }
+
+fn new_run(steps: Size) -> Run {
+  Run { pace: Pace.new(steps, 8), busy: List.filled(steps, 0s) }
+}
+
+fn Run.go_on(edit self, micros: [Int], batch_micros: Int, threads: Size) {
+  for step, time in micros { @busy[step] += 1us * time * 1000 }
+  @elapsed += 1us * batch_micros * 1000
+  @batches += 1000
+  @pace.review(@elapsed, @batches, threads, step => @busy[step])
+}
+
+test "one thread takes a light batch all the way round" {
+  var run = new_run(4)
+  expect run.pace.leg_ends == [1, 2, 3, 4]
+  run.go_on([30, 0, 50, 1], 81, threads: 1)
+  expect run.pace.is_light and run.pace.leg_ends == [4, 4, 4, 4]
+}
+
+test "a heavy step is a leg of its own" {
+  var run = new_run(6)
+  run.go_on([1, 1, 900, 900, 1, 0], 900, threads: 4)
+  expect not run.pace.is_light and run.pace.leg_ends == [2, 2, 3, 4, 6, 6]
+}
+
+test "batches turn heavy after two slow timings, and not after one" {
+  var run = new_run(2)
+  for (micros, is_light) in [(1, true), (5000, true), (5000, false), (1, true)] {
+    run.go_on([1, micros], micros + 1, threads: 2)
+    expect run.pace.is_light == is_light
+  }
+}
+
+test "a run spends nearly all of its time at the fastest depth, even if that changes" {
+  var run = new_run(2)
+  for best in [each(1, 2, 4), each(1, 2, 4)] {
+    var hits = 0
+    for _ in 0..1000 {
+      run.go_on([4, 4], 2 + (run.pace.depth - best).abs(), threads: 4)
+      if run.pace.depth == best { hits += 1 }
+    }
+
+    expect hits > 850
+  }
+}

@@ -1,0 +1,88 @@
+// Runs whose stages are so brief that a thread claims several at once.
+import cores
+import sim
+import stagering { Canceled, Graph, Options, Ring, Unfinished }
+import tasks
+import ./slow_clock { SlowClock }
+
+with Clock = SlowClock.new(tick: 25us)
+
+// The steps are the feed, three stages that may run side by side, and the drain. Each counts the
+// batches that it has finished.
+type Step = Int where 0 <= it <= 4
+type Threads = Size where 1 <= it <= 4
+data Broken {}
+
+locked port Steps = Ring<(Int, Int), Int, Int>
+
+fn ring() -> Ring<(Int, Int), Int, Int> {
+  var graph = Graph<(Int, Int)>.new()
+  for step in 1..=3 { graph.stage("stage {step}", (step, 0)) }
+  graph.plan().ring(0, 0, Options { batch_size: 1 })
+}
+
+// A job takes 50 us by the clock, and then whatever `extra` does, given its batch and step.
+fn run<E: Copy>(threads: Size, batches: Int, extra: concurrent fn(Int, Int) fails E) {
+  sim.set_max_delay(0ms)
+  cores.each(
+    threads,
+    _ => stagering.serve(
+      Steps,
+      feed: (edit count, edit writes) => {
+        if writes.first == batches { return 0 }
+        do_job(edit count, writes.first, () => extra(writes.first, 0))
+        1
+      },
+      work: (edit stage, reads, edit _) => {
+        step = stage.0
+        do_job(edit stage.1, reads.first, () => extra(reads.first, step))
+      },
+      drain: (edit count, reads) => do_job(edit count, reads.first, () => extra(reads.first, 4)),
+    ),
+  )
+}
+
+fn do_job<E>(edit count: Int, batch: Int, extra: fn() fails E) {
+  expect batch == count
+  _ = tasks.sleep(2ms)
+  extra()
+  count += 1
+}
+
+test "a failure in the middle of a leg stops the run just there" (broken: Step, threads: Threads)
+    with Steps = ring() {
+  expect simulate(only: [], () => run(threads, 50, (batch, step) => {
+    if batch == 40 and step == broken { fail Broken {} }
+  })) fails Broken {}
+
+  expect Steps.report().batches == 40
+  expect Steps.collect() fails Unfinished {}
+}
+
+test "every batch is drained while a feed that was brief waits" with Steps = ring() {
+  pause_at = each(40..44)
+  run(each(1..=4), 50, (batch, step) => if batch == pause_at and step == 0 {
+    _ = tasks.sleep(1s)
+    expect Steps.report().batches == batch
+  })
+
+  expect Steps.collect().stages == [(1, 50), (2, 50), (3, 50)]
+}
+
+test "stages that turn heavy are spread over the threads again" with Steps = ring() {
+  run(3, 80, (batch, step) => if batch >= 40 and 1 <= step <= 3 { _ = tasks.sleep(1s) })
+
+  // One thread would need 120 s.
+  expect Sim.now() < 50_000
+}
+
+test "each step of a leg is charged its own time" with Steps = ring() {
+  run(each(1..=4), 100, (_, step) => if step == 2 { _ = tasks.sleep(2ms) })
+  expect Steps.report().timings.map(timing => timing.busy) == [5ms, 5ms, 10ms, 5ms, 5ms]
+}
+
+test "no job starts once its thread is past its deadline" with Steps = ring() {
+  limit = 401ms + 2ms * each(0..4)
+  expect tasks.within(limit, () => run(1, 100, (_, _) => {})) fails Canceled {}
+  expect Steps.report().batches == 40
+}
