@@ -1,54 +1,73 @@
 // What a stage sees of a batch, and how a page of the ring lends it that.
 //
 // A column that's written is moved to its stage, and one that's read is shared with it. Either way
-// only a pointer changes hands, and a stage has no way to reach a column that it didn't declare.
-import ./column { Column }
-import ./fields { Access, Field }
+// its bytes stay put, and a stage has no way to reach a column that it didn't declare.
+import arrays
+import hint
+import ./column { Column, Views }
+import ./fields { Access, Field, near_count, seat_count }
+
+// Sharing a column costs an allocation, so one that's written and read in one leg is never shared.
+type Holding = away | own(Column) | shared(Frozen<Column>)
+
+inline fn Holding.column(self) -> read Column {
+  match self {
+    :own(column) => column
+    :shared(column) => column.value
+    :away => panic("a step's columns are lent first")
+  }
+}
 
 // The fields that a stage only reads. The batch has `size` records, and `first` came before it.
-pub unique type Reads {
-  pub readonly first: Size = 0,
-  pub readonly size: Size = 0,
-  columns: List<Frozen<Column>>,
-}
+pub unique type Reads { pub readonly first: Size, pub readonly size: Size, views: Views }
 
 // The fields that a stage writes, which it may read here too. Until a field is first written, all
 // of its bytes are 0.
 pub unique type Writes {
   pub readonly first: Size = 0,
   pub readonly size: Size = 0,
-  columns: List<Column>,
+  near: [Column; seat_count],
+  far: List<Column>,
 }
 
 // A field of all the batch's records, one after another.
-pub inline fn Reads.column(self, field: Field) -> [u8] { @columns[field.number].all() }
+pub inline fn Reads.column(self, field: Field) -> [u8] { @views.all(field) }
 
 // A field of one record.
-pub inline fn Reads.bytes(self, field: Field, record: Int) -> [u8] {
-  @columns[field.number].at(record)
-}
+pub inline fn Reads.bytes(self, field: Field, record: Int) -> [u8] { @views.at(field, record) }
 
 // A field of up to 8 bytes, as a little-endian number.
-pub inline fn Reads.number(self, field: Field, record: Int) -> u64 {
-  @columns[field.number].number(record)
+pub inline fn Reads.number(self, field: Field, record: Int) -> u64 { @views.number(field, record) }
+
+// It's empty unless the stage writes the field.
+inline fn Writes.home(self, field: Size) -> edit Column {
+  if field < near_count { @near[field] } else { @far[field - near_count] }
 }
 
 // A field of all the batch's records, one after another, to be changed in place.
-pub fn Writes.column(self, field: Field) -> edit [u8] { @columns[field.number].all() }
+pub fn Writes.column(self, field: Field) -> edit [u8] { @home(field.number).all() }
 
 // A field of one record, to be changed in place.
-pub fn Writes.bytes(self, field: Field, record: Int) -> edit [u8] {
-  @columns[field.number].at(record)
+pub inline fn Writes.bytes(self, field: Field, record: Int) -> edit [u8] {
+  if @near[field.seat].has(record) { return @near[field.seat].at(record) }
+
+  hint.cold_path()
+  @home(field.number).at(record)
 }
 
 // A field of up to 8 bytes, as a little-endian number.
 pub inline fn Writes.number(self, field: Field, record: Int) -> u64 {
-  @columns[field.number].number(record)
+  if field.seat < near_count { return @near[field.seat].number(record) }
+  @far[field.number - near_count].number(record)
 }
 
 // Stores a little-endian number in a field of up to 8 bytes. It panics if the number doesn't fit.
 pub inline fn Writes.set_number(edit self, field: Field, record: Int, number: u64) {
-  @columns[field.number].set_number(record, number)
+  if @near[field.seat].try_store(record, number) { return }
+  if field.seat < near_count { return @near[field.seat].store_odd(record, number) }
+
+  hint.cold_path()
+  @far[field.number - near_count].set_number(record, number)
 }
 
 // Calls `change` with the columns of two different fields, for a loop that writes both.
@@ -58,72 +77,109 @@ pub inline fn Writes.edit_two<E>(
   b: Field,
   change: fn(edit [u8], edit [u8]) fails E,
 ) fails E {
-  @columns.edit_two(a.number, b.number, (edit one, edit other) => {
-    change(edit one.all(), edit other.all())
-  })
+  var column = replace(edit @home(a.number), Column.empty())
+  change(edit column.all(), edit @column(b)) catch problem {
+    @home(a.number) = column
+    fail problem
+  }
+
+  @home(a.number) = column
 }
 
-// What a thread has on loan. `held` goes by column number, and the others by field number. It's
-// kept from job to job, so none has to allocate it.
-pub type Loan { pub reads: Reads, pub writes: Writes, held: List<Frozen<Column>?> }
+// What a thread has on loan. It's kept from job to job, so none has to allocate it. `held` goes by
+// column.
+pub type Loan { writes: Writes, held: List<Holding> }
 
-pub fn Loan.new(field_count: Size) -> Loan {
+pub fn Loan.new(field_count: Size, column_count: Size) -> Loan {
   Loan {
-    reads: Reads { columns: List.filled(field_count, Frozen.of(Column.absent())) },
-    writes: Writes { columns: List.filled(field_count, Column.absent()) },
-    held: List.filled(field_count, none),
+    writes: Writes {
+      near: arrays.map([0; seat_count], _ => Column.empty()),
+      far: List.filled(max(field_count - near_count, 0), Column.empty()),
+    },
+    held: List.filled(column_count, Holding.away),
   }
 }
 
-// Puts a step's columns within its reach, or, if they're there already, puts them away again.
-pub fn Loan.exchange(edit self, fields: Access, column_of: [Size]) {
-  for field in fields.reads {
-    edit held = @held[column_of[field]] else panic("a step's columns are lent first")
-    swap(edit held, edit @reads.columns[field])
-  }
+pub fn Loan.size(self) -> Size { @writes.size }
 
-  // `edit_value` would copy a column that a reader still held, but the schedule rules that out.
-  for field in fields.writes {
-    edit held = @held[column_of[field]] else panic("a step's columns are lent first")
-    edit reached = @writes.columns[field]
-    held.edit_value((edit column) => swap(edit column, edit reached))
+// Puts the fields that a step writes within its reach, or, if they're there already, puts them
+// away.
+pub fn Loan.exchange(edit self, written: [Size], column_of: [Size]) {
+  for field in written {
+    if edit @held[column_of[field]] is :own(column) {
+      swap(edit column, edit @writes.home(field))
+    } else {
+      panic("a writer has its columns to itself")
+    }
   }
+}
+
+// Calls `work` with the columns that are within a step's reach.
+pub inline fn Loan.use<T: Owned, E>(
+  edit self,
+  read_fields: [Size],
+  column_of: [Size],
+  work: fn(Reads, edit Writes) -> T fails E,
+) -> T fails E {
+  var reads = Reads { first: @writes.first, size: @writes.size, views: Views.new() }
+  for field in read_fields { reads.views.show(field, @held[column_of[field]].column()) }
+  work(reads, edit @writes)
 }
 
 pub fn Loan.zero(edit self, field: Size, width: Size) {
-  @writes.columns[field].zero(@writes.size, width)
+  size = @writes.size
+  @writes.home(field).zero(size, width)
 }
 
-pub fn Loan.shorten(edit self, field: Size, size: Size) { @writes.columns[field].shorten(size) }
+// Keeps only the first records, for a batch that the feed didn't fill.
+pub fn Loan.shorten(edit self, written: [Size], size: Size) {
+  for field in written { @writes.home(field).shorten(size) }
+  @writes.size = size
+}
 
-pub fn Loan.resize(edit self, size: Size) { (@reads.size, @writes.size) = (size, size) }
-
-// The slots of one batch. A column is none while its writer has it.
-pub type Page { pub first: Size = 0, pub size: Size = 0, columns: List<Frozen<Column>?> }
+// The slots of one batch. A column is away while its writer has it.
+pub type Page { pub first: Size = 0, pub size: Size = 0, columns: List<Holding> }
 
 pub fn Page.new(widths: [Size], batch_size: Size) -> Page {
-  Page { columns: widths.map(width => some(Frozen.of(Column.with_room(batch_size * width)))) }
+  Page { columns: widths.map(width => Holding.own(Column.with_room(batch_size * width))) }
 }
 
 // Lends one step's columns, apart from any that the loan has already for an earlier step.
 pub fn Page.lend(edit self, columns: Access, edit loan: Loan) {
-  (loan.reads.first, loan.writes.first) = (@first, @first)
-  loan.resize(@size)
-  for column in columns.reads {
-    if loan.held[column] is none { loan.held[column] = @columns[column] }
+  (loan.writes.first, loan.writes.size) = (@first, @size)
+  for number in columns.reads {
+    if loan.held[number] is :away { loan.held[number] = @columns[number].share() }
   }
 
-  for column in columns.writes {
-    if @columns[column] is not none { loan.held[column] = @columns[column].take() }
+  // `into_owned` would copy a column that a reader still held, but the schedule rules that out.
+  for number in columns.writes {
+    match take replace(edit @columns[number], :away) {
+      :own(column) => loan.held[number] = :own(column)
+      :shared(column) => {
+        loan.held[number] = :away
+        loan.held[number] = :own(column.into_owned())
+      }
+      :away => {}
+    }
   }
 }
 
-pub fn Page.take_back(edit self, columns: Access, edit loan: Loan) {
-  for column in columns.reads {
-    if @columns[column] is not none { loan.held[column] = none }
+fn Holding.share(edit self) -> Holding {
+  self = match take replace(edit self, :away) {
+    :own(column) => :shared(Frozen.of(column))
+    :shared(column) => :shared(column)
+    :away => panic("a writer has this column")
   }
 
-  for column in columns.writes {
-    if @columns[column] is none { @columns[column] = loan.held[column].take() }
+  self
+}
+
+pub fn Page.take_back(edit self, columns: Access, edit loan: Loan) {
+  for number in columns.reads {
+    if loan.held[number] is :shared(_) { loan.held[number] = :away }
+  }
+
+  for number in columns.writes {
+    if @columns[number] is :away { swap(edit @columns[number], edit loan.held[number]) }
   }
 }

@@ -1,83 +1,144 @@
 import sim
 import tasks
 
-const write_both = Access { reads: [], writes: [0, 1] }
-const read_first = Access { reads: [0], writes: [] }
-const own_columns: List<Size> = [0, 1]
-
 // Two fields of one width, and a page of three records that has lent both to a writer.
-data Fixture { a: Field, b: Field, page: Page, loan: Loan }
-
-fn fixture(width: fields.Width, size: Size = 3) -> Fixture {
-  var declared = List<fields.Declared>(), page = Page.new([width, width], size), loan = Loan.new(2)
-  a = fields.add(edit declared, "a", :input, width)
-  b = fields.add(edit declared, "b", :input, width)
-  page.size = size
-  page.lend(write_both, edit loan)
-  loan.exchange(write_both, own_columns)
-  for field in own_columns { loan.zero(field, width) }
-  Fixture { a, b, page, loan }
+data Fixture {
+  a: Field,
+  b: Field,
+  column_of: List<Size>,
+  page: Page,
+  loan: Loan,
+  access: Access = Access { reads: [], writes: [] },
 }
 
-fn Fixture.hand_over(edit self, from: Access, to: Access) {
-  @loan.exchange(from, own_columns)
-  @page.take_back(from, edit @loan)
-  @page.lend(to, edit @loan)
-  @loan.exchange(to, own_columns)
+// Both fields are near, or one is, or neither.
+fn each_position() -> Size { each(0, near_count - 1, near_count) }
+
+fn fixture(position: Size, width: fields.Width, size: Size = 3) -> Fixture {
+  var declared = List<fields.Declared>()
+  all = List.filled_by(position + 2, _ => fields.add(edit declared, "field", :input, width))
+  var it = Fixture {
+    a: all[position],
+    b: all[position + 1],
+    column_of: all.map(field => field.number),
+    page: Page.new(all.map(_ => Size(width)), size),
+    loan: Loan.new(all.size, all.size),
+  }
+
+  it.page.size = size
+  it.begin(it.write_both())
+  for field in [it.a, it.b] { it.loan.zero(field.number, width) }
+  it
 }
 
-fn Fixture.hand_to_reader(edit self) { @hand_over(write_both, read_first) }
+fn Fixture.write_both(self) -> Access { Access { reads: [], writes: [@a.number, @b.number] } }
+
+fn Fixture.read_first(self) -> Access { Access { reads: [@a.number], writes: [] } }
+
+fn Fixture.begin(edit self, access: Access) {
+  @access = access
+  @page.lend(access, edit @loan)
+  @loan.exchange(access.writes, @column_of)
+}
+
+fn Fixture.hand_over(edit self, to: Access) {
+  @loan.exchange(@access.writes, @column_of)
+  @page.take_back(@access, edit @loan)
+  @begin(to)
+}
+
+fn Fixture.hand_to_reader(edit self) { @hand_over(@read_first()) }
+
+fn Fixture.look<T: Owned>(edit self, at: fn(Reads) -> T) -> T {
+  @loan.use(@access.reads, @column_of, (reads, edit _) => at(reads))
+}
 
 test "a number of any width reads back, and leaves its neighbors alone" {
   width = each(1..=8)
   number = u64(0xf8f7_f6f5_f4f3_f2f1) >> (64 - 8 * width)
-  var it = fixture(width)
-  it.loan.writes.set_number(it.a, 1, number)
-  expect it.loan.writes.number(it.a, 1) == number
+  var it = fixture(each_position(), width)
+  a = it.a
+  it.loan.writes.set_number(a, 1, number)
+  expect it.loan.writes.number(a, 1) == number
   it.hand_to_reader()
-  expect [0, 1, 2].map(record => it.loan.reads.number(it.a, record)) == [0, number, 0]
-  expect it.loan.reads.bytes(it.a, 1) == number.le_bytes()[..width]
+  expect it.look(reads => [0, 1, 2].map(record => reads.number(a, record))) == [0, number, 0]
+  expect it.look(reads => copy reads.bytes(a, 1)) == number.le_bytes()[..width]
 }
 
 test "a column has each record's bytes in turn" {
-  var it = fixture(2)
-  it.loan.writes.edit_two(it.b, it.a, (edit b, edit a) => {
+  var it = fixture(each_position(), 2)
+  (first, second) = (it.a, it.b)
+  it.loan.writes.edit_two(second, first, (edit b, edit a) => {
     a.copy_from("aabbcc")
     b.fill('-')
   })
 
-  it.loan.writes.bytes(it.a, 1).copy_from("xy")
-  it.loan.writes.column(it.a)[5] = '!'
-  expect it.loan.writes.column(it.b) == "------".bytes
-  it.loan.shorten(1, 1)
-  expect it.loan.writes.column(it.b) == "--".bytes
+  it.loan.writes.bytes(first, 1).copy_from("xy")
+  it.loan.writes.column(first)[5] = '!'
+  expect it.loan.writes.column(second) == "------".bytes
+  it.loan.shorten([second.number], 1)
+  expect it.loan.writes.column(second) == "--".bytes
   it.hand_to_reader()
-  expect it.loan.reads.column(it.a) == "aaxyc!".bytes
+  expect it.look(reads => copy reads.column(first)) == "aaxyc!".bytes
 }
 
-test "lending a page copies none of it" {
-  var it = fixture(8, size: 100_000)
+test "a reader can't reach outside its batch" {
+  (position, width, record) = (each_position(), each(1..=8), each(-1, 3))
+  sim.allow_panics(1)
+  expect tasks.isolated(() => {
+    var it = fixture(position, width)
+    a = it.a
+    it.hand_to_reader()
+    it.look(reads => reads.number(a, record))
+  }) fails tasks.StopReport { .. }
+}
+
+data Broken {}
+
+test "two columns keep their changes if the loop over them fails" {
+  var it = fixture(each_position(), 1)
+  expect it.loan.writes.edit_two(it.a, it.b, (edit a, edit b) => {
+    (a[0], b[0]) = (1, 2)
+    fail Broken {}
+  }) fails Broken {}
+
+  expect it.loan.writes.number(it.a, 0) == 1 and it.loan.writes.number(it.b, 0) == 2
+}
+
+test "lending a page copies none of it, even to a leg that reads a column and then writes it" {
+  var it = fixture(0, 8, size: 100_000)
+  reads_first = each(false, true)
   allocated = sim.bytes_allocated(() => {
     it.hand_to_reader()
-    it.hand_over(read_first, write_both)
+    if reads_first { it.begin(it.write_both()) } else { it.hand_over(it.write_both()) }
+
     it.loan.zero(0, 8)
   })
 
   expect allocated < 1000
 }
 
-type Misuse = read_written | write_read | read_undeclared | past_the_end | too_large(Int) | too_wide
+type Misuse =
+  | read_written
+  | write_read
+  | read_undeclared
+  | past_the_end
+  | too_large(Int)
+  | too_wide
+  | same_twice
 
-fn commit(misuse: Misuse) -> u64 {
-  var it = fixture(if misuse is :too_large(width) { fields.Width(width) } else { 9 })
+fn commit(misuse: Misuse, position: Size) -> u64 {
+  var it = fixture(position, if misuse is :too_large(width) { fields.Width(width) } else { 9 })
+  (a, b) = (it.a, it.b)
   if misuse is :write_read | :read_undeclared { it.hand_to_reader() }
   match misuse {
-    :read_written => return it.loan.reads.column(it.a)[0]
-    :write_read => it.loan.writes.column(it.a)[0] = 1
-    :read_undeclared => return it.loan.reads.column(it.b)[0]
-    :past_the_end => return it.loan.writes.bytes(it.a, 3)[0]
-    :too_large(width) => it.loan.writes.set_number(it.a, 0, u64(1) << (8 * width))
-    :too_wide => return it.loan.writes.number(it.a, 0)
+    :read_written => return it.look(reads => reads.column(a)[0])
+    :write_read => it.loan.writes.column(a)[0] = 1
+    :read_undeclared => return it.look(reads => reads.column(b)[0])
+    :past_the_end => return it.loan.writes.bytes(a, 3)[0]
+    :too_large(width) => it.loan.writes.set_number(a, 0, u64(1) << (8 * width))
+    :too_wide => return it.loan.writes.number(a, 0)
+    :same_twice => it.loan.writes.edit_two(a, a, (edit _, edit _) => {})
   }
 
   0
@@ -91,8 +152,10 @@ test "a stage panics rather than touch bytes that aren't its own, or lose part o
     :past_the_end,
     :too_large(each(1..8)),
     :too_wide,
+    :same_twice,
   )
 
+  position = each_position()
   sim.allow_panics(1)
-  expect tasks.isolated(() => commit(misuse)) fails tasks.StopReport { .. }
+  expect tasks.isolated(() => commit(misuse, position)) fails tasks.StopReport { .. }
 }

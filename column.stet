@@ -1,118 +1,201 @@
 // One field of a batch's records.
 //
-// A stage reaches its fields once for each record, so this is where a run's time goes. The `where`
+// A stage reaches its fields once for each record, so this is where a run's time goes. Each `where`
 // below lets the compiler drop every guard that would follow the test of a record's number.
+
 import hint
+import ./fields { Field, near_count, seat_count }
 
-// `bytes` has `size` records of `width` bytes each. A column with no width stands in for a field
-// that a stage can't reach.
+// There are `size` records of `width` bytes each.
 //
-// `eights` is `size` if the width is 8, and otherwise 0, and likewise for the other usual widths.
+// `eights` is `size` if the width is 8, and otherwise 0, and likewise for `fours` and `twos`.
 // So one comparison shows that the stage has the field, how wide it is and that the record exists.
-pub type Column {
-  bytes: List<u8> = [],
-  size: Size = 0,
-  width: Size = 0,
-  eights: Size = 0,
-  fours: Size = 0,
-  twos: Size = 0,
-  ones: Size = 0,
-}
-  where bytes.size == size * width,
-    8 * eights <= bytes.size,
-    4 * fours <= bytes.size,
-    2 * twos <= bytes.size,
-    ones <= bytes.size
+data Shape { size: Size = 0, width: Size = 0, eights: Size = 0, fours: Size = 0, twos: Size = 0 }
 
-pub fn Column.absent() -> Column { Column {} }
-
-// An empty column, which can grow to `room` bytes without moving.
-pub fn Column.with_room(room: Size) -> Column {
-  var bytes = List<u8>()
-  bytes.reserve_exact(room)
-  Column { bytes }
-}
-
-inline fn Column.of(take bytes: List<u8>, size: Size, width: Size) -> Column {
-  Column {
-    bytes,
+inline fn Shape.new(size: Size, width: Size) -> Shape {
+  Shape {
     size,
     width,
     eights: if width == 8 { size } else { 0 },
     fours: if width == 4 { size } else { 0 },
     twos: if width == 2 { size } else { 0 },
-    ones: if width == 1 { size } else { 0 },
   }
+}
+
+fn Shape.fits(self, byte_count: Size) -> Bool {
+  @size * @width == byte_count
+    and 8 * @eights <= byte_count
+    and 4 * @fours <= byte_count
+    and 2 * @twos <= byte_count
+}
+
+pub type Column { bytes: List<u8>, shape: Shape } where shape.fits(bytes.size)
+
+pub inline fn Column.empty() -> Column { Column { bytes: [], shape: Shape {} } }
+
+// An empty column, which can grow to `room` bytes without moving.
+pub fn Column.with_room(room: Size) -> Column {
+  var bytes = List<u8>()
+  bytes.reserve_exact(room)
+  Column { bytes, shape: Shape {} }
 }
 
 // Wipes what an earlier batch, or another temporary, left here.
 pub fn Column.zero(edit self, size: Size, width: Size) {
-  var bytes = replace(edit self, Column {}).bytes
+  if @shape.size == size and @shape.width == width { return @bytes.fill(0) }
+
+  var bytes = replace(edit self, Column.empty()).bytes
   bytes.clear()
   bytes.grow_by(size * width, 0)
-  self = Column.of(bytes, size, width)
+  self = Column { bytes, shape: Shape.new(size, width) }
 }
 
 // Keeps only the first records, for a batch that the feed didn't fill.
 pub fn Column.shorten(edit self, size: Size) {
-  width = @width
-  var bytes = replace(edit self, Column {}).bytes
+  width = @shape.width
+  var bytes = replace(edit self, Column.empty()).bytes
   bytes.truncate(size * width)
-  self = Column.of(bytes, size, width)
+  self = Column { bytes, shape: Shape.new(size, width) }
+}
+
+pub inline fn Column.has(self, record: Int) -> Bool { 0 <= record < @shape.size }
+
+// A stage is given an empty column for each field that it doesn't write.
+inline fn Column.check_declared(self) {
+  if @shape.size == 0 { panic("this field isn't in the stage's writes") }
 }
 
 pub inline fn Column.all(self) -> edit [u8] {
-  @check_present()
+  @check_declared()
   @bytes[..]
 }
 
 pub inline fn Column.at(self, record: Int) -> edit [u8] {
-  if not (0 <= record < @size) {
-    @check_present()
+  if not @has(record) {
+    @check_declared()
     panic("this record isn't in the batch")
   }
 
-  @bytes.chunk(record, @width)
-}
-
-inline fn Column.check_present(self) {
-  if @width == 0 {
-    panic("the stage didn't declare this field, or it writes it and has to read it there")
-  }
+  @bytes.chunk(record, @shape.width)
 }
 
 pub inline fn Column.number(self, record: Int) -> u64 {
-  if 0 <= record < @eights { return @bytes.load_le64(8 * record) }
-  if 0 <= record < @fours { return @bytes.load_le32(4 * record) }
-  if 0 <= record < @twos { return @bytes.load_le16(2 * record) }
-  if 0 <= record < @ones { return @bytes[record] }
-
-  hint.cold_path()
-  @number_bytes(record).load_le64_padded()
+  if 0 <= record < @shape.eights { return @bytes.load_le64(8 * record) }
+  if 0 <= record < @shape.fours { return @bytes.load_le32(4 * record) }
+  if 0 <= record < @shape.twos { return @bytes.load_le16(2 * record) }
+  load_odd(@at(record))
 }
 
 pub inline fn Column.set_number(edit self, record: Int, number: u64) {
-  if 0 <= record < @eights {
-    @bytes.store_le64(8 * record, number)
-  } else if 0 <= record < @fours {
-    @bytes.store_le32(4 * record, u32(number))
-  } else if 0 <= record < @twos {
-    @bytes.store_le16(2 * record, u16(number))
-  } else if 0 <= record < @ones {
-    @bytes[record] = u8(number)
-  } else {
-    hint.cold_path()
-    var rest = number
-    for edit byte in @number_bytes(record) {
-      byte = u8.wrap(rest)
-      rest >>= 8
-    }
+  if not @try_store(record, number) { @store_odd(record, number) }
+}
 
-    if rest != 0 { panic("the number doesn't fit in the field") }
+// Returns false unless the record is here and its width is 8, 4 or 2.
+pub inline fn Column.try_store(edit self, record: Int, number: u64) -> Bool {
+  if 0 <= record < @shape.eights {
+    @bytes.store_le64(8 * record, number)
+  } else if 0 <= record < @shape.fours {
+    @bytes.store_le32(4 * record, u32(number))
+  } else if 0 <= record < @shape.twos {
+    @bytes.store_le16(2 * record, u16(number))
+  } else {
+    return false
+  }
+
+  true
+}
+
+// For the other widths. Two stores that overlap cover 5 to 7 bytes.
+pub inline fn Column.store_odd(edit self, record: Int, number: u64) {
+  require @shape.width <= 8
+
+  edit bytes = @at(record)
+  if bytes.size == 1 {
+    bytes[0] = u8(number)
+  } else if bytes.size == 3 {
+    bytes[2] = u8(number >> 16)
+    bytes.store_le16(0, u16.wrap(number))
+  } else {
+    rest = bytes.size - 4
+    bytes.store_le32(rest, u32(number >> (8 * rest)))
+    bytes.store_le32(0, u32.wrap(number))
   }
 }
 
-inline fn Column.number_bytes(self, record: Int) -> edit [u8] {
-  if @width > 8 { panic("this field is too wide to be a number") }
-  @at(record)
+inline fn load_odd(bytes: [u8]) -> u64 {
+  require bytes.size <= 8
+
+  if bytes.size == 1 { return bytes[0] }
+  if bytes.size == 3 { return u64(bytes.load_le16(0)) | (u64(bytes[2]) << 16) }
+  rest = bytes.size - 4
+  u64(bytes.load_le32(0)) | (u64(bytes.load_le32(rest)) << (8 * rest))
+}
+
+// A borrowed column, which takes one less load to reach than a pointer to a Column would.
+type View { bytes: [u8], shape: Shape } where shape.fits(bytes.size)
+
+const no_view = View { bytes: "", shape: Shape {} }
+const empty_seats = [no_view; seat_count]
+
+// The fields that a stage reads. The others' views are empty.
+pub type Views { near: [View; seat_count], far: List<View> }
+
+pub inline fn Views.new() -> Views { Views { near: empty_seats, far: [] } }
+
+pub inline fn Views.show(edit self, field: Size, column: read Column) {
+  from column
+
+  view = View { bytes: column.bytes, shape: column.shape }
+  if field < near_count {
+    @near[field] = view
+  } else {
+    @far.grow_to(field - near_count + 1, no_view)
+    @far[field - near_count] = view
+  }
+}
+
+pub inline fn Views.all(self, field: Field) -> [u8] {
+  if field.seat < near_count { return bytes_in(@near, field.seat) }
+  bytes_in(@far, field.number - near_count)
+}
+
+pub inline fn Views.at(self, field: Field, record: Int) -> [u8] {
+  if 0 <= record < @near[field.seat].shape.size { return record_in(@near, field.seat, record) }
+
+  hint.cold_path()
+  if field.seat < near_count { refuse_record(@near, field.seat) }
+  record_in(@far, field.number - near_count, record)
+}
+
+pub inline fn Views.number(self, field: Field, record: Int) -> u64 {
+  number_in(@near, field.seat, record, () => {
+    if field.seat < near_count { return load_odd(record_in(@near, field.seat, record)) }
+
+    hint.cold_path()
+    at = field.number - near_count
+    number_in(@far, at, record, () => load_odd(record_in(@far, at, record)))
+  })
+}
+
+// These aren't View's methods, since a call of one would load the whole View.
+inline fn bytes_in(views: [View], at: Size) -> [u8] {
+  if views[at].shape.size == 0 { refuse_record(views, at) }
+  views[at].bytes
+}
+
+inline fn record_in(views: [View], at: Size, record: Int) -> [u8] {
+  if not (0 <= record < views[at].shape.size) { refuse_record(views, at) }
+  views[at].bytes.chunk(record, views[at].shape.width)
+}
+
+inline fn number_in(views: [View], at: Size, record: Int, otherwise: fn() -> u64) -> u64 {
+  if 0 <= record < views[at].shape.eights { return views[at].bytes.load_le64(8 * record) }
+  if 0 <= record < views[at].shape.fours { return views[at].bytes.load_le32(4 * record) }
+  if 0 <= record < views[at].shape.twos { return views[at].bytes.load_le16(2 * record) }
+  otherwise()
+}
+
+inline fn refuse_record(views: [View], at: Size) -> never {
+  if views[at].shape.size > 0 { panic("this record isn't in the batch") }
+  panic("this field isn't in the stage's reads, or it's in its writes and has to be read there")
 }

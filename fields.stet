@@ -4,8 +4,14 @@
 
 pub type Width = Size where it >= 1
 
+// A graph's first fields are *near*: a stage finds them in a fixed array, with no test of the
+// index. All the others have the array's last seat, which stays empty.
+pub const near_count = 31
+pub const seat_count = near_count + 1
+type Seat = Size where it < seat_count
+
 // Names one field of every record. Use it only with the graph that it came from.
-pub type Field { internal number: Size, pub readonly width: Width }
+pub type Field { internal number: Size, internal seat: Seat, pub readonly width: Width }
 
 // The feed writes the inputs, and the drain reads everything but the temporaries.
 pub type Kind = input | output | temporary
@@ -15,7 +21,7 @@ pub data Declared { name: Text, kind: Kind, width: Width }
 pub fn add(edit fields: List<Declared>, name: Str, kind: Kind, width: Width) -> Field {
   number = fields.size
   fields.push(Declared { name, kind, width })
-  Field { number, width }
+  Field { number, seat: min(number, near_count), width }
 }
 
 // What a step uses, by number. It may also read what it writes.

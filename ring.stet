@@ -219,7 +219,7 @@ fn Ring.hand_out(edit self, from: Size, edit hands: Hands<S, Source, Sink>) -> L
 fn Ring.take_back(edit self, edit hands: Hands<S, Source, Sink>) {
   done = hands.done.take() else return
   Leg { batch, from, to } = done.leg
-  (place, size) = (@schedule.page_of(Job { batch, step: from }), hands.loan.reads.size)
+  (place, size) = (@schedule.page_of(Job { batch, step: from }), hands.loan.size())
   edit page = @pages.page(place)
   page.size = size
   for step in from..to {
@@ -257,7 +257,8 @@ fn do_jobs<S: Owned, Source: Owned, Sink: Owned, E>(
   bell = tasks.Notify.new()
   (thread, route) = ring.join(bell)
   kits = route.steps.map(_ => Kit<S, Source, Sink> {})
-  var hands = Hands { thread, loan: Loan.new(route.declared.size), kits }, failure: (Job, E)? = none
+  loan = Loan.new(route.declared.size, route.layout.widths.size)
+  var hands = Hands { thread, loan, kits }, failure: (Job, E)? = none
   loop {
     match bell.wait_for_item(() => ring.trade(edit hands)) {
       :ok(:work(leg)) => {
@@ -290,13 +291,13 @@ fn do_leg<S: Owned, Source: Owned, Sink: Owned, E>(
   while step < leg.to and not tasks.is_canceled() {
     edit kit = hands.kits[step]
     edit state = kit.state else panic("a step has one job at a time")
-    hands.loan.exchange(route.steps[step], route.layout.column_of)
+    hands.loan.exchange(route.steps[step].writes, route.layout.column_of)
     size = do_job(route, step, edit state, edit hands.loan, perform) catch problem {
       failure = (Job { batch: leg.batch, step }, problem)
       0
     }
 
-    hands.loan.exchange(route.steps[step], route.layout.column_of)
+    hands.loan.exchange(route.steps[step].writes, route.layout.column_of)
     now = Clock.monotonic()
     kit.busy = now - replace(edit end, now)
     if size == 0 { break }
@@ -307,7 +308,8 @@ fn do_leg<S: Owned, Source: Owned, Sink: Owned, E>(
   failure
 }
 
-fn do_job<T: Owned, E>(
+// The program's own loops are inlined here, and `simd` lets them use the processor's vectors.
+simd fn do_job<T: Owned, E>(
   route: Route,
   step: Size,
   edit state: T,
@@ -319,12 +321,12 @@ fn do_job<T: Owned, E>(
     if route.layout.first_writer[field] == step { loan.zero(field, route.declared[field].width) }
   }
 
-  size = perform(edit state, loan.reads, edit loan.writes)
-  if size > loan.writes.size { panic("the feed returned more records than a batch holds") }
-  if size < loan.writes.size {
-    for field in written { loan.shorten(field, size) }
-    loan.resize(size)
-  }
-
+  size = loan.use(
+    route.steps[step].reads,
+    route.layout.column_of,
+    (reads, edit writes) => perform(edit state, reads, edit writes),
+  )
+  if size > loan.size() { panic("the feed returned more records than a batch holds") }
+  if size < loan.size() { loan.shorten(written, size) }
   size
 }

@@ -86,3 +86,28 @@ test "no job starts once its thread is past its deadline" with Steps = ring() {
   expect tasks.within(limit, () => run(1, 100, (_, _) => {})) fails Canceled {}
   expect Steps.report().batches == 40
 }
+
+locked port Nosy = Ring<Int>
+
+test "a stage can't read a field that only another step of its leg declared" {
+  var graph = Graph<Int>.new()
+  raw = graph.input("raw", 8)
+  graph.stage("reader", 0, reads: [raw])
+  graph.stage("nosy", 1)
+  plan = graph.plan()
+  sim.allow_panics(1)
+  expect tasks.isolated(() => with Nosy = plan.ring((), (), Options { batch_size: 1 }) {
+    stagering.serve(
+      Nosy,
+      feed: (edit _, edit writes) => if tasks.sleep(2ms) is :woke and writes.first < 50 {
+        1
+      } else {
+        0
+      },
+      work: (edit stage, reads, edit _) => if stage == 0 or reads.first == 40 {
+        expect reads.number(raw, 0) == 0
+      },
+      drain: (edit _, _) => {},
+    )
+  }) fails tasks.StopReport { .. }
+}
