@@ -31,22 +31,25 @@ pub fn Crew.latest_idle(self, is_suitable: fn(Size) -> Bool) -> Size? {
 
 pub fn Crew.set_working(edit self, thread: Size, batch: Size) {
   @stop_waiting(thread)
-  @members[thread].batch = batch
+  if @members[thread].batch != batch { @members[thread].batch = batch }
 }
 
 pub fn Crew.set_idle(edit self, thread: Size) {
   if not replace(edit @members[thread].is_idle, true) { @idle.push(thread) }
 }
 
-pub fn Crew.wake(edit self, thread: Size) uses tasks {
+// Returns a thread's bell, which the caller has to ring.
+pub fn Crew.call(edit self, thread: Size) -> tasks.Notify {
   @stop_waiting(thread)
-  @members[thread].bell.wake_all()
+  @members[thread].bell
 }
 
 pub fn Crew.wake_all(edit self) uses tasks {
-  while @idle.last() is some(thread) { @wake(thread) }
+  while @idle.last() is some(thread) { @call(thread).wake_all() }
 }
 
 fn Crew.stop_waiting(edit self, thread: Size) {
-  if replace(edit @members[thread].is_idle, false) { @idle.retain(other => other != thread) }
+  if not @members[thread].is_idle { return }
+  @members[thread].is_idle = false
+  @idle.retain(other => other != thread)
 }

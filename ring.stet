@@ -2,6 +2,9 @@
 //
 // The lock is held only to hand a job out or take it back, and never while a stage works. The
 // program starts the threads, since a package that did would need all of the program's rights.
+//
+// Code under the lock avoids storing what hasn't changed, since each other core would then have to
+// fetch it again.
 
 part of stagering
 
@@ -50,12 +53,14 @@ type Turn = work(Leg) | over(stop: Job) | canceled
 // The steps before `reached` were finished. If any are left, it failed or the feed has run dry.
 data Done { leg: Leg, reached: Size, has_failed: Bool, start: MonotonicTime, end: MonotonicTime }
 
-// What a thread has taken from the ring, and has to hand back. `kits` goes by step.
+// What a thread has taken from the ring, and has to hand back. `kits` goes by step, and `bells` are
+// those of the threads that it has to wake.
 data Hands<S, Source, Sink> {
   thread: Size,
   loan: Loan,
   kits: List<Kit<S, Source, Sink>>,
   done: Done? = none,
+  bells: List<tasks.Notify> = [],
 }
 
 // The records, the cursors and the stages' states. Make a locked port from it, and have each thread
@@ -138,7 +143,7 @@ internal fn Ring.trade(edit self, edit hands: Hands<S, Source, Sink>) -> Turn? u
 
   var turn: Turn? = none
   if @step_for(hands.thread) is some(step) { turn = :work(@hand_out(step, edit hands)) }
-  @wake_for_ready_jobs()
+  @call_for_ready_jobs(edit hands.bells)
 
   // This comes last, since a thread would miss a wake from itself.
   if turn is none { @crew.set_idle(hands.thread) }
@@ -182,14 +187,14 @@ fn Ring.carrier(self, step: Size) -> Size? {
   if @crew.batch_of(thread) == job.batch { thread } else { none }
 }
 
-fn Ring.wake_for_ready_jobs(edit self) uses tasks {
+fn Ring.call_for_ready_jobs(edit self, edit bells: List<tasks.Notify>) {
   for step in reverse 0..@kits.size {
     if not @crew.has_idle() { return }
     if not @schedule.is_ready(step) { continue }
     if @carrier(step) is some(carrier) and @crew.is_idle(carrier) {
-      @crew.wake(carrier)
+      bells.push(@crew.call(carrier))
     } else if @crew.latest_idle(thread => @may_take(thread, step)) is some(thread) {
-      @crew.wake(thread)
+      bells.push(@crew.call(thread))
     }
   }
 }
@@ -202,7 +207,7 @@ fn Ring.hand_out(edit self, from: Size, edit hands: Hands<S, Source, Sink>) -> L
 
   place = @schedule.page_of(job)
   if from == 0 { @pages.open(place, hands.thread, @crew.size()) }
-  @pages.carrier(place) = hands.thread
+  if @pages.carrier(place) != hands.thread { @pages.carrier(place) = hands.thread }
   @crew.set_working(hands.thread, job.batch)
 
   batch_size = @pages.batch_size
@@ -221,7 +226,7 @@ fn Ring.take_back(edit self, edit hands: Hands<S, Source, Sink>) {
   Leg { batch, from, to } = done.leg
   (place, size) = (@schedule.page_of(Job { batch, step: from }), hands.loan.size())
   edit page = @pages.page(place)
-  page.size = size
+  if from == 0 { page.size = size }
   for step in from..to {
     page.take_back(@schedule.steps[step], edit hands.loan)
     edit kit = hands.kits[step]
@@ -234,7 +239,7 @@ fn Ring.take_back(edit self, edit hands: Hands<S, Source, Sink>) {
   if done.reached < to { @schedule.stop_at(Job { batch, step: done.reached }) }
   if done.has_failed { @has_failed = true }
 
-  @began = min(@began, done.start)
+  if done.start < @began { @began = done.start }
   @totals.elapsed = max(@totals.elapsed, done.end - @began)
   if from == 0 and done.reached > 0 { @records_fed += size }
   if done.reached == @kits.size {
@@ -260,7 +265,7 @@ fn do_jobs<S: Owned, Source: Owned, Sink: Owned, E>(
   loan = Loan.new(route.declared.size, route.layout.widths.size)
   var hands = Hands { thread, loan, kits }, failure: (Job, E)? = none
   loop {
-    match bell.wait_for_item(() => ring.trade(edit hands)) {
+    match bell.wait_for_item(() => next_turn(ring, edit hands)) {
       :ok(:work(leg)) => {
         if take do_leg(route, leg, edit hands, perform) is some(met) { failure = met }
 
@@ -277,6 +282,16 @@ fn do_jobs<S: Owned, Source: Owned, Sink: Owned, E>(
       }
     }
   }
+}
+
+// Other threads are woken outside the lock, since the first thing that they do is ask for it.
+fn next_turn<S: Owned, Source: Owned, Sink: Owned>(
+  ring: port Ring<S, Source, Sink>,
+  edit hands: Hands<S, Source, Sink>,
+) -> Turn? uses tasks {
+  turn = ring.trade(edit hands)
+  while hands.bells.pop() is some(bell) { bell.wake_all() }
+  turn
 }
 
 // Returns the job that failed, if one did, and its failure.
