@@ -4,24 +4,27 @@
 // claims several brief steps together, as one *leg*, and a ring of light batches keeps only as many
 // of them going at once as it finds to be fastest. None of this can change a result.
 
+// A Duration has only whole microseconds, and a step may take less than one on a batch.
+type Micros = F64
+
 // Timings are reviewed this often, which is long beside the clock's microsecond.
 const review_interval = 1ms
 
 // A batch that takes this long is *heavy*: moving it between cores costs little beside its work.
-const heavy_batch = 1ms
+const heavy_batch: Micros = 1000.0
 
 // A leg this long is worth a visit to the lock.
-const long_leg = 20us
+const long_leg: Micros = 20.0
 
 // A trial comes after this many reviews. That doubles each time that one finds nothing better.
 const first_patience = 2
 const most_patience = 64
 
 // What a step had been busy for at the last review, and its time on a batch until then.
-data Meter { busy: Duration = 0s, last: Duration = forever, usual: Duration = 0s }
+data Meter { busy: Duration = 0s, last: Micros = F64.infinity(), usual: Micros = 0.0 }
 
 // A trial tries another `depth` until the next review, and goes back unless that was faster.
-data Trial { former_depth: Size, time_to_beat: Duration }
+data Trial { former_depth: Size, time_to_beat: Micros }
 
 // While batches are light, `depth` is how many of them may be in the ring at once.
 pub type Pace {
@@ -31,7 +34,7 @@ pub type Pace {
   meters: List<Meter>,
   reviewed_at: Duration = 0s,
   reviewed_batches: Size = 0,
-  last_batch_time: Duration = forever,
+  last_batch_time: Micros = F64.infinity(),
   trial: Trial? = none,
   tries_deeper: Bool = false,
   patience: Size = first_patience,
@@ -60,23 +63,26 @@ pub fn Pace.review(
 ) {
   if elapsed - @reviewed_at < review_interval { return }
 
-  new_batches = batches - replace(edit @reviewed_batches, batches)
+  new_batches = F64(batches - replace(edit @reviewed_batches, batches))
   for step, edit meter in @meters {
     busy = busy_of(step)
-    last = (busy - meter.busy) / new_batches
+    last = F64((busy - meter.busy).micros()) / new_batches
 
     // One slow timing may only mean that the thread lost its core for a while.
     meter = Meter { busy, last, usual: min(last, meter.last) }
   }
 
-  batch_time = (elapsed - replace(edit @reviewed_at, elapsed)) / new_batches
+  batch_time = F64((elapsed - replace(edit @reviewed_at, elapsed)).micros()) / new_batches
   work = @meters.sum(meter => meter.usual)
   @is_light = work < heavy_batch
   @choose_depth(batch_time, most_depth)
-  @cut_legs(if @is_light and @depth == 1 { work } else { min(work / (2 * @depth), long_leg) })
+
+  // Twice as many legs as batches leaves each batch room to move on.
+  is_alone = @is_light and @depth == 1
+  @cut_legs(if is_alone { F64.infinity() } else { min(work / F64(2 * @depth), long_leg) })
 }
 
-fn Pace.choose_depth(edit self, batch_time: Duration, most: Size) {
+fn Pace.choose_depth(edit self, batch_time: Micros, most: Size) {
   if @trial.take() is some(trial) {
     if batch_time < trial.time_to_beat {
       (@last_batch_time, @patience) = (batch_time, first_patience)
@@ -100,10 +106,10 @@ fn Pace.choose_depth(edit self, batch_time: Duration, most: Size) {
 }
 
 // Joins neighboring steps into legs that take no longer than `limit`.
-fn Pace.cut_legs(edit self, limit: Duration) {
-  var end = @meters.size, time = 0s
+fn Pace.cut_legs(edit self, limit: Micros) {
+  var end = @meters.size, time = 0.0
   for step, meter in reverse @meters {
-    if time + meter.usual > limit { (end, time) = (step + 1, 0s) }
+    if time + meter.usual > limit { (end, time) = (step + 1, 0.0) }
     time += meter.usual
     @leg_ends[step] = end
   }

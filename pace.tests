@@ -19,6 +19,12 @@ test "one thread takes a light batch all the way round" {
   expect run.pace.is_light and run.pace.leg_ends == [4, 4, 4, 4]
 }
 
+test "steps that take less than a microsecond are told apart" {
+  var pace = Pace.new(6, 8)
+  pace.review(2400us, 1000, 2, step => 1us * [300, 250, 600, 700, 300, 250][step])
+  expect pace.leg_ends == [2, 2, 3, 4, 6, 6]
+}
+
 test "a heavy step is a leg of its own" {
   var run = new_run(6)
   run.go_on([1, 1, 900, 900, 1, 0], 900, threads: 4)
