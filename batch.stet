@@ -144,6 +144,13 @@ pub fn Page.new(widths: [Size], batch_size: Size) -> Page {
   Page { columns: widths.map(width => Holding.own(Column.with_room(batch_size * width))) }
 }
 
+// Lends every column, for a leg that takes a batch all the way round, or takes them all back.
+pub fn Page.exchange_all(edit self, edit loan: Loan) {
+  (loan.writes.first, loan.writes.size) = (@first, @size)
+  for edit holding in @columns { holding.unshare() }
+  swap(edit @columns, edit loan.held)
+}
+
 // Lends one step's columns, apart from any that the loan has already for an earlier step.
 pub fn Page.lend(edit self, columns: Access, edit loan: Loan) {
   (loan.writes.first, loan.writes.size) = (@first, @size)
@@ -151,17 +158,17 @@ pub fn Page.lend(edit self, columns: Access, edit loan: Loan) {
     if loan.held[number] is :away { loan.held[number] = @columns[number].share() }
   }
 
-  // `into_owned` would copy a column that a reader still held, but the schedule rules that out.
   for number in columns.writes {
-    match take replace(edit @columns[number], :away) {
-      :own(column) => loan.held[number] = :own(column)
-      :shared(column) => {
-        loan.held[number] = :away
-        loan.held[number] = :own(column.into_owned())
-      }
-      :away => {}
-    }
+    if @columns[number] is :away { continue }
+    loan.held[number] = replace(edit @columns[number], :away)
+    loan.held[number].unshare()
   }
+}
+
+// `into_owned` would copy a column that a reader still held, but the schedule rules that out.
+fn Holding.unshare(edit self) {
+  if self is not :shared(_) { return }
+  if take replace(edit self, :away) is :shared(column) { self = :own(column.into_owned()) }
 }
 
 fn Holding.share(edit self) -> Holding {

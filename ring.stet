@@ -213,8 +213,10 @@ fn Ring.hand_out(edit self, from: Size, edit hands: Hands<S, Source, Sink>) -> L
   batch_size = @pages.batch_size
   edit page = @pages.page(place)
   if from == 0 { (page.first, page.size) = (@records_fed, batch_size) }
+  is_whole = from == 0 and last.step + 1 == @kits.size
+  if is_whole { page.exchange_all(edit hands.loan) }
   for step in from..=last.step {
-    page.lend(@schedule.steps[step], edit hands.loan)
+    if not is_whole { page.lend(@schedule.steps[step], edit hands.loan) }
     swap(edit hands.kits[step].state, edit @kits[step].state)
   }
 
@@ -227,8 +229,10 @@ fn Ring.take_back(edit self, edit hands: Hands<S, Source, Sink>) {
   (place, size) = (@schedule.page_of(Job { batch, step: from }), hands.loan.size())
   edit page = @pages.page(place)
   if from == 0 { page.size = size }
+  is_whole = from == 0 and to == @kits.size
+  if is_whole { page.exchange_all(edit hands.loan) }
   for step in from..to {
-    page.take_back(@schedule.steps[step], edit hands.loan)
+    if not is_whole { page.take_back(@schedule.steps[step], edit hands.loan) }
     edit kit = hands.kits[step]
     swap(edit kit.state, edit @kits[step].state)
     @kits[step].busy += replace(edit kit.busy, 0s)

@@ -87,7 +87,7 @@ test "no job starts once its thread is past its deadline" with Steps = ring() {
   expect Steps.report().batches == 40
 }
 
-locked port Nosy = Ring<Int>
+locked port Plain = Ring<Int>
 
 test "a stage can't read a field that only another step of its leg declared" {
   var graph = Graph<Int>.new()
@@ -96,9 +96,9 @@ test "a stage can't read a field that only another step of its leg declared" {
   graph.stage("nosy", 1)
   plan = graph.plan()
   sim.allow_panics(1)
-  expect tasks.isolated(() => with Nosy = plan.ring((), (), Options { batch_size: 1 }) {
+  expect tasks.isolated(() => with Plain = plan.ring((), (), Options { batch_size: 1 }) {
     stagering.serve(
-      Nosy,
+      Plain,
       feed: (edit _, edit writes) => if tasks.sleep(2ms) is :woke and writes.first < 50 {
         1
       } else {
@@ -110,4 +110,29 @@ test "a stage can't read a field that only another step of its leg declared" {
       drain: (edit _, _) => {},
     )
   }) fails tasks.StopReport { .. }
+}
+
+test "changes of pace never copy a page" {
+  var graph = Graph<Int>.new()
+  raw = graph.input("raw", 100_000)
+  graph.stage("left", 0, reads: [raw])
+  graph.stage("right", 0, reads: [raw])
+  graph.stage("change", 0, reads: [raw], writes: [raw])
+  plan = graph.plan()
+  allocated = sim.bytes_allocated(() => {
+    with Plain = plan.ring((), (), Options { batch_size: 10, batches: 2 }) {
+      cores.each(
+        3,
+        _ => stagering.serve(
+          Plain,
+          feed: (edit _, edit writes) => if writes.first < 1000 { 10 } else { 0 },
+          work: (edit _, _, edit _) => { _ = tasks.sleep(2ms) },
+          drain: (edit _, _) => {},
+        ),
+      )
+    }
+  })
+
+  // One copy of a column would be a third megabyte.
+  expect 2_000_000 <= allocated < 3_000_000
 }
