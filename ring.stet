@@ -1,7 +1,6 @@
-// The ring itself, which lives behind a lock, and the loop by which a thread claims jobs from it.
+// The ring itself, which lives behind a lock.
 //
-// The lock is held only to hand a job out or take it back, and never while a stage works. The
-// program starts the threads, since a package that did would need all of the program's rights.
+// The lock is held only to hand a leg out or take it back, and never while a stage works.
 //
 // Code under the lock avoids storing what hasn't changed, since each other core would then have to
 // fetch it again.
@@ -11,9 +10,9 @@ part of stagering
 import tasks
 import ./batch { Loan }
 import ./crew { Crew }
+import ./fields { Access, Declared }
 import ./pace { Pace }
 import ./pages { Pages }
-import ./fields { Access, Declared }
 import ./schedule { Job, Schedule }
 
 // The ring has slots for `batches` batches of `batch_size` records each.
@@ -204,32 +203,34 @@ fn Ring.hand_out(edit self, from: Size, edit hands: Hands<S, Source, Sink>) -> L
   job = @schedule.start(from)
   var last = copy job
   while last.step + 1 < @pace.leg_end(from) and @schedule.extend(last) { last.step += 1 }
+  leg = Leg { batch: job.batch, from, to: last.step + 1 }
 
   place = @schedule.page_of(job)
   if from == 0 { @pages.open(place, hands.thread, @crew.size()) }
   if @pages.carrier(place) != hands.thread { @pages.carrier(place) = hands.thread }
   @crew.set_working(hands.thread, job.batch)
 
-  batch_size = @pages.batch_size
+  (batch_size, is_whole) = (@pages.batch_size, @is_whole(leg))
   edit page = @pages.page(place)
   if from == 0 { (page.first, page.size) = (@records_fed, batch_size) }
-  is_whole = from == 0 and last.step + 1 == @kits.size
   if is_whole { page.exchange_all(edit hands.loan) }
-  for step in from..=last.step {
+  for step in from..leg.to {
     if not is_whole { page.lend(@schedule.steps[step], edit hands.loan) }
     swap(edit hands.kits[step].state, edit @kits[step].state)
   }
 
-  Leg { batch: job.batch, from, to: last.step + 1 }
+  leg
 }
+
+fn Ring.is_whole(self, leg: Leg) -> Bool { leg.from == 0 and leg.to == @kits.size }
 
 fn Ring.take_back(edit self, edit hands: Hands<S, Source, Sink>) {
   done = hands.done.take() else return
   Leg { batch, from, to } = done.leg
   (place, size) = (@schedule.page_of(Job { batch, step: from }), hands.loan.size())
+  is_whole = @is_whole(done.leg)
   edit page = @pages.page(place)
   if from == 0 { page.size = size }
-  is_whole = from == 0 and to == @kits.size
   if is_whole { page.exchange_all(edit hands.loan) }
   for step in from..to {
     if not is_whole { page.take_back(@schedule.steps[step], edit hands.loan) }
@@ -253,99 +254,4 @@ fn Ring.take_back(edit self, edit hands: Hands<S, Source, Sink>) {
     most_depth = min(@crew.size(), @schedule.pages)
     @pace.review(@totals.elapsed, @totals.batches, most_depth, step => @kits[step].busy)
   }
-}
-
-// Does jobs until the run is over. `perform` returns how many records its batch has, which is up to
-// the feed.
-//
-// A failure is held back until the jobs before it are done, since one of those may fail too.
-fn do_jobs<S: Owned, Source: Owned, Sink: Owned, E>(
-  ring: port Ring<S, Source, Sink>,
-  perform: fn(edit State<S, Source, Sink>, Reads, edit Writes) -> Size fails E,
-) fails E | Canceled uses tasks, Clock.monotonic {
-  bell = tasks.Notify.new()
-  (thread, route) = ring.join(bell)
-  kits = route.steps.map(_ => Kit<S, Source, Sink> {})
-  loan = Loan.new(route.declared.size, route.layout.widths.size)
-  var hands = Hands { thread, loan, kits }, failure: (Job, E)? = none
-  loop {
-    match bell.wait_for_item(() => next_turn(ring, edit hands)) {
-      :ok(:work(leg)) => {
-        if take do_leg(route, leg, edit hands, perform) is some(met) { failure = met }
-
-        // A job that was cut short may look finished, as when a feed's read gets nothing.
-        if not tasks.yield_now() { ring.cancel(edit hands) }
-      }
-      :ok(:over(stop)) => {
-        if take failure is some((job, problem)) and job == stop { fail problem }
-        return
-      }
-      :ok(:canceled) | :not_yet | :done => {
-        ring.cancel(edit hands)
-        fail Canceled {}
-      }
-    }
-  }
-}
-
-// Other threads are woken outside the lock, since the first thing that they do is ask for it.
-fn next_turn<S: Owned, Source: Owned, Sink: Owned>(
-  ring: port Ring<S, Source, Sink>,
-  edit hands: Hands<S, Source, Sink>,
-) -> Turn? uses tasks {
-  turn = ring.trade(edit hands)
-  while hands.bells.pop() is some(bell) { bell.wake_all() }
-  turn
-}
-
-// Returns the job that failed, if one did, and its failure.
-fn do_leg<S: Owned, Source: Owned, Sink: Owned, E>(
-  route: Route,
-  leg: Leg,
-  edit hands: Hands<S, Source, Sink>,
-  perform: fn(edit State<S, Source, Sink>, Reads, edit Writes) -> Size fails E,
-) -> (Job, E)? uses tasks, Clock.monotonic {
-  start = Clock.monotonic()
-  var step = leg.from, end = start, failure: (Job, E)? = none
-  while step < leg.to and not tasks.is_canceled() {
-    edit kit = hands.kits[step]
-    edit state = kit.state else panic("a step has one job at a time")
-    hands.loan.exchange(route.steps[step].writes, route.layout.column_of)
-    size = do_job(route, step, edit state, edit hands.loan, perform) catch problem {
-      failure = (Job { batch: leg.batch, step }, problem)
-      0
-    }
-
-    hands.loan.exchange(route.steps[step].writes, route.layout.column_of)
-    now = Clock.monotonic()
-    kit.busy = now - replace(edit end, now)
-    if size == 0 { break }
-    step += 1
-  }
-
-  hands.done = Done { leg, reached: step, has_failed: failure is not none, start, end }
-  failure
-}
-
-// The program's own loops are inlined here, and `simd` lets them use the processor's vectors.
-simd fn do_job<T: Owned, E>(
-  route: Route,
-  step: Size,
-  edit state: T,
-  edit loan: Loan,
-  perform: fn(edit T, Reads, edit Writes) -> Size fails E,
-) -> Size fails E {
-  written = route.steps[step].writes[..]
-  for field in written {
-    if route.layout.first_writer[field] == step { loan.zero(field, route.declared[field].width) }
-  }
-
-  size = loan.use(
-    route.steps[step].reads,
-    route.layout.column_of,
-    (reads, edit writes) => perform(edit state, reads, edit writes),
-  )
-  if size > loan.size() { panic("the feed returned more records than a batch holds") }
-  if size < loan.size() { loan.shorten(written, size) }
-  size
 }

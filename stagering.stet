@@ -5,7 +5,7 @@
 
 pub module
 
-part ring
+part ring, worker
 
 import ./batch
 import ./fields
