@@ -56,7 +56,13 @@ fn is_over_before(example: Example, a: Size, b: Size) -> Bool {
   true
 }
 
-test "only temporaries that are never in use together share bytes" (sketch: Sketch) {
+test "only temporaries that are never in use together share bytes" (drawn: Sketch) {
+  // Few of the sketches that are drawn have enough temporaries to share anything.
+  var sketch = copy drawn
+  if each(false, true) {
+    for edit field in sketch.fields { field.kind = :temporary }
+  }
+
   example = sketch.example()
   plan = example.graph.plan()
   for a, field in example.fields {
