@@ -50,9 +50,28 @@ pub type Schedule {
       }
     }
   }
+  // A leg's first job has been started, so no other leg can begin with it.
+  claim every step, cursor in @cursors {
+    if cursor.is_busy {
+      cursor.leader <= step
+        and (@cursors[cursor.leader].next > cursor.next
+          or @cursors[cursor.leader].is_in_leg_of(cursor))
+    }
+  }
   // The feed is at most a lap ahead of the drain.
   claim @cursors[0].started() <= @drained() + @pages
   claim every method { @steps == old @steps and @pages == old @pages }
+  // Legs never merge or split.
+  claim every method {
+    every a: Job, b: Job {
+      if (old self).is_running(a)
+          and (old self).is_running(b)
+          and @is_running(a)
+          and @is_running(b) {
+        @in_one_leg(a, b) == (old self).in_one_leg(a, b)
+      }
+    }
+  }
 
 spec fn Schedule.drained(self) -> Int { @cursors[@cursors.size - 1].next }
 
@@ -115,6 +134,7 @@ pub fn Schedule.start(edit self, step: Size) -> Job {
   require @is_ready(step)
   claim result == (old self).next_job(step) and @stop == old @stop
   claim not (old self).is_running(result) and not @has_finished(result)
+  claim every job: Job { @in_one_leg(result, job) == (result == job) }
   claim every job: Job {
     @is_running(job) == ((old self).is_running(job) or result == job)
   }
@@ -132,7 +152,10 @@ pub fn Schedule.extend(edit self, job: Job) -> Bool {
 
   spec next = Job { ..job, step: job.step + 1 }
   claim @stop == old @stop
-  claim if result { not (old self).is_running(next) and not @has_finished(next) }
+  claim if result {
+    not (old self).is_running(next) and not @has_finished(next) and @in_one_leg(job, next)
+  }
+
   claim every other: Job {
     @is_running(other) == ((old self).is_running(other) or (result and other == next))
   }
