@@ -29,4 +29,7 @@
   that stage for ever. `cores.each` does so if the failure is passed on to it.
 - Rule 6 doesn't hold if `serve` is called in a server's request, a pool task or `tasks.isolated`.
   There Stet's runtime copies the columns that a stage writes. The results are the same.
+- While a batch's stages take under a millisecond in all, one thread takes it through all of them,
+  and threads work side by side only on different batches. The ring then holds at most one batch
+  for each thread, and fewer if that's faster. So no stage may wait for another to make progress.
 - A report times the feed and the drain too, and a stage's time includes any waits inside it.

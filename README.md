@@ -62,6 +62,7 @@ fn main() {
 - **`Reads` and `Writes`** give a field as a `number`, as one record's `bytes`, or as a `column`
   for the whole batch, which is the fastest. `Writes.edit_two` lends two columns at once.
 - **`ring`** also takes `Options { batch_size: 4096, batches: 8 }`, which set its size.
+  Its memory is taken a batch at a time, as it's needed.
 - **Failures.** The feed, a stage or the drain may fail. The earlier batches are still drained, and
   the later ones aren't. Then one of the calls of `serve` fails with the first stage's failure in
   the first batch that has one.
@@ -71,28 +72,39 @@ demo/main.stet prices a million orders in five stages, and prints a whole report
     stet build demo/main.stet -o tmp/demo && tmp/demo
 
 ## Speed
-bench/main.stet times three stages, of which two can run side by side. On four cores it gave these
-nanoseconds a record, for 700 million records in 3 MB of memory:
+bench/market passes 64-byte messages through six light stages, which reach their fields a record at
+a time as the example above does. bench/main.stet times three stages that take whole columns. On
+four cores they gave these nanoseconds a record, in at most 3.5 MB of memory:
 
-| Each stage does | A plain loop | 1 thread | 2 threads | 4 threads |
-|-|-|-|-|-|
-| 1 multiplication | 2.2 | 7.5 | 4.5 | 3.7 |
-| 16 multiplications | 19 | 37 | 17 | 11 |
+| Load | 1 thread | 2 threads | 4 threads |
+|-|-|-|-|
+| The market, with the default options | 11 | 6.4 | 3.8 |
+| The market, in batches of 256 | 14 | 9 to 14 | 9 to 14 |
+| Three stages of 1 multiplication (a plain loop takes 1.1) | 3.5 | 2.2 | 2.0 |
+| Three stages of 16 multiplications (a plain loop takes 16) | 24 | 13 | 11 |
 
-So the ring pays only if the stages have real work to do. Handing a batch to a stage takes up to a
-microsecond, so keep batches large. A stage has one thread at a time, so split the slowest to go
-faster. Call `serve` from `cores.each`: in a server's request or an isolated task, Stet copies the
-fields that each stage writes.
+    stet build bench/market/main.stet -o tmp/market && tmp/market 300000000 4096 4
+
+- The ring beats a plain loop only if the stages have real work to do.
+- Keep batches large. Passing a stage to another core can take a few microseconds, so small batches
+  gain only from cores that share a cache. The ring times itself as it runs, and leaves idle any
+  threads that would slow it down.
+- A stage has one thread at a time, so split the slowest to go faster.
+- Numbers of 8, 4 or 2 bytes are the quickest to reach. A field past a graph's 31st takes about
+  three times as long a record, so declare the busiest first, or take it as a `column`.
+- Call `serve` from `cores.each`: in a server's request or an isolated task, Stet copies the fields
+  that each stage writes.
 
 ## What's proved
 - A graph is accepted exactly when its stages have different names and list only declared fields
   (going by position and width), no field is read before it's written, and every field is written.
 - Two fields share bytes only if both are temporaries, and every stage that uses one comes before
   every stage that uses the other. Each field has room for its width.
-- In whatever order jobs start and end, the schedule:
-  - never has two running on the same bytes if either writes them
+- A job is one stage's work on one batch, and a thread may claim several of a batch's jobs together.
+  In whatever order jobs are claimed and end, the schedule:
+  - never hands out two on the same bytes at once if either writes them, except in one such claim
   - keeps the declared order on each batch, between any two stages of which one writes what the
-    other uses
+    other uses, unless they're in one claim
   - reuses a slot only after every stage has finished with it
   - always has a job running or ready until the run is over, and by then has finished every job
     before the end of the input or the first failure.
@@ -100,10 +112,12 @@ fields that each stage writes.
 
 ## What's only tested
 The code that joins those parts is only tested: passing the plan to the schedule, lending a job its
-bytes, and locking and waking threads. So these are too:
+bytes, doing the jobs of one claim in order, choosing a thread for a ready job, and locking and
+waking threads. So these are too:
 - The results equal a plain loop's. Random graphs are tried on simulated threads and on real ones.
 - Records aren't copied, and sharing bytes never holds a stage up.
-- Which failure a run ends with, cancellation, and the timings themselves.
+- Which failure a run ends with, cancellation, the timings themselves, and how the ring chooses its
+  pace from them.
 
 ## What's checked as it runs
 A stage panics if it reaches for a field that it didn't declare or a record outside its batch, or
