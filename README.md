@@ -78,7 +78,7 @@ four cores they gave these nanoseconds a record, in at most 3.5 MB of memory:
 
 | Load | 1 thread | 2 threads | 4 threads |
 |-|-|-|-|
-| The market, with the default options | 11 | 6.4 | 3.8 |
+| The market, with the default options | 12 | 6.6 | 3.7 |
 | The market, in batches of 256 | 14 | 9 to 14 | 9 to 14 |
 | Three stages of 1 multiplication (a plain loop takes 1.1) | 3.5 | 2.2 | 2.0 |
 | Three stages of 16 multiplications (a plain loop takes 16) | 24 | 13 | 11 |
@@ -90,8 +90,8 @@ four cores they gave these nanoseconds a record, in at most 3.5 MB of memory:
   gain only from cores that share a cache. The ring times itself as it runs, and leaves idle any
   threads that would slow it down.
 - A stage has one thread at a time, so split the slowest to go faster.
-- Numbers of 8, 4 or 2 bytes are the quickest to reach. A field past a graph's 31st takes about
-  three times as long a record, so declare the busiest first, or take it as a `column`.
+- Numbers of 8, 4 or 2 bytes are the quickest to reach. A field past a graph's 31st takes over
+  twice as long a record, so declare the busiest first, or take it as a `column`.
 - Call `serve` from `cores.each`: in a server's request or an isolated task, Stet copies the fields
   that each stage writes.
 

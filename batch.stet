@@ -2,8 +2,6 @@
 //
 // A column that's written is moved to its stage, and one that's read is shared with it. Either way
 // its bytes stay put, and a stage has no way to reach a column that it didn't declare.
-import arrays
-import hint
 import ./column { Column, Views }
 import ./fields { Access, Field, near_count, seat_count }
 
@@ -49,10 +47,8 @@ pub fn Writes.column(self, field: Field) -> edit [u8] { @home(field.number).all(
 
 // A field of one record, to be changed in place.
 pub inline fn Writes.bytes(self, field: Field, record: Int) -> edit [u8] {
-  if @near[field.seat].has(record) { return @near[field.seat].at(record) }
-
-  hint.cold_path()
-  @home(field.number).at(record)
+  if field.seat < near_count { return @near[field.seat].at(record) }
+  @far[field.number - near_count].at(record)
 }
 
 // A field of up to 8 bytes, as a little-endian number.
@@ -66,7 +62,6 @@ pub inline fn Writes.set_number(edit self, field: Field, record: Int, number: u6
   if @near[field.seat].try_store(record, number) { return }
   if field.seat < near_count { return @near[field.seat].store_odd(record, number) }
 
-  hint.cold_path()
   @far[field.number - near_count].set_number(record, number)
 }
 
@@ -93,7 +88,7 @@ pub type Loan { writes: Writes, held: List<Holding> }
 pub fn Loan.new(field_count: Size, column_count: Size) -> Loan {
   Loan {
     writes: Writes {
-      near: arrays.map([0; seat_count], _ => Column.empty()),
+      near: [Column.empty(); seat_count],
       far: List.filled(max(field_count - near_count, 0), Column.empty()),
     },
     held: List.filled(column_count, Holding.away),

@@ -3,7 +3,6 @@
 // A stage reaches its fields once for each record, so this is where a run's time goes. Each `where`
 // below lets the compiler drop every guard that would follow the test of a record's number.
 
-import hint
 import ./fields { Field, near_count, seat_count }
 
 // There are `size` records of `width` bytes each.
@@ -58,8 +57,6 @@ pub fn Column.shorten(edit self, size: Size) {
   self = Column { bytes, shape: Shape.new(size, width) }
 }
 
-pub inline fn Column.has(self, record: Int) -> Bool { 0 <= record < @shape.size }
-
 // A stage is given an empty column for each field that it doesn't write.
 inline fn Column.check_declared(self) {
   if @shape.size == 0 { panic("this field isn't in the stage's writes") }
@@ -71,7 +68,7 @@ pub inline fn Column.all(self) -> edit [u8] {
 }
 
 pub inline fn Column.at(self, record: Int) -> edit [u8] {
-  if not @has(record) {
+  if not (0 <= record < @shape.size) {
     @check_declared()
     panic("this record isn't in the batch")
   }
@@ -162,7 +159,6 @@ pub inline fn Views.all(self, field: Field) -> [u8] {
 pub inline fn Views.at(self, field: Field, record: Int) -> [u8] {
   if 0 <= record < @near[field.seat].shape.size { return record_in(@near, field.seat, record) }
 
-  hint.cold_path()
   if field.seat < near_count { refuse_record(@near, field.seat) }
   record_in(@far, field.number - near_count, record)
 }
@@ -171,7 +167,6 @@ pub inline fn Views.number(self, field: Field, record: Int) -> u64 {
   number_in(@near, field.seat, record, () => {
     if field.seat < near_count { return load_odd(record_in(@near, field.seat, record)) }
 
-    hint.cold_path()
     at = field.number - near_count
     number_in(@far, at, record, () => load_odd(record_in(@far, at, record)))
   })

@@ -45,6 +45,8 @@ fn make_up_message(number: Int, edit message: [u8]) {
 }
 
 fn checksum_of(message: [u8]) -> u64 {
+  require message.size == 64
+
   var sum: u64 = 0
   for word in 0..8 { sum = sum +% message.load_le64(8 * word) }
   (sum ^ (sum >> 32)) & 0xffff_ffff
