@@ -127,14 +127,23 @@ spec fn Access.is_of(self, stage: Stage) -> Bool {
   }
 }
 
+// Whether these are the feed, which writes just the inputs, then the stages, and then the drain,
+// which reads all but the temporaries.
+pub spec fn are_steps_of(all: [Access], fields: [Declared], stages: [Stage]) -> Bool {
+  all.size == stages.size + 2
+    and all[0].reads.is_empty()
+    and all[stages.size + 1].writes.is_empty()
+    and (every position, stage in stages { all[position + 1].is_of(stage) })
+    and every number: Size {
+      all[0].writes.has(number) == (number < fields.size and fields[number].kind == :input)
+        and all[stages.size + 1].reads.has(number)
+          == (number < fields.size and fields[number].kind != :temporary)
+    }
+}
+
 // Returns the fields that each step uses. No step has a field twice.
 pub fn steps(fields: [Declared], stages: [Stage]) -> List<Access> {
-  claim result.size == stages.size + 2
-  claim every position, stage in stages { result[position + 1].is_of(stage) }
-  claim every number, field in fields {
-    result[0].writes.has(number) == (field.kind == :input)
-      and result[stages.size + 1].reads.has(number) == (field.kind != :temporary)
-  }
+  claim are_steps_of(result, fields, stages)
 
   var feed = Access { reads: [], writes: [] }, drain = Access { reads: [], writes: [] }
   for number, field in fields {

@@ -13,6 +13,28 @@ pub spec fn has_to_wait(steps: [Access], step: Int, earlier: Int) -> Bool {
     and (earlier == 0 or step == steps.size - 1 or contend(steps[earlier], steps[step]))
 }
 
+// Whether a chain of steps runs from `first` to `last`, each of which waits for the one before it.
+pub spec fn leads(steps: [Access], first: Int, last: Int) -> Bool {
+  claim if result { 0 <= first < last < steps.size }
+  decreases last
+
+  any earlier in 0..last {
+    has_to_wait(steps, last, earlier) and (earlier == first or leads(steps, first, earlier))
+  }
+}
+
+pub proof fn chains_join(steps: [Access], first: Int, middle: Int, last: Int) {
+  require leads(steps, first, middle), leads(steps, middle, last)
+  claim leads(steps, first, last)
+  decreases last
+
+  prove every earlier in 0..last {
+    if leads(steps, middle, earlier) { leads(steps, first, earlier) }
+  } by {
+    chains_join(steps, first, middle, earlier)
+  }
+}
+
 fn clash(a: Access, b: Access) -> Bool {
   claim result == contend(a, b)
 
@@ -40,23 +62,62 @@ pub fn waits_for(steps: [Access], step: Size) -> List<Size> {
 // Who waits for whom, directly or by way of other steps. Row n has a cell for each step before n.
 pub type Order { trails: List<List<Bool>> }
 
+pub spec fn Order.is_of(self, steps: [Access]) -> Bool {
+  @trails.size == steps.size and every step, row in @trails { is_row_of(row, steps, step) }
+}
+
+spec fn is_row_of(row: [Bool], steps: [Access], step: Int) -> Bool {
+  row.size == step and every earlier in 0..step { row[earlier] == leads(steps, earlier, step) }
+}
+
 pub fn Order.new(steps: [Access]) -> Order {
+  claim result.is_of(steps)
+
   var trails = List<List<Bool>>()
   for step in 0..steps.size {
-    var row = List.filled(step, false)
-    for earlier in waits_for(steps, step) {
-      // A later step has brought this one in already, along with all that it trails.
-      if row[earlier] { continue }
-      row[earlier] = true
-      for other, is_trailed in trails[earlier] {
-        if is_trailed { row[other] = true }
-      }
-    }
+    invariant trails.size == step and every done, row in trails { is_row_of(row, steps, done) }
 
-    trails.push(row)
+    trails.push(next_row(steps, trails))
   }
 
   Order { trails }
+}
+
+fn next_row(steps: [Access], trails: [List<Bool>]) -> List<Bool> {
+  proved require every step, row in trails { is_row_of(row, steps, step) }
+  claim is_row_of(result, steps, trails.size)
+
+  step = trails.size
+  awaited = waits_for(steps, step)
+  var row = List.filled(step, false)
+  for at, earlier in awaited {
+    invariant row.size == step
+    invariant every other in 0..step {
+      row[other] == any done in awaited[..at] { done == other or leads(steps, other, done) }
+    }
+
+    // A later step has brought this one in already, along with all that it trails.
+    prove every other in 0..step, done in awaited[..at] {
+      if leads(steps, other, earlier) and leads(steps, earlier, done) { leads(steps, other, done) }
+    } by {
+      chains_join(steps, other, earlier, done)
+    }
+
+    if row[earlier] { continue }
+
+    row[earlier] = true
+    spec former = row
+    for next, is_trailed in trails[earlier] {
+      invariant row.size == step
+      invariant every other in 0..step {
+        row[other] == (former[other] or (other < next and leads(steps, other, earlier)))
+      }
+
+      if is_trailed { row[next] = true }
+    }
+  }
+
+  row
 }
 
 // Whether step `a` always finishes a batch before step `b` starts on it.

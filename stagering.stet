@@ -10,7 +10,7 @@ part ring, worker
 import ./batch
 import ./fields
 import ./layout { Layout }
-import ./order { Order }
+import ./order { Order, leads }
 import ./report
 
 pub type Field = fields.Field
@@ -69,6 +69,8 @@ pub type Plan<S: Owned> {
   order: Order,
   layout: Layout,
 }
+  claim fields.are_steps_of(@steps, @graph.declared, @graph.stages)
+  claim @order.is_of(@steps)
 
 // Checks who owns each field, and works out which stages wait for which, and which temporaries
 // share bytes.
@@ -85,6 +87,15 @@ pub fn Graph.plan(take self) -> Plan<S> fails Problem {
 // Whether the stages at two positions may work on the same records at the same time.
 pub fn Plan.are_side_by_side(self, a: Size, b: Size) -> Bool {
   require a < @graph.stages.size, b < @graph.stages.size
+  claim result == not (a == b or leads(@steps, a + 1, b + 1) or leads(@steps, b + 1, a + 1))
+
+  // Neither uses a field that the other writes.
+  claim if result {
+    every (writer, other) in [(a, b), (b, a)], field in @graph.stages[writer].writes {
+      not fields.lists(@graph.stages[other].reads, field.number)
+        and not fields.lists(@graph.stages[other].writes, field.number)
+    }
+  }
 
   a != b and not @order.is_before(min(a, b) + 1, max(a, b) + 1)
 }
