@@ -141,6 +141,26 @@ pub spec fn are_steps_of(all: [Access], fields: [Declared], stages: [Stage]) -> 
     }
 }
 
+// Whether a step reads only what an earlier one has written.
+pub spec fn writes_come_first(all: [Access]) -> Bool {
+  every step, access in all {
+    every field in access.reads { is_written_before(all, step, field) }
+  }
+}
+
+pub spec fn is_written_before(all: [Access], step: Int, field: Size) -> Bool {
+  any earlier, access in all { earlier < step and access.writes.has(field) }
+}
+
+pub proof fn sound_steps_write_first(all: [Access], fields: [Declared], stages: [Stage]) {
+  require is_sound(fields, stages), are_steps_of(all, fields, stages)
+  claim writes_come_first(all)
+
+  prove every position in 0..=stages.size, field in 0..fields.size {
+    if is_filled(fields, stages[..position], field) { is_written_before(all, position + 1, field) }
+  }
+}
+
 // Returns the fields that each step uses. No step has a field twice.
 pub fn steps(fields: [Declared], stages: [Stage]) -> List<Access> {
   claim are_steps_of(result, fields, stages)

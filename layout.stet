@@ -2,16 +2,28 @@
 //
 // Temporaries take turns in one column only where their stages already wait for each other, so
 // sharing never stops two stages from running side by side.
-import ./fields { Access, Declared }
-import ./order { Order }
+
+part proofs/layout
+
+import ./fields { Access, Declared, writes_come_first }
+import ./order { Order, chains_join, has_to_wait, leads }
 
 // `widths` has the bytes that each column takes for a record. The other lists go by field.
 pub data Layout { column_of: List<Size>, first_writer: List<Size>, widths: List<Size> }
 
+pub spec fn Layout.are_columns_of(self, columns: [Size], fields: [Size]) -> Bool {
+  columns.size == fields.size
+    and every at in 0..fields.size { @column_of.get(fields[at]) == columns[at] }
+}
+
+// Whether `placed` has a step's columns where `access` has its fields.
+pub spec fn Layout.places(self, access: Access, placed: Access) -> Bool {
+  @are_columns_of(placed.reads, access.reads) and @are_columns_of(placed.writes, access.writes)
+}
+
 // Returns the columns that a step uses, given its fields.
 pub fn Layout.columns(self, access: Access) -> Access {
-  claim every field in access.reads { result.reads.has(@column_of[field]) }
-  claim every field in access.writes { result.writes.has(@column_of[field]) }
+  claim @places(access, result)
 
   Access {
     reads: access.reads.map(field => @column_of[field]),
@@ -23,36 +35,55 @@ pub fn Layout.columns(self, access: Access) -> Access {
 type Life { users: List<Size>, is_temporary: Bool } where users.size >= 1
   claim every user in @users { @users[0] <= user }
 
-spec fn Life.precedes(self, next: Life) -> Bool {
-  @is_temporary and next.is_temporary and every user in @users { user < next.users[0] }
+spec fn Life.is_of(self, steps: [Access], field: Size) -> Bool {
+  is_first_writer(steps, @users[0], field) and every step, access in steps {
+    if touches(access, field) { @users.has(step) }
+  }
+}
+
+spec fn Life.precedes(self, next: Life, order: Order) -> Bool {
+  @is_temporary and next.is_temporary and every user in @users { order.has(user, next.users[0]) }
 }
 
 // A column, and the latest field to be given it.
 type Column { width: Size, tenant: Size }
 
-spec fn touches(access: Access, field: Size) -> Bool {
+pub spec fn touches(access: Access, field: Size) -> Bool {
   access.reads.has(field) or access.writes.has(field)
 }
 
-// Whether every step that uses field `a` comes before every step that uses `b`.
-spec fn ends_before(steps: [Access], a: Size, b: Size) -> Bool {
+// Whether every step that uses field `b` has to wait for every step that uses `a`.
+pub spec fn ends_before(steps: [Access], a: Size, b: Size) -> Bool {
   every i in 0..steps.size, j in 0..steps.size {
-    if touches(steps[i], a) and touches(steps[j], b) { i < j }
+    if touches(steps[i], a) and touches(steps[j], b) { leads(steps, i, j) }
   }
 }
 
+// Only temporaries share a column, and only if one is finished with before the other is used.
+pub spec fn Layout.shares_safely(self, fields: [Declared], steps: [Access]) -> Bool {
+  @column_of.size == fields.size and every a in 0..fields.size, b in 0..fields.size {
+    if a != b and @column_of[a] == @column_of[b] {
+      fields[a].kind == :temporary and (ends_before(steps, a, b) or ends_before(steps, b, a))
+    }
+  }
+}
+
+spec fn is_first_writer(steps: [Access], step: Size, field: Size) -> Bool {
+  step < steps.size
+    and steps[step].writes.has(field)
+    and every earlier in 0..step { not touches(steps[earlier], field) }
+}
+
 pub fn Layout.new(fields: [Declared], steps: [Access], order: Order) -> Layout {
-  claim result.column_of.size == fields.size
+  proved require order.is_of(steps), writes_come_first(steps)
+  claim result.shares_safely(fields, steps)
   claim every number, field in fields {
     result.column_of[number] < result.widths.size
       and result.widths[result.column_of[number]] >= field.width
   }
 
-  claim every a in 0..fields.size, b in 0..fields.size {
-    if a != b and result.column_of[a] == result.column_of[b] {
-      fields[a].kind == :temporary and (ends_before(steps, a, b) or ends_before(steps, b, a))
-    }
-  }
+  // A field is wiped by this step, so it starts as zeros and nothing that's stored in it is lost.
+  claim every field in 0..fields.size { is_first_writer(steps, result.first_writer[field], field) }
 
   lives = List.filled_by(fields.size, field => life_of(fields, steps, field))
   var by_birth = List.filled_by(fields.size, field => Size(field))
@@ -69,23 +100,30 @@ pub fn Layout.new(fields: [Declared], steps: [Access], order: Order) -> Layout {
         and column_of[placed] < columns.size
         and columns[column_of[placed]].width >= fields[placed].width
         and (columns[column_of[placed]].tenant == placed
-          or lives[placed].precedes(lives[columns[column_of[placed]].tenant]))
+          or lives[placed].precedes(lives[columns[column_of[placed]].tenant], order))
     }
 
     invariant every a in by_birth[..at], b in by_birth[..at] {
       if a != b and column_of[a] == column_of[b] {
-        lives[a].precedes(lives[b]) or lives[b].precedes(lives[a])
+        lives[a].precedes(lives[b], order) or lives[b].precedes(lives[a], order)
       }
     }
 
     width = fields[field].width
     if best_vacancy(columns, lives, field, width, order) is some(column) {
+      proof tenants_take_turns(lives, lives[columns[column].tenant], lives[field], order, steps)
       column_of[field] = column
       columns[column] = Column { width: max(width, columns[column].width), tenant: field }
     } else {
       column_of[field] = columns.size
       columns.push(Column { width, tenant: field })
     }
+  }
+
+  prove every a in 0..fields.size, b in 0..fields.size {
+    if lives[a].precedes(lives[b], order) { ends_before(steps, a, b) }
+  } by {
+    all_users_wait(lives, a, b, order, steps)
   }
 
   Layout {
@@ -96,10 +134,9 @@ pub fn Layout.new(fields: [Declared], steps: [Access], order: Order) -> Layout {
 }
 
 fn life_of(fields: [Declared], steps: [Access], field: Size) -> Life {
+  proved require writes_come_first(steps)
   claim result.is_temporary == (fields[field].kind == :temporary)
-  claim every step, access in steps {
-    if touches(access, field) { result.users.has(step) }
-  }
+  claim result.is_of(steps, field)
 
   var users = List<Size>()
   for step, access in steps {
@@ -113,7 +150,7 @@ fn life_of(fields: [Declared], steps: [Access], field: Size) -> Life {
 // widest.
 fn best_vacancy(columns: [Column], lives: [Life], field: Size, width: Size, order: Order) -> Size? {
   claim if result is some(number) {
-    number < columns.size and lives[columns[number].tenant].precedes(lives[field])
+    number < columns.size and lives[columns[number].tenant].precedes(lives[field], order)
   }
 
   var vacant = List<Size>()
@@ -125,7 +162,7 @@ fn best_vacancy(columns: [Column], lives: [Life], field: Size, width: Size, orde
 }
 
 fn may_follow(tenant: Life, next: Life, order: Order) -> Bool {
-  claim if result { tenant.precedes(next) }
+  claim if result { tenant.precedes(next, order) }
 
   tenant.is_temporary
     and next.is_temporary

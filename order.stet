@@ -120,5 +120,9 @@ fn next_row(steps: [Access], trails: [List<Bool>]) -> List<Bool> {
   row
 }
 
+pub spec fn Order.has(self, a: Size, b: Size) -> Bool {
+  b < @trails.size and a < @trails[b].size and @trails[b][a]
+}
+
 // Whether step `a` always finishes a batch before step `b` starts on it.
 pub fn Order.is_before(self, a: Size, b: Size) -> Bool { a < b and @trails[b][a] }

@@ -71,6 +71,7 @@ pub type Plan<S: Owned> {
 }
   claim fields.are_steps_of(@steps, @graph.declared, @graph.stages)
   claim @order.is_of(@steps)
+  claim @layout.shares_safely(@graph.declared, @steps)
 
 // Checks who owns each field, and works out which stages wait for which, and which temporaries
 // share bytes.
@@ -79,6 +80,7 @@ pub fn Graph.plan(take self) -> Plan<S> fails Problem {
 
   fields.check(@declared, @stages)
   steps = fields.steps(@declared, @stages)
+  proof fields.sound_steps_write_first(steps, @declared, @stages)
   order = Order.new(steps)
   layout = Layout.new(@declared, steps, order)
   Plan { graph: self, steps, order, layout }
