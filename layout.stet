@@ -21,6 +21,10 @@ pub spec fn Layout.places(self, access: Access, placed: Access) -> Bool {
   @are_columns_of(placed.reads, access.reads) and @are_columns_of(placed.writes, access.writes)
 }
 
+pub spec fn Layout.places_all(self, steps: [Access], placed: [Access]) -> Bool {
+  placed.size == steps.size and every step, access in steps { @places(access, placed[step]) }
+}
+
 // Returns the columns that a step uses, given its fields.
 pub fn Layout.columns(self, access: Access) -> Access {
   claim @places(access, result)

@@ -36,6 +36,7 @@ pub data Finished<S, Source, Sink> { source: Source, stages: List<S>, sink: Sink
 
 // What a plan has worked out. The steps give the fields that they use.
 type Route { declared: List<Declared>, steps: List<Access>, layout: Layout }
+  claim @layout.shares_safely(@declared, @steps)
 
 // What a step keeps from one batch to the next.
 type State<S, Source, Sink> = source(Source) | stage(S) | sink(Sink)
@@ -77,6 +78,9 @@ pub port type Ring<S: Owned, Source: Owned = (), Sink: Owned = ()> {
   totals: Report,
   began: MonotonicTime = MonotonicTime.distant_future(),
 }
+  // The schedule goes by the columns of the fields that each step declared.
+  claim @route.layout.places_all(@route.steps, @schedule.steps)
+  claim every method { @route == old @route }
 
 // `names` and `states` have an item for each step.
 fn new_ring<S: Owned, Source: Owned, Sink: Owned>(

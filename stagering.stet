@@ -5,7 +5,7 @@
 
 pub module
 
-part ring, worker
+part ring, worker, proofs/ring
 
 import ./batch
 import ./fields
@@ -117,6 +117,9 @@ pub fn Plan.ring<S: Owned, Source: Owned, Sink: Owned>(
   take sink: Sink,
   options: Options = Options {},
 ) -> Ring<S, Source, Sink> uses tasks {
+  claim result.route.steps == old @steps and result.route.layout == old @layout
+  claim result.route.declared == old @graph.declared
+
   var names: List<Text> = ["(feed)"]
   for stage in @graph.stages { names.push(stage.name) }
   names.push("(drain)")

@@ -1,6 +1,42 @@
-// Why the temporaries in a column are never in use together.
+// Why the temporaries in a column are never in use together, and never hold a stage up.
 
 part of layout
+
+// Going by their columns, steps wait for just those that they would if no bytes were shared.
+pub proof fn sharing_keeps_the_order(
+  layout: Layout,
+  fields: [Declared],
+  steps: [Access],
+  placed: [Access],
+  first: Int,
+  last: Int,
+) {
+  require layout.shares_safely(fields, steps), layout.places_all(steps, placed)
+  claim leads(placed, first, last) == leads(steps, first, last)
+  decreases last
+
+  prove every earlier in 0..last {
+    leads(placed, first, earlier) == leads(steps, first, earlier)
+  } by {
+    sharing_keeps_the_order(layout, fields, steps, placed, first, earlier)
+  }
+
+  // Steps that contend for a field contend for its column.
+  prove every earlier in 0..last {
+    if has_to_wait(steps, last, earlier) { has_to_wait(placed, last, earlier) }
+  }
+
+  // Steps that only contend for a column were in order already.
+  prove every earlier in 0..last {
+    if has_to_wait(placed, last, earlier) { leads(steps, earlier, last) }
+  }
+
+  prove every earlier in 0..last {
+    if leads(steps, first, earlier) and leads(steps, earlier, last) { leads(steps, first, last) }
+  } by {
+    chains_join(steps, first, earlier, last)
+  }
+}
 
 // A field that may follow a column's latest tenant may follow all of its former ones.
 proof fn tenants_take_turns(
