@@ -5,11 +5,40 @@
 
 import ./fields { Field, near_count, seat_count }
 
+// What a column holds, by whichever path it's reached.
+pub spec data Records { bytes: List<u8> = [], size: Int = 0, width: Int = 0 }
+
+pub spec fn Records.has(self, record: Int) -> Bool { 0 <= record < @size }
+
+pub spec fn Records.at(self, record: Int) -> [u8] {
+  (start, end) = (record * @width, record * @width + @width)
+  if 0 <= start <= end <= @bytes.size { @bytes[start..end] } else { [] }
+}
+
+pub spec fn Records.holds(self, record: Int, number: Int) -> Bool {
+  @has(record) and little_endian(@at(record)) == number
+}
+
+// Whether nothing differs outside of one record's bytes.
+pub spec fn Records.is_same_but_for(self, record: Int, former: Records) -> Bool {
+  @size == former.size
+    and @width == former.width
+    and is_same_outside(@bytes, former.bytes, record * @width, record * @width + @width)
+}
+
+pub spec fn is_same_outside(bytes: [u8], former: [u8], start: Int, end: Int) -> Bool {
+  bytes.size == former.size
+    and every at in 0..bytes.size { start <= at < end or bytes[at] == former[at] }
+}
+
 // There are `size` records of `width` bytes each.
 //
 // `eights` is `size` if the width is 8, and otherwise 0, and likewise for `fours` and `twos`.
 // So one comparison shows that the stage has the field, how wide it is and that the record exists.
-data Shape { size: Size = 0, width: Size = 0, eights: Size = 0, fours: Size = 0, twos: Size = 0 }
+type Shape { size: Size = 0, width: Size = 0, eights: Size = 0, fours: Size = 0, twos: Size = 0 }
+  claim @eights == if @width == 8 { @size } else { 0 }
+  claim @fours == if @width == 4 { @size } else { 0 }
+  claim @twos == if @width == 2 { @size } else { 0 }
 
 inline fn Shape.new(size: Size, width: Size) -> Shape {
   Shape {
@@ -30,6 +59,10 @@ fn Shape.fits(self, byte_count: Size) -> Bool {
 
 pub type Column { bytes: List<u8>, shape: Shape } where shape.fits(bytes.size)
 
+pub spec fn Column.records(self) -> Records {
+  Records { bytes: @bytes, size: @shape.size, width: @shape.width }
+}
+
 pub inline fn Column.empty() -> Column { Column { bytes: [], shape: Shape {} } }
 
 // An empty column, which can grow to `room` bytes without moving.
@@ -41,6 +74,9 @@ pub fn Column.with_room(room: Size) -> Column {
 
 // Wipes what an earlier batch, or another temporary, left here.
 pub fn Column.zero(edit self, size: Size, width: Size) {
+  claim @records().size == size and @records().width == width
+  claim every byte in @records().bytes { byte == 0 }
+
   if @shape.size == size and @shape.width == width { return @bytes.fill(0) }
 
   var bytes = replace(edit self, Column.empty()).bytes
@@ -51,6 +87,10 @@ pub fn Column.zero(edit self, size: Size, width: Size) {
 
 // Keeps only the first records, for a batch that the feed didn't fill.
 pub fn Column.shorten(edit self, size: Size) {
+  spec former = (old self).records()
+  claim @records().size == size and @records().width == former.width
+  claim @records().bytes.is_prefix_of(former.bytes)
+
   width = @shape.width
   var bytes = replace(edit self, Column.empty()).bytes
   bytes.truncate(size * width)
@@ -77,6 +117,8 @@ pub inline fn Column.at(self, record: Int) -> edit [u8] {
 }
 
 pub inline fn Column.number(self, record: Int) -> u64 {
+  claim @records().holds(record, result)
+
   if 0 <= record < @shape.eights { return @bytes.load_le64(8 * record) }
   if 0 <= record < @shape.fours { return @bytes.load_le32(4 * record) }
   if 0 <= record < @shape.twos { return @bytes.load_le16(2 * record) }
@@ -84,11 +126,20 @@ pub inline fn Column.number(self, record: Int) -> u64 {
 }
 
 pub inline fn Column.set_number(edit self, record: Int, number: u64) {
+  claim @records().holds(record, number)
+    and @records().is_same_but_for(record, (old self).records())
+
   if not @try_store(record, number) { @store_odd(record, number) }
 }
 
 // Returns false unless the record is here and its width is 8, 4 or 2.
 pub inline fn Column.try_store(edit self, record: Int, number: u64) -> Bool {
+  claim if result {
+    @records().holds(record, number) and @records().is_same_but_for(record, (old self).records())
+  } else {
+    self == old self
+  }
+
   if 0 <= record < @shape.eights {
     @bytes.store_le64(8 * record, number)
   } else if 0 <= record < @shape.fours {
@@ -105,6 +156,8 @@ pub inline fn Column.try_store(edit self, record: Int, number: u64) -> Bool {
 // For the other widths. Two stores that overlap cover 5 to 7 bytes.
 pub inline fn Column.store_odd(edit self, record: Int, number: u64) {
   require @shape.width <= 8
+  claim @records().holds(record, number)
+    and @records().is_same_but_for(record, (old self).records())
 
   edit bytes = @at(record)
   if bytes.size == 1 {
@@ -121,6 +174,7 @@ pub inline fn Column.store_odd(edit self, record: Int, number: u64) {
 
 inline fn load_odd(bytes: [u8]) -> u64 {
   require bytes.size <= 8
+  claim result == little_endian(bytes)
 
   if bytes.size == 1 { return bytes[0] }
   if bytes.size == 3 { return u64(bytes.load_le16(0)) | (u64(bytes[2]) << 16) }
