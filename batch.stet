@@ -2,7 +2,10 @@
 //
 // A column that's written is moved to its stage, and one that's read is shared with it. Either way
 // its bytes stay put, and a stage has no way to reach a column that it didn't declare.
-import ./column { Column, Views }
+
+part proofs/batch
+
+import ./column { Column, Records, Views }
 import ./fields { Access, Field, near_count, seat_count }
 
 // Sharing a column costs an allocation, so one that's written and read in one leg is never shared.
@@ -27,15 +30,41 @@ pub unique type Writes {
   near: [Column; seat_count],
   far: List<Column>,
 }
+  claim @near[near_count].records().size == 0
+
+spec fn Reads.records(self, field: Size) -> Records { @views.records(field) }
+
+spec fn Writes.records(self, field: Size) -> Records {
+  if field < near_count { return @near[field].records() }
+  if field - near_count < @far.size { @far[field - near_count].records() } else { Records {} }
+}
+
+// Whether every other field, and this field of every other record, is as it was.
+spec fn Writes.is_same_but_for(self, field: Size, record: Int, former: Writes) -> Bool {
+  @records(field).is_same_but_for(record, former.records(field))
+    and every other: Size { other == field or @records(other) == former.records(other) }
+}
 
 // A field of all the batch's records, one after another.
-pub inline fn Reads.column(self, field: Field) -> [u8] { @views.all(field) }
+pub inline fn Reads.column(self, field: Field) -> [u8] {
+  claim @records(field.number).size > 0 and result == @records(field.number).bytes
+
+  @views.all(field)
+}
 
 // A field of one record.
-pub inline fn Reads.bytes(self, field: Field, record: Int) -> [u8] { @views.at(field, record) }
+pub inline fn Reads.bytes(self, field: Field, record: Int) -> [u8] {
+  claim @records(field.number).has(record) and result == @records(field.number).at(record)
+
+  @views.at(field, record)
+}
 
 // A field of up to 8 bytes, as a little-endian number.
-pub inline fn Reads.number(self, field: Field, record: Int) -> u64 { @views.number(field, record) }
+pub inline fn Reads.number(self, field: Field, record: Int) -> u64 {
+  claim @records(field.number).holds(record, result)
+
+  @views.number(field, record)
+}
 
 // It's empty unless the stage writes the field.
 inline fn Writes.home(self, field: Size) -> edit Column {
@@ -53,12 +82,17 @@ pub inline fn Writes.bytes(self, field: Field, record: Int) -> edit [u8] {
 
 // A field of up to 8 bytes, as a little-endian number.
 pub inline fn Writes.number(self, field: Field, record: Int) -> u64 {
+  claim @records(field.number).holds(record, result)
+
   if field.seat < near_count { return @near[field.seat].number(record) }
   @far[field.number - near_count].number(record)
 }
 
 // Stores a little-endian number in a field of up to 8 bytes. It panics if the number doesn't fit.
 pub inline fn Writes.set_number(edit self, field: Field, record: Int, number: u64) {
+  claim @records(field.number).holds(record, number)
+  claim @is_same_but_for(field.number, record, old self)
+
   if @near[field.seat].try_store(record, number) { return }
   if field.seat < near_count { return @near[field.seat].store_odd(record, number) }
 

@@ -84,12 +84,17 @@ test "a column has each record's bytes in turn" {
 
 test "a reader can't reach outside its batch" {
   (position, width, record) = (each_position(), each(1..=8), each(-1, 3))
+  wants_bytes = each(false, true)
   sim.allow_panics(1)
   expect tasks.isolated(() => {
     var it = fixture(position, width)
     a = it.a
     it.hand_to_reader()
-    it.look(reads => reads.number(a, record))
+    it.look(reads => if wants_bytes {
+      _ = reads.bytes(a, record)
+    } else {
+      _ = reads.number(a, record)
+    })
   }) fails tasks.StopReport { .. }
 }
 

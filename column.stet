@@ -190,11 +190,28 @@ const empty_seats = [no_view; seat_count]
 
 // The fields that a stage reads. The others' views are empty.
 pub type Views { near: [View; seat_count], far: List<View> }
+  claim @near[near_count].shape.size == 0
 
-pub inline fn Views.new() -> Views { Views { near: empty_seats, far: [] } }
+spec fn View.records(self) -> Records {
+  Records { bytes: @bytes, size: @shape.size, width: @shape.width }
+}
+
+pub spec fn Views.records(self, field: Size) -> Records {
+  if field < near_count { return @near[field].records() }
+  if field - near_count < @far.size { @far[field - near_count].records() } else { Records {} }
+}
+
+pub inline fn Views.new() -> Views {
+  claim every field: Size { result.records(field) == Records {} }
+
+  Views { near: empty_seats, far: [] }
+}
 
 pub inline fn Views.show(edit self, field: Size, column: read Column) {
   from column
+  claim every other: Size {
+    @records(other) == if other == field { column.records() } else { (old self).records(other) }
+  }
 
   view = View { bytes: column.bytes, shape: column.shape }
   if field < near_count {

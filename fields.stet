@@ -11,7 +11,12 @@ pub const seat_count = near_count + 1
 type Seat = Size where it < seat_count
 
 // Names one field of every record. Use it only with the graph that it came from.
-pub type Field { internal number: Size, internal seat: Seat, pub readonly width: Width }
+pub type Field {
+  internal readonly number: Size,
+  internal readonly seat: Seat,
+  pub readonly width: Width,
+}
+  claim @seat == min(@number, near_count)
 
 // The feed writes the inputs, and the drain reads everything but the temporaries.
 pub type Kind = input | output | temporary
@@ -19,6 +24,9 @@ pub type Kind = input | output | temporary
 pub data Declared { name: Text, kind: Kind, width: Width }
 
 pub fn add(edit fields: List<Declared>, name: Str, kind: Kind, width: Width) -> Field {
+  claim fields == old fields + [Declared { name, kind, width }]
+  claim result.number == old fields.size and result.width == width
+
   number = fields.size
   fields.push(Declared { name, kind, width })
   Field { number, seat: min(number, near_count), width }
