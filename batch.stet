@@ -39,10 +39,14 @@ spec fn Writes.records(self, field: Size) -> Records {
   if field - near_count < @far.size { @far[field - near_count].records() } else { Records {} }
 }
 
-// Whether every other field, and this field of every other record, is as it was.
+// Whether every other field is as it was.
+spec fn Writes.is_same_beside(self, field: Size, former: Writes) -> Bool {
+  every other: Size { other == field or @records(other) == former.records(other) }
+}
+
+// Whether this field of every other record is too.
 spec fn Writes.is_same_but_for(self, field: Size, record: Int, former: Writes) -> Bool {
-  @records(field).is_same_but_for(record, former.records(field))
-    and every other: Size { other == field or @records(other) == former.records(other) }
+  @records(field).is_same_but_for(record, former.records(field)) and @is_same_beside(field, former)
 }
 
 // A field of all the batch's records, one after another.
@@ -119,6 +123,20 @@ pub inline fn Writes.edit_two<E>(
 // column.
 pub type Loan { writes: Writes, held: List<Holding> }
 
+spec fn Holding.records(self) -> Records {
+  match self {
+    :own(column) => column.records()
+    :shared(column) => column.value.records()
+    :away => Records {}
+  }
+}
+
+// What's on loan in a field's column.
+spec fn records_of(held: [Holding], column_of: [Size], field: Size) -> Records {
+  if field >= column_of.size or column_of[field] >= held.size { return Records {} }
+  held[column_of[field]].records()
+}
+
 pub fn Loan.new(field_count: Size, column_count: Size) -> Loan {
   Loan {
     writes: Writes {
@@ -134,11 +152,34 @@ pub fn Loan.size(self) -> Size { @writes.size }
 // Puts the fields that a step writes within its reach, or, if they're there already, puts them
 // away.
 pub fn Loan.exchange(edit self, written: [Size], column_of: [Size]) {
-  for field in written {
+  claim @has_exchanged(written, column_of, old self)
+
+  for at, field in written {
+    invariant @has_exchanged(written[..at], column_of, old self)
+
     if edit @held[column_of[field]] is :own(column) {
       swap(edit column, edit @writes.home(field))
     } else {
       panic("a writer has its columns to itself")
+    }
+  }
+}
+
+spec fn Loan.has_exchanged(self, written: [Size], column_of: [Size], former: Loan) -> Bool {
+  are_apart = every i in 0..written.size, j in 0..i {
+    column_of.get(written[i]) != column_of.get(written[j])
+  }
+
+  every field: Size {
+    (reached, was_reached) = (@writes.records(field), former.writes.records(field))
+    held = records_of(@held, column_of, field)
+    was_held = records_of(former.held, column_of, field)
+    if written.has(field) {
+      if are_apart { reached == was_held and held == was_reached }
+    } else {
+      reached == was_reached
+        and (held == was_held
+          or any other in written { column_of.get(other) == column_of.get(field) })
     }
   }
 }
@@ -151,11 +192,34 @@ pub inline fn Loan.use<T: Owned, E>(
   work: fn(Reads, edit Writes) -> T fails E,
 ) -> T fails E {
   var reads = Reads { first: @writes.first, size: @writes.size, views: Views.new() }
-  for field in read_fields { reads.views.show(field, @held[column_of[field]].column()) }
+  for at, field in read_fields {
+    invariant reads.shows_just(read_fields[..at], @held, column_of)
+
+    reads.views.show(field, @held[column_of[field]].column())
+  }
+
+  claim_here(proof_only(reads.shows_just(read_fields, @held, column_of)))
   work(reads, edit @writes)
 }
 
+// Whether each of these fields shows its own column, and no other field shows anything.
+spec fn Reads.shows_just(self, shown: [Size], held: [Holding], column_of: [Size]) -> Bool {
+  every field: Size {
+    @records(field)
+      == if shown.has(field) { records_of(held, column_of, field) } else { Records {} }
+  }
+}
+
+// Makes a claim partway through a function.
+inline fn claim_here(fact: ProofOnly<Bool>) {
+  proved require fact
+}
+
 pub fn Loan.zero(edit self, field: Size, width: Size) {
+  claim @writes.records(field).size == @writes.size and @writes.records(field).width == width
+  claim every byte in @writes.records(field).bytes { byte == 0 }
+  claim @writes.is_same_beside(field, old @writes)
+
   size = @writes.size
   @writes.home(field).zero(size, width)
 }

@@ -127,6 +127,10 @@ fn is_declared(fields: [Declared], field: Field) -> Bool {
   field.number < fields.size and fields[field.number].width == field.width
 }
 
+pub spec fn has_no_repeats(numbers: [Size]) -> Bool {
+  every i in 0..numbers.size, j in 0..i { numbers[i] != numbers[j] }
+}
+
 // A field that's in both of a stage's lists counts as written.
 spec fn Access.is_of(self, stage: Stage) -> Bool {
   every number: Size {
@@ -172,6 +176,7 @@ pub proof fn sound_steps_write_first(all: [Access], fields: [Declared], stages: 
 // Returns the fields that each step uses. No step has a field twice.
 pub fn steps(fields: [Declared], stages: [Stage]) -> List<Access> {
   claim are_steps_of(result, fields, stages)
+  claim every access in result { has_no_repeats(access.writes) }
 
   var feed = Access { reads: [], writes: [] }, drain = Access { reads: [], writes: [] }
   for number, field in fields {
@@ -186,7 +191,7 @@ pub fn steps(fields: [Declared], stages: [Stage]) -> List<Access> {
 }
 
 fn Stage.access(self) -> Access {
-  claim result.is_of(self)
+  claim result.is_of(self) and has_no_repeats(result.writes)
 
   var access = Access { reads: [], writes: [] }
   for field in @writes { access.writes.push_unique(field.number) }

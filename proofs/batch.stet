@@ -38,9 +38,7 @@ pub fn only_the_lent_bytes_change(edit writes: Writes, field: Field, record: Int
 // Likewise for a whole column.
 pub fn only_the_lent_column_changes(edit writes: Writes, field: Field, bytes: [u8]) {
   claim writes.records(field.number).bytes == bytes
-  claim every other: Size {
-    other == field.number or writes.records(other) == (old writes).records(other)
-  }
+  claim writes.is_same_beside(field.number, old writes)
 
   writes.column(field).copy_from(bytes)
 }
