@@ -54,9 +54,29 @@ fn do_leg<S: Owned, Source: Owned, Sink: Owned, E>(
   edit hands: Hands<S, Source, Sink>,
   perform: fn(edit State<S, Source, Sink>, Reads, edit Writes) -> Size fails E,
 ) -> (Job, E)? uses tasks, Clock.monotonic {
+  // The leg's jobs are done once each and in order, and none after a failure or a dry feed.
+  claim before do_job(_, next) { next == leg.from + do_job.calls.size and next < leg.to }
+  claim before do_job { not has_stopped_short() }
+
+  // None is left out for any other reason than a cancel.
+  claim do_job.calls.size >= leg.to - leg.from or has_stopped_short() or is_canceled returned true
+
+  // The ring is told just which were finished, and the caller which one failed.
+  claim hands.done is some(done)
+    and done.leg == leg
+    and done.reached == leg.from + do_job.calls.size - (if has_stopped_short() { 1 } else { 0 })
+    and done.has_failed == (do_job failed)
+    and if result is some((job, _)) {
+      done.has_failed and job == Job { batch: leg.batch, step: done.reached }
+    } else {
+      not done.has_failed
+    }
+
   start = Clock.monotonic()
   var step = leg.from, end = start, failure: (Job, E)? = none
-  while step < leg.to and not tasks.is_canceled() {
+  while step < leg.to and not is_canceled() {
+    invariant step == leg.from + do_job.calls.size and not has_stopped_short() and failure is none
+
     edit kit = hands.kits[step]
     edit state = kit.state else panic("a step has one job at a time")
     hands.loan.exchange(route.steps[step].writes, route.layout.column_of)
@@ -75,6 +95,11 @@ fn do_leg<S: Owned, Source: Owned, Sink: Owned, E>(
   hands.done = Done { leg, reached: step, has_failed: failure is not none, start, end }
   failure
 }
+
+// A claim can't name the calls of the `tasks` function itself.
+fn is_canceled() -> Bool uses tasks { tasks.is_canceled() }
+
+spec fn has_stopped_short() -> Bool { do_job failed or do_job returned 0 }
 
 // The program's own loops are inlined here, and `simd` lets them use the processor's vectors.
 simd fn do_job<T: Owned, E>(

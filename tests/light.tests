@@ -59,6 +59,34 @@ test "a failure in the middle of a leg stops the run just there" (broken: Step, 
   expect Steps.collect() fails Unfinished {}
 }
 
+// These batches come once the ring has settled on its legs.
+type Late = Int where 40 <= it <= 43
+data BrokenAt { batch: Late, step: Step }
+
+test "of several failures in legs, the run ends with the one that a plain loop would meet" (
+  one: BrokenAt,
+  others: List<BrokenAt>,
+  threads: Threads,
+) with Steps = ring() {
+  broken = others + [one]
+  first = broken.min_by(it => (it.batch, it.step)) else panic("there's at least one")
+  var failure: BrokenAt? = none
+  simulate(
+    only: [],
+    () => run(threads, 50, (batch, step) => {
+      here = broken.first_where(it => it.batch == batch and it.step == step) else return
+
+      // This gives the later ones time to fail first.
+      if here == first { _ = tasks.sleep(50ms) }
+      fail here
+    }) catch BrokenAt(it) {
+      failure = it
+    },
+  )
+
+  expect failure == first and Steps.report().batches == first.batch
+}
+
 test "every batch is drained while a feed that was brief waits" with Steps = ring() {
   pause_at = each(40..44)
   run(each(1..=4), 50, (batch, step) => if batch == pause_at and step == 0 {
