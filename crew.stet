@@ -2,9 +2,13 @@
 //
 // Each waits on a key of its own, so that a job wakes only the thread that should have it.
 import tasks
+import ./schedule { Leg }
+
+// A thread that's `due` is on its way to the ring, or has been told that the run has ended.
+type Status = due | idle | working(Leg)
 
 // `batch` is the last that it worked on.
-type Member { bell: tasks.Notify, batch: Size? = none, is_idle: Bool = false }
+type Member { bell: tasks.Notify, batch: Size? = none, status: Status = :due }
 
 // `idle` is in the order that they began to wait.
 pub type Crew { members: List<Member> = [], idle: List<Size> = [] }
@@ -20,7 +24,25 @@ pub fn Crew.join(edit self, bell: tasks.Notify) -> Size {
 
 pub fn Crew.batch_of(self, thread: Size) -> Size? { @members[thread].batch }
 
-pub fn Crew.is_idle(self, thread: Size) -> Bool { @members[thread].is_idle }
+pub fn Crew.is_idle(self, thread: Size) -> Bool { @members[thread].status is :idle }
+
+pub fn Crew.leg_of(self, thread: Size) -> Leg? {
+  require thread < @members.size
+
+  if @members[thread].status is :working(leg) { leg } else { none }
+}
+
+pub spec fn Crew.holds(self, thread: Int, step: Int) -> Bool {
+  0 <= thread < @members.size and @members[thread].status is :working(leg) and leg.has(step)
+}
+
+// Whether nothing has changed, but that some idle threads are now due.
+pub spec fn Crew.has_only_called(self, former: Crew) -> Bool {
+  @members.size == former.members.size and every thread, member in former.members {
+    identical(@members[thread], member)
+      or (member.status is :idle and identical(@members[thread], Member { ..member, status: :due }))
+  }
+}
 
 pub fn Crew.has_idle(self) -> Bool { not @idle.is_empty() }
 
@@ -29,13 +51,16 @@ pub fn Crew.latest_idle(self, is_suitable: fn(Size) -> Bool) -> Size? {
   @idle.last_where(is_suitable)
 }
 
-pub fn Crew.set_working(edit self, thread: Size, batch: Size) {
+pub fn Crew.set_working(edit self, thread: Size, leg: Leg) {
   @stop_waiting(thread)
-  if @members[thread].batch != batch { @members[thread].batch = batch }
+  @members[thread].status = :working(leg)
+  @members[thread].batch = leg.batch
 }
 
+pub fn Crew.end_work(edit self, thread: Size) { @members[thread].status = :due }
+
 pub fn Crew.set_idle(edit self, thread: Size) {
-  if not replace(edit @members[thread].is_idle, true) { @idle.push(thread) }
+  if replace(edit @members[thread].status, :idle) is not :idle { @idle.push(thread) }
 }
 
 // Returns a thread's bell, which the caller has to ring.
@@ -45,11 +70,13 @@ pub fn Crew.call(edit self, thread: Size) -> tasks.Notify {
 }
 
 pub fn Crew.wake_all(edit self) uses tasks {
+  claim @has_only_called(old self)
+
   while @idle.last() is some(thread) { @call(thread).wake_all() }
 }
 
 fn Crew.stop_waiting(edit self, thread: Size) {
-  if not @members[thread].is_idle { return }
-  @members[thread].is_idle = false
+  if not @is_idle(thread) { return }
+  @members[thread].status = :due
   @idle.retain(other => other != thread)
 }

@@ -13,7 +13,7 @@ import ./crew { Crew }
 import ./fields { Access, Declared }
 import ./pace { Pace }
 import ./pages { Pages }
-import ./schedule { Job, Schedule }
+import ./schedule { Job, Leg, Schedule, writers_work_alone }
 
 // The ring has slots for `batches` batches of `batch_size` records each.
 pub data Options { batch_size: Size = 4096, batches: Size = 8 } where batch_size >= 1, batches >= 1
@@ -44,14 +44,11 @@ type State<S, Source, Sink> = source(Source) | stage(S) | sink(Sink)
 // What goes with a step from thread to thread.
 data Kit<S, Source, Sink> { state: State<S, Source, Sink>? = none, busy: Duration = 0s }
 
-// The jobs that a thread has claimed, from one step up to another.
-data Leg { batch: Size, from: Size, to: Size }
-
 // A run is over once it has done every job before its stop.
 type Turn = work(Leg) | over(stop: Job) | canceled
 
-// The steps before `reached` were finished. If any are left, it failed or the feed has run dry.
-data Done { leg: Leg, reached: Size, has_failed: Bool, start: MonotonicTime, end: MonotonicTime }
+// A leg's steps before `reached` were finished. If any are left, it failed or the feed has run dry.
+data Done { reached: Size, has_failed: Bool, start: MonotonicTime, end: MonotonicTime }
 
 // What a thread has taken from the ring, and has to hand back. `kits` goes by step, and `bells` are
 // those of the threads that it has to wake.
@@ -72,6 +69,7 @@ pub port type Ring<S: Owned, Source: Owned = (), Sink: Owned = ()> {
   kits: List<Kit<S, Source, Sink>>,
   pace: Pace,
   crew: Crew = Crew.new(),
+  holders: ProofOnly<List<Size>>,  // The last thread to be given each step.
   has_failed: Bool = false,
   is_canceled: Bool = false,
   records_fed: Size = 0,
@@ -81,6 +79,14 @@ pub port type Ring<S: Owned, Source: Owned = (), Sink: Owned = ()> {
   // The schedule goes by the columns of the fields that each step declared.
   claim @route.layout.places_all(@route.steps, @schedule.steps)
   claim every method { @route == old @route }
+  // Each of the schedule's legs is with just one thread.
+  claim every thread in 0..@crew.size() {
+    if @crew.leg_of(thread) is some(leg) { @schedule.has_leg(leg) }
+  }
+  claim @holders.size == @schedule.steps.size and every step, holder in @holders {
+    @schedule.is_busy(step) == @crew.holds(holder, step)
+      and every thread in 0..@crew.size() { thread == holder or not @crew.holds(thread, step) }
+  }
 
 // `names` and `states` have an item for each step.
 fn new_ring<S: Owned, Source: Owned, Sink: Owned>(
@@ -94,6 +100,7 @@ fn new_ring<S: Owned, Source: Owned, Sink: Owned>(
   for state in take states { kits.push(Kit { state }) }
   pages = Pages.new(route.layout.widths, options.batch_size, options.batches)
   Ring {
+    holders: proof_only(schedule.steps.map(_ => Size(0))),
     route,
     schedule,
     pages,
@@ -191,6 +198,8 @@ fn Ring.carrier(self, step: Size) -> Size? {
 }
 
 fn Ring.call_for_ready_jobs(edit self, edit bells: List<tasks.Notify>) {
+  claim identical(self, Ring { ..old self, crew: @crew }) and @crew.has_only_called(old @crew)
+
   for step in reverse 0..@kits.size {
     if not @crew.has_idle() { return }
     if not @schedule.is_ready(step) { continue }
@@ -203,16 +212,17 @@ fn Ring.call_for_ready_jobs(edit self, edit bells: List<tasks.Notify>) {
 }
 
 fn Ring.hand_out(edit self, from: Size, edit hands: Hands<S, Source, Sink>) -> Leg {
-  // allow(slow-guard): it only looks at the steps that this one waits for.
-  job = @schedule.start(from)
-  var last = copy job
-  while last.step + 1 < @pace.leg_end(from) and @schedule.extend(last) { last.step += 1 }
-  leg = Leg { batch: job.batch, from, to: last.step + 1 }
+  proved require hands.thread < @crew.size() and @crew.leg_of(hands.thread) is none
 
-  place = @schedule.page_of(job)
+  leg = @schedule.start_leg(from, @pace.leg_end(from))
+  place = @schedule.page_of(Job { batch: leg.batch, step: from })
   if from == 0 { @pages.open(place, hands.thread, @crew.size()) }
   if @pages.carrier(place) != hands.thread { @pages.carrier(place) = hands.thread }
-  @crew.set_working(hands.thread, job.batch)
+  @crew.set_working(hands.thread, leg)
+  @holders = proof_only(
+    range_list(0, @holders.size)
+      .map(step => if leg.has(step) { hands.thread } else { @holders[step] })
+  )
 
   (batch_size, is_whole) = (@pages.batch_size, @is_whole(leg))
   edit page = @pages.page(place)
@@ -229,10 +239,14 @@ fn Ring.hand_out(edit self, from: Size, edit hands: Hands<S, Source, Sink>) -> L
 fn Ring.is_whole(self, leg: Leg) -> Bool { leg.from == 0 and leg.to == @kits.size }
 
 fn Ring.take_back(edit self, edit hands: Hands<S, Source, Sink>) {
-  done = hands.done.take() else return
-  Leg { batch, from, to } = done.leg
+  claim hands.thread == old hands.thread
+  claim hands.thread < @crew.size() and @crew.leg_of(hands.thread) is none
+
+  leg = @crew.leg_of(hands.thread) else return
+  done = hands.done.take() else panic("a thread says how far it got with each leg")
+  Leg { batch, from, to } = leg
   (place, size) = (@schedule.page_of(Job { batch, step: from }), hands.loan.size())
-  is_whole = @is_whole(done.leg)
+  is_whole = @is_whole(leg)
   edit page = @pages.page(place)
   if from == 0 { page.size = size }
   if is_whole { page.exchange_all(edit hands.loan) }
@@ -243,9 +257,8 @@ fn Ring.take_back(edit self, edit hands: Hands<S, Source, Sink>) {
     @kits[step].busy += replace(edit kit.busy, 0s)
   }
 
-  // allow(slow-guard): it only looks at the steps that this one waits for.
-  for step in from..done.reached { @schedule.finish(Job { batch, step }) }
-  if done.reached < to { @schedule.stop_at(Job { batch, step: done.reached }) }
+  @schedule.end_leg(leg, done.reached)
+  @crew.end_work(hands.thread)
   if done.has_failed { @has_failed = true }
 
   if done.start < @began { @began = done.start }

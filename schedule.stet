@@ -16,6 +16,11 @@ pub fn Job.is_before(self, other: Job) -> Bool {
   @batch < other.batch or (@batch == other.batch and @step < other.step)
 }
 
+// One batch's jobs, from one step up to another.
+pub data Leg { batch: Size, from: Size, to: Size } where from < to
+
+pub spec fn Leg.has(self, step: Int) -> Bool { @from <= step < @to }
+
 // A step has finished the batches before `next`, and is working on that one if it's busy. Then
 // `leader` is the first step of its leg.
 data Cursor { next: Size = 0, is_busy: Bool = false, leader: Size = 0, waits_for: List<Size> }
@@ -218,6 +223,85 @@ pub fn Schedule.stop_at(edit self, job: Job) {
   }
 
   if @is_wanted(job) { @stop = job }
+}
+
+// Whether just these jobs are running as one leg.
+pub spec fn Schedule.has_leg(self, leg: Leg) -> Bool {
+  leg.to <= @cursors.size and every step, cursor in @cursors {
+    leg.has(step) == (cursor.is_busy and cursor.next == leg.batch and cursor.leader == leg.from)
+  }
+}
+
+pub spec fn Schedule.is_busy(self, step: Int) -> Bool {
+  0 <= step < @cursors.size and @cursors[step].is_busy
+}
+
+spec fn Schedule.is_same_beside(self, leg: Leg, former: Schedule) -> Bool {
+  @cursors.size == former.cursors.size
+    and every step, cursor in @cursors { leg.has(step) or cursor == former.cursors[step] }
+}
+
+// Claims a step's next job, and as many after it as can join that, up to the step `limit`.
+pub fn Schedule.start_leg(edit self, from: Size, limit: Size) -> Leg {
+  claim (old self).may_start(from) and @stop == old @stop
+  claim result.from == from and @has_leg(result) and @is_same_beside(result, old self)
+  claim every step in from..result.to {
+    not (old self).is_busy(step) and (old @cursors)[step].next == result.batch
+  }
+
+  // allow(slow-guard): it only looks at the steps that this one waits for.
+  var last = @start(from)
+  while last.step + 1 < limit and @extend(last) {
+    invariant from <= last.step < @cursors.size and @stop == old @stop
+    invariant @steps == old @steps and @pages == old @pages
+    invariant every step, cursor in @cursors {
+      former = (old @cursors)[step]
+      if from <= step <= last.step {
+        cursor.is_busy
+          and cursor.leader == from
+          and cursor.next == last.batch
+          and former.next == last.batch
+          and not former.is_busy
+      } else {
+        cursor == former
+      }
+    }
+
+    last.step += 1
+  }
+
+  Leg { batch: last.batch, from, to: last.step + 1 }
+}
+
+// Finishes a leg's jobs before the step `reached`, and gives up any others.
+pub fn Schedule.end_leg(edit self, leg: Leg, reached: Size) {
+  require leg.from <= reached <= leg.to
+  proved require @has_leg(leg)
+  claim @is_same_beside(leg, old self)
+  claim every step in leg.from..leg.to {
+    not @is_busy(step)
+      and @cursors[step].next == if step < reached { leg.batch + 1 } else { leg.batch }
+  }
+
+  spec left = Job { batch: leg.batch, step: reached }
+  claim @stop
+    == if reached < leg.to and (old self).is_wanted(left) { some(left) } else { old @stop }
+
+  for step in leg.from..reached {
+    invariant @stop == old @stop and @steps == old @steps and @pages == old @pages
+    invariant every other, cursor in @cursors {
+      if leg.from <= other < step {
+        not cursor.is_busy and cursor.next == leg.batch + 1
+      } else {
+        cursor == (old @cursors)[other]
+      }
+    }
+
+    // allow(slow-guard): it only looks at the steps that this one waits for.
+    @finish(Job { batch: leg.batch, step })
+  }
+
+  if reached < leg.to { @stop_at(Job { batch: leg.batch, step: reached }) }
 }
 
 // Whether every job before the stop is finished.

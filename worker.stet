@@ -63,7 +63,6 @@ fn do_leg<S: Owned, Source: Owned, Sink: Owned, E>(
 
   // The ring is told just which were finished, and the caller which one failed.
   claim hands.done is some(done)
-    and done.leg == leg
     and done.reached == leg.from + do_job.calls.size - (if has_stopped_short() { 1 } else { 0 })
     and done.has_failed == (do_job failed)
     and if result is some((job, _)) {
@@ -92,7 +91,7 @@ fn do_leg<S: Owned, Source: Owned, Sink: Owned, E>(
     step += 1
   }
 
-  hands.done = Done { leg, reached: step, has_failed: failure is not none, start, end }
+  hands.done = Done { reached: step, has_failed: failure is not none, start, end }
   failure
 }
 

@@ -3,11 +3,53 @@
 part of stagering
 
 // A ring makes one step wait for another just where its plan says that they aren't side by side.
-pub proof fn follows_its_plan(ring: Ring<Int>, first: Size, last: Size) {
+internal proof fn follows_its_plan(ring: Ring<Int>, first: Size, last: Size) {
   claim leads(ring.schedule.steps, first, last) == leads(ring.route.steps, first, last)
 
   route = ring.route
   layout.sharing_keeps_the_order(
     route.layout, route.declared, route.steps, ring.schedule.steps, first, last,
   )
+}
+
+// While one thread has a job that writes a field, no other has one that uses the same bytes.
+internal proof fn threads_never_clash(
+  ring: Ring<Int>,
+  a: Size,
+  b: Size,
+  ours: Job,
+  theirs: Job,
+  written: Size,
+  used: Size,
+) {
+  spec route = ring.route
+
+  require a != b, ring.has_given(a, ours), ring.has_given(b, theirs)
+  require ours.step < route.steps.size, route.steps[ours.step].writes.has(written)
+  require theirs.step < route.steps.size, layout.touches(route.steps[theirs.step], used)
+  require ring.schedule.page_of(ours) == ring.schedule.page_of(theirs)
+
+  claim route.layout.column_of[written] != route.layout.column_of[used]
+
+  writers_work_alone(ring.schedule, ours, theirs, route.layout.column_of[written])
+}
+
+// If a thread has a job, each earlier step that contends with it for a field has finished that
+// batch, or else comes before it in the same leg. `do_leg` claims that it keeps to a leg's order.
+internal proof fn threads_keep_the_order(
+  ring: Ring<Int>,
+  thread: Size,
+  earlier: Size,
+  later: Size,
+) {
+  require ring.crew.holds(thread, later), order.has_to_wait(ring.route.steps, later, earlier)
+  claim ring.crew.leg_of(thread) is some(leg)
+    and (leg.has(earlier) or ring.schedule.has_finished(Job { batch: leg.batch, step: earlier }))
+}
+
+spec fn Ring.has_given(self, thread: Size, job: Job) -> Bool {
+  thread < @crew.size()
+    and @crew.leg_of(thread) is some(leg)
+    and leg.batch == job.batch
+    and leg.has(job.step)
 }
