@@ -87,14 +87,17 @@ pub port type Ring<S: Owned, Source: Owned = (), Sink: Owned = ()> {
     @schedule.is_busy(step) == @crew.holds(holder, step)
       and every thread in 0..@crew.size() { thread == holder or not @crew.holds(thread, step) }
   }
+  claim @kits.size == @schedule.steps.size and @totals.batches == @schedule.drained()
+  claim @pages.follow(@schedule)
 
-// `names` and `states` have an item for each step.
 fn new_ring<S: Owned, Source: Owned, Sink: Owned>(
   take route: Route,
   names: [Text],
   take states: List<State<S, Source, Sink>>,
   options: Options,
 ) -> Ring<S, Source, Sink> {
+  require names.size == route.steps.size, states.size == route.steps.size
+
   schedule = Schedule.new(route.steps.map(step => route.layout.columns(step)), options.batches)
   var kits = List<Kit<S, Source, Sink>>()
   for state in take states { kits.push(Kit { state }) }
@@ -216,7 +219,7 @@ fn Ring.hand_out(edit self, from: Size, edit hands: Hands<S, Source, Sink>) -> L
 
   leg = @schedule.start_leg(from, @pace.leg_end(from))
   place = @schedule.page_of(Job { batch: leg.batch, step: from })
-  if from == 0 { @pages.open(place, hands.thread, @crew.size()) }
+  if from == 0 { @pages.open(place, leg.batch, hands.thread, @crew.size()) }
   if @pages.carrier(place) != hands.thread { @pages.carrier(place) = hands.thread }
   @crew.set_working(hands.thread, leg)
   @holders = proof_only(

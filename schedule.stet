@@ -78,7 +78,17 @@ pub type Schedule {
     }
   }
 
-spec fn Schedule.drained(self) -> Int { @cursors[@cursors.size - 1].next }
+pub spec fn Schedule.drained(self) -> Int { @cursors[@cursors.size - 1].next }
+
+// Whether the feed has started on a batch, and the drain hasn't finished it.
+pub spec fn Schedule.is_in_ring(self, batch: Int) -> Bool {
+  @drained() <= batch < @cursors[0].started()
+}
+
+// Whether the run has stopped with this batch next to be fed, and room for it.
+pub spec fn Schedule.is_left_unfed(self, batch: Int) -> Bool {
+  batch == @cursors[0].next and batch < @drained() + @pages and not @is_wanted(@next_job(0))
+}
 
 pub spec fn Schedule.has_finished(self, job: Job) -> Bool {
   job.step < @cursors.size and job.batch < @cursors[job.step].next

@@ -47,6 +47,15 @@ internal proof fn threads_keep_the_order(
     and (leg.has(earlier) or ring.schedule.has_finished(Job { batch: leg.batch, step: earlier }))
 }
 
+// Once any step has had a batch, its page is kept for it until every step has finished it. So that
+// memory is neither a spare nor another batch's.
+internal proof fn batches_keep_their_pages(ring: Ring<Int>, begun: Job, unfinished: Job) {
+  require begun.batch == unfinished.batch, unfinished.step < ring.schedule.steps.size
+  require ring.schedule.is_running(begun) or ring.schedule.has_finished(begun)
+  require not ring.schedule.has_finished(unfinished)
+  claim ring.pages.batch_at(ring.schedule.page_of(unfinished)) == unfinished.batch
+}
+
 spec fn Ring.has_given(self, thread: Size, job: Job) -> Bool {
   thread < @crew.size()
     and @crew.leg_of(thread) is some(leg)
