@@ -12,6 +12,23 @@ type Member { bell: tasks.Notify, batch: Size? = none, status: Status = :due }
 
 // `idle` is in the order that they began to wait.
 pub type Crew { members: List<Member> = [], idle: List<Size> = [] }
+  claim every thread: Size { @idle.has(thread) == @waits(thread) }
+
+pub spec fn Crew.waits(self, thread: Int) -> Bool {
+  0 <= thread < @members.size and @members[thread].status is :idle
+}
+
+pub spec fn Crew.works(self, thread: Int) -> Bool {
+  0 <= thread < @members.size and @members[thread].status is :working(_)
+}
+
+pub spec fn Crew.works_on(self, thread: Int, leg: Leg) -> Bool {
+  0 <= thread < @members.size and @members[thread].status == :working(leg)
+}
+
+pub spec fn Crew.was_last_on(self, thread: Int, batch: Size) -> Bool {
+  0 <= thread < @members.size and @members[thread].batch == batch
+}
 
 pub fn Crew.new() -> Crew { Crew {} }
 
@@ -57,7 +74,11 @@ pub fn Crew.set_working(edit self, thread: Size, leg: Leg) {
   @members[thread].batch = leg.batch
 }
 
-pub fn Crew.end_work(edit self, thread: Size) { @members[thread].status = :due }
+pub fn Crew.end_work(edit self, thread: Size) {
+  proved require @works(thread)
+
+  @members[thread].status = :due
+}
 
 pub fn Crew.set_idle(edit self, thread: Size) {
   if replace(edit @members[thread].status, :idle) is not :idle { @idle.push(thread) }
@@ -70,7 +91,7 @@ pub fn Crew.call(edit self, thread: Size) -> tasks.Notify {
 }
 
 pub fn Crew.wake_all(edit self) uses tasks {
-  claim @has_only_called(old self)
+  claim @has_only_called(old self) and not @has_idle()
 
   while @idle.last() is some(thread) { @call(thread).wake_all() }
 }

@@ -40,9 +40,13 @@ pub type Pace {
   patience: Size = first_patience,
   reviews_since_trial: Size = 0,
 }
+  // Whatever the timings, an empty ring may be fed.
+  claim @depth >= 1 and if @trial is some(trial) { trial.former_depth >= 1 }
 
 // Until they've been timed, batches count as heavy, and each step is a leg of its own.
 pub fn Pace.new(steps: Size, pages: Size) -> Pace {
+  require pages >= 1
+
   Pace {
     depth: pages,
     leg_ends: List.filled_by(steps, step => Size(step + 1)),
@@ -61,6 +65,8 @@ pub fn Pace.review(
   most_depth: Size,
   busy_of: fn(Int) -> Duration,
 ) {
+  require most_depth >= 1
+
   if elapsed - @reviewed_at < review_interval { return }
 
   new_batches = F64(batches - replace(edit @reviewed_batches, batches))
@@ -83,6 +89,8 @@ pub fn Pace.review(
 }
 
 fn Pace.choose_depth(edit self, batch_time: Micros, most: Size) {
+  require most >= 1
+
   if @trial.take() is some(trial) {
     if batch_time < trial.time_to_beat {
       (@last_batch_time, @patience) = (batch_time, first_patience)

@@ -27,6 +27,10 @@ pub spec fn Pages.batch_at(self, place: Int) -> Size? {
   if 0 <= place < @places.size and @places[place] is some(carried) { carried.batch } else { none }
 }
 
+pub spec fn Pages.is_carrier(self, thread: Int, place: Size) -> Bool {
+  place < @places.size and @places[place] is some(carried) and carried.carrier == thread
+}
+
 // A batch has a page of its own from when it's fed until it's drained. No other batch has one,
 // unless the feed gave it up.
 pub spec fn Pages.follow(self, schedule: Schedule) -> Bool {

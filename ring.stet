@@ -13,7 +13,7 @@ import ./crew { Crew }
 import ./fields { Access, Declared }
 import ./pace { Pace }
 import ./pages { Pages }
-import ./schedule { Job, Leg, Schedule, writers_work_alone }
+import ./schedule { Job, Leg, Schedule, is_never_stuck, writers_work_alone }
 
 // The ring has slots for `batches` batches of `batch_size` records each.
 pub data Options { batch_size: Size = 4096, batches: Size = 8 } where batch_size >= 1, batches >= 1
@@ -79,6 +79,12 @@ pub port type Ring<S: Owned, Source: Owned = (), Sink: Owned = ()> {
   // The schedule goes by the columns of the fields that each step declared.
   claim @route.layout.places_all(@route.steps, @schedule.steps)
   claim every method { @route == old @route }
+  // No thread has been on a batch that the feed hasn't begun.
+  claim every thread in 0..@crew.size(), batch: Size {
+    if @crew.was_last_on(thread, batch) {
+      batch < @schedule.drained() or @schedule.is_in_ring(batch) or @schedule.is_left_unfed(batch)
+    }
+  }
   // Each of the schedule's legs is with just one thread.
   claim every thread in 0..@crew.size() {
     if @crew.leg_of(thread) is some(leg) { @schedule.has_leg(leg) }
@@ -89,6 +95,43 @@ pub port type Ring<S: Owned, Source: Owned = (), Sink: Owned = ()> {
   }
   claim @kits.size == @schedule.steps.size and @totals.batches == @schedule.drained()
   claim @pages.follow(@schedule)
+  // A thread that's told that the run has ended is never needed again.
+  claim every method {
+    if (old self).has_ended() { @has_ended() }
+  }
+
+spec fn Ring.has_ended(self) -> Bool { @is_canceled or @schedule.is_over() }
+
+// Whether a step is ready for the batch that a thread is carrying.
+spec fn Ring.is_ready_for(self, thread: Int, step: Size) -> Bool {
+  step > 0
+    and @schedule.may_start(step)
+    and @pages.is_carrier(thread, @schedule.page_of(@schedule.next_job(step)))
+    and @crew.was_last_on(thread, @schedule.next_job(step).batch)
+}
+
+spec fn Ring.has_job_for(self, thread: Int) -> Bool {
+  any step in 0..@kits.size { @is_ready_for(thread, step) }
+}
+
+// Whether a thread is working, or is on its way to a job that's kept for it.
+spec fn Ring.is_moving(self) -> Bool {
+  any thread in 0..@crew.size() {
+    @crew.works(thread) or (@has_job_for(thread) and not @crew.waits(thread))
+  }
+}
+
+// A ready job may be kept for its batch's carrier, and the feed may be held while the ring has a
+// batch.
+spec fn Ring.may_withhold(self, step: Size) -> Bool {
+  if not @schedule.may_start(step) { return true }
+  if step == 0 { return @schedule.is_in_ring(@schedule.drained()) }
+  any thread in 0..@crew.size() { @is_ready_for(thread, step) }
+}
+
+spec fn Ring.may_withhold_all(self) -> Bool {
+  every step in 0..@kits.size { @may_withhold(step) }
+}
 
 fn new_ring<S: Owned, Source: Owned, Sink: Owned>(
   take route: Route,
@@ -147,6 +190,19 @@ internal fn Ring.join(edit self, bell: tasks.Notify) -> (Size, Route) { (@crew.j
 
 // Takes back a thread's last leg, and gives it the next. Returns none if it has to wait.
 internal fn Ring.trade(edit self, edit hands: Hands<S, Source, Sink>) -> Turn? uses tasks {
+  claim match result {
+    // A thread only waits while another keeps the ring going, and it's listed to be woken.
+    none => @is_moving() and @crew.waits(hands.thread) and not @has_ended()
+    some(:work(leg)) => @crew.works_on(hands.thread, leg)
+    some(:over(stop)) => @schedule.is_over() and @schedule.stop == stop and not @crew.has_idle()
+    some(:canceled) => @is_canceled
+  }
+
+  // A thread that comes for a job that was kept for it isn't sent away.
+  claim if (old self).has_job_for(hands.thread) and not (old @crew).works(hands.thread) {
+    result is not none
+  }
+
   @take_back(edit hands)
   if @is_canceled { return :canceled }
   if @schedule.stop is some(stop) and @schedule.is_over() {
@@ -159,11 +215,17 @@ internal fn Ring.trade(edit self, edit hands: Hands<S, Source, Sink>) -> Turn? u
   @call_for_ready_jobs(edit hands.bells)
 
   // This comes last, since a thread would miss a wake from itself.
-  if turn is none { @crew.set_idle(hands.thread) }
+  if turn is none {
+    @crew.set_idle(hands.thread)
+    proof some_thread_can_move(self)
+  }
+
   turn
 }
 
 internal fn Ring.cancel(edit self, edit hands: Hands<S, Source, Sink>) uses tasks {
+  claim @is_canceled and not @crew.has_idle()
+
   @is_canceled = true
   @take_back(edit hands)
   @crew.wake_all()
@@ -173,8 +235,20 @@ internal fn Ring.cancel(edit self, edit hands: Hands<S, Source, Sink>) uses task
 // batch leaves the ring as soon as it can, and no thread waits in the feed while there's other
 // work.
 fn Ring.step_for(self, thread: Size) -> Size? {
+  claim if result is some(step) {
+    @schedule.may_start(step)
+  } else {
+    @may_withhold_all() and not @has_job_for(thread)
+  }
+
   var latest: Size? = none
   for step in reverse 0..@kits.size {
+    invariant if latest is some(found) {
+      @schedule.may_start(found)
+    } else {
+      every seen in step..@kits.size { @may_withhold(seen) and not @is_ready_for(thread, seen) }
+    }
+
     if not @schedule.is_ready(step) { continue }
     if @carrier(step) == thread { return step }
     if latest is none and @may_take(thread, step) { latest = step }
@@ -194,6 +268,14 @@ fn Ring.may_take(self, thread: Size, step: Size) -> Bool {
 
 // The thread that last worked on a ready step's batch, unless it has gone on to another.
 fn Ring.carrier(self, step: Size) -> Size? {
+  claim if @schedule.may_start(step) {
+    if result is some(it) {
+      @is_ready_for(it, step)
+    } else {
+      every it: Size { not @is_ready_for(it, step) }
+    }
+  }
+
   if step == 0 { return none }
   job = @schedule.next_job(step)
   thread = @pages.carrier(@schedule.page_of(job))
@@ -202,8 +284,14 @@ fn Ring.carrier(self, step: Size) -> Size? {
 
 fn Ring.call_for_ready_jobs(edit self, edit bells: List<tasks.Notify>) {
   claim identical(self, Ring { ..old self, crew: @crew }) and @crew.has_only_called(old @crew)
+  claim every thread in 0..@crew.size() { not (@has_job_for(thread) and @crew.waits(thread)) }
 
   for step in reverse 0..@kits.size {
+    invariant identical(self, Ring { ..old self, crew: @crew }) and @crew.has_only_called(old @crew)
+    invariant every thread in 0..@crew.size(), seen in step..@kits.size {
+      not (@is_ready_for(thread, seen) and @crew.waits(thread))
+    }
+
     if not @crew.has_idle() { return }
     if not @schedule.is_ready(step) { continue }
     if @carrier(step) is some(carrier) and @crew.is_idle(carrier) {
@@ -215,7 +303,8 @@ fn Ring.call_for_ready_jobs(edit self, edit bells: List<tasks.Notify>) {
 }
 
 fn Ring.hand_out(edit self, from: Size, edit hands: Hands<S, Source, Sink>) -> Leg {
-  proved require hands.thread < @crew.size() and @crew.leg_of(hands.thread) is none
+  proved require not @crew.works(hands.thread)
+  claim hands.thread == old hands.thread and @crew.works_on(hands.thread, result)
 
   leg = @schedule.start_leg(from, @pace.leg_end(from))
   place = @schedule.page_of(Job { batch: leg.batch, step: from })
@@ -242,8 +331,8 @@ fn Ring.hand_out(edit self, from: Size, edit hands: Hands<S, Source, Sink>) -> L
 fn Ring.is_whole(self, leg: Leg) -> Bool { leg.from == 0 and leg.to == @kits.size }
 
 fn Ring.take_back(edit self, edit hands: Hands<S, Source, Sink>) {
-  claim hands.thread == old hands.thread
-  claim hands.thread < @crew.size() and @crew.leg_of(hands.thread) is none
+  claim hands.thread == old hands.thread and not @crew.works(hands.thread)
+  claim (old @crew).works(hands.thread) or identical(self, old self)
 
   leg = @crew.leg_of(hands.thread) else return
   done = hands.done.take() else panic("a thread says how far it got with each leg")

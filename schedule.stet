@@ -105,8 +105,9 @@ pub fn Schedule.new(take steps: List<Access>, pages: Size) -> Schedule {
 
 pub fn Schedule.page_of(self, job: Job) -> Size { job.batch % @pages }
 
+// Whether a job on the oldest batch can start.
 spec fn Schedule.has_ready_job(self) -> Bool {
-  any step in 0..@cursors.size { @may_start(step) }
+  any step in 0..@cursors.size { @may_start(step) and @cursors[step].next == @drained() }
 }
 
 // The feed needs a free page, and any other step needs those that it waits for to be ahead of it.

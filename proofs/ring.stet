@@ -56,6 +56,19 @@ internal proof fn batches_keep_their_pages(ring: Ring<Int>, begun: Job, unfinish
   claim ring.pages.batch_at(ring.schedule.page_of(unfinished)) == unfinished.batch
 }
 
+proof fn some_thread_can_move<S: Owned, Source: Owned, Sink: Owned>(ring: Ring<S, Source, Sink>) {
+  require not ring.has_ended(), ring.may_withhold_all()
+  require every thread in 0..ring.crew.size() {
+    not (ring.has_job_for(thread) and ring.crew.waits(thread))
+  }
+
+  claim ring.is_moving()
+
+  if every step in 0..ring.kits.size { not ring.schedule.is_busy(step) } {
+    is_never_stuck(ring.schedule)
+  }
+}
+
 spec fn Ring.has_given(self, thread: Size, job: Job) -> Bool {
   thread < @crew.size()
     and @crew.leg_of(thread) is some(leg)
