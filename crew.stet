@@ -53,12 +53,23 @@ pub spec fn Crew.holds(self, thread: Int, step: Int) -> Bool {
   0 <= thread < @members.size and @members[thread].status is :working(leg) and leg.has(step)
 }
 
+pub spec fn Crew.is_same_beside(self, thread: Size, former: Crew) -> Bool {
+  @members.size == former.members.size and every other, member in former.members {
+    other == thread or identical(@members[other], member)
+  }
+}
+
 // Whether nothing has changed, but that some idle threads are now due.
 pub spec fn Crew.has_only_called(self, former: Crew) -> Bool {
   @members.size == former.members.size and every thread, member in former.members {
     identical(@members[thread], member)
       or (member.status is :idle and identical(@members[thread], Member { ..member, status: :due }))
   }
+}
+
+// Whether a thread that was waiting either still is, or has its bell among these.
+pub spec fn Crew.remembers(self, thread: Size, former: Crew, bells: [tasks.Notify]) -> Bool {
+  not former.waits(thread) or @waits(thread) or bells.has(former.members[thread].bell)
 }
 
 pub fn Crew.has_idle(self) -> Bool { not @idle.is_empty() }
@@ -90,10 +101,17 @@ pub fn Crew.call(edit self, thread: Size) -> tasks.Notify {
   @members[thread].bell
 }
 
-pub fn Crew.wake_all(edit self) uses tasks {
+// Adds the bell of each idle thread.
+pub fn Crew.call_all(edit self, edit bells: List<tasks.Notify>) {
   claim @has_only_called(old self) and not @has_idle()
+  claim every thread in 0..@size() { @remembers(thread, old self, bells) }
 
-  while @idle.last() is some(thread) { @call(thread).wake_all() }
+  while @idle.last() is some(thread) {
+    invariant @has_only_called(old self)
+    invariant every other in 0..@size() { @remembers(other, old self, bells) }
+
+    bells.push(@call(thread))
+  }
 }
 
 fn Crew.stop_waiting(edit self, thread: Size) {
@@ -101,3 +119,16 @@ fn Crew.stop_waiting(edit self, thread: Size) {
   @members[thread].status = :due
   @idle.retain(other => other != thread)
 }
+
+pub fn wake_each(edit bells: List<tasks.Notify>) uses tasks {
+  claim bells.is_empty() and every bell in old bells { wake(bell) called }
+
+  while bells.pop() is some(bell) {
+    invariant every listed in old bells { bells.has(listed) or wake(listed) called }
+
+    wake(bell)
+  }
+}
+
+// A claim can't name the calls of the `tasks` function itself.
+fn wake(bell: tasks.Notify) uses tasks { bell.wake_all() }

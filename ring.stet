@@ -9,7 +9,7 @@ part of stagering
 
 import tasks
 import ./batch { Loan }
-import ./crew { Crew }
+import ./crew { Crew, wake_each }
 import ./fields { Access, Declared }
 import ./pace { Pace }
 import ./pages { Pages }
@@ -189,7 +189,7 @@ pub fn Ring.collect(edit self) -> Finished<S, Source, Sink> fails Unfinished {
 internal fn Ring.join(edit self, bell: tasks.Notify) -> (Size, Route) { (@crew.join(bell), @route) }
 
 // Takes back a thread's last leg, and gives it the next. Returns none if it has to wait.
-internal fn Ring.trade(edit self, edit hands: Hands<S, Source, Sink>) -> Turn? uses tasks {
+internal fn Ring.trade(edit self, edit hands: Hands<S, Source, Sink>) -> Turn? {
   claim match result {
     // A thread only waits while another keeps the ring going, and it's listed to be woken.
     none => @is_moving() and @crew.waits(hands.thread) and not @has_ended()
@@ -203,10 +203,15 @@ internal fn Ring.trade(edit self, edit hands: Hands<S, Source, Sink>) -> Turn? u
     result is not none
   }
 
+  // No other thread is taken off the idle list without being woken.
+  claim every thread in 0..@crew.size() {
+    thread == hands.thread or @crew.remembers(thread, old @crew, hands.bells)
+  }
+
   @take_back(edit hands)
   if @is_canceled { return :canceled }
   if @schedule.stop is some(stop) and @schedule.is_over() {
-    @crew.wake_all()
+    @crew.call_all(edit hands.bells)
     return :over(stop)
   }
 
@@ -224,11 +229,12 @@ internal fn Ring.trade(edit self, edit hands: Hands<S, Source, Sink>) -> Turn? u
 }
 
 internal fn Ring.cancel(edit self, edit hands: Hands<S, Source, Sink>) uses tasks {
-  claim @is_canceled and not @crew.has_idle()
+  claim @is_canceled and not @crew.has_idle() and hands.bells.is_empty()
 
   @is_canceled = true
   @take_back(edit hands)
-  @crew.wake_all()
+  @crew.call_all(edit hands.bells)
+  wake_each(edit hands.bells)
 }
 
 // A thread stays with its batch, which is in its cache. Otherwise later steps come first, so that a
@@ -285,9 +291,11 @@ fn Ring.carrier(self, step: Size) -> Size? {
 fn Ring.call_for_ready_jobs(edit self, edit bells: List<tasks.Notify>) {
   claim identical(self, Ring { ..old self, crew: @crew }) and @crew.has_only_called(old @crew)
   claim every thread in 0..@crew.size() { not (@has_job_for(thread) and @crew.waits(thread)) }
+  claim every thread in 0..@crew.size() { @crew.remembers(thread, old @crew, bells) }
 
   for step in reverse 0..@kits.size {
     invariant identical(self, Ring { ..old self, crew: @crew }) and @crew.has_only_called(old @crew)
+    invariant every thread in 0..@crew.size() { @crew.remembers(thread, old @crew, bells) }
     invariant every thread in 0..@crew.size(), seen in step..@kits.size {
       not (@is_ready_for(thread, seen) and @crew.waits(thread))
     }
@@ -305,6 +313,7 @@ fn Ring.call_for_ready_jobs(edit self, edit bells: List<tasks.Notify>) {
 fn Ring.hand_out(edit self, from: Size, edit hands: Hands<S, Source, Sink>) -> Leg {
   proved require not @crew.works(hands.thread)
   claim hands.thread == old hands.thread and @crew.works_on(hands.thread, result)
+  claim @crew.is_same_beside(hands.thread, old @crew)
 
   leg = @schedule.start_leg(from, @pace.leg_end(from))
   place = @schedule.page_of(Job { batch: leg.batch, step: from })
@@ -333,6 +342,7 @@ fn Ring.is_whole(self, leg: Leg) -> Bool { leg.from == 0 and leg.to == @kits.siz
 fn Ring.take_back(edit self, edit hands: Hands<S, Source, Sink>) {
   claim hands.thread == old hands.thread and not @crew.works(hands.thread)
   claim (old @crew).works(hands.thread) or identical(self, old self)
+  claim @crew.is_same_beside(hands.thread, old @crew)
 
   leg = @crew.leg_of(hands.thread) else return
   done = hands.done.take() else panic("a thread says how far it got with each leg")

@@ -12,28 +12,50 @@ fn do_jobs<S: Owned, Source: Owned, Sink: Owned, E>(
   ring: port Ring<S, Source, Sink>,
   perform: fn(edit State<S, Source, Sink>, Reads, edit Writes) -> Size fails E,
 ) fails E | Canceled uses tasks, Clock.monotonic {
+  // A thread stays until the run has ended, and only a run that's over is a success.
+  claim last wait_for_turn returned :over(_) or (fails and stop_ring called)
+
   bell = tasks.Notify.new()
   (thread, route) = ring.join(bell)
   kits = route.steps.map(_ => Kit<S, Source, Sink> {})
   loan = Loan.new(route.declared.size, route.layout.widths.size)
   var hands = Hands { thread, loan, kits }, failure: (Job, E)? = none
   loop {
-    match bell.wait_for_item(() => next_turn(ring, edit hands)) {
-      :ok(:work(leg)) => {
+    match wait_for_turn(ring, bell, edit hands) {
+      :work(leg) => {
         if take do_leg(route, leg, edit hands, perform) is some(met) { failure = met }
 
         // A job that was cut short may look finished, as when a feed's read gets nothing.
-        if not tasks.yield_now() { ring.cancel(edit hands) }
+        if not tasks.yield_now() { stop_ring(ring, edit hands) }
       }
-      :ok(:over(stop)) => {
+      :over(stop) => {
         if take failure is some((job, problem)) and job == stop { fail problem }
         return
       }
-      :ok(:canceled) | :not_yet | :done => {
-        ring.cancel(edit hands)
+      :canceled => {
+        stop_ring(ring, edit hands)
         fail Canceled {}
       }
     }
+  }
+}
+
+// A claim can't name the calls of a port that's a parameter.
+fn stop_ring<S: Owned, Source: Owned, Sink: Owned>(
+  ring: port Ring<S, Source, Sink>,
+  edit hands: Hands<S, Source, Sink>,
+) uses tasks {
+  ring.cancel(edit hands)
+}
+
+fn wait_for_turn<S: Owned, Source: Owned, Sink: Owned>(
+  ring: port Ring<S, Source, Sink>,
+  bell: tasks.Notify,
+  edit hands: Hands<S, Source, Sink>,
+) -> Turn uses tasks {
+  match bell.wait_for_item(() => next_turn(ring, edit hands)) {
+    :ok(turn) => turn
+    :not_yet | :done => :canceled
   }
 }
 
@@ -42,8 +64,10 @@ fn next_turn<S: Owned, Source: Owned, Sink: Owned>(
   ring: port Ring<S, Source, Sink>,
   edit hands: Hands<S, Source, Sink>,
 ) -> Turn? uses tasks {
+  claim hands.bells.is_empty() and wake_each called
+
   turn = ring.trade(edit hands)
-  while hands.bells.pop() is some(bell) { bell.wake_all() }
+  wake_each(edit hands.bells)
   turn
 }
 
