@@ -102,37 +102,6 @@ pub port type Ring<S: Owned, Source: Owned = (), Sink: Owned = ()> {
 
 spec fn Ring.has_ended(self) -> Bool { @is_canceled or @schedule.is_over() }
 
-// Whether a step is ready for the batch that a thread is carrying.
-spec fn Ring.is_ready_for(self, thread: Int, step: Size) -> Bool {
-  step > 0
-    and @schedule.may_start(step)
-    and @pages.is_carrier(thread, @schedule.page_of(@schedule.next_job(step)))
-    and @crew.was_last_on(thread, @schedule.next_job(step).batch)
-}
-
-spec fn Ring.has_job_for(self, thread: Int) -> Bool {
-  any step in 0..@kits.size { @is_ready_for(thread, step) }
-}
-
-// Whether a thread is working, or is on its way to a job that's kept for it.
-spec fn Ring.is_moving(self) -> Bool {
-  any thread in 0..@crew.size() {
-    @crew.works(thread) or (@has_job_for(thread) and not @crew.waits(thread))
-  }
-}
-
-// A ready job may be kept for its batch's carrier, and the feed may be held while the ring has a
-// batch.
-spec fn Ring.may_withhold(self, step: Size) -> Bool {
-  if not @schedule.may_start(step) { return true }
-  if step == 0 { return @schedule.is_in_ring(@schedule.drained()) }
-  any thread in 0..@crew.size() { @is_ready_for(thread, step) }
-}
-
-spec fn Ring.may_withhold_all(self) -> Bool {
-  every step in 0..@kits.size { @may_withhold(step) }
-}
-
 fn new_ring<S: Owned, Source: Owned, Sink: Owned>(
   take route: Route,
   names: [Text],
@@ -235,79 +204,6 @@ internal fn Ring.cancel(edit self, edit hands: Hands<S, Source, Sink>) uses task
   @take_back(edit hands)
   @crew.call_all(edit hands.bells)
   wake_each(edit hands.bells)
-}
-
-// A thread stays with its batch, which is in its cache. Otherwise later steps come first, so that a
-// batch leaves the ring as soon as it can, and no thread waits in the feed while there's other
-// work.
-fn Ring.step_for(self, thread: Size) -> Size? {
-  claim if result is some(step) {
-    @schedule.may_start(step)
-  } else {
-    @may_withhold_all() and not @has_job_for(thread)
-  }
-
-  var latest: Size? = none
-  for step in reverse 0..@kits.size {
-    invariant if latest is some(found) {
-      @schedule.may_start(found)
-    } else {
-      every seen in step..@kits.size { @may_withhold(seen) and not @is_ready_for(thread, seen) }
-    }
-
-    if not @schedule.is_ready(step) { continue }
-    if @carrier(step) == thread { return step }
-    if latest is none and @may_take(thread, step) { latest = step }
-  }
-
-  latest
-}
-
-// Whether a thread may start a ready step on a batch that isn't its own.
-fn Ring.may_take(self, thread: Size, step: Size) -> Bool {
-  if @carrier(step) is some(carrier) { return not (@pace.is_light or @crew.is_idle(carrier)) }
-  if step > 0 or not @pace.is_light { return true }
-
-  has_batch = @crew.batch_of(thread) is some(batch) and batch >= @totals.batches
-  not has_batch and @pages.in_use() < @pace.depth
-}
-
-// The thread that last worked on a ready step's batch, unless it has gone on to another.
-fn Ring.carrier(self, step: Size) -> Size? {
-  claim if @schedule.may_start(step) {
-    if result is some(it) {
-      @is_ready_for(it, step)
-    } else {
-      every it: Size { not @is_ready_for(it, step) }
-    }
-  }
-
-  if step == 0 { return none }
-  job = @schedule.next_job(step)
-  thread = @pages.carrier(@schedule.page_of(job))
-  if @crew.batch_of(thread) == job.batch { thread } else { none }
-}
-
-fn Ring.call_for_ready_jobs(edit self, edit bells: List<tasks.Notify>) {
-  claim identical(self, Ring { ..old self, crew: @crew }) and @crew.has_only_called(old @crew)
-  claim every thread in 0..@crew.size() { not (@has_job_for(thread) and @crew.waits(thread)) }
-  claim every thread in 0..@crew.size() { @crew.remembers(thread, old @crew, bells) }
-
-  for step in reverse 0..@kits.size {
-    invariant identical(self, Ring { ..old self, crew: @crew }) and @crew.has_only_called(old @crew)
-    invariant every thread in 0..@crew.size() { @crew.remembers(thread, old @crew, bells) }
-    invariant every thread in 0..@crew.size(), seen in step..@kits.size {
-      not (@is_ready_for(thread, seen) and @crew.waits(thread))
-    }
-
-    if not @crew.has_idle() { return }
-    if not @schedule.is_ready(step) { continue }
-    if @carrier(step) is some(carrier) and @crew.is_idle(carrier) {
-      bells.push(@crew.call(carrier))
-    } else if @crew.latest_idle(thread => @may_take(thread, step)) is some(thread) {
-      bells.push(@crew.call(thread))
-    }
-  }
 }
 
 fn Ring.hand_out(edit self, from: Size, edit hands: Hands<S, Source, Sink>) -> Leg {

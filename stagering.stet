@@ -5,7 +5,7 @@
 
 pub module
 
-part ring, worker, proofs/ring
+part ring, dispatch, worker, proofs/ring
 
 import ./batch
 import ./fields
