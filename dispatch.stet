@@ -43,12 +43,17 @@ fn Ring.step_for(self, thread: Size) -> Size? {
     @may_withhold_all() and not @has_job_for(thread)
   }
 
+  // The feed may wait for long, so it's never put ahead of a job that this thread should do.
+  claim if result == 0 {
+    not @has_job_for(thread) and every step in 1..@kits.size { @may_withhold(step) }
+  }
+
   var latest: Size? = none
   for step in reverse 0..@kits.size {
-    invariant if latest is some(found) {
-      @schedule.may_start(found)
-    } else {
-      every seen in step..@kits.size { @may_withhold(seen) and not @is_ready_for(thread, seen) }
+    invariant if latest is some(found) { @schedule.may_start(found) and step <= found }
+    invariant every seen in step..@kits.size {
+      (latest is some(found) and seen <= found)
+        or (@may_withhold(seen) and not @is_ready_for(thread, seen))
     }
 
     if not @schedule.is_ready(step) { continue }

@@ -97,6 +97,15 @@ test "every batch is drained while a feed that was brief waits" with Steps = rin
   expect Steps.collect().stages == [(1, 50), (2, 50), (3, 50)]
 }
 
+test "a light ring holds at most a batch for each thread, even while its drain waits"
+    with Steps = ring() {
+  threads = each(1..=4)
+  run(threads, 50, (batch, step) => {
+    if batch == 40 and step == 4 { _ = tasks.sleep(1s) }
+    if batch >= 40 and step == 0 { expect batch - Steps.report().batches < threads }
+  })
+}
+
 test "stages that turn heavy are spread over the threads again" with Steps = ring() {
   run(3, 80, (batch, step) => if batch >= 40 and 1 <= step <= 3 { _ = tasks.sleep(1s) })
 
