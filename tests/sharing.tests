@@ -73,5 +73,5 @@ test "only temporaries that are never in use together share bytes" (drawn: Sketc
     }
   }
 
-  expect plan.slot_size() <= example.fields.sum(field => field.width)
+  expect plan.slot_size() - sketch.padding.count <= example.fields.sum(field => field.width)
 }

@@ -10,7 +10,15 @@ pub type Pick = Size where it < 8
 pub type Picks = List<Pick> where it.size <= 3
 pub data StageSketch { reads: Picks, writes: Picks }
 pub type StageSketches = List<StageSketch> where it.size <= 8
-pub data Sketch { fields: [FieldSketch; 8], stages: StageSketches }
+
+// How many unused fields are declared first, since those past the 31st are reached another way.
+pub table Padding | count: Size {
+  all_near        | 0
+  some_far        | 27
+  all_far         | 31
+}
+
+pub data Sketch { fields: [FieldSketch; 8], stages: StageSketches, padding: Padding }
 
 // A stage's state.
 pub data Mixer { position: Size, memory: u64 = 1 }
@@ -38,6 +46,7 @@ pub data Use { reads: List<Size>, writes: List<Size> }
 // Leaves out the reads that come too early, and makes an input of a field that nothing writes.
 pub fn Sketch.example(self) -> Example {
   var graph = Graph<Mixer>.new(), kinds = List<Kind>(), fields = List<Field>(), stages = List<Use>()
+  for number in 0..@padding.count { _ = graph.input("unused {number}", 1) }
   for number, field in @fields {
     is_written = @stages.any(stage => stage.writes.any(pick => pick == number))
     kind: Kind = if is_written { field.kind } else { :input }
