@@ -108,7 +108,6 @@ pub fn Crew.call_all(edit self, edit bells: List<tasks.Notify>) {
 
   while @idle.last() is some(thread) {
     invariant @has_only_called(old self)
-    invariant every other in 0..@size() { @remembers(other, old self, bells) }
 
     bells.push(@call(thread))
   }

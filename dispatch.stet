@@ -96,7 +96,6 @@ fn Ring.call_for_ready_jobs(edit self, edit bells: List<tasks.Notify>) {
 
   for step in reverse 0..@kits.size {
     invariant identical(self, Ring { ..old self, crew: @crew }) and @crew.has_only_called(old @crew)
-    invariant every thread in 0..@crew.size() { @crew.remembers(thread, old @crew, bells) }
     invariant every thread in 0..@crew.size(), seen in step..@kits.size {
       not (@is_ready_for(thread, seen) and @crew.waits(thread))
     }

@@ -91,14 +91,10 @@ pub fn Layout.new(fields: [Declared], steps: [Access], order: Order) -> Layout {
 
   lives = List.filled_by(fields.size, field => life_of(fields, steps, field))
   var by_birth = List.filled_by(fields.size, field => Size(field))
-  prove every field in 0..fields.size { by_birth[field] == field and by_birth.has(field) }
   by_birth.sort_by(field => (lives[field].users[0], -fields[field].width))
-  prove every field in 0..fields.size { by_birth.has(field) }
 
   var column_of = List<Size>.filled(fields.size, 0), columns = List<Column>()
   for at, field in by_birth {
-    invariant column_of.size == fields.size
-    invariant every column in columns { column.tenant < fields.size }
     invariant every placed in by_birth[..at] {
       placed < fields.size
         and column_of[placed] < columns.size

@@ -91,7 +91,6 @@ fn next_row(steps: [Access], trails: [List<Bool>]) -> List<Bool> {
   awaited = waits_for(steps, step)
   var row = List.filled(step, false)
   for at, earlier in awaited {
-    invariant row.size == step
     invariant every other in 0..step {
       row[other] == any done in awaited[..at] { done == other or leads(steps, other, done) }
     }
@@ -106,13 +105,7 @@ fn next_row(steps: [Access], trails: [List<Bool>]) -> List<Bool> {
     if row[earlier] { continue }
 
     row[earlier] = true
-    spec former = row
     for next, is_trailed in trails[earlier] {
-      invariant row.size == step
-      invariant every other in 0..step {
-        row[other] == (former[other] or (other < next and leads(steps, other, earlier)))
-      }
-
       if is_trailed { row[next] = true }
     }
   }

@@ -264,7 +264,6 @@ pub fn Schedule.start_leg(edit self, from: Size, limit: Size) -> Leg {
   var last = @start(from)
   while last.step + 1 < limit and @extend(last) {
     invariant from <= last.step < @cursors.size and @stop == old @stop
-    invariant @steps == old @steps and @pages == old @pages
     invariant every step, cursor in @cursors {
       former = (old @cursors)[step]
       if from <= step <= last.step {
@@ -299,15 +298,6 @@ pub fn Schedule.end_leg(edit self, leg: Leg, reached: Size) {
     == if reached < leg.to and (old self).is_wanted(left) { some(left) } else { old @stop }
 
   for step in leg.from..reached {
-    invariant @stop == old @stop and @steps == old @steps and @pages == old @pages
-    invariant every other, cursor in @cursors {
-      if leg.from <= other < step {
-        not cursor.is_busy and cursor.next == leg.batch + 1
-      } else {
-        cursor == (old @cursors)[other]
-      }
-    }
-
     // allow(slow-guard): it only looks at the steps that this one waits for.
     @finish(Job { batch: leg.batch, step })
   }

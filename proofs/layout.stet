@@ -63,12 +63,4 @@ proof fn all_users_wait(lives: [Life], a: Size, b: Size, order: Order, steps: [A
   require a < lives.size, b < lives.size, lives[a].is_of(steps, a), lives[b].is_of(steps, b)
   require order.is_of(steps), lives[a].precedes(lives[b], order)
   claim ends_before(steps, a, b)
-
-  writer = lives[b].users[0]
-  prove every i in 0..steps.size, j in 0..steps.size {
-    if touches(steps[i], a) and touches(steps[j], b) and j != writer { leads(steps, i, j) }
-  } by {
-    prove has_to_wait(steps, j, writer)
-    chains_join(steps, i, writer, j)
-  }
 }

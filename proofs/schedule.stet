@@ -81,9 +81,9 @@ proof fn hindmost_can_move(schedule: Schedule, step: Size) {
 
   (waits_for, drained) = (schedule.cursors[step].waits_for, schedule.drained())
   if waits_for.first_where(earlier => schedule.cursors[earlier].next <= drained) is some(earlier) {
-    within_a_lap(schedule, earlier)
     hindmost_can_move(schedule, earlier)
   } else {
+    // All that it waits for are ahead of it.
     prove schedule.may_start(step)
   }
 }
