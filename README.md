@@ -96,29 +96,55 @@ four cores they gave these nanoseconds a record, in at most 3.5 MB of memory:
   that each stage writes.
 
 ## What's proved
+**The plan**
 - A graph is accepted exactly when its stages have different names and list only declared fields
   (going by position and width), no field is read before it's written, and every field is written.
-- Two fields share bytes only if both are temporaries, and every stage that uses one comes before
-  every stage that uses the other. Each field has room for its width.
-- A job is one stage's work on one batch, and a thread may claim several of a batch's jobs together.
-  In whatever order jobs are claimed and end, the schedule:
-  - never hands out two on the same bytes at once if either writes them, except in one such claim
-  - keeps the declared order on each batch, between any two stages of which one writes what the
-    other uses, unless they're in one claim
-  - reuses a slot only after every stage has finished with it
-  - always has a job running or ready until the run is over, and by then has finished every job
-    before the end of the input or the first failure.
-- The stage that a report calls slowest has the longest of its timings.
+- Two stages `are_side_by_side` exactly when no chain of stages links them in which, of each two
+  neighbors, one writes a field that the other uses.
+- Two fields share bytes only if both are temporaries, and every stage that uses one waits for every
+  stage that uses the other. Each field has room for its width.
+- A ring's cursors wait for each other just as its plan says, so sharing bytes never adds a wait.
+
+**The threads.** A job is one stage's work on one batch, and a *leg* is the jobs of one batch that a
+thread claims together. In whatever order threads come to the ring, and whatever the timings:
+- Two threads never hold jobs on the same bytes if either job writes them.
+- Of two stages where one writes what the other uses, the later is only given a batch once the
+  earlier has finished it, or in the same leg.
+- A thread does its leg's jobs once each and in order. It stops at a failure or at the end of the
+  input, and otherwise only for a cancel.
+- A batch's memory is kept for it until every stage has finished it. A ring never sets up memory for
+  more batches than `Options.batches`.
+- A thread is only told to wait while another is working, or is on its way to a job that it won't be
+  refused. The ring sends a wake to every thread that it stops counting as waiting, and to all of
+  them when the run ends.
+- A run is only over once every job before the end of the input or the first failure is finished.
+  A thread that leaves before it's told so cancels the ring, unless it panics.
+
+**The fields**, of any width and on either side of the 31st
+- A number reads back as it was stored, and `Reads` and `Writes` give the same number for the same
+  bytes. Storing a number, or changing a record's `bytes`, leaves all other records and fields alone.
+- `Reads` shows a stage just the fields that it only reads, each from its own column.
+
+**The report.** The stage that it calls slowest has the longest of its timings.
 
 ## What's only tested
-The code that joins those parts is only tested: passing the plan to the schedule, lending a job its
-bytes, doing the jobs of one claim in order, choosing a thread for a ready job, and locking and
-waking threads. So these are too:
+Each proof is about a call that returns, either under the ring's lock or on one thread. That a valid
+call doesn't panic is only tested, and so is the code between the proved parts:
+- moving a batch's columns and a stage's state to a thread and back, wiping a field before its first
+  write, shortening a batch, and `edit_two`
+- the lock, and a thread's wait for its wake.
+
+So a whole run is only tested too:
 - The results equal a plain loop's. Random graphs are tried on simulated threads and on real ones.
-- Records aren't copied, and sharing bytes never holds a stage up.
-- Which failure a run ends with, cancellation, the timings themselves, and how the ring chooses its
-  pace from them.
+- Records aren't copied. Simulated threads count their allocations, and real ones their peak memory,
+  on Linux.
+- Which failure a run ends with, and cancellation, on simulated threads and on real ones.
+- That free threads do take up stages that may run side by side, the timings themselves, and how the
+  ring chooses its pace from them.
 
 ## What's checked as it runs
 A stage panics if it reaches for a field that it didn't declare or a record outside its batch, or
 stores a number that doesn't fit. So does a feed that returns more records than a batch holds.
+
+The ring also checks itself. It panics if it would start a job that isn't ready, finish one ahead of
+a job that it waits for, or let a stage use a column that another thread is writing.
