@@ -115,8 +115,8 @@ thread claims together. In whatever order threads come to the ring, and whatever
 - A batch's memory is kept for it until every stage has finished it. A ring never sets up memory for
   more batches than `Options.batches`.
 - A thread is only told to wait while another is working, or is on its way to a job that it won't be
-  refused. The ring sends a wake to every thread that it stops counting as waiting, and to all of
-  them when the run ends.
+  refused. Each thread that the ring stops counting as waiting is listed to be woken, and all of
+  them are when the run ends.
 - A run is only over once every job before the end of the input or the first failure is finished.
   A thread that leaves before it's told so cancels the ring, unless it panics.
 
@@ -132,7 +132,7 @@ Each proof is about a call that returns, either under the ring's lock or on one 
 call doesn't panic is only tested, and so is the code between the proved parts:
 - moving a batch's columns and a stage's state to a thread and back, wiping a field before its first
   write, shortening a batch, and `edit_two`
-- the lock, and a thread's wait for its wake.
+- the lock, and getting a wake from that list to the thread that waits for it.
 
 So a whole run is only tested too:
 - The results equal a plain loop's. Random graphs are tried on simulated threads and on real ones.

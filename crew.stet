@@ -72,6 +72,10 @@ pub spec fn Crew.remembers(self, thread: Size, former: Crew, bells: [tasks.Notif
   not former.waits(thread) or @waits(thread) or bells.has(former.members[thread].bell)
 }
 
+pub spec fn Crew.is_all_woken_by(self, bells: [tasks.Notify]) -> Bool {
+  every member in @members { member.status is not :idle or bells.has(member.bell) }
+}
+
 pub fn Crew.has_idle(self) -> Bool { not @idle.is_empty() }
 
 // The latest to begin waiting is the likeliest to be awake still.

@@ -198,7 +198,8 @@ internal fn Ring.trade(edit self, edit hands: Hands<S, Source, Sink>) -> Turn? {
 }
 
 internal fn Ring.cancel(edit self, edit hands: Hands<S, Source, Sink>) uses tasks {
-  claim @is_canceled and not @crew.has_idle() and hands.bells.is_empty()
+  claim @is_canceled and not @crew.has_idle() and wake_each called
+  claim before wake_each(bells) { (old @crew).is_all_woken_by(bells) }
 
   @is_canceled = true
   @take_back(edit hands)

@@ -77,6 +77,9 @@ pub type Plan<S: Owned> {
 // share bytes.
 pub fn Graph.plan(take self) -> Plan<S> fails Problem {
   claim succeeds == fields.is_sound(@declared, @stages)
+  claim if succeeds {
+    result.graph.declared == @declared and result.graph.stages == @stages
+  }
 
   fields.check(@declared, @stages)
   steps = fields.steps(@declared, @stages)
@@ -118,7 +121,7 @@ pub fn Plan.ring<S: Owned, Source: Owned, Sink: Owned>(
   options: Options = Options {},
 ) -> Ring<S, Source, Sink> uses tasks {
   claim result.route.steps == old @steps and result.route.layout == old @layout
-  claim result.route.declared == old @graph.declared
+  claim result.route.declared == old @graph.declared and result.schedule.pages == options.batches
 
   var names: List<Text> = ["(feed)"]
   for stage in @graph.stages { names.push(stage.name) }
