@@ -122,7 +122,7 @@ thread claims together. In whatever order threads come to the ring, and whatever
 
 **The fields**, of any width and on either side of the 31st
 - A number reads back as it was stored, and `Reads` and `Writes` give the same number for the same
-  bytes. Storing a number, or changing a record's `bytes`, leaves all other records and fields alone.
+  bytes. Storing a number, or changing a record's `bytes`, leaves other records and fields alone.
 - `Reads` shows a stage just the fields that it only reads, each from its own column.
 
 **The report.** The stage that it calls slowest has the longest of its timings.
