@@ -106,6 +106,13 @@ test "canceling one thread stops the others" with Timed = timed(readers(2)) {
   expect Timed.collect() fails Unfinished {}
 }
 
+test "a finished run isn't lost when its first thread to return cancels the other"
+    with Timed = timed(readers(2)) {
+  _ = tasks.race(() => serve_batches(3, 1s) catch _ {}, () => serve_batches(3, 1s) catch _ {})
+  expect Timed.report().batches == 3
+  expect Timed.collect() succeeds
+}
+
 test "the states can be collected once, after the run" with Timed = timed(readers(2)) {
   expect Timed.collect() fails Unfinished {}
   _ = tasks.all(
