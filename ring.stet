@@ -95,12 +95,19 @@ pub port type Ring<S: Owned, Source: Owned = (), Sink: Owned = ()> {
   }
   claim @kits.size == @schedule.steps.size and @totals.batches == @schedule.drained()
   claim @pages.follow(@schedule)
-  // A thread that's told that the run has ended is never needed again.
+  // Once a run has ended, no thread is needed again, and nothing changes how it ended.
   claim every method {
-    if (old self).has_ended() { @has_ended() }
+    if (old self).has_ended() {
+      @has_ended() and @reached_stop() == (old self).reached_stop()
+    }
   }
 
 spec fn Ring.has_ended(self) -> Bool { @is_canceled or @schedule.is_over() }
+
+// The job that failed or found no more input, once a run has done all of those before it.
+fn Ring.reached_stop(self) -> Job? {
+  if @schedule.is_over() and not @is_canceled { @schedule.stop } else { none }
+}
 
 fn new_ring<S: Owned, Source: Owned, Sink: Owned>(
   take route: Route,
