@@ -25,6 +25,7 @@
 - The feed may fill only part of a batch. That batch goes round as it is, and the input goes on.
 - When a run fails, stages may already have worked on later batches.
 - Canceling one thread's `serve`, or its deadline passing, stops the whole ring with `Canceled`.
+  Once the run is over, it changes nothing.
 - A program that contains a stage's panic has to cancel the ring's other threads, or they wait for
   that stage for ever. `cores.each` does so if the failure is passed on to it.
 - Rule 6 doesn't hold if `serve` is called in a server's request, a pool task or `tasks.isolated`.

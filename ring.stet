@@ -44,8 +44,7 @@ type State<S, Source, Sink> = source(Source) | stage(S) | sink(Sink)
 // What goes with a step from thread to thread.
 data Kit<S, Source, Sink> { state: State<S, Source, Sink>? = none, busy: Duration = 0s }
 
-// A run is over once it has done every job before its stop.
-type Turn = work(Leg) | over(stop: Job) | canceled
+type Turn = work(Leg) | leave
 
 // A leg's steps before `reached` were finished. If any are left, it failed or the feed has run dry.
 data Done { reached: Size, has_failed: Bool, start: MonotonicTime, end: MonotonicTime }
@@ -170,8 +169,7 @@ internal fn Ring.trade(edit self, edit hands: Hands<S, Source, Sink>) -> Turn? {
     // A thread only waits while another keeps the ring going, and it's listed to be woken.
     none => @is_moving() and @crew.waits(hands.thread) and not @has_ended()
     some(:work(leg)) => @crew.works_on(hands.thread, leg)
-    some(:over(stop)) => @schedule.is_over() and @schedule.stop == stop and not @crew.has_idle()
-    some(:canceled) => @is_canceled
+    some(:leave) => @is_canceled or (@schedule.is_over() and not @crew.has_idle())
   }
 
   // A thread that comes for a job that was kept for it isn't sent away.
@@ -185,10 +183,10 @@ internal fn Ring.trade(edit self, edit hands: Hands<S, Source, Sink>) -> Turn? {
   }
 
   @take_back(edit hands)
-  if @is_canceled { return :canceled }
-  if @schedule.stop is some(stop) and @schedule.is_over() {
+  if @is_canceled { return :leave }
+  if @schedule.is_over() {
     @crew.call_all(edit hands.bells)
-    return :over(stop)
+    return :leave
   }
 
   var turn: Turn? = none
@@ -204,14 +202,18 @@ internal fn Ring.trade(edit self, edit hands: Hands<S, Source, Sink>) -> Turn? {
   turn
 }
 
-internal fn Ring.cancel(edit self, edit hands: Hands<S, Source, Sink>) uses tasks {
-  claim @is_canceled and not @crew.has_idle() and wake_each called
+// Returns where the run stopped, if it's over. A thread that leaves any sooner cancels it.
+internal fn Ring.leave(edit self, edit hands: Hands<S, Source, Sink>) -> Job? uses tasks {
+  claim result == (old self).reached_stop() and @is_canceled == (result is none)
+  claim not @crew.has_idle() and wake_each called
   claim before wake_each(bells) { (old @crew).is_all_woken_by(bells) }
 
-  @is_canceled = true
+  // This comes first, since the leg in the thread's hands may have been cut short.
+  if not @schedule.is_over() { @is_canceled = true }
   @take_back(edit hands)
   @crew.call_all(edit hands.bells)
   wake_each(edit hands.bells)
+  @reached_stop()
 }
 
 fn Ring.hand_out(edit self, from: Size, edit hands: Hands<S, Source, Sink>) -> Leg {

@@ -12,40 +12,31 @@ fn do_jobs<S: Owned, Source: Owned, Sink: Owned, E>(
   ring: port Ring<S, Source, Sink>,
   perform: fn(edit State<S, Source, Sink>, Reads, edit Writes) -> Size fails E,
 ) fails E | Canceled uses tasks, Clock.monotonic {
-  // A thread stays until the run has ended, and only a run that's over is a success.
-  claim last wait_for_turn returned :over(_) or (fails and stop_ring called)
+  // The run has ended by the time that a thread goes, and only one that's over is a success.
+  claim leave_ring called and if succeeds { last leave_ring returned some(_) }
 
   bell = tasks.Notify.new()
   (thread, route) = ring.join(bell)
   kits = route.steps.map(_ => Kit<S, Source, Sink> {})
   loan = Loan.new(route.declared.size, route.layout.widths.size)
   var hands = Hands { thread, loan, kits }, failure: (Job, E)? = none
-  loop {
-    match wait_for_turn(ring, bell, edit hands) {
-      :work(leg) => {
-        if take do_leg(route, leg, edit hands, perform) is some(met) { failure = met }
+  while wait_for_turn(ring, bell, edit hands) is :work(leg) {
+    if take do_leg(route, leg, edit hands, perform) is some(met) { failure = met }
 
-        // A job that was cut short may look finished, as when a feed's read gets nothing.
-        if not tasks.yield_now() { stop_ring(ring, edit hands) }
-      }
-      :over(stop) => {
-        if take failure is some((job, problem)) and job == stop { fail problem }
-        return
-      }
-      :canceled => {
-        stop_ring(ring, edit hands)
-        fail Canceled {}
-      }
-    }
+    // A job that was cut short may look finished, as when a feed's read gets nothing.
+    if not tasks.yield_now() { break }
   }
+
+  stop = leave_ring(ring, edit hands) else fail Canceled {}
+  if take failure is some((job, problem)) and job == stop { fail problem }
 }
 
 // A claim can't name the calls of a port that's a parameter.
-fn stop_ring<S: Owned, Source: Owned, Sink: Owned>(
+fn leave_ring<S: Owned, Source: Owned, Sink: Owned>(
   ring: port Ring<S, Source, Sink>,
   edit hands: Hands<S, Source, Sink>,
-) uses tasks {
-  ring.cancel(edit hands)
+) -> Job? uses tasks {
+  ring.leave(edit hands)
 }
 
 fn wait_for_turn<S: Owned, Source: Owned, Sink: Owned>(
@@ -55,7 +46,7 @@ fn wait_for_turn<S: Owned, Source: Owned, Sink: Owned>(
 ) -> Turn uses tasks {
   match bell.wait_for_item(() => next_turn(ring, edit hands)) {
     :ok(turn) => turn
-    :not_yet | :done => :canceled
+    :not_yet | :done => :leave
   }
 }
 

@@ -113,6 +113,25 @@ test "a finished run isn't lost when its first thread to return cancels the othe
   expect Timed.collect() succeeds
 }
 
+type Millis = Size where it <= 8
+
+test "whenever a deadline passes, the threads and `collect` agree on whether the run finished" (
+  threads: [(Millis, Millis); 3],
+) with Timed = timed(readers(2)) {
+  finishes = simulate(only: [], () => tasks.map(threads, ((delay, limit)) => {
+    _ = tasks.sleep(1ms * delay)
+    tasks.limit_waits(1ms * limit, () => serve_batches(2, 1ms)) catch Canceled {} { return false }
+    true
+  }))
+
+  if finishes.has(true) {
+    expect not finishes.has(false) and Timed.report().batches == 2
+    expect Timed.collect() succeeds
+  } else {
+    expect Timed.collect() fails Unfinished {}
+  }
+}
+
 test "the states can be collected once, after the run" with Timed = timed(readers(2)) {
   expect Timed.collect() fails Unfinished {}
   _ = tasks.all(
@@ -127,8 +146,9 @@ test "the states can be collected once, after the run" with Timed = timed(reader
   expect Timed.collect().stages == [0, 1]
   expect Timed.collect() fails Unfinished {}
 
-  // A thread that comes late finds nothing to do.
+  // A thread that comes late finds nothing to do, and nothing to cancel.
   serve_batches(9, 1s)
+  tasks.limit_waits(0s, () => serve_batches(9, 1s))
   expect Timed.report().batches == 3
 }
 
