@@ -209,3 +209,18 @@ test "a stage's panic ends the run, even if only its own thread is isolated"
 
   expect Timed.collect() fails Unfinished {}
 }
+
+test "a panic that the program contains doesn't leave the next thread waiting for ever"
+    with Timed = timed(readers(1)) {
+  sim.allow_panics(1)
+  expect tasks.isolated(
+    () => stagering.serve(
+      Timed,
+      feed: (edit _, edit writes) => feed_batches(3, writes),
+      work: (edit _, reads, edit _) => if reads.first == 0 { panic("a bug") },
+      drain: (edit _, _) => {},
+    )
+  ) fails tasks.StopReport { .. }
+
+  expect serve_batches(3, 1s) fails Canceled {}
+}
