@@ -26,8 +26,9 @@
 - When a run fails, stages may already have worked on later batches.
 - Canceling one thread's `serve`, or its deadline passing, stops the whole ring with `Canceled`.
   Once the run is over, it changes nothing.
-- A program that contains a stage's panic has to cancel the ring's other threads, or they wait for
-  that stage for ever. `cores.each` does so if the failure is passed on to it.
+- If a panic or a limit stops one thread, and the program contains it, the others fail with
+  `Canceled` a second after one of them runs out of work, unless the run is over by then. That
+  second lets the program pass on the panic itself. Earlier batches may be left undrained.
 - Rule 6 doesn't hold if `serve` is called in a server's request, a pool task or `tasks.isolated`.
   There Stet's runtime copies the columns that a stage writes. The results are the same.
 - While a batch's stages take under a millisecond in all, one thread takes it through all of them,

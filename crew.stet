@@ -7,8 +7,8 @@ import ./schedule { Leg }
 // A thread that's `due` is on its way to the ring, or has been told that the run has ended.
 type Status = due | idle | working(Leg)
 
-// `batch` is the last that it worked on.
-type Member { bell: tasks.Notify, batch: Size? = none, status: Status = :due }
+// `batch` is the last that it worked on. A panic or a limit that ends its `unit` stops it too.
+type Member { bell: tasks.Notify, unit: tasks.UnitId, batch: Size? = none, status: Status = :due }
 
 // `idle` is in the order that they began to wait.
 pub type Crew { members: List<Member> = [], idle: List<Size> = [] }
@@ -34,9 +34,13 @@ pub fn Crew.new() -> Crew { Crew {} }
 
 pub fn Crew.size(self) -> Size { @members.size }
 
-pub fn Crew.join(edit self, bell: tasks.Notify) -> Size {
-  @members.push(Member { bell })
+pub fn Crew.join(edit self, bell: tasks.Notify, unit: tasks.UnitId) -> Size {
+  @members.push(Member { bell, unit })
   @members.size - 1
+}
+
+pub fn Crew.has_ended_member(self) -> Bool uses tasks {
+  @members.any(member => member.unit.has_ended())
 }
 
 pub fn Crew.batch_of(self, thread: Size) -> Size? { @members[thread].batch }

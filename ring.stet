@@ -68,6 +68,7 @@ pub port type Ring<S: Owned, Source: Owned = (), Sink: Owned = ()> {
   kits: List<Kit<S, Source, Sink>>,
   pace: Pace,
   crew: Crew = Crew.new(),
+  alarm: tasks.Notify,  // The runtime rings this for a thread that's stopped before it can leave.
   holders: ProofOnly<List<Size>>,  // The last thread to be given each step.
   has_failed: Bool = false,
   is_canceled: Bool = false,
@@ -101,7 +102,7 @@ pub port type Ring<S: Owned, Source: Owned = (), Sink: Owned = ()> {
     }
   }
 
-spec fn Ring.has_ended(self) -> Bool { @is_canceled or @schedule.is_over() }
+fn Ring.has_ended(self) -> Bool { @is_canceled or @schedule.is_over() }
 
 // The job that failed or found no more input, once a run has done all of those before it.
 fn Ring.reached_stop(self) -> Job? {
@@ -127,6 +128,7 @@ fn new_ring<S: Owned, Source: Owned, Sink: Owned>(
     pages,
     kits,
     pace: Pace.new(names.size, options.batches),
+    alarm: tasks.Notify.new(),
     totals: Report { timings: names.map(name => Timing { name }) },
   }
 }
@@ -161,7 +163,18 @@ pub fn Ring.collect(edit self) -> Finished<S, Source, Sink> fails Unfinished {
 }
 
 // Returns the thread's number, and what it needs to know outside the lock.
-internal fn Ring.join(edit self, bell: tasks.Notify) -> (Size, Route) { (@crew.join(bell), @route) }
+internal fn Ring.join(
+  edit self,
+  bell: tasks.Notify,
+  unit: tasks.UnitId,
+) -> (Size, Route, tasks.Notify) {
+  (@crew.join(bell, unit), @route, @alarm)
+}
+
+// Whether a panic or a limit has stopped a thread that the others might wait for.
+internal fn Ring.has_lost_thread(self) -> Bool uses tasks {
+  not @has_ended() and @crew.has_ended_member()
+}
 
 // Takes back a thread's last leg, and gives it the next. Returns none if it has to wait.
 internal fn Ring.trade(edit self, edit hands: Hands<S, Source, Sink>) -> Turn? {

@@ -4,6 +4,9 @@
 
 part of stagering
 
+// How long the program has to pass on a lost thread's panic, which `Canceled` would otherwise hide.
+const time_to_report = 1s
+
 // Does jobs until the run is over. `perform` returns how many records its batch has, which is up to
 // the feed.
 //
@@ -16,18 +19,21 @@ fn do_jobs<S: Owned, Source: Owned, Sink: Owned, E>(
   claim leave_ring called and if succeeds { last leave_ring returned some(_) }
 
   bell = tasks.Notify.new()
-  (thread, route) = ring.join(bell)
+  (thread, route, alarm) = ring.join(bell, tasks.current_unit())
+  wake_if_lost = alarm.wake_one_at_end()
   kits = route.steps.map(_ => Kit<S, Source, Sink> {})
   loan = Loan.new(route.declared.size, route.layout.widths.size)
   var hands = Hands { thread, loan, kits }, failure: (Job, E)? = none
-  while wait_for_turn(ring, bell, edit hands) is :work(leg) {
+  while wait_for_turn(ring, bell, alarm, edit hands) is :work(leg) {
     if take do_leg(route, leg, edit hands, perform) is some(met) { failure = met }
 
     // A job that was cut short may look finished, as when a feed's read gets nothing.
     if not tasks.yield_now() { break }
   }
 
-  stop = leave_ring(ring, edit hands) else fail Canceled {}
+  reached = leave_ring(ring, edit hands)
+  wake_if_lost.cancel()
+  stop = reached else fail Canceled {}
   if take failure is some((job, problem)) and job == stop { fail problem }
 }
 
@@ -42,12 +48,20 @@ fn leave_ring<S: Owned, Source: Owned, Sink: Owned>(
 fn wait_for_turn<S: Owned, Source: Owned, Sink: Owned>(
   ring: port Ring<S, Source, Sink>,
   bell: tasks.Notify,
+  alarm: tasks.Notify,
   edit hands: Hands<S, Source, Sink>,
 ) -> Turn uses tasks {
-  match bell.wait_for_item(() => next_turn(ring, edit hands)) {
-    :ok(turn) => turn
-    :not_yet | :done => :leave
+  while not is_canceled() {
+    if next_turn(ring, edit hands) is some(turn) { return turn }
+    if ring.has_lost_thread() {
+      _ = tasks.sleep(time_to_report)
+      break
+    }
+
+    _ = tasks.cancel_on_wake(alarm, () => bell.wait())
   }
+
+  :leave
 }
 
 // Other threads are woken outside the lock, since the first thing that they do is ask for it.

@@ -22,6 +22,7 @@ fn main() {
   }
 
   check_cancel_by_neighbor()
+  check_contained_panic()
 }
 
 // Every job from `first` on fails, but the run has to end with that one.
@@ -55,6 +56,29 @@ fn check_cancel_by_neighbor() {
       },
       () => { _ = tasks.sleep(20ms) },
     )
+  }
+}
+
+// The other threads are waiting for the drain by the time that it panics.
+fn check_contained_panic() {
+  with Steps = ring() {
+    cores.each(4, _ => tasks.limit_waits(30s, () => {
+      tasks.isolated(
+        () => stagering.serve(
+          Steps,
+          feed: (edit _, edit _) => 1,
+          work: (edit _, _, edit _) => {},
+          drain: (edit _, reads) => if reads.first == 3 {
+            _ = tasks.sleep(20ms)
+            panic("this one is meant")
+          },
+        )
+      ) catch _ {
+        if not tasks.is_canceled() { return }
+      }
+
+      panic("a thread wasn't told that another had panicked")
+    }))
   }
 }
 
