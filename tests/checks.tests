@@ -34,6 +34,12 @@ test "two stages can't have one name" {
   expect graph.plan() fails :duplicate_stage("parse")
 }
 
+test "nor can a stage have the name that a report gives the feed or the drain" {
+  var graph = Graph<Int>.new()
+  graph.stage(each("(feed)", "(drain)"), 0)
+  expect graph.plan() fails :duplicate_stage(_)
+}
+
 test "a field that this graph doesn't have is refused" {
   var graph = Graph<Int>.new(), other = Graph<Int>.new()
   _ = graph.input("raw", 8)
