@@ -69,6 +69,7 @@ pub type Plan<S: Owned> {
   order: Order,
   layout: Layout,
 }
+  claim fields.is_sound(@graph.declared, @graph.stages)
   claim fields.are_steps_of(@steps, @graph.declared, @graph.stages)
   claim @order.is_of(@steps)
   claim @layout.shares_safely(@graph.declared, @steps)
@@ -122,6 +123,11 @@ pub fn Plan.ring<S: Owned, Source: Owned, Sink: Owned>(
 ) -> Ring<S, Source, Sink> uses tasks {
   claim result.route.steps == old @steps and result.route.layout == old @layout
   claim result.route.declared == old @graph.declared and result.schedule.pages == options.batches
+
+  // A name in a report stands for just one step.
+  claim every step, timing in result.totals.timings {
+    every earlier in 0..step { result.totals.timings[earlier].name != timing.name }
+  }
 
   var names: List<Text> = ["(feed)"]
   for stage in @graph.stages { names.push(stage.name) }
