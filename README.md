@@ -58,7 +58,8 @@ fn main() {
   order and one at a time, so it can keep state in its case, as `discount(given: u64)` does in the
   demo. A field that's changed in place goes in both lists, and is reached through `writes`.
 - **`plan`** fails if a stage reads a field before anything writes it, a field is never written, or
-  two stages have one name. A plan can tell you `are_side_by_side`, `share_bytes` and `slot_size`.
+  two stages have one name. The feed and the drain count as stages named `(feed)` and `(drain)`.
+  A plan can tell you `are_side_by_side`, `share_bytes` and `slot_size`.
 - **`Reads` and `Writes`** give a field as a `number`, as one record's `bytes`, or as a `column`
   for the whole batch, which is the fastest. `Writes.edit_two` lends two columns at once.
 - **`ring`** also takes `Options { batch_size: 4096, batches: 8 }`, which set its size.

@@ -39,6 +39,10 @@ pub fn Access.uses(self, number: Int) -> Bool {
   @reads.any(read => read == number) or @writes.any(written => written == number)
 }
 
+// What a report calls the first step and the last.
+pub const feed_name = "(feed)"
+pub const drain_name = "(drain)"
+
 pub data Stage { name: Text, reads: List<Field>, writes: List<Field> }
 
 // Why a graph can't be run.
@@ -70,15 +74,17 @@ pub spec fn lists(fields: [Field], number: Int) -> Bool {
 }
 
 spec fn may_come_next(fields: [Declared], earlier: [Stage], stage: Stage) -> Bool {
-  (every other in earlier { other.name != stage.name })
+  stage.name != feed_name
+    and stage.name != drain_name
+    and (every other in earlier { other.name != stage.name })
     and (every field in stage.writes { is_declared(fields, field) })
     and every field in stage.reads {
       is_declared(fields, field) and is_filled(fields, earlier, field.number)
     }
 }
 
-// The stages have different names, list only declared fields, and read none before it's written.
-// Every field gets written.
+// The steps have different names. The stages list only declared fields, and read none before it's
+// written. Every field gets written.
 pub spec fn is_sound(fields: [Declared], stages: [Stage]) -> Bool {
   (every position, stage in stages { may_come_next(fields, stages[..position], stage) })
     and every number in 0..fields.size { is_filled(fields, stages, number) }
@@ -99,7 +105,10 @@ pub fn check(fields: [Declared], stages: [Stage]) fails Problem {
     }
 
     // A report couldn't say which of the two is the slowest.
-    if names.has(stage.name) { fail :duplicate_stage(stage.name) }
+    if names.has(stage.name) or stage.name == feed_name or stage.name == drain_name {
+      fail :duplicate_stage(stage.name)
+    }
+
     names.add(stage.name)
 
     for field in stage.reads {

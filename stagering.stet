@@ -129,9 +129,9 @@ pub fn Plan.ring<S: Owned, Source: Owned, Sink: Owned>(
     every earlier in 0..step { result.totals.timings[earlier].name != timing.name }
   }
 
-  var names: List<Text> = ["(feed)"]
+  var names: List<Text> = [fields.feed_name]
   for stage in @graph.stages { names.push(stage.name) }
-  names.push("(drain)")
+  names.push(fields.drain_name)
 
   var states: List<State<S, Source, Sink>> = [:source(source)]
   for state in take @graph.states { states.push(:stage(state)) }
