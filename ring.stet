@@ -95,6 +95,7 @@ pub port type Ring<S: Owned, Source: Owned = (), Sink: Owned = ()> {
   }
   claim @kits.size == @schedule.steps.size and @totals.batches == @schedule.drained()
   claim @pages.follow(@schedule)
+  claim every method { @has_failed or not old @has_failed }
   // Once a run has ended, no thread is needed again, and nothing changes how it ended.
   claim every method {
     if (old self).has_ended() {
@@ -135,6 +136,10 @@ fn new_ring<S: Owned, Source: Owned, Sink: Owned>(
 
 // Where the time has gone so far. It can be called while the ring runs, and however that ended.
 pub fn Ring.report(self) -> Report {
+  claim every step, kit in @kits {
+    result.timings[step] == Timing { name: @totals.timings[step].name, busy: kit.busy }
+  }
+
   var totals = @totals
   for step, kit in @kits { totals.timings[step].busy = kit.busy }
   totals
@@ -143,6 +148,8 @@ pub fn Ring.report(self) -> Report {
 // Takes the states out of a ring that has drained all of its input. It fails if the ring is still
 // running, has failed or was canceled, or if they've been taken already.
 pub fn Ring.collect(edit self) -> Finished<S, Source, Sink> fails Unfinished {
+  claim if succeeds { @reached_stop() is not none and not @has_failed }
+
   if @has_failed or @is_canceled or not @schedule.is_over() { fail Unfinished {} }
 
   var source: Source? = none, stages = List<S>(), sink: Sink? = none
@@ -262,6 +269,15 @@ fn Ring.take_back(edit self, edit hands: Hands<S, Source, Sink>) {
   claim hands.thread == old hands.thread and not @crew.works(hands.thread)
   claim (old @crew).works(hands.thread) or identical(self, old self)
   claim @crew.is_same_beside(hands.thread, old @crew)
+
+  // Just the jobs that the thread finished count as finished, and its failure isn't forgotten.
+  claim if (old @crew).leg_of(hands.thread) is some(held) and (old hands).done is some(told) {
+    @has_failed == (old @has_failed or told.has_failed)
+      and (told.reached < held.to or @schedule.stop == old @schedule.stop)
+      and every step in held.from..held.to {
+        @schedule.has_finished(Job { batch: held.batch, step }) == (step < told.reached)
+      }
+  }
 
   leg = @crew.leg_of(hands.thread) else return
   done = hands.done.take() else panic("a thread says how far it got with each leg")

@@ -9,7 +9,7 @@ part ring, dispatch, worker, proofs/ring
 
 import ./batch
 import ./fields
-import ./layout { Layout }
+import ./layout { Layout, ends_before }
 import ./order { Order, leads }
 import ./report
 
@@ -108,6 +108,12 @@ pub fn Plan.are_side_by_side(self, a: Size, b: Size) -> Bool {
 
 // Whether two fields are kept in the same bytes.
 pub fn Plan.share_bytes(self, a: Field, b: Field) -> Bool {
+  claim if result and a.number != b.number {
+    @graph.declared[a.number].kind == :temporary
+      and @graph.declared[b.number].kind == :temporary
+      and (ends_before(@steps, a.number, b.number) or ends_before(@steps, b.number, a.number))
+  }
+
   @layout.column_of[a.number] == @layout.column_of[b.number]
 }
 

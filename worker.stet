@@ -51,6 +51,11 @@ fn wait_for_turn<S: Owned, Source: Owned, Sink: Owned>(
   alarm: tasks.Notify,
   edit hands: Hands<S, Source, Sink>,
 ) -> Turn uses tasks {
+  // A thread works on each leg that it's given, and on no other.
+  claim before next_turn { next_turn never returned some(_) }
+  claim last next_turn returned some(result)
+    or (result is :leave and next_turn never returned some(_))
+
   while not is_canceled() {
     if next_turn(ring, edit hands) is some(turn) { return turn }
     if ring.has_lost_thread() {
@@ -137,6 +142,10 @@ simd fn do_job<T: Owned, E>(
   edit loan: Loan,
   perform: fn(edit T, Reads, edit Writes) -> Size fails E,
 ) -> Size fails E {
+  // A job lends its columns just once, and ends as the work on them did.
+  claim Loan.use.calls.size == 1
+    and if succeeds { Loan.use<Size> returned result } else { Loan.use failed }
+
   written = route.steps[step].writes[..]
   for field in written {
     if route.layout.first_writer[field] == step { loan.zero(field, route.declared[field].width) }
