@@ -6,6 +6,17 @@
   threads own different fields of the same records.
 - **May one stage run on several threads?** SPEC.md gives each stage one cursor, so no: a stage
   takes its batches one at a time and in order, and may keep state from one to the next.
+- **Should a field of another graph always be refused?** Here it can silently stand for this graph's
+  field in the same position (see below). A field could carry a mark of its graph, but just testing
+  its width at each access made bench/market 15% slower.
+- **Should `serve` fail on a ring whose run has failed already?** Here only one call fails, so a
+  retry returns at once as if all were well, and only `collect` says otherwise. If later calls
+  failed too, a thread that started late could hide the real failure.
+- **Should a failure be exact to the record?** Here it's exact to the batch. A loop over records
+  would drain the batch's earlier records, and might meet a later stage's failure first. To match
+  that, a stage would have to say which record failed. A `batch_size` of 1 matches it today.
+- **Must rule 6 hold for threads that are isolated from their ring?** Here it doesn't (see below).
+  The package can't stop those copies, but it could refuse such a thread.
 
 ## Rules that always hold
 1. I get the results that I'd get by running my stages one after another on each record.
@@ -19,8 +30,8 @@
 ## Other rules
 - Stages that share no written field are in no order, and nor are their other effects, such as
   printing. To order two, have the first write a field that the second reads.
-- A field of another graph is refused, unless this graph has one of the same width in the same
-  position. Then it stands for that one.
+- A field of another graph stands for this graph's field in the same position. `plan` refuses it
+  if there's none, or if their widths differ. `Reads`, `Writes` and `share_bytes` ignore its width.
 - A temporary takes over the whole of another's bytes. Two narrow ones never split a wide one.
 - The feed may fill only part of a batch. That batch goes round as it is, and the input goes on.
 - When a run fails, stages may already have worked on later batches.
@@ -29,8 +40,9 @@
 - If a panic or a limit stops one thread, and the program contains it, the others fail with
   `Canceled` a second after one of them runs out of work, unless the run is over by then. That
   second lets the program pass on the panic itself. Earlier batches may be left undrained.
-- Rule 6 doesn't hold if `serve` is called in a server's request, a pool task or `tasks.isolated`.
-  There Stet's runtime copies the columns that a stage writes. The results are the same.
+- Rule 6 doesn't hold if `serve` is called in a server's request, a pool task or `tasks.isolated`,
+  and the ring was provided outside that. Stet's runtime then copies the columns and the states that
+  a thread takes for itself, each time. The results are the same.
 - While a batch's stages take under a millisecond in all, one thread takes it through all of them,
   and threads work side by side only on different batches. The ring then holds at most one batch
   for each thread, and fewer if that's faster. So no stage may wait for another to make progress.

@@ -63,10 +63,11 @@ fn main() {
 - **`Reads` and `Writes`** give a field as a `number`, as one record's `bytes`, or as a `column`
   for the whole batch, which is the fastest. `Writes.edit_two` lends two columns at once.
 - **`ring`** also takes `Options { batch_size: 4096, batches: 8 }`, which set its size.
-  Its memory is taken a batch at a time, as it's needed.
+  Its memory is taken a batch at a time, as it's needed, but for some 50 bytes a batch at the start.
 - **Failures.** The feed, a stage or the drain may fail. The earlier batches are still drained, and
   the later ones aren't. Then one of the calls of `serve` fails with the first stage's failure in
-  the first batch that has one.
+  the first batch that has one. The others return as usual, and so does a later call, since a ring
+  runs only once. So go by `collect` to know that all of the input went through.
 
 demo/main.stet prices a million orders in five stages, and prints a whole report:
 
@@ -93,13 +94,17 @@ four cores they gave these nanoseconds a record, in at most 3.5 MB of memory:
 - A stage has one thread at a time, so split the slowest to go faster.
 - Numbers of 8, 4 or 2 bytes are the quickest to reach. A field past a graph's 31st takes over
   twice as long a record, so declare the busiest first, or take it as a `column`.
-- Call `serve` from `cores.each`: in a server's request or an isolated task, Stet copies the fields
-  that each stage writes.
+- A whole batch's inputs are wiped before each call of the feed. If it only brings a few records at
+  a time, make `batch_size` small too.
+- The ring's own time on a batch grows with the square of the number of stages, to 2 ms for 1,000.
+- In a server's request or an isolated task, only serve a ring that was provided inside it.
+  Otherwise Stet copies fields and states for each job, so a sink that grows takes quadratic time.
 
 ## What's proved
 **The plan**
-- A graph is accepted exactly when its stages have different names and list only declared fields
-  (going by position and width), no field is read before it's written, and every field is written.
+- A graph is accepted exactly when its stages, feed and drain have different names, the stages list
+  only declared fields (going by position and width), no field is read before it's written, and
+  every field is written.
 - Two stages `are_side_by_side` exactly when no chain of stages links them in which, of each two
   neighbors, one writes a field that the other uses.
 - Two fields share bytes only if both are temporaries, and every stage that uses one waits for every
@@ -119,21 +124,25 @@ thread claims together. In whatever order threads come to the ring, and whatever
   refused. Each thread that the ring stops counting as waiting is listed to be woken, and all of
   them are when the run ends.
 - A run is only over once every job before the end of the input or the first failure is finished.
-  A thread that leaves before it's told so cancels the ring, unless it panics.
+  A thread that leaves before then cancels the ring. Once a run is over, nothing can cancel it.
+- `serve` only succeeds if the run is over, and `collect` only if, besides, no job has failed.
 
 **The fields**, of any width and on either side of the 31st
 - A number reads back as it was stored, and `Reads` and `Writes` give the same number for the same
   bytes. Storing a number, or changing a record's `bytes`, leaves other records and fields alone.
 - `Reads` shows a stage just the fields that it only reads, each from its own column.
 
-**The report.** The stage that it calls slowest has the longest of its timings.
+**The report.** The stage that it calls slowest has the longest of its timings, and a ring starts
+with a different name for each of those.
 
 ## What's only tested
 Each proof is about a call that returns, either under the ring's lock or on one thread. That a valid
 call doesn't panic is only tested, and so is the code between the proved parts:
 - moving a batch's columns and a stage's state to a thread and back, wiping a field before its first
   write, shortening a batch, and `edit_two`
-- the lock, and getting a wake from that list to the thread that waits for it.
+- passing each job to the right one of `feed`, `work` and `drain`
+- the lock, and getting a wake from that list to the thread that waits for it
+- noticing that a panic has stopped a thread, which the proofs count as still working.
 
 So a whole run is only tested too:
 - The results equal a plain loop's. Random graphs are tried on simulated threads and on real ones.
@@ -146,6 +155,7 @@ So a whole run is only tested too:
 ## What's checked as it runs
 A stage panics if it reaches for a field that it didn't declare or a record outside its batch, or
 stores a number that doesn't fit. So does a feed that returns more records than a batch holds.
+Fields are told apart by their positions, so never use one with another graph.
 
 The ring also checks itself. It panics if it would start a job that isn't ready, finish one ahead of
 a job that it waits for, or let a stage use a column that another thread is writing.

@@ -157,7 +157,8 @@ pub fn Plan.ring<S: Owned, Source: Owned, Sink: Owned>(
 // The feed, each stage and the drain get the batches in order and one at a time, on any thread.
 //
 // If any of them fails, the earlier batches are still drained, and the later ones aren't. Then just
-// one thread fails, with the first stage's failure in the first batch that has one.
+// one thread fails, with the first stage's failure in the first batch that has one. A ring runs
+// only once, so a later call just returns.
 pub fn serve<S: Owned, Source: Owned, Sink: Owned, E>(
   ring: port Ring<S, Source, Sink>,
   feed: fn(edit Source, edit Writes) -> Size fails E,
