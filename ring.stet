@@ -99,16 +99,13 @@ pub port type Ring<S: Owned, Source: Owned = (), Sink: Owned = ()> {
   // Once a run has ended, no thread is needed again, and nothing changes how it ended.
   claim every method {
     if (old self).has_ended() {
-      @has_ended() and @reached_stop() == (old self).reached_stop()
+      @has_ended()
+        and @is_canceled == old @is_canceled
+        and (@is_canceled or @schedule.stop == old @schedule.stop)
     }
   }
 
-fn Ring.has_ended(self) -> Bool { @is_canceled or @schedule.is_over() }
-
-// The job that failed or found no more input, once a run has done all of those before it.
-fn Ring.reached_stop(self) -> Job? {
-  if @schedule.is_over() and not @is_canceled { @schedule.stop } else { none }
-}
+spec fn Ring.has_ended(self) -> Bool { @is_canceled or @schedule.is_over() }
 
 fn new_ring<S: Owned, Source: Owned, Sink: Owned>(
   take route: Route,
@@ -148,7 +145,7 @@ pub fn Ring.report(self) -> Report {
 // Takes the states out of a ring that has drained all of its input. It fails if the ring is still
 // running, has failed or was canceled, or if they've been taken already.
 pub fn Ring.collect(edit self) -> Finished<S, Source, Sink> fails Unfinished {
-  claim if succeeds { @reached_stop() is not none and not @has_failed }
+  claim if succeeds { @schedule.is_over() and not @is_canceled and not @has_failed }
 
   if @has_failed or @is_canceled or not @schedule.is_over() { fail Unfinished {} }
 
@@ -180,7 +177,7 @@ internal fn Ring.join(
 
 // Whether a panic or a limit has stopped a thread that the others might wait for.
 internal fn Ring.has_lost_thread(self) -> Bool uses tasks {
-  not @has_ended() and @crew.has_ended_member()
+  not (@is_canceled or @schedule.is_over()) and @crew.has_ended_member()
 }
 
 // Takes back a thread's last leg, and gives it the next. Returns none if it has to wait.
@@ -224,7 +221,8 @@ internal fn Ring.trade(edit self, edit hands: Hands<S, Source, Sink>) -> Turn? {
 
 // Returns where the run stopped, if it's over. A thread that leaves any sooner cancels it.
 internal fn Ring.leave(edit self, edit hands: Hands<S, Source, Sink>) -> Job? uses tasks {
-  claim result == (old self).reached_stop() and @is_canceled == (result is none)
+  claim @is_canceled == (old @is_canceled or not (old @schedule).is_over())
+  claim result == if @is_canceled { none } else { old @schedule.stop }
   claim not @crew.has_idle() and wake_each called
   claim before wake_each(bells) { (old @crew).is_all_woken_by(bells) }
 
@@ -233,7 +231,7 @@ internal fn Ring.leave(edit self, edit hands: Hands<S, Source, Sink>) -> Job? us
   @take_back(edit hands)
   @crew.call_all(edit hands.bells)
   wake_each(edit hands.bells)
-  @reached_stop()
+  if @is_canceled { none } else { @schedule.stop }
 }
 
 fn Ring.hand_out(edit self, from: Size, edit hands: Hands<S, Source, Sink>) -> Leg {
