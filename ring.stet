@@ -189,6 +189,12 @@ internal fn Ring.trade(edit self, edit hands: Hands<S, Source, Sink>) -> Turn? {
     some(:leave) => @is_canceled or (@schedule.is_over() and not @crew.has_idle())
   }
 
+  // Any job may stall, so a thread is never left to wait for a wake while there's one for it to do.
+  claim if result is none { every step in 0..@kits.size { not @schedule.may_start(step) } }
+
+  // Nor does a thread hold a step that it isn't working on.
+  claim if result is some(:work(leg)) { leg.to == leg.from + 1 }
+
   // A thread that comes for a job that was kept for it isn't sent away.
   claim if (old self).has_job_for(hands.thread) and not (old @crew).works(hands.thread) {
     result is not none
