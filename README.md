@@ -111,13 +111,12 @@ four cores they gave these nanoseconds a record, in at most 3.5 MB of memory:
   stage that uses the other. Each field has room for its width.
 - A ring's cursors wait for each other just as its plan says, so sharing bytes never adds a wait.
 
-**The threads.** A job is one stage's work on one batch, and a *leg* is the jobs of one batch that a
-thread claims together. In whatever order threads come to the ring, and whatever the timings:
+**The threads.** A job is one stage's work on one batch, and a thread holds one job at a time. In
+whatever order threads come to the ring, and whatever the timings:
 - Two threads never hold jobs on the same bytes if either job writes them.
 - Of two stages where one writes what the other uses, the later is only given a batch once the
-  earlier has finished it, or in the same leg.
-- A thread does its leg's jobs once each and in order. It stops at a failure or at the end of the
-  input, and otherwise only for a cancel.
+  earlier has finished it.
+- A thread does its job once, and that only counts as finished if it didn't fail or end the input.
 - A batch's memory is kept for it until every stage has finished it. A ring never sets up memory for
   more batches than `Options.batches`.
 - A thread is only told to wait while another is working, or is on its way to a job that it won't be
@@ -157,5 +156,5 @@ A stage panics if it reaches for a field that it didn't declare or a record outs
 stores a number that doesn't fit. So does a feed that returns more records than a batch holds.
 Fields are told apart by their positions, so never use one with another graph.
 
-The ring also checks itself. It panics if it would start a job that isn't ready, finish one ahead of
-a job that it waits for, or let a stage use a column that another thread is writing.
+The ring also checks itself. It panics if it would let a stage use a column that another thread is
+writing.

@@ -8,7 +8,6 @@ part proofs/batch
 import ./column { Column, Records, Views }
 import ./fields { Access, Field, near_count, seat_count }
 
-// Sharing a column costs an allocation, so one that's written and read in one leg is never shared.
 type Holding = away | own(Column) | shared(Frozen<Column>)
 
 inline fn Holding.column(self) -> read Column {
@@ -237,22 +236,11 @@ pub fn Page.new(widths: [Size], batch_size: Size) -> Page {
   Page { columns: widths.map(width => Holding.own(Column.with_room(batch_size * width))) }
 }
 
-// Lends every column, for a leg that takes a batch all the way round, or takes them all back.
-pub fn Page.exchange_all(edit self, edit loan: Loan) {
-  (loan.writes.first, loan.writes.size) = (@first, @size)
-  for edit holding in @columns { holding.unshare() }
-  swap(edit @columns, edit loan.held)
-}
-
-// Lends one step's columns, apart from any that the loan has already for an earlier step.
 pub fn Page.lend(edit self, columns: Access, edit loan: Loan) {
   (loan.writes.first, loan.writes.size) = (@first, @size)
-  for number in columns.reads {
-    if loan.held[number] is :away { loan.held[number] = @columns[number].share() }
-  }
+  for number in columns.reads { loan.held[number] = @columns[number].share() }
 
   for number in columns.writes {
-    if @columns[number] is :away { continue }
     loan.held[number] = replace(edit @columns[number], :away)
     loan.held[number].unshare()
   }
@@ -275,11 +263,7 @@ fn Holding.share(edit self) -> Holding {
 }
 
 pub fn Page.take_back(edit self, columns: Access, edit loan: Loan) {
-  for number in columns.reads {
-    if loan.held[number] is :shared(_) { loan.held[number] = :away }
-  }
+  for number in columns.reads { loan.held[number] = :away }
 
-  for number in columns.writes {
-    if @columns[number] is :away { swap(edit @columns[number], edit loan.held[number]) }
-  }
+  for number in columns.writes { swap(edit @columns[number], edit loan.held[number]) }
 }

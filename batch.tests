@@ -110,13 +110,11 @@ test "two columns keep their changes if the loop over them fails" {
   expect it.loan.writes.number(it.a, 0) == 1 and it.loan.writes.number(it.b, 0) == 2
 }
 
-test "lending a page copies none of it, even to a leg that reads a column and then writes it" {
+test "lending a page copies none of it" {
   var it = fixture(0, 8, size: 100_000)
-  reads_first = each(false, true)
   allocated = sim.bytes_allocated(() => {
     it.hand_to_reader()
-    if reads_first { it.begin(it.write_both()) } else { it.hand_over(it.write_both()) }
-
+    it.hand_over(it.write_both())
     it.loan.zero(0, 8)
   })
 

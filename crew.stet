@@ -2,10 +2,10 @@
 //
 // Each waits on a key of its own, so that a job wakes only the thread that should have it.
 import tasks
-import ./schedule { Leg }
+import ./schedule { Job }
 
 // A thread that's `due` is on its way to the ring, or has been told that the run has ended.
-type Status = due | idle | working(Leg)
+type Status = due | idle | working(Job)
 
 // `batch` is the last that it worked on. A panic or a limit that ends its `unit` stops it too.
 type Member { bell: tasks.Notify, unit: tasks.UnitId, batch: Size? = none, status: Status = :due }
@@ -22,8 +22,8 @@ pub spec fn Crew.works(self, thread: Int) -> Bool {
   0 <= thread < @members.size and @members[thread].status is :working(_)
 }
 
-pub spec fn Crew.works_on(self, thread: Int, leg: Leg) -> Bool {
-  0 <= thread < @members.size and @members[thread].status == :working(leg)
+pub spec fn Crew.works_on(self, thread: Int, job: Job) -> Bool {
+  0 <= thread < @members.size and @members[thread].status == :working(job)
 }
 
 pub spec fn Crew.was_last_on(self, thread: Int, batch: Size) -> Bool {
@@ -47,14 +47,14 @@ pub fn Crew.batch_of(self, thread: Size) -> Size? { @members[thread].batch }
 
 pub fn Crew.is_idle(self, thread: Size) -> Bool { @members[thread].status is :idle }
 
-pub fn Crew.leg_of(self, thread: Size) -> Leg? {
+pub fn Crew.job_of(self, thread: Size) -> Job? {
   require thread < @members.size
 
-  if @members[thread].status is :working(leg) { leg } else { none }
+  if @members[thread].status is :working(job) { job } else { none }
 }
 
 pub spec fn Crew.holds(self, thread: Int, step: Int) -> Bool {
-  0 <= thread < @members.size and @members[thread].status is :working(leg) and leg.has(step)
+  0 <= thread < @members.size and @members[thread].status is :working(job) and job.step == step
 }
 
 pub spec fn Crew.is_same_beside(self, thread: Size, former: Crew) -> Bool {
@@ -87,10 +87,10 @@ pub fn Crew.latest_idle(self, is_suitable: fn(Size) -> Bool) -> Size? {
   @idle.last_where(is_suitable)
 }
 
-pub fn Crew.set_working(edit self, thread: Size, leg: Leg) {
+pub fn Crew.set_working(edit self, thread: Size, job: Job) {
   @stop_waiting(thread)
-  @members[thread].status = :working(leg)
-  @members[thread].batch = leg.batch
+  @members[thread].status = :working(job)
+  @members[thread].batch = job.batch
 }
 
 pub fn Crew.end_work(edit self, thread: Size) {

@@ -1,8 +1,8 @@
-// Decides, from the run's own timings, how finely its work is shared among threads.
+// Decides, from the run's own timings, how widely its work is shared among threads.
 //
-// Passing a stage to another core can cost more than the stage's work on a batch. So a thread
-// claims several brief steps together, as one *leg*, and a ring of light batches keeps only as many
-// of them going at once as it finds to be fastest. None of this can change a result.
+// Passing a stage to another core can cost more than the stage's work on a batch. So a ring of
+// light batches keeps only as many of them going at once as it finds to be fastest. None of this
+// can change a result.
 
 // A Duration has only whole microseconds, and a step may take less than one on a batch.
 type Micros = F64
@@ -12,9 +12,6 @@ const review_interval = 1ms
 
 // A batch that takes this long is *heavy*: moving it between cores costs little beside its work.
 const heavy_batch: Micros = 1000.0
-
-// A leg this long is worth a visit to the lock.
-const long_leg: Micros = 20.0
 
 // A trial comes after this many reviews. That doubles each time that one finds nothing better.
 const first_patience = 2
@@ -30,7 +27,6 @@ data Trial { former_depth: Size, time_to_beat: Micros }
 pub type Pace {
   pub readonly is_light: Bool = false,
   pub readonly depth: Size,
-  leg_ends: List<Size>,
   meters: List<Meter>,
   reviewed_at: Duration = 0s,
   reviewed_batches: Size = 0,
@@ -43,19 +39,12 @@ pub type Pace {
   // Whatever the timings, an empty ring may be fed.
   claim @depth >= 1 and if @trial is some(trial) { trial.former_depth >= 1 }
 
-// Until they've been timed, batches count as heavy, and each step is a leg of its own.
+// Until they've been timed, batches count as heavy.
 pub fn Pace.new(steps: Size, pages: Size) -> Pace {
   require pages >= 1
 
-  Pace {
-    depth: pages,
-    leg_ends: List.filled_by(steps, step => Size(step + 1)),
-    meters: List.filled(steps, Meter {}),
-  }
+  Pace { depth: pages, meters: List.filled(steps, Meter {}) }
 }
-
-// The step after the last that may be claimed along with this one.
-pub fn Pace.leg_end(self, step: Size) -> Size { @leg_ends[step] }
 
 // Call this when a batch has been drained, with the run's totals so far.
 pub fn Pace.review(
@@ -79,13 +68,8 @@ pub fn Pace.review(
   }
 
   batch_time = F64((elapsed - replace(edit @reviewed_at, elapsed)).micros()) / new_batches
-  work = @meters.sum(meter => meter.usual)
-  @is_light = work < heavy_batch
+  @is_light = @meters.sum(meter => meter.usual) < heavy_batch
   @choose_depth(batch_time, most_depth)
-
-  // Twice as many legs as batches leaves each batch room to move on.
-  is_alone = @is_light and @depth == 1
-  @cut_legs(if is_alone { F64.infinity() } else { min(work / F64(2 * @depth), long_leg) })
 }
 
 fn Pace.choose_depth(edit self, batch_time: Micros, most: Size) {
@@ -111,14 +95,4 @@ fn Pace.choose_depth(edit self, batch_time: Micros, most: Size) {
   @reviews_since_trial = 0
   @tries_deeper = @depth == 1 or (@tries_deeper and @depth < most)
   @depth = if @tries_deeper { min(2 * @depth, most) } else { @depth.ceil_div(2) }
-}
-
-// Joins neighboring steps into legs that take no longer than `limit`.
-fn Pace.cut_legs(edit self, limit: Micros) {
-  var end = @meters.size, time = 0.0
-  for step, meter in reverse @meters {
-    if time + meter.usual > limit { (end, time) = (step + 1, 0.0) }
-    time += meter.usual
-    @leg_ends[step] = end
-  }
 }

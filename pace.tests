@@ -12,23 +12,17 @@ fn Run.go_on(edit self, micros: [Int], batch_micros: Int, threads: Size) {
   @pace.review(@elapsed, @batches, threads, step => @busy[step])
 }
 
-test "one thread takes a light batch all the way round" {
+test "batches count as heavy until they've been timed" {
   var run = new_run(4)
-  expect run.pace.leg_ends == [1, 2, 3, 4]
+  expect not run.pace.is_light
   run.go_on([30, 0, 50, 1], 81, threads: 1)
-  expect run.pace.is_light and run.pace.leg_ends == [4, 4, 4, 4]
+  expect run.pace.is_light
 }
 
-test "steps that take less than a microsecond are told apart" {
-  var pace = Pace.new(6, 8)
-  pace.review(2400us, 1000, 2, step => 1us * [300, 250, 600, 700, 300, 250][step])
-  expect pace.leg_ends == [2, 2, 3, 4, 6, 6]
-}
-
-test "a heavy step is a leg of its own" {
+test "a batch is heavy if its steps take a millisecond in all" {
   var run = new_run(6)
   run.go_on([1, 1, 900, 900, 1, 0], 900, threads: 4)
-  expect not run.pace.is_light and run.pace.leg_ends == [2, 2, 3, 4, 6, 6]
+  expect not run.pace.is_light
 }
 
 test "batches turn heavy after two slow timings, and not after one" {

@@ -1,6 +1,6 @@
 // The ring itself, which lives behind a lock.
 //
-// The lock is held only to hand a leg out or take it back, and never while a stage works.
+// The lock is held only to hand a job out or take it back, and never while a stage works.
 //
 // Code under the lock avoids storing what hasn't changed, since each other core would then have to
 // fetch it again.
@@ -13,7 +13,7 @@ import ./crew { Crew, wake_each }
 import ./fields { Access, Declared }
 import ./pace { Pace }
 import ./pages { Pages }
-import ./schedule { Job, Leg, Schedule, is_never_stuck, writers_work_alone }
+import ./schedule { Job, Schedule, is_never_stuck, writers_work_alone }
 
 // The ring has slots for `batches` batches of `batch_size` records each.
 pub data Options { batch_size: Size = 4096, batches: Size = 8 } where batch_size >= 1, batches >= 1
@@ -41,20 +41,22 @@ type Route { declared: List<Declared>, steps: List<Access>, layout: Layout }
 // What a step keeps from one batch to the next.
 type State<S, Source, Sink> = source(Source) | stage(S) | sink(Sink)
 
-// What goes with a step from thread to thread.
+// A step's state is away while a thread works on it.
 data Kit<S, Source, Sink> { state: State<S, Source, Sink>? = none, busy: Duration = 0s }
 
-type Turn = work(Leg) | leave
+type Turn = work(Job) | leave
 
-// A leg's steps before `reached` were finished. If any are left, it failed or the feed has run dry.
-data Done { reached: Size, has_failed: Bool, start: MonotonicTime, end: MonotonicTime }
+// Only the feed can run dry.
+type Outcome = finished | ran_dry | failed
 
-// What a thread has taken from the ring, and has to hand back. `kits` goes by step, and `bells` are
-// those of the threads that it has to wake.
+data Done { outcome: Outcome, start: MonotonicTime, end: MonotonicTime }
+
+// What a thread has taken from the ring, and has to hand back. That's never more than one job
+// needs, since the job may stall. `bells` are those of the threads that it has to wake.
 data Hands<S, Source, Sink> {
   thread: Size,
   loan: Loan,
-  kits: List<Kit<S, Source, Sink>>,
+  state: State<S, Source, Sink>? = none,
   done: Done? = none,
   bells: List<tasks.Notify> = [],
 }
@@ -85,9 +87,9 @@ pub port type Ring<S: Owned, Source: Owned = (), Sink: Owned = ()> {
       batch < @schedule.drained() or @schedule.is_in_ring(batch) or @schedule.is_left_unfed(batch)
     }
   }
-  // Each of the schedule's legs is with just one thread.
+  // Each of the schedule's running jobs is with just one thread.
   claim every thread in 0..@crew.size() {
-    if @crew.leg_of(thread) is some(leg) { @schedule.has_leg(leg) }
+    if @crew.job_of(thread) is some(job) { @schedule.is_running(job) }
   }
   claim @holders.size == @schedule.steps.size and every step, holder in @holders {
     @schedule.is_busy(step) == @crew.holds(holder, step)
@@ -180,20 +182,19 @@ internal fn Ring.has_lost_thread(self) -> Bool uses tasks {
   not (@is_canceled or @schedule.is_over()) and @crew.has_ended_member()
 }
 
-// Takes back a thread's last leg, and gives it the next. Returns none if it has to wait.
+// Takes back a thread's last job, and gives it the next. Returns none if it has to wait.
 internal fn Ring.trade(edit self, edit hands: Hands<S, Source, Sink>) -> Turn? {
   claim match result {
     // A thread only waits while another keeps the ring going, and it's listed to be woken.
     none => @is_moving() and @crew.waits(hands.thread) and not @has_ended()
-    some(:work(leg)) => @crew.works_on(hands.thread, leg)
+    some(:work(job)) => @crew.works_on(hands.thread, job)
     some(:leave) => @is_canceled or (@schedule.is_over() and not @crew.has_idle())
   }
 
   // Any job may stall, so a thread is never left to wait for a wake while there's one for it to do.
-  claim if result is none { every step in 0..@kits.size { not @schedule.may_start(step) } }
-
-  // Nor does a thread hold a step that it isn't working on.
-  claim if result is some(:work(leg)) { leg.to == leg.from + 1 }
+  claim if result is none {
+    every step in 0..@kits.size { not @schedule.may_start(step) }
+  }
 
   // A thread that comes for a job that was kept for it isn't sent away.
   claim if (old self).has_job_for(hands.thread) and not (old @crew).works(hands.thread) {
@@ -232,7 +233,7 @@ internal fn Ring.leave(edit self, edit hands: Hands<S, Source, Sink>) -> Job? us
   claim not @crew.has_idle() and wake_each called
   claim before wake_each(bells) { (old @crew).is_all_woken_by(bells) }
 
-  // This comes first, since the leg in the thread's hands may have been cut short.
+  // This comes first, since the job in the thread's hands may have been cut short.
   if not @schedule.is_over() { @is_canceled = true }
   @take_back(edit hands)
   @crew.call_all(edit hands.bells)
@@ -240,72 +241,59 @@ internal fn Ring.leave(edit self, edit hands: Hands<S, Source, Sink>) -> Job? us
   if @is_canceled { none } else { @schedule.stop }
 }
 
-fn Ring.hand_out(edit self, from: Size, edit hands: Hands<S, Source, Sink>) -> Leg {
-  proved require not @crew.works(hands.thread)
+fn Ring.hand_out(edit self, step: Size, edit hands: Hands<S, Source, Sink>) -> Job {
+  proved require @schedule.may_start(step), not @crew.works(hands.thread)
   claim hands.thread == old hands.thread and @crew.works_on(hands.thread, result)
   claim @crew.is_same_beside(hands.thread, old @crew)
 
-  leg = @schedule.start_leg(from, @pace.leg_end(from))
-  place = @schedule.page_of(Job { batch: leg.batch, step: from })
-  if from == 0 { @pages.open(place, leg.batch, hands.thread, @crew.size()) }
+  job = @schedule.start(step)
+  place = @schedule.page_of(job)
+  if step == 0 { @pages.open(place, job.batch, hands.thread, @crew.size()) }
   if @pages.carrier(place) != hands.thread { @pages.carrier(place) = hands.thread }
-  @crew.set_working(hands.thread, leg)
+  @crew.set_working(hands.thread, job)
   @holders = proof_only(
     range_list(0, @holders.size)
-      .map(step => if leg.has(step) { hands.thread } else { @holders[step] })
+      .map(each => if each == step { hands.thread } else { @holders[each] })
   )
 
-  (batch_size, is_whole) = (@pages.batch_size, @is_whole(leg))
+  batch_size = @pages.batch_size
   edit page = @pages.page(place)
-  if from == 0 { (page.first, page.size) = (@records_fed, batch_size) }
-  if is_whole { page.exchange_all(edit hands.loan) }
-  for step in from..leg.to {
-    if not is_whole { page.lend(@schedule.steps[step], edit hands.loan) }
-    swap(edit hands.kits[step].state, edit @kits[step].state)
-  }
-
-  leg
+  if step == 0 { (page.first, page.size) = (@records_fed, batch_size) }
+  page.lend(@schedule.steps[step], edit hands.loan)
+  swap(edit hands.state, edit @kits[step].state)
+  job
 }
-
-fn Ring.is_whole(self, leg: Leg) -> Bool { leg.from == 0 and leg.to == @kits.size }
 
 fn Ring.take_back(edit self, edit hands: Hands<S, Source, Sink>) {
   claim hands.thread == old hands.thread and not @crew.works(hands.thread)
   claim (old @crew).works(hands.thread) or identical(self, old self)
   claim @crew.is_same_beside(hands.thread, old @crew)
 
-  // Just the jobs that the thread finished count as finished, and its failure isn't forgotten.
-  claim if (old @crew).leg_of(hands.thread) is some(held) and (old hands).done is some(told) {
-    @has_failed == (old @has_failed or told.has_failed)
-      and (told.reached < held.to or @schedule.stop == old @schedule.stop)
-      and every step in held.from..held.to {
-        @schedule.has_finished(Job { batch: held.batch, step }) == (step < told.reached)
-      }
+  // A job counts as finished just if the thread finished it, and its failure isn't forgotten.
+  claim if (old @crew).job_of(hands.thread) is some(held) and (old hands).done is some(told) {
+    @has_failed == (old @has_failed or told.outcome == :failed)
+      and (told.outcome != :finished or @schedule.stop == old @schedule.stop)
+      and @schedule.has_finished(held) == (told.outcome == :finished)
   }
 
-  leg = @crew.leg_of(hands.thread) else return
-  done = hands.done.take() else panic("a thread says how far it got with each leg")
-  Leg { batch, from, to } = leg
-  (place, size) = (@schedule.page_of(Job { batch, step: from }), hands.loan.size())
-  is_whole = @is_whole(leg)
+  job = @crew.job_of(hands.thread) else return
+  done = hands.done.take() else panic("a thread says how each job ended")
+  (place, size) = (@schedule.page_of(job), hands.loan.size())
   edit page = @pages.page(place)
-  if from == 0 { page.size = size }
-  if is_whole { page.exchange_all(edit hands.loan) }
-  for step in from..to {
-    if not is_whole { page.take_back(@schedule.steps[step], edit hands.loan) }
-    edit kit = hands.kits[step]
-    swap(edit kit.state, edit @kits[step].state)
-    @kits[step].busy += replace(edit kit.busy, 0s)
-  }
-
-  @schedule.end_leg(leg, done.reached)
-  @crew.end_work(hands.thread)
-  if done.has_failed { @has_failed = true }
-
+  if job.step == 0 { page.size = size }
+  page.take_back(@schedule.steps[job.step], edit hands.loan)
+  swap(edit hands.state, edit @kits[job.step].state)
+  @kits[job.step].busy += done.end - done.start
   if done.start < @began { @began = done.start }
   @totals.elapsed = max(@totals.elapsed, done.end - @began)
-  if from == 0 and done.reached > 0 { @records_fed += size }
-  if done.reached == @kits.size {
+
+  @crew.end_work(hands.thread)
+  if done.outcome == :failed { @has_failed = true }
+  if done.outcome != :finished { return @schedule.stop_at(job) }
+
+  @schedule.finish(job)
+  if job.step == 0 { @records_fed += size }
+  if job.step == @kits.size - 1 {
     @totals.records += size
     @totals.batches += 1
     @pages.close(place)

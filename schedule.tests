@@ -54,16 +54,6 @@ test "the feed fills every page, and then waits for the drain" {
   expect start_all(edit schedule) == [job(1, 1), job(3, 0)]
 }
 
-test "a leg takes in a step only if that has no other thread to wait for" {
-  var schedule = Schedule.new([step(), step(), step(writes: [0]), step(reads: [0]), step()], 2)
-  schedule.finish(schedule.start(0))
-  _ = schedule.start(1)
-  expect schedule.extend(schedule.start(2)) and not schedule.extend(job(0, 3))
-  expect not schedule.extend(job(0, 1)) and not schedule.extend(schedule.start(0))
-  schedule.stop_at(job(0, 2))
-  expect schedule.is_running(job(0, 1)) and not schedule.is_running(job(0, 3))
-}
-
 // What a test has seen happen.
 data History { uses: Uses, pages: Size, running: List<Job> = [], finished: Set<Job> = Set() }
 

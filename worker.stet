@@ -1,4 +1,4 @@
-// The loop by which a thread claims legs from the ring, and works on them outside its lock.
+// The loop by which a thread claims jobs from the ring, and works on them outside its lock.
 //
 // The program starts the threads, since a package that did would need all of the program's rights.
 
@@ -21,11 +21,12 @@ fn do_jobs<S: Owned, Source: Owned, Sink: Owned, E>(
   bell = tasks.Notify.new()
   (thread, route, alarm) = ring.join(bell, tasks.current_unit())
   wake_if_lost = alarm.wake_one_at_end()
-  kits = route.steps.map(_ => Kit<S, Source, Sink> {})
   loan = Loan.new(route.declared.size, route.layout.widths.size)
-  var hands = Hands { thread, loan, kits }, failure: (Job, E)? = none
-  while wait_for_turn(ring, bell, alarm, edit hands) is :work(leg) {
-    if take do_leg(route, leg, edit hands, perform) is some(met) { failure = met }
+  var hands = Hands<S, Source, Sink> { thread, loan }, failure: (Job, E)? = none
+  while wait_for_turn(ring, bell, alarm, edit hands) is :work(job) {
+    if take work_on(route, job.step, edit hands, perform) is some(problem) {
+      failure = (job, problem)
+    }
 
     // A job that was cut short may look finished, as when a feed's read gets nothing.
     if not tasks.yield_now() { break }
@@ -51,12 +52,12 @@ fn wait_for_turn<S: Owned, Source: Owned, Sink: Owned>(
   alarm: tasks.Notify,
   edit hands: Hands<S, Source, Sink>,
 ) -> Turn uses tasks {
-  // A thread works on each leg that it's given, and on no other.
+  // A thread works on each job that it's given, and on no other.
   claim before next_turn { next_turn never returned some(_) }
   claim last next_turn returned some(result)
     or (result is :leave and next_turn never returned some(_))
 
-  while not is_canceled() {
+  while not tasks.is_canceled() {
     if next_turn(ring, edit hands) is some(turn) { return turn }
     if ring.has_lost_thread() {
       _ = tasks.sleep(time_to_report)
@@ -81,58 +82,41 @@ fn next_turn<S: Owned, Source: Owned, Sink: Owned>(
   turn
 }
 
-// Returns the job that failed, if one did, and its failure.
-fn do_leg<S: Owned, Source: Owned, Sink: Owned, E>(
+// Does and times the job that's in a thread's hands. Returns its failure, if it has one.
+fn work_on<S: Owned, Source: Owned, Sink: Owned, E>(
   route: Route,
-  leg: Leg,
+  step: Size,
   edit hands: Hands<S, Source, Sink>,
   perform: fn(edit State<S, Source, Sink>, Reads, edit Writes) -> Size fails E,
-) -> (Job, E)? uses tasks, Clock.monotonic {
-  // The leg's jobs are done once each and in order, and none after a failure or a dry feed.
-  claim before do_job(_, next) { next == leg.from + do_job.calls.size and next < leg.to }
-  claim before do_job { not has_stopped_short() }
-
-  // None is left out for any other reason than a cancel.
-  claim do_job.calls.size >= leg.to - leg.from or has_stopped_short() or is_canceled returned true
-
-  // The ring is told just which were finished, and the caller which one failed.
+) -> E? uses Clock.monotonic {
+  // The job is done once, and the ring and the caller are both told how it ended.
+  claim before do_job(_, begun) { begun == step }
+  claim do_job.calls.size == 1 and (result is not none) == (do_job failed)
   claim hands.done is some(done)
-    and done.reached == leg.from + do_job.calls.size - (if has_stopped_short() { 1 } else { 0 })
-    and done.has_failed == (do_job failed)
-    and if result is some((job, _)) {
-      done.has_failed and job == Job { batch: leg.batch, step: done.reached }
-    } else {
-      not done.has_failed
-    }
+    and (done.outcome == :failed) == (do_job failed)
+    and (done.outcome == :ran_dry) == (do_job returned 0)
 
   start = Clock.monotonic()
-  var step = leg.from, end = start, failure: (Job, E)? = none
-  while step < leg.to and not is_canceled() {
-    invariant step == leg.from + do_job.calls.size and not has_stopped_short() and failure is none
-
-    edit kit = hands.kits[step]
-    edit state = kit.state else panic("a step has one job at a time")
-    hands.loan.exchange(route.steps[step].writes, route.layout.column_of)
-    size = do_job(route, step, edit state, edit hands.loan, perform) catch problem {
-      failure = (Job { batch: leg.batch, step }, problem)
-      0
-    }
-
-    hands.loan.exchange(route.steps[step].writes, route.layout.column_of)
-    now = Clock.monotonic()
-    kit.busy = now - replace(edit end, now)
-    if size == 0 { break }
-    step += 1
+  edit state = hands.state else panic("a step has one job at a time")
+  var failure: E? = none
+  hands.loan.exchange(route.steps[step].writes, route.layout.column_of)
+  size = do_job(route, step, edit state, edit hands.loan, perform) catch problem {
+    failure = problem
+    0
   }
 
-  hands.done = Done { reached: step, has_failed: failure is not none, start, end }
+  hands.loan.exchange(route.steps[step].writes, route.layout.column_of)
+  outcome: Outcome = if failure is not none {
+    :failed
+  } else if size == 0 {
+    :ran_dry
+  } else {
+    :finished
+  }
+
+  hands.done = Done { outcome, start, end: Clock.monotonic() }
   failure
 }
-
-// A claim can't name the calls of the `tasks` function itself.
-fn is_canceled() -> Bool uses tasks { tasks.is_canceled() }
-
-spec fn has_stopped_short() -> Bool { do_job failed or do_job returned 0 }
 
 // The program's own loops are inlined here, and `simd` lets them use the processor's vectors.
 simd fn do_job<T: Owned, E>(

@@ -24,7 +24,7 @@ internal proof fn threads_never_clash(
 ) {
   spec route = ring.route
 
-  require a != b, ring.has_given(a, ours), ring.has_given(b, theirs)
+  require a != b, ring.crew.works_on(a, ours), ring.crew.works_on(b, theirs)
   require ours.step < route.steps.size, route.steps[ours.step].writes.has(written)
   require theirs.step < route.steps.size, layout.touches(route.steps[theirs.step], used)
   require ring.schedule.page_of(ours) == ring.schedule.page_of(theirs)
@@ -35,7 +35,7 @@ internal proof fn threads_never_clash(
 }
 
 // If a thread has a job, each earlier step that contends with it for a field has finished that
-// batch, or else comes before it in the same leg. `do_leg` claims that it keeps to a leg's order.
+// batch.
 internal proof fn threads_keep_the_order(
   ring: Ring<Int>,
   thread: Size,
@@ -43,8 +43,8 @@ internal proof fn threads_keep_the_order(
   later: Size,
 ) {
   require ring.crew.holds(thread, later), order.has_to_wait(ring.route.steps, later, earlier)
-  claim ring.crew.leg_of(thread) is some(leg)
-    and (leg.has(earlier) or ring.schedule.has_finished(Job { batch: leg.batch, step: earlier }))
+  claim ring.crew.job_of(thread) is some(job)
+    and ring.schedule.has_finished(Job { batch: job.batch, step: earlier })
 }
 
 // Once any step has had a batch, its page is kept for it until every step has finished it. So that
@@ -67,11 +67,4 @@ proof fn some_thread_can_move<S: Owned, Source: Owned, Sink: Owned>(ring: Ring<S
   if every step in 0..ring.kits.size { not ring.schedule.is_busy(step) } {
     is_never_stuck(ring.schedule)
   }
-}
-
-spec fn Ring.has_given(self, thread: Size, job: Job) -> Bool {
-  thread < @crew.size()
-    and @crew.leg_of(thread) is some(leg)
-    and leg.batch == job.batch
-    and leg.has(job.step)
 }

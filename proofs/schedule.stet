@@ -4,7 +4,7 @@ part of schedule
 
 // Two threads never work on the same bytes at once if either writes them.
 pub proof fn writers_work_alone(schedule: Schedule, a: Job, b: Job, column: Size) {
-  require schedule.is_running(a), schedule.is_running(b), not schedule.in_one_leg(a, b)
+  require schedule.is_running(a), schedule.is_running(b), a != b
   require schedule.page_of(a) == schedule.page_of(b)
   require schedule.steps[a.step].writes.has(column)
   claim not schedule.steps[b.step].reads.has(column)
@@ -25,13 +25,12 @@ pub proof fn pages_are_finished_with(schedule: Schedule, job: Job, former: Job) 
   claim schedule.has_finished(former)
 }
 
-// Where two steps contend, they take each batch in the order that they were declared. In one
-// leg, that's up to its thread.
+// Where two steps contend, they take each batch in the order that they were declared.
 pub proof fn order_is_kept(schedule: Schedule, earlier: Job, later: Job) {
   require earlier.batch == later.batch, earlier.step < later.step < schedule.steps.size
   require contend(schedule.steps[earlier.step], schedule.steps[later.step])
   claim if schedule.is_running(later) or schedule.has_finished(later) {
-    schedule.has_finished(earlier) or schedule.in_one_leg(earlier, later)
+    schedule.has_finished(earlier)
   }
 }
 

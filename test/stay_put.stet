@@ -34,7 +34,7 @@ fn main() {
   // The peak never falls, so the smallest ring comes first.
   for batches in 1..=2 {
     for threads in [1, 2, 4] {
-      // Without a pause, the stages are brief enough to be claimed together.
+      // Without a pause, the stages are brief enough for one thread to do them all.
       for pause in [0ms, 2ms] {
         run(:change, batches, threads, pause)
         with Clock = SlowClock { start: Clock.monotonic() } {

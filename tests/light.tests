@@ -1,4 +1,4 @@
-// Runs whose stages are so brief that a thread claims several at once.
+// Runs whose stages are so brief that one thread takes a batch through them all.
 import cores
 import sim
 import stagering { Canceled, Graph, Options, Ring, Unfinished }
@@ -49,8 +49,10 @@ fn do_job<E>(edit count: Int, batch: Int, extra: fn() fails E) {
   count += 1
 }
 
-test "a failure in the middle of a leg stops the run just there" (broken: Step, threads: Threads)
-    with Steps = ring() {
+test "a failure partway through a light batch stops the run just there" (
+  broken: Step,
+  threads: Threads,
+) with Steps = ring() {
   expect simulate(only: [], () => run(threads, 50, (batch, step) => {
     if batch == 40 and step == broken { fail Broken {} }
   })) fails Broken {}
@@ -59,11 +61,11 @@ test "a failure in the middle of a leg stops the run just there" (broken: Step, 
   expect Steps.collect() fails Unfinished {}
 }
 
-// These batches come once the ring has settled on its legs.
+// These batches come once the ring has settled on its pace.
 type Late = Int where 40 <= it <= 43
 data BrokenAt { batch: Late, step: Step }
 
-test "of several failures in legs, the run ends with the one that a plain loop would meet" (
+test "of several failures in light batches, the run ends with the one that a plain loop would meet" (
   one: BrokenAt,
   others: List<BrokenAt>,
   threads: Threads,
@@ -113,7 +115,7 @@ test "stages that turn heavy are spread over the threads again" with Steps = rin
   expect Sim.now() < 50_000
 }
 
-test "each step of a leg is charged its own time" with Steps = ring() {
+test "each step of a light batch is charged its own time" with Steps = ring() {
   run(each(1..=4), 100, (_, step) => if step == 2 { _ = tasks.sleep(2ms) })
   expect Steps.report().timings.map(timing => timing.busy) == [5ms, 5ms, 10ms, 5ms, 5ms]
 }
@@ -126,7 +128,7 @@ test "no job starts once its thread is past its deadline" with Steps = ring() {
 
 locked port Plain = Ring<Int>
 
-test "a stage can't read a field that only another step of its leg declared" {
+test "a stage can't read a field that only its thread's last job declared" {
   var graph = Graph<Int>.new()
   raw = graph.input("raw", 8)
   graph.stage("reader", 0, reads: [raw])

@@ -127,7 +127,7 @@ test "the results are a plain loop's" (
     == by_plain_loop(example, count)
 }
 
-test "so are they when the stages are brief enough to be claimed together" (
+test "so are they when the batches are light" (
   sketch: Sketch,
   batch_size: Few,
   batches: Few,
