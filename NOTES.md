@@ -26,6 +26,9 @@
 5. A stage that reads a field which nothing has written is refused before any thread starts.
 6. My records stay put: handing a batch from stage to stage never copies it.
 7. The ring never gets stuck while there's work left.
+8. While a stage or the drain stalls and a thread is free, my feed is read until the ring is full,
+   and never beyond that. Every stage that doesn't wait for the stalled one goes on too. That starts
+   within about 10 ms, however quick the earlier batches were.
 
 ## Other rules
 - Stages that share no written field are in no order, and nor are their other effects, such as
@@ -45,5 +48,6 @@
   a thread takes for itself, each time. The results are the same.
 - While a batch's stages take under a millisecond in all, one thread takes it through all of them,
   and threads work side by side only on different batches. The ring then holds at most one batch
-  for each thread, and fewer if that's faster. So no stage may wait for another to make progress.
+  for each thread, and fewer if that's faster, unless a job has been running for 2 ms. That's a stall.
+- No stage may wait for another stage to make progress.
 - A report times the feed and the drain too, and a stage's time includes any waits inside it.

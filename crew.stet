@@ -7,8 +7,15 @@ import ./schedule { Job }
 // A thread that's `due` is on its way to the ring, or has been told that the run has ended.
 type Status = due | idle | working(Job)
 
-// `batch` is the last that it worked on. A panic or a limit that ends its `unit` stops it too.
-type Member { bell: tasks.Notify, unit: tasks.UnitId, batch: Size? = none, status: Status = :due }
+// `batch` is the last that it worked on, and it came for its last job at `since`. A panic or a
+// limit that ends its `unit` stops it too.
+type Member {
+  bell: tasks.Notify,
+  unit: tasks.UnitId,
+  batch: Size? = none,
+  since: MonotonicTime = MonotonicTime.distant_future(),
+  status: Status = :due,
+}
 
 // `idle` is in the order that they began to wait.
 pub type Crew { members: List<Member> = [], idle: List<Size> = [] }
@@ -87,10 +94,26 @@ pub fn Crew.latest_idle(self, is_suitable: fn(Size) -> Bool) -> Size? {
   @idle.last_where(is_suitable)
 }
 
-pub fn Crew.set_working(edit self, thread: Size, job: Job) {
+// A job that has been running ever since this time.
+pub fn Crew.job_since(self, time: MonotonicTime) -> Job? {
+  claim (result is not none) == @has_worked_since(time)
+
+  for member in @members {
+    if member.status is :working(job) and member.since <= time { return job }
+  }
+
+  none
+}
+
+pub spec fn Crew.has_worked_since(self, time: MonotonicTime) -> Bool {
+  any member in @members { member.status is :working(_) and member.since <= time }
+}
+
+pub fn Crew.set_working(edit self, thread: Size, job: Job, now: MonotonicTime) {
   @stop_waiting(thread)
   @members[thread].status = :working(job)
   @members[thread].batch = job.batch
+  @members[thread].since = now
 }
 
 pub fn Crew.end_work(edit self, thread: Size) {

@@ -1,6 +1,15 @@
 // Which ready job a thread is given, and which threads are woken for the others.
+//
+// While batches are light, each is kept for one thread, and the feed is held to the pace's depth.
+// That's only right while they keep moving, so the threads that it leaves idle watch for a stall.
 
 part of stagering
+
+// A job that takes this long has stalled. It's twice what a whole light batch may take.
+const stall_time = 2ms
+
+// Whether any thread may have any ready job.
+fn Ring.is_eager(self) -> Bool { not @pace.is_light or @stalled is not none }
 
 // Whether a step is ready for the batch that a thread is carrying.
 spec fn Ring.is_ready_for(self, thread: Int, step: Size) -> Bool {
@@ -31,6 +40,15 @@ spec fn Ring.may_withhold(self, step: Size) -> Bool {
 
 spec fn Ring.may_withhold_all(self) -> Bool {
   every step in 0..@kits.size { @may_withhold(step) }
+}
+
+// A thread that would be left idle looks for a stall first.
+fn Ring.find_step(edit self, thread: Size, now: MonotonicTime) -> Size? {
+  step = @step_for(thread)
+  if step is not none or @is_eager() { return step }
+
+  @stalled = try @crew.job_since(now - stall_time)
+  @step_for(thread)
 }
 
 // A thread stays with its batch, which is in its cache. Otherwise later steps come first, so that a
@@ -66,8 +84,8 @@ fn Ring.step_for(self, thread: Size) -> Size? {
 
 // Whether a thread may start a ready step on a batch that isn't its own.
 fn Ring.may_take(self, thread: Size, step: Size) -> Bool {
-  if @carrier(step) is some(carrier) { return not (@pace.is_light or @crew.is_idle(carrier)) }
-  if step > 0 or not @pace.is_light { return true }
+  if @is_eager() { return true }
+  if step > 0 { return @carrier(step) is none }
 
   has_batch = @crew.batch_of(thread) is some(batch) and batch >= @totals.batches
   not has_batch and @pages.in_use() < @pace.depth

@@ -49,16 +49,18 @@ type Turn = work(Job) | leave
 // Only the feed can run dry.
 type Outcome = finished | ran_dry | failed
 
-data Done { outcome: Outcome, start: MonotonicTime, end: MonotonicTime }
+data Done { outcome: Outcome, start: MonotonicTime }
 
 // What a thread has taken from the ring, and has to hand back. That's never more than one job
-// needs, since the job may stall. `bells` are those of the threads that it has to wake.
+// needs, since the job may stall.
 data Hands<S, Source, Sink> {
   thread: Size,
   loan: Loan,
+  now: MonotonicTime,  // When it last read the clock.
   state: State<S, Source, Sink>? = none,
   done: Done? = none,
-  bells: List<tasks.Notify> = [],
+  bells: List<tasks.Notify> = [],  // Those of the threads that it has to wake.
+  keeps_watch: Bool = false,       // Whether it has to come back unwoken, to look for a stall.
 }
 
 // The records, the cursors and the stages' states. Make a locked port from it, and have each thread
@@ -72,6 +74,7 @@ pub port type Ring<S: Owned, Source: Owned = (), Sink: Owned = ()> {
   crew: Crew = Crew.new(),
   alarm: tasks.Notify,  // The runtime rings this for a thread that's stopped before it can leave.
   holders: ProofOnly<List<Size>>,  // The last thread to be given each step.
+  stalled: Job? = none,  // A running job that's taking too long for a light batch.
   has_failed: Bool = false,
   is_canceled: Bool = false,
   records_fed: Size = 0,
@@ -192,8 +195,14 @@ internal fn Ring.trade(edit self, edit hands: Hands<S, Source, Sink>) -> Turn? {
   }
 
   // Any job may stall, so a thread is never left to wait for a wake while there's one for it to do.
-  claim if result is none {
-    every step in 0..@kits.size { not @schedule.may_start(step) }
+  claim if result is none and not hands.keeps_watch {
+    @is_eager() and every step in 0..@kits.size { not @schedule.may_start(step) }
+  }
+
+  // Such a thread is woken before the ring keeps any job from it again.
+  claim if (old self).is_eager() and not @is_eager() {
+    @is_canceled
+      or every thread in 0..@crew.size() { thread == hands.thread or not @crew.waits(thread) }
   }
 
   // A thread that comes for a job that was kept for it isn't sent away.
@@ -206,6 +215,7 @@ internal fn Ring.trade(edit self, edit hands: Hands<S, Source, Sink>) -> Turn? {
     thread == hands.thread or @crew.remembers(thread, old @crew, hands.bells)
   }
 
+  was_eager = @is_eager()
   @take_back(edit hands)
   if @is_canceled { return :leave }
   if @schedule.is_over() {
@@ -213,13 +223,17 @@ internal fn Ring.trade(edit self, edit hands: Hands<S, Source, Sink>) -> Turn? {
     return :leave
   }
 
+  // The threads that are waiting have to begin keeping watch.
+  if was_eager and not @is_eager() { @crew.call_all(edit hands.bells) }
+
   var turn: Turn? = none
-  if @step_for(hands.thread) is some(step) { turn = :work(@hand_out(step, edit hands)) }
+  if @find_step(hands.thread, hands.now) is some(step) { turn = :work(@hand_out(step, edit hands)) }
   @call_for_ready_jobs(edit hands.bells)
 
   // This comes last, since a thread would miss a wake from itself.
   if turn is none {
     @crew.set_idle(hands.thread)
+    hands.keeps_watch = not @is_eager()
     proof some_thread_can_move(self)
   }
 
@@ -250,7 +264,7 @@ fn Ring.hand_out(edit self, step: Size, edit hands: Hands<S, Source, Sink>) -> J
   place = @schedule.page_of(job)
   if step == 0 { @pages.open(place, job.batch, hands.thread, @crew.size()) }
   if @pages.carrier(place) != hands.thread { @pages.carrier(place) = hands.thread }
-  @crew.set_working(hands.thread, job)
+  @crew.set_working(hands.thread, job, hands.now)
   @holders = proof_only(
     range_list(0, @holders.size)
       .map(each => if each == step { hands.thread } else { @holders[each] })
@@ -283,11 +297,12 @@ fn Ring.take_back(edit self, edit hands: Hands<S, Source, Sink>) {
   if job.step == 0 { page.size = size }
   page.take_back(@schedule.steps[job.step], edit hands.loan)
   swap(edit hands.state, edit @kits[job.step].state)
-  @kits[job.step].busy += done.end - done.start
+  @kits[job.step].busy += hands.now - done.start
   if done.start < @began { @began = done.start }
-  @totals.elapsed = max(@totals.elapsed, done.end - @began)
+  @totals.elapsed = max(@totals.elapsed, hands.now - @began)
 
   @crew.end_work(hands.thread)
+  if @stalled == job { @stalled = none }
   if done.outcome == :failed { @has_failed = true }
   if done.outcome != :finished { return @schedule.stop_at(job) }
 

@@ -7,6 +7,9 @@ part of stagering
 // How long the program has to pass on a lost thread's panic, which `Canceled` would otherwise hide.
 const time_to_report = 1s
 
+// How often an idle thread of a light ring looks for a stall.
+const watch_interval = 5ms
+
 // Does jobs until the run is over. `perform` returns how many records its batch has, which is up to
 // the feed.
 //
@@ -22,7 +25,8 @@ fn do_jobs<S: Owned, Source: Owned, Sink: Owned, E>(
   (thread, route, alarm) = ring.join(bell, tasks.current_unit())
   wake_if_lost = alarm.wake_one_at_end()
   loan = Loan.new(route.declared.size, route.layout.widths.size)
-  var hands = Hands<S, Source, Sink> { thread, loan }, failure: (Job, E)? = none
+  var hands = Hands<S, Source, Sink> { thread, loan, now: Clock.monotonic() }
+  var failure: (Job, E)? = none
   while wait_for_turn(ring, bell, alarm, edit hands) is :work(job) {
     if take work_on(route, job.step, edit hands, perform) is some(problem) {
       failure = (job, problem)
@@ -51,7 +55,7 @@ fn wait_for_turn<S: Owned, Source: Owned, Sink: Owned>(
   bell: tasks.Notify,
   alarm: tasks.Notify,
   edit hands: Hands<S, Source, Sink>,
-) -> Turn uses tasks {
+) -> Turn uses tasks, Clock.monotonic {
   // A thread works on each job that it's given, and on no other.
   claim before next_turn { next_turn never returned some(_) }
   claim last next_turn returned some(result)
@@ -64,7 +68,9 @@ fn wait_for_turn<S: Owned, Source: Owned, Sink: Owned>(
       break
     }
 
-    _ = tasks.cancel_on_wake(alarm, () => bell.wait())
+    timeout = if hands.keeps_watch { watch_interval } else { forever }
+    _ = tasks.cancel_on_wake(alarm, () => bell.wait(timeout))
+    hands.now = Clock.monotonic()
   }
 
   :leave
@@ -114,7 +120,8 @@ fn work_on<S: Owned, Source: Owned, Sink: Owned, E>(
     :finished
   }
 
-  hands.done = Done { outcome, start, end: Clock.monotonic() }
+  hands.done = Done { outcome, start }
+  hands.now = Clock.monotonic()
   failure
 }
 

@@ -99,12 +99,13 @@ test "every batch is drained while a feed that was brief waits" with Steps = rin
   expect Steps.collect().stages == [(1, 50), (2, 50), (3, 50)]
 }
 
-test "a light ring holds at most a batch for each thread, even while its drain waits"
+test "a light ring holds at most a batch for each thread, before a stall and after it"
     with Steps = ring() {
   threads = each(1..=4)
-  run(threads, 50, (batch, step) => {
-    if batch == 40 and step == 4 { _ = tasks.sleep(1s) }
-    if batch >= 40 and step == 0 { expect batch - Steps.report().batches < threads }
+  run(threads, 80, (batch, step) => {
+    drained = Steps.report().batches
+    if batch == 50 and step == 4 { _ = tasks.sleep(1s) }
+    if batch >= 40 and step == 0 and drained != 50 { expect batch - drained < threads }
   })
 }
 
