@@ -1,19 +1,20 @@
 // What a stage sees of a batch, and how a page of the ring lends it that.
 //
-// A column that's written is moved to its stage, and one that's read is shared with it. Either way
-// its bytes stay put, and a stage has no way to reach a column that it didn't declare.
+// A column is moved to the stage that uses it, or shared among those that may read it side by side.
+// Either way its bytes stay put, and a stage has no way to reach a column that it didn't declare.
 
 part proofs/batch
 
 import ./column { Column, Records, Views }
-import ./fields { Access, Field, near_count, seat_count }
+import ./fields { Field, near_count, seat_count }
 
-type Holding = away | own(Column) | shared(Frozen<Column>)
+// A column changes hands for every job, and a Box is much quicker to move.
+type Holding = away | own(Box<Column>) | shared(Frozen<Box<Column>>)
 
 inline fn Holding.column(self) -> read Column {
   match self {
-    :own(column) => column
-    :shared(column) => column.value
+    :own(column) => column.value
+    :shared(column) => column.value.value
     :away => panic("a step's columns are lent first")
   }
 }
@@ -124,8 +125,8 @@ pub type Loan { writes: Writes, held: List<Holding> }
 
 spec fn Holding.records(self) -> Records {
   match self {
-    :own(column) => column.records()
-    :shared(column) => column.value.records()
+    :own(column) => column.value.records()
+    :shared(column) => column.value.value.records()
     :away => Records {}
   }
 }
@@ -157,7 +158,7 @@ pub fn Loan.exchange(edit self, written: [Size], column_of: [Size]) {
     invariant @has_exchanged(written[..at], column_of, old self)
 
     if edit @held[column_of[field]] is :own(column) {
-      swap(edit column, edit @writes.home(field))
+      swap(edit column.value, edit @writes.home(field))
     } else {
       panic("a writer has its columns to itself")
     }
@@ -229,18 +230,21 @@ pub fn Loan.shorten(edit self, written: [Size], size: Size) {
   @writes.size = size
 }
 
-// The slots of one batch. A column is away while its writer has it.
+// The columns that a step borrows. It has those in `sole` to itself, which costs less than sharing.
+pub data Needs { shared: List<Size> = [], sole: List<Size> = [] }
+
+// The slots of one batch. A column is away while a step has it to itself.
 pub type Page { pub first: Size = 0, pub size: Size = 0, columns: List<Holding> }
 
 pub fn Page.new(widths: [Size], batch_size: Size) -> Page {
-  Page { columns: widths.map(width => Holding.own(Column.with_room(batch_size * width))) }
+  Page { columns: widths.map(width => Holding.own(Box.of(Column.with_room(batch_size * width)))) }
 }
 
-pub fn Page.lend(edit self, columns: Access, edit loan: Loan) {
+pub fn Page.lend(edit self, needs: Needs, edit loan: Loan) {
   (loan.writes.first, loan.writes.size) = (@first, @size)
-  for number in columns.reads { loan.held[number] = @columns[number].share() }
+  for number in needs.shared { loan.held[number] = @columns[number].share() }
 
-  for number in columns.writes {
+  for number in needs.sole {
     loan.held[number] = replace(edit @columns[number], :away)
     loan.held[number].unshare()
   }
@@ -256,14 +260,14 @@ fn Holding.share(edit self) -> Holding {
   self = match take replace(edit self, :away) {
     :own(column) => :shared(Frozen.of(column))
     :shared(column) => :shared(column)
-    :away => panic("a writer has this column")
+    :away => panic("another step has this column")
   }
 
   self
 }
 
-pub fn Page.take_back(edit self, columns: Access, edit loan: Loan) {
-  for number in columns.reads { loan.held[number] = :away }
+pub fn Page.take_back(edit self, needs: Needs, edit loan: Loan) {
+  for number in needs.shared { loan.held[number] = :away }
 
-  for number in columns.writes { swap(edit @columns[number], edit loan.held[number]) }
+  for number in needs.sole { swap(edit @columns[number], edit loan.held[number]) }
 }

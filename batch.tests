@@ -1,5 +1,6 @@
 import sim
 import tasks
+import ./fields { Access }
 
 // Two fields of one width, and a page of three records that has lent both to a writer.
 data Fixture {
@@ -9,6 +10,7 @@ data Fixture {
   page: Page,
   loan: Loan,
   access: Access = Access { reads: [], writes: [] },
+  shares_reads: Bool = true,
 }
 
 // Both fields are near, or one is, or neither.
@@ -35,15 +37,20 @@ fn Fixture.write_both(self) -> Access { Access { reads: [], writes: [@a.number, 
 
 fn Fixture.read_first(self) -> Access { Access { reads: [@a.number], writes: [] } }
 
+fn Fixture.needs(self) -> Needs {
+  if @shares_reads { return Needs { shared: @access.reads, sole: @access.writes } }
+  Needs { sole: @access.reads + @access.writes }
+}
+
 fn Fixture.begin(edit self, access: Access) {
   @access = access
-  @page.lend(access, edit @loan)
+  @page.lend(@needs(), edit @loan)
   @loan.exchange(access.writes, @column_of)
 }
 
 fn Fixture.hand_over(edit self, to: Access) {
   @loan.exchange(@access.writes, @column_of)
-  @page.take_back(@access, edit @loan)
+  @page.take_back(@needs(), edit @loan)
   @begin(to)
 }
 
@@ -112,6 +119,7 @@ test "two columns keep their changes if the loop over them fails" {
 
 test "lending a page copies none of it" {
   var it = fixture(0, 8, size: 100_000)
+  it.shares_reads = each(false, true)
   allocated = sim.bytes_allocated(() => {
     it.hand_to_reader()
     it.hand_over(it.write_both())
@@ -130,8 +138,9 @@ type Misuse =
   | too_wide
   | same_twice
 
-fn commit(misuse: Misuse, position: Size) -> u64 {
+fn commit(misuse: Misuse, position: Size, shares_reads: Bool) -> u64 {
   var it = fixture(position, if misuse is :too_large(width) { fields.Width(width) } else { 9 })
+  it.shares_reads = shares_reads
   (a, b) = (it.a, it.b)
   if misuse is :write_read | :read_undeclared { it.hand_to_reader() }
   match misuse {
@@ -158,7 +167,7 @@ test "a stage panics rather than touch bytes that aren't its own, or lose part o
     :same_twice,
   )
 
-  position = each_position()
+  (position, shares_reads) = (each_position(), each(false, true))
   sim.allow_panics(1)
-  expect tasks.isolated(() => commit(misuse, position)) fails tasks.StopReport { .. }
+  expect tasks.isolated(() => commit(misuse, position, shares_reads)) fails tasks.StopReport { .. }
 }

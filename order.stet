@@ -119,3 +119,18 @@ pub spec fn Order.has(self, a: Size, b: Size) -> Bool {
 
 // Whether step `a` always finishes a batch before step `b` starts on it.
 pub fn Order.is_before(self, a: Size, b: Size) -> Bool { a < b and @trails[b][a] }
+
+// Whether a step that may run side by side with this one reads a field.
+pub fn Order.is_read_beside(self, steps: [Access], step: Size, field: Size) -> Bool {
+  proved require @is_of(steps)
+  claim result == any other, access in steps {
+    other != step and not @has(other, step) and not @has(step, other) and access.reads.has(field)
+  }
+
+  for other, access in steps {
+    if other == step or @is_before(other, step) or @is_before(step, other) { continue }
+    if access.reads.has(field) { return true }
+  }
+
+  false
+}

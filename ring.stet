@@ -8,7 +8,7 @@
 part of stagering
 
 import tasks
-import ./batch { Loan }
+import ./batch { Loan, Needs }
 import ./crew { Crew, wake_each }
 import ./fields { Access, Declared }
 import ./pace { Pace }
@@ -69,6 +69,7 @@ pub port type Ring<S: Owned, Source: Owned = (), Sink: Owned = ()> {
   route: Route,
   schedule: Schedule,
   pages: Pages,
+  needs: List<Needs>,
   kits: List<Kit<S, Source, Sink>>,
   pace: Pace,
   crew: Crew = Crew.new(),
@@ -114,6 +115,7 @@ spec fn Ring.has_ended(self) -> Bool { @is_canceled or @schedule.is_over() }
 
 fn new_ring<S: Owned, Source: Owned, Sink: Owned>(
   take route: Route,
+  take needs: List<Needs>,
   names: [Text],
   take states: List<State<S, Source, Sink>>,
   options: Options,
@@ -129,6 +131,7 @@ fn new_ring<S: Owned, Source: Owned, Sink: Owned>(
     route,
     schedule,
     pages,
+    needs,
     kits,
     pace: Pace.new(names.size, options.batches),
     alarm: tasks.Notify.new(),
@@ -273,7 +276,7 @@ fn Ring.hand_out(edit self, step: Size, edit hands: Hands<S, Source, Sink>) -> J
   batch_size = @pages.batch_size
   edit page = @pages.page(place)
   if step == 0 { (page.first, page.size) = (@records_fed, batch_size) }
-  page.lend(@schedule.steps[step], edit hands.loan)
+  page.lend(@needs[step], edit hands.loan)
   swap(edit hands.state, edit @kits[step].state)
   job
 }
@@ -295,7 +298,7 @@ fn Ring.take_back(edit self, edit hands: Hands<S, Source, Sink>) {
   (place, size) = (@schedule.page_of(job), hands.loan.size())
   edit page = @pages.page(place)
   if job.step == 0 { page.size = size }
-  page.take_back(@schedule.steps[job.step], edit hands.loan)
+  page.take_back(@needs[job.step], edit hands.loan)
   swap(edit hands.state, edit @kits[job.step].state)
   @kits[job.step].busy += hands.now - done.start
   if done.start < @began { @began = done.start }

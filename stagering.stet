@@ -120,6 +120,21 @@ pub fn Plan.share_bytes(self, a: Field, b: Field) -> Bool {
 // How many bytes of the ring a record takes.
 pub fn Plan.slot_size(self) -> Size { @layout.widths.sum() }
 
+fn Plan.needs(self, step: Size) -> Needs {
+  var needs = Needs { sole: @steps[step].writes.map(field => @layout.column_of[field]) }
+  for field in @steps[step].reads {
+    edit columns = if @order.is_read_beside(@steps, step, field) {
+      needs.shared
+    } else {
+      needs.sole
+    }
+
+    columns.push(@layout.column_of[field])
+  }
+
+  needs
+}
+
 // Makes a ring for one run. `source` is the feed's state, and `sink` is the drain's.
 pub fn Plan.ring<S: Owned, Source: Owned, Sink: Owned>(
   take self,
@@ -139,12 +154,13 @@ pub fn Plan.ring<S: Owned, Source: Owned, Sink: Owned>(
   for stage in @graph.stages { names.push(stage.name) }
   names.push(fields.drain_name)
 
+  needs = List.filled_by(@steps.size, step => @needs(step))
   var states: List<State<S, Source, Sink>> = [:source(source)]
   for state in take @graph.states { states.push(:stage(state)) }
   states.push(:sink(sink))
 
   route = Route { declared: take @graph.declared, steps: take @steps, layout: take @layout }
-  new_ring(route, names, states, options)
+  new_ring(route, needs, names, states, options)
 }
 
 // Works on a ring until its feed has run dry and every record is drained. Call it on as many
