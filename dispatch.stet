@@ -11,6 +11,11 @@ const stall_time = 2ms
 // Whether any thread may have any ready job.
 fn Ring.is_eager(self) -> Bool { not @pace.is_light or @stalled is not none }
 
+// Whether the ring holds just one batch, and the pace wants no more.
+fn Ring.is_solo(self) -> Bool {
+  not @is_eager() and @pace.depth == 1 and @pages.in_use() == 1
+}
+
 // Whether a step is ready for the batch that a thread is carrying.
 spec fn Ring.is_ready_for(self, thread: Int, step: Size) -> Bool {
   step > 0
@@ -42,8 +47,11 @@ spec fn Ring.may_withhold_all(self) -> Bool {
   every step in 0..@kits.size { @may_withhold(step) }
 }
 
-// A thread that would be left idle looks for a stall first.
-fn Ring.find_step(edit self, thread: Size, now: MonotonicTime) -> Size? {
+// A thread usually goes straight on from its last job. One that would be left idle looks for a
+// stall first.
+fn Ring.find_step(edit self, thread: Size, last: Job?, now: MonotonicTime) -> Size? {
+  if last is some(job) and @schedule.is_next_ready(job) { return job.step + 1 }
+
   step = @step_for(thread)
   if step is not none or @is_eager() { return step }
 

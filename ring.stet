@@ -61,6 +61,7 @@ data Hands<S, Source, Sink> {
   done: Done? = none,
   bells: List<tasks.Notify> = [],  // Those of the threads that it has to wake.
   keeps_watch: Bool = false,       // Whether it has to come back unwoken, to look for a stall.
+  is_solo: Bool = false,           // Whether no other thread is working, or has to be woken.
 }
 
 // The records, the cursors and the stages' states. Make a locked port from it, and have each thread
@@ -218,7 +219,7 @@ internal fn Ring.trade(edit self, edit hands: Hands<S, Source, Sink>) -> Turn? {
     thread == hands.thread or @crew.remembers(thread, old @crew, hands.bells)
   }
 
-  was_eager = @is_eager()
+  (was_eager, last) = (@is_eager(), @crew.job_of(hands.thread))
   @take_back(edit hands)
   if @is_canceled { return :leave }
   if @schedule.is_over() {
@@ -230,8 +231,12 @@ internal fn Ring.trade(edit self, edit hands: Hands<S, Source, Sink>) -> Turn? {
   if was_eager and not @is_eager() { @crew.call_all(edit hands.bells) }
 
   var turn: Turn? = none
-  if @find_step(hands.thread, hands.now) is some(step) { turn = :work(@hand_out(step, edit hands)) }
-  @call_for_ready_jobs(edit hands.bells)
+  if @find_step(hands.thread, last, hands.now) is some(step) {
+    turn = :work(@hand_out(step, edit hands))
+  }
+
+  hands.is_solo = turn is not none and @is_solo() and hands.bells.is_empty()
+  if not hands.is_solo { @call_for_ready_jobs(edit hands.bells) }
 
   // This comes last, since a thread would miss a wake from itself.
   if turn is none {

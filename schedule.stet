@@ -101,6 +101,12 @@ pub fn Schedule.is_ready(self, step: Size) -> Bool {
   cursor.waits_for.all(earlier => @cursors[earlier].next > cursor.next)
 }
 
+// Whether the step after a job's is ready for the same batch.
+pub fn Schedule.is_next_ready(self, job: Job) -> Bool {
+  step = job.step + 1
+  step < @cursors.size and @cursors[step].next == job.batch and @is_ready(step)
+}
+
 pub fn Schedule.next_job(self, step: Size) -> Job { Job { batch: @cursors[step].next, step } }
 
 fn Schedule.is_wanted(self, job: Job) -> Bool {

@@ -10,6 +10,9 @@ const time_to_report = 1s
 // How often an idle thread of a light ring looks for a stall.
 const watch_interval = 5ms
 
+// How often a thread offers its other tasks a turn. That costs too much to do after every job.
+const yield_interval = 100us
+
 // Does jobs until the run is over. `perform` returns how many records its batch has, which is up to
 // the feed.
 //
@@ -26,14 +29,17 @@ fn do_jobs<S: Owned, Source: Owned, Sink: Owned, E>(
   wake_if_lost = alarm.wake_one_at_end()
   loan = Loan.new(route.declared.size, route.layout.widths.size)
   var hands = Hands<S, Source, Sink> { thread, loan, now: Clock.monotonic() }
-  var failure: (Job, E)? = none
+  var failure: (Job, E)? = none, next_yield = hands.now
   while wait_for_turn(ring, bell, alarm, edit hands) is :work(job) {
     if take work_on(route, job.step, edit hands, perform) is some(problem) {
       failure = (job, problem)
     }
 
-    // A job that was cut short may look finished, as when a feed's read gets nothing.
-    if not tasks.yield_now() { break }
+    if hands.now >= next_yield {
+      if not tasks.yield_now() { break }
+      hands.now = Clock.monotonic()
+      next_yield = hands.now + yield_interval
+    }
   }
 
   reached = leave_ring(ring, edit hands)
@@ -61,6 +67,7 @@ fn wait_for_turn<S: Owned, Source: Owned, Sink: Owned>(
   claim last next_turn returned some(result)
     or (result is :leave and next_turn never returned some(_))
 
+  // A job that was cut short may look finished, as when a feed's read gets nothing.
   while not tasks.is_canceled() {
     if next_turn(ring, edit hands) is some(turn) { return turn }
     if ring.has_lost_thread() {
@@ -102,7 +109,8 @@ fn work_on<S: Owned, Source: Owned, Sink: Owned, E>(
     and (done.outcome == :failed) == (do_job failed)
     and (done.outcome == :ran_dry) == (do_job returned 0)
 
-  start = Clock.monotonic()
+  // A solo thread's trade takes little longer than reading the clock again would.
+  start = if hands.is_solo { hands.now } else { Clock.monotonic() }
   edit state = hands.state else panic("a step has one job at a time")
   var failure: E? = none
   hands.loan.exchange(route.steps[step].writes, route.layout.column_of)
