@@ -3,7 +3,7 @@ import cores
 import sim
 import stagering { Graph, Options, Ring }
 import tasks
-import ./sketches { Mixer }
+import ./sketches { Example, Mixer, Sketch }
 import ./slow_clock { SlowClock }
 
 const tick = 100us
@@ -12,15 +12,24 @@ with Clock = SlowClock.new(tick)
 
 locked port Steps = Ring<Mixer>
 
-// A batch is one record, and `work` is given its number and the stage's position.
-fn run(threads: Size, input: Int, work: concurrent fn(Int, Size)) {
+// The steps are the feed and then the stages. A batch is one record.
+data Job { batch: Int, step: Size }
+
+fn run(threads: Size, input: Int, work: concurrent fn(Job)) {
   sim.set_max_delay(0ms)
   cores.each(
     threads,
     _ => stagering.serve(
       Steps,
-      feed: (edit _, edit writes) => if writes.first < input { 1 } else { 0 },
-      work: (edit stage, reads, edit _) => work(reads.first, stage.position),
+      feed: (edit _, edit writes) => {
+        if writes.first == input { return 0 }
+        work(Job { batch: writes.first, step: 0 })
+        1
+      },
+      work: (edit stage, reads, edit _) => work(Job {
+        batch: reads.first,
+        step: stage.position + 1,
+      }),
       drain: (edit _, _) => {},
     ),
   )
@@ -35,7 +44,67 @@ test "three side-by-side stages take as long as one of them" {
   var graph = Graph<Mixer>.new()
   for position in 0..3 { graph.stage("stage {position}", Mixer { position }) }
   with Steps = graph.plan().ring((), (), Options { batch_size: 1, batches }) {
-    run(4, 2000, (_, _) => spend(ticks))
+    run(4, 2000, job => if job.step > 0 { spend(ticks) })
     expect Steps.report().elapsed == tick * ticks * 2000
+  }
+}
+
+locked port Ends = EndTimes { note, time_of }
+
+type EndTimes { times: Map<Job, Int> = Map() }
+
+fn EndTimes.note(edit self, job: Job, time: Int) { @times[job] = time }
+
+fn EndTimes.time_of(self, job: Job) -> Int { @times.get(job) else panic("the job hasn't ended") }
+
+// When the last of the jobs that a stage's job waits for had ended.
+fn ready_time(example: Example, job: Job) -> Int {
+  var time = Ends.time_of(Job { ..job, batch: job.batch - 1 })
+  for step in 0..job.step {
+    if step == 0 or example.leads(step - 1, job.step - 1) {
+      time = max(time, Ends.time_of(Job { ..job, step }))
+    }
+  }
+
+  time
+}
+
+fn has_slow_neighbor(example: Example, ticks: [Ticks], stage: Size) -> Bool {
+  for other in 0..example.stages.size {
+    is_beside = other != stage and not example.leads(min(stage, other), max(stage, other))
+    if is_beside and ticks[other] > 0 { return true }
+  }
+
+  false
+}
+
+type Ticks = Int where 0 <= it <= 3
+type Batches = Size where 1 <= it <= 4
+type QuickBatches = Size where it <= 30
+
+test "once they've been timed, slow stages that are side by side never wait for a thread" (
+  sketch: Sketch,
+  ticks: [Ticks; 8],
+  quick: QuickBatches,
+  batches: Batches,
+) with Ends = EndTimes {} {
+  example = sketch.example()
+  with Steps = example.graph.plan().ring((), (), Options { batch_size: 1, batches }) {
+    simulate(only: [], () => run(example.stages.size + 1, quick + 40, job => {
+      // Only the feed takes any time on the first batches, and only the stages on the rest.
+      if job.step == 0 and job.batch < quick { spend(1) }
+      if job.step > 0 and job.batch >= quick {
+        stage = job.step - 1
+        if job.batch >= quick + 20
+            and ticks[stage] > 0
+            and has_slow_neighbor(example, ticks, stage) {
+          expect Sim.now() == ready_time(example, job)
+        }
+
+        spend(ticks[stage])
+      }
+
+      Ends.note(job, Sim.now())
+    }))
   }
 }
