@@ -46,8 +46,11 @@
 - Rule 6 doesn't hold if `serve` is called in a server's request, a pool task or `tasks.isolated`,
   and the ring was provided outside that. Stet's runtime then copies the columns and the states that
   a thread takes for itself, each time. The results are the same.
-- While a batch's stages take under a millisecond in all, one thread takes it through all of them,
-  and threads work side by side only on different batches. The ring then holds at most one batch
-  for each thread, and fewer if that's faster, unless a job has been running for 2 ms. That's a stall.
+- Stages that may run side by side, and that each take 100 microseconds or more on a batch, do so
+  when there are free threads. The ring goes by their mean times over the last few milliseconds.
+- While a batch takes under a millisecond in all, and no two stages take 75 microseconds, one thread
+  takes it through all of them, and threads work side by side only on different batches. The ring
+  then holds at most one batch for each thread, and fewer if that's faster, until a job stalls.
+- A job has stalled once it has run for 2 ms, even if its thread has only lost its core.
 - No stage may wait for another stage to make progress.
 - A report times the feed and the drain too, and a stage's time includes any waits inside it.

@@ -13,12 +13,29 @@ const review_interval = 1ms
 // A batch that takes this long is *heavy*: moving it between cores costs little beside its work.
 const heavy_batch: Micros = 1000.0
 
+// So is a batch with two stages that take this long, since they may need a thread each. That's
+// promised from 100 microseconds, and this leaves room for error in the timings.
+const slow_stage: Micros = 75.0
+
 // A trial comes after this many reviews. That doubles each time that one finds nothing better.
 const first_patience = 2
 const most_patience = 64
 
-// What a step had been busy for at the last review, and its time on a batch until then.
-data Meter { busy: Duration = 0s, last: Micros = F64.infinity(), usual: Micros = 0.0 }
+// How many batches a step has finished, and how long they took it.
+pub data Usage { batches: Size = 0, busy: Duration = 0s }
+
+// A step's usage when it was last timed, and its time on a batch until then.
+data Meter { usage: Usage = Usage {}, last: Micros = F64.infinity(), usual: Micros = 0.0 }
+
+fn Meter.update(edit self, usage: Usage) {
+  // A step that has been waiting for others hasn't become quick.
+  if usage.batches == @usage.batches { return }
+
+  last = F64((usage.busy - @usage.busy).micros()) / F64(usage.batches - @usage.batches)
+
+  // One slow timing may only mean that the thread lost its core for a while.
+  self = Meter { usage, last, usual: min(last, @last) }
+}
 
 // A trial tries another `depth` until the next review, and goes back unless that was faster.
 data Trial { former_depth: Size, time_to_beat: Micros }
@@ -35,13 +52,13 @@ pub type Pace {
   tries_deeper: Bool = false,
   patience: Size = first_patience,
   reviews_since_trial: Size = 0,
-}
+} where meters.size >= 2
   // Whatever the timings, an empty ring may be fed.
   claim @depth >= 1 and if @trial is some(trial) { trial.former_depth >= 1 }
 
 // Until they've been timed, batches count as heavy.
 pub fn Pace.new(steps: Size, pages: Size) -> Pace {
-  require pages >= 1
+  require steps >= 2, pages >= 1
 
   Pace { depth: pages, meters: List.filled(steps, Meter {}) }
 }
@@ -52,23 +69,18 @@ pub fn Pace.review(
   elapsed: Duration,
   batches: Size,
   most_depth: Size,
-  busy_of: fn(Int) -> Duration,
+  usage_of: fn(Size) -> Usage,
 ) {
   require most_depth >= 1
 
   if elapsed - @reviewed_at < review_interval { return }
 
+  for step, edit meter in @meters { meter.update(usage_of(step)) }
+  slow_stages = @meters[1..@meters.size - 1].count(meter => meter.usual >= slow_stage)
+  @is_light = slow_stages < 2 and @meters.sum(meter => meter.usual) < heavy_batch
+
   new_batches = F64(batches - replace(edit @reviewed_batches, batches))
-  for step, edit meter in @meters {
-    busy = busy_of(step)
-    last = F64((busy - meter.busy).micros()) / new_batches
-
-    // One slow timing may only mean that the thread lost its core for a while.
-    meter = Meter { busy, last, usual: min(last, meter.last) }
-  }
-
   batch_time = F64((elapsed - replace(edit @reviewed_at, elapsed)).micros()) / new_batches
-  @is_light = @meters.sum(meter => meter.usual) < heavy_batch
   @choose_depth(batch_time, most_depth)
 }
 

@@ -9,7 +9,7 @@ fn Run.go_on(edit self, micros: [Int], batch_micros: Int, threads: Size) {
   for step, time in micros { @busy[step] += 1us * time * 1000 }
   @elapsed += 1us * batch_micros * 1000
   @batches += 1000
-  @pace.review(@elapsed, @batches, threads, step => @busy[step])
+  @pace.review(@elapsed, @batches, threads, step => Usage { batches: @batches, busy: @busy[step] })
 }
 
 test "batches count as heavy until they've been timed" {
@@ -21,8 +21,28 @@ test "batches count as heavy until they've been timed" {
 
 test "a batch is heavy if its steps take a millisecond in all" {
   var run = new_run(6)
-  run.go_on([1, 1, 900, 900, 1, 0], 900, threads: 4)
+  run.go_on([900, 1, 1, 1, 1, 900], 900, threads: 4)
   expect not run.pace.is_light
+}
+
+test "so is one with two slow stages, but the feed and the drain don't count" {
+  (micros, is_light) = each(([0, 100, 100, 0], false), ([100, 100, 20, 100], true))
+  var run = new_run(4)
+  run.go_on(micros, 200, threads: 4)
+  expect run.pace.is_light == is_light
+}
+
+test "slow stages don't turn quick while the drain catches up with them" {
+  var pace = Pace.new(4, 64)
+  for drained in [10, 30, 50] {
+    pace.review(1ms * drained, Size(drained), 4, step => match step {
+      0 => Usage { batches: 64 }
+      3 => Usage { batches: Size(drained) }
+      else => Usage { batches: 64, busy: 100us * 64 }
+    })
+
+    expect not pace.is_light
+  }
 }
 
 test "batches turn heavy after two slow timings, and not after one" {

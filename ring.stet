@@ -11,7 +11,7 @@ import tasks
 import ./batch { Loan, Needs }
 import ./crew { Crew, wake_each }
 import ./fields { Access, Declared }
-import ./pace { Pace }
+import ./pace { Pace, Usage }
 import ./pages { Pages }
 import ./schedule { Job, Schedule, is_never_stuck, writers_work_alone }
 
@@ -321,6 +321,8 @@ fn Ring.take_back(edit self, edit hands: Hands<S, Source, Sink>) {
     @totals.batches += 1
     @pages.close(place)
     most_depth = min(@crew.size(), @schedule.pages)
-    @pace.review(@totals.elapsed, @totals.batches, most_depth, step => @kits[step].busy)
+    @pace.review(@totals.elapsed, @totals.batches, most_depth, step => {
+      Usage { batches: @schedule.next_job(step).batch, busy: @kits[step].busy }
+    })
   }
 }
