@@ -50,7 +50,8 @@
   when there are free threads. The ring goes by their mean times over the last few milliseconds.
 - While a batch takes under a millisecond in all, and no two stages take 75 microseconds, one thread
   takes it through all of them, and threads work side by side only on different batches. The ring
-  then holds at most one batch for each thread, and fewer if that's faster, until a job stalls.
+  then holds at most one batch for each thread, and fewer if that's faster, until a job stalls. But
+  stages of 15 microseconds are shared out too, if they and the threads both outnumber `batches`.
 - A job has stalled once it has run for 2 ms, even if its thread has only lost its core.
 - No stage may wait for another stage to make progress.
 - A report times the feed and the drain too, and a stage's time includes any waits inside it.

@@ -17,6 +17,9 @@ const heavy_batch: Micros = 1000.0
 // promised from 100 microseconds, and this leaves room for error in the timings.
 const slow_stage: Micros = 75.0
 
+// A stage that takes this long is worth passing to a thread that could have no batch of its own.
+const middling_stage: Micros = 15.0
+
 // A trial comes after this many reviews. That doubles each time that one finds nothing better.
 const first_patience = 2
 const most_patience = 64
@@ -44,6 +47,7 @@ data Trial { former_depth: Size, time_to_beat: Micros }
 pub type Pace {
   pub readonly is_light: Bool = false,
   pub readonly depth: Size,
+  pages: Size,
   meters: List<Meter>,
   reviewed_at: Duration = 0s,
   reviewed_batches: Size = 0,
@@ -52,7 +56,7 @@ pub type Pace {
   tries_deeper: Bool = false,
   patience: Size = first_patience,
   reviews_since_trial: Size = 0,
-} where meters.size >= 2
+} where pages >= 1, meters.size >= 2
   // Whatever the timings, an empty ring may be fed.
   claim @depth >= 1 and if @trial is some(trial) { trial.former_depth >= 1 }
 
@@ -60,7 +64,7 @@ pub type Pace {
 pub fn Pace.new(steps: Size, pages: Size) -> Pace {
   require steps >= 2, pages >= 1
 
-  Pace { depth: pages, meters: List.filled(steps, Meter {}) }
+  Pace { depth: pages, pages, meters: List.filled(steps, Meter {}) }
 }
 
 // Call this when a batch has been drained, with the run's totals so far.
@@ -68,20 +72,27 @@ pub fn Pace.review(
   edit self,
   elapsed: Duration,
   batches: Size,
-  most_depth: Size,
+  threads: Size,
   usage_of: fn(Size) -> Usage,
 ) {
-  require most_depth >= 1
+  require threads >= 1
 
   if elapsed - @reviewed_at < review_interval { return }
 
   for step, edit meter in @meters { meter.update(usage_of(step)) }
-  slow_stages = @meters[1..@meters.size - 1].count(meter => meter.usual >= slow_stage)
-  @is_light = slow_stages < 2 and @meters.sum(meter => meter.usual) < heavy_batch
+  is_cramped = @pages < threads and @pages < @stages_taking(middling_stage)
+  @is_light = @meters.sum(meter => meter.usual) < heavy_batch
+    and @stages_taking(slow_stage) < 2
+    and not is_cramped
 
   new_batches = F64(batches - replace(edit @reviewed_batches, batches))
   batch_time = F64((elapsed - replace(edit @reviewed_at, elapsed)).micros()) / new_batches
-  @choose_depth(batch_time, most_depth)
+  @choose_depth(batch_time, min(threads, @pages))
+}
+
+// This leaves out the feed and the drain, which are never side by side with another step.
+fn Pace.stages_taking(self, least: Micros) -> Int {
+  @meters[1..@meters.size - 1].count(meter => meter.usual >= least)
 }
 
 fn Pace.choose_depth(edit self, batch_time: Micros, most: Size) {

@@ -1,8 +1,8 @@
 // A run in which each step takes the same time on every batch.
 data Run { pace: Pace, busy: List<Duration>, elapsed: Duration = 0s, batches: Size = 0 }
 
-fn new_run(steps: Size) -> Run {
-  Run { pace: Pace.new(steps, 8), busy: List.filled(steps, 0s) }
+fn new_run(steps: Size, pages: Size = 8) -> Run {
+  Run { pace: Pace.new(steps, pages), busy: List.filled(steps, 0s) }
 }
 
 fn Run.go_on(edit self, micros: [Int], batch_micros: Int, threads: Size) {
@@ -29,6 +29,13 @@ test "so is one with two slow stages, but the feed and the drain don't count" {
   (micros, is_light) = each(([0, 100, 100, 0], false), ([100, 100, 20, 100], true))
   var run = new_run(4)
   run.go_on(micros, 200, threads: 4)
+  expect run.pace.is_light == is_light
+}
+
+test "middling stages are shared out only if there are too few batches for the threads" {
+  (micros, pages, is_light) = each((20, 1, false), (20, 2, false), (20, 3, true), (5, 1, true))
+  var run = new_run(5, pages)
+  run.go_on([0, micros, micros, micros, 0], 3 * micros, threads: 4)
   expect run.pace.is_light == is_light
 }
 

@@ -320,8 +320,7 @@ fn Ring.take_back(edit self, edit hands: Hands<S, Source, Sink>) {
     @totals.records += size
     @totals.batches += 1
     @pages.close(place)
-    most_depth = min(@crew.size(), @schedule.pages)
-    @pace.review(@totals.elapsed, @totals.batches, most_depth, step => {
+    @pace.review(@totals.elapsed, @totals.batches, @crew.size(), step => {
       Usage { batches: @schedule.next_job(step).batch, busy: @kits[step].busy }
     })
   }

@@ -152,7 +152,7 @@ test "a stage can't read a field that only its thread's last job declared" {
   }) fails tasks.StopReport { .. }
 }
 
-test "changes of pace never copy a page" {
+test "changes of pace never copy a page" with Clock = SlowClock.new(tick: 5us) {
   var graph = Graph<Int>.new()
   raw = graph.input("raw", 100_000)
   graph.stage("left", 0, reads: [raw])
@@ -165,8 +165,11 @@ test "changes of pace never copy a page" {
         3,
         _ => stagering.serve(
           Plain,
-          feed: (edit _, edit writes) => if writes.first < 1000 { 10 } else { 0 },
-          work: (edit _, _, edit _) => { _ = tasks.sleep(2ms) },
+          feed: (edit _, edit writes) => if writes.first < 3000 { 10 } else { 0 },
+          work: (edit _, reads, edit _) => {
+            is_light = reads.first % 1000 < 900
+            _ = tasks.sleep(if is_light { 2ms } else { 100ms })
+          },
           drain: (edit _, _) => {},
         ),
       )

@@ -132,9 +132,9 @@ test "so are they when the batches are light" (
   batch_size: Few,
   batches: Few,
   threads: Few,
-) with Clock = SlowClock.new(tick: 30us) {
+) with Clock = SlowClock.new(tick: each(5us, 30us)) {
   example = sketch.example()
   options = Options { batch_size, batches }
-  expect simulate(only: [], () => by_ring(example, 80, options, threads))
-    == by_plain_loop(example, 80)
+  expect simulate(only: [], () => by_ring(example, 160, options, threads))
+    == by_plain_loop(example, 160)
 }
