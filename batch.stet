@@ -51,6 +51,7 @@ spec fn Writes.is_same_but_for(self, field: Size, record: Int, former: Writes) -
 
 // A field of all the batch's records, one after another.
 pub inline fn Reads.column(self, field: Field) -> [u8] {
+  claim @records(field.number).suit(field)
   claim @records(field.number).size > 0 and result == @records(field.number).bytes
 
   @views.all(field)
@@ -58,6 +59,7 @@ pub inline fn Reads.column(self, field: Field) -> [u8] {
 
 // A field of one record.
 pub inline fn Reads.bytes(self, field: Field, record: Int) -> [u8] {
+  claim @records(field.number).suit(field)
   claim @records(field.number).has(record) and result == @records(field.number).at(record)
 
   @views.at(field, record)
@@ -65,6 +67,7 @@ pub inline fn Reads.bytes(self, field: Field, record: Int) -> [u8] {
 
 // A field of up to 8 bytes, as a little-endian number.
 pub inline fn Reads.number(self, field: Field, record: Int) -> u64 {
+  claim @records(field.number).suit(field)
   claim @records(field.number).holds(record, result)
 
   @views.number(field, record)
@@ -86,6 +89,7 @@ pub inline fn Writes.bytes(self, field: Field, record: Int) -> edit [u8] {
 
 // A field of up to 8 bytes, as a little-endian number.
 pub inline fn Writes.number(self, field: Field, record: Int) -> u64 {
+  claim @records(field.number).suit(field)
   claim @records(field.number).holds(record, result)
 
   if field.seat < near_count { return @near[field.seat].number(record) }
@@ -94,6 +98,7 @@ pub inline fn Writes.number(self, field: Field, record: Int) -> u64 {
 
 // Stores a little-endian number in a field of up to 8 bytes. It panics if the number doesn't fit.
 pub inline fn Writes.set_number(edit self, field: Field, record: Int, number: u64) {
+  claim @records(field.number).suit(field)
   claim @records(field.number).holds(record, number)
   claim @is_same_but_for(field.number, record, old self)
 
@@ -110,6 +115,8 @@ pub inline fn Writes.edit_two<E>(
   b: Field,
   change: fn(edit [u8], edit [u8]) fails E,
 ) fails E {
+  claim (old self).records(a.number).suit(a) and (old self).records(b.number).suit(b)
+
   var column = replace(edit @home(a.number), Column.empty())
   change(edit column.all(), edit @column(b)) catch problem {
     @home(a.number) = column

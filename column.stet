@@ -10,6 +10,9 @@ pub spec data Records { bytes: List<u8> = [], size: Int = 0, width: Int = 0 }
 
 pub spec fn Records.has(self, record: Int) -> Bool { 0 <= record < @size }
 
+// Whether these may be reached through a field, which may have come from another graph.
+pub spec fn Records.suit(self, field: Field) -> Bool { @width == field.width }
+
 pub spec fn Records.at(self, record: Int) -> [u8] {
   (start, end) = (record * @width, record * @width + @width)
   if 0 <= start <= end <= @bytes.size { @bytes[start..end] } else { [] }

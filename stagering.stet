@@ -108,6 +108,10 @@ pub fn Plan.are_side_by_side(self, a: Size, b: Size) -> Bool {
 
 // Whether two fields are kept in the same bytes.
 pub fn Plan.share_bytes(self, a: Field, b: Field) -> Bool {
+  claim every field in [a, b] {
+    field.number < @graph.declared.size and @graph.declared[field.number].width == field.width
+  }
+
   claim if result and a.number != b.number {
     @graph.declared[a.number].kind == :temporary
       and @graph.declared[b.number].kind == :temporary

@@ -29,6 +29,7 @@ pub proof fn readers_agree_with_writers(reads: Reads, writes: Writes, field: Fie
 
 // The bytes that are lent for one record are that record's, and no others.
 pub fn only_the_lent_bytes_change(edit writes: Writes, field: Field, record: Int, bytes: [u8]) {
+  claim writes.records(field.number).suit(field)
   claim writes.records(field.number).at(record) == bytes
   claim writes.is_same_but_for(field.number, record, old writes)
 
@@ -37,6 +38,7 @@ pub fn only_the_lent_bytes_change(edit writes: Writes, field: Field, record: Int
 
 // Likewise for a whole column.
 pub fn only_the_lent_column_changes(edit writes: Writes, field: Field, bytes: [u8]) {
+  claim writes.records(field.number).suit(field)
   claim writes.records(field.number).bytes == bytes
   claim writes.is_same_beside(field.number, old writes)
 

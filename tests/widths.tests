@@ -86,3 +86,26 @@ test "another graph's field of the same width stands for ours" {
     reads => { expect reads.number(ours.fields[0], 0) == 9 },
   )
 }
+
+// These are on both sides of the 31st field, past which fields are reached another way.
+type Position = Size where 29 <= it <= 33
+type Narrow = Int where 1 <= it <= 10
+
+test "a field can be reached just if our graph has one of its width in its position" (
+  position: Position,
+  our_width: Narrow?,
+  their_width: Narrow,
+) {
+  before = List.filled(position, their_width)
+  ours = inputs(if our_width is some(width) { before + [width] } else { before })
+  field = inputs(before + [their_width]).fields[position]
+  sim.allow_panics(Way.all.size)
+  for way in Way.all {
+    is_number = way is :store | :written_number | :read_number
+    if our_width == their_width and (their_width <= 8 or not is_number) {
+      expect reach(ours, field, way) succeeds
+    } else {
+      expect reach(ours, field, way) fails tasks.StopReport { .. }
+    }
+  }
+}
