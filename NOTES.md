@@ -6,9 +6,6 @@
   threads own different fields of the same records.
 - **May one stage run on several threads?** SPEC.md gives each stage one cursor, so no: a stage
   takes its batches one at a time and in order, and may keep state from one to the next.
-- **Should a field of another graph always be refused?** Here it can silently stand for this graph's
-  field in the same position (see below). A field could carry a mark of its graph, but just testing
-  its width at each access made bench/market 15% slower.
 - **Should `serve` fail on a ring whose run has failed already?** Here only one call fails, so a
   retry returns at once as if all were well, and only `collect` says otherwise. If later calls
   failed too, a thread that started late could hide the real failure.
@@ -29,12 +26,13 @@
 8. While a stage or the drain stalls and a thread is free, my feed is read until the ring is full,
    and never beyond that. Every stage that doesn't wait for the stalled one goes on too. That starts
    within about 10 ms, however quick the earlier batches were.
+9. No field's bytes are read or changed through a field of another width.
 
 ## Other rules
 - Stages that share no written field are in no order, and nor are their other effects, such as
   printing. To order two, have the first write a field that the second reads.
-- A field of another graph stands for this graph's field in the same position. `plan` refuses it
-  if there's none, or if their widths differ. `Reads`, `Writes` and `share_bytes` ignore its width.
+- A field of another graph stands for this graph's field in the same position. If there's none,
+  or if their widths differ, `plan` refuses it, and `Reads`, `Writes` and `share_bytes` panic.
 - A temporary takes over the whole of another's bytes. Two narrow ones never split a wide one.
 - The feed may fill only part of a batch. That batch goes round as it is, and the input goes on.
 - When a run fails, stages may already have worked on later batches.

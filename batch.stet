@@ -5,7 +5,7 @@
 
 part proofs/batch
 
-import ./column { Column, Records, Views }
+import ./column { Column, Records, Views, try_store }
 import ./fields { Field, near_count, seat_count }
 
 // A column changes hands for every job, and a Box is much quicker to move.
@@ -79,11 +79,19 @@ inline fn Writes.home(self, field: Size) -> edit Column {
 }
 
 // A field of all the batch's records, one after another, to be changed in place.
-pub fn Writes.column(self, field: Field) -> edit [u8] { @home(field.number).all() }
+pub fn Writes.column(self, field: Field) -> edit [u8] {
+  @home(field.number).check(field)
+  @home(field.number).all()
+}
 
 // A field of one record, to be changed in place.
 pub inline fn Writes.bytes(self, field: Field, record: Int) -> edit [u8] {
-  if field.seat < near_count { return @near[field.seat].at(record) }
+  if field.number < near_count {
+    @near[field.number].check(field)
+    return @near[field.number].at(record)
+  }
+
+  @far[field.number - near_count].check(field)
   @far[field.number - near_count].at(record)
 }
 
@@ -92,7 +100,12 @@ pub inline fn Writes.number(self, field: Field, record: Int) -> u64 {
   claim @records(field.number).suit(field)
   claim @records(field.number).holds(record, result)
 
-  if field.seat < near_count { return @near[field.seat].number(record) }
+  if field.number < near_count {
+    @near[field.number].check(field)
+    return @near[field.number].number(record)
+  }
+
+  @far[field.number - near_count].check(field)
   @far[field.number - near_count].number(record)
 }
 
@@ -102,9 +115,13 @@ pub inline fn Writes.set_number(edit self, field: Field, record: Int, number: u6
   claim @records(field.number).holds(record, number)
   claim @is_same_but_for(field.number, record, old self)
 
-  if @near[field.seat].try_store(record, number) { return }
-  if field.seat < near_count { return @near[field.seat].store_odd(record, number) }
+  if try_store(edit @near, field, record, number) { return }
+  if field.number < near_count {
+    @near[field.number].check(field)
+    return @near[field.number].store_odd(record, number)
+  }
 
+  @far[field.number - near_count].check(field)
   @far[field.number - near_count].set_number(record, number)
 }
 
@@ -117,6 +134,7 @@ pub inline fn Writes.edit_two<E>(
 ) fails E {
   claim (old self).records(a.number).suit(a) and (old self).records(b.number).suit(b)
 
+  @home(a.number).check(a)
   var column = replace(edit @home(a.number), Column.empty())
   change(edit column.all(), edit @column(b)) catch problem {
     @home(a.number) = column

@@ -3,7 +3,7 @@
 // A stage reaches its fields once for each record, so this is where a run's time goes. Each `where`
 // below lets the compiler drop every guard that would follow the test of a record's number.
 
-import ./fields { Field, near_count, seat_count }
+import ./fields { Field, fours_key, near_count, others_key, seat_count, twos_key }
 
 // What a column holds, by whichever path it's reached.
 pub spec data Records { bytes: List<u8> = [], size: Int = 0, width: Int = 0 }
@@ -100,22 +100,19 @@ pub fn Column.shorten(edit self, size: Size) {
   self = Column { bytes, shape: Shape.new(size, width) }
 }
 
-// A stage is given an empty column for each field that it doesn't write.
-inline fn Column.check_declared(self) {
-  if @shape.size == 0 { panic("this field isn't in the stage's writes") }
+// Panics unless a field may reach this column. A stage is given an empty one for each field that it
+// doesn't write.
+pub inline fn Column.check(self, field: Field) {
+  if @shape.width != field.width {
+    if @shape.width == 0 { panic("this field isn't in the stage's writes") }
+    fields.refuse_foreign()
+  }
 }
 
-pub inline fn Column.all(self) -> edit [u8] {
-  @check_declared()
-  @bytes[..]
-}
+pub inline fn Column.all(self) -> edit [u8] { @bytes[..] }
 
 pub inline fn Column.at(self, record: Int) -> edit [u8] {
-  if not (0 <= record < @shape.size) {
-    @check_declared()
-    panic("this record isn't in the batch")
-  }
-
+  if not (0 <= record < @shape.size) { panic("this record isn't in the batch") }
   @bytes.chunk(record, @shape.width)
 }
 
@@ -132,23 +129,31 @@ pub inline fn Column.set_number(edit self, record: Int, number: u64) {
   claim @records().holds(record, number)
     and @records().is_same_but_for(record, (old self).records())
 
-  if not @try_store(record, number) { @store_odd(record, number) }
+  if 0 <= record < @shape.eights { return @bytes.store_le64(8 * record, number) }
+  if 0 <= record < @shape.fours { return @bytes.store_le32(4 * record, u32(number)) }
+  if 0 <= record < @shape.twos { return @bytes.store_le16(2 * record, u16(number)) }
+  @store_odd(record, number)
 }
 
-// Returns false unless the record is here and its width is 8, 4 or 2.
-pub inline fn Column.try_store(edit self, record: Int, number: u64) -> Bool {
-  claim if result {
-    @records().holds(record, number) and @records().is_same_but_for(record, (old self).records())
-  } else {
-    self == old self
-  }
-
-  if 0 <= record < @shape.eights {
-    @bytes.store_le64(8 * record, number)
-  } else if 0 <= record < @shape.fours {
-    @bytes.store_le32(4 * record, u32(number))
-  } else if 0 <= record < @shape.twos {
-    @bytes.store_le16(2 * record, u16(number))
+// Returns false unless the record is here, and the field and its column both have 8, 4 or 2 bytes.
+pub inline fn try_store(
+  edit near: [Column; seat_count],
+  field: Field,
+  record: Int,
+  number: u64,
+) -> Bool {
+  if field.key < fours_key {
+    seat = field.key
+    if not (0 <= record < near[seat].shape.eights) { return false }
+    near[seat].bytes.store_le64(8 * record, number)
+  } else if field.key < twos_key {
+    seat = field.key - fours_key
+    if not (0 <= record < near[seat].shape.fours) { return false }
+    near[seat].bytes.store_le32(4 * record, u32(number))
+  } else if field.key < others_key {
+    seat = field.key - twos_key
+    if not (0 <= record < near[seat].shape.twos) { return false }
+    near[seat].bytes.store_le16(2 * record, u16(number))
   } else {
     return false
   }
@@ -226,45 +231,59 @@ pub inline fn Views.show(edit self, field: Size, column: read Column) {
 }
 
 pub inline fn Views.all(self, field: Field) -> [u8] {
-  if field.seat < near_count { return bytes_in(@near, field.seat) }
-  bytes_in(@far, field.number - near_count)
+  if field.seat < near_count { return bytes_in(@near, field.seat, field) }
+  bytes_in(@far, field.number - near_count, field)
 }
 
 pub inline fn Views.at(self, field: Field, record: Int) -> [u8] {
-  if 0 <= record < @near[field.seat].shape.size { return record_in(@near, field.seat, record) }
+  if 0 <= record < @near[field.seat].shape.size {
+    return record_in(@near, field.seat, field, record)
+  }
 
-  if field.seat < near_count { refuse_record(@near, field.seat) }
-  record_in(@far, field.number - near_count, record)
+  if field.number < near_count { refuse(@near, field.number, field) }
+  record_in(@far, field.number - near_count, field, record)
 }
 
 pub inline fn Views.number(self, field: Field, record: Int) -> u64 {
-  number_in(@near, field.seat, record, () => {
-    if field.seat < near_count { return load_odd(record_in(@near, field.seat, record)) }
+  if field.key < fours_key {
+    seat = field.key
+    if 0 <= record < @near[seat].shape.eights { return @near[seat].bytes.load_le64(8 * record) }
+  } else if field.key < twos_key {
+    seat = field.key - fours_key
+    if 0 <= record < @near[seat].shape.fours { return @near[seat].bytes.load_le32(4 * record) }
+  } else if field.key < others_key {
+    seat = field.key - twos_key
+    if 0 <= record < @near[seat].shape.twos { return @near[seat].bytes.load_le16(2 * record) }
+  }
 
-    at = field.number - near_count
-    number_in(@far, at, record, () => load_odd(record_in(@far, at, record)))
-  })
+  if field.number < near_count {
+    return load_odd(record_in(@near, field.number, field, record))
+  }
+
+  number_in(@far, field.number - near_count, field, record)
 }
 
 // These aren't View's methods, since a call of one would load the whole View.
-inline fn bytes_in(views: [View], at: Size) -> [u8] {
-  if views[at].shape.size == 0 { refuse_record(views, at) }
+inline fn bytes_in(views: [View], at: Size, field: Field) -> [u8] {
+  if views[at].shape.size == 0 or views[at].shape.width != field.width { refuse(views, at, field) }
   views[at].bytes
 }
 
-inline fn record_in(views: [View], at: Size, record: Int) -> [u8] {
-  if not (0 <= record < views[at].shape.size) { refuse_record(views, at) }
-  views[at].bytes.chunk(record, views[at].shape.width)
+inline fn record_in(views: [View], at: Size, field: Field, record: Int) -> [u8] {
+  if not (0 <= record < views[at].shape.size) { refuse(views, at, field) }
+  bytes_in(views, at, field).chunk(record, views[at].shape.width)
 }
 
-inline fn number_in(views: [View], at: Size, record: Int, otherwise: fn() -> u64) -> u64 {
-  if 0 <= record < views[at].shape.eights { return views[at].bytes.load_le64(8 * record) }
-  if 0 <= record < views[at].shape.fours { return views[at].bytes.load_le32(4 * record) }
-  if 0 <= record < views[at].shape.twos { return views[at].bytes.load_le16(2 * record) }
-  otherwise()
+inline fn number_in(views: [View], at: Size, field: Field, record: Int) -> u64 {
+  bytes = bytes_in(views, at, field)
+  if 0 <= record < views[at].shape.eights { return bytes.load_le64(8 * record) }
+  if 0 <= record < views[at].shape.fours { return bytes.load_le32(4 * record) }
+  if 0 <= record < views[at].shape.twos { return bytes.load_le16(2 * record) }
+  load_odd(record_in(views, at, field, record))
 }
 
-inline fn refuse_record(views: [View], at: Size) -> never {
-  if views[at].shape.size > 0 { panic("this record isn't in the batch") }
+inline fn refuse(views: [View], at: Size, field: Field) -> never {
+  if views[at].shape.width == field.width { panic("this record isn't in the batch") }
+  if views[at].shape.width > 0 { fields.refuse_foreign() }
   panic("this field isn't in the stage's reads, or it's in its writes and has to be read there")
 }

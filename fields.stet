@@ -10,13 +10,27 @@ pub const near_count = 31
 pub const seat_count = near_count + 1
 type Seat = Size where it < seat_count
 
+// A field's *key* is its seat, plus one of these for its width. So a loop over numbers needs only
+// one value for each field, and not two, which would crowd the processor's registers.
+pub const fours_key = seat_count
+pub const twos_key = 2 * seat_count
+pub const others_key = 3 * seat_count
+
+table first_key(width: Int) -> Size {
+  8    => 0
+  4    => fours_key
+  2    => twos_key
+  else => others_key
+}
+
 // Names one field of every record. Use it only with the graph that it came from.
 pub type Field {
   internal readonly number: Size,
   internal readonly seat: Seat,
+  internal readonly key: Size,
   pub readonly width: Width,
 }
-  claim @seat == min(@number, near_count)
+  claim @seat == min(@number, near_count) and @key == first_key(@width) + @seat
 
 // The feed writes the inputs, and the drain reads everything but the temporaries.
 pub type Kind = input | output | temporary
@@ -29,7 +43,8 @@ pub fn add(edit fields: List<Declared>, name: Str, kind: Kind, width: Width) -> 
 
   number = fields.size
   fields.push(Declared { name, kind, width })
-  Field { number, seat: min(number, near_count), width }
+  seat = min(number, near_count)
+  Field { number, seat, key: first_key(width) + seat, width }
 }
 
 // What a step uses, by number. It may also read what it writes.
@@ -132,9 +147,11 @@ pub fn check(fields: [Declared], stages: [Stage]) fails Problem {
   if is_written.find(false) is some(number) { fail :never_written(fields[number].name) }
 }
 
-fn is_declared(fields: [Declared], field: Field) -> Bool {
+pub fn is_declared(fields: [Declared], field: Field) -> Bool {
   field.number < fields.size and fields[field.number].width == field.width
 }
+
+pub inline fn refuse_foreign() -> never { panic("this field belongs to another graph") }
 
 pub spec fn has_no_repeats(numbers: [Size]) -> Bool {
   every i in 0..numbers.size, j in 0..i { numbers[i] != numbers[j] }

@@ -118,6 +118,10 @@ pub fn Plan.share_bytes(self, a: Field, b: Field) -> Bool {
       and (ends_before(@steps, a.number, b.number) or ends_before(@steps, b.number, a.number))
   }
 
+  if not (fields.is_declared(@graph.declared, a) and fields.is_declared(@graph.declared, b)) {
+    fields.refuse_foreign()
+  }
+
   @layout.column_of[a.number] == @layout.column_of[b.number]
 }
 
