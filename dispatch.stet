@@ -43,6 +43,10 @@ spec fn Ring.may_withhold(self, step: Size) -> Bool {
   any thread in 0..@crew.size() { @is_ready_for(thread, step) }
 }
 
+spec fn Ring.is_all_taken(self) -> Bool {
+  every step in 0..@kits.size { not @schedule.may_start(step) }
+}
+
 spec fn Ring.may_withhold_all(self) -> Bool {
   every step in 0..@kits.size { @may_withhold(step) }
 }
@@ -50,6 +54,16 @@ spec fn Ring.may_withhold_all(self) -> Bool {
 // A thread usually goes straight on from its last job. One that would be left idle looks for a
 // stall first.
 fn Ring.find_step(edit self, thread: Size, last: Job?, now: MonotonicTime) -> Size? {
+  claim identical(self, Ring { ..old self, stalled: @stalled })
+  claim @is_eager() or not (old self).is_eager()
+  claim if result is some(step) {
+    @schedule.may_start(step)
+  } else {
+    @may_withhold_all()
+      and not @has_job_for(thread)
+      and if @is_eager() { @is_all_taken() } else { not @crew.has_worked_since(now - stall_time) }
+  }
+
   if last is some(job) and @schedule.is_next_ready(job) { return job.step + 1 }
 
   step = @step_for(thread)
@@ -66,7 +80,7 @@ fn Ring.step_for(self, thread: Size) -> Size? {
   claim if result is some(step) {
     @schedule.may_start(step)
   } else {
-    @may_withhold_all() and not @has_job_for(thread)
+    @may_withhold_all() and not @has_job_for(thread) and (@is_all_taken() or not @is_eager())
   }
 
   // The feed may wait for long, so it's never put ahead of a job that this thread should do.
@@ -79,7 +93,9 @@ fn Ring.step_for(self, thread: Size) -> Size? {
     invariant if latest is some(found) { @schedule.may_start(found) and step <= found }
     invariant every seen in step..@kits.size {
       (latest is some(found) and seen <= found)
-        or (@may_withhold(seen) and not @is_ready_for(thread, seen))
+        or (@may_withhold(seen)
+          and not @is_ready_for(thread, seen)
+          and not (@is_eager() and @schedule.may_start(seen)))
     }
 
     if not @schedule.is_ready(step) { continue }
@@ -119,11 +135,17 @@ fn Ring.call_for_ready_jobs(edit self, edit bells: List<tasks.Notify>) {
   claim identical(self, Ring { ..old self, crew: @crew }) and @crew.has_only_called(old @crew)
   claim every thread in 0..@crew.size() { not (@has_job_for(thread) and @crew.waits(thread)) }
   claim every thread in 0..@crew.size() { @crew.remembers(thread, old @crew, bells) }
+  claim every bell in old bells { bells.has(bell) }
+  claim if @is_eager() and @crew.has_idle() and bells.is_empty() { @is_all_taken() }
 
   for step in reverse 0..@kits.size {
     invariant identical(self, Ring { ..old self, crew: @crew }) and @crew.has_only_called(old @crew)
     invariant every thread in 0..@crew.size(), seen in step..@kits.size {
       not (@is_ready_for(thread, seen) and @crew.waits(thread))
+    }
+
+    invariant if @is_eager() and @crew.has_idle() and bells.is_empty() {
+      every seen in step..@kits.size { not @schedule.may_start(seen) }
     }
 
     if not @crew.has_idle() { return }

@@ -199,14 +199,20 @@ internal fn Ring.trade(edit self, edit hands: Hands<S, Source, Sink>) -> Turn? {
   }
 
   // Any job may stall, so a thread is never left to wait for a wake while there's one for it to do.
-  claim if result is none and not hands.keeps_watch {
-    @is_eager() and every step in 0..@kits.size { not @schedule.may_start(step) }
-  }
+  claim if result is none and not hands.keeps_watch { @is_eager() and @is_all_taken() }
 
   // Such a thread is woken before the ring keeps any job from it again.
   claim if (old self).is_eager() and not @is_eager() {
     @is_canceled
       or every thread in 0..@crew.size() { thread == hands.thread or not @crew.waits(thread) }
+  }
+
+  // Once a job has run for 2 ms, a thread is only turned away if no other job can start.
+  claim if result is none and @crew.has_worked_since(hands.now - 2ms) { @is_all_taken() }
+
+  // An eager ring calls a waiting thread whenever it has a job left over.
+  claim if result is some(:work(_)) and @is_eager() and @crew.has_idle() {
+    @is_all_taken() or not hands.bells.is_empty()
   }
 
   // A thread that comes for a job that was kept for it isn't sent away.
@@ -266,6 +272,7 @@ internal fn Ring.leave(edit self, edit hands: Hands<S, Source, Sink>) -> Job? us
 fn Ring.hand_out(edit self, step: Size, edit hands: Hands<S, Source, Sink>) -> Job {
   proved require @schedule.may_start(step), not @crew.works(hands.thread)
   claim hands.thread == old hands.thread and @crew.works_on(hands.thread, result)
+  claim identical(hands.bells, old hands.bells) and @is_eager() == (old self).is_eager()
   claim @crew.is_same_beside(hands.thread, old @crew)
 
   job = @schedule.start(step)
