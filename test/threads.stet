@@ -2,9 +2,10 @@
 import cores
 import random
 import stagering { Field, Graph, Options, Reads, Ring, Writes }
+import tasks
 
 // A stage folds what it reads into its memory, and adds that to the field that it writes.
-data Stage { reads: List<Size>, writes: Size, memory: u64 = 1 }
+data Stage { reads: List<Size>, writes: Size, memory: u64 = 1, stalls_at: Size? = none }
 
 // The first field is the input, and the last is the output. The others are temporaries.
 data Chain { field_count: Size, stages: List<Stage> }
@@ -29,6 +30,15 @@ fn main() {
     for threads in [1, 2, 4, 9] {
       options = Options { batch_size: Size(batch_size) }
       compare(random_chain(edit rng, 12), 2_000_003, options, threads)
+    }
+  }
+
+  // In these, a stage stalls now and then.
+  for batches in [3, 64] {
+    for threads in [2, 4, 9] {
+      var chain = random_chain(edit rng, 6)
+      for edit stage in chain.stages { stage.stalls_at = Size(16 * rng.below(5000)) }
+      compare(chain, 80_000, Options { batch_size: 16, batches: Size(batches) }, threads)
     }
   }
 
@@ -113,6 +123,7 @@ fn by_ring(chain: Chain, records: Size, options: Options, threads: Int) -> Outco
 }
 
 fn work(fields: [Field], edit stage: Stage, reads: Reads, edit writes: Writes) {
+  if stage.stalls_at == reads.first { _ = tasks.sleep(15ms) }
   written = fields[stage.writes]
   for i in 0..reads.size {
     before = writes.number(written, i)

@@ -61,6 +61,7 @@ test "a run fails where a plain loop over the batches would, and doesn't wait fo
   var failure: Broken? = none
   simulate(only: [], () => run(broken, threads) catch Broken(it) { failure = it })
   expect failure == first
+  expect run(broken, 1) succeeds  // A ring runs only once.
   expect Drained.all() == List.filled_by(first.batch, batch => batch)
   expect Clock.monotonic() - start < 1h
   expect Steps.collect() fails Unfinished {}

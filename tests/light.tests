@@ -24,21 +24,22 @@ fn ring() -> Ring<(Int, Int), Int, Int> {
 // A job takes 50 us by the clock, and then whatever `extra` does, given its batch and step.
 fn run<E: Copy>(threads: Size, batches: Int, extra: concurrent fn(Int, Int) fails E) {
   sim.set_max_delay(0ms)
-  cores.each(
-    threads,
-    _ => stagering.serve(
-      Steps,
-      feed: (edit count, edit writes) => {
-        if writes.first == batches { return 0 }
-        do_job(edit count, writes.first, () => extra(writes.first, 0))
-        1
-      },
-      work: (edit stage, reads, edit _) => {
-        step = stage.0
-        do_job(edit stage.1, reads.first, () => extra(reads.first, step))
-      },
-      drain: (edit count, reads) => do_job(edit count, reads.first, () => extra(reads.first, 4)),
-    ),
+  cores.each(threads, _ => serve(batches, extra))
+}
+
+fn serve<E: Copy>(batches: Int, extra: concurrent fn(Int, Int) fails E) {
+  stagering.serve(
+    Steps,
+    feed: (edit count, edit writes) => {
+      if writes.first == batches { return 0 }
+      do_job(edit count, writes.first, () => extra(writes.first, 0))
+      1
+    },
+    work: (edit stage, reads, edit _) => {
+      step = stage.0
+      do_job(edit stage.1, reads.first, () => extra(reads.first, step))
+    },
+    drain: (edit count, reads) => do_job(edit count, reads.first, () => extra(reads.first, 4)),
   )
 }
 
@@ -125,6 +126,22 @@ test "no job starts once its thread is past its deadline" with Steps = ring() {
   limit = 401ms + 2ms * each(0..4)
   expect tasks.within(limit, () => run(1, 100, (_, _) => {})) fails Canceled {}
   expect Steps.report().batches == 40
+}
+
+test "a panic that the program contains cancels the threads that keep watch" with Steps = ring() {
+  buggy = each(0..=4)
+  sim.allow_panics(1)
+  were_canceled = tasks.map_index(3, _ => {
+    tasks.isolated(() => serve(50, (batch, step) => {
+      if batch == 40 and step == buggy { panic("a bug") }
+    })) catch problem {
+      return problem is Canceled {}
+    }
+
+    false
+  })
+
+  expect were_canceled.count(it => it) == 2
 }
 
 locked port Plain = Ring<Int>

@@ -122,3 +122,19 @@ test "so they have if the free thread only comes once the stall has begun" (
     expect Progress.finished().all(count => count == 105)
   }
 }
+
+test "idle threads stop keeping watch while the feed is quiet, and begin again afterward" (
+  sketch: Sketch,
+  only: Stall,
+  threads: Threads,
+) {
+  sim.set_max_delay(0ms)
+  example = sketch.example()
+  with Steps = ring(example, 8), Progress = Tally.new(example) {
+    cores.each(threads, _ => serve(example, 105, job => {
+      // The test would run out of time if any thread were to poll through this.
+      if job == Job { batch: 80, step: 0 } { _ = tasks.sleep(1000h) }
+      if job == only.job(example) { stall(example, job, job.batch + 8) }
+    }))
+  }
+}
