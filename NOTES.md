@@ -45,7 +45,8 @@
   and the ring was provided outside that. Stet's runtime then copies the columns and the states that
   a thread takes for itself, each time. The results are the same.
 - Stages that may run side by side, and that each take 100 microseconds or more on a batch, do so
-  when there are free threads. The ring goes by their mean times over the last few milliseconds.
+  when there are free threads. The ring goes by their mean times, and takes about 2 ms to notice
+  that those have changed.
 - While a batch takes under a millisecond in all, and no two stages take 75 microseconds, one thread
   takes it through all of them, and threads work side by side only on different batches. The ring
   then holds at most one batch for each thread, and fewer if that's faster, until a job stalls. But

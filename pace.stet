@@ -90,9 +90,10 @@ pub fn Pace.review(
   @choose_depth(batch_time, min(threads, @pages))
 }
 
-// This leaves out the feed and the drain, which are never side by side with another step.
+// This leaves out the feed and the drain, which are never side by side with another step. One
+// timing will do, since several stages seldom look slow by chance.
 fn Pace.stages_taking(self, least: Micros) -> Int {
-  @meters[1..@meters.size - 1].count(meter => meter.usual >= least)
+  @meters[1..@meters.size - 1].count(meter => meter.last >= least)
 }
 
 fn Pace.choose_depth(edit self, batch_time: Micros, most: Size) {

@@ -60,6 +60,14 @@ test "batches turn heavy after two slow timings, and not after one" {
   }
 }
 
+test "two stages that turn slow together need only one timing" {
+  var run = new_run(4)
+  for (micros, is_light) in [(70, true), (100, false), (1, true)] {
+    run.go_on([0, micros, micros, 0], 2 * micros, threads: 3)
+    expect run.pace.is_light == is_light
+  }
+}
+
 test "a run spends nearly all of its time at the fastest depth, even if that changes" {
   var run = new_run(2)
   for best in [each(1, 2, 4), each(1, 2, 4)] {

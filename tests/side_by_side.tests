@@ -3,7 +3,7 @@ import cores
 import sim
 import stagering { Graph, Options, Ring }
 import tasks
-import ./sketches { Example, Mixer, Sketch }
+import ./sketches { Example, FieldSketch, Mixer, Sketch, StageSketch }
 import ./slow_clock { SlowClock }
 
 const tick = 100us
@@ -87,9 +87,23 @@ test "once they've been timed, slow stages that are side by side never wait for 
   ticks: [Ticks; 8],
   quick: QuickBatches,
   batches: Batches,
-) with Ends = EndTimes {} {
-  example = sketch.example()
-  with Steps = example.graph.plan().ring((), (), Options { batch_size: 1, batches }) {
+) {
+  expect_no_waits(sketch.example(), ticks, quick, batches)
+}
+
+test "nor do they if a few quick batches make their first timing just too short" {
+  sketch = Sketch {
+    fields: [FieldSketch { kind: :input, width: 1 }; 8],
+    stages: List.filled(2, StageSketch { reads: [], writes: [] }),
+    padding: :all_near,
+  }
+
+  expect_no_waits(sketch.example(), [1, 1], quick: 3, batches: 2)
+}
+
+fn expect_no_waits(example: Example, ticks: [Ticks], quick: Size, batches: Size) {
+  ring = example.graph.plan().ring((), (), Options { batch_size: 1, batches })
+  with Steps = take ring, Ends = EndTimes {} {
     simulate(only: [], () => run(example.stages.size + 1, quick + 40, job => {
       // Only the feed takes any time on the first batches, and only the stages on the rest.
       if job.step == 0 and job.batch < quick { spend(1) }
