@@ -5,7 +5,7 @@
 
 part proofs/batch
 
-import ./column { Column, Records, Views, try_store }
+import ./column { Column, Records, Views, load_near, store_near }
 import ./fields { Field, near_count, seat_count }
 
 // A column changes hands for every job, and a Box is much quicker to move.
@@ -100,13 +100,15 @@ pub inline fn Writes.number(self, field: Field, record: Int) -> u64 {
   claim @records(field.number).suit(field)
   claim @records(field.number).holds(record, result)
 
-  if field.number < near_count {
-    @near[field.number].check(field)
-    return @near[field.number].number(record)
-  }
+  load_near(@near, field, record, () => {
+    if field.number < near_count {
+      @near[field.number].check(field)
+      return @near[field.number].number(record)
+    }
 
-  @far[field.number - near_count].check(field)
-  @far[field.number - near_count].number(record)
+    @far[field.number - near_count].check(field)
+    @far[field.number - near_count].number(record)
+  })
 }
 
 // Stores a little-endian number in a field of up to 8 bytes. It panics if the number doesn't fit.
@@ -115,7 +117,7 @@ pub inline fn Writes.set_number(edit self, field: Field, record: Int, number: u6
   claim @records(field.number).holds(record, number)
   claim @is_same_but_for(field.number, record, old self)
 
-  if try_store(edit @near, field, record, number) { return }
+  if store_near(edit @near, field, record, number) { return }
   if field.number < near_count {
     @near[field.number].check(field)
     return @near[field.number].store_odd(record, number)

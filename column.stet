@@ -135,13 +135,42 @@ pub inline fn Column.set_number(edit self, record: Int, number: u64) {
   @store_odd(record, number)
 }
 
-// Returns false unless the record is here, and the field and its column both have 8, 4 or 2 bytes.
-pub inline fn try_store(
+// Calls `otherwise` unless the record is here, and the field and its column both have 8, 4 or 2
+// bytes.
+pub inline fn load_near(
+  near: [Column; seat_count],
+  field: Field,
+  record: Int,
+  otherwise: fn() -> u64,
+) -> u64 {
+  if field.key < fours_key {
+    seat = field.key
+    if 0 <= record < near[seat].shape.eights { return near[seat].bytes.load_le64(8 * record) }
+  } else if field.key < twos_key {
+    seat = field.key - fours_key
+    if 0 <= record < near[seat].shape.fours { return near[seat].bytes.load_le32(4 * record) }
+  } else if field.key < others_key {
+    seat = field.key - twos_key
+    if 0 <= record < near[seat].shape.twos { return near[seat].bytes.load_le16(2 * record) }
+  }
+
+  otherwise()
+}
+
+// Returns false in the same cases.
+pub inline fn store_near(
   edit near: [Column; seat_count],
   field: Field,
   record: Int,
   number: u64,
 ) -> Bool {
+  claim if result {
+    near[field.seat].records().holds(record, number)
+      and near[field.seat].records().is_same_but_for(record, (old near)[field.seat].records())
+  } else {
+    near == old near
+  }
+
   if field.key < fours_key {
     seat = field.key
     if not (0 <= record < near[seat].shape.eights) { return false }
