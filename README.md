@@ -53,7 +53,8 @@ fn main() {
 ```
 
 - **Fields.** The feed fills in each `input`, the drain sees those and each `output`, and only
-  stages see a `temporary`. A field's bytes are 0 until they're written.
+  stages see a `temporary`. A field's bytes are 0 until they're written. Use a field only with its own
+  graph: **another graph's field silently stands for yours if both its position and width match.**
 - **Stages** are declared in the order that a plain loop would run them. Each gets the batches in
   order and one at a time, so it can keep state in its case, as `discount(given: u64)` does in the
   demo. A field that's changed in place goes in both lists, and is reached through `writes`.
@@ -64,6 +65,8 @@ fn main() {
   for the whole batch, which is the fastest. `Writes.edit_two` lends two columns at once.
 - **`ring`** also takes `Options { batch_size: 4096, batches: 8 }`, which set its size.
   Its memory is taken a batch at a time, as it's needed, but for some 50 bytes a batch at the start.
+- **Stalls.** If a stage or the drain stalls, free threads go on with the feed and with every stage
+  that doesn't wait for it, until the ring holds `batches` batches. They start within about 10 ms.
 - **Failures.** The feed, a stage or the drain may fail. The earlier batches are still drained, and
   the later ones aren't. Then one of the calls of `serve` fails with the first stage's failure in
   the first batch that has one. The others return as usual, and so does a later call, since a ring
@@ -76,14 +79,16 @@ demo/main.stet prices a million orders in five stages, and prints a whole report
 ## Speed
 bench/market passes 64-byte messages through six light stages, which reach their fields a record at
 a time as the example above does. bench/main.stet times three stages that take whole columns. On
-four cores they gave these nanoseconds a record, in at most 3.5 MB of memory:
+four cores they gave these nanoseconds a record, in about 4 MB of memory:
 
 | Load | 1 thread | 2 threads | 4 threads |
 |-|-|-|-|
-| The market, with the default options | 12 | 6.6 | 3.7 |
-| The market, in batches of 256 | 14 | 9 to 14 | 9 to 14 |
-| Three stages of 1 multiplication (a plain loop takes 1.1) | 3.5 | 2.2 | 2.0 |
-| Three stages of 16 multiplications (a plain loop takes 16) | 24 | 13 | 11 |
+| The market, with the default options | 12.0 | 6.9 | 4.0 |
+| The same, if fields' widths weren't checked | 11.1 | 6.6 | 3.8 |
+| The market, in batches of 256 | 16.5 | 13 to 17 | 17.5 |
+| The same, if fields' widths weren't checked | 15.1 | 13 to 16 | 16 |
+| Three stages of 1 multiplication (a plain loop takes 1.2) | 3.2 | 2.0 | 1.6 |
+| Three stages of 16 multiplications (a plain loop takes 17) | 25 | 13 | 10 |
 
     stet build bench/market/main.stet -o tmp/market && tmp/market 300000000 4096 4
 
@@ -91,12 +96,19 @@ four cores they gave these nanoseconds a record, in at most 3.5 MB of memory:
 - Keep batches large. Passing a stage to another core can take a few microseconds, so small batches
   gain only from cores that share a cache. The ring times itself as it runs, and leaves idle any
   threads that would slow it down.
+- Side-by-side stages that take 100 microseconds a batch get a thread each. In bench/side_by_side,
+  three of them finish 2,000 batches in 210 ms, or in 615 ms if they take 300 microseconds.
+- Threads that are left idle look for a stall every 5 ms, so don't start many more than can help.
+  They stop looking while the feed is quiet.
 - A stage has one thread at a time, so split the slowest to go faster.
+- Checking a field's width costs the market about 8%, and up to 35% in a loop that does nothing but
+  reach fields. A `column` is checked only once.
 - Numbers of 8, 4 or 2 bytes are the quickest to reach. A field past a graph's 31st takes over
   twice as long a record, so declare the busiest first, or take it as a `column`.
 - A whole batch's inputs are wiped before each call of the feed. If it only brings a few records at
   a time, make `batch_size` small too.
-- The ring's own time on a batch grows with the square of the number of stages, to 2 ms for 1,000.
+- The ring's own time on a batch grows with the square of the number of stages, to as much as
+  2 ms for 1,000.
 - In a server's request or an isolated task, only serve a ring that was provided inside it.
   Otherwise Stet copies fields and states for each job, so a sink that grows takes quadratic time.
 
@@ -122,6 +134,11 @@ whatever order threads come to the ring, and whatever the timings:
 - A thread is only told to wait while another is working, or is on its way to a job that it won't be
   refused. Each thread that the ring stops counting as waiting is listed to be woken, and all of
   them are when the run ends.
+- Once a job has run for 2 ms, a thread that asks for work gets some if any job can start. A thread
+  is only told to wait without a timer if none can, and is listed to be woken before the ring holds
+  jobs back again.
+- While the ring knows of a stall or counts its batches as slow, a thread that takes one job and
+  leaves another has a waiting thread listed to be woken, if there is one.
 - A run is only over once every job before the end of the input or the first failure is finished.
   A thread that leaves before then cancels the ring. Once a run is over, nothing can cancel it.
 - `serve` only succeeds if the run is over, and `collect` only if, besides, no job has failed.
@@ -130,6 +147,8 @@ whatever order threads come to the ring, and whatever the timings:
 - A number reads back as it was stored, and `Reads` and `Writes` give the same number for the same
   bytes. Storing a number, or changing a record's `bytes`, leaves other records and fields alone.
 - `Reads` shows a stage just the fields that it only reads, each from its own column.
+- `Reads` and `Writes` only reach a column through a field of that column's width, and `share_bytes`
+  only answers for fields whose widths and positions the graph has.
 
 **The report.** The stage that it calls slowest has the longest of its timings, and a ring starts
 with a different name for each of those.
@@ -138,9 +157,9 @@ with a different name for each of those.
 Each proof is about a call that returns, either under the ring's lock or on one thread. That a valid
 call doesn't panic is only tested, and so is the code between the proved parts:
 - moving a batch's columns and a stage's state to a thread and back, wiping a field before its first
-  write, shortening a batch, and `edit_two`
+  write, which also gives its column the declared width, shortening a batch, and `edit_two`
 - passing each job to the right one of `feed`, `work` and `drain`
-- the lock, and getting a wake from that list to the thread that waits for it
+- the lock, the timer, and getting a wake from that list to the thread that waits for it
 - noticing that a panic has stopped a thread, which the proofs count as still working.
 
 So a whole run is only tested too:
@@ -148,13 +167,15 @@ So a whole run is only tested too:
 - Records aren't copied. Simulated threads count their allocations, and real ones their peak memory,
   on Linux.
 - Which failure a run ends with, and cancellation, on simulated threads and on real ones.
+- That a stall fills the ring, within 10 ms on simulated threads, and untimed on real ones.
 - That free threads do take up stages that may run side by side, the timings themselves, and how the
   ring chooses its pace from them.
 
 ## What's checked as it runs
 A stage panics if it reaches for a field that it didn't declare or a record outside its batch, or
 stores a number that doesn't fit. So does a feed that returns more records than a batch holds.
-Fields are told apart by their positions, so never use one with another graph.
+`Reads`, `Writes` and `share_bytes` panic on another graph's field, unless this graph has one of the
+same width in the same position.
 
-The ring also checks itself. It panics if it would let a stage use a column that another thread is
-writing.
+The ring also checks itself. It panics if it would let a stage use a column that another thread
+has to itself.
