@@ -159,7 +159,8 @@ call doesn't panic is only tested, and so is the code between the proved parts:
 - moving a batch's columns and a stage's state to a thread and back, wiping a field before its first
   write, which also gives its column the declared width, shortening a batch, and `edit_two`
 - passing each job to the right one of `feed`, `work` and `drain`
-- the lock, the timer, and getting a wake from that list to the thread that waits for it
+- the lock, and getting a wake from that list to the thread that waits for it
+- a thread's telling the ring the time, and coming back when its timer runs out
 - noticing that a panic has stopped a thread, which the proofs count as still working.
 
 So a whole run is only tested too:

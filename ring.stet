@@ -272,6 +272,7 @@ internal fn Ring.leave(edit self, edit hands: Hands<S, Source, Sink>) -> Job? us
 fn Ring.hand_out(edit self, step: Size, edit hands: Hands<S, Source, Sink>) -> Job {
   proved require @schedule.may_start(step), not @crew.works(hands.thread)
   claim hands.thread == old hands.thread and @crew.works_on(hands.thread, result)
+  claim @crew.has_worked_since(old hands.now)
   claim identical(hands.bells, old hands.bells) and @is_eager() == (old self).is_eager()
   claim @crew.is_same_beside(hands.thread, old @crew)
 
