@@ -137,11 +137,7 @@ pub fn Crew.call_all(edit self, edit bells: List<tasks.Notify>) {
   claim @has_only_called(old self) and not @has_idle()
   claim every thread in 0..@size() { @remembers(thread, old self, bells) }
 
-  while @idle.last() is some(thread) {
-    invariant @has_only_called(old self)
-
-    bells.push(@call(thread))
-  }
+  while @idle.last() is some(thread) { bells.push(@call(thread)) }
 }
 
 fn Crew.stop_waiting(edit self, thread: Size) {

@@ -139,7 +139,6 @@ fn Ring.call_for_ready_jobs(edit self, edit bells: List<tasks.Notify>) {
   claim if @is_eager() and @crew.has_idle() and bells.is_empty() { @is_all_taken() }
 
   for step in reverse 0..@kits.size {
-    invariant identical(self, Ring { ..old self, crew: @crew }) and @crew.has_only_called(old @crew)
     invariant every thread in 0..@crew.size(), seen in step..@kits.size {
       not (@is_ready_for(thread, seen) and @crew.waits(thread))
     }
