@@ -53,8 +53,8 @@ fn main() {
 ```
 
 - **Fields.** The feed fills in each `input`, the drain sees those and each `output`, and only
-  stages see a `temporary`. A field's bytes are 0 until they're written. Use a field only with its own
-  graph: **another graph's field silently stands for yours if both its position and width match.**
+  stages see a `temporary`. A field's bytes are 0 until they're written. Use a field only with its
+  own graph: **another graph's field silently stands for yours if its position and width match.**
 - **Stages** are declared in the order that a plain loop would run them. Each gets the batches in
   order and one at a time, so it can keep state in its case, as `discount(given: u64)` does in the
   demo. A field that's changed in place goes in both lists, and is reached through `writes`.
