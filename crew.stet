@@ -135,7 +135,7 @@ pub fn Crew.call(edit self, thread: Size) -> tasks.Notify {
 // Adds the bell of each idle thread.
 pub fn Crew.call_all(edit self, edit bells: List<tasks.Notify>) {
   claim @has_only_called(old self) and not @has_idle()
-  claim every thread in 0..@size() { @remembers(thread, old self, bells) }
+  claim every thread in 0..@size() { not @waits(thread) and @remembers(thread, old self, bells) }
 
   while @idle.last() is some(thread) { bells.push(@call(thread)) }
 }
