@@ -1,29 +1,35 @@
 # Notes
 
 ## Open questions
-- **Is rule 8 worth its cost in small batches?** bench/market was to keep its speed, apart from the
-  width check. It has in batches of 4,096, but in batches of 256 rule 8 costs about 4%, and about
-  25% where two threads' cores share a cache. Any job may stall, so a thread has to hand each back
-  under the lock before it starts the next. Claiming several at once would be as fast as before,
-  but a stall would then stop the other stages that its thread had claimed. Here rule 8 wins.
+- **May lanes cost two kinds of older program a line each?** Programs were to build as before, but
+  Stet refuses a pattern that misses a new case or field. The refusal of a stage with no lanes needs
+  a case of `Problem`, so a `match` that lists every case needs an arm for `:no_lanes`. A report has
+  to hold its lanes, so a pattern that lists every field of `Report` needs a `..`. `Finished` and
+  `Timing` are as they were, which is why lanes come from `collect_lanes` and `Report.lanes_of`.
 
 ## Rules that always hold
-1. I get the results that I'd get by running my stages one after another on each record.
+1. I get the results that I'd get by running my stages one after another on each record, with
+   the state of its batch's lane. The same goes for the final states.
 2. Two stages never work on the same bytes at once if either writes them.
-3. A slot is reused only after every stage has finished with it.
+3. A slot is reused only after every stage has finished with it, in whatever order lanes finish.
 4. Temporary fields share bytes only if one is finished with before the other is first written.
 5. A stage that reads a field which nothing has written is refused before any thread starts.
 6. My records stay put: handing a batch from stage to stage never copies it, unless a thread is
    isolated from its ring (see below).
 7. The ring never gets stuck while there's work left.
-8. While a stage or the drain stalls and a thread is free, my feed is read until the ring is full,
-   and never beyond that. Every stage that doesn't wait for the stalled one goes on too. That starts
-   within about 10 ms, however quick the earlier batches were.
+8. While a lane or the drain stalls and a thread is free, my feed is read until the ring is full,
+   and never beyond that. Every lane that can start goes on too. That starts within about 10 ms,
+   however quick the earlier batches were.
 9. No field's bytes are read or changed through a field of another width.
+10. A lane gets just its own batches, each once and in order, and no two threads ever hold its state
+    at once. Of n lanes, batch b goes to lane b modulo n.
 
 ## Other rules
 - A record's bytes needn't be next to each other. A batch keeps each field in a column of its own.
-- A stage has one thread at a time, and takes its batches in order.
+- A lane can start its next batch once the stages that it waits for have finished that batch, even
+  if they're still on an earlier one.
+- If a stage has no lanes and another problem too, a repeated name is reported first, and its fields
+  last.
 - A ring runs once. A later `serve` on a failed ring just returns, and `collect` tells whether all
   went well.
 - A failure is exact to the batch, and not to the record: none of its batch is drained.
@@ -45,11 +51,14 @@
 - Stages that may run side by side, and that each take 100 microseconds or more on a batch, do so
   when there are free threads. The ring goes by their mean times, and takes about 2 ms to notice
   that those have changed.
-- While a batch takes under a millisecond in all, and no two stages take 75 microseconds, one thread
-  takes it through all of them, and threads work side by side only on different batches. The ring
-  then holds at most one batch for each thread, and fewer if that's faster, until a job stalls. But
-  stages of 15 microseconds are shared out too, if they and the threads both outnumber `batches`.
+- So do lanes that take 100 microseconds or more on a batch, if the ring has room. For those it goes
+  by each batch's time, so quick lanes don't hide slow ones.
+- While a batch takes under a millisecond in all, no two stages take 75 microseconds, and no stage
+  of several lanes has lately taken that long twice, one thread takes a batch through all the
+  stages, and threads work side by side only on different batches. The ring then holds at most one
+  batch for each thread, and fewer if that's faster, until a job stalls. But stages of 15
+  microseconds are shared out too, if they and the threads both outnumber `batches`.
 - A job has stalled once it has run for 2 ms, even if its thread has only lost its core.
-- No stage may wait for another stage to make progress.
+- No stage or lane may wait for another to make progress.
 - A report times the feed and the drain too, and a stage's time includes any waits inside it. While
   one thread does all the work, that also has the ring's own time between jobs, some 30 ns each.
