@@ -16,16 +16,16 @@ fn Ring.is_solo(self) -> Bool {
   not @is_eager() and @pace.depth == 1 and @pages.in_use() == 1
 }
 
-// Whether a step is ready for the batch that a thread is carrying.
-spec fn Ring.is_ready_for(self, thread: Int, step: Size) -> Bool {
-  step > 0
-    and @schedule.may_start(step)
-    and @pages.is_carrier(thread, @schedule.page_of(@schedule.next_job(step)))
-    and @crew.was_last_on(thread, @schedule.next_job(step).batch)
+// Whether a job can start, on the batch that a thread is carrying.
+spec fn Ring.is_ready_for(self, thread: Int, job: Job) -> Bool {
+  job.step > 0
+    and @schedule.may_start(job)
+    and @pages.is_carrier(thread, @schedule.page_of(job))
+    and @crew.was_last_on(thread, job.batch)
 }
 
 spec fn Ring.has_job_for(self, thread: Int) -> Bool {
-  any step in 0..@kits.size { @is_ready_for(thread, step) }
+  any job: Job { @is_ready_for(thread, job) }
 }
 
 // Whether a thread is working, or is on its way to a job that's kept for it.
@@ -37,96 +37,90 @@ spec fn Ring.is_moving(self) -> Bool {
 
 // A ready job may be kept for its batch's carrier, and the feed may be held while the ring has a
 // batch.
-spec fn Ring.may_withhold(self, step: Size) -> Bool {
-  if not @schedule.may_start(step) { return true }
-  if step == 0 { return @schedule.is_in_ring(@schedule.drained()) }
-  any thread in 0..@crew.size() { @is_ready_for(thread, step) }
+spec fn Ring.may_withhold(self, job: Job) -> Bool {
+  if not @schedule.may_start(job) { return true }
+  if job.step == 0 { return @schedule.is_in_ring(@schedule.drained()) }
+  any thread in 0..@crew.size() { @is_ready_for(thread, job) }
 }
 
 spec fn Ring.is_all_taken(self) -> Bool {
-  every step in 0..@kits.size { not @schedule.may_start(step) }
+  every job: Job { not @schedule.may_start(job) }
 }
 
 spec fn Ring.may_withhold_all(self) -> Bool {
-  every step in 0..@kits.size { @may_withhold(step) }
+  every job: Job { @may_withhold(job) }
 }
 
 // A thread usually goes straight on from its last job. One that would be left idle looks for a
 // stall first.
-fn Ring.find_step(edit self, thread: Size, last: Job?, now: MonotonicTime) -> Size? {
+inline fn Ring.find_job(edit self, thread: Size, last: Job?, now: MonotonicTime) -> Job? {
   claim identical(self, Ring { ..old self, stalled: @stalled })
   claim @is_eager() or not (old self).is_eager()
-  claim if result is some(step) {
-    @schedule.may_start(step)
+  claim if result is some(job) {
+    @schedule.may_start(job)
   } else {
     @may_withhold_all()
       and not @has_job_for(thread)
       and if @is_eager() { @is_all_taken() } else { not @crew.has_worked_since(now - stall_time) }
   }
 
-  if last is some(job) and @schedule.is_next_ready(job) { return job.step + 1 }
+  if last is some(done) {
+    next = Job { ..done, step: done.step + 1 }
+    if @schedule.is_ready(next) { return next }
+  }
 
-  step = @step_for(thread)
-  if step is not none or @is_eager() { return step }
+  job = @job_for(thread)
+  if job is not none or @is_eager() { return job }
 
   @stalled = try @crew.job_since(now - stall_time)
-  @step_for(thread)
+  @job_for(thread)
 }
 
-// A thread stays with its batch, which is in its cache. Otherwise later steps come first, so that a
-// batch leaves the ring as soon as it can, and no thread waits in the feed while there's other
-// work.
-fn Ring.step_for(self, thread: Size) -> Size? {
-  claim if result is some(step) {
-    @schedule.may_start(step)
+// A thread stays with its batch, which is in its cache. Otherwise later steps come first, and a
+// step's oldest batch, so that a batch leaves the ring as soon as it can, and no thread waits in
+// the feed while there's other work.
+fn Ring.job_for(self, thread: Size) -> Job? {
+  claim if result is some(job) {
+    @schedule.may_start(job)
   } else {
     @may_withhold_all() and not @has_job_for(thread) and (@is_all_taken() or not @is_eager())
   }
 
   // The feed may wait for long, so it's never put ahead of a job that this thread should do.
-  claim if result == 0 {
-    not @has_job_for(thread) and every step in 1..@kits.size { @may_withhold(step) }
+  claim if result?.step == 0 {
+    not @has_job_for(thread) and every job: Job { job.step == 0 or @may_withhold(job) }
   }
 
-  var latest: Size? = none
-  for step in reverse 0..@kits.size {
-    invariant if latest is some(found) { @schedule.may_start(found) and step <= found }
-    invariant every seen in step..@kits.size {
-      (latest is some(found) and seen <= found)
-        or (@may_withhold(seen)
-          and not @is_ready_for(thread, seen)
-          and not (@is_eager() and @schedule.may_start(seen)))
-    }
-
-    if not @schedule.is_ready(step) { continue }
-    if @carrier(step) == thread { return step }
-    if latest is none and @may_take(thread, step) { latest = step }
+  var latest: Job? = none, from = Job { batch: 0, step: @kits.size - 1 }
+  while @schedule.first_ready(from) is some(job) {
+    if @carrier(job) == thread { return job }
+    if latest is none and @may_take(thread, job) { latest = job }
+    from = Job { ..job, batch: job.batch + 1 }
   }
 
   latest
 }
 
-// Whether a thread may start a ready step on a batch that isn't its own.
-fn Ring.may_take(self, thread: Size, step: Size) -> Bool {
+// Whether a thread may start a ready job on a batch that isn't its own.
+fn Ring.may_take(self, thread: Size, job: Job) -> Bool {
   if @is_eager() { return true }
-  if step > 0 { return @carrier(step) is none }
+  if job.step > 0 { return @carrier(job) is none }
 
   has_batch = @crew.batch_of(thread) is some(batch) and batch >= @totals.batches
   not has_batch and @pages.in_use() < @pace.depth
 }
 
-// The thread that last worked on a ready step's batch, unless it has gone on to another.
-fn Ring.carrier(self, step: Size) -> Size? {
-  claim if @schedule.may_start(step) {
+// The thread that last worked on a ready job's batch, unless it has gone on to another.
+fn Ring.carrier(self, job: Job) -> Size? {
+  claim if @schedule.may_start(job) {
     if result is some(it) {
-      @is_ready_for(it, step)
+      @is_ready_for(it, job)
     } else {
-      every it: Size { not @is_ready_for(it, step) }
+      every it: Size { not @is_ready_for(it, job) }
     }
   }
 
-  if step == 0 { return none }
-  job = @schedule.next_job(step)
+  if job.step == 0 { return none }
   thread = @pages.carrier(@schedule.page_of(job))
   if @crew.batch_of(thread) == job.batch { thread } else { none }
 }
@@ -138,21 +132,14 @@ fn Ring.call_for_ready_jobs(edit self, edit bells: List<tasks.Notify>) {
   claim every bell in old bells { bells.has(bell) }
   claim if @is_eager() and @crew.has_idle() and bells.is_empty() { @is_all_taken() }
 
-  for step in reverse 0..@kits.size {
-    invariant every thread in 0..@crew.size(), seen in step..@kits.size {
-      not (@is_ready_for(thread, seen) and @crew.waits(thread))
-    }
-
-    invariant if @is_eager() and @crew.has_idle() and bells.is_empty() {
-      every seen in step..@kits.size { not @schedule.may_start(seen) }
-    }
-
-    if not @crew.has_idle() { return }
-    if not @schedule.is_ready(step) { continue }
-    if @carrier(step) is some(carrier) and @crew.is_idle(carrier) {
+  var from = Job { batch: 0, step: @kits.size - 1 }
+  while @crew.has_idle() and @schedule.first_ready(from) is some(job) {
+    if @carrier(job) is some(carrier) and @crew.is_idle(carrier) {
       bells.push(@crew.call(carrier))
-    } else if @crew.latest_idle(thread => @may_take(thread, step)) is some(thread) {
+    } else if @crew.latest_idle(thread => @may_take(thread, job)) is some(thread) {
       bells.push(@crew.call(thread))
     }
+
+    from = Job { ..job, batch: job.batch + 1 }
   }
 }

@@ -42,7 +42,7 @@ type Route { declared: List<Declared>, steps: List<Access>, layout: Layout }
 type State<S, Source, Sink> = source(Source) | stage(S) | sink(Sink)
 
 // A step's state is away while a thread works on it.
-data Kit<S, Source, Sink> { state: State<S, Source, Sink>? = none, busy: Duration = 0s }
+data Kit<S, Source, Sink> { state: State<S, Source, Sink>? = none, usage: Usage = Usage {} }
 
 type Turn = work(Job) | leave
 
@@ -74,8 +74,7 @@ pub port type Ring<S: Owned, Source: Owned = (), Sink: Owned = ()> {
   kits: List<Kit<S, Source, Sink>>,
   pace: Pace,
   crew: Crew = Crew.new(),
-  alarm: tasks.Notify,  // The runtime rings this for a thread that's stopped before it can leave.
-  holders: ProofOnly<List<Size>>,  // The last thread to be given each step.
+  alarm: tasks.Notify,   // The runtime rings this for a thread that's stopped before it can leave.
   stalled: Job? = none,  // A running job that's taking too long for a light batch.
   has_failed: Bool = false,
   is_canceled: Bool = false,
@@ -96,9 +95,13 @@ pub port type Ring<S: Owned, Source: Owned = (), Sink: Owned = ()> {
   claim every thread in 0..@crew.size() {
     if @crew.job_of(thread) is some(job) { @schedule.is_running(job) }
   }
-  claim @holders.size == @schedule.steps.size and every step, holder in @holders {
-    @schedule.is_busy(step) == @crew.holds(holder, step)
-      and every thread in 0..@crew.size() { thread == holder or not @crew.holds(thread, step) }
+  claim every job: Job {
+    if @schedule.is_running(job) {
+      any thread in 0..@crew.size() { @crew.works_on(thread, job) }
+    }
+  }
+  claim every a in 0..@crew.size(), b in 0..a {
+    @crew.job_of(a) is none or @crew.job_of(a) != @crew.job_of(b)
   }
   claim @kits.size == @schedule.steps.size and @totals.batches == @schedule.drained()
   claim @pages.follow(@schedule)
@@ -123,12 +126,12 @@ fn new_ring<S: Owned, Source: Owned, Sink: Owned>(
 ) -> Ring<S, Source, Sink> {
   require names.size == route.steps.size, states.size == route.steps.size
 
-  schedule = Schedule.new(route.steps.map(step => route.layout.columns(step)), options.batches)
+  steps = route.steps.map(step => route.layout.columns(step))
+  schedule = Schedule.new(steps, List.filled(states.size, Size(1)), options.batches)
   var kits = List<Kit<S, Source, Sink>>()
   for state in take states { kits.push(Kit { state }) }
   pages = Pages.new(route.layout.widths, options.batch_size, options.batches)
   Ring {
-    holders: proof_only(schedule.steps.map(_ => Size(0))),
     route,
     schedule,
     pages,
@@ -143,11 +146,11 @@ fn new_ring<S: Owned, Source: Owned, Sink: Owned>(
 // Where the time has gone so far. It can be called while the ring runs, and however that ended.
 pub fn Ring.report(self) -> Report {
   claim every step, kit in @kits {
-    result.timings[step] == Timing { name: @totals.timings[step].name, busy: kit.busy }
+    result.timings[step] == Timing { name: @totals.timings[step].name, busy: kit.usage.busy }
   }
 
   var totals = @totals
-  for step, kit in @kits { totals.timings[step].busy = kit.busy }
+  for step, kit in @kits { totals.timings[step].busy = kit.usage.busy }
   totals
 }
 
@@ -237,8 +240,9 @@ internal fn Ring.trade(edit self, edit hands: Hands<S, Source, Sink>) -> Turn? {
   if was_eager and not @is_eager() { @crew.call_all(edit hands.bells) }
 
   var turn: Turn? = none
-  if @find_step(hands.thread, last, hands.now) is some(step) {
-    turn = :work(@hand_out(step, edit hands))
+  if @find_job(hands.thread, last, hands.now) is some(job) {
+    @hand_out(job, edit hands)
+    turn = :work(job)
   }
 
   hands.is_solo = turn is not none and @is_solo() and hands.bells.is_empty()
@@ -269,29 +273,24 @@ internal fn Ring.leave(edit self, edit hands: Hands<S, Source, Sink>) -> Job? us
   if @is_canceled { none } else { @schedule.stop }
 }
 
-fn Ring.hand_out(edit self, step: Size, edit hands: Hands<S, Source, Sink>) -> Job {
-  proved require @schedule.may_start(step), not @crew.works(hands.thread)
-  claim hands.thread == old hands.thread and @crew.works_on(hands.thread, result)
+fn Ring.hand_out(edit self, job: Job, edit hands: Hands<S, Source, Sink>) {
+  proved require @schedule.may_start(job), not @crew.works(hands.thread)
+  claim hands.thread == old hands.thread and @crew.works_on(hands.thread, job)
   claim @crew.has_worked_since(old hands.now)
   claim identical(hands.bells, old hands.bells) and @is_eager() == (old self).is_eager()
   claim @crew.is_same_beside(hands.thread, old @crew)
 
-  job = @schedule.start(step)
+  @schedule.start(job)
   place = @schedule.page_of(job)
-  if step == 0 { @pages.open(place, job.batch, hands.thread, @crew.size()) }
+  if job.step == 0 { @pages.open(place, job.batch, hands.thread, @crew.size()) }
   if @pages.carrier(place) != hands.thread { @pages.carrier(place) = hands.thread }
   @crew.set_working(hands.thread, job, hands.now)
-  @holders = proof_only(
-    range_list(0, @holders.size)
-      .map(each => if each == step { hands.thread } else { @holders[each] })
-  )
 
   batch_size = @pages.batch_size
   edit page = @pages.page(place)
-  if step == 0 { (page.first, page.size) = (@records_fed, batch_size) }
-  page.lend(@needs[step], edit hands.loan)
-  swap(edit hands.state, edit @kits[step].state)
-  job
+  if job.step == 0 { (page.first, page.size) = (@records_fed, batch_size) }
+  page.lend(@needs[job.step], edit hands.loan)
+  swap(edit hands.state, edit @kits[job.step].state)
 }
 
 fn Ring.take_back(edit self, edit hands: Hands<S, Source, Sink>) {
@@ -313,7 +312,7 @@ fn Ring.take_back(edit self, edit hands: Hands<S, Source, Sink>) {
   if job.step == 0 { page.size = size }
   page.take_back(@needs[job.step], edit hands.loan)
   swap(edit hands.state, edit @kits[job.step].state)
-  @kits[job.step].busy += hands.now - done.start
+  @kits[job.step].usage.busy += hands.now - done.start
   if done.start < @began { @began = done.start }
   @totals.elapsed = max(@totals.elapsed, hands.now - @began)
 
@@ -323,13 +322,12 @@ fn Ring.take_back(edit self, edit hands: Hands<S, Source, Sink>) {
   if done.outcome != :finished { return @schedule.stop_at(job) }
 
   @schedule.finish(job)
+  @kits[job.step].usage.batches += 1
   if job.step == 0 { @records_fed += size }
   if job.step == @kits.size - 1 {
     @totals.records += size
     @totals.batches += 1
     @pages.close(place)
-    @pace.review(@totals.elapsed, @totals.batches, @crew.size(), step => {
-      Usage { batches: @schedule.next_job(step).batch, busy: @kits[step].busy }
-    })
+    @pace.review(@totals.elapsed, @totals.batches, @crew.size(), step => @kits[step].usage)
   }
 }

@@ -1,9 +1,10 @@
-// The steps' cursors, and the rule for which of them may move.
+// The lanes' cursors, and the rule for which of them may move.
 //
 // Batches are numbered from 0, and take the ring's pages in rotation.
 
 part proofs/schedule
 
+import ./cursors { Cursors }
 import ./fields { Access }
 import ./order { contend, has_to_wait }
 
@@ -15,126 +16,182 @@ pub fn Job.is_before(self, other: Job) -> Bool {
   @batch < other.batch or (@batch == other.batch and @step < other.step)
 }
 
-// A step has finished the batches before `next`, and is working on that one if it's busy.
-data Cursor { next: Size = 0, is_busy: Bool = false, waits_for: List<Size> }
-
-spec fn Cursor.started(self) -> Int {
-  if @is_busy { @next + 1 } else { @next }
+// The order in which jobs are offered to threads: later steps first, and a step's oldest batch.
+pub spec fn Job.outranks(self, other: Job) -> Bool {
+  @step > other.step or (@step == other.step and @batch < other.batch)
 }
+
+data Track { cursors: Cursors, waits_for: List<Size> }
 
 // The steps give the columns that they use. No job from `stop` on is started.
 pub type Schedule {
   pub readonly steps: List<Access>,
   pub readonly pages: Size,
   pub readonly stop: Job?,
-  cursors: List<Cursor>,
-} where pages >= 1, cursors.size >= 2, cursors.size == steps.size
-  // A cursor lists just the steps that it has to wait for.
-  claim every step, cursor in @cursors {
-    (every earlier in cursor.waits_for { has_to_wait(@steps, step, earlier) })
+  tracks: List<Track>,
+} where pages >= 1, tracks.size >= 2, tracks.size == steps.size
+  claim @lane_count(0) == 1 and @lane_count(@tracks.size - 1) == 1
+  // A step's track lists just the steps that it has to wait for.
+  claim every step, track in @tracks {
+    (every earlier in track.waits_for { has_to_wait(@steps, step, earlier) })
       and every earlier in 0..step {
-        if has_to_wait(@steps, step, earlier) { cursor.waits_for.has(earlier) }
+        if has_to_wait(@steps, step, earlier) { track.waits_for.has(earlier) }
       }
   }
-  // It trails each of them.
-  claim every step, cursor in @cursors {
-    every earlier in 0..step {
-      if has_to_wait(@steps, step, earlier) { cursor.started() <= @cursors[earlier].next }
-    }
+  // On each batch it trails them, and the feed is at most a lap ahead of the drain.
+  claim every job: Job {
+    if @has_started(job) { @is_clear(job) }
   }
-  // The feed is at most a lap ahead of the drain.
-  claim @cursors[0].started() <= @drained() + @pages
   claim every method { @steps == old @steps and @pages == old @pages }
 
-pub spec fn Schedule.drained(self) -> Int { @cursors[@cursors.size - 1].next }
-
-// Whether the feed has started on a batch, and the drain hasn't finished it.
-pub spec fn Schedule.is_in_ring(self, batch: Int) -> Bool {
-  @drained() <= batch < @cursors[0].started()
-}
-
-// Whether the run has stopped with this batch next to be fed, and room for it.
-pub spec fn Schedule.is_left_unfed(self, batch: Int) -> Bool {
-  batch == @cursors[0].next and batch < @drained() + @pages and not @is_wanted(@next_job(0))
-}
-
-pub spec fn Schedule.has_finished(self, job: Job) -> Bool {
-  job.step < @cursors.size and job.batch < @cursors[job.step].next
-}
-
-pub fn Schedule.new(take steps: List<Access>, pages: Size) -> Schedule {
-  require steps.size >= 2, pages >= 1
-  claim result.steps == steps and result.pages == pages and result.stop is none
-  claim every job: Job { not result.is_running(job) and not result.has_finished(job) }
-
-  cursors = List.filled_by(steps.size, step => Cursor { waits_for: order.waits_for(steps, step) })
-  Schedule { steps, pages, stop: none, cursors }
-}
+pub fn Schedule.lane_count(self, step: Size) -> Size { @tracks[step].cursors.count() }
 
 pub fn Schedule.page_of(self, job: Job) -> Size { job.batch % @pages }
 
-// Whether a job on the oldest batch can start.
-spec fn Schedule.has_ready_job(self) -> Bool {
-  any step in 0..@cursors.size { @may_start(step) and @cursors[step].next == @drained() }
+fn Schedule.fed(self) -> Size { @tracks[0].cursors.oldest }
+
+pub fn Schedule.drained(self) -> Size { @tracks[@tracks.size - 1].cursors.oldest }
+
+// Whether the feed has started on a batch, and the drain hasn't finished it.
+pub spec fn Schedule.is_in_ring(self, batch: Size) -> Bool {
+  @drained() <= batch and @has_started(Job { batch, step: 0 })
 }
 
-// The feed needs a free page, and any other step needs those that it waits for to be ahead of it.
-pub spec fn Schedule.may_start(self, step: Size) -> Bool {
-  step < @cursors.size
-    and not @cursors[step].is_busy
-    and @is_wanted(Job { batch: @cursors[step].next, step })
-    and (step > 0 or @cursors[0].next < @drained() + @pages)
-    and every earlier in 0..step {
-      if has_to_wait(@steps, step, earlier) { @cursors[earlier].next > @cursors[step].next }
+// Whether the run has stopped with this batch next to be fed, and room for it.
+pub spec fn Schedule.is_left_unfed(self, batch: Size) -> Bool {
+  batch == @fed() and batch < @drained() + @pages and not @is_wanted(Job { batch, step: 0 })
+}
+
+pub fn Schedule.is_running(self, job: Job) -> Bool {
+  job.step < @tracks.size and @tracks[job.step].cursors.is_running(job.batch)
+}
+
+pub fn Schedule.has_finished(self, job: Job) -> Bool {
+  job.step < @tracks.size and @tracks[job.step].cursors.has_finished(job.batch)
+}
+
+spec fn Schedule.has_started(self, job: Job) -> Bool { @is_running(job) or @has_finished(job) }
+
+// `lanes` has each step's number of lanes.
+pub fn Schedule.new(take steps: List<Access>, lanes: [Size], pages: Size) -> Schedule {
+  require steps.size >= 2, pages >= 1
+  require lanes.size == steps.size, lanes[0] == 1, lanes[lanes.size - 1] == 1
+  claim result.steps == steps and result.pages == pages and result.stop is none
+  claim every step, count in lanes { result.lane_count(step) == count }
+  claim every job: Job { not result.is_running(job) and not result.has_finished(job) }
+
+  tracks = List.filled_by(steps.size, step => Track {
+    cursors: Cursors.new(lanes[step]),
+    waits_for: order.waits_for(steps, step),
+  })
+
+  Schedule { steps, pages, stop: none, tracks }
+}
+
+// The feed needs a free page, and any other step needs those that it waits for to have finished the
+// batch. They may still be on earlier ones.
+spec fn Schedule.is_clear(self, job: Job) -> Bool {
+  (job.step > 0 or job.batch < @drained() + @pages) and every earlier in 0..job.step {
+    if has_to_wait(@steps, job.step, earlier) { @has_finished(Job { ..job, step: earlier }) }
+  }
+}
+
+pub spec fn Schedule.may_start(self, job: Job) -> Bool {
+  job.step < @tracks.size
+    and @tracks[job.step].cursors.is_due(job.batch)
+    and @is_wanted(job)
+    and @is_clear(job)
+}
+
+pub inline fn Schedule.is_ready(self, job: Job) -> Bool {
+  claim result == @may_start(job)
+
+  track = @tracks.get(job.step) else return false
+  if not track.cursors.is_due(job.batch) or not @is_wanted(job) { return false }
+  if job.step == 0 { return job.batch - @drained() < @pages }
+
+  track.waits_for.all(earlier => @tracks[earlier].cursors.has_finished(job.batch))
+}
+
+// The highest-ranking job that can start, leaving out those that outrank `from`.
+pub fn Schedule.first_ready(self, from: Job) -> Job? {
+  require from.step < @tracks.size
+  claim if result is some(job) { @may_start(job) and not job.outranks(from) }
+  claim every other: Job {
+    if @may_start(other) and not other.outranks(from) {
+      result is some(job) and not other.outranks(job)
     }
-}
-
-pub fn Schedule.is_ready(self, step: Size) -> Bool {
-  claim result == @may_start(step)
-
-  cursor = @cursors[step]
-  if cursor.is_busy or not @is_wanted(@next_job(step)) { return false }
-  if step == 0 {
-    return cursor.next - @cursors[@cursors.size - 1].next < @pages
   }
 
-  cursor.waits_for.all(earlier => @cursors[earlier].next > cursor.next)
+  if @oldest_ready(from.step, from.batch) is some(job) { return job }
+
+  // A light ring is often empty, and then only the feed can start.
+  end = if @fed() == @drained() { min(from.step, 1) } else { from.step }
+  for step in reverse 0..end {
+    if @oldest_ready(step, 0) is some(job) { return job }
+  }
+
+  none
 }
 
-// Whether the step after a job's is ready for the same batch.
-pub fn Schedule.is_next_ready(self, job: Job) -> Bool {
-  step = job.step + 1
-  step < @cursors.size and @cursors[step].next == job.batch and @is_ready(step)
+// Of a step's jobs that can start, the first from this batch on.
+inline fn Schedule.oldest_ready(self, step: Size, from: Size) -> Job? {
+  claim @is_oldest_ready(result, step, from)
+
+  if @lane_count(step) > 1 { return @search_lanes(step, from) }
+  job = Job { batch: @tracks[step].cursors.oldest, step }
+  if job.batch >= from and @is_ready(job) { job } else { none }
 }
 
-pub fn Schedule.next_job(self, step: Size) -> Job { Job { batch: @cursors[step].next, step } }
+// This only looks at the lanes of the batches in the ring, however many others there are.
+fn Schedule.search_lanes(self, step: Size, from: Size) -> Job? {
+  require 0 < step < @tracks.size
+  claim @is_oldest_ready(result, step, from)
+
+  cursors = @tracks[step].cursors
+  start = max(from, cursors.oldest)
+  var first: Job? = none
+  for batch in start..min(start + cursors.count(), @fed()) {
+    job = Job { batch: cursors.next_in_lane(batch), step }
+    if job.batch < batch or not @is_ready(job) { continue }
+    if job.batch == batch { return job }
+
+    // This lane is a round or more ahead, so one that's yet to be seen may come before it.
+    if first is not some(found) or job.batch < found.batch { first = job }
+  }
+
+  first
+}
+
+spec fn Schedule.is_oldest_ready(self, first: Job?, step: Size, from: Size) -> Bool {
+  (if first is some(job) { job.step == step and job.batch >= from and @may_start(job) })
+    and every other: Job {
+      if other.step == step and other.batch >= from and @may_start(other) {
+        first is some(job) and job.batch <= other.batch
+      }
+    }
+}
 
 fn Schedule.is_wanted(self, job: Job) -> Bool {
   if @stop is some(stop) { job.is_before(stop) } else { true }
 }
 
-// Claims a step's next job.
-pub fn Schedule.start(edit self, step: Size) -> Job {
-  proved require @may_start(step)
-  claim result == (old self).next_job(step) and @stop == old @stop
-  claim not (old self).is_running(result) and not @has_finished(result)
-  claim every job: Job {
-    @is_running(job) == ((old self).is_running(job) or result == job)
+pub fn Schedule.start(edit self, job: Job) {
+  proved require @may_start(job)
+  claim @stop == old @stop
+  claim not (old self).is_running(job) and not @has_finished(job)
+  claim every other: Job {
+    @is_running(other) == ((old self).is_running(other) or other == job)
   }
 
-  claim every job: Job { @has_finished(job) == (old self).has_finished(job) }
+  claim every other: Job { @has_finished(other) == (old self).has_finished(other) }
 
-  @cursors[step].is_busy = true
-  @next_job(step)
+  @tracks[job.step].cursors.start(job.batch)
 }
 
-pub fn Schedule.is_running(self, job: Job) -> Bool {
-  job.step < @cursors.size and @cursors[job.step].is_busy and @cursors[job.step].next == job.batch
-}
-
-// Moves a step's cursor past the batch that it was working on.
+// Moves a lane's cursor past the batch that it was working on.
 pub fn Schedule.finish(edit self, job: Job) {
-  require @is_running(job)
+  proved require @is_running(job)
   claim @stop == old @stop
   claim every other: Job {
     @is_running(other) == ((old self).is_running(other) and other != job)
@@ -144,13 +201,12 @@ pub fn Schedule.finish(edit self, job: Job) {
     @has_finished(other) == ((old self).has_finished(other) or other == job)
   }
 
-  @cursors[job.step].is_busy = false
-  @cursors[job.step].next += 1
+  @tracks[job.step].cursors.finish(job.batch)
 }
 
 // Gives up a job, as when it fails or the feed has run dry. The jobs before it are still done.
 pub fn Schedule.stop_at(edit self, job: Job) {
-  require @is_running(job)
+  proved require @is_running(job)
   claim @stop == if (old @stop) is some(stop) and stop.is_before(job) { stop } else { job }
   claim every other: Job {
     @is_running(other) == ((old self).is_running(other) and other != job)
@@ -158,20 +214,21 @@ pub fn Schedule.stop_at(edit self, job: Job) {
 
   claim every other: Job { @has_finished(other) == (old self).has_finished(other) }
 
-  @cursors[job.step].is_busy = false
+  @tracks[job.step].cursors.give_up(job.batch)
   if @is_wanted(job) { @stop = job }
-}
-
-pub spec fn Schedule.is_busy(self, step: Int) -> Bool {
-  0 <= step < @cursors.size and @cursors[step].is_busy
 }
 
 // Whether every job before the stop is finished.
 pub fn Schedule.is_over(self) -> Bool {
-  claim result == every step in 0..@cursors.size { not @is_wanted(@next_job(step)) }
+  claim result == every job: Job {
+    if job.step < @steps.size and @is_wanted(job) { @has_finished(job) }
+  }
 
-  for step in 0..@cursors.size {
-    if @is_wanted(@next_job(step)) { return false }
+  stop = @stop else return false
+  if @drained() < stop.batch { return false }
+
+  for step in 0..stop.step {
+    if not @has_finished(Job { ..stop, step }) { return false }
   }
 
   true

@@ -1,8 +1,9 @@
 type Column = Size where it < 4
 type Columns = List<Column> where it.size <= 2
-data Use { reads: Columns, writes: Columns }
+type Lanes = Size where 1 <= it <= 4
+data Use { reads: Columns, writes: Columns, lanes: Lanes }
 type Uses = List<Use> where 2 <= it.size <= 6
-type Pages = Size where 1 <= it <= 3
+type Pages = Size where 1 <= it <= 5
 
 // The number picks one of the jobs that are running.
 type Move = start | finish(u8) | give_up(u8)
@@ -12,11 +13,9 @@ fn numbers(columns: [Column]) -> List<Size> { columns.map(column => Size(column)
 fn step(reads: [Size] = [], writes: [Size] = []) -> Access { Access { reads, writes } }
 
 fn Schedule.start_latest(edit self) -> Job? {
-  for step in reverse 0..@steps.size {
-    if @is_ready(step) { return @start(step) }
-  }
-
-  none
+  ready = try @first_ready(job(0, @steps.size - 1))
+  @start(ready)
+  ready
 }
 
 fn start_all(edit schedule: Schedule) -> List<Job> {
@@ -29,7 +28,7 @@ fn job(batch: Size, step: Size) -> Job { Job { batch, step } }
 
 test "two readers start on a batch together, and a writer waits for both" {
   steps = [step(writes: [0]), step(reads: [0]), step(reads: [0]), step(writes: [0]), step()]
-  var schedule = Schedule.new(steps.list(), 2)
+  var schedule = Schedule.new(steps.list(), [1; 5], 2)
   expect start_all(edit schedule) == [job(0, 0)]
   schedule.finish(job(0, 0))
   expect start_all(edit schedule) == [job(0, 2), job(0, 1), job(1, 0)]
@@ -40,7 +39,7 @@ test "two readers start on a batch together, and a writer waits for both" {
 }
 
 test "the feed fills every page, and then waits for the drain" {
-  var schedule = Schedule.new([step(), step()], 3)
+  var schedule = Schedule.new([step(), step()], [1, 1], 3)
   expect schedule.start_latest() == job(0, 0)
   schedule.finish(job(0, 0))
   expect schedule.start_latest() == job(0, 1)
@@ -54,13 +53,34 @@ test "the feed fills every page, and then waits for the drain" {
   expect start_all(edit schedule) == [job(1, 1), job(3, 0)]
 }
 
+test "a lane follows one that's ahead of its neighbor, and the drain waits for both" {
+  steps = [step(), step(writes: [0]), step(reads: [0]), step()]
+  var schedule = Schedule.new(steps.list(), [1, 2, 2, 1], 2)
+  expect start_all(edit schedule) == [job(0, 0)]
+  schedule.finish(job(0, 0))
+  expect start_all(edit schedule) == [job(0, 1), job(1, 0)]
+  schedule.finish(job(1, 0))
+  expect start_all(edit schedule) == [job(1, 1)]
+  schedule.finish(job(1, 1))
+  expect start_all(edit schedule) == [job(1, 2)]
+  schedule.finish(job(1, 2))
+  expect schedule.start_latest() is none
+}
+
 // What a test has seen happen.
-data History { uses: Uses, pages: Size, running: List<Job> = [], finished: Set<Job> = Set() }
+data History {
+  uses: Uses,
+  lanes: List<Size>,
+  pages: Size,
+  running: List<Job> = [],
+  finished: Set<Job> = Set(),
+}
 
 fn History.start(edit self, started: Job) {
   mine = @uses[started.step]
   expect not @finished.has(started) and not @running.has(started)
-  expect started.batch == 0 or @finished.has(job(started.batch - 1, started.step))
+  former = started.batch - @lanes[started.step]
+  expect former < 0 or @finished.has(job(former, started.step))
   for step, other in @uses {
     if started.batch >= @pages { expect @finished.has(job(started.batch - @pages, step)) }
 
@@ -81,8 +101,11 @@ test "jobs keep clear of each other, and all before the stop get done" (
   moves: List<Move>,
   batches: Column,
 ) {
-  var schedule = Schedule.new(uses.map(use => step(numbers(use.reads), numbers(use.writes))), pages)
-  var history = History { uses, pages }, given_up = List<Job>()
+  var lanes = uses.map(use => Size(use.lanes))
+  (lanes[0], lanes[uses.size - 1]) = (1, 1)
+  steps = uses.map(use => step(numbers(use.reads), numbers(use.writes)))
+  var schedule = Schedule.new(steps, lanes, pages)
+  var history = History { uses, lanes, pages }, given_up = List<Job>()
   for move in moves {
     match move {
       :start => if schedule.start_latest() is some(started) { history.start(started) }

@@ -64,7 +64,5 @@ proof fn some_thread_can_move<S: Owned, Source: Owned, Sink: Owned>(ring: Ring<S
 
   claim ring.is_moving()
 
-  if every step in 0..ring.kits.size { not ring.schedule.is_busy(step) } {
-    is_never_stuck(ring.schedule)
-  }
+  if every job: Job { not ring.schedule.is_running(job) } { is_never_stuck(ring.schedule) }
 }

@@ -13,8 +13,8 @@ pub proof fn writers_work_alone(schedule: Schedule, a: Job, b: Job, column: Size
   // Jobs on one page have the same batch, so one of these steps would have waited for the other.
   prove a.batch == b.batch by {
     // Both are less than a lap ahead of the drain.
-    within_a_lap(schedule, a.step)
-    within_a_lap(schedule, b.step)
+    within_a_lap(schedule, a)
+    within_a_lap(schedule, b)
   }
 }
 
@@ -40,49 +40,42 @@ pub proof fn no_job_is_dropped(schedule: Schedule, job: Job) {
   claim schedule.stop is some(stop) and if job.is_before(stop) { schedule.has_finished(job) }
 }
 
+// Whether a job on the oldest batch can start.
+spec fn Schedule.has_ready_job(self) -> Bool {
+  any step in 0..@tracks.size { @may_start(Job { batch: @drained(), step }) }
+}
+
 // Until the run is over, some job is running or can start.
 pub proof fn is_never_stuck(schedule: Schedule) {
   require not schedule.is_over()
   require every job: Job { not schedule.is_running(job) }
   claim schedule.has_ready_job()
 
-  prove every step in 0..schedule.cursors.size { not schedule.cursors[step].is_busy } by {
-    prove not schedule.is_running(schedule.next_job(step))
-  }
-
-  prove every step in 0..schedule.cursors.size {
-    if schedule.is_wanted(schedule.next_job(step)) { schedule.has_ready_job() }
+  // If any job is still wanted, so is one on the oldest batch in the ring.
+  prove every step in 0..schedule.tracks.size {
+    job = Job { batch: schedule.drained(), step }
+    if schedule.is_wanted(job) and not schedule.has_finished(job) { schedule.has_ready_job() }
   } by {
-    // If any job is still wanted, so is one on the oldest batch in the ring.
-    within_a_lap(schedule, step)
-    is_level = schedule.cursors[step].next == schedule.drained()
-
-    // That's this step's job, or else the drain's.
-    hindmost_can_move(schedule, if is_level { step } else { schedule.cursors.size - 1 })
+    hindmost_can_move(schedule, Job { batch: schedule.drained(), step })
   }
 }
 
-// Every cursor is between the drain's and a lap ahead of it.
-proof fn within_a_lap(schedule: Schedule, step: Size) {
-  require step < schedule.cursors.size
-  claim schedule.drained() <= schedule.cursors[step].next
-  claim schedule.cursors[step].started() <= schedule.drained() + schedule.pages
+// A job that's running or can start is between the drain's and a lap ahead of it.
+proof fn within_a_lap(schedule: Schedule, job: Job) {
+  require schedule.is_running(job) or schedule.may_start(job)
+  claim schedule.drained() <= job.batch < schedule.drained() + schedule.pages
 }
 
-// Of the cursors that are level with the drain's, the first has nothing to wait for.
-proof fn hindmost_can_move(schedule: Schedule, step: Size) {
-  require step < schedule.cursors.size, schedule.is_wanted(schedule.next_job(step))
-  require schedule.cursors[step].next == schedule.drained()
-  require every cursor in schedule.cursors { not cursor.is_busy }
-  claim schedule.has_ready_job()
+// Of the unfinished jobs on the oldest batch, the first has nothing to wait for.
+proof fn hindmost_can_move(schedule: Schedule, job: Job) {
+  require job.step < schedule.tracks.size, job.batch == schedule.drained()
+  require every other: Job { not schedule.is_running(other) }
+  claim if schedule.is_wanted(job) and not schedule.has_finished(job) { schedule.has_ready_job() }
 
-  decreases step
+  decreases job.step
 
-  (waits_for, drained) = (schedule.cursors[step].waits_for, schedule.drained())
-  if waits_for.first_where(earlier => schedule.cursors[earlier].next <= drained) is some(earlier) {
-    hindmost_can_move(schedule, earlier)
-  } else {
-    // All that it waits for are ahead of it.
-    prove schedule.may_start(step)
+  waits_for = schedule.tracks[job.step].waits_for
+  if waits_for.first_where(step => not schedule.has_finished(Job { ..job, step })) is some(step) {
+    hindmost_can_move(schedule, Job { ..job, step })
   }
 }
