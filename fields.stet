@@ -58,7 +58,7 @@ pub fn Access.uses(self, number: Int) -> Bool {
 pub const feed_name = "(feed)"
 pub const drain_name = "(drain)"
 
-pub data Stage { name: Text, reads: List<Field>, writes: List<Field> }
+pub data Stage { name: Text, lanes: Size, reads: List<Field>, writes: List<Field> }
 
 // Why a graph can't be run.
 pub type Problem =
@@ -66,6 +66,7 @@ pub type Problem =
   | foreign_field(stage: Text)
   | read_before_write(stage: Text, field: Text)
   | never_written(field: Text)
+  | no_lanes(stage: Text)
 
 Problem is Shown {
   fn text(self) -> Text {
@@ -74,6 +75,7 @@ Problem is Shown {
       :foreign_field(stage) => "stage {stage} lists a field of another graph"
       :read_before_write(stage, field) => "stage {stage} reads {field} before anything writes it"
       :never_written(field) => "no stage writes {field}"
+      :no_lanes(stage) => "stage {stage} has no lanes"
     }
   }
 }
@@ -92,14 +94,15 @@ spec fn may_come_next(fields: [Declared], earlier: [Stage], stage: Stage) -> Boo
   stage.name != feed_name
     and stage.name != drain_name
     and (every other in earlier { other.name != stage.name })
+    and stage.lanes >= 1
     and (every field in stage.writes { is_declared(fields, field) })
     and every field in stage.reads {
       is_declared(fields, field) and is_filled(fields, earlier, field.number)
     }
 }
 
-// The steps have different names. The stages list only declared fields, and read none before it's
-// written. Every field gets written.
+// The steps have different names. The stages have lanes, list only declared fields, and read none
+// before it's written. Every field gets written.
 pub spec fn is_sound(fields: [Declared], stages: [Stage]) -> Bool {
   (every position, stage in stages { may_come_next(fields, stages[..position], stage) })
     and every number in 0..fields.size { is_filled(fields, stages, number) }
@@ -125,6 +128,7 @@ pub fn check(fields: [Declared], stages: [Stage]) fails Problem {
     }
 
     names.add(stage.name)
+    if stage.lanes == 0 { fail :no_lanes(stage.name) }
 
     for field in stage.reads {
       if not is_declared(fields, field) { fail :foreign_field(stage.name) }

@@ -10,6 +10,7 @@ part of stagering
 import tasks
 import ./batch { Loan, Needs }
 import ./crew { Crew, wake_each }
+import ./dealt { Dealt }
 import ./fields { Access, Declared }
 import ./pace { Pace, Usage }
 import ./pages { Pages }
@@ -38,11 +39,23 @@ pub data Finished<S, Source, Sink> { source: Source, stages: List<S>, sink: Sink
 type Route { declared: List<Declared>, steps: List<Access>, layout: Layout }
   claim @layout.shares_safely(@declared, @steps)
 
-// What a step keeps from one batch to the next.
+// What a lane keeps from one batch to the next.
 type State<S, Source, Sink> = source(Source) | stage(S) | sink(Sink)
 
-// A step's state is away while a thread works on it.
-data Kit<S, Source, Sink> { state: State<S, Source, Sink>? = none, usage: Usage = Usage {} }
+// A lane's state is away while a thread works on it.
+data Lane<S, Source, Sink> { state: State<S, Source, Sink>? }
+
+// A step's lanes, and their usage in all.
+data Kit<S: Owned, Source: Owned, Sink: Owned> {
+  usage: Usage = Usage {},
+  lanes: Dealt<Lane<S, Source, Sink>>,
+}
+
+fn Kit.new(take states: List<State<S, Source, Sink>>) -> Kit<S, Source, Sink> {
+  var lanes = List<Lane<S, Source, Sink>>()
+  for state in take states { lanes.push(Lane { state }) }
+  Kit { lanes: Dealt.new(lanes) }
+}
 
 type Turn = work(Job) | leave
 
@@ -121,15 +134,13 @@ fn new_ring<S: Owned, Source: Owned, Sink: Owned>(
   take route: Route,
   take needs: List<Needs>,
   names: [Text],
-  take states: List<State<S, Source, Sink>>,
+  take kits: List<Kit<S, Source, Sink>>,
   options: Options,
 ) -> Ring<S, Source, Sink> {
-  require names.size == route.steps.size, states.size == route.steps.size
+  require names.size == route.steps.size, kits.size == route.steps.size
 
   steps = route.steps.map(step => route.layout.columns(step))
-  schedule = Schedule.new(steps, List.filled(states.size, Size(1)), options.batches)
-  var kits = List<Kit<S, Source, Sink>>()
-  for state in take states { kits.push(Kit { state }) }
+  schedule = Schedule.new(steps, kits.map(kit => kit.lanes.count()), options.batches)
   pages = Pages.new(route.layout.widths, options.batch_size, options.batches)
   Ring {
     route,
@@ -156,18 +167,32 @@ pub fn Ring.report(self) -> Report {
 
 // Takes the states out of a ring that has drained all of its input. It fails if the ring is still
 // running, has failed or was canceled, or if they've been taken already.
+//
+// Of a stage with several lanes, it gives lane 0's and drops the rest. `collect_lanes` gives all.
 pub fn Ring.collect(edit self) -> Finished<S, Source, Sink> fails Unfinished {
+  claim if succeeds { @schedule.is_over() and not @is_canceled and not @has_failed }
+
+  var all = @collect_lanes(), stages = List<S>()
+  for edit lanes in all.stages { stages.push(lanes.swap_remove(0)) }
+  Finished { source: take all.source, stages, sink: take all.sink }
+}
+
+// Like `collect`, but gives every lane's state, as `stages[position][lane]`.
+pub fn Ring.collect_lanes(edit self) -> Finished<List<S>, Source, Sink> fails Unfinished {
   claim if succeeds { @schedule.is_over() and not @is_canceled and not @has_failed }
 
   if @has_failed or @is_canceled or not @schedule.is_over() { fail Unfinished {} }
 
-  var source: Source? = none, stages = List<S>(), sink: Sink? = none
-  for edit kit in @kits {
-    state = kit.state.take() else fail Unfinished {}
-    match take state {
-      :source(it) => source = it
-      :stage(it) => stages.push(it)
-      :sink(it) => sink = it
+  var source: Source? = none, sink: Sink? = none
+  var stages = List.filled_by(@kits.size - 2, _ => List<S>())
+  for step, edit kit in @kits {
+    for lane in 0..kit.lanes.count() {
+      state = kit.lanes.at(lane).state.take() else fail Unfinished {}
+      match take state {
+        :source(it) => source = it
+        :stage(it) => stages[step - 1].push(it)
+        :sink(it) => sink = it
+      }
     }
   }
 
@@ -290,7 +315,7 @@ fn Ring.hand_out(edit self, job: Job, edit hands: Hands<S, Source, Sink>) {
   edit page = @pages.page(place)
   if job.step == 0 { (page.first, page.size) = (@records_fed, batch_size) }
   page.lend(@needs[job.step], edit hands.loan)
-  swap(edit hands.state, edit @kits[job.step].state)
+  swap(edit hands.state, edit @kits[job.step].lanes.for_batch(job.batch).state)
 }
 
 fn Ring.take_back(edit self, edit hands: Hands<S, Source, Sink>) {
@@ -311,7 +336,7 @@ fn Ring.take_back(edit self, edit hands: Hands<S, Source, Sink>) {
   edit page = @pages.page(place)
   if job.step == 0 { page.size = size }
   page.take_back(@needs[job.step], edit hands.loan)
-  swap(edit hands.state, edit @kits[job.step].state)
+  swap(edit hands.state, edit @kits[job.step].lanes.for_batch(job.batch).state)
   @kits[job.step].usage.busy += hands.now - done.start
   if done.start < @began { @began = done.start }
   @totals.elapsed = max(@totals.elapsed, hands.now - @began)

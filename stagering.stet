@@ -26,7 +26,7 @@ pub type Timing = report.Timing
 pub type Graph<S: Owned> {
   declared: List<fields.Declared>,
   stages: List<fields.Stage>,
-  states: List<S>,
+  states: List<List<S>>,  // By stage, and then by lane.
 }
 
 pub fn Graph.new() -> Graph<S> { Graph { declared: [], stages: [], states: [] } }
@@ -47,8 +47,8 @@ pub fn Graph.temporary(edit self, name: Str, width: Width) -> Field {
   fields.add(edit @declared, name, :temporary, width)
 }
 
-// Adds a stage after those so far, and returns its position among them. A field that it changes in
-// place goes in both lists.
+// Adds a stage of one lane after those so far, and returns its position among them. A field that it
+// changes in place goes in both lists.
 pub fn Graph.stage(
   edit self,
   name: Str,
@@ -56,9 +56,22 @@ pub fn Graph.stage(
   reads: [Field] = [],
   writes: [Field] = [],
 ) -> ignorable Size {
+  @stage_with_lanes(name, [state], reads, writes)
+}
+
+// Adds a stage that can work on several batches at once, with a lane for each of these starting
+// states. Of n lanes, batch b goes to lane b modulo n. So a stage that must see every record, such
+// as a running total, needs a single lane.
+pub fn Graph.stage_with_lanes(
+  edit self,
+  name: Str,
+  take states: List<S>,
+  reads: [Field] = [],
+  writes: [Field] = [],
+) -> ignorable Size {
   position = @stages.size
-  @stages.push(fields.Stage { name, reads, writes })
-  @states.push(state)
+  @stages.push(fields.Stage { name, lanes: states.size, reads, writes })
+  @states.push(states)
   position
 }
 
@@ -163,22 +176,27 @@ pub fn Plan.ring<S: Owned, Source: Owned, Sink: Owned>(
   names.push(fields.drain_name)
 
   needs = List.filled_by(@steps.size, step => @needs(step))
-  var states: List<State<S, Source, Sink>> = [:source(source)]
-  for state in take @graph.states { states.push(:stage(state)) }
-  states.push(:sink(sink))
+  var kits: List<Kit<S, Source, Sink>> = [Kit.new([:source(source)])]
+  for stage_states in take @graph.states {
+    var states = List<State<S, Source, Sink>>()
+    for state in take stage_states { states.push(:stage(state)) }
+    kits.push(Kit.new(states))
+  }
+
+  kits.push(Kit.new([:sink(sink)]))
 
   route = Route { declared: take @graph.declared, steps: take @steps, layout: take @layout }
-  new_ring(route, needs, names, states, options)
+  new_ring(route, needs, names, kits, options)
 }
 
 // Works on a ring until its feed has run dry and every record is drained. Call it on as many
 // threads as you like, with the same functions.
 //
 // - `feed` fills in the inputs of up to `size` records, and returns how many. 0 ends the input.
-// - `work` does one stage's work on a batch. It's given that stage's state.
+// - `work` does one stage's work on a batch. It's given the state of the batch's lane.
 // - `drain` reads the inputs and outputs of a batch that every stage has finished.
 //
-// The feed, each stage and the drain get the batches in order and one at a time, on any thread.
+// The feed, each lane and the drain get their batches in order and one at a time, on any thread.
 //
 // If any of them fails, the earlier batches are still drained, and the later ones aren't. Then just
 // one thread fails, with the first stage's failure in the first batch that has one. A ring runs

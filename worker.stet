@@ -111,7 +111,7 @@ fn work_on<S: Owned, Source: Owned, Sink: Owned, E>(
 
   // A solo thread's trade takes little longer than reading the clock again would.
   start = if hands.is_solo { hands.now } else { Clock.monotonic() }
-  edit state = hands.state else panic("a step has one job at a time")
+  edit state = hands.state else panic("a lane has one job at a time")
   var failure: E? = none
   hands.loan.exchange(route.steps[step].writes, route.layout.column_of)
   size = do_job(route, step, edit state, edit hands.loan, perform) catch problem {

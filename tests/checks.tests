@@ -40,6 +40,13 @@ test "nor can a stage have the name that a report gives the feed or the drain" {
   expect graph.plan() fails :duplicate_stage(_)
 }
 
+test "a stage with no lanes is refused" {
+  var graph = Graph<Int>.new()
+  message = graph.input("message", 64)
+  graph.stage_with_lanes("digest", [], reads: [message], writes: [graph.output("digest", 8)])
+  expect graph.plan() fails :no_lanes("digest")
+}
+
 test "a field that this graph doesn't have is refused" {
   var graph = Graph<Int>.new(), other = Graph<Int>.new()
   _ = graph.input("raw", 8)
@@ -61,6 +68,7 @@ test "a problem names the stage and the field" {
     :foreign_field("add"),
     :read_before_write("add", "total"),
     :never_written("total"),
+    :no_lanes("digest"),
   ]
 
   expect problems.map(problem => "{problem}") == [
@@ -68,5 +76,6 @@ test "a problem names the stage and the field" {
     "stage add lists a field of another graph",
     "stage add reads total before anything writes it",
     "no stage writes total",
+    "stage digest has no lanes",
   ]
 }
