@@ -4,23 +4,41 @@ import random
 import stagering { Field, Graph, Options, Reads, Ring, Writes }
 import tasks
 
-// A stage folds what it reads into its memory, and adds that to the field that it writes.
-data Stage { reads: List<Size>, writes: Size, memory: u64 = 1, stalls_at: Size? = none }
+// Each lane folds what it reads into its memory, and adds that to the field that it writes.
+data Stage {
+  reads: List<Size>,
+  writes: Size,
+  lanes: Size = 1,
+  memory: u64 = 1,
+  stalls_at: Size? = none,
+}
 
 // The first field is the input, and the last is the output. The others are temporaries.
 data Chain { field_count: Size, stages: List<Stage> }
 
-data Outcome { memories: List<u64>, digest: u64 }
+data Outcome { memories: List<List<u64>>, digest: u64 }
 
 locked port Stages = Ring<Stage, (), u64>
 
 fn main() {
   var rng = random.new(1)
+  for most_lanes in [1, 5] { compare_many(edit rng, most_lanes) }
+
+  // Far more lanes than the ring has batches mustn't slow it down.
+  compare(random_chain(edit rng, 4, 200_000), 300_000, Options { batch_size: 1 }, 4)
+}
+
+fn compare_many(edit rng: random.Rng, most_lanes: Int) {
   for batch_size in [1, 7, 500] {
     for batches in [1, 2, 8] {
       for threads in [2, 4, 9] {
         options = Options { batch_size: Size(batch_size), batches: Size(batches) }
-        compare(random_chain(edit rng, 12), Size(500 * batch_size + 3), options, threads)
+        compare(
+          random_chain(edit rng, 12, most_lanes),
+          Size(500 * batch_size + 3),
+          options,
+          threads,
+        )
       }
     }
   }
@@ -29,31 +47,32 @@ fn main() {
   for batch_size in [16, 256, 1024] {
     for threads in [1, 2, 4, 9] {
       options = Options { batch_size: Size(batch_size) }
-      compare(random_chain(edit rng, 12), 2_000_003, options, threads)
+      compare(random_chain(edit rng, 12, most_lanes), 2_000_003, options, threads)
     }
   }
 
   // In these, a stage stalls now and then.
   for batches in [3, 64] {
     for threads in [2, 4, 9] {
-      var chain = random_chain(edit rng, 6)
+      var chain = random_chain(edit rng, 6, most_lanes)
       for edit stage in chain.stages { stage.stalls_at = Size(16 * rng.below(5000)) }
       compare(chain, 80_000, Options { batch_size: 16, batches: Size(batches) }, threads)
     }
   }
 
-  compare(random_chain(edit rng, 1000), 10_000, Options { batch_size: 256 }, 4)
-  compare(random_chain(edit rng, 4), 5_000_000, Options {}, 4)
+  compare(random_chain(edit rng, 1000, most_lanes), 10_000, Options { batch_size: 256 }, 4)
+  compare(random_chain(edit rng, 4, most_lanes), 5_000_000, Options {}, 4)
 }
 
 fn compare(chain: Chain, records: Size, options: Options, threads: Int) {
-  if by_ring(chain, records, options, threads) != by_plain_loop(chain, records) {
+  if by_ring(chain, records, options, threads)
+      != by_plain_loop(chain, records, options.batch_size) {
     panic("the ring disagrees with a plain loop, given {chain}, {options} and {threads} threads")
   }
 }
 
 // Stages read recent fields, so that some run side by side and old temporaries are given up.
-fn random_chain(edit rng: random.Rng, stage_count: Size) -> Chain {
+fn random_chain(edit rng: random.Rng, stage_count: Size, most_lanes: Int) -> Chain {
   var field_count: Size = 1, stages = List<Stage>()
   for position in 0..stage_count {
     reads = List.filled_by(2, _ => Size(field_count - 1 - rng.below(min(field_count, 4))))
@@ -65,22 +84,28 @@ fn random_chain(edit rng: random.Rng, stage_count: Size) -> Chain {
     }
   }
 
+  for edit stage in stages { stage.lanes = Size(1 + rng.below(most_lanes)) }
   Chain { field_count, stages }
+}
+
+fn Stage.starting_states(self) -> List<Stage> {
+  List.filled_by(@lanes, lane => Stage { ..self, memory: @memory + u64(lane) })
 }
 
 fn fold(memory: u64, number: u64) -> u64 {
   (memory ^ number).rotate_left(23) *% 0x9e37_79b9_7f4a_7c15 +% 1
 }
 
-fn by_plain_loop(chain: Chain, records: Size) -> Outcome {
-  var memories = chain.stages.map(stage => stage.memory), digest: u64 = 0
-  var record = List.filled(chain.field_count, u64(0))
+fn by_plain_loop(chain: Chain, records: Size, batch_size: Size) -> Outcome {
+  var memories = chain.stages.map(stage => stage.starting_states().map(lane => lane.memory))
+  var record = List.filled(chain.field_count, u64(0)), digest: u64 = 0
   for number in 0..records {
     record.fill(0)
     record[0] = u64(number)
     for position, stage in chain.stages {
-      for field in stage.reads { memories[position] = fold(memories[position], record[field]) }
-      record[stage.writes] = record[stage.writes] +% memories[position]
+      edit memory = memories[position][number / batch_size % stage.lanes]
+      for field in stage.reads { memory = fold(memory, record[field]) }
+      record[stage.writes] = record[stage.writes] +% memory
     }
 
     digest = fold(digest, record[chain.field_count - 1])
@@ -95,9 +120,12 @@ fn by_ring(chain: Chain, records: Size, options: Options, threads: Int) -> Outco
   output = graph.output("output", 8)
   fields.push(output)
   for position, stage in chain.stages {
-    graph.stage("{position}", stage, stage.reads.map(field => fields[field]), [
-      fields[stage.writes],
-    ])
+    graph.stage_with_lanes(
+      "{position}",
+      stage.starting_states(),
+      stage.reads.map(field => fields[field]),
+      [fields[stage.writes]],
+    )
   }
 
   with Stages = graph.plan().ring((), u64(0), options) {
@@ -117,8 +145,11 @@ fn by_ring(chain: Chain, records: Size, options: Options, threads: Int) -> Outco
       ),
     )
 
-    finished = Stages.collect()
-    Outcome { memories: finished.stages.map(stage => stage.memory), digest: finished.sink }
+    finished = Stages.collect_lanes()
+    Outcome {
+      memories: finished.stages.map(lanes => lanes.map(lane => lane.memory)),
+      digest: finished.sink,
+    }
   }
 }
 

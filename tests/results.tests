@@ -3,26 +3,39 @@
 import cores
 import stagering { Options, Ring, Reads, Writes }
 import tasks
-import ./sketches { Example, Mixer, Sketch }
+import ./sketches { Example, LaneCounts, Mixer, Sketch, single_lanes, starting_states }
 import ./slow_clock { SlowClock }
 
 // A record, as the bytes of each field.
 type Record = List<List<u8>>
 
-data Outcome { records: List<Record>, feed: Mixer, stages: List<Mixer> }
+data Outcome { records: List<Record>, feed: Mixer, stages: List<List<Mixer>> }
 
-fn by_plain_loop(example: Example, count: Size) -> Outcome {
+// Every third batch or so isn't full.
+fn size_of_batch(first: Size, room: Size) -> Size {
+  if first % 3 == 1 { 1 } else { room }
+}
+
+fn by_plain_loop(example: Example, count: Size, batch_size: Size) -> Outcome {
   var records = List<Record>(), feed = Mixer { position: 0 }
-  var stages = List.filled_by(example.stages.size, position => Mixer { position })
-  for _ in 0..count {
+  var stages =
+    List.filled_by(example.stages.size, at => starting_states(at, example.stages[at].lanes))
+  var batch = 0, batch_end = size_of_batch(0, batch_size)
+  for number in 0..count {
+    if number == batch_end {
+      batch += 1
+      batch_end += size_of_batch(number, batch_size)
+    }
+
     var record = example.fields.map(field => List.filled(field.width, u8(0)))
     for field, kind in example.kinds {
       if kind == :input { feed.change(edit record[field]) }
     }
 
     for position, use in example.stages {
-      for field in use.reads { stages[position].see(record[field]) }
-      for field in use.writes { stages[position].change(edit record[field]) }
+      edit mixer = stages[position][batch % use.lanes]
+      for field in use.reads { mixer.see(record[field]) }
+      for field in use.writes { mixer.change(edit record[field]) }
     }
 
     for field, kind in example.kinds {
@@ -39,8 +52,7 @@ fn by_plain_loop(example: Example, count: Size) -> Outcome {
 fn dawdle(mixer: Mixer) { _ = tasks.sleep(1ms * Int((mixer.memory >> 32) % 4)) }
 
 fn feed(example: Example, count: Size, edit mixer: Mixer, edit writes: Writes) -> Size {
-  // Every third batch or so isn't full.
-  size = min(if writes.first % 3 == 1 { 1 } else { writes.size }, count - writes.first)
+  size = min(size_of_batch(writes.first, writes.size), count - writes.first)
   for record in 0..size {
     for field, kind in example.kinds {
       if kind == :input {
@@ -106,7 +118,7 @@ fn by_ring(example: Example, count: Size, options: Options, threads: Size) -> Ou
       ),
     )
 
-    finished = Mixing.collect()
+    finished = Mixing.collect_lanes()
     Outcome { records: finished.sink, feed: finished.source, stages: finished.stages }
   }
 }
@@ -116,25 +128,27 @@ type Count = Size where it <= 30
 
 test "the results are a plain loop's" (
   sketch: Sketch,
+  lanes: LaneCounts,
   count: Count,
   batch_size: Few,
   batches: Few,
   threads: Few,
 ) {
-  example = sketch.example()
+  example = sketch.example(each(single_lanes, lanes))
   options = Options { batch_size, batches }
   expect simulate(only: [], () => by_ring(example, count, options, threads))
-    == by_plain_loop(example, count)
+    == by_plain_loop(example, count, batch_size)
 }
 
 test "so are they when the batches are light" (
   sketch: Sketch,
+  lanes: LaneCounts,
   batch_size: Few,
   batches: Few,
   threads: Few,
 ) with Clock = SlowClock.new(tick: each(5us, 30us)) {
-  example = sketch.example()
+  example = sketch.example(each(single_lanes, lanes))
   options = Options { batch_size, batches }
   expect simulate(only: [], () => by_ring(example, 160, options, threads))
-    == by_plain_loop(example, 160)
+    == by_plain_loop(example, 160, batch_size)
 }

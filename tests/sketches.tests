@@ -20,10 +20,19 @@ pub table Padding | count: Size {
 
 pub data Sketch { fields: [FieldSketch; 8], stages: StageSketches, padding: Padding }
 
-// A stage's state.
+// How many lanes each stage has.
+pub type LaneCount = Size where 1 <= it <= 5
+pub type LaneCounts = [LaneCount; 8]
+pub const single_lanes: LaneCounts = [1; 8]
+
+// A lane's state.
 pub data Mixer { position: Size, memory: u64 = 1 }
 
-// A stage's memory depends on every byte that it has seen, and on their order.
+pub fn starting_states(position: Size, lanes: Size) -> List<Mixer> {
+  List.filled_by(lanes, lane => Mixer { position, memory: u64(lane + 1) })
+}
+
+// A lane's memory depends on every byte that it has seen, and on their order.
 pub fn Mixer.see(edit self, bytes: [u8]) {
   for byte in bytes {
     @memory = (@memory ^ u64(byte)).rotate_left(23) *% 0x9e37_79b9_7f4a_7c15 +% 1
@@ -41,10 +50,10 @@ pub fn Mixer.change(edit self, edit bytes: [u8]) {
 
 // A graph that can be planned.
 pub data Example { kinds: List<Kind>, fields: List<Field>, stages: List<Use>, graph: Graph<Mixer> }
-pub data Use { reads: List<Size>, writes: List<Size> }
+pub data Use { reads: List<Size>, writes: List<Size>, lanes: Size }
 
 // Leaves out the reads that come too early, and makes an input of a field that nothing writes.
-pub fn Sketch.example(self) -> Example {
+pub fn Sketch.example(self, lanes: LaneCounts = single_lanes) -> Example {
   var graph = Graph<Mixer>.new(), kinds = List<Kind>(), fields = List<Field>(), stages = List<Use>()
   for number in 0..@padding.count { _ = graph.input("unused {number}", 1) }
   for number, field in @fields {
@@ -59,7 +68,7 @@ pub fn Sketch.example(self) -> Example {
   }
 
   for position, stage in @stages {
-    var use = Use { reads: [], writes: [] }
+    var use = Use { reads: [], writes: [], lanes: lanes[position] }
     for pick in stage.writes { use.writes.push_unique(pick) }
     for pick in stage.reads {
       if kinds[pick] == :input or stages.any(earlier => earlier.writes.has(pick)) {
@@ -68,9 +77,9 @@ pub fn Sketch.example(self) -> Example {
     }
 
     reads = use.reads.map(number => fields[number])
-    graph.stage(
+    graph.stage_with_lanes(
       "stage {position}",
-      Mixer { position },
+      starting_states(position, use.lanes),
       reads,
       use.writes.map(number => fields[number]),
     )
