@@ -14,6 +14,7 @@ type Shape = side_by_side | chain
 // `reached` is how many records each step should have finished when the stall ends.
 data Case {
   shape: Shape = :side_by_side,
+  lanes: Counts = [1; 5],
   stage_time: Duration = 20us,
   batches: Size = 64,
   threads: Int = 4,
@@ -27,10 +28,20 @@ data Broken {}
 locked port Steps = Ring<Int>
 locked port Progress = Tally { finish, finished, add_failure, failures }
 
-type Tally { counts: Counts = [0; 5], failure_count: Int = 0 }
+type Tally {
+  lanes: Counts,
+  jobs: Set<(Int, Int)> = Set(),
+  counts: Counts = [0; 5],
+  failure_count: Int = 0,
+}
 
 fn Tally.finish(edit self, step: Int, record: Int) {
-  if record != @counts[step] { panic("step {step} was given record {record} out of turn") }
+  is_due = record < @lanes[step] or @jobs.has((step, record - @lanes[step]))
+  if not is_due or @jobs.has((step, record)) {
+    panic("step {step} was given record {record} out of turn")
+  }
+
+  @jobs.add((step, record))
   @counts[step] += 1
 }
 
@@ -52,10 +63,19 @@ fn main() {
     stalled_step: 2,
     reached: [1008, 1008, 1000, 1000, 1000],
   })
+
+  check(Case {
+    shape: :chain,
+    lanes: [1, 2, 3, 1, 1],
+    stage_time: 0s,
+    batches: 8,
+    stalled_step: 1,
+    reached: [1008, 1004, 1001, 1000, 1000],
+  })
 }
 
 fn check(case: Case) {
-  with Steps = ring(case), Progress = Tally {} {
+  with Steps = ring(case), Progress = Tally { lanes: case.lanes } {
     cores.each(case.threads, _ => serve(case) catch Broken {} { Progress.add_failure() })
     ending = (Progress.failures(), can_collect(), Progress.finished()[drain])
     expected = if case.then_fails { (1, false, stalled_record) } else { (0, true, record_count) }
@@ -73,7 +93,12 @@ fn ring(case: Case) -> Ring<Int> {
   var source = graph.input("raw", 8)
   for step in 1..drain {
     output = graph.output("output {step}", 8)
-    graph.stage("stage {step}", step, reads: [source], writes: [output])
+    graph.stage_with_lanes(
+      "stage {step}",
+      List.filled(case.lanes[step], step),
+      reads: [source],
+      writes: [output],
+    )
     if case.shape == :chain { source = output }
   }
 

@@ -12,22 +12,26 @@ const too_late = Broken { batch: 10_000_000, step: 0 }
 locked port Steps = Ring<Int>
 
 fn main() {
+  for lanes in [1, 3] { check_all(Size(lanes)) }
+}
+
+fn check_all(lanes: Size) {
   for threads in [1, 2, 4, 9] {
     // The first failures come before the ring has timed itself, and the others long after.
     for batch in [0, 3, 10_000] {
-      for step in 0..=4 { check_failure(threads, Broken { batch, step }) }
+      for step in 0..=4 { check_failure(lanes, threads, Broken { batch, step }) }
     }
 
-    check_deadline(threads)
+    check_deadline(lanes, threads)
   }
 
-  check_cancel_by_neighbor()
-  check_contained_panic()
+  check_cancel_by_neighbor(lanes)
+  check_contained_panic(lanes)
 }
 
 // Every job from `first` on fails, but the run has to end with that one.
-fn check_failure(threads: Int, first: Broken) {
-  with Steps = ring() {
+fn check_failure(lanes: Size, threads: Int, first: Broken) {
+  with Steps = ring(lanes) {
     var failure: Broken? = none
     cores.each(threads, _ => serve(first)) catch Broken(it) { failure = it }
     if failure != first or Steps.report().batches != first.batch {
@@ -37,8 +41,8 @@ fn check_failure(threads: Int, first: Broken) {
 }
 
 // One thread's deadline has to stop them all.
-fn check_deadline(threads: Int) {
-  with Steps = ring() {
+fn check_deadline(lanes: Size, threads: Int) {
+  with Steps = ring(lanes) {
     cores.each(threads, thread => {
       limit = if thread == 0 { 20ms } else { forever }
       tasks.limit_waits(limit, () => serve(too_late)) catch Canceled {} { return }
@@ -48,8 +52,8 @@ fn check_deadline(threads: Int) {
 }
 
 // A task on the same thread has to get a turn before it can cancel the run.
-fn check_cancel_by_neighbor() {
-  with Steps = ring() {
+fn check_cancel_by_neighbor(lanes: Size) {
+  with Steps = ring(lanes) {
     _ = tasks.race(
       () => serve(too_late) catch problem {
         if problem is not Canceled {} { panic("the ring kept its thread from another task") }
@@ -60,8 +64,8 @@ fn check_cancel_by_neighbor() {
 }
 
 // The other threads are waiting for the drain by the time that it panics.
-fn check_contained_panic() {
-  with Steps = ring() {
+fn check_contained_panic(lanes: Size) {
+  with Steps = ring(lanes) {
     cores.each(4, _ => tasks.limit_waits(30s, () => {
       tasks.isolated(
         () => stagering.serve(
@@ -82,9 +86,12 @@ fn check_contained_panic() {
   }
 }
 
-fn ring() -> Ring<Int> {
+fn ring(lanes: Size) -> Ring<Int> {
   var graph = Graph<Int>.new()
-  for step in 1..=3 { graph.stage("stage {step}", step) }
+  for step in 1..=3 {
+    graph.stage_with_lanes("stage {step}", List.filled(lanes, step))
+  }
+
   graph.plan().ring((), (), Options { batch_size: 1 })
 }
 

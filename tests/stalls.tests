@@ -3,7 +3,7 @@ import cores
 import sim
 import stagering { Options, Ring }
 import tasks
-import ./sketches { Example, Mixer, Sketch }
+import ./sketches { Example, LaneCounts, Mixer, Sketch, single_lanes }
 
 // The steps are the feed, the stages and the drain. A batch is one record.
 data Job { batch: Int, step: Size }
@@ -11,17 +11,26 @@ data Job { batch: Int, step: Size }
 locked port Steps = Ring<Mixer>
 locked port Progress = Tally { finish, finished }
 
-// How many batches each step has finished.
-type Tally { counts: List<Int> }
+// How many batches each lane of each step has finished.
+type Counts = List<List<Int>>
+type Tally { counts: Counts }
 
-fn Tally.new(example: Example) -> Tally { Tally { counts: List.filled(drain_of(example) + 1, 0) } }
-
-fn Tally.finish(edit self, job: Job) {
-  expect job.batch == @counts[job.step]
-  @counts[job.step] += 1
+fn Tally.new(example: Example) -> Tally {
+  Tally { counts: [[0]] + example.stages.map(use => List.filled(use.lanes, 0)) + [[0]] }
 }
 
-fn Tally.finished(self) -> List<Int> { @counts }
+fn Tally.is_due(self, job: Job) -> Bool {
+  lanes = @counts[job.step]
+  lanes[job.batch % lanes.size] == job.batch / lanes.size
+}
+
+fn Tally.finish(edit self, job: Job) {
+  expect @is_due(job)
+  edit lanes = @counts[job.step]
+  lanes[job.batch % lanes.size] += 1
+}
+
+fn Tally.finished(self) -> Counts { @counts }
 
 fn drain_of(example: Example) -> Size { example.stages.size + 1 }
 
@@ -52,19 +61,24 @@ fn do_job(job: Job, extra: fn(Job)) {
   Progress.finish(job)
 }
 
-// Each step that doesn't wait for the stalled one has to finish `limit` batches, and stop there.
+// Of the first `limit` batches, just the jobs that don't wait for the stalled one have to finish.
 fn stall(example: Example, stalled: Job, limit: Int) {
   drain = drain_of(example)
-  expected = List.filled_by(drain + 1, step => {
-    is_held_up = step == drain
-      or step == stalled.step
-      or (step > stalled.step and example.leads(stalled.step - 1, step - 1))
-    if is_held_up { stalled.batch } else { limit }
-  })
+  var expected = Tally.new(example)
+  for batch in 0..limit {
+    var held_up = List<Size>()
+    for step in 0..=drain {
+      job = Job { batch, step }
+      is_held_up = job == stalled
+        or not expected.is_due(job)
+        or held_up.any(earlier => step == drain or example.leads(earlier - 1, step - 1))
+      if is_held_up { held_up.push(step) } else { expected.finish(job) }
+    }
+  }
 
   for time in [10ms, 190ms] {
     _ = tasks.sleep(time)
-    expect Progress.finished() == expected
+    expect Progress.finished() == expected.finished()
   }
 }
 
@@ -82,6 +96,7 @@ fn Stall.job(self, example: Example) -> Job {
 
 test "within 10 ms of any stall, the steps that don't wait for it have filled the ring" (
   sketch: Sketch,
+  lanes: LaneCounts,
   first: Stall,
   second: Stall,
   batches: Batches,
@@ -89,7 +104,7 @@ test "within 10 ms of any stall, the steps that don't wait for it have filled th
   input: Input,
 ) {
   sim.set_max_delay(0ms)
-  example = sketch.example()
+  example = sketch.example(each(single_lanes, lanes))
 
   // The second comes once the first is over, so that a thread is free.
   later = Job { ..second.job(example), batch: max(first.batch + batches, second.batch) }
@@ -100,17 +115,18 @@ test "within 10 ms of any stall, the steps that don't wait for it have filled th
       }
     })))
 
-    expect Progress.finished().all(count => count == input)
+    expect Progress.finished().all(counts => counts.sum() == input)
   }
 }
 
 test "so they have if the free thread only comes once the stall has begun" (
   sketch: Sketch,
+  lanes: LaneCounts,
   only: Stall,
   batches: Batches,
 ) {
   sim.set_max_delay(0ms)
-  example = sketch.example()
+  example = sketch.example(each(single_lanes, lanes))
   with Steps = ring(example, batches), Progress = Tally.new(example) {
     cores.each(2, thread => {
       _ = tasks.sleep(5ms * thread)
@@ -119,17 +135,18 @@ test "so they have if the free thread only comes once the stall has begun" (
       })
     })
 
-    expect Progress.finished().all(count => count == 105)
+    expect Progress.finished().all(counts => counts.sum() == 105)
   }
 }
 
 test "idle threads stop keeping watch while the feed is quiet, and begin again afterward" (
   sketch: Sketch,
+  lanes: LaneCounts,
   only: Stall,
   threads: Threads,
 ) {
   sim.set_max_delay(0ms)
-  example = sketch.example()
+  example = sketch.example(each(single_lanes, lanes))
   with Steps = ring(example, 8), Progress = Tally.new(example) {
     cores.each(threads, _ => serve(example, 105, job => {
       // The test would run out of time if any thread were to poll through this.
