@@ -53,10 +53,10 @@
   that those have changed.
 - So do lanes that take 100 microseconds or more on a batch, if the ring has room. For those it goes
   by each batch's time, so quick lanes don't hide slow ones.
-- While a batch takes under a millisecond in all, no two stages take 75 microseconds, and no stage
-  of several lanes has lately taken that long twice, one thread takes a batch through all the
-  stages, and threads work side by side only on different batches. The ring then holds at most one
-  batch for each thread, and fewer if that's faster, until a job stalls. But stages of 15
+- While a batch takes under a millisecond in all, no two stages take 75 microseconds, and stages of
+  several lanes haven't taken that long twice in about 2 ms, one thread takes a batch through all
+  the stages, and threads work side by side only on different batches. The ring then holds at most
+  one batch for each thread, and fewer if that's faster, until a job stalls. But stages of 15
   microseconds are shared out too, if they and the threads both outnumber `batches`.
 - A job has stalled once it has run for 2 ms, even if its thread has only lost its core.
 - No stage or lane may wait for another to make progress.

@@ -13,7 +13,7 @@ const review_interval = 1ms
 // A batch that takes this long is *heavy*: moving it between cores costs little beside its work.
 const heavy_batch: Micros = 1000.0
 
-// So is a batch with two stages that take this long, since they may need a thread each. That's
+// So is one with two stages or lanes that take this long, since they may need a thread each. That's
 // promised from 100 microseconds, and this leaves room for error in the timings.
 const slow_stage: Micros = 75.0
 
@@ -24,20 +24,34 @@ const middling_stage: Micros = 15.0
 const first_patience = 2
 const most_patience = 64
 
-// How many batches a step has finished, and how long they took it.
-pub data Usage { batches: Size = 0, busy: Duration = 0s }
+// How many batches a step has worked on, and how long they took it. Lanes' slow jobs are counted
+// apart, since quick lanes would hide them in the mean.
+pub data Usage { batches: Size = 0, busy: Duration = 0s, slow_lane_jobs: Size = 0 }
 
-// A step's usage when it was last timed, and its time on a batch until then.
-data Meter { usage: Usage = Usage {}, last: Micros = F64.infinity(), usual: Micros = 0.0 }
+pub inline fn Usage.add(edit self, time: Duration, lanes: Size) {
+  @batches += 1
+  @busy += time
+  if lanes > 1 and F64(time.micros()) >= slow_stage { @slow_lane_jobs += 1 }
+}
+
+// A step's usage when it was last timed, and its time on a batch until then. `slow_lane_jobs` has
+// those of its last two timings.
+data Meter {
+  usage: Usage = Usage {},
+  last: Micros = F64.infinity(),
+  usual: Micros = 0.0,
+  slow_lane_jobs: [Int; 2] = [0, 0],
+}
 
 fn Meter.update(edit self, usage: Usage) {
   // A step that has been waiting for others hasn't become quick.
   if usage.batches == @usage.batches { return }
 
   last = F64((usage.busy - @usage.busy).micros()) / F64(usage.batches - @usage.batches)
+  slow_lane_jobs = [@slow_lane_jobs[1], usage.slow_lane_jobs - @usage.slow_lane_jobs]
 
   // One slow timing may only mean that the thread lost its core for a while.
-  self = Meter { usage, last, usual: min(last, @last) }
+  self = Meter { usage, last, usual: min(last, @last), slow_lane_jobs }
 }
 
 // A trial tries another `depth` until the next review, and goes back unless that was faster.
@@ -83,6 +97,7 @@ pub fn Pace.review(
   is_cramped = @pages < threads and @pages < @stages_taking(middling_stage)
   @is_light = @meters.sum(meter => meter.usual) < heavy_batch
     and @stages_taking(slow_stage) < 2
+    and @meters.sum(meter => meter.slow_lane_jobs.sum()) < 2
     and not is_cramped
 
   new_batches = F64(batches - replace(edit @reviewed_batches, batches))

@@ -68,6 +68,29 @@ test "two stages that turn slow together need only one timing" {
   }
 }
 
+test "two slow jobs of a stage with lanes make batches heavy for a while, and one doesn't" {
+  lanes = each(1, 2)
+  var pace = Pace.new(3, 8), usage = Usage {}
+  for (slow_jobs, is_light) in [
+    (1, true),
+    (0, true),
+    (1, true),
+    (1, false),
+    (0, true),
+    (2, false),
+  ] {
+    for job in 0..100 {
+      usage.add(if job < slow_jobs { 100us } else { 10us }, lanes)
+    }
+
+    pace.review(usage.busy, usage.batches, 4, step => {
+      if step == 1 { usage } else { Usage { batches: usage.batches } }
+    })
+
+    expect pace.is_light == (is_light or lanes == 1)
+  }
+}
+
 test "a run spends nearly all of its time at the fastest depth, even if that changes" {
   var run = new_run(2)
   for best in [each(1, 2, 4), each(1, 2, 4)] {

@@ -336,8 +336,9 @@ fn Ring.take_back(edit self, edit hands: Hands<S, Source, Sink>) {
   edit page = @pages.page(place)
   if job.step == 0 { page.size = size }
   page.take_back(@needs[job.step], edit hands.loan)
-  swap(edit hands.state, edit @kits[job.step].lanes.for_batch(job.batch).state)
-  @kits[job.step].usage.busy += hands.now - done.start
+  edit kit = @kits[job.step]
+  kit.usage.add(hands.now - done.start, kit.lanes.count())
+  swap(edit hands.state, edit kit.lanes.for_batch(job.batch).state)
   if done.start < @began { @began = done.start }
   @totals.elapsed = max(@totals.elapsed, hands.now - @began)
 
@@ -347,7 +348,6 @@ fn Ring.take_back(edit self, edit hands: Hands<S, Source, Sink>) {
   if done.outcome != :finished { return @schedule.stop_at(job) }
 
   @schedule.finish(job)
-  @kits[job.step].usage.batches += 1
   if job.step == 0 { @records_fed += size }
   if job.step == @kits.size - 1 {
     @totals.records += size

@@ -3,7 +3,7 @@ import cores
 import sim
 import stagering { Graph, Options, Ring }
 import tasks
-import ./sketches { Example, FieldSketch, Mixer, Sketch, StageSketch }
+import ./sketches { Example, FieldSketch, Mixer, Sketch, StageSketch, starting_states }
 import ./slow_clock { SlowClock }
 
 const tick = 100us
@@ -121,4 +121,63 @@ fn expect_no_waits(example: Example, ticks: [Ticks], quick: Size, batches: Size)
       Ends.note(job, Sim.now())
     }))
   }
+}
+
+test "four slow lanes work at once, as far as the ring has room" {
+  (ticks, batches, at_once) = each((10, 8, 4), (10, 2, 2), (1, 8, 4))
+  var graph = Graph<Mixer>.new()
+  digest = graph.output("digest", 8)
+  graph.stage_with_lanes("digest", starting_states(0, 4), writes: [digest])
+  graph.stage("quick", Mixer { position: 1 }, reads: [digest])
+  with Steps = graph.plan().ring((), (), Options { batch_size: 1, batches }) {
+    run(4, 2000, job => if job.step == 1 { spend(ticks) })
+    expect Steps.report().elapsed == tick * ticks * 2000 / at_once
+  }
+}
+
+type LaneTicks = List<Ticks> where 2 <= it.size <= 8
+type Room = Size where 1 <= it <= 12
+
+test "once they've been timed, slow lanes wait neither for a thread nor for the feed" (
+  ticks: LaneTicks,
+  quick: QuickBatches,
+  batches: Room,
+) {
+  expect_no_lane_waits(ticks, quick, batches)
+}
+
+test "nor do they if quick lanes make their stage's mean time short" {
+  expect_no_lane_waits([1, 0, 0, 0, 1, 0, 0, 0], quick: 30, batches: 8)
+}
+
+// `ticks` has each lane's time on a batch. There's a thread for each slow lane, and one more.
+fn expect_no_lane_waits(ticks: [Ticks], quick: Size, batches: Size) {
+  var graph = Graph<Mixer>.new()
+  graph.stage_with_lanes("stage", starting_states(0, ticks.size))
+  ring = graph.plan().ring((), (), Options { batch_size: 1, batches })
+
+  // A round of the lanes takes a tick or more, so this gives the ring 2 ms to notice.
+  timed = quick + 20 * ticks.size + batches
+  with Steps = take ring, Ends = EndTimes {} {
+    simulate(only: [], () => run(ticks.count(it => it > 0) + 1, timed + 80, job => {
+      if job.batch >= timed {
+        expect Sim.now() == lane_ready_time(job, ticks.size, batches)
+      }
+
+      if job.step == 0 and job.batch < quick { spend(1) }
+      if job.step == 1 and job.batch >= quick { spend(ticks[job.batch % ticks.size]) }
+      Ends.note(job, Sim.now())
+    }))
+  }
+}
+
+// A lane waits for the feed and its own last batch. The feed waits for room in the ring.
+fn lane_ready_time(job: Job, lanes: Size, batches: Size) -> Int {
+  awaited: List<Job> = if job.step == 1 {
+    [Job { ..job, step: 0 }, Job { ..job, batch: job.batch - lanes }]
+  } else {
+    List.filled_by(lanes, back => Job { batch: job.batch - batches - back, step: 1 })
+  }
+
+  awaited.map(it => Ends.time_of(it)).max() else panic("a stage has lanes")
 }
