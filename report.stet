@@ -1,24 +1,36 @@
 // Where a run's time went.
 import unicode
 
-// `busy` is the time spent in the stage's calls, including any waits inside them. It leaves out the
-// time spent waiting for other stages, or for a thread.
+// `busy` is the time spent in the stage's calls, in all of its lanes, including any waits inside
+// them. It leaves out the time spent waiting for other stages, or for a thread.
 pub data Timing { name: Text, busy: Duration = 0s }
+
+// How many lanes a stage has, and the longest that any of them was busy.
+pub data Lanes { count: Size, busiest: Duration }
 
 // It counts the records and batches that have been drained. `elapsed` is from the start of the
 // first call to the end of the latest. The timings are the feed's, each stage's and the drain's, in
-// that order.
+// that order. `lanes` goes by name, and has just the stages with several.
 pub data Report {
   records: Size = 0,
   batches: Size = 0,
   elapsed: Duration = 0s,
   timings: List<Timing>,
+  lanes: Map<Text, Lanes> = Map(),
 } where timings.size >= 1
 
-// The stage that was busy for longest, which may be the feed or the drain. A stage has one thread
-// at a time, so no number of threads makes a run shorter than this. The earliest wins a tie.
+// The lanes of the stage that has this timing.
+pub fn Report.lanes_of(self, timing: Timing) -> Lanes {
+  @lanes.get(timing.name) else Lanes { count: 1, busiest: timing.busy }
+}
+
+// The stage whose busiest lane took longest, which may be the feed or the drain. A lane has one
+// thread at a time, so no number of threads makes a run shorter than that. The earliest wins a tie.
 pub fn Report.slowest(self) -> Timing {
-  claim @timings.has(result) and every timing in @timings { timing.busy <= result.busy }
+  spec longest = @lanes_of(result).busiest
+
+  claim every timing in @timings { @lanes_of(timing).busiest <= longest }
+  claim @timings.first_where(timing => @lanes_of(timing).busiest == longest) == result
 
   @timings[@slowest_position()]
 }
@@ -26,7 +38,7 @@ pub fn Report.slowest(self) -> Timing {
 fn Report.slowest_position(self) -> Size {
   var slowest: Size = 0
   for position, timing in @timings {
-    if timing.busy > @timings[slowest].busy { slowest = position }
+    if @lanes_of(timing).busiest > @lanes_of(@timings[slowest]).busiest { slowest = position }
   }
 
   slowest
@@ -38,7 +50,14 @@ Report is Shown {
     var rows = List<List<Text>>()
     for position, timing in @timings {
       var row: List<Text> = [timing.name, milliseconds(timing.busy)]
-      if position == slowest { row.push("slowest") }
+      var notes = List<Text>()
+      if position == slowest { notes.push("slowest") }
+      Lanes { count, busiest } = @lanes_of(timing)
+      if count > 1 {
+        notes.push("{count} lanes, the busiest {milliseconds(busiest)}")
+      }
+
+      if not notes.is_empty() { row.push(notes.join("; ")) }
       rows.push(row)
     }
 

@@ -43,7 +43,7 @@ type Route { declared: List<Declared>, steps: List<Access>, layout: Layout }
 type State<S, Source, Sink> = source(Source) | stage(S) | sink(Sink)
 
 // A lane's state is away while a thread works on it.
-data Lane<S, Source, Sink> { state: State<S, Source, Sink>? }
+data Lane<S, Source, Sink> { state: State<S, Source, Sink>?, busy: Duration = 0s }
 
 // A step's lanes, and their usage in all.
 data Kit<S: Owned, Source: Owned, Sink: Owned> {
@@ -55,6 +55,20 @@ fn Kit.new(take states: List<State<S, Source, Sink>>) -> Kit<S, Source, Sink> {
   var lanes = List<Lane<S, Source, Sink>>()
   for state in take states { lanes.push(Lane { state }) }
   Kit { lanes: Dealt.new(lanes) }
+}
+
+// Takes back the state of a batch's lane, which has been busy for `time`.
+fn Kit.take_back(edit self, batch: Size, edit state: State<S, Source, Sink>?, time: Duration) {
+  @usage.add(time, @lanes.count())
+  edit lane = @lanes.for_batch(batch)
+  lane.busy += time
+  swap(edit state, edit lane.state)
+}
+
+fn Kit.report(self) -> Lanes {
+  var busiest = @lanes.at(0).busy
+  for lane in 1..@lanes.count() { busiest = max(busiest, @lanes.at(lane).busy) }
+  Lanes { count: @lanes.count(), busiest }
 }
 
 type Turn = work(Job) | leave
@@ -161,7 +175,11 @@ pub fn Ring.report(self) -> Report {
   }
 
   var totals = @totals
-  for step, kit in @kits { totals.timings[step].busy = kit.usage.busy }
+  for step, kit in @kits {
+    totals.timings[step].busy = kit.usage.busy
+    if kit.lanes.count() > 1 { totals.lanes[@totals.timings[step].name] = kit.report() }
+  }
+
   totals
 }
 
@@ -336,9 +354,7 @@ fn Ring.take_back(edit self, edit hands: Hands<S, Source, Sink>) {
   edit page = @pages.page(place)
   if job.step == 0 { page.size = size }
   page.take_back(@needs[job.step], edit hands.loan)
-  edit kit = @kits[job.step]
-  kit.usage.add(hands.now - done.start, kit.lanes.count())
-  swap(edit hands.state, edit kit.lanes.for_batch(job.batch).state)
+  @kits[job.step].take_back(job.batch, edit hands.state, hands.now - done.start)
   if done.start < @began { @began = done.start }
   @totals.elapsed = max(@totals.elapsed, hands.now - @began)
 

@@ -20,6 +20,7 @@ pub type Reads = batch.Reads
 pub type Writes = batch.Writes
 pub type Report = report.Report
 pub type Timing = report.Timing
+pub type Lanes = report.Lanes
 
 // A record's fields and the stages that work on them. S tells the stages apart and holds what each
 // keeps from one batch to the next, so it's usually a variant with a case for each stage.

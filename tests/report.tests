@@ -1,7 +1,7 @@
 // What a report says of a run.
 import cores
 import sim
-import stagering { Graph, Options, Report, Ring, Timing }
+import stagering { Graph, Lanes, Options, Report, Ring, Timing }
 import tasks
 
 const names: List<Text> = ["(feed)", "parse", "check", "(drain)"]
@@ -66,4 +66,61 @@ test "the earliest of equally slow stages is named" {
   }
 
   expect report.slowest().name == "parse"
+}
+
+// A hundred batches go through "digest", which takes these times in rotation, and then through
+// "position", which takes 1 ms.
+fn report_on_lanes(lanes: Size, times: [Duration]) -> Report {
+  sim.set_max_delay(0ms)
+  var graph = Graph<Int>.new()
+  digest = graph.output("digest", 8)
+  graph.stage_with_lanes("digest", List.filled(lanes, 1), writes: [digest])
+  graph.stage("position", 2, reads: [digest])
+  with Steps = graph.plan().ring((), (), Options { batch_size: 1 }) {
+    cores.each(
+      4,
+      _ => stagering.serve(
+        Steps,
+        feed: (edit _, edit writes) => if writes.first < 100 { 1 } else { 0 },
+        work: (edit step, reads, edit _) => {
+          time = if step == 1 { times[reads.first % times.size] } else { 1ms }
+          if time > 0s { _ = tasks.sleep(time) }
+        },
+        drain: (edit _, _) => {},
+      ),
+    )
+
+    Steps.report()
+  }
+}
+
+test "a stage's time is the sum over its lanes, but the slowest goes by the busiest lane" {
+  (count, busiest, slowest) =
+    each((4, 75ms, "position"), (2, 150ms, "digest"), (3, 102ms, "digest"))
+  report = report_on_lanes(count, [3ms])
+  [_, digest, position, _] = report.timings else panic("each stage has one row")
+  expect digest.busy == 300ms and report.lanes_of(digest) == Lanes { count, busiest }
+  expect position.busy == 100ms and report.lanes_of(position) == Lanes { count: 1, busiest: 100ms }
+  expect report.slowest().name == slowest
+}
+
+test "one busy lane makes its stage the slowest, even in a tie with a later stage" {
+  var times = [0ms; 4]
+  time = each(8ms, 4ms)
+  times[each(0..4)] = time
+  report = report_on_lanes(4, times)
+  expect report.slowest() == Timing { name: "digest", busy: time * 25 }
+  expect report.lanes_of(report.slowest()) == Lanes { count: 4, busiest: time * 25 }
+}
+
+test "a row shows its stage's lanes if there are several" {
+  expect "{report_on_lanes(4, [3ms])}".lines()[1..].join("\n") == """
+    (feed)      0.0 ms
+    digest    300.0 ms  4 lanes, the busiest 75.0 ms
+    position  100.0 ms  slowest
+    (drain)     0.0 ms
+    """
+
+  expect "{report_on_lanes(2, [3ms])}".lines()[2]
+    == "digest    300.0 ms  slowest; 2 lanes, the busiest 150.0 ms"
 }
