@@ -50,7 +50,10 @@ pub fn Cursors.finish(edit self, batch: Size) {
   proved require @is_running(batch)
 
   @lanes.for_batch(batch) = Cursor { next: batch + @count() }
-  while @lanes.for_batch(@oldest).next > @oldest { @oldest += 1 }
+  if batch > @oldest { return }
+
+  @oldest += 1
+  while @count() > 1 and @lanes.for_batch(@oldest).next > @oldest { @oldest += 1 }
 }
 
 pub fn Cursors.give_up(edit self, batch: Size) {

@@ -316,7 +316,7 @@ internal fn Ring.leave(edit self, edit hands: Hands<S, Source, Sink>) -> Job? us
   if @is_canceled { none } else { @schedule.stop }
 }
 
-fn Ring.hand_out(edit self, job: Job, edit hands: Hands<S, Source, Sink>) {
+inline fn Ring.hand_out(edit self, job: Job, edit hands: Hands<S, Source, Sink>) {
   proved require @schedule.may_start(job), not @crew.works(hands.thread)
   claim hands.thread == old hands.thread and @crew.works_on(hands.thread, job)
   claim @crew.has_worked_since(old hands.now)
@@ -336,7 +336,7 @@ fn Ring.hand_out(edit self, job: Job, edit hands: Hands<S, Source, Sink>) {
   swap(edit hands.state, edit @kits[job.step].lanes.for_batch(job.batch).state)
 }
 
-fn Ring.take_back(edit self, edit hands: Hands<S, Source, Sink>) {
+inline fn Ring.take_back(edit self, edit hands: Hands<S, Source, Sink>) {
   claim hands.thread == old hands.thread and not @crew.works(hands.thread)
   claim (old @crew).works(hands.thread) or identical(self, old self)
   claim @crew.is_same_beside(hands.thread, old @crew)
