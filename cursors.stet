@@ -40,24 +40,71 @@ pub inline fn Cursors.is_due(self, batch: Size) -> Bool {
   @lanes.for_batch(batch) == Cursor { next: batch, is_busy: false }
 }
 
+pub spec fn Cursors.has_kept_places(self, former: Cursors) -> Bool {
+  @count() == former.count()
+    and @oldest == former.oldest
+    and every batch: Size { @has_finished(batch) == former.has_finished(batch) }
+}
+
 pub fn Cursors.start(edit self, batch: Size) {
   proved require @is_due(batch)
+  claim @has_kept_places(old self)
+  claim every other: Size {
+    @is_running(other) == ((old self).is_running(other) or other == batch)
+  }
 
   @lanes.for_batch(batch).is_busy = true
 }
 
 pub fn Cursors.finish(edit self, batch: Size) {
   proved require @is_running(batch)
+  claim @count() == (old self).count() and @oldest >= old @oldest
+  claim @count() > 1 or (old @oldest == batch and @oldest == batch + 1)
+  claim every other: Size {
+    @is_running(other) == ((old self).is_running(other) and other != batch)
+  }
+
+  claim every other: Size {
+    @has_finished(other) == ((old self).has_finished(other) or other == batch)
+  }
 
   @lanes.for_batch(batch) = Cursor { next: batch + @count() }
   if batch > @oldest { return }
 
   @oldest += 1
-  while @count() > 1 and @lanes.for_batch(@oldest).next > @oldest { @oldest += 1 }
+  while @lanes.count() > 1 and @lanes.for_batch(@oldest).next > @oldest {
+    invariant every lane in 0..@lanes.count() { @oldest <= @lanes.at(lane).next }
+    invariant @oldest > batch and (@lanes.count() > 1 or @oldest == batch + 1)
+
+    @oldest += 1
+  }
 }
 
 pub fn Cursors.give_up(edit self, batch: Size) {
   proved require @is_running(batch)
+  claim @has_kept_places(old self)
+  claim every other: Size {
+    @is_running(other) == ((old self).is_running(other) and other != batch)
+  }
 
   @lanes.for_batch(batch).is_busy = false
+}
+
+// Once a lane has started on a batch, it has finished all of its earlier ones. So it has just one
+// at a time, and never the same one again.
+pub proof fn takes_turns(cursors: Cursors, earlier: Size, later: Size) {
+  require earlier < later, earlier % cursors.count() == later % cursors.count()
+  require cursors.is_running(later) or cursors.has_finished(later)
+  claim cursors.has_finished(earlier) and not cursors.is_running(earlier)
+}
+
+// The first batch from `start` on that goes to the same lane as `batch`.
+pub spec fn Cursors.first_turn(self, start: Size, batch: Size) -> Size {
+  claim if start <= batch {
+    start <= result <= batch
+      and result < start + @count()
+      and @next_in_lane(result) == @next_in_lane(batch)
+  }
+
+  if start <= batch { start + (batch - start) % @count() } else { batch }
 }

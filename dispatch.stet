@@ -93,6 +93,16 @@ fn Ring.job_for(self, thread: Size) -> Job? {
 
   var latest: Job? = none, from = Job { batch: 0, step: @kits.size - 1 }
   while @schedule.first_ready(from) is some(job) {
+    invariant from.step < @kits.size
+      and if latest is some(found) { @schedule.may_start(found) and found.outranks(from) }
+    invariant every seen: Job {
+      if @schedule.may_start(seen) and seen.outranks(from) {
+        not @is_ready_for(thread, seen)
+          and ((latest is some(found) and seen.step <= found.step)
+            or (@may_withhold(seen) and not @is_eager()))
+      }
+    }
+
     if @carrier(job) == thread { return job }
     if latest is none and @may_take(thread, job) { latest = job }
     from = Job { ..job, batch: job.batch + 1 }
@@ -134,6 +144,14 @@ fn Ring.call_for_ready_jobs(edit self, edit bells: List<tasks.Notify>) {
 
   var from = Job { batch: 0, step: @kits.size - 1 }
   while @crew.has_idle() and @schedule.first_ready(from) is some(job) {
+    invariant every thread in 0..@crew.size(), seen: Job {
+      not (seen.outranks(from) and @is_ready_for(thread, seen) and @crew.waits(thread))
+    }
+
+    invariant if @is_eager() and @crew.has_idle() and bells.is_empty() {
+      every seen: Job { not (seen.outranks(from) and @schedule.may_start(seen)) }
+    }
+
     if @carrier(job) is some(carrier) and @crew.is_idle(carrier) {
       bells.push(@crew.call(carrier))
     } else if @crew.latest_idle(thread => @may_take(thread, job)) is some(thread) {

@@ -14,7 +14,7 @@ import ./dealt { Dealt }
 import ./fields { Access, Declared }
 import ./pace { Pace, Usage }
 import ./pages { Pages }
-import ./schedule { Job, Schedule, is_never_stuck, writers_work_alone }
+import ./schedule { Job, Schedule, is_never_stuck, lanes_take_turns, writers_work_alone }
 
 // The ring has slots for `batches` batches of `batch_size` records each.
 pub data Options { batch_size: Size = 4096, batches: Size = 8 } where batch_size >= 1, batches >= 1
@@ -52,9 +52,33 @@ data Kit<S: Owned, Source: Owned, Sink: Owned> {
 }
 
 fn Kit.new(take states: List<State<S, Source, Sink>>) -> Kit<S, Source, Sink> {
+  claim result.lanes.count() == old states.size
+
   var lanes = List<Lane<S, Source, Sink>>()
   for state in take states { lanes.push(Lane { state }) }
   Kit { lanes: Dealt.new(lanes) }
+}
+
+fn new_kits<S: Owned, Source: Owned, Sink: Owned>(
+  take source: Source,
+  take stages: List<List<S>>,
+  take sink: Sink,
+) -> List<Kit<S, Source, Sink>> {
+  claim result.size == old stages.size + 2
+  claim every position, states in old stages { result[position + 1].lanes.count() == states.size }
+
+  var kits: List<Kit<S, Source, Sink>> = [Kit.new([:source(source)])]
+  for at, stage in take stages {
+    invariant kits.size == at + 1
+    invariant every done in 0..at { kits[done + 1].lanes.count() == (old stages)[done].size }
+
+    var states = List<State<S, Source, Sink>>()
+    for state in take stage { states.push(:stage(state)) }
+    kits.push(Kit.new(states))
+  }
+
+  kits.push(Kit.new([:sink(sink)]))
+  kits
 }
 
 // Takes back the state of a batch's lane, which has been busy for `time`.
@@ -131,6 +155,7 @@ pub port type Ring<S: Owned, Source: Owned = (), Sink: Owned = ()> {
     @crew.job_of(a) is none or @crew.job_of(a) != @crew.job_of(b)
   }
   claim @kits.size == @schedule.steps.size and @totals.batches == @schedule.drained()
+  claim every step, kit in @kits { kit.lanes.count() == @schedule.lane_count(step) }
   claim @pages.follow(@schedule)
   claim every method { @has_failed or not old @has_failed }
   // Once a run has ended, no thread is needed again, and nothing changes how it ended.

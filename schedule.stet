@@ -42,9 +42,22 @@ pub type Schedule {
   claim every job: Job {
     if @has_started(job) { @is_clear(job) }
   }
+  claim every track in @tracks { @drained() <= track.cursors.oldest }
+  claim if @stop is some(stop) { stop.step < @tracks.size }
   claim every method { @steps == old @steps and @pages == old @pages }
+  claim every method {
+    every step in 0..@tracks.size { @lane_count(step) == (old self).lane_count(step) }
+  }
 
-pub fn Schedule.lane_count(self, step: Size) -> Size { @tracks[step].cursors.count() }
+pub spec fn Schedule.lane_count(self, step: Int) -> Int {
+  if 0 <= step < @tracks.size { @tracks[step].cursors.count() } else { 0 }
+}
+
+pub spec fn Schedule.are_in_one_lane(self, a: Job, b: Job) -> Bool {
+  a.step == b.step
+    and a.step < @tracks.size
+    and a.batch % @lane_count(a.step) == b.batch % @lane_count(a.step)
+}
 
 pub fn Schedule.page_of(self, job: Job) -> Size { job.batch % @pages }
 
@@ -52,14 +65,16 @@ fn Schedule.fed(self) -> Size { @tracks[0].cursors.oldest }
 
 pub fn Schedule.drained(self) -> Size { @tracks[@tracks.size - 1].cursors.oldest }
 
+spec fn Schedule.next_feed(self) -> Job { Job { batch: @fed(), step: 0 } }
+
 // Whether the feed has started on a batch, and the drain hasn't finished it.
-pub spec fn Schedule.is_in_ring(self, batch: Size) -> Bool {
-  @drained() <= batch and @has_started(Job { batch, step: 0 })
+pub spec fn Schedule.is_in_ring(self, batch: Int) -> Bool {
+  @drained() <= batch and (batch < @fed() or (batch == @fed() and @is_running(@next_feed())))
 }
 
 // Whether the run has stopped with this batch next to be fed, and room for it.
-pub spec fn Schedule.is_left_unfed(self, batch: Size) -> Bool {
-  batch == @fed() and batch < @drained() + @pages and not @is_wanted(Job { batch, step: 0 })
+pub spec fn Schedule.is_left_unfed(self, batch: Int) -> Bool {
+  batch == @fed() and batch < @drained() + @pages and not @is_wanted(@next_feed())
 }
 
 pub fn Schedule.is_running(self, job: Job) -> Bool {
@@ -138,8 +153,9 @@ pub fn Schedule.first_ready(self, from: Job) -> Job? {
 inline fn Schedule.oldest_ready(self, step: Size, from: Size) -> Job? {
   claim @is_oldest_ready(result, step, from)
 
-  if @lane_count(step) > 1 { return @search_lanes(step, from) }
-  job = Job { batch: @tracks[step].cursors.oldest, step }
+  cursors = @tracks[step].cursors
+  if cursors.count() > 1 { return @search_lanes(step, from) }
+  job = Job { batch: cursors.oldest, step }
   if job.batch >= from and @is_ready(job) { job } else { none }
 }
 
@@ -152,6 +168,21 @@ fn Schedule.search_lanes(self, step: Size, from: Size) -> Job? {
   start = max(from, cursors.oldest)
   var first: Job? = none
   for batch in start..min(start + cursors.count(), @fed()) {
+    invariant if first is some(found) {
+      found.step == step and found.batch >= from and @may_start(found)
+    }
+
+    invariant every other: Job {
+      if other.step == step
+          and other.batch >= start
+          and @may_start(other)
+          and cursors.first_turn(start, other.batch) < batch {
+        other.batch >= start + cursors.count()
+          and first is some(found)
+          and found.batch <= other.batch
+      }
+    }
+
     job = Job { batch: cursors.next_in_lane(batch), step }
     if job.batch < batch or not @is_ready(job) { continue }
     if job.batch == batch { return job }
@@ -178,7 +209,8 @@ fn Schedule.is_wanted(self, job: Job) -> Bool {
 
 pub fn Schedule.start(edit self, job: Job) {
   proved require @may_start(job)
-  claim @stop == old @stop
+  claim @stop == old @stop and @fed() == (old self).fed() and @drained() == (old self).drained()
+  claim @is_in_ring(job.batch) and (job.step == 0) == (job.batch == @fed())
   claim not (old self).is_running(job) and not @has_finished(job)
   claim every other: Job {
     @is_running(other) == ((old self).is_running(other) or other == job)
@@ -193,6 +225,8 @@ pub fn Schedule.start(edit self, job: Job) {
 pub fn Schedule.finish(edit self, job: Job) {
   proved require @is_running(job)
   claim @stop == old @stop
+  claim @fed() == (old self).fed() + if job.step == 0 { 1 } else { 0 }
+  claim @drained() == (old self).drained() + if job.step == @steps.size - 1 { 1 } else { 0 }
   claim every other: Job {
     @is_running(other) == ((old self).is_running(other) and other != job)
   }
@@ -208,6 +242,7 @@ pub fn Schedule.finish(edit self, job: Job) {
 pub fn Schedule.stop_at(edit self, job: Job) {
   proved require @is_running(job)
   claim @stop == if (old @stop) is some(stop) and stop.is_before(job) { stop } else { job }
+  claim @fed() == (old self).fed() and @drained() == (old self).drained()
   claim every other: Job {
     @is_running(other) == ((old self).is_running(other) and other != job)
   }
@@ -224,6 +259,7 @@ pub fn Schedule.is_over(self) -> Bool {
     if job.step < @steps.size and @is_wanted(job) { @has_finished(job) }
   }
 
+  prove not @has_finished(Job { batch: @drained(), step: @steps.size - 1 })
   stop = @stop else return false
   if @drained() < stop.batch { return false }
 

@@ -166,6 +166,9 @@ pub fn Plan.ring<S: Owned, Source: Owned, Sink: Owned>(
 ) -> Ring<S, Source, Sink> uses tasks {
   claim result.route.steps == old @steps and result.route.layout == old @layout
   claim result.route.declared == old @graph.declared and result.schedule.pages == options.batches
+  claim every position, states in old @graph.states {
+    result.schedule.lane_count(position + 1) == states.size
+  }
 
   // A name in a report stands for just one step.
   claim every step, timing in result.totals.timings {
@@ -177,15 +180,7 @@ pub fn Plan.ring<S: Owned, Source: Owned, Sink: Owned>(
   names.push(fields.drain_name)
 
   needs = List.filled_by(@steps.size, step => @needs(step))
-  var kits: List<Kit<S, Source, Sink>> = [Kit.new([:source(source)])]
-  for stage_states in take @graph.states {
-    var states = List<State<S, Source, Sink>>()
-    for state in take stage_states { states.push(:stage(state)) }
-    kits.push(Kit.new(states))
-  }
-
-  kits.push(Kit.new([:sink(sink)]))
-
+  kits = new_kits(source, take @graph.states, sink)
   route = Route { declared: take @graph.declared, steps: take @steps, layout: take @layout }
   new_ring(route, needs, names, kits, options)
 }

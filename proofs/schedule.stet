@@ -23,6 +23,9 @@ pub proof fn pages_are_finished_with(schedule: Schedule, job: Job, former: Job) 
   require schedule.is_running(job), former.step < schedule.steps.size
   require former.batch < job.batch, schedule.page_of(former) == schedule.page_of(job)
   claim schedule.has_finished(former)
+
+  within_a_lap(schedule, job)
+  prove former.batch + schedule.pages <= job.batch
 }
 
 // Where two steps contend, they take each batch in the order that they were declared.
@@ -34,10 +37,35 @@ pub proof fn order_is_kept(schedule: Schedule, earlier: Job, later: Job) {
   }
 }
 
+// A lane takes its batches in order and one at a time.
+pub proof fn lanes_take_turns(schedule: Schedule, earlier: Job, later: Job) {
+  require schedule.is_running(later) or schedule.has_finished(later)
+  require schedule.are_in_one_lane(earlier, later), earlier.batch < later.batch
+  claim schedule.has_finished(earlier) and not schedule.is_running(earlier)
+
+  cursors.takes_turns(schedule.tracks[later.step].cursors, earlier.batch, later.batch)
+}
+
+// A lane is held up by no other lane of its step, nor by earlier batches of the steps that it waits
+// for.
+pub proof fn lanes_go_ahead(schedule: Schedule, job: Job) {
+  require 0 < job.step < schedule.steps.size, schedule.is_wanted(job)
+  require not schedule.is_running(job), not schedule.has_finished(job)
+  require job.batch < schedule.lane_count(job.step)
+    or schedule.has_finished(Job { ..job, batch: job.batch - schedule.lane_count(job.step) })
+  require every step in 0..job.step {
+    if has_to_wait(schedule.steps, job.step, step) { schedule.has_finished(Job { ..job, step }) }
+  }
+
+  claim schedule.may_start(job)
+}
+
 // A run isn't over while a job before its stop is unfinished.
 pub proof fn no_job_is_dropped(schedule: Schedule, job: Job) {
   require schedule.is_over(), job.step < schedule.steps.size
   claim schedule.stop is some(stop) and if job.is_before(stop) { schedule.has_finished(job) }
+
+  prove not schedule.has_finished(Job { batch: schedule.drained(), step: schedule.steps.size - 1 })
 }
 
 // Whether a job on the oldest batch can start.
