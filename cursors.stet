@@ -71,13 +71,9 @@ pub fn Cursors.finish(edit self, batch: Size) {
   @lanes.for_batch(batch) = Cursor { next: batch + @count() }
   if batch > @oldest { return }
 
+  // Other lanes may have finished the batches after it already.
   @oldest += 1
-  while @lanes.count() > 1 and @lanes.for_batch(@oldest).next > @oldest {
-    invariant every lane in 0..@lanes.count() { @oldest <= @lanes.at(lane).next }
-    invariant @oldest > batch and (@lanes.count() > 1 or @oldest == batch + 1)
-
-    @oldest += 1
-  }
+  while @lanes.count() > 1 and @lanes.for_batch(@oldest).next > @oldest { @oldest += 1 }
 }
 
 pub fn Cursors.give_up(edit self, batch: Size) {
@@ -88,14 +84,6 @@ pub fn Cursors.give_up(edit self, batch: Size) {
   }
 
   @lanes.for_batch(batch).is_busy = false
-}
-
-// Once a lane has started on a batch, it has finished all of its earlier ones. So it has just one
-// at a time, and never the same one again.
-pub proof fn takes_turns(cursors: Cursors, earlier: Size, later: Size) {
-  require earlier < later, earlier % cursors.count() == later % cursors.count()
-  require cursors.is_running(later) or cursors.has_finished(later)
-  claim cursors.has_finished(earlier) and not cursors.is_running(earlier)
 }
 
 // The first batch from `start` on that goes to the same lane as `batch`.

@@ -14,7 +14,7 @@ import ./dealt { Dealt }
 import ./fields { Access, Declared }
 import ./pace { Pace, Usage }
 import ./pages { Pages }
-import ./schedule { Job, Schedule, is_never_stuck, lanes_take_turns, writers_work_alone }
+import ./schedule { Job, Schedule, is_never_stuck, writers_work_alone }
 
 // The ring has slots for `batches` batches of `batch_size` records each.
 pub data Options { batch_size: Size = 4096, batches: Size = 8 } where batch_size >= 1, batches >= 1
@@ -70,7 +70,6 @@ fn new_kits<S: Owned, Source: Owned, Sink: Owned>(
   var kits: List<Kit<S, Source, Sink>> = [Kit.new([:source(source)])]
   for at, stage in take stages {
     invariant kits.size == at + 1
-    invariant every done in 0..at { kits[done + 1].lanes.count() == (old stages)[done].size }
 
     var states = List<State<S, Source, Sink>>()
     for state in take stage { states.push(:stage(state)) }

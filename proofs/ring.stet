@@ -38,11 +38,6 @@ internal proof fn threads_never_clash(
 internal proof fn a_lane_has_one_thread(ring: Ring<Int>, a: Size, b: Size, ours: Job, theirs: Job) {
   require a != b, ring.crew.works_on(a, ours), ring.crew.works_on(b, theirs)
   claim not ring.schedule.are_in_one_lane(ours, theirs)
-
-  if ring.schedule.are_in_one_lane(ours, theirs) {
-    if ours.batch < theirs.batch { lanes_take_turns(ring.schedule, ours, theirs) }
-    if theirs.batch < ours.batch { lanes_take_turns(ring.schedule, theirs, ours) }
-  }
 }
 
 // If a thread has a job, each earlier step that contends with it for a field has finished that

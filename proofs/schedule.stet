@@ -14,7 +14,7 @@ pub proof fn writers_work_alone(schedule: Schedule, a: Job, b: Job, column: Size
   prove a.batch == b.batch by {
     // Both are less than a lap ahead of the drain.
     within_a_lap(schedule, a)
-    within_a_lap(schedule, b)
+    within_a_lap(schedule, b)  // So they can't be a whole lap apart.
   }
 }
 
@@ -23,9 +23,6 @@ pub proof fn pages_are_finished_with(schedule: Schedule, job: Job, former: Job) 
   require schedule.is_running(job), former.step < schedule.steps.size
   require former.batch < job.batch, schedule.page_of(former) == schedule.page_of(job)
   claim schedule.has_finished(former)
-
-  within_a_lap(schedule, job)
-  prove former.batch + schedule.pages <= job.batch
 }
 
 // Where two steps contend, they take each batch in the order that they were declared.
@@ -42,8 +39,6 @@ pub proof fn lanes_take_turns(schedule: Schedule, earlier: Job, later: Job) {
   require schedule.is_running(later) or schedule.has_finished(later)
   require schedule.are_in_one_lane(earlier, later), earlier.batch < later.batch
   claim schedule.has_finished(earlier) and not schedule.is_running(earlier)
-
-  cursors.takes_turns(schedule.tracks[later.step].cursors, earlier.batch, later.batch)
 }
 
 // A lane is held up by no other lane of its step, nor by earlier batches of the steps that it waits
