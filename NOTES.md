@@ -28,8 +28,7 @@
 - A record's bytes needn't be next to each other. A batch keeps each field in a column of its own.
 - A lane can start its next batch once the stages that it waits for have finished that batch, even
   if they're still on an earlier one.
-- If a stage has no lanes and another problem too, a repeated name is reported first, and its fields
-  last.
+- Of one stage's problems, `plan` reports a repeated name first, then no lanes, and then its fields.
 - A ring runs once. A later `serve` on a failed ring just returns, and `collect` tells whether all
   went well.
 - A failure is exact to the batch, and not to the record: none of its batch is drained.

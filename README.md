@@ -55,17 +55,18 @@ fn main() {
 - **Fields.** The feed fills in each `input`, the drain sees those and each `output`, and only
   stages see a `temporary`. A field's bytes are 0 until they're written. Use a field only with its
   own graph: **another graph's field silently stands for yours if its position and width match.**
-- **Stages** are declared in the order that a plain loop would run them. Each gets the batches in
-  order and one at a time, so it can keep state in its case, as `discount(given: u64)` does in the
-  demo. A field that's changed in place goes in both lists, and is reached through `writes`.
-- **`plan`** fails if a stage reads a field before anything writes it, a field is never written, or
-  two stages have one name. The feed and the drain count as stages named `(feed)` and `(drain)`.
-  A plan can tell you `are_side_by_side`, `share_bytes` and `slot_size`.
+- **Stages** are declared in the order that a plain loop would run them. One that's declared by
+  `stage` gets every batch, in order and one at a time, so it can keep state in its case, as
+  `discount(given: u64)` does in the demo. A field that's changed in place goes in both lists, and
+  is reached through `writes`.
+- **`plan`** fails if a stage reads a field before anything writes it, a field is never written, a
+  stage has no lanes, or two stages have one name. The feed and the drain count as stages named
+  `(feed)` and `(drain)`. A plan can tell you `are_side_by_side`, `share_bytes` and `slot_size`.
 - **`Reads` and `Writes`** give a field as a `number`, as one record's `bytes`, or as a `column`
   for the whole batch, which is the fastest. `Writes.edit_two` lends two columns at once.
 - **`ring`** also takes `Options { batch_size: 4096, batches: 8 }`, which set its size.
   Its memory is taken a batch at a time, as it's needed, but for some 50 bytes a batch at the start.
-- **Stalls.** If a stage or the drain stalls, free threads go on with the feed and with every stage
+- **Stalls.** If a lane or the drain stalls, free threads go on with the feed and with every lane
   that doesn't wait for it, until the ring holds `batches` batches. They start within about 10 ms.
 - **Failures.** The feed, a stage or the drain may fail. The earlier batches are still drained, and
   the later ones aren't. Then one of the calls of `serve` fails with the first stage's failure in
@@ -75,6 +76,52 @@ fn main() {
 demo/main.stet prices a million orders in five stages, and prints a whole report:
 
     stet build demo/main.stet -o tmp/demo && tmp/demo
+
+## Lanes
+A slow stage that needs nothing from earlier records can work on several batches at once. Declare
+it with a starting state for each of its *lanes*. Any other stage has one lane, as do the feed and
+the drain.
+
+```stet
+type Stage = digest(count: Int) | position
+
+lanes = List.filled(4, Stage.digest(count: 0))
+digester = graph.stage_with_lanes("digest", lanes, reads: [message], writes: [digest])
+
+// After the run:
+last_lane = Messages.collect_lanes().stages[digester][3]
+```
+
+**A stage that must see every record, such as a running total, needs a single lane.** With several,
+each lane would silently total just its own batches.
+
+- **Dealing.** Batches are numbered from 0, full or not. Of n lanes, batch b goes to lane b modulo
+  n, whatever the threads and timings. `work` is given that lane's state.
+- **Order.** A lane takes its batches in order and one at a time. It can start the next once the
+  stages that it waits for have finished that batch, even if they're still on an earlier one. A
+  stage of one lane and the drain still get every batch in order, and a run fails just as it would
+  without lanes. Don't have one lane wait for another to make progress.
+- **Results.** `collect_lanes` gives every lane's state, as `stages[position][lane]`. Call it in
+  place of `collect`, which gives only each stage's lane 0 and drops the others.
+- **The report** has one row for a stage, whose `busy` is the sum over its lanes.
+  `report.lanes_of(timing)` gives their `count` and the time of the `busiest`, which is what
+  `slowest` goes by:
+
+      (feed)      0.0 ms
+      digest    300.0 ms  4 lanes, the busiest 75.0 ms
+      position  100.0 ms  slowest
+      (drain)     0.0 ms
+
+In bench/lanes, a stage has 2 seconds of work to do. On four threads and four cores, a run took:
+
+| A batch takes | 1 lane | 2 lanes | 4 lanes | 4 lanes, in a ring of 2 batches |
+|-|-|-|-|-|
+| 1 ms | 2,020 ms | 1,005 ms | 505 ms | 1,005 ms |
+| 100 microseconds | 2,045 ms | 1,045 ms | 520 ms | 1,030 ms |
+| 20 microseconds | 2,100 ms | 1,145 ms | 585 ms | 1,135 ms |
+| 2 microseconds | 2,110 ms | 2,025 ms | 2,380 ms | 2,335 ms |
+
+    stet build bench/lanes/main.stet -o tmp/lanes && tmp/lanes
 
 ## Speed
 bench/market passes 64-byte messages through six light stages, which reach their fields a record at
@@ -100,7 +147,9 @@ four cores they gave these nanoseconds a record, in about 4 MB of memory:
   three of them finish 2,000 batches in 210 ms, or in 615 ms if they take 300 microseconds.
 - Threads that are left idle look for a stall every 5 ms, so don't start many more than can help.
   They stop looking while the feed is quiet.
-- A stage has one thread at a time, so split the slowest to go faster.
+- A lane has one thread at a time, so give the slowest stage more lanes, or split it, to go faster.
+- Even a million lanes hardly add to the ring's own time on a batch. The exception is a stall in a
+  ring with thousands of both lanes and batches: with 10,000 of each, it took 0.5 s to fill.
 - Checking a field's width costs the market about 8%, and up to 35% in a loop that does nothing but
   reach fields. A `column` is checked only once.
 - Numbers of 8, 4 or 2 bytes are the quickest to reach. A field past a graph's 31st takes over
@@ -114,20 +163,25 @@ four cores they gave these nanoseconds a record, in about 4 MB of memory:
 
 ## What's proved
 **The plan**
-- A graph is accepted exactly when its stages, feed and drain have different names, the stages list
-  only declared fields (going by position and width), no field is read before it's written, and
-  every field is written.
+- A graph is accepted exactly when its stages, feed and drain have different names, the stages have
+  lanes and list only declared fields (going by position and width), no field is read before it's
+  written, and every field is written.
 - Two stages `are_side_by_side` exactly when no chain of stages links them in which, of each two
   neighbors, one writes a field that the other uses.
 - Two fields share bytes only if both are temporaries, and every stage that uses one waits for every
   stage that uses the other. Each field has room for its width.
 - A ring's cursors wait for each other just as its plan says, so sharing bytes never adds a wait.
+  A stage has as many lanes in the ring as it has starting states in the plan.
 
 **The threads.** A job is one stage's work on one batch, and a thread holds one job at a time. In
 whatever order threads come to the ring, and whatever the timings:
 - Two threads never hold jobs on the same bytes if either job writes them.
 - Of two stages where one writes what the other uses, the later is only given a batch once the
   earlier has finished it.
+- Where two of a stage's batches are equal modulo its number of lanes, the later is only started
+  once the earlier is finished. So two threads never hold jobs in the same lane.
+- A lane's next job can start once the stages that it waits for have finished that batch, unless
+  it comes after a failure.
 - A thread does its job once, and that only counts as finished if it didn't fail or end the input.
 - A batch's memory is kept for it until every stage has finished it. A ring never sets up memory for
   more batches than `Options.batches`.
@@ -150,27 +204,29 @@ whatever order threads come to the ring, and whatever the timings:
 - `Reads` and `Writes` only reach a column through a field of that column's width, and `share_bytes`
   only answers for fields whose widths and positions the graph has.
 
-**The report.** The stage that it calls slowest has the longest of its timings, and a ring starts
-with a different name for each of those.
+**The report.** The stage that it calls slowest is the first of those whose busiest lane has the
+longest time in it, and a ring starts with a different name for each of its timings.
 
 ## What's only tested
 Each proof is about a call that returns, either under the ring's lock or on one thread. That a valid
 call doesn't panic is only tested, and so is the code between the proved parts:
-- moving a batch's columns and a stage's state to a thread and back, wiping a field before its first
-  write, which also gives its column the declared width, shortening a batch, and `edit_two`
+- moving a batch's columns and its lane's state to a thread and back, wiping a field before its
+  first write, which also gives its column the declared width, shortening a batch, and `edit_two`
+- collecting each lane's state, and adding up the lanes' times and finding the busiest
 - passing each job to the right one of `feed`, `work` and `drain`
 - the lock, and getting a wake from that list to the thread that waits for it
 - a thread's telling the ring the time, and coming back when its timer runs out
 - noticing that a panic has stopped a thread, which the proofs count as still working.
 
 So a whole run is only tested too:
-- The results equal a plain loop's. Random graphs are tried on simulated threads and on real ones.
+- The results and every lane's final state equal a plain loop's. Random graphs, with lanes and
+  without, are tried on simulated threads and on real ones.
 - Records aren't copied. Simulated threads count their allocations, and real ones their peak memory,
-  on Linux.
+  on Linux. Nor are lanes' states, on simulated threads.
 - Which failure a run ends with, and cancellation, on simulated threads and on real ones.
 - That a stall fills the ring, within 10 ms on simulated threads, and untimed on real ones.
-- That free threads do take up stages that may run side by side, the timings themselves, and how the
-  ring chooses its pace from them.
+- That free threads do take up lanes and stages that may run side by side, the timings themselves,
+  and how the ring chooses its pace from them.
 
 ## What's checked as it runs
 A stage panics if it reaches for a field that it didn't declare or a record outside its batch, or

@@ -21,6 +21,7 @@ pub spec fn Job.outranks(self, other: Job) -> Bool {
   @step > other.step or (@step == other.step and @batch < other.batch)
 }
 
+// A step's lanes, and the earlier steps that they trail.
 data Track { cursors: Cursors, waits_for: List<Size> }
 
 // The steps give the columns that they use. No job from `stop` on is started.

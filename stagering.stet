@@ -23,7 +23,7 @@ pub type Timing = report.Timing
 pub type Lanes = report.Lanes
 
 // A record's fields and the stages that work on them. S tells the stages apart and holds what each
-// keeps from one batch to the next, so it's usually a variant with a case for each stage.
+// lane keeps from one batch to the next, so it's usually a variant with a case for each stage.
 pub type Graph<S: Owned> {
   declared: List<fields.Declared>,
   stages: List<fields.Stage>,
