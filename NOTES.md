@@ -1,11 +1,13 @@
 # Notes
 
 ## Open questions
-- **May lanes cost two kinds of older program a line each?** Programs were to build as before, but
-  Stet refuses a pattern that misses a new case or field. The refusal of a stage with no lanes needs
-  a case of `Problem`, so a `match` that lists every case needs an arm for `:no_lanes`. A report has
-  to hold its lanes, so a pattern that lists every field of `Report` needs a `..`. `Finished` and
-  `Timing` are as they were, which is why lanes come from `collect_lanes` and `Report.lanes_of`.
+- **May a stage wait for one that's declared after it?** The ticket doesn't rule that out, so it
+  may. It's then put off in the plain loop of rule 1, which always runs the first-declared stage that
+  has nothing left to wait for. That order also decides between two failures in one batch. Positions
+  and a report's rows stay as declared.
+- **What of waits that go round in a circle?** The ticket doesn't say, and they'd break rule 7. So
+  `plan` refuses a stage that would wait for itself, directly or by way of other waits or fields. A
+  wait never turns round two stages that a field puts in order, since that would change the results.
 
 ## Rules that always hold
 1. I get the results that I'd get by running my stages one after another on each record, with
@@ -23,17 +25,23 @@
 9. No field's bytes are read or changed through a field of another width.
 10. A lane gets just its own batches, each once and in order, and no two threads ever hold its state
     at once. Of n lanes, batch b goes to lane b modulo n.
+11. A stage never starts a batch before each stage that I told it to wait for has finished that batch.
+12. Stages that no chain of waits links, whether mine or the fields', are side by side.
 
 ## Other rules
 - A record's bytes needn't be next to each other. A batch keeps each field in a column of its own.
 - A lane can start its next batch once the stages that it waits for have finished that batch, even
   if they're still on an earlier one.
 - Of one stage's problems, `plan` reports a repeated name first, then no lanes, and then its fields.
+- A wait's problems come after all others: first the earliest name that isn't a stage's, and then a
+  circle. A wait can't name `(feed)` or `(drain)`.
+- A new version may add a case to `Problem` or a field to `Report`, so a program that lists them all
+  may need a line changed.
 - A ring runs once. A later `serve` on a failed ring just returns, and `collect` tells whether all
   went well.
 - A failure is exact to the batch, and not to the record: none of its batch is drained.
-- Stages that share no written field are in no order, and nor are their other effects, such as
-  printing. To order two, have the first write a field that the second reads.
+- Stages that are side by side are in no order, and nor are their other effects, such as printing.
+  To order two, use `add_wait`.
 - A field of another graph stands for this graph's field in the same position. If there's none,
   or if their widths differ, `plan` refuses it, and `Reads`, `Writes` and `share_bytes` panic.
 - A temporary takes over the whole of another's bytes. Two narrow ones never split a wide one.
