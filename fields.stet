@@ -47,8 +47,9 @@ pub fn add(edit fields: List<Declared>, name: Str, kind: Kind, width: Width) -> 
   Field { number, seat, key: first_key(width) + seat, width }
 }
 
-// What a step uses, by number. It may also read what it writes.
-pub data Access { reads: List<Size>, writes: List<Size> }
+// What a step uses, by number. It may also read what it writes. `after` has the steps that it was
+// told to wait for.
+pub data Access { reads: List<Size>, writes: List<Size>, after: List<Size> = [] }
 
 pub fn Access.uses(self, number: Int) -> Bool {
   @reads.any(read => read == number) or @writes.any(written => written == number)
@@ -67,6 +68,8 @@ pub type Problem =
   | read_before_write(stage: Text, field: Text)
   | never_written(field: Text)
   | no_lanes(stage: Text)
+  | unknown_stage(stage: Text)
+  | waits_for_later(stage: Text, waits_for: Text)
 
 Problem is Shown {
   fn text(self) -> Text {
@@ -76,6 +79,8 @@ Problem is Shown {
       :read_before_write(stage, field) => "stage {stage} reads {field} before anything writes it"
       :never_written(field) => "no stage writes {field}"
       :no_lanes(stage) => "stage {stage} has no lanes"
+      :unknown_stage(stage) => "a wait names {stage}, which isn't a declared stage"
+      :waits_for_later(stage, other) => "stage {stage} must be declared after {other}"
     }
   }
 }

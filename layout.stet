@@ -16,9 +16,11 @@ pub spec fn Layout.are_columns_of(self, columns: [Size], fields: [Size]) -> Bool
     and every at in 0..fields.size { @column_of.get(fields[at]) == columns[at] }
 }
 
-// Whether `placed` has a step's columns where `access` has its fields.
+// Whether `placed` has a step's columns where `access` has its fields, and the same waits.
 pub spec fn Layout.places(self, access: Access, placed: Access) -> Bool {
-  @are_columns_of(placed.reads, access.reads) and @are_columns_of(placed.writes, access.writes)
+  @are_columns_of(placed.reads, access.reads)
+    and @are_columns_of(placed.writes, access.writes)
+    and placed.after == access.after
 }
 
 pub spec fn Layout.places_all(self, steps: [Access], placed: [Access]) -> Bool {
@@ -32,6 +34,7 @@ pub fn Layout.columns(self, access: Access) -> Access {
   Access {
     reads: access.reads.map(field => @column_of[field]),
     writes: access.writes.map(field => @column_of[field]),
+    after: access.after,
   }
 }
 

@@ -7,10 +7,14 @@ pub spec fn contend(a: Access, b: Access) -> Bool {
     or (any number in a.reads { b.writes.has(number) })
 }
 
-// Besides those that it contends with, every step waits for the feed, and the drain waits for all.
+// A step waits for those that it contends with, and those that it was told to. Besides, every step
+// waits for the feed, and the drain waits for all.
 pub spec fn has_to_wait(steps: [Access], step: Int, earlier: Int) -> Bool {
   0 <= earlier < step < steps.size
-    and (earlier == 0 or step == steps.size - 1 or contend(steps[earlier], steps[step]))
+    and (earlier == 0
+      or step == steps.size - 1
+      or contend(steps[earlier], steps[step])
+      or steps[step].after.has(earlier))
 }
 
 // Whether a chain of steps runs from `first` to `last`, each of which waits for the one before it.
@@ -41,6 +45,13 @@ fn clash(a: Access, b: Access) -> Bool {
   a.writes.any(number => b.uses(number)) or b.writes.any(number => a.uses(number))
 }
 
+fn must_wait(steps: [Access], step: Size, earlier: Size) -> Bool {
+  earlier == 0
+    or step == steps.size - 1
+    or clash(steps[earlier], steps[step])
+    or steps[step].after.has(earlier)
+}
+
 // Returns the earlier steps that `step` waits for, the latest first.
 pub fn waits_for(steps: [Access], step: Size) -> List<Size> {
   require step < steps.size
@@ -51,9 +62,7 @@ pub fn waits_for(steps: [Access], step: Size) -> List<Size> {
 
   var found = List<Size>()
   for earlier in reverse 0..step {
-    if earlier == 0 or step == steps.size - 1 or clash(steps[earlier], steps[step]) {
-      found.push(earlier)
-    }
+    if must_wait(steps, step, earlier) { found.push(earlier) }
   }
 
   found

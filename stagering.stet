@@ -12,6 +12,7 @@ import ./fields
 import ./layout { Layout, ends_before }
 import ./order { Order, leads }
 import ./report
+import ./waits { Wait }
 
 pub type Field = fields.Field
 pub type Width = fields.Width
@@ -28,9 +29,10 @@ pub type Graph<S: Owned> {
   declared: List<fields.Declared>,
   stages: List<fields.Stage>,
   states: List<List<S>>,  // By stage, and then by lane.
+  waits: List<Wait>,
 }
 
-pub fn Graph.new() -> Graph<S> { Graph { declared: [], stages: [], states: [] } }
+pub fn Graph.new() -> Graph<S> { Graph { declared: [], stages: [], states: [], waits: [] } }
 
 // Adds a field of `width` bytes that the feed fills in. Stages may change it, and the drain sees
 // it.
@@ -76,6 +78,12 @@ pub fn Graph.stage_with_lanes(
   position
 }
 
+// Has one stage start each batch only once another has finished it, as if a field linked them. It
+// goes by their names, so they needn't have been declared yet.
+pub fn Graph.add_wait(edit self, stage: Str, waits_for: Str) {
+  @waits.push(Wait { stage, waits_for })
+}
+
 // A graph that has been checked.
 pub type Plan<S: Owned> {
   graph: Graph<S>,
@@ -97,7 +105,8 @@ pub fn Graph.plan(take self) -> Plan<S> fails Problem {
   }
 
   fields.check(@declared, @stages)
-  steps = fields.steps(@declared, @stages)
+  var steps = fields.steps(@declared, @stages)
+  waits.add_all(edit steps, @stages, @waits)
   proof fields.sound_steps_write_first(steps, @declared, @stages)
   order = Order.new(steps)
   layout = Layout.new(@declared, steps, order)

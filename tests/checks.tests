@@ -69,6 +69,7 @@ test "a problem names the stage and the field" {
     :read_before_write("add", "total"),
     :never_written("total"),
     :no_lanes("digest"),
+    :unknown_stage("jornal"),
   ]
 
   expect problems.map(problem => "{problem}") == [
@@ -77,5 +78,6 @@ test "a problem names the stage and the field" {
     "stage add reads total before anything writes it",
     "no stage writes total",
     "stage digest has no lanes",
+    "a wait names jornal, which isn't a declared stage",
   ]
 }
