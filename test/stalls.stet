@@ -9,7 +9,9 @@ const stalled_record = 1000
 // The steps are the feed, three stages and the drain. A batch is one record.
 const drain = 4
 type Counts = [Int; 5]
-type Shape = side_by_side | chain
+
+// In a `join`, the last stage is told to wait for the other two.
+type Shape = side_by_side | chain | join
 
 // `reached` is how many records each step should have finished when the stall ends.
 data Case {
@@ -72,6 +74,12 @@ fn main() {
     stalled_step: 1,
     reached: [1008, 1004, 1001, 1000, 1000],
   })
+
+  join = Case { shape: :join, stage_time: 0s, batches: 8, stalled_step: 1 }
+  check(Case { ..join, reached: [1008, 1000, 1008, 1000, 1000] })
+  check(Case { ..join, reached: [1008, 1000, 1008, 1000, 1000], then_fails: true })
+  check(Case { ..join, lanes: [1, 2, 1, 3, 1], reached: [1008, 1004, 1008, 1001, 1000] })
+  check(Case { ..join, lanes: [1, 2, 1, 1, 1], reached: [1008, 1004, 1008, 1000, 1000] })
 }
 
 fn check(case: Case) {
@@ -100,6 +108,7 @@ fn ring(case: Case) -> Ring<Int> {
       writes: [output],
     )
     if case.shape == :chain { source = output }
+    if case.shape == :join and step < 3 { graph.add_wait("stage 3", waits_for: "stage {step}") }
   }
 
   graph.plan().ring((), (), Options { batch_size: 1, batches: case.batches })

@@ -43,7 +43,7 @@ test "stages that wait for the same one are side by side" {
 }
 
 // "a" passes t to "b", and "c" passes u to "d". Returns the graph, t and u.
-fn two_chains() -> (Graph<Int>, Field, Field) {
+pub fn two_chains() -> (Graph<Int>, Field, Field) {
   var graph = Graph<Int>.new()
   (n, t, u) = (graph.input("n", 8), graph.temporary("t", 8), graph.temporary("u", 8))
   graph.stage("a", 0, reads: [n], writes: [t])
