@@ -1,6 +1,7 @@
 // Fields, and which of them each step of a record's trip reads and writes.
 //
-// A *step* is the feed, one of the user's stages or the drain. They're numbered in that order.
+// A *step* is the feed, one of the user's stages or the drain. They're numbered in that order,
+// and sequence.stet puts the stages in theirs.
 
 pub type Width = Size where it >= 1
 
@@ -69,7 +70,7 @@ pub type Problem =
   | never_written(field: Text)
   | no_lanes(stage: Text)
   | unknown_stage(stage: Text)
-  | waits_for_later(stage: Text, waits_for: Text)
+  | circular_wait(stage: Text, waits_for: Text)
 
 Problem is Shown {
   fn text(self) -> Text {
@@ -80,7 +81,7 @@ Problem is Shown {
       :never_written(field) => "no stage writes {field}"
       :no_lanes(stage) => "stage {stage} has no lanes"
       :unknown_stage(stage) => "a wait names {stage}, which isn't a declared stage"
-      :waits_for_later(stage, other) => "stage {stage} must be declared after {other}"
+      :circular_wait(stage, other) => "stage {stage} would wait for itself by waiting for {other}"
     }
   }
 }

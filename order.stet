@@ -45,7 +45,7 @@ fn clash(a: Access, b: Access) -> Bool {
   a.writes.any(number => b.uses(number)) or b.writes.any(number => a.uses(number))
 }
 
-fn must_wait(steps: [Access], step: Size, earlier: Size) -> Bool {
+pub fn must_wait(steps: [Access], step: Size, earlier: Size) -> Bool {
   earlier == 0
     or step == steps.size - 1
     or clash(steps[earlier], steps[step])

@@ -36,7 +36,7 @@ Unfinished is Shown {
 pub data Finished<S, Source, Sink> { source: Source, stages: List<S>, sink: Sink }
 
 // What a plan has worked out. The steps give the fields that they use.
-type Route { declared: List<Declared>, steps: List<Access>, layout: Layout }
+type Route { declared: List<Declared>, sequence: Sequence, steps: List<Access>, layout: Layout }
   claim @layout.shares_safely(@declared, @steps)
 
 // What a lane keeps from one batch to the next.
@@ -129,7 +129,7 @@ pub port type Ring<S: Owned, Source: Owned = (), Sink: Owned = ()> {
   has_failed: Bool = false,
   is_canceled: Bool = false,
   records_fed: Size = 0,
-  totals: Report,
+  totals: Report,  // Its timings go by row, and not by step.
   began: MonotonicTime = MonotonicTime.distant_future(),
 }
   // The schedule goes by the columns of the fields that each step declared.
@@ -194,14 +194,15 @@ fn new_ring<S: Owned, Source: Owned, Sink: Owned>(
 
 // Where the time has gone so far. It can be called while the ring runs, and however that ended.
 pub fn Ring.report(self) -> Report {
-  claim every step, kit in @kits {
-    result.timings[step] == Timing { name: @totals.timings[step].name, busy: kit.usage.busy }
+  claim every row, step in @route.sequence.step_of {
+    result.timings[row] == Timing { name: @totals.timings[row].name, busy: @kits[step].usage.busy }
   }
 
   var totals = @totals
-  for step, kit in @kits {
-    totals.timings[step].busy = kit.usage.busy
-    if kit.lanes.count() > 1 { totals.lanes[@totals.timings[step].name] = kit.report() }
+  for row, step in @route.sequence.step_of {
+    kit = @kits[step]
+    totals.timings[row].busy = kit.usage.busy
+    if kit.lanes.count() > 1 { totals.lanes[@totals.timings[row].name] = kit.report() }
   }
 
   totals
@@ -227,12 +228,13 @@ pub fn Ring.collect_lanes(edit self) -> Finished<List<S>, Source, Sink> fails Un
 
   var source: Source? = none, sink: Sink? = none
   var stages = List.filled_by(@kits.size - 2, _ => List<S>())
-  for step, edit kit in @kits {
+  for row, step in @route.sequence.step_of {
+    edit kit = @kits[step]
     for lane in 0..kit.lanes.count() {
       state = kit.lanes.at(lane).state.take() else fail Unfinished {}
       match take state {
         :source(it) => source = it
-        :stage(it) => stages[step - 1].push(it)
+        :stage(it) => stages[row - 1].push(it)
         :sink(it) => sink = it
       }
     }

@@ -12,6 +12,7 @@ import ./fields
 import ./layout { Layout, ends_before }
 import ./order { Order, leads }
 import ./report
+import ./sequence { Circle, Sequence }
 import ./waits { Wait }
 
 pub type Field = fields.Field
@@ -79,7 +80,7 @@ pub fn Graph.stage_with_lanes(
 }
 
 // Has one stage start each batch only once another has finished it, as if a field linked them. It
-// goes by their names, so they needn't have been declared yet.
+// goes by their names, so they needn't have been declared yet, and may be declared in either order.
 pub fn Graph.add_wait(edit self, stage: Str, waits_for: Str) {
   @waits.push(Wait { stage, waits_for })
 }
@@ -87,6 +88,7 @@ pub fn Graph.add_wait(edit self, stage: Str, waits_for: Str) {
 // A graph that has been checked.
 pub type Plan<S: Owned> {
   graph: Graph<S>,
+  sequence: Sequence,
   steps: List<fields.Access>,
   order: Order,
   layout: Layout,
@@ -105,18 +107,26 @@ pub fn Graph.plan(take self) -> Plan<S> fails Problem {
   }
 
   fields.check(@declared, @stages)
-  var steps = fields.steps(@declared, @stages)
-  waits.add_all(edit steps, @stages, @waits)
-  proof fields.sound_steps_write_first(steps, @declared, @stages)
+  var rows = fields.steps(@declared, @stages)
+  waits.add_all(edit rows, @stages, @waits)
+  sequence = Sequence.new(rows) catch Circle { row, waits_for } {
+    fail :circular_wait(@stages[row - 1].name, @stages[waits_for - 1].name)
+  }
+
+  steps = sequence.steps(rows)
+  proof fields.sound_steps_write_first(rows, @declared, @stages)
   order = Order.new(steps)
   layout = Layout.new(@declared, steps, order)
-  Plan { graph: self, steps, order, layout }
+  Plan { graph: self, sequence, steps, order, layout }
 }
 
 // Whether the stages at two positions may work on the same records at the same time.
 pub fn Plan.are_side_by_side(self, a: Size, b: Size) -> Bool {
   require a < @graph.stages.size, b < @graph.stages.size
-  claim result == not (a == b or leads(@steps, a + 1, b + 1) or leads(@steps, b + 1, a + 1))
+  claim result
+    == not (a == b
+      or leads(@steps, @step_at(a), @step_at(b))
+      or leads(@steps, @step_at(b), @step_at(a)))
 
   // Neither uses a field that the other writes.
   claim if result {
@@ -126,8 +136,10 @@ pub fn Plan.are_side_by_side(self, a: Size, b: Size) -> Bool {
     }
   }
 
-  a != b and not @order.is_before(min(a, b) + 1, max(a, b) + 1)
+  a != b and not @order.is_before(min(@step_at(a), @step_at(b)), max(@step_at(a), @step_at(b)))
 }
+
+fn Plan.step_at(self, position: Size) -> Size { @sequence.step_of[position + 1] }
 
 // Whether two fields are kept in the same bytes.
 pub fn Plan.share_bytes(self, a: Field, b: Field) -> Bool {
@@ -176,7 +188,7 @@ pub fn Plan.ring<S: Owned, Source: Owned, Sink: Owned>(
   claim result.route.steps == old @steps and result.route.layout == old @layout
   claim result.route.declared == old @graph.declared and result.schedule.pages == options.batches
   claim every position, states in old @graph.states {
-    result.schedule.lane_count(position + 1) == states.size
+    result.schedule.lane_count((old self).step_at(position)) == states.size
   }
 
   // A name in a report stands for just one step.
@@ -189,8 +201,14 @@ pub fn Plan.ring<S: Owned, Source: Owned, Sink: Owned>(
   names.push(fields.drain_name)
 
   needs = List.filled_by(@steps.size, step => @needs(step))
-  kits = new_kits(source, take @graph.states, sink)
-  route = Route { declared: take @graph.declared, steps: take @steps, layout: take @layout }
+  kits = @sequence.arrange(new_kits(source, take @graph.states, sink))
+  route = Route {
+    declared: take @graph.declared,
+    sequence: take @sequence,
+    steps: take @steps,
+    layout: take @layout,
+  }
+
   new_ring(route, needs, names, kits, options)
 }
 

@@ -70,6 +70,7 @@ test "a problem names the stage and the field" {
     :never_written("total"),
     :no_lanes("digest"),
     :unknown_stage("jornal"),
+    :circular_wait("journal", "reply"),
   ]
 
   expect problems.map(problem => "{problem}") == [
@@ -79,5 +80,6 @@ test "a problem names the stage and the field" {
     "no stage writes total",
     "stage digest has no lanes",
     "a wait names jornal, which isn't a declared stage",
+    "stage journal would wait for itself by waiting for reply",
   ]
 }

@@ -109,6 +109,42 @@ test "a stage isn't given a batch on which one that it waits for fails" with Ste
   expect Steps.collect() fails Unfinished {}
 }
 
+// "reply" is declared first, has two lanes and waits for just the journal.
+fn ring_with_reply_first() -> Ring<Step> {
+  var graph = Graph<Step>.new()
+  graph.stage_with_lanes("reply", [:reply, :reply])
+  graph.stage("replicate", :replicate)
+  graph.stage("journal", :journal)
+  graph.add_wait("reply", waits_for: "journal")
+  graph.plan().ring((), (), Options { batch_size: 1, batches: 8 })
+}
+
+test "a stage that waits for a later one keeps its place in the results and the report" {
+  with Steps = ring_with_reply_first() {
+    run(20, job => {
+      if job.step == :journal { _ = tasks.sleep(5ms) }
+      if job.step == :reply { expect Progress.finished(:journal).has(job.record) }
+    })
+
+    expect Steps.collect_lanes().stages == [[:reply, :reply], [:replicate], [:journal]]
+    report = Steps.report()
+    expect report.timings[1..4].map(row => (row.name, row.busy, report.lanes_of(row).count))
+      == [("reply", 0s, 2), ("replicate", 0s, 1), ("journal", 100ms, 1)]
+  }
+}
+
+test "its failure gives way to that of a stage which wasn't put off, whichever comes sooner" {
+  (other, slow) = (each(Step.reply, Step.journal), each(Step.reply, Step.replicate, Step.journal))
+  with Steps = ring_with_reply_first() {
+    expect run(20, job => if job.record == 5 {
+      if job.step == slow { _ = tasks.sleep(100ms) }
+      if job.step == :replicate or job.step == other { fail Broken { step: job.step } }
+    }) fails Broken { step: :replicate }
+
+    expect Progress.finished(:drain) == first(5)
+  }
+}
+
 locked port Chains = Ring<Int, (), Int>
 
 // How "c" reaches for t, which it didn't list.

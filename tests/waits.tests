@@ -99,3 +99,46 @@ test "any other problem is reported before a wait's" {
     expect graph.plan() fails :never_written("receipt")
   }
 }
+
+test "a stage may wait for later ones, and keeps its position" {
+  var graph = Graph<Int>.new()
+  add_readers(edit graph, ["reply", "journal", "replicate"])
+  for name in ["journal", "replicate"] { graph.add_wait("reply", waits_for: name) }
+  expect side_by_side(graph.plan(), 3) == [(1, 2)]
+}
+
+test "a wait for a later stage holds up those that trail the waiting one, and frees bytes too" {
+  var (graph, t, u) = two_chains()
+  graph.add_wait("a", waits_for: "d")
+  plan = graph.plan()
+  expect side_by_side(plan, 4) == []
+  expect plan.share_bytes(t, u) and plan.slot_size() == 32
+}
+
+test "a stage can't wait for itself, nor for one that a field puts after it" {
+  var graph = two_chains().0
+  other = each("c", "d")
+  graph.add_wait("c", waits_for: other)
+  expect graph.plan() fails :circular_wait("c", name) and name == other
+}
+
+test "a wait can't turn round a reader and a later writer, which would change what's read" {
+  var graph = Graph<Int>.new()
+  message = graph.input("message", 8)
+  graph.stage("journal", 0, reads: [message])
+  graph.stage("redact", 0, writes: [message])
+  graph.add_wait("journal", waits_for: "redact")
+  expect graph.plan() fails :circular_wait("journal", "redact")
+}
+
+test "the wait that's refused is on the circle, and doesn't just lead to it" {
+  var graph = Graph<Int>.new()
+  add_readers(edit graph, ["a", "b", "c", "d"])
+  for (stage, other) in [("a", "b"), ("b", "d"), ("d", "c"), ("c", "b")] {
+    graph.add_wait(stage, waits_for: other)
+  }
+
+  expect graph.plan() fails :circular_wait("b", "d")
+  graph.add_wait("a", waits_for: "e")
+  expect graph.plan() fails :unknown_stage("e")
+}
