@@ -9,6 +9,7 @@ data Stage {
   reads: List<Size>,
   writes: Size,
   lanes: Size = 1,
+  waits_for: List<Int> = [],
   memory: u64 = 1,
   stalls_at: Size? = none,
 }
@@ -60,6 +61,13 @@ fn compare_many(edit rng: random.Rng, most_lanes: Int) {
     }
   }
 
+  // In these, stages are told to wait for others.
+  for (stage_count, records) in [(6, 500_000), (12, 500_000), (30, 100_000), (1000, 10_000)] {
+    var chain = random_chain(edit rng, Size(stage_count), most_lanes)
+    add_waits(edit rng, edit chain.stages)
+    compare(chain, Size(records), Options { batch_size: 256 }, 4)
+  }
+
   compare(random_chain(edit rng, 1000, most_lanes), 10_000, Options { batch_size: 256 }, 4)
   compare(random_chain(edit rng, 4, most_lanes), 5_000_000, Options {}, 4)
 }
@@ -86,6 +94,17 @@ fn random_chain(edit rng: random.Rng, stage_count: Size, most_lanes: Int) -> Cha
 
   for edit stage in stages { stage.lanes = Size(1 + rng.below(most_lanes)) }
   Chain { field_count, stages }
+}
+
+// The first of each two stages waits for the second, unless a field links them, and the second
+// waits for one before both. So there's no circle.
+fn add_waits(edit rng: random.Rng, edit stages: [Stage]) {
+  for first in 0..stages.size - 1 by 2 {
+    (a, b) = (stages[first], stages[first + 1])
+    is_linked = a.writes == b.writes or a.reads.has(b.writes) or b.reads.has(a.writes)
+    if not is_linked { stages[first].waits_for.push(first + 1) }
+    if first > 0 { stages[first + 1].waits_for.push(rng.below(first)) }
+  }
 }
 
 fn Stage.starting_states(self) -> List<Stage> {
@@ -126,6 +145,7 @@ fn by_ring(chain: Chain, records: Size, options: Options, threads: Int) -> Outco
       stage.reads.map(field => fields[field]),
       [fields[stage.writes]],
     )
+    for other in stage.waits_for { graph.add_wait("{position}", waits_for: "{other}") }
   }
 
   with Stages = graph.plan().ring((), u64(0), options) {

@@ -1,6 +1,6 @@
 // Which stages may run side by side.
 import stagering { Graph }
-import ./sketches { Sketch }
+import ./sketches { Example, Sketch, WaitSketch, WaitSketches }
 
 test "the two sides of a diamond run side by side" {
   var graph = Graph<Int>.new()
@@ -28,11 +28,34 @@ test "two stages can use a field at once only if neither writes it" {
 }
 
 test "stages run side by side unless a chain of fields links them" (sketch: Sketch) {
-  example = sketch.example()
+  expect_model_order(sketch.example())
+}
+
+test "or a chain of fields and waits" (sketch: Sketch, waits: WaitSketches) {
+  expect_model_order(sketch.example().with_waits(waits))
+}
+
+fn expect_model_order(example: Example) {
   plan = example.graph.plan()
   for later in 0..example.stages.size {
     for earlier in 0..later {
-      expect plan.are_side_by_side(earlier, later) == not example.leads(earlier, later)
+      expect plan.are_side_by_side(earlier, later)
+        == not (example.leads(earlier, later) or example.leads(later, earlier))
     }
+  }
+}
+
+test "a wait is refused just if it closes a circle" (
+  sketch: Sketch,
+  waits: WaitSketches,
+  last: WaitSketch,
+) {
+  var example = sketch.example().with_waits(waits)
+  (stage, other) = example.pick(last) else return
+  example.graph.add_wait("stage {stage}", waits_for: "stage {other}")
+  if stage == other or example.leads(stage, other) {
+    expect example.graph.plan() fails :circular_wait(_, _)
+  } else {
+    expect example.graph.plan() succeeds
   }
 }

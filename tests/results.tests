@@ -3,7 +3,9 @@
 import cores
 import stagering { Options, Ring, Reads, Writes }
 import tasks
-import ./sketches { Example, LaneCounts, Mixer, Sketch, single_lanes, starting_states }
+import ./sketches {
+  Example, LaneCounts, Mixer, Sketch, WaitSketches, no_waits, single_lanes, starting_states,
+}
 import ./slow_clock { SlowClock }
 
 // A record, as the bytes of each field.
@@ -16,6 +18,7 @@ fn size_of_batch(first: Size, room: Size) -> Size {
   if first % 3 == 1 { 1 } else { room }
 }
 
+// It ignores the waits that were given, since those mustn't change a result.
 fn by_plain_loop(example: Example, count: Size, batch_size: Size) -> Outcome {
   var records = List<Record>(), feed = Mixer { position: 0 }
   var stages =
@@ -129,12 +132,13 @@ type Count = Size where it <= 30
 test "the results are a plain loop's" (
   sketch: Sketch,
   lanes: LaneCounts,
+  waits: WaitSketches,
   count: Count,
   batch_size: Few,
   batches: Few,
   threads: Few,
 ) {
-  example = sketch.example(each(single_lanes, lanes))
+  example = sketch.example(each(single_lanes, lanes)).with_waits(each(no_waits, waits))
   options = Options { batch_size, batches }
   expect simulate(only: [], () => by_ring(example, count, options, threads))
     == by_plain_loop(example, count, batch_size)
@@ -143,11 +147,12 @@ test "the results are a plain loop's" (
 test "so are they when the batches are light" (
   sketch: Sketch,
   lanes: LaneCounts,
+  waits: WaitSketches,
   batch_size: Few,
   batches: Few,
   threads: Few,
 ) with Clock = SlowClock.new(tick: each(5us, 30us)) {
-  example = sketch.example(each(single_lanes, lanes))
+  example = sketch.example(each(single_lanes, lanes)).with_waits(each(no_waits, waits))
   options = Options { batch_size, batches }
   expect simulate(only: [], () => by_ring(example, 160, options, threads))
     == by_plain_loop(example, 160, batch_size)

@@ -1,6 +1,6 @@
 // Which temporaries share bytes.
 import stagering { Field, Graph }
-import ./sketches { Example, Sketch }
+import ./sketches { Example, Sketch, WaitSketches, no_waits }
 
 // Each stage reads the temporary that the one before it wrote, and writes the next.
 fn chain(widths: [Int]) -> (Graph<Int>, List<Field>) {
@@ -56,14 +56,17 @@ fn is_over_before(example: Example, a: Size, b: Size) -> Bool {
   true
 }
 
-test "only temporaries that are never in use together share bytes" (drawn: Sketch) {
+test "only temporaries that are never in use together share bytes" (
+  drawn: Sketch,
+  waits: WaitSketches,
+) {
   // Few of the sketches that are drawn have enough temporaries to share anything.
   var sketch = copy drawn
   if each(false, true) {
     for edit field in sketch.fields { field.kind = :temporary }
   }
 
-  example = sketch.example()
+  example = sketch.example().with_waits(each(no_waits, waits))
   plan = example.graph.plan()
   for a, field in example.fields {
     for b, other in example.fields[..a] {

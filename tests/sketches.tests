@@ -25,6 +25,11 @@ pub type LaneCount = Size where 1 <= it <= 5
 pub type LaneCounts = [LaneCount; 8]
 pub const single_lanes: LaneCounts = [1; 8]
 
+// The numbers pick stages.
+pub data WaitSketch { stage: Pick, waits_for: Pick }
+pub type WaitSketches = List<WaitSketch> where it.size <= 6
+pub const no_waits: WaitSketches = []
+
 // A lane's state.
 pub data Mixer { position: Size, memory: u64 = 1 }
 
@@ -50,7 +55,7 @@ pub fn Mixer.change(edit self, edit bytes: [u8]) {
 
 // A graph that can be planned.
 pub data Example { kinds: List<Kind>, fields: List<Field>, stages: List<Use>, graph: Graph<Mixer> }
-pub data Use { reads: List<Size>, writes: List<Size>, lanes: Size }
+pub data Use { reads: List<Size>, writes: List<Size>, lanes: Size, waits_for: List<Size> = [] }
 
 // Leaves out the reads that come too early, and makes an input of a field that nothing writes.
 pub fn Sketch.example(self, lanes: LaneCounts = single_lanes) -> Example {
@@ -91,14 +96,44 @@ pub fn Sketch.example(self, lanes: LaneCounts = single_lanes) -> Example {
 
 pub fn Use.has(self, field: Size) -> Bool { @reads.has(field) or @writes.has(field) }
 
-// Whether a chain of stages leads from `from` to `to`, in which each two neighbors have a field in
-// common that one of them writes.
+// Returns the positions that a wait picks, unless there are no stages.
+pub fn Example.pick(self, wait: WaitSketch) -> (Size, Size)? {
+  if @stages.is_empty() { return none }
+  (wait.stage % @stages.size, wait.waits_for % @stages.size)
+}
+
+// Leaves out each wait that would close a circle.
+pub fn Example.with_waits(self, waits: [WaitSketch]) -> Example {
+  var example = self
+  for wait in waits {
+    (stage, other) = @pick(wait) else continue
+    if stage == other or example.leads(stage, other) { continue }
+    example.stages[stage].waits_for.push(other)
+    example.graph.add_wait("stage {stage}", waits_for: "stage {other}")
+  }
+
+  example
+}
+
+// Whether a chain of stages leads from `from` to `to`. Each was told to wait for the one before it,
+// or else is declared after it, and they have a field in common that one of them writes.
 pub fn Example.leads(self, from: Size, to: Size) -> Bool {
-  for next in from + 1..to + 1 {
+  for next in 0..@stages.size {
     (a, b) = (@stages[from], @stages[next])
-    is_linked = a.writes.any(field => b.has(field)) or a.reads.any(field => b.writes.has(field))
+    is_shared = a.writes.any(field => b.has(field)) or a.reads.any(field => b.writes.has(field))
+    is_linked = b.waits_for.has(from) or (next > from and is_shared)
     if is_linked and (next == to or @leads(next, to)) { return true }
   }
 
   false
+}
+
+// The stages' positions in a plain loop, which runs the first that has nothing left to wait for.
+pub fn Example.loop_order(self) -> List<Size> {
+  var left = List.filled_by(@stages.size, position => Size(position)), order = List<Size>()
+  while left.find_where(stage => not left.any(other => @leads(other, stage))) is some(at) {
+    order.push(left.remove(at))
+  }
+
+  order
 }

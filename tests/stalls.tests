@@ -3,7 +3,7 @@ import cores
 import sim
 import stagering { Options, Ring }
 import tasks
-import ./sketches { Example, LaneCounts, Mixer, Sketch, single_lanes }
+import ./sketches { Example, LaneCounts, Mixer, Sketch, WaitSketches, no_waits, single_lanes }
 
 // The steps are the feed, the stages and the drain. A batch is one record.
 data Job { batch: Int, step: Size }
@@ -64,10 +64,11 @@ fn do_job(job: Job, extra: fn(Job)) {
 // Of the first `limit` batches, just the jobs that don't wait for the stalled one have to finish.
 fn stall(example: Example, stalled: Job, limit: Int) {
   drain = drain_of(example)
+  steps = [0] + example.loop_order().map(position => position + 1) + [drain]
   var expected = Tally.new(example)
   for batch in 0..limit {
     var held_up = List<Size>()
-    for step in 0..=drain {
+    for step in steps {
       job = Job { batch, step }
       is_held_up = job == stalled
         or not expected.is_due(job)
@@ -97,6 +98,7 @@ fn Stall.job(self, example: Example) -> Job {
 test "within 10 ms of any stall, the steps that don't wait for it have filled the ring" (
   sketch: Sketch,
   lanes: LaneCounts,
+  waits: WaitSketches,
   first: Stall,
   second: Stall,
   batches: Batches,
@@ -104,7 +106,7 @@ test "within 10 ms of any stall, the steps that don't wait for it have filled th
   input: Input,
 ) {
   sim.set_max_delay(0ms)
-  example = sketch.example(each(single_lanes, lanes))
+  example = sketch.example(each(single_lanes, lanes)).with_waits(each(no_waits, waits))
 
   // The second comes once the first is over, so that a thread is free.
   later = Job { ..second.job(example), batch: max(first.batch + batches, second.batch) }
@@ -122,11 +124,12 @@ test "within 10 ms of any stall, the steps that don't wait for it have filled th
 test "so they have if the free thread only comes once the stall has begun" (
   sketch: Sketch,
   lanes: LaneCounts,
+  waits: WaitSketches,
   only: Stall,
   batches: Batches,
 ) {
   sim.set_max_delay(0ms)
-  example = sketch.example(each(single_lanes, lanes))
+  example = sketch.example(each(single_lanes, lanes)).with_waits(each(no_waits, waits))
   with Steps = ring(example, batches), Progress = Tally.new(example) {
     cores.each(2, thread => {
       _ = tasks.sleep(5ms * thread)
@@ -142,11 +145,12 @@ test "so they have if the free thread only comes once the stall has begun" (
 test "idle threads stop keeping watch while the feed is quiet, and begin again afterward" (
   sketch: Sketch,
   lanes: LaneCounts,
+  waits: WaitSketches,
   only: Stall,
   threads: Threads,
 ) {
   sim.set_max_delay(0ms)
-  example = sketch.example(each(single_lanes, lanes))
+  example = sketch.example(each(single_lanes, lanes)).with_waits(each(no_waits, waits))
   with Steps = ring(example, 8), Progress = Tally.new(example) {
     cores.each(threads, _ => serve(example, 105, job => {
       // The test would run out of time if any thread were to poll through this.
