@@ -15,7 +15,7 @@ pub fn Sequence.new(rows: [Access]) -> Sequence fails Circle {
   var row_of = List<Size>(), step_of = List<Size>.filled(rows.size, 0)
   var is_left = List.filled(rows.size, true)
   while is_left.find(true) is some(first) {
-    row = first_free(rows, is_left) else fail find_circle(rows, is_left, first)
+    row = first_free(rows, is_left, first) else fail find_circle(rows, is_left, first)
     is_left[row] = false
     step_of[row] = row_of.size
     row_of.push(row)
@@ -24,19 +24,20 @@ pub fn Sequence.new(rows: [Access]) -> Sequence fails Circle {
   Sequence { row_of, step_of }
 }
 
-fn first_free(rows: [Access], is_left: [Bool]) -> Size? {
-  for row in 0..rows.size {
-    if is_left[row] and blocker(rows, is_left, row) is none { return row }
+// Here and below, `first` is the first row that's left.
+fn first_free(rows: [Access], is_left: [Bool], first: Size) -> Size? {
+  for row in first..rows.size {
+    if is_left[row] and blocker(rows, is_left, first, row) is none { return row }
   }
 
   none
 }
 
 // One of the rows that are left which this one waits for.
-fn blocker(rows: [Access], is_left: [Bool], row: Size) -> Size? {
+fn blocker(rows: [Access], is_left: [Bool], first: Size, row: Size) -> Size? {
   if rows[row].after.first_where(other => is_left[other]) is some(other) { return other }
 
-  for earlier in reverse 0..row {
+  for earlier in first..row {
     if is_left[earlier] and must_wait(rows, row, earlier) { return earlier }
   }
 
@@ -45,10 +46,10 @@ fn blocker(rows: [Access], is_left: [Bool], row: Size) -> Size? {
 
 // Each row that's left waits for another, so following their waits leads round a circle. One of the
 // circle's waits isn't for an earlier row, and so can't have come from a field.
-fn find_circle(rows: [Access], is_left: [Bool], start: Size) -> Circle {
-  var row = start, is_seen = List.filled(rows.size, false)
+fn find_circle(rows: [Access], is_left: [Bool], first: Size) -> Circle {
+  var row = first, is_seen = List.filled(rows.size, false)
   loop {
-    next = blocker(rows, is_left, row) else panic("no row is free")
+    next = blocker(rows, is_left, first, row) else panic("no row is free")
     if is_seen[row] and next >= row { return Circle { row, waits_for: next } }
     is_seen[row] = true
     row = next
