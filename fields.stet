@@ -212,7 +212,7 @@ pub proof fn sound_steps_write_first(all: [Access], fields: [Declared], stages: 
 // Returns the fields that each step uses. No step has a field twice.
 pub fn steps(fields: [Declared], stages: [Stage]) -> List<Access> {
   claim are_steps_of(result, fields, stages)
-  claim every access in result { has_no_repeats(access.writes) }
+  claim every access in result { has_no_repeats(access.writes) and access.after.is_empty() }
 
   var feed = Access { reads: [], writes: [] }, drain = Access { reads: [], writes: [] }
   for number, field in fields {

@@ -46,6 +46,9 @@ fn clash(a: Access, b: Access) -> Bool {
 }
 
 pub fn must_wait(steps: [Access], step: Size, earlier: Size) -> Bool {
+  require earlier < step < steps.size
+  claim result == has_to_wait(steps, step, earlier)
+
   earlier == 0
     or step == steps.size - 1
     or clash(steps[earlier], steps[step])

@@ -38,6 +38,7 @@ pub data Finished<S, Source, Sink> { source: Source, stages: List<S>, sink: Sink
 // What a plan has worked out. The steps give the fields that they use.
 type Route { declared: List<Declared>, sequence: Sequence, steps: List<Access>, layout: Layout }
   claim @layout.shares_safely(@declared, @steps)
+  claim @sequence.step_of.size == @steps.size
 
 // What a lane keeps from one batch to the next.
 type State<S, Source, Sink> = source(Source) | stage(S) | sink(Sink)

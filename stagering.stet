@@ -5,15 +5,15 @@
 
 pub module
 
-part ring, dispatch, worker, proofs/ring
+part ring, dispatch, worker, proofs/plan, proofs/ring
 
 import ./batch
 import ./fields
 import ./layout { Layout, ends_before }
-import ./order { Order, leads }
+import ./order { Order, has_to_wait, leads }
 import ./report
-import ./sequence { Circle, Sequence }
-import ./waits { Wait }
+import ./sequence { Circle, Sequence, awaits, keeps_the_waits, keeps_writes_first }
+import ./waits { Wait, must_follow }
 
 pub type Field = fields.Field
 pub type Width = fields.Width
@@ -85,39 +85,59 @@ pub fn Graph.add_wait(edit self, stage: Str, waits_for: Str) {
   @waits.push(Wait { stage, waits_for })
 }
 
-// A graph that has been checked.
+// A graph that has been checked. `rows` has its steps in the order that they were declared.
 pub type Plan<S: Owned> {
   graph: Graph<S>,
+  rows: ProofOnly<List<fields.Access>>,
   sequence: Sequence,
   steps: List<fields.Access>,
   order: Order,
   layout: Layout,
 }
   claim fields.is_sound(@graph.declared, @graph.stages)
-  claim fields.are_steps_of(@steps, @graph.declared, @graph.stages)
+  claim fields.are_steps_of(@rows, @graph.declared, @graph.stages)
+  claim @sequence.arranges(@rows, @steps)
+  claim @sequence.step_of[0] == 0 and @sequence.step_of[@steps.size - 1] == @steps.size - 1
+  // A stage waits for just those that a field or the program has told it to.
+  claim every a in 0..@graph.stages.size, b in 0..@graph.stages.size {
+    has_to_wait(@steps, @step_at(a), @step_at(b)) == must_follow(@graph.stages, @graph.waits, a, b)
+  }
   claim @order.is_of(@steps)
   claim @layout.shares_safely(@graph.declared, @steps)
 
 // Checks who owns each field, and works out which stages wait for which, and which temporaries
 // share bytes.
 pub fn Graph.plan(take self) -> Plan<S> fails Problem {
-  claim succeeds == fields.is_sound(@declared, @stages)
+  claim succeeds
+    == (fields.is_sound(@declared, @stages)
+      and waits.are_known(@stages, @waits)
+      and waits.has_no_circle(@stages, @waits))
   claim if succeeds {
-    result.graph.declared == @declared and result.graph.stages == @stages
+    result.graph.declared == @declared
+      and result.graph.stages == @stages
+      and result.graph.waits == @waits
   }
 
   fields.check(@declared, @stages)
   var rows = fields.steps(@declared, @stages)
   waits.add_all(edit rows, @stages, @waits)
+  proof rows_wait_as_stages_do(rows, @declared, @stages, @waits)
   sequence = Sequence.new(rows) catch Circle { row, waits_for } {
+    prove every ranks: List<Size> { not waits.are_ranked(@stages, @waits, ranks) } by {
+      stages_rank_the_rows(rows, @stages, @waits, ranks)
+    }
+
     fail :circular_wait(@stages[row - 1].name, @stages[waits_for - 1].name)
   }
 
   steps = sequence.steps(rows)
   proof fields.sound_steps_write_first(rows, @declared, @stages)
+  proof keeps_writes_first(sequence, rows, steps)
+  proof keeps_the_waits(sequence, rows, steps)
+  prove waits.are_ranked(@stages, @waits, sequence.step_of[1..rows.size - 1])
   order = Order.new(steps)
   layout = Layout.new(@declared, steps, order)
-  Plan { graph: self, sequence, steps, order, layout }
+  Plan { graph: self, rows: proof_only(rows), sequence, steps, order, layout }
 }
 
 // Whether the stages at two positions may work on the same records at the same time.
@@ -187,6 +207,7 @@ pub fn Plan.ring<S: Owned, Source: Owned, Sink: Owned>(
 ) -> Ring<S, Source, Sink> uses tasks {
   claim result.route.steps == old @steps and result.route.layout == old @layout
   claim result.route.declared == old @graph.declared and result.schedule.pages == options.batches
+  claim result.route.sequence == old @sequence
   claim every position, states in old @graph.states {
     result.schedule.lane_count((old self).step_at(position)) == states.size
   }

@@ -53,6 +53,27 @@ internal proof fn threads_keep_the_order(
     and ring.schedule.has_finished(Job { batch: job.batch, step: earlier })
 }
 
+// If a thread has a stage's job, each stage that it was told to wait for has finished that batch.
+internal proof fn threads_keep_the_waits(
+  plan: Plan<Int>,
+  ring: Ring<Int>,
+  thread: Size,
+  wait: Wait,
+  a: Size,
+  b: Size,
+) {
+  spec stages = plan.graph.stages
+
+  require ring.route.steps == plan.steps, plan.graph.waits.has(wait)
+  require a < stages.size, stages[a].name == wait.stage, ring.crew.holds(thread, plan.step_at(a))
+  require b < stages.size, stages[b].name == wait.waits_for
+
+  claim ring.crew.job_of(thread) is some(job)
+    and ring.schedule.has_finished(Job { batch: job.batch, step: plan.step_at(b) })
+
+  threads_keep_the_order(ring, thread, plan.step_at(b), plan.step_at(a))
+}
+
 // Once any step has had a batch, its page is kept for it until every step has finished it. So that
 // memory is neither a spare nor another batch's.
 internal proof fn batches_keep_their_pages(ring: Ring<Int>, begun: Job, unfinished: Job) {
