@@ -57,7 +57,6 @@ pub fn Sequence.new(rows: [Access]) -> Sequence fails Circle {
   var row_of = List<Size>(), step_of = List<Size>.filled(rows.size, 0)
   var is_left = List.filled(rows.size, true)
   while is_left.find(true) is some(first) {
-    invariant is_left.size == rows.size and step_of.size == rows.size
     invariant row_of.size + is_left.count(it => it) == rows.size
     invariant every step, placed in row_of {
       placed < rows.size and not is_left[placed] and step_of[placed] == step
@@ -87,7 +86,6 @@ pub fn Sequence.new(rows: [Access]) -> Sequence fails Circle {
 
     prove if only_wait_for_earlier(rows) { row == row_of.size } by {
       prove row_of.get(first) is none and is_left[row_of.size]
-      prove first == row_of.size and not is_blocked(rows, is_left, first)
     }
 
     is_left[row] = false

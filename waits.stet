@@ -76,7 +76,6 @@ pub fn add_all(edit rows: [Access], stages: [Stage], waits: [Wait]) fails Proble
 
   for at, wait in waits {
     invariant are_known(stages, waits[..at]) and are_in(rows, stages, waits[..at])
-    invariant have_same_fields(rows, old rows)
 
     row = row_of.get(wait.stage) else fail :unknown_stage(wait.stage)
     awaited = row_of.get(wait.waits_for) else fail :unknown_stage(wait.waits_for)
