@@ -2,9 +2,9 @@
 
 ## Open questions
 - **May a stage wait for one that's declared after it?** The ticket doesn't rule that out, so it
-  may. It's then put off in the plain loop of rule 1, which always runs the first-declared stage that
-  has nothing left to wait for. That order also decides between two failures in one batch. Positions
-  and a report's rows stay as declared.
+  may. It's then put off in the plain loop of rule 1, which always runs the first-declared stage
+  that has nothing left to wait for. That order also decides between two failures in one batch.
+  Positions and a report's rows stay as declared.
 - **What of waits that go round in a circle?** The ticket doesn't say, and they'd break rule 7. So
   `plan` refuses a stage that would wait for itself, directly or by way of other waits or fields. A
   wait never turns round two stages that a field puts in order, since that would change the results.
@@ -25,7 +25,7 @@
 9. No field's bytes are read or changed through a field of another width.
 10. A lane gets just its own batches, each once and in order, and no two threads ever hold its state
     at once. Of n lanes, batch b goes to lane b modulo n.
-11. A stage never starts a batch before each stage that I told it to wait for has finished that batch.
+11. A stage never starts a batch before each stage that I told it to wait for has finished it.
 12. Stages that no chain of waits links, whether mine or the fields', are side by side.
 
 ## Other rules

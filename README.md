@@ -55,13 +55,13 @@ fn main() {
 - **Fields.** The feed fills in each `input`, the drain sees those and each `output`, and only
   stages see a `temporary`. A field's bytes are 0 until they're written. Use a field only with its
   own graph: **another graph's field silently stands for yours if its position and width match.**
-- **Stages** are declared in the order that a plain loop would run them. One that's declared by
-  `stage` gets every batch, in order and one at a time, so it can keep state in its case, as
-  `discount(given: u64)` does in the demo. A field that's changed in place goes in both lists, and
-  is reached through `writes`.
+- **Stages** are declared in the order that a plain loop would run them, unless a wait puts one off
+  (see Waits). One that's declared by `stage` gets every batch, in order and one at a time, so it
+  can keep state in its case, as `discount(given: u64)` does in the demo. A field that's changed in
+  place goes in both lists, and is reached through `writes`.
 - **`plan`** fails if a stage reads a field before anything writes it, a field is never written, a
-  stage has no lanes, or two stages have one name. The feed and the drain count as stages named
-  `(feed)` and `(drain)`. A plan can tell you `are_side_by_side`, `share_bytes` and `slot_size`.
+  stage has no lanes, a wait can't be kept, or two stages have one name. `(feed)` and `(drain)`
+  count as taken. A plan can tell you `are_side_by_side`, `share_bytes` and `slot_size`.
 - **`Reads` and `Writes`** give a field as a `number`, as one record's `bytes`, or as a `column`
   for the whole batch, which is the fastest. `Writes.edit_two` lends two columns at once.
 - **`ring`** also takes `Options { batch_size: 4096, batches: 8 }`, which set its size.
@@ -76,6 +76,34 @@ fn main() {
 demo/main.stet prices a million orders in five stages, and prints a whole report:
 
     stet build demo/main.stet -o tmp/demo && tmp/demo
+
+## Waits
+Stages that only read the same fields run side by side, so a reply could go out before its message
+is journaled. To prevent that, tell the graph which stage waits for which, by their names:
+
+```stet
+message = graph.input("message", 8)
+graph.stage("journal", :journal, reads: [message])
+graph.stage("replicate", :replicate, reads: [message])  // This still runs beside "journal".
+graph.stage("reply", :reply, reads: [message])
+graph.add_wait("reply", waits_for: "journal")
+graph.add_wait("reply", waits_for: "replicate")
+```
+
+"reply" now starts a batch only once both of the others have finished that batch.
+
+- **It counts like a wait that comes from a field,** for lanes, stalls and failures, for which
+  stages are side by side, and for which temporaries share bytes. But it takes no room in a slot,
+  and lets a stage reach no more fields than it listed.
+- **Give it at any point before `plan`,** even before its stages are declared. Giving it twice
+  changes nothing, and nor does one that the fields already bring about.
+- **A stage may wait for one that's declared later.** The plain loop then puts it off, and always
+  runs the first-declared stage that has nothing left to wait for. If two stages fail on one batch,
+  the run ends with the failure that this loop comes to first. Positions, collected states and a
+  report's rows stay in the order that you declared.
+- **`plan` refuses** a name that isn't one of your stages', with `:unknown_stage`. It refuses a
+  stage that would wait for itself, directly or by way of other waits or fields, with
+  `:circular_wait`, which names one of your waits on the circle. Any other problem comes first.
 
 ## Lanes
 A slow stage that needs nothing from earlier records can work on several batches at once. Declare
@@ -165,9 +193,11 @@ four cores they gave these nanoseconds a record, in about 4 MB of memory:
 **The plan**
 - A graph is accepted exactly when its stages, feed and drain have different names, the stages have
   lanes and list only declared fields (going by position and width), no field is read before it's
-  written, and every field is written.
-- Two stages `are_side_by_side` exactly when no chain of stages links them in which, of each two
-  neighbors, one writes a field that the other uses.
+  written, every field is written, every wait names declared stages, and the stages can be put in
+  an order that keeps both your waits and the fields'.
+- A stage waits directly for another exactly when you told it to, or when it's declared later and
+  one of them writes a field that the other uses. Two stages `are_side_by_side` exactly when no
+  chain of such waits leads from one to the other.
 - Two fields share bytes only if both are temporaries, and every stage that uses one waits for every
   stage that uses the other. Each field has room for its width.
 - A ring's cursors wait for each other just as its plan says, so sharing bytes never adds a wait.
@@ -178,6 +208,7 @@ whatever order threads come to the ring, and whatever the timings:
 - Two threads never hold jobs on the same bytes if either job writes them.
 - Of two stages where one writes what the other uses, the later is only given a batch once the
   earlier has finished it.
+- A stage is only given a batch once each stage that you told it to wait for has finished it.
 - Where two of a stage's batches are equal modulo its number of lanes, the later is only started
   once the earlier is finished. So two threads never hold jobs in the same lane.
 - A lane's next job can start once the stages that it waits for have finished that batch, unless
@@ -213,14 +244,17 @@ call doesn't panic is only tested, and so is the code between the proved parts:
 - moving a batch's columns and its lane's state to a thread and back, wiping a field before its
   first write, which also gives its column the declared width, shortening a batch, and `edit_two`
 - collecting each lane's state, and adding up the lanes' times and finding the busiest
+- giving each stage its own states when a wait has put one off
 - passing each job to the right one of `feed`, `work` and `drain`
 - the lock, and getting a wake from that list to the thread that waits for it
 - a thread's telling the ring the time, and coming back when its timer runs out
 - noticing that a panic has stopped a thread, which the proofs count as still working.
 
-So a whole run is only tested too:
+Which problem `plan` reports for a graph that it refuses is only tested.
+
+A whole run is only tested too:
 - The results and every lane's final state equal a plain loop's. Random graphs, with lanes and
-  without, are tried on simulated threads and on real ones.
+  waits and without, are tried on simulated threads and on real ones.
 - Records aren't copied. Simulated threads count their allocations, and real ones their peak memory,
   on Linux. Nor are lanes' states, on simulated threads.
 - Which failure a run ends with, and cancellation, on simulated threads and on real ones.

@@ -243,8 +243,9 @@ pub fn Plan.ring<S: Owned, Source: Owned, Sink: Owned>(
 // The feed, each lane and the drain get their batches in order and one at a time, on any thread.
 //
 // If any of them fails, the earlier batches are still drained, and the later ones aren't. Then just
-// one thread fails, with the first stage's failure in the first batch that has one. A ring runs
-// only once, so a later call just returns.
+// one thread fails, with the first stage's failure in the first batch that has one. A stage that
+// waits for a later one counts as coming after it. A ring runs only once, so a later call just
+// returns.
 pub fn serve<S: Owned, Source: Owned, Sink: Owned, E>(
   ring: port Ring<S, Source, Sink>,
   feed: fn(edit Source, edit Writes) -> Size fails E,
