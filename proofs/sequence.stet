@@ -33,11 +33,9 @@ proof fn stuck_rows_have_no_ranks(rows: [Access], is_left: [Bool], ranks: [Int],
   claim not are_ranked(rows, ranks)
   decreases (ranks.get(row) else 0) - (ranks.min() else 0)
 
-  if are_ranked(rows, ranks) {
-    prove every other in 0..rows.size {
-      if is_left[other] and awaits(rows, row, other) { false }
-    } by {
-      stuck_rows_have_no_ranks(rows, is_left, ranks, other)
-    }
+  awaited =
+    range_list(0, rows.size).first_where(other => is_left[other] and awaits(rows, row, other))
+  if are_ranked(rows, ranks) and awaited is some(other) {
+    stuck_rows_have_no_ranks(rows, is_left, ranks, other)
   }
 }
