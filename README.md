@@ -191,56 +191,68 @@ four cores they gave these nanoseconds a record, in about 4 MB of memory:
 
 ## What's proved
 **The plan**
-- A graph is accepted exactly when its stages, feed and drain have different names, the stages have
-  lanes and list only declared fields (going by position and width), no field is read before it's
-  written, every field is written, every wait names declared stages, and the stages can be put in
-  an order that keeps both your waits and the fields'.
+- A graph is accepted exactly when all of these hold:
+  - Its stages, feed and drain have different names.
+  - Each stage has a lane, and lists only declared fields, going by position and width.
+  - Every field is written, and none is read before that.
+  - Every wait names declared stages, and the waits, yours and the fields', make no circle.
 - A stage waits directly for another exactly when you told it to, or when it's declared later and
   one of them writes a field that the other uses. Two stages `are_side_by_side` exactly when no
   chain of such waits leads from one to the other.
 - Two fields share bytes only if both are temporaries, and every stage that uses one waits for every
-  stage that uses the other. Each field has room for its width.
-- A ring's cursors wait for each other just as its plan says, so sharing bytes never adds a wait.
-  A stage has as many lanes in the ring as it has starting states in the plan.
+  stage that uses the other. Each field has room for its width. That any bytes do get shared, and
+  how small a slot is, are only tested.
+- A ring orders its stages just as its plan says, so sharing bytes never adds a wait. It gives each
+  stage as many lanes as it has starting states.
 
-**The threads.** A job is one stage's work on one batch, and a thread holds one job at a time. In
-whatever order threads come to the ring, and whatever the timings:
+**The threads.** A *job* is the work of one stage, the feed or the drain on one batch. A thread holds
+one job at a time. These hold however the threads are timed:
 - Two threads never hold jobs on the same bytes if either job writes them.
-- Of two stages where one writes what the other uses, the later is only given a batch once the
-  earlier has finished it.
-- A stage is only given a batch once each stage that you told it to wait for has finished it.
-- Where two of a stage's batches are equal modulo its number of lanes, the later is only started
-  once the earlier is finished. So two threads never hold jobs in the same lane.
-- A lane's next job can start once the stages that it waits for have finished that batch, unless
-  it comes after a failure.
-- A thread does its job once, and that only counts as finished if it didn't fail or end the input.
+- A stage is only given a batch once each stage that it waits for has finished that batch. That goes
+  for your waits and the fields'.
+- Once they have, and its lane has finished its earlier batches, the job can start, unless it comes
+  after a failure.
+- A lane takes its batches in order and one at a time, so two threads never hold jobs in one lane.
+- A thread does its job once. The job only counts as finished if it didn't fail or end the input.
 - A batch's memory is kept for it until every stage has finished it. A ring never sets up memory for
   more batches than `Options.batches`.
-- A thread is only told to wait while another is working, or is on its way to a job that it won't be
-  refused. Each thread that the ring stops counting as waiting is listed to be woken, and all of
-  them are when the run ends.
-- Once a job has run for 2 ms, a thread that asks for work gets some if any job can start. A thread
-  is only told to wait without a timer if none can, and is listed to be woken before the ring holds
-  jobs back again.
-- While the ring knows of a stall or counts its batches as slow, a thread that takes one job and
-  leaves another has a waiting thread listed to be woken, if there is one.
-- A run is only over once every job before the end of the input or the first failure is finished.
-  A thread that leaves before then cancels the ring. Once a run is over, nothing can cancel it.
-- `serve` only succeeds if the run is over, and `collect` only if, besides, no job has failed.
 
-**The fields**, of any width and on either side of the 31st
+**Waiting for work.** These are about what the ring tells its threads. That a thread does wake, and
+how soon, are only tested.
+- A thread is only told to wait while another is working, or is on its way to a job that's kept for
+  it.
+- The ring never forgets a waiting thread, and calls them all when the run ends.
+- A job that has run for 2 ms has stalled. While it runs on, a thread that asks for work gets some
+  if any job can start.
+- During a stall that it has noticed, or while it finds the batches slow, the ring calls a waiting
+  thread whenever it hands out one job and has another ready.
+- At other times it may hold jobs back for speed. Its waiting threads are then told to come back on
+  a timer, to look for a stall.
+
+**The end of a run**
+- A run is only *over* once every job before the end of the input, or before the first failure, is
+  finished. A thread that leaves sooner cancels the ring. Once a run is over, nothing can cancel it.
+- `serve` only succeeds if the run is over, which a failed run can be too. `collect` only succeeds
+  if the run is over and no job has failed. That one `serve` does report a failure, and that
+  `collect` does succeed after a good run, are only tested.
+
+**The fields**, whatever their widths and however many there are
 - A number reads back as it was stored, and `Reads` and `Writes` give the same number for the same
   bytes. Storing a number, or changing a record's `bytes`, leaves other records and fields alone.
-- `Reads` shows a stage just the fields that it only reads, each from its own column.
-- `Reads` and `Writes` only reach a column through a field of that column's width, and `share_bytes`
+- `Reads` shows a stage just the fields that it only reads, each from its own column. That it's
+  handed the right stage's list of fields is only tested.
+- `Reads` and `Writes` never reach a field's bytes through a field of another width. `share_bytes`
   only answers for fields whose widths and positions the graph has.
 
-**The report.** The stage that it calls slowest is the first of those whose busiest lane has the
-longest time in it, and a ring starts with a different name for each of its timings.
+**The report**
+- `slowest` names the stage whose busiest lane has the longest time in the report, or the first of
+  them in a tie. The times themselves are only tested, and REVIEWS.md has a case where they're wrong.
+- A ring starts with a different name for each row of its report.
 
 ## What's only tested
 Each proof is about a call that returns, either under the ring's lock or on one thread. That a valid
 call doesn't panic is only tested, and so is the code between the proved parts:
+- recording the fields, stages and waits that you declare in the graph that `plan` then checks
 - moving a batch's columns and its lane's state to a thread and back, wiping a field before its
   first write, which also gives its column the declared width, shortening a batch, and `edit_two`
 - collecting each lane's state, and adding up the lanes' times and finding the busiest
