@@ -81,3 +81,57 @@ I tried each of these. All but the last three are documented, but each could hur
   run failed after 20 ms, and the feed's thread only returned once its wait of 3 s was over.
 - **One wait for a later stage can make a huge graph slow to plan.** Two chains of 1,500 stages took
   40 ms, and 16 s once the first stage waited for the last. Two of 500 took 7 ms and 0.6 s.
+
+## 2027-01-08, at 8c8244e
+I found one more bug, which costs time and changes no result. The code is as it was for the review
+above, so I looked elsewhere, again from another project on four cores.
+
+These all came out right:
+- files kept in the feed's and a stage's state, on plain threads and isolated ones
+- a feed that reads standard input and a drain that prints, with 200,000 lines kept in order
+- sums of floats, which equaled a plain loop's exactly
+- a CPU limit that stops one of four threads, in some 1,700 runs, none of which left another waiting
+- the ticket's stall in case 2, with one, two or four calls of `serve` on each thread
+- 16 to 512 lanes that each wait for 10 ms, with a task for each.
+
+### 1. More threads can make a large graph many times slower
+**Input.** 1,000 stages each read one input of 8 bytes, and compute for about 2 microseconds on a
+batch. Each of the last 500 is told to wait for each of the first 500. The options are
+`{ batch_size: 1, batches: 8 }`, and the feed has 3,000 records ready. Nothing stalls.
+
+**Right answer.** Four threads take no longer than one, which took 6.8 s. README.md says that the
+ring "leaves idle any threads that would slow it down", and that its own time on a batch is "as much
+as 2 ms for 1,000" stages.
+
+**What it did.** Four threads took 125 s, or 42 ms a batch. Smaller graphs and graphs without
+`add_wait` slow down too. These are the milliseconds a batch, in two runs of 300 batches:
+
+| Graph | 1 thread | 2 threads | 4 threads |
+|-|-|-|-|
+| The one above | 2.5 to 2.8 | 16 to 20 | 37 to 39 |
+| 200 stages that wait for 200 others, each taking 4 microseconds | 1.6 | 2.3 | 6.2 to 6.6 |
+| 1,000 stages of 2 microseconds, all side by side | 2.1 to 2.2 | 5.1 | 7.8 to 8.3 |
+| 500 empty stages write a temporary each, and 500 more list all of those as read | 9.3 to 9.8 | 40 to 44 | 64 to 78 |
+
+Many lanes do the same. One stage had 1,024 lanes that each sleep for 10 ms, in a ring of 1,024
+batches, with 1,024 tasks calling `serve`. 102,400 batches took 1.1 s with the tasks on one thread,
+and 2.6 s with them spread over four.
+
+### For the owner to decide
+- **Another task on one thread can stop the whole ring,** though the other threads are free. Four
+  threads served two side-by-side stages of 1 ms, and a task on one of them computed for 500 ms,
+  outside any stage. Nothing was drained for those 500 ms, in 19 runs of 20. Likewise, when four
+  threads each served two rings, a 500 ms stall in one stopped the other in 5 runs of 20. README.md
+  doesn't say that a ring needs threads of its own.
+- **After a stall, the feed can go unread while the backlog clears,** though the ring has room.
+  Records came every 400 microseconds into a ring of 16,384 batches of one, and a journal of 200
+  microseconds stalled for 2 s. The feed was read all through the stall. Then it wasn't called for
+  1 s, with the ring under a third full, in two runs of three, and for 0.35 s in the third. NOTES.md
+  allows this for light batches, but a feed that reads datagrams would lose them.
+- **A stage's time includes wiping the fields that it's the first to write.** A stage that did
+  nothing, but listed an output of 1,024 bytes, was given 337 ms and named the slowest. One that
+  computed for 100 ms was given that. The wiping does hold the run up, but `Timing.busy` is
+  documented as the time in the stage's calls, so a user would look in the wrong place.
+- **A deadline hides a failure that has already happened.** "check" failed on batch 5 while
+  "journal" stalled on batch 4, and then a deadline of 200 ms passed. The run ended with `Canceled`,
+  as NOTES.md says, and the failure couldn't be had from `serve`, `collect` or the report.
