@@ -3,7 +3,7 @@ import cores
 import sim
 import stagering { Graph, Options, Ring }
 import tasks
-import ./sketches { Mixer }
+import ./sketches { LaneCounts, Mixer, Sketch, WaitSketches, no_waits, single_lanes }
 import ./slow_clock { SlowClock }
 
 // Times are counted in ticks.
@@ -89,4 +89,65 @@ test "a failure while it clears stops the run just there"
   )
 
   expect Failures.all() == [Broken { record: 3000 }] and Steps.report().records == 3000
+}
+
+locked port Feed = FeedLog { note_call, note_end_of_delay, pause }
+
+// `since` is when the delay or the feed's last call ended, whichever was later.
+type FeedLog { since: Int = 0, is_delay_over: Bool = false, has_been_full: Bool = false }
+
+fn FeedLog.note_call(edit self, now: Int, is_full: Bool) {
+  (@since, @has_been_full) = (now, @has_been_full or is_full)
+}
+
+fn FeedLog.note_end_of_delay(edit self, now: Int) { (@since, @is_delay_over) = (now, true) }
+
+// How long the feed has been kept waiting since the delay, in a ring that has always had room.
+fn FeedLog.pause(self, now: Int) -> Int {
+  if @is_delay_over and not @has_been_full { now - @since } else { 0 }
+}
+
+type Threads = Size where 2 <= it <= 5
+type Period = Int where 1 <= it <= 4
+type Record = Int where 0 <= it <= 40
+
+// A step is slow on some records in a row. Only the last kind is too short to count as a stall.
+table Delay | records: Int | ticks: Int {
+  one_stall | 1            | 300
+  stalls    | 3            | 100
+  slowness  | 50           | 8
+}
+
+test "whatever leaves a backlog, the feed never pauses for 10 ms until the ring has been full" (
+  sketch: Sketch,
+  lanes: LaneCounts,
+  waits: WaitSketches,
+  takes_a_tick: [Bool; 9],
+  threads: Threads,
+  period: Period,
+  delay: Delay,
+  pick: u8,
+  first: Record,
+) with Feed = FeedLog {} {
+  sim.set_max_delay(0ms)
+  example = sketch.example(each(single_lanes, lanes)).with_waits(each(no_waits, waits))
+  batches = sim.one_of([100, 1000])
+  drain = example.stages.size + 1
+  last = Job { record: first + delay.records - 1, step: 1 + Int(pick) % drain }
+  with Steps = example.graph.plan().ring((), 0, Options { batch_size: 1, batches: Size(batches) }) {
+    cores.each(threads, _ => serve(400, drain, job => {
+      if job.step == 0 {
+        expect Feed.pause(Sim.now()) <= ten_ms
+        spend(period * job.record - Sim.now())
+        Feed.note_call(Sim.now(), is_full: job.record + 1 - Steps.report().batches == batches)
+      } else if job.step == last.step and first <= job.record <= last.record {
+        spend(delay.ticks)
+        if job == last { Feed.note_end_of_delay(Sim.now()) }
+      } else if takes_a_tick[job.step - 1] {
+        spend(1)
+      }
+    }))
+
+    expect Steps.collect().sink == 400
+  }
 }
