@@ -27,6 +27,8 @@
     at once. Of n lanes, batch b goes to lane b modulo n.
 11. A stage never starts a batch before each stage that I told it to wait for has finished it.
 12. Stages that no chain of waits links, whether mine or the fields', are side by side.
+13. Once a stall ends, a free thread goes on reading my feed, with no pause of more than about 10 ms,
+    until the backlog has cleared or the ring is full. After a full ring, the feed may be held back.
 
 ## Other rules
 - A record's bytes needn't be next to each other. A batch keeps each field in a column of its own.
@@ -65,6 +67,9 @@
   the stages, and threads work side by side only on different batches. The ring then holds at most
   one batch for each thread, and fewer if that's faster, until a job stalls. But stages of 15
   microseconds are shared out too, if they and the threads both outnumber `batches`.
+- A backlog has cleared once the ring holds no more batches than it has jobs running. Until then the
+  feed comes before other work, as long as another thread is on a job that hasn't stalled. The same
+  goes for a backlog that's left when slow batches turn quick.
 - A job has stalled once it has run for 2 ms, even if its thread has only lost its core.
 - No stage or lane may wait for another to make progress.
 - A report times the feed and the drain too, and a stage's time includes any waits inside it. While

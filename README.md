@@ -68,6 +68,10 @@ fn main() {
   Its memory is taken a batch at a time, as it's needed, but for some 50 bytes a batch at the start.
 - **Stalls.** If a lane or the drain stalls, free threads go on with the feed and with every lane
   that doesn't wait for it, until the ring holds `batches` batches. They start within about 10 ms.
+  Once the stall ends, a free thread goes on reading the feed, with no longer a pause than that,
+  until the backlog has cleared or the ring is full. So a feed that's always ready fills the ring
+  after any stall. **Once the ring has been full, the feed may go unread until the backlog has
+  cleared,** so give a live feed more `batches` than can arrive in your longest stall.
 - **Failures.** The feed, a stage or the drain may fail. The earlier batches are still drained, and
   the later ones aren't. Then one of the calls of `serve` fails with the first stage's failure in
   the first batch that has one. The others return as usual, and so does a later call, since a ring

@@ -109,6 +109,13 @@ pub spec fn Crew.has_worked_since(self, time: MonotonicTime) -> Bool {
   any member in @members { member.status is :working(_) and member.since <= time }
 }
 
+// Whether a job that's running was begun after this time.
+pub fn Crew.has_job_after(self, time: MonotonicTime) -> Bool {
+  @members.any(member => member.status is :working(_) and member.since > time)
+}
+
+pub fn Crew.job_count(self) -> Int { @members.count(member => member.status is :working(_)) }
+
 pub fn Crew.set_working(edit self, thread: Size, job: Job, now: MonotonicTime) {
   @stop_waiting(thread)
   @members[thread].status = :working(job)

@@ -2,6 +2,7 @@
 //
 // While batches are light, each is kept for one thread, and the feed is held to the pace's depth.
 // That's only right while they keep moving, so the threads that it leaves idle watch for a stall.
+// Nor is it right while a stall's backlog clears, since a live feed can't wait for that.
 
 part of stagering
 
@@ -9,7 +10,13 @@ part of stagering
 const stall_time = 2ms
 
 // Whether any thread may have any ready job.
-fn Ring.is_eager(self) -> Bool { not @pace.is_light or @stalled is not none }
+fn Ring.is_eager(self) -> Bool { not @pace.is_light or @stalled is not none or @has_backlog }
+
+// A backlog has cleared once there's a running job for each batch. It's also forgotten once the
+// ring is full, or a feed that's always ready would keep the ring full, and slow, for good.
+fn Ring.look_for_backlog(edit self) {
+  @has_backlog = @pages.in_use() > @crew.job_count() and not @schedule.is_full()
+}
 
 // Whether the ring holds just one batch, and the pace wants no more.
 fn Ring.is_solo(self) -> Bool {
@@ -62,6 +69,14 @@ inline fn Ring.find_job(edit self, thread: Size, last: Job?, now: MonotonicTime)
     @may_withhold_all()
       and not @has_job_for(thread)
       and if @is_eager() { @is_all_taken() } else { not @crew.has_worked_since(now - stall_time) }
+  }
+
+  // A backlog can have work for every thread. So the feed comes first, as long as another thread
+  // that hasn't stalled is there to do that work.
+  if @has_backlog
+      and @schedule.is_ready(@schedule.next_feed())
+      and @crew.has_job_after(now - stall_time) {
+    return @schedule.next_feed()
   }
 
   if last is some(done) {

@@ -81,6 +81,9 @@ pub fn Pace.new(steps: Size, pages: Size) -> Pace {
   Pace { depth: pages, pages, meters: List.filled(steps, Meter {}) }
 }
 
+// Whether batches have been timed, and are heavy.
+pub fn Pace.is_found_heavy(self) -> Bool { not @is_light and @reviewed_batches > 0 }
+
 // Call this when a batch has been drained, with the run's totals so far.
 pub fn Pace.review(
   edit self,

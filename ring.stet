@@ -125,8 +125,9 @@ pub port type Ring<S: Owned, Source: Owned = (), Sink: Owned = ()> {
   kits: List<Kit<S, Source, Sink>>,
   pace: Pace,
   crew: Crew = Crew.new(),
-  alarm: tasks.Notify,   // The runtime rings this for a thread that's stopped before it can leave.
+  alarm: tasks.Notify,  // The runtime rings this for a thread that's stopped before it can leave.
   stalled: Job? = none,  // A running job that's taking too long for a light batch.
+  has_backlog: Bool = false,  // Whether batches have piled up, and haven't yet filled the ring.
   has_failed: Bool = false,
   is_canceled: Bool = false,
   records_fed: Size = 0,
@@ -381,10 +382,13 @@ inline fn Ring.take_back(edit self, edit hands: Hands<S, Source, Sink>) {
   edit page = @pages.page(place)
   if job.step == 0 { page.size = size }
   page.take_back(@needs[job.step], edit hands.loan)
-  @kits[job.step].take_back(job.batch, edit hands.state, hands.now - done.start)
+  time = hands.now - done.start
+  @kits[job.step].take_back(job.batch, edit hands.state, time)
   if done.start < @began { @began = done.start }
   @totals.elapsed = max(@totals.elapsed, hands.now - @began)
 
+  // This comes before the drain makes room, so that a full ring is seen to be.
+  if @has_backlog or (time >= stall_time and job.step > 0) { @look_for_backlog() }
   @crew.end_work(hands.thread)
   if @stalled == job { @stalled = none }
   if done.outcome == :failed { @has_failed = true }
@@ -396,6 +400,8 @@ inline fn Ring.take_back(edit self, edit hands: Hands<S, Source, Sink>) {
     @totals.records += size
     @totals.batches += 1
     @pages.close(place)
+    was_heavy = @pace.is_found_heavy()
     @pace.review(@totals.elapsed, @totals.batches, @crew.size(), step => @kits[step].usage)
+    if was_heavy and @pace.is_light { @look_for_backlog() }
   }
 }

@@ -66,7 +66,10 @@ fn Schedule.fed(self) -> Size { @tracks[0].cursors.oldest }
 
 pub fn Schedule.drained(self) -> Size { @tracks[@tracks.size - 1].cursors.oldest }
 
-spec fn Schedule.next_feed(self) -> Job { Job { batch: @fed(), step: 0 } }
+// Whether every page holds a batch that has been fed.
+pub fn Schedule.is_full(self) -> Bool { @fed() - @drained() == @pages }
+
+pub fn Schedule.next_feed(self) -> Job { Job { batch: @fed(), step: 0 } }
 
 // Whether the feed has started on a batch, and the drain hasn't finished it.
 pub spec fn Schedule.is_in_ring(self, batch: Int) -> Bool {

@@ -242,6 +242,9 @@ pub fn Plan.ring<S: Owned, Source: Owned, Sink: Owned>(
 //
 // The feed, each lane and the drain get their batches in order and one at a time, on any thread.
 //
+// During a stall, and while its backlog clears, a free thread goes on calling the feed. But once
+// the ring has been full, the feed may be held back until the backlog has cleared.
+//
 // If any of them fails, the earlier batches are still drained, and the later ones aren't. Then just
 // one thread fails, with the first stage's failure in the first batch that has one. A stage that
 // waits for a later one counts as coming after it. A ring runs only once, so a later call just

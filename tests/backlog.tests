@@ -134,8 +134,11 @@ test "whatever leaves a backlog, the feed never pauses for 10 ms until the ring 
   batches = sim.one_of([100, 1000])
   drain = example.stages.size + 1
   last = Job { record: first + delay.records - 1, step: 1 + Int(pick) % drain }
+
+  // Without a stall, the feed is only owed a thread that has nothing else to do.
+  crew = if delay == :slowness { example.stages.sum(use => use.lanes) + 2 } else { threads }
   with Steps = example.graph.plan().ring((), 0, Options { batch_size: 1, batches: Size(batches) }) {
-    cores.each(threads, _ => serve(400, drain, job => {
+    cores.each(crew, _ => serve(400, drain, job => {
       if job.step == 0 {
         expect Feed.pause(Sim.now()) <= ten_ms
         spend(period * job.record - Sim.now())
