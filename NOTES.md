@@ -21,7 +21,7 @@
 7. The ring never gets stuck while there's work left.
 8. While a lane or the drain stalls and a thread is free, my feed is read until the ring is full,
    and never beyond that. Every lane that can start goes on too. That starts within about 10 ms,
-   however quick the earlier batches were.
+   however quick the earlier batches were. Every stall fills the ring about as quickly as the first.
 9. No field's bytes are read or changed through a field of another width.
 10. A lane gets just its own batches, each once and in order, and no two threads ever hold its state
     at once. Of n lanes, batch b goes to lane b modulo n.

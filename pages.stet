@@ -74,8 +74,10 @@ pub fn Pages.open(edit self, place: Size, batch: Size, thread: Size, threads: Si
   // This is done for every batch, so reusing a page takes no longer in a large ring.
   claim if @made == old @made { cost.steps() <= 4 * threads + 16 }
 
-  if @spares.find_last_where(spare => spare.carrier == thread) is some(own) {
-    @places[place] = @spares.swap_remove(own)
+  // After a stall nearly every page is spare, but only the latest can still be in a cache.
+  latest = max(@spares.size - threads, 0)
+  if @spares[latest..].find_last_where(spare => spare.carrier == thread) is some(own) {
+    @places[place] = @spares.swap_remove(latest + own)
   } else if @spares.is_empty() or @made < min(threads, @places.size) {
     @made += 1
     @places[place] = Carried {
