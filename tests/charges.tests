@@ -53,3 +53,48 @@ test "nor for the jobs of another task that serves the ring" with Steps = ring()
   tasks.each_index(2, _ => serve(200, step => compute([0, 90, 20, 0][step])))
   expect charges() == [0s, 180ms, 40ms, 0s]
 }
+
+locked port Calls = Stopwatch { add, totals }
+
+// The time that the calls of each step took, by their own reading of the clock.
+type Stopwatch { times: [Duration; 4] = [0s; 4] }
+
+fn Stopwatch.add(edit self, step: Size, time: Duration) { @times[step] += time }
+
+fn Stopwatch.totals(self) -> List<Duration> { @times.list() }
+
+type Ticks = Int where 0 <= it <= 40
+type Few = Int where 1 <= it <= 3
+type Rest = Int where 1 <= it <= 100
+type Burst = Int where 0 <= it <= 500
+
+data Call { computes: Ticks, waits: Ticks }
+
+// A thread has some tasks that serve the ring, and one that computes in bursts.
+data Thread { servers: Few, rest: Rest, burst: Burst }
+type Threads = List<Thread> where 1 <= it.size <= 3
+
+test "each row has just the time inside its calls, whatever else the threads do" (
+  calls: [Call; 4],
+  threads: Threads,
+) with Steps = ring(), Calls = Stopwatch {} {
+  // Only in a simulated process does each thread have a core of its own.
+  _ = sim.process(() => {
+    cores.each(threads.size, number => {
+      thread = threads[number]
+      _ = tasks.race(
+        () => tasks.each_index(thread.servers, _ => serve(60, step => {
+          start = Clock.monotonic()
+          compute(calls[step].computes)
+          if calls[step].waits > 0 { _ = tasks.sleep(1ms * calls[step].waits) }
+          Calls.add(step, Clock.monotonic() - start)
+        })) catch _ {},
+        () => keep_busy(thread.rest, thread.burst),
+      )
+    })
+
+    0
+  })
+
+  expect Steps.report().records == 60 and charges() == Calls.totals()
+}
