@@ -74,3 +74,4 @@
 - No stage or lane may wait for another to make progress.
 - A report times the feed and the drain too, and a stage's time includes any waits inside it. While
   one thread does all the work, that also has the ring's own time between jobs, some 30 ns each.
+  Time that a thread gives to other tasks between calls belongs to no row.

@@ -250,7 +250,7 @@ how soon, are only tested.
 
 **The report**
 - `slowest` names the stage whose busiest lane has the longest time in the report, or the first of
-  them in a tie. The times themselves are only tested, and REVIEWS.md has a case where they're wrong.
+  them in a tie. The times themselves are only tested.
 - A ring starts with a different name for each row of its report.
 
 ## What's only tested

@@ -2,7 +2,8 @@
 import unicode
 
 // `busy` is the time spent in the stage's calls, in all of its lanes, including any waits inside
-// them. It leaves out the time spent waiting for other stages, or for a thread.
+// them. It leaves out the time spent waiting for other stages, or for a thread, and any that a
+// thread gives to its other tasks between calls.
 pub data Timing { name: Text, busy: Duration = 0s }
 
 // How many lanes a stage has, and the longest that any of them was busy.

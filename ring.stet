@@ -100,7 +100,7 @@ type Turn = work(Job) | leave
 // Only the feed can run dry.
 type Outcome = finished | ran_dry | failed
 
-data Done { outcome: Outcome, start: MonotonicTime }
+data Done { outcome: Outcome, start: MonotonicTime, end: MonotonicTime }
 
 // What a thread has taken from the ring, and has to hand back. That's never more than one job
 // needs, since the job may stall.
@@ -382,10 +382,10 @@ inline fn Ring.take_back(edit self, edit hands: Hands<S, Source, Sink>) {
   edit page = @pages.page(place)
   if job.step == 0 { page.size = size }
   page.take_back(@needs[job.step], edit hands.loan)
-  time = hands.now - done.start
+  time = done.end - done.start
   @kits[job.step].take_back(job.batch, edit hands.state, time)
   if done.start < @began { @began = done.start }
-  @totals.elapsed = max(@totals.elapsed, hands.now - @began)
+  @totals.elapsed = max(@totals.elapsed, done.end - @began)
 
   // This comes before the drain makes room, so that a full ring is seen to be.
   if @has_backlog or (time >= stall_time and job.step > 0) { @look_for_backlog() }

@@ -128,8 +128,8 @@ fn work_on<S: Owned, Source: Owned, Sink: Owned, E>(
     :finished
   }
 
-  hands.done = Done { outcome, start }
   hands.now = Clock.monotonic()
+  hands.done = Done { outcome, start, end: hands.now }
   failure
 }
 
