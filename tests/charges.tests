@@ -10,27 +10,37 @@ const tick = 10us
 
 with Clock = SlowClock.new(tick)
 
-locked port Steps = Ring<Size>
+// Each step adds up the time that its calls took, by their own readings of the clock.
+data Stopwatch { step: Size, total: Duration = 0s }
+type Timed = Ring<Stopwatch, Stopwatch, Stopwatch>
+
+locked port Steps = Timed
 
 // The steps are the feed, two stages and the drain. A batch is one record.
-fn ring() -> Ring<Size> {
+fn ring() -> Timed {
   sim.set_max_delay(0ms)
-  var graph = Graph<Size>.new()
+  var graph = Graph<Stopwatch>.new()
   raw = graph.input("raw", 8)
-  graph.stage("slow", 1, reads: [raw], writes: [raw])
-  graph.stage("quick", 2, reads: [raw])
-  graph.plan().ring((), (), Options { batch_size: 1 })
+  graph.stage("slow", Stopwatch { step: 1 }, reads: [raw], writes: [raw])
+  graph.stage("quick", Stopwatch { step: 2 }, reads: [raw])
+  graph.plan().ring(Stopwatch { step: 0 }, Stopwatch { step: 3 }, Options { batch_size: 1 })
+}
+
+fn Stopwatch.time(edit self, work: fn(Size)) {
+  start = Clock.monotonic()
+  work(@step)
+  @total += Clock.monotonic() - start
 }
 
 fn serve(records: Int, work: concurrent fn(Size)) {
   stagering.serve(
     Steps,
-    feed: (edit _, edit writes) => {
-      work(0)
+    feed: (edit watch, edit writes) => {
+      watch.time(work)
       if writes.first < records { 1 } else { 0 }
     },
-    work: (edit step, _, edit _) => work(step),
-    drain: (edit _, _) => work(3),
+    work: (edit watch, _, edit _) => watch.time(work),
+    drain: (edit watch, _) => watch.time(work),
   )
 }
 
@@ -54,15 +64,6 @@ test "nor for the jobs of another task that serves the ring" with Steps = ring()
   expect charges() == [0s, 180ms, 40ms, 0s]
 }
 
-locked port Calls = Stopwatch { add, totals }
-
-// The time that the calls of each step took, by their own reading of the clock.
-type Stopwatch { times: [Duration; 4] = [0s; 4] }
-
-fn Stopwatch.add(edit self, step: Size, time: Duration) { @times[step] += time }
-
-fn Stopwatch.totals(self) -> List<Duration> { @times.list() }
-
 type Ticks = Int where 0 <= it <= 40
 type Few = Int where 1 <= it <= 3
 type Rest = Int where 1 <= it <= 100
@@ -77,17 +78,15 @@ type Threads = List<Thread> where 1 <= it.size <= 3
 test "each row has just the time inside its calls, whatever else the threads do" (
   calls: [Call; 4],
   threads: Threads,
-) with Steps = ring(), Calls = Stopwatch {} {
+) with Steps = ring() {
   // Only in a simulated process does each thread have a core of its own.
   _ = sim.process(() => {
     cores.each(threads.size, number => {
       thread = threads[number]
       _ = tasks.race(
         () => tasks.each_index(thread.servers, _ => serve(60, step => {
-          start = Clock.monotonic()
           compute(calls[step].computes)
           if calls[step].waits > 0 { _ = tasks.sleep(1ms * calls[step].waits) }
-          Calls.add(step, Clock.monotonic() - start)
         })) catch _ {},
         () => keep_busy(thread.rest, thread.burst),
       )
@@ -96,5 +95,7 @@ test "each row has just the time inside its calls, whatever else the threads do"
     0
   })
 
-  expect Steps.report().records == 60 and charges() == Calls.totals()
+  finished = Steps.collect()
+  watches = [finished.source] + finished.stages + [finished.sink]
+  expect Steps.report().records == 60 and charges() == watches.map(watch => watch.total)
 }
