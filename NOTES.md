@@ -29,6 +29,8 @@
 12. Stages that no chain of waits links, whether mine or the fields', are side by side.
 13. Once a stall ends, a free thread goes on reading my feed, with no pause of more than about 10 ms,
     until the backlog has cleared or the ring is full. After a full ring, the feed may be held back.
+14. A thread that's busy elsewhere, between the ring's jobs, doesn't hold the ring up. Within about
+    10 ms, the free threads go on with all the work that can start.
 
 ## Other rules
 - A record's bytes needn't be next to each other. A batch keeps each field in a column of its own.
@@ -71,6 +73,8 @@
   feed comes before other work, as long as another thread is on a job that hasn't stalled. The same
   goes for a backlog that's left when slow batches turn quick.
 - A job has stalled once it has run for 2 ms, even if its thread has only lost its core.
+- A thread that runs another task while a call of the feed, a stage or the drain waits is still in
+  that job, which then stalls. A `serve` only returns once its own thread is free.
 - No stage or lane may wait for another to make progress.
 - A report times the feed and the drain too, and a stage's time includes any waits inside it. While
   one thread does all the work, that also has the ring's own time between jobs, some 30 ns each.

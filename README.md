@@ -72,6 +72,8 @@ fn main() {
   until the backlog has cleared or the ring is full. So a feed that's always ready fills the ring
   after any stall. **Once the ring has been full, the feed may go unread until the backlog has
   cleared,** so give a live feed more `batches` than can arrive in your longest stall.
+- **Other tasks** can share a thread with `serve`, and get their turns between its jobs. If one
+  keeps that thread busy, the free threads take over its work within about 10 ms.
 - **Failures.** The feed, a stage or the drain may fail. The earlier batches are still drained, and
   the later ones aren't. Then one of the calls of `serve` fails with the first stage's failure in
   the first batch that has one. The others return as usual, and so does a later call, since a ring
@@ -177,8 +179,8 @@ four cores they gave these nanoseconds a record, in about 4 MB of memory:
   threads that would slow it down.
 - Side-by-side stages that take 100 microseconds a batch get a thread each. In bench/side_by_side,
   three of them finish 2,000 batches in 210 ms, or in 615 ms if they take 300 microseconds.
-- Threads that are left idle look for a stall every 5 ms, so don't start many more than can help.
-  They stop looking while the feed is quiet.
+- Threads that are left idle look for a stall or a busy thread every 5 ms, so don't start many more
+  than can help. They stop looking while the feed is quiet.
 - A lane has one thread at a time, so give the slowest stage more lanes, or split it, to go faster.
 - Even a million lanes hardly add to the ring's own time on a batch. The exception is a stall in a
   ring with thousands of both lanes and batches: with 10,000 of each, it took 0.5 s to fill.

@@ -7,8 +7,8 @@ import ./schedule { Job }
 // A thread that's `due` is on its way to the ring, or has been told that the run has ended.
 type Status = due | idle | working(Job)
 
-// `batch` is the last that it worked on, and it came for its last job at `since`. A panic or a
-// limit that ends its `unit` stops it too.
+// `batch` is the last that it worked on, until that's released, and it came for its last job at
+// `since`. A panic or a limit that ends its `unit` stops it too.
 type Member {
   bell: tasks.Notify,
   unit: tasks.UnitId,
@@ -115,6 +115,26 @@ pub fn Crew.has_job_after(self, time: MonotonicTime) -> Bool {
 }
 
 pub fn Crew.job_count(self) -> Int { @members.count(member => member.status is :working(_)) }
+
+// Whether a thread still has a batch that it has begun no job on after this time.
+pub spec fn Crew.keeps_batch_since(self, time: MonotonicTime) -> Bool {
+  any member in @members { member.batch is not none and member.since <= time }
+}
+
+// Leaves each such batch to the other threads, and returns whether there was one.
+pub fn Crew.release_batches(edit self, time: MonotonicTime) -> Bool {
+  claim result == (old self).keeps_batch_since(time) and not @keeps_batch_since(time)
+
+  var has_released = false
+  for edit member in @members {
+    if member.batch is not none and member.since <= time {
+      member.batch = none
+      has_released = true
+    }
+  }
+
+  has_released
+}
 
 pub fn Crew.set_working(edit self, thread: Size, job: Job, now: MonotonicTime) {
   @stop_waiting(thread)

@@ -3,6 +3,9 @@
 // While batches are light, each is kept for one thread, and the feed is held to the pace's depth.
 // That's only right while they keep moving, so the threads that it leaves idle watch for a stall.
 // Nor is it right while a stall's backlog clears, since a live feed can't wait for that.
+//
+// Any thread may be busy with other tasks when it's called. So idle threads keep watch in an eager
+// ring too, until all of its running jobs have stalled. They're woken when one of those ends.
 
 part of stagering
 
@@ -59,7 +62,7 @@ spec fn Ring.may_withhold_all(self) -> Bool {
 }
 
 // A thread usually goes straight on from its last job. One that would be left idle looks for a
-// stall first.
+// stall first, and for a batch whose carrier may be busy elsewhere.
 inline fn Ring.find_job(edit self, thread: Size, last: Job?, now: MonotonicTime) -> Job? {
   claim identical(self, Ring { ..old self, stalled: @stalled })
   claim @is_eager() or not (old self).is_eager()
@@ -87,7 +90,12 @@ inline fn Ring.find_job(edit self, thread: Size, last: Job?, now: MonotonicTime)
   job = @job_for(thread)
   if job is not none or @is_eager() { return job }
 
-  @stalled = try @crew.job_since(now - stall_time)
+  if @crew.job_since(now - stall_time) is some(slow) {
+    @stalled = slow
+  } else if not @crew.release_batches(now - stall_time) {
+    return none
+  }
+
   @job_for(thread)
 }
 
@@ -135,7 +143,8 @@ fn Ring.may_take(self, thread: Size, job: Job) -> Bool {
   not has_batch and @pages.in_use() < @pace.depth
 }
 
-// The thread that last worked on a ready job's batch, unless it has gone on to another.
+// The thread that last worked on a ready job's batch, unless it has gone on to another or been
+// away too long.
 fn Ring.carrier(self, job: Job) -> Size? {
   claim if @schedule.may_start(job) {
     if result is some(it) {

@@ -110,8 +110,9 @@ data Hands<S, Source, Sink> {
   now: MonotonicTime,  // When it last read the clock.
   state: State<S, Source, Sink>? = none,
   done: Done? = none,
+  last: Job? = none,               // A job that it has handed back without asking for the next.
   bells: List<tasks.Notify> = [],  // Those of the threads that it has to wake.
-  keeps_watch: Bool = false,       // Whether it has to come back unwoken, to look for a stall.
+  keeps_watch: Bool = false,       // Whether it has to come back unwoken, to look for work.
   is_solo: Bool = false,           // Whether no other thread is working, or has to be woken.
 }
 
@@ -128,6 +129,7 @@ pub port type Ring<S: Owned, Source: Owned = (), Sink: Owned = ()> {
   alarm: tasks.Notify,  // The runtime rings this for a thread that's stopped before it can leave.
   stalled: Job? = none,  // A running job that's taking too long for a light batch.
   has_backlog: Bool = false,  // Whether batches have piled up, and haven't yet filled the ring.
+  has_sleepers: Bool = false,  // Whether a thread may be waiting without keeping watch.
   has_failed: Bool = false,
   is_canceled: Bool = false,
   records_fed: Size = 0,
@@ -158,6 +160,8 @@ pub port type Ring<S: Owned, Source: Owned = (), Sink: Owned = ()> {
   claim @kits.size == @schedule.steps.size and @totals.batches == @schedule.drained()
   claim every step, kit in @kits { kit.lanes.count() == @schedule.lane_count(step) }
   claim @pages.follow(@schedule)
+  // A thread that's called for a job may never come, so the rest keep watch while one could start.
+  claim if @has_sleepers { @is_eager() and @is_all_taken() }
   claim every method { @has_failed or not old @has_failed }
   // Once a run has ended, no thread is needed again, and nothing changes how it ended.
   claim every method {
@@ -273,16 +277,20 @@ internal fn Ring.trade(edit self, edit hands: Hands<S, Source, Sink>) -> Turn? {
   }
 
   // Any job may stall, so a thread is never left to wait for a wake while there's one for it to do.
-  claim if result is none and not hands.keeps_watch { @is_eager() and @is_all_taken() }
+  claim if result is none and not hands.keeps_watch { @has_sleepers }
 
-  // Such a thread is woken before the ring keeps any job from it again.
-  claim if (old self).is_eager() and not @is_eager() {
-    @is_canceled
-      or every thread in 0..@crew.size() { thread == hands.thread or not @crew.waits(thread) }
+  // Such a thread is woken before any job can start again.
+  claim if old @has_sleepers and (old @crew).works(hands.thread) {
+    every thread in 0..@crew.size() { thread == hands.thread or not @crew.waits(thread) }
   }
+
+  claim if old @has_sleepers and not (old @crew).works(hands.thread) { @has_sleepers }
 
   // Once a job has run for 2 ms, a thread is only turned away if no other job can start.
   claim if result is none and @crew.has_worked_since(hands.now - 2ms) { @is_all_taken() }
+
+  // Nor is a job kept from it for a thread that hasn't begun one for as long.
+  claim if result is none and not @is_eager() { not @crew.keeps_batch_since(hands.now - 2ms) }
 
   // An eager ring calls a waiting thread whenever it has a job left over.
   claim if result is some(:work(_)) and @is_eager() and @crew.has_idle() {
@@ -299,16 +307,13 @@ internal fn Ring.trade(edit self, edit hands: Hands<S, Source, Sink>) -> Turn? {
     thread == hands.thread or @crew.remembers(thread, old @crew, hands.bells)
   }
 
-  (was_eager, last) = (@is_eager(), @crew.job_of(hands.thread))
+  last = @crew.job_of(hands.thread) else hands.last.take()
   @take_back(edit hands)
   if @is_canceled { return :leave }
   if @schedule.is_over() {
     @crew.call_all(edit hands.bells)
     return :leave
   }
-
-  // The threads that are waiting have to begin keeping watch.
-  if was_eager and not @is_eager() { @crew.call_all(edit hands.bells) }
 
   var turn: Turn? = none
   if @find_job(hands.thread, last, hands.now) is some(job) {
@@ -322,11 +327,25 @@ internal fn Ring.trade(edit self, edit hands: Hands<S, Source, Sink>) -> Turn? {
   // This comes last, since a thread would miss a wake from itself.
   if turn is none {
     @crew.set_idle(hands.thread)
-    hands.keeps_watch = not @is_eager()
+    hands.keeps_watch = not @is_eager() or @crew.has_job_after(hands.now - stall_time)
+    if not hands.keeps_watch { @has_sleepers = true }
     proof some_thread_can_move(self)
   }
 
   turn
+}
+
+// Takes back the job of a thread that's about to run its other tasks, which may take any time.
+//
+// It's usually back at once, so no other thread is called for its next job. They're keeping watch.
+internal fn Ring.hand_back(edit self, edit hands: Hands<S, Source, Sink>) {
+  claim not @crew.works(hands.thread) and if @schedule.is_over() { not @crew.has_idle() }
+  claim if old @has_sleepers and not @has_sleepers { not @crew.has_idle() }
+  claim every thread in 0..@crew.size() { @crew.remembers(thread, old @crew, hands.bells) }
+
+  hands.last = @crew.job_of(hands.thread)
+  @take_back(edit hands)
+  if @schedule.is_over() { @crew.call_all(edit hands.bells) }
 }
 
 // Returns where the run stopped, if it's over. A thread that leaves any sooner cancels it.
@@ -378,6 +397,11 @@ inline fn Ring.take_back(edit self, edit hands: Hands<S, Source, Sink>) {
 
   job = @crew.job_of(hands.thread) else return
   done = hands.done.take() else panic("a thread says how each job ended")
+  if @has_sleepers {
+    @has_sleepers = false
+    @crew.call_all(edit hands.bells)
+  }
+
   (place, size) = (@schedule.page_of(job), hands.loan.size())
   edit page = @pages.page(place)
   if job.step == 0 { page.size = size }

@@ -7,7 +7,7 @@ part of stagering
 // How long the program has to pass on a lost thread's panic, which `Canceled` would otherwise hide.
 const time_to_report = 1s
 
-// How often an idle thread of a light ring looks for a stall.
+// How often an idle thread looks for a stall, or for a job that another hasn't come for.
 const watch_interval = 5ms
 
 // How often a thread offers its other tasks a turn. That costs too much to do after every job.
@@ -36,7 +36,7 @@ fn do_jobs<S: Owned, Source: Owned, Sink: Owned, E>(
     }
 
     if hands.now >= next_yield {
-      if not tasks.yield_now() { break }
+      if not give_way(ring, edit hands) { break }
       hands.now = Clock.monotonic()
       next_yield = hands.now + yield_interval
     }
@@ -46,6 +46,20 @@ fn do_jobs<S: Owned, Source: Owned, Sink: Owned, E>(
   wake_if_lost.cancel()
   stop = reached else fail Canceled {}
   if take failure is some((job, problem)) and job == stop { fail problem }
+}
+
+// Offers the thread's other tasks a turn, with nothing in its hands that the ring could be waiting
+// for. Returns false if it has been canceled.
+fn give_way<S: Owned, Source: Owned, Sink: Owned>(
+  ring: port Ring<S, Source, Sink>,
+  edit hands: Hands<S, Source, Sink>,
+) -> Bool uses tasks {
+  // A job that was cut short mustn't be handed back as finished.
+  if tasks.is_canceled() { return false }
+
+  ring.hand_back(edit hands)
+  wake_each(edit hands.bells)
+  tasks.yield_now()
 }
 
 // A claim can't name the calls of a port that's a parameter.

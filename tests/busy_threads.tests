@@ -133,10 +133,11 @@ type Late = Int where 40 <= it <= 60
 data Spells { rest: Millis, length: Millis }
 type BusyThreads = List<Spells> where 1 <= it.size <= 3
 
-// On which records a job takes a millisecond.
-table Load | spacing: Int {
-  heavy    | 1
-  light    | 20
+type Load = heavy | light
+
+// One thread may do all of a light batch's jobs in turn, so together they take at most 1 ms.
+fn Load.time_of(self, job: Job) -> Int {
+  if self == :heavy or job.record % 10 == job.step { 1 } else { 0 }
 }
 
 test "however other threads are kept busy, the free ones start each job within 10 ms" (
@@ -158,7 +159,7 @@ test "however other threads are kept busy, the free ones start each job within 1
       _ = tasks.race(
         () => serve(First, 100, job => {
           expect Sim.now() - ready_time(example, job) <= 10
-          if job.record % load.spacing == 0 { compute(1) }
+          compute(load.time_of(job))
           if job == stalled { stall(job, batches) }
           Ends.note(job, Sim.now())
         }),
