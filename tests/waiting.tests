@@ -3,7 +3,7 @@ import cores
 import sim
 import stagering { Graph, Options, Ring, Unfinished }
 import tasks
-import ./waits { two_chains }
+import ./waits { codec, two_chains }
 
 type Step = feed | journal | replicate | reply | drain
 
@@ -186,5 +186,28 @@ fn run_two_chains(prying: Prying?) -> Int {
     )
 
     Chains.collect().sink
+  }
+}
+
+test "a stage finds shared bytes wiped, whether or not one beside it has a wait" {
+  (graph, t, u) = codec(has_wait: each(false, true))
+  with Chains = graph.plan().ring((), 0, Options { batch_size: 1 }) {
+    cores.each(
+      4,
+      _ => stagering.serve(
+        Chains,
+        feed: (edit _, edit writes) => if writes.first < 20 { 1 } else { 0 },
+        work: (edit position, _, edit writes) => {
+          _ = tasks.sleep(1ms)
+          if position == 1 { return }
+          edit bytes = writes.bytes(if position == 0 { t } else { u }, 0)
+          expect bytes.size == 4096 and bytes.all(byte => byte == 0)
+          bytes.fill(255)
+        },
+        drain: (edit count, reads) => count += reads.size,
+      ),
+    )
+
+    expect Chains.collect().sink == 20
   }
 }

@@ -77,6 +77,24 @@ test "a wait for just its writer doesn't" {
   expect not plan.share_bytes(t, u) and plan.slot_size() == 40
 }
 
+// "decode" passes x to "encode", and each has a wide temporary. Returns the graph and those two.
+pub fn codec(has_wait: Bool) -> (Graph<Int>, Field, Field) {
+  var graph = Graph<Int>.new()
+  (n, x) = (graph.input("n", 8), graph.output("x", 8))
+  (t, u, s) = (graph.temporary("t", 4096), graph.temporary("u", 4096), graph.temporary("s", 4))
+  graph.stage("decode", 0, reads: [n], writes: [t, x])
+  graph.stage("journal", 1, reads: [n], writes: [s])
+  graph.stage("encode", 2, reads: [x], writes: [u])
+  if has_wait { graph.add_wait("journal", waits_for: "decode") }
+  (graph, t, u)
+}
+
+test "a wait doesn't let a narrow temporary take the bytes that two wide ones share" {
+  (graph, t, u) = codec(has_wait: each(false, true))
+  plan = graph.plan()
+  expect plan.slot_size() == 4116 and plan.share_bytes(t, u) and plan.are_side_by_side(1, 2)
+}
+
 test "a wait is refused if either name isn't a declared stage's" {
   var graph = Graph<Int>.new()
   add_readers(edit graph)
