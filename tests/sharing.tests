@@ -1,6 +1,6 @@
 // Which temporaries share bytes.
 import stagering { Field, Graph }
-import ./sketches { Example, Sketch, WaitSketches, no_waits }
+import ./sketches { Example, Pick, Sketch, WaitSketches, Width, no_waits }
 
 // Each stage reads the temporary that the one before it wrote, and writes the next.
 fn chain(widths: [Int]) -> (Graph<Int>, List<Field>) {
@@ -77,4 +77,34 @@ test "only temporaries that are never in use together share bytes" (
   }
 
   expect plan.slot_size() - sketch.padding.count <= example.fields.sum(field => field.width)
+}
+
+// A stage with a temporary of its own and an output, which may read an earlier stage's output. With
+// so few links, a wait often changes which bytes are free.
+data Link { width: Width, source: Pick? }
+type Links = List<Link> where 3 <= it.size <= 8
+
+fn linked(links: [Link]) -> Graph<Int> {
+  var graph = Graph<Int>.new(), outputs = List<Field>()
+  for position, link in links {
+    var reads = List<Field>()
+    if link.source is some(pick) and position > 0 { reads.push(outputs[pick % position]) }
+    outputs.push(graph.output("output {position}", 1))
+    scratch = graph.temporary("scratch {position}", link.width)
+    graph.stage("stage {position}", 0, reads, writes: [outputs[position], scratch])
+  }
+
+  graph
+}
+
+test "no waits make a slot larger than it is with none" (links: Links, waits: WaitSketches) {
+  var graph = linked(links)
+  limit = graph.plan().slot_size()
+  for wait in waits {
+    var longer = graph
+    longer.add_wait("stage {wait.stage % links.size}", "stage {wait.waits_for % links.size}")
+    plan = longer.plan() catch :circular_wait(_, _) { continue }
+    expect plan.slot_size() <= limit
+    graph = longer
+  }
 }
