@@ -31,6 +31,7 @@
     until the backlog has cleared or the ring is full. After a full ring, the feed may be held back.
 14. A thread that's busy elsewhere, between the ring's jobs, doesn't hold the ring up. Within about
     10 ms, the free threads go on with all the work that can start.
+15. A slot is never larger than it is in the same graph with none of my waits.
 
 ## Other rules
 - A record's bytes needn't be next to each other. A batch keeps each field in a column of its own.

@@ -99,8 +99,8 @@ graph.add_wait("reply", waits_for: "replicate")
 "reply" now starts a batch only once both of the others have finished that batch.
 
 - **It counts like a wait that comes from a field,** for lanes, stalls and failures, for which
-  stages are side by side, and for which temporaries share bytes. But it takes no room in a slot,
-  and lets a stage reach no more fields than it listed.
+  stages are side by side, and for which temporaries share bytes. But it lets a stage reach no
+  more fields than it listed, and a slot is never larger than it would be with none of your waits.
 - **Give it at any point before `plan`,** even before its stages are declared. Giving it twice
   changes nothing, and nor does one that the fields already bring about.
 - **A stage may wait for one that's declared later.** The plain loop then puts it off, and always

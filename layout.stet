@@ -11,6 +11,13 @@ import ./order { Order, chains_join, has_to_wait, leads }
 // `widths` has the bytes that each column takes for a record. The other lists go by field.
 pub data Layout { column_of: List<Size>, first_writer: List<Size>, widths: List<Size> }
 
+pub fn Layout.slot_size(self) -> Size { @widths.sum() }
+
+// Takes another layout's columns for the same fields, if those need fewer bytes.
+pub fn Layout.shrink_to(edit self, other: Layout) {
+  if other.slot_size() < @slot_size() { (@column_of, @widths) = (other.column_of, other.widths) }
+}
+
 pub spec fn Layout.are_columns_of(self, columns: [Size], fields: [Size]) -> Bool {
   columns.size == fields.size
     and every at in 0..fields.size { @column_of.get(fields[at]) == columns[at] }

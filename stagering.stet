@@ -119,7 +119,8 @@ pub fn Graph.plan(take self) -> Plan<S> fails Problem {
   }
 
   fields.check(@declared, @stages)
-  var rows = fields.steps(@declared, @stages)
+  plain_rows = fields.steps(@declared, @stages)
+  var rows = copy plain_rows
   waits.add_all(edit rows, @stages, @waits)
   proof rows_wait_as_stages_do(rows, @declared, @stages, @waits)
   sequence = Sequence.new(rows) catch Circle { row, waits_for } {
@@ -136,7 +137,15 @@ pub fn Graph.plan(take self) -> Plan<S> fails Problem {
   proof keeps_the_waits(sequence, rows, steps)
   prove waits.are_ranked(@stages, @waits, sequence.step_of[1..rows.size - 1])
   order = Order.new(steps)
-  layout = Layout.new(@declared, steps, order)
+  var layout = Layout.new(@declared, steps, order)
+
+  // A wait can free a column for a field that makes poor use of it. Waits only add to the order, so
+  // the columns that the graph would have without them are still safe.
+  if not @waits.is_empty() {
+    plain_layout = Layout.new(@declared, plain_rows, Order.new(plain_rows))
+    layout.shrink_to(plain_layout)
+  }
+
   Plan { graph: self, rows: proof_only(rows), sequence, steps, order, layout }
 }
 
@@ -180,8 +189,8 @@ pub fn Plan.share_bytes(self, a: Field, b: Field) -> Bool {
   @layout.column_of[a.number] == @layout.column_of[b.number]
 }
 
-// How many bytes of the ring a record takes.
-pub fn Plan.slot_size(self) -> Size { @layout.widths.sum() }
+// How many bytes of the ring a record takes. That's never more than it would be without waits.
+pub fn Plan.slot_size(self) -> Size { @layout.slot_size() }
 
 fn Plan.needs(self, step: Size) -> Needs {
   var needs = Needs { sole: @steps[step].writes.map(field => @layout.column_of[field]) }
