@@ -1,14 +1,5 @@
 # Notes
 
-## Open questions
-- **May a stage wait for one that's declared after it?** The ticket doesn't rule that out, so it
-  may. It's then put off in the plain loop of rule 1, which always runs the first-declared stage
-  that has nothing left to wait for. That order also decides between two failures in one batch.
-  Positions and a report's rows stay as declared.
-- **What of waits that go round in a circle?** The ticket doesn't say, and they'd break rule 7. So
-  `plan` refuses a stage that would wait for itself, directly or by way of other waits or fields. A
-  wait never turns round two stages that a field puts in order, since that would change the results.
-
 ## Rules that always hold
 1. I get the results that I'd get by running my stages one after another on each record, with
    the state of its batch's lane. The same goes for the final states.
@@ -37,6 +28,11 @@
 - A record's bytes needn't be next to each other. A batch keeps each field in a column of its own.
 - A lane can start its next batch once the stages that it waits for have finished that batch, even
   if they're still on an earlier one.
+- A stage may wait for one that's declared after it. It's then put off in the plain loop of rule 1,
+  which always runs the first-declared stage that has nothing left to wait for. That order also
+  decides between two failures in one batch. Positions and a report's rows stay as declared.
+- `plan` refuses a stage that would wait for itself, directly or by way of other waits or fields. A
+  wait never turns round two stages that a field puts in order.
 - Of one stage's problems, `plan` reports a repeated name first, then no lanes, and then its fields.
 - A wait's problems come after all others: first the earliest name that isn't a stage's, and then a
   circle. A wait can't name `(feed)` or `(drain)`.
