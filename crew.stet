@@ -78,6 +78,14 @@ pub spec fn Crew.has_only_called(self, former: Crew) -> Bool {
   }
 }
 
+// Whether nothing has changed, but that some threads have lost their batches.
+pub spec fn Crew.has_only_released(self, former: Crew) -> Bool {
+  @members.size == former.members.size and every thread, member in former.members {
+    identical(@members[thread], member)
+      or identical(@members[thread], Member { ..member, batch: none })
+  }
+}
+
 // Whether a thread that was waiting either still is, or has its bell among these.
 pub spec fn Crew.remembers(self, thread: Size, former: Crew, bells: [tasks.Notify]) -> Bool {
   not former.waits(thread) or @waits(thread) or bells.has(former.members[thread].bell)
@@ -124,6 +132,7 @@ pub spec fn Crew.keeps_batch_since(self, time: MonotonicTime) -> Bool {
 // Leaves each such batch to the other threads, and returns whether there was one.
 pub fn Crew.release_batches(edit self, time: MonotonicTime) -> Bool {
   claim result == (old self).keeps_batch_since(time) and not @keeps_batch_since(time)
+  claim @has_only_released(old self) and (result or identical(self, old self))
 
   var has_released = false
   for edit member in @members {

@@ -17,8 +17,8 @@ fn Ring.is_eager(self) -> Bool { not @pace.is_light or @stalled is not none or @
 
 // A backlog has cleared once there's a running job for each batch. It's also forgotten once the
 // ring is full, or a feed that's always ready would keep the ring full, and slow, for good.
-fn Ring.look_for_backlog(edit self) {
-  @has_backlog = @pages.in_use() > @crew.job_count() and not @schedule.is_full()
+fn Ring.is_behind(self) -> Bool {
+  @pages.in_use() > @crew.job_count() and not @schedule.is_full()
 }
 
 // Whether the ring holds just one batch, and the pace wants no more.
@@ -64,7 +64,9 @@ spec fn Ring.may_withhold_all(self) -> Bool {
 // A thread usually goes straight on from its last job. One that would be left idle looks for a
 // stall first, and for a batch whose carrier may be busy elsewhere.
 inline fn Ring.find_job(edit self, thread: Size, last: Job?, now: MonotonicTime) -> Job? {
-  claim identical(self, Ring { ..old self, stalled: @stalled })
+  claim identical(self, Ring { ..old self, stalled: @stalled, crew: @crew })
+  claim @crew.has_only_released(old @crew)
+  claim if (old self).has_job_for(thread) { result is not none }
   claim @is_eager() or not (old self).is_eager()
   claim if result is some(job) {
     @schedule.may_start(job)
@@ -72,6 +74,7 @@ inline fn Ring.find_job(edit self, thread: Size, last: Job?, now: MonotonicTime)
     @may_withhold_all()
       and not @has_job_for(thread)
       and if @is_eager() { @is_all_taken() } else { not @crew.has_worked_since(now - stall_time) }
+      and (@is_eager() or not @crew.keeps_batch_since(now - stall_time))
   }
 
   // A backlog can have work for every thread. So the feed comes first, as long as another thread

@@ -88,16 +88,21 @@ spec fn is_first_writer(steps: [Access], step: Size, field: Size) -> Bool {
     and every earlier in 0..step { not touches(steps[earlier], field) }
 }
 
+// Each field has room in its column. It's wiped by its first writer, so it starts as zeros and
+// nothing that's stored in it is lost.
+pub spec fn Layout.serves(self, fields: [Declared], steps: [Access]) -> Bool {
+  @column_of.size == fields.size
+    and @first_writer.size == fields.size
+    and every number, field in fields {
+      @column_of[number] < @widths.size
+        and @widths[@column_of[number]] >= field.width
+        and is_first_writer(steps, @first_writer[number], number)
+    }
+}
+
 pub fn Layout.new(fields: [Declared], steps: [Access], order: Order) -> Layout {
   proved require order.is_of(steps), writes_come_first(steps)
-  claim result.shares_safely(fields, steps)
-  claim every number, field in fields {
-    result.column_of[number] < result.widths.size
-      and result.widths[result.column_of[number]] >= field.width
-  }
-
-  // A field is wiped by this step, so it starts as zeros and nothing that's stored in it is lost.
-  claim every field in 0..fields.size { is_first_writer(steps, result.first_writer[field], field) }
+  claim result.shares_safely(fields, steps) and result.serves(fields, steps)
 
   lives = List.filled_by(fields.size, field => life_of(fields, steps, field))
   var by_birth = List.filled_by(fields.size, field => Size(field))

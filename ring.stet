@@ -308,6 +308,7 @@ internal fn Ring.trade(edit self, edit hands: Hands<S, Source, Sink>) -> Turn? {
   }
 
   last = @crew.job_of(hands.thread) else hands.last.take()
+  if @crew.job_of(hands.thread) is not none { @wake_sleepers(edit hands.bells) }
   @take_back(edit hands)
   if @is_canceled { return :leave }
   if @schedule.is_over() {
@@ -340,10 +341,11 @@ internal fn Ring.trade(edit self, edit hands: Hands<S, Source, Sink>) -> Turn? {
 // It's usually back at once, so no other thread is called for its next job. They're keeping watch.
 internal fn Ring.hand_back(edit self, edit hands: Hands<S, Source, Sink>) {
   claim not @crew.works(hands.thread) and if @schedule.is_over() { not @crew.has_idle() }
-  claim if old @has_sleepers and not @has_sleepers { not @crew.has_idle() }
+  claim if old @has_sleepers { not @crew.has_idle() }
   claim every thread in 0..@crew.size() { @crew.remembers(thread, old @crew, hands.bells) }
 
   hands.last = @crew.job_of(hands.thread)
+  @wake_sleepers(edit hands.bells)
   @take_back(edit hands)
   if @schedule.is_over() { @crew.call_all(edit hands.bells) }
 }
@@ -357,10 +359,19 @@ internal fn Ring.leave(edit self, edit hands: Hands<S, Source, Sink>) -> Job? us
 
   // This comes first, since the job in the thread's hands may have been cut short.
   if not @schedule.is_over() { @is_canceled = true }
+  @wake_sleepers(edit hands.bells)
   @take_back(edit hands)
   @crew.call_all(edit hands.bells)
   wake_each(edit hands.bells)
   if @is_canceled { none } else { @schedule.stop }
+}
+
+// The end of any job may let another start, so the waiting threads have to begin keeping watch.
+inline fn Ring.wake_sleepers(edit self, edit bells: List<tasks.Notify>) {
+  if not @has_sleepers { return }
+
+  @has_sleepers = false
+  @crew.call_all(edit bells)
 }
 
 inline fn Ring.hand_out(edit self, job: Job, edit hands: Hands<S, Source, Sink>) {
@@ -384,6 +395,7 @@ inline fn Ring.hand_out(edit self, job: Job, edit hands: Hands<S, Source, Sink>)
 }
 
 inline fn Ring.take_back(edit self, edit hands: Hands<S, Source, Sink>) {
+  proved require not (@has_sleepers and @crew.works(hands.thread))
   claim hands.thread == old hands.thread and not @crew.works(hands.thread)
   claim (old @crew).works(hands.thread) or identical(self, old self)
   claim @crew.is_same_beside(hands.thread, old @crew)
@@ -397,11 +409,6 @@ inline fn Ring.take_back(edit self, edit hands: Hands<S, Source, Sink>) {
 
   job = @crew.job_of(hands.thread) else return
   done = hands.done.take() else panic("a thread says how each job ended")
-  if @has_sleepers {
-    @has_sleepers = false
-    @crew.call_all(edit hands.bells)
-  }
-
   (place, size) = (@schedule.page_of(job), hands.loan.size())
   edit page = @pages.page(place)
   if job.step == 0 { page.size = size }
@@ -412,7 +419,7 @@ inline fn Ring.take_back(edit self, edit hands: Hands<S, Source, Sink>) {
   @totals.elapsed = max(@totals.elapsed, done.end - @began)
 
   // This comes before the drain makes room, so that a full ring is seen to be.
-  if @has_backlog or (time >= stall_time and job.step > 0) { @look_for_backlog() }
+  if @has_backlog or (time >= stall_time and job.step > 0) { @has_backlog = @is_behind() }
   @crew.end_work(hands.thread)
   if @stalled == job { @stalled = none }
   if done.outcome == :failed { @has_failed = true }
@@ -426,6 +433,6 @@ inline fn Ring.take_back(edit self, edit hands: Hands<S, Source, Sink>) {
     @pages.close(place)
     was_heavy = @pace.is_found_heavy()
     @pace.review(@totals.elapsed, @totals.batches, @crew.size(), step => @kits[step].usage)
-    if was_heavy and @pace.is_light { @look_for_backlog() }
+    if was_heavy and @pace.is_light { @has_backlog = @is_behind() }
   }
 }

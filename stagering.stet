@@ -103,7 +103,7 @@ pub type Plan<S: Owned> {
     has_to_wait(@steps, @step_at(a), @step_at(b)) == must_follow(@graph.stages, @graph.waits, a, b)
   }
   claim @order.is_of(@steps)
-  claim @layout.shares_safely(@graph.declared, @steps)
+  claim @layout.shares_safely(@graph.declared, @steps) and @layout.serves(@graph.declared, @steps)
 
 // Checks who owns each field, and works out which stages wait for which, and which temporaries
 // share bytes.
@@ -143,6 +143,7 @@ pub fn Graph.plan(take self) -> Plan<S> fails Problem {
   // the columns that the graph would have without them are still safe.
   if not @waits.is_empty() {
     plain_layout = Layout.new(@declared, plain_rows, Order.new(plain_rows))
+    proof waits_keep_sharing_safe(plain_layout, @declared, plain_rows, sequence, steps)
     layout.shrink_to(plain_layout)
   }
 
