@@ -18,8 +18,9 @@
     at once. Of n lanes, batch b goes to lane b modulo n.
 11. A stage never starts a batch before each stage that I told it to wait for has finished it.
 12. Stages that no chain of waits links, whether mine or the fields', are side by side.
-13. Once a stall ends, a free thread goes on reading my feed, with no pause of more than about 10 ms,
-    until the backlog has cleared or the ring is full. After a full ring, the feed may be held back.
+13. Once a stall ends, a free thread goes on reading my feed, with no pause of more than about
+    10 ms, until the backlog has cleared or the ring is full. Once the ring has been full, the feed
+    may be held back.
 14. A thread that's busy elsewhere, between the ring's jobs, doesn't hold the ring up. Within about
     10 ms, the free threads go on with all the work that can start.
 15. A slot is never larger than it is in the same graph with none of my waits.

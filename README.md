@@ -181,6 +181,9 @@ four cores they gave these nanoseconds a record, in about 4 MB of memory:
   three of them finish 2,000 batches in 210 ms, or in 615 ms if they take 300 microseconds.
 - Threads that are left idle look for a stall or a busy thread every 5 ms, so don't start many more
   than can help. They stop looking while the feed is quiet.
+- In bench/holdups, a live feed's records were at most 7 ms late after a stall of 2 s, and a busy
+  thread held up the drain for at most 8 ms. First stalls and later ones both filled 65,536 batches
+  in 15 to 75 ms, and 262,144 in 70 to 285 ms.
 - A lane has one thread at a time, so give the slowest stage more lanes, or split it, to go faster.
 - Even a million lanes hardly add to the ring's own time on a batch. The exception is a stall in a
   ring with thousands of both lanes and batches: with 10,000 of each, it took 0.5 s to fill.
@@ -206,8 +209,8 @@ four cores they gave these nanoseconds a record, in about 4 MB of memory:
   one of them writes a field that the other uses. Two stages `are_side_by_side` exactly when no
   chain of such waits leads from one to the other.
 - Two fields share bytes only if both are temporaries, and every stage that uses one waits for every
-  stage that uses the other. Each field has room for its width. That any bytes do get shared, and
-  how small a slot is, are only tested.
+  stage that uses the other. Each field has room for its width. That any bytes do get shared, how
+  small a slot is, and that waits never make it larger, are only tested.
 - A ring orders its stages just as its plan says, so sharing bytes never adds a wait. It gives each
   stage as many lanes as it has starting states.
 
@@ -221,7 +224,8 @@ one job at a time. These hold however the threads are timed:
 - A lane takes its batches in order and one at a time, so two threads never hold jobs in one lane.
 - A thread does its job once. The job only counts as finished if it didn't fail or end the input.
 - A batch's memory is kept for it until every stage has finished it. A ring never sets up memory for
-  more batches than `Options.batches`.
+  more batches than `Options.batches`. The work of reusing some has a limit that goes by the number
+  of threads, however large the ring.
 
 **Waiting for work.** These are about what the ring tells its threads. That a thread does wake, and
 how soon, are only tested.
@@ -230,10 +234,11 @@ how soon, are only tested.
 - The ring never forgets a waiting thread, and calls them all when the run ends.
 - A job that has run for 2 ms has stalled. While it runs on, a thread that asks for work gets some
   if any job can start.
-- During a stall that it has noticed, or while it finds the batches slow, the ring calls a waiting
-  thread whenever it hands out one job and has another ready.
-- At other times it may hold jobs back for speed. Its waiting threads are then told to come back on
-  a timer, to look for a stall.
+- During a stall or a backlog that it has noticed, or while it finds the batches slow, the ring
+  calls a waiting thread whenever it hands out one job and has another ready.
+- At other times it may hold jobs back for speed. But a thread that asks for work is never refused
+  a job because it's kept for another that has begun none for 2 ms.
+- A thread is only told to wait without a timer if no job can start, and it's called before one can.
 
 **The end of a run**
 - A run is only *over* once every job before the end of the input, or before the first failure, is
@@ -266,6 +271,7 @@ call doesn't panic is only tested, and so is the code between the proved parts:
 - passing each job to the right one of `feed`, `work` and `drain`
 - the lock, and getting a wake from that list to the thread that waits for it
 - a thread's telling the ring the time, and coming back when its timer runs out
+- a thread's handing its job back before its other tasks get a turn
 - noticing that a panic has stopped a thread, which the proofs count as still working.
 
 Which problem `plan` reports for a graph that it refuses is only tested.
@@ -276,7 +282,12 @@ A whole run is only tested too:
 - Records aren't copied. Simulated threads count their allocations, and real ones their peak memory,
   on Linux. Nor are lanes' states, on simulated threads.
 - Which failure a run ends with, and cancellation, on simulated threads and on real ones.
-- That a stall fills the ring, within 10 ms on simulated threads, and untimed on real ones.
+- That a stall fills the ring, within 10 ms on simulated threads, and untimed on real ones. Later
+  stalls fill a large ring too, within 5 s on real threads.
+- That the feed is read while a backlog clears, on simulated threads.
+- That free threads take over from a busy one, within 10 ms on simulated threads, and untimed on
+  real ones.
+- That a report's rows have just the time inside their calls, on simulated threads with other tasks.
 - That free threads do take up lanes and stages that may run side by side, the timings themselves,
   and how the ring chooses its pace from them.
 
