@@ -290,7 +290,9 @@ internal fn Ring.trade(edit self, edit hands: Hands<S, Source, Sink>) -> Turn? {
   claim if result is none and @crew.has_worked_since(hands.now - 2ms) { @is_all_taken() }
 
   // Nor is a job kept from it for a thread that hasn't begun one for as long.
-  claim if result is none { @is_all_taken() or not @crew.keeps_batch_since(hands.now - 2ms) }
+  claim if result is none {
+    @is_all_taken() or not @crew.keeps_batch_since(hands.now - 2ms)
+  }
 
   // An eager ring calls a waiting thread whenever it has a job left over.
   claim if result is some(:work(_)) and @is_eager() and @crew.has_idle() {
