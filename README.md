@@ -183,7 +183,7 @@ four cores they gave these nanoseconds a record, in about 4 MB of memory:
   than can help. They stop looking while the feed is quiet.
 - In bench/holdups, a live feed's records were at most 7 ms late after a stall of 2 s, and a busy
   thread held up the drain for at most 8 ms. First stalls and later ones both filled 65,536 batches
-  in 15 to 75 ms, and 262,144 in 70 to 285 ms.
+  in 13 to 75 ms, and 262,144 in 70 to 285 ms.
 - A lane has one thread at a time, so give the slowest stage more lanes, or split it, to go faster.
 - Even a million lanes hardly add to the ring's own time on a batch. The exception is a stall in a
   ring with thousands of both lanes and batches: with 10,000 of each, it took 0.5 s to fill.
@@ -224,8 +224,7 @@ one job at a time. These hold however the threads are timed:
 - A lane takes its batches in order and one at a time, so two threads never hold jobs in one lane.
 - A thread does its job once. The job only counts as finished if it didn't fail or end the input.
 - A batch's memory is kept for it until every stage has finished it. A ring never sets up memory for
-  more batches than `Options.batches`. The work of reusing some has a limit that goes by the number
-  of threads, however large the ring.
+  more batches than `Options.batches`.
 
 **Waiting for work.** These are about what the ring tells its threads. That a thread does wake, and
 how soon, are only tested.

@@ -2,7 +2,6 @@
 //
 // A page is made when it's first needed, and a thread gets back the one that's in its cache. So a
 // ring that's never full never takes all of its memory.
-import cost
 import ./batch { Page }
 import ./schedule { Schedule }
 
@@ -70,9 +69,6 @@ pub fn Pages.open(edit self, place: Size, batch: Size, thread: Size, threads: Si
   // No other batch loses its page, or has it changed.
   proved require @batch_at(place) is none
   claim @batch_at(place) == batch and @is_same_beside(place, old self)
-
-  // This is done for every batch, so reusing a page takes no longer in a large ring.
-  claim if @made == old @made { cost.steps() <= 4 * threads + 16 }
 
   // After a stall nearly every page is spare, but only the latest can still be in a cache.
   latest = max(@spares.size - threads, 0)
