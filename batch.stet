@@ -294,7 +294,8 @@ fn Holding.share(edit self) -> Holding {
 }
 
 pub fn Page.take_back(edit self, needs: Needs, edit loan: Loan) {
+  // The feed may have filled only part of the batch.
+  if loan.size() < @size { @size = loan.size() }
   for number in needs.shared { loan.held[number] = :away }
-
   for number in needs.sole { swap(edit @columns[number], edit loan.held[number]) }
 }

@@ -142,7 +142,7 @@ fn Ring.may_take(self, thread: Size, job: Job) -> Bool {
   if @is_eager() { return true }
   if job.step > 0 { return @carrier(job) is none }
 
-  has_batch = @crew.batch_of(thread) is some(batch) and batch >= @totals.batches
+  has_batch = @crew.batch_of(thread) is some(batch) and batch >= @totals.batches_drained
   not has_batch and @pages.in_use() < @pace.depth
 }
 

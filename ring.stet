@@ -10,11 +10,12 @@ part of stagering
 import tasks
 import ./batch { Loan, Needs }
 import ./crew { Crew, wake_each }
-import ./dealt { Dealt }
 import ./fields { Access, Declared }
-import ./pace { Pace, Usage }
+import ./kit { Kit, State, new_kits }
+import ./pace { Pace }
 import ./pages { Pages }
 import ./schedule { Job, Schedule, is_never_stuck, writers_work_alone }
+import ./totals { Totals }
 
 // The ring has slots for `batches` batches of `batch_size` records each.
 pub data Options { batch_size: Size = 4096, batches: Size = 8 } where batch_size >= 1, batches >= 1
@@ -26,74 +27,10 @@ Canceled is Shown {
   fn text(self) -> Text { "the ring was canceled before it had finished" }
 }
 
-pub data Unfinished {}
-
-Unfinished is Shown {
-  fn text(self) -> Text { "the ring has no finished run to collect" }
-}
-
-// What the feed, each stage and the drain were left with.
-pub data Finished<S, Source, Sink> { source: Source, stages: List<S>, sink: Sink }
-
 // What a plan has worked out. The steps give the fields that they use.
 type Route { declared: List<Declared>, sequence: Sequence, steps: List<Access>, layout: Layout }
   claim @layout.shares_safely(@declared, @steps)
   claim @sequence.step_of.size == @steps.size
-
-// What a lane keeps from one batch to the next.
-type State<S, Source, Sink> = source(Source) | stage(S) | sink(Sink)
-
-// A lane's state is away while a thread works on it.
-data Lane<S, Source, Sink> { state: State<S, Source, Sink>?, busy: Duration = 0s }
-
-// A step's lanes, and their usage in all.
-data Kit<S: Owned, Source: Owned, Sink: Owned> {
-  usage: Usage = Usage {},
-  lanes: Dealt<Lane<S, Source, Sink>>,
-}
-
-fn Kit.new(take states: List<State<S, Source, Sink>>) -> Kit<S, Source, Sink> {
-  claim result.lanes.count() == old states.size
-
-  var lanes = List<Lane<S, Source, Sink>>()
-  for state in take states { lanes.push(Lane { state }) }
-  Kit { lanes: Dealt.new(lanes) }
-}
-
-fn new_kits<S: Owned, Source: Owned, Sink: Owned>(
-  take source: Source,
-  take stages: List<List<S>>,
-  take sink: Sink,
-) -> List<Kit<S, Source, Sink>> {
-  claim result.size == old stages.size + 2
-  claim every position, states in old stages { result[position + 1].lanes.count() == states.size }
-
-  var kits: List<Kit<S, Source, Sink>> = [Kit.new([:source(source)])]
-  for at, stage in take stages {
-    invariant kits.size == at + 1
-
-    var states = List<State<S, Source, Sink>>()
-    for state in take stage { states.push(:stage(state)) }
-    kits.push(Kit.new(states))
-  }
-
-  kits.push(Kit.new([:sink(sink)]))
-  kits
-}
-
-// Takes back the state of a batch's lane, which has been busy for `time`.
-fn Kit.take_back(edit self, batch: Size, edit state: State<S, Source, Sink>?, time: Duration) {
-  @usage.add(time, @lanes.count())
-  edit lane = @lanes.for_batch(batch)
-  lane.busy += time
-  swap(edit state, edit lane.state)
-}
-
-fn Kit.report(self) -> Lanes {
-  var busiest = @lanes.at(0).busy
-  for lane in 1..@lanes.count() { busiest = max(busiest, @lanes.at(lane).busy) }
-  Lanes { count: @lanes.count(), busiest }
-}
 
 type Turn = work(Job) | leave
 
@@ -132,9 +69,8 @@ pub port type Ring<S: Owned, Source: Owned = (), Sink: Owned = ()> {
   has_sleepers: Bool = false,  // Whether a thread may be waiting without keeping watch.
   has_failed: Bool = false,
   is_canceled: Bool = false,
-  records_fed: Size = 0,
-  totals: Report,  // Its timings go by row, and not by step.
-  began: MonotonicTime = MonotonicTime.distant_future(),
+  totals: Totals = Totals.new(),
+  names: List<Text>,  // These go by row, and not by step.
 }
   // The schedule goes by the columns of the fields that each step declared.
   claim @route.layout.places_all(@route.steps, @schedule.steps)
@@ -157,8 +93,8 @@ pub port type Ring<S: Owned, Source: Owned = (), Sink: Owned = ()> {
   claim every a in 0..@crew.size(), b in 0..a {
     @crew.job_of(a) is none or @crew.job_of(a) != @crew.job_of(b)
   }
-  claim @kits.size == @schedule.steps.size and @totals.batches == @schedule.drained()
-  claim every step, kit in @kits { kit.lanes.count() == @schedule.lane_count(step) }
+  claim @kits.size == @schedule.steps.size and @totals.batches_drained == @schedule.drained()
+  claim every step, kit in @kits { kit.lane_count() == @schedule.lane_count(step) }
   claim @pages.follow(@schedule)
   // A thread that's called for a job may never come, so the rest keep watch while one could start.
   claim if @has_sleepers { @is_eager() and @is_all_taken() }
@@ -177,14 +113,15 @@ spec fn Ring.has_ended(self) -> Bool { @is_canceled or @schedule.is_over() }
 fn new_ring<S: Owned, Source: Owned, Sink: Owned>(
   take route: Route,
   take needs: List<Needs>,
-  names: [Text],
+  take names: List<Text>,
   take kits: List<Kit<S, Source, Sink>>,
   options: Options,
 ) -> Ring<S, Source, Sink> {
   require names.size == route.steps.size, kits.size == route.steps.size
 
+  step_count = route.steps.size
   steps = route.steps.map(step => route.layout.columns(step))
-  schedule = Schedule.new(steps, kits.map(kit => kit.lanes.count()), options.batches)
+  schedule = Schedule.new(steps, kits.map(kit => kit.lane_count()), options.batches)
   pages = Pages.new(route.layout.widths, options.batch_size, options.batches)
   Ring {
     route,
@@ -192,64 +129,9 @@ fn new_ring<S: Owned, Source: Owned, Sink: Owned>(
     pages,
     needs,
     kits,
-    pace: Pace.new(names.size, options.batches),
+    pace: Pace.new(step_count, options.batches),
     alarm: tasks.Notify.new(),
-    totals: Report { timings: names.map(name => Timing { name }) },
-  }
-}
-
-// Where the time has gone so far. It can be called while the ring runs, and however that ended.
-pub fn Ring.report(self) -> Report {
-  claim every row, step in @route.sequence.step_of {
-    result.timings[row] == Timing { name: @totals.timings[row].name, busy: @kits[step].usage.busy }
-  }
-
-  var totals = @totals
-  for row, step in @route.sequence.step_of {
-    kit = @kits[step]
-    totals.timings[row].busy = kit.usage.busy
-    if kit.lanes.count() > 1 { totals.lanes[@totals.timings[row].name] = kit.report() }
-  }
-
-  totals
-}
-
-// Takes the states out of a ring that has drained all of its input. It fails if the ring is still
-// running, has failed or was canceled, or if they've been taken already.
-//
-// Of a stage with several lanes, it gives lane 0's and drops the rest. `collect_lanes` gives all.
-pub fn Ring.collect(edit self) -> Finished<S, Source, Sink> fails Unfinished {
-  claim if succeeds { @schedule.is_over() and not @is_canceled and not @has_failed }
-
-  var all = @collect_lanes(), stages = List<S>()
-  for edit lanes in all.stages { stages.push(lanes.swap_remove(0)) }
-  Finished { source: take all.source, stages, sink: take all.sink }
-}
-
-// Like `collect`, but gives every lane's state, as `stages[position][lane]`.
-pub fn Ring.collect_lanes(edit self) -> Finished<List<S>, Source, Sink> fails Unfinished {
-  claim if succeeds { @schedule.is_over() and not @is_canceled and not @has_failed }
-
-  if @has_failed or @is_canceled or not @schedule.is_over() { fail Unfinished {} }
-
-  var source: Source? = none, sink: Sink? = none
-  var stages = List.filled_by(@kits.size - 2, _ => List<S>())
-  for row, step in @route.sequence.step_of {
-    edit kit = @kits[step]
-    for lane in 0..kit.lanes.count() {
-      state = kit.lanes.at(lane).state.take() else fail Unfinished {}
-      match take state {
-        :source(it) => source = it
-        :stage(it) => stages[row - 1].push(it)
-        :sink(it) => sink = it
-      }
-    }
-  }
-
-  Finished {
-    source: source else panic("the first step is the feed"),
-    stages,
-    sink: sink else panic("the last step is the drain"),
+    names,
   }
 }
 
@@ -391,9 +273,9 @@ inline fn Ring.hand_out(edit self, job: Job, edit hands: Hands<S, Source, Sink>)
 
   batch_size = @pages.batch_size
   edit page = @pages.page(place)
-  if job.step == 0 { (page.first, page.size) = (@records_fed, batch_size) }
+  if job.step == 0 { (page.first, page.size) = (@totals.records_fed, batch_size) }
   page.lend(@needs[job.step], edit hands.loan)
-  swap(edit hands.state, edit @kits[job.step].lanes.for_batch(job.batch).state)
+  @kits[job.step].lend(job.batch, edit hands.state)
 }
 
 inline fn Ring.take_back(edit self, edit hands: Hands<S, Source, Sink>) {
@@ -411,14 +293,10 @@ inline fn Ring.take_back(edit self, edit hands: Hands<S, Source, Sink>) {
 
   job = @crew.job_of(hands.thread) else return
   done = hands.done.take() else panic("a thread says how each job ended")
-  (place, size) = (@schedule.page_of(job), hands.loan.size())
-  edit page = @pages.page(place)
-  if job.step == 0 { page.size = size }
-  page.take_back(@needs[job.step], edit hands.loan)
-  time = done.end - done.start
+  (place, size, time) = (@schedule.page_of(job), hands.loan.size(), done.end - done.start)
+  @pages.page(place).take_back(@needs[job.step], edit hands.loan)
   @kits[job.step].take_back(job.batch, edit hands.state, time)
-  if done.start < @began { @began = done.start }
-  @totals.elapsed = max(@totals.elapsed, done.end - @began)
+  @totals.add_job(done.start, done.end)
 
   // This comes before the drain makes room, so that a full ring is seen to be.
   if @has_backlog or (time >= stall_time and job.step > 0) { @has_backlog = @is_behind() }
@@ -428,13 +306,12 @@ inline fn Ring.take_back(edit self, edit hands: Hands<S, Source, Sink>) {
   if done.outcome != :finished { return @schedule.stop_at(job) }
 
   @schedule.finish(job)
-  if job.step == 0 { @records_fed += size }
+  if job.step == 0 { @totals.add_fed_batch(size) }
   if job.step == @kits.size - 1 {
-    @totals.records += size
-    @totals.batches += 1
+    @totals.add_drained_batch(size)
     @pages.close(place)
     was_heavy = @pace.is_found_heavy()
-    @pace.review(@totals.elapsed, @totals.batches, @crew.size(), step => @kits[step].usage)
+    @pace.review(@totals.elapsed, @totals.batches_drained, @crew.size(), step => @kits[step].usage)
     if was_heavy and @pace.is_light { @has_backlog = @is_behind() }
   }
 }

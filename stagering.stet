@@ -5,7 +5,7 @@
 
 pub module
 
-part ring, dispatch, worker, proofs/plan, proofs/ring
+part ring, dispatch, worker, results, proofs/plan, proofs/ring
 
 import ./batch
 import ./fields
@@ -222,9 +222,9 @@ pub fn Plan.ring<S: Owned, Source: Owned, Sink: Owned>(
     result.schedule.lane_count((old self).step_at(position)) == states.size
   }
 
-  // A name in a report stands for just one step.
-  claim every step, timing in result.totals.timings {
-    every earlier in 0..step { result.totals.timings[earlier].name != timing.name }
+  // A name in a report stands for just one row.
+  claim every row, name in result.names {
+    every earlier in 0..row { result.names[earlier] != name }
   }
 
   var names: List<Text> = [fields.feed_name]
