@@ -293,7 +293,7 @@ fn Holding.share(edit self) -> Holding {
   self
 }
 
-pub fn Page.take_back(edit self, needs: Needs, edit loan: Loan) {
+pub inline fn Page.take_back(edit self, needs: Needs, edit loan: Loan) {
   // The feed may have filled only part of the batch.
   if loan.size() < @size { @size = loan.size() }
   for number in needs.shared { loan.held[number] = :away }

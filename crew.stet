@@ -1,10 +1,11 @@
 // The threads that serve a ring, which are numbered as they join.
 //
-// Each waits on a key of its own, so that a job wakes only the thread that should have it.
+// Each has a bell of its own, so that a job wakes only the thread that should have it.
 import tasks
-import ./schedule { Job }
+import ./schedule { Job, Schedule }
 
-// A thread that's `due` is on its way to the ring, or has been told that the run has ended.
+// An `idle` thread was given no job. To *call* it is to make it `due`, and have its bell rung. One
+// that's due is on its way to the ring, or has been told that the run has ended.
 type Status = due | idle | working(Job)
 
 // `batch` is the last that it worked on, until that's released, and it came for its last job at
@@ -17,11 +18,11 @@ type Member {
   status: Status = :due,
 }
 
-// `idle` is in the order that they began to wait.
+// `idle` is in the order that they became so.
 pub type Crew { members: List<Member> = [], idle: List<Size> = [] }
-  claim every thread: Size { @idle.has(thread) == @waits(thread) }
+  claim every thread: Size { @idle.has(thread) == @idles(thread) }
 
-pub spec fn Crew.waits(self, thread: Int) -> Bool {
+pub spec fn Crew.idles(self, thread: Int) -> Bool {
   0 <= thread < @members.size and @members[thread].status is :idle
 }
 
@@ -35,6 +36,15 @@ pub spec fn Crew.works_on(self, thread: Int, job: Job) -> Bool {
 
 pub spec fn Crew.was_last_on(self, thread: Int, batch: Size) -> Bool {
   0 <= thread < @members.size and @members[thread].batch == batch
+}
+
+// No thread has been on a batch that the feed hasn't begun.
+pub spec fn Crew.follows(self, schedule: Schedule) -> Bool {
+  every thread in 0..@size(), batch: Size {
+    if @was_last_on(thread, batch) {
+      batch < schedule.drained() or schedule.is_in_ring(batch) or schedule.is_left_unfed(batch)
+    }
+  }
 }
 
 pub fn Crew.new() -> Crew { Crew {} }
@@ -86,9 +96,9 @@ pub spec fn Crew.has_only_released(self, former: Crew) -> Bool {
   }
 }
 
-// Whether a thread that was waiting either still is, or has its bell among these.
+// Whether a thread that was idle either still is, or has its bell among these.
 pub spec fn Crew.remembers(self, thread: Size, former: Crew, bells: [tasks.Notify]) -> Bool {
-  not former.waits(thread) or @waits(thread) or bells.has(former.members[thread].bell)
+  not former.idles(thread) or @idles(thread) or bells.has(former.members[thread].bell)
 }
 
 pub spec fn Crew.is_all_woken_by(self, bells: [tasks.Notify]) -> Bool {
@@ -97,7 +107,7 @@ pub spec fn Crew.is_all_woken_by(self, bells: [tasks.Notify]) -> Bool {
 
 pub fn Crew.has_idle(self) -> Bool { not @idle.is_empty() }
 
-// The latest to begin waiting is the likeliest to be awake still.
+// The latest to become idle is the likeliest to be awake still.
 pub fn Crew.latest_idle(self, is_suitable: fn(Size) -> Bool) -> Size? {
   @idle.last_where(is_suitable)
 }
@@ -146,7 +156,7 @@ pub fn Crew.release_batches(edit self, time: MonotonicTime) -> Bool {
 }
 
 pub fn Crew.set_working(edit self, thread: Size, job: Job, now: MonotonicTime) {
-  @stop_waiting(thread)
+  @end_idling(thread)
   @members[thread].status = :working(job)
   @members[thread].batch = job.batch
   @members[thread].since = now
@@ -164,19 +174,19 @@ pub fn Crew.set_idle(edit self, thread: Size) {
 
 // Returns a thread's bell, which the caller has to ring.
 pub fn Crew.call(edit self, thread: Size) -> tasks.Notify {
-  @stop_waiting(thread)
+  @end_idling(thread)
   @members[thread].bell
 }
 
 // Adds the bell of each idle thread.
 pub fn Crew.call_all(edit self, edit bells: List<tasks.Notify>) {
   claim @has_only_called(old self) and not @has_idle()
-  claim every thread in 0..@size() { not @waits(thread) and @remembers(thread, old self, bells) }
+  claim every thread in 0..@size() { not @idles(thread) and @remembers(thread, old self, bells) }
 
   while @idle.last() is some(thread) { bells.push(@call(thread)) }
 }
 
-fn Crew.stop_waiting(edit self, thread: Size) {
+fn Crew.end_idling(edit self, thread: Size) {
   if not @is_idle(thread) { return }
   @members[thread].status = :due
   @idle.retain(other => other != thread)

@@ -10,9 +10,9 @@ part of stagering
 import tasks
 import ./batch { Loan, Needs }
 import ./crew { Crew, wake_each }
+import ./dispatch { Dispatcher, Idling }
 import ./fields { Access, Declared }
 import ./kit { Kit, State, new_kits }
-import ./pace { Pace }
 import ./pages { Pages }
 import ./schedule { Job, Schedule, is_never_stuck, writers_work_alone }
 import ./totals { Totals }
@@ -49,7 +49,7 @@ data Hands<S, Source, Sink> {
   done: Done? = none,
   last: Job? = none,               // A job that it has handed back without asking for the next.
   bells: List<tasks.Notify> = [],  // Those of the threads that it has to wake.
-  keeps_watch: Bool = false,       // Whether it has to come back unwoken, to look for work.
+  idling: Idling = :keeps_watch,   // How it has to wait, if it's given no job.
   is_solo: Bool = false,           // Whether no other thread is working, or has to be woken.
 }
 
@@ -61,12 +61,8 @@ pub port type Ring<S: Owned, Source: Owned = (), Sink: Owned = ()> {
   pages: Pages,
   needs: List<Needs>,
   kits: List<Kit<S, Source, Sink>>,
-  pace: Pace,
-  crew: Crew = Crew.new(),
+  dispatcher: Dispatcher,
   alarm: tasks.Notify,  // The runtime rings this for a thread that's stopped before it can leave.
-  stalled: Job? = none,  // A running job that's taking too long for a light batch.
-  has_backlog: Bool = false,  // Whether batches have piled up, and haven't yet filled the ring.
-  has_sleepers: Bool = false,  // Whether a thread may be waiting without keeping watch.
   has_failed: Bool = false,
   is_canceled: Bool = false,
   totals: Totals = Totals.new(),
@@ -75,29 +71,24 @@ pub port type Ring<S: Owned, Source: Owned = (), Sink: Owned = ()> {
   // The schedule goes by the columns of the fields that each step declared.
   claim @route.layout.places_all(@route.steps, @schedule.steps)
   claim every method { @route == old @route }
-  // No thread has been on a batch that the feed hasn't begun.
-  claim every thread in 0..@crew.size(), batch: Size {
-    if @crew.was_last_on(thread, batch) {
-      batch < @schedule.drained() or @schedule.is_in_ring(batch) or @schedule.is_left_unfed(batch)
-    }
-  }
+  claim @crew().follows(@schedule)
   // Each of the schedule's running jobs is with just one thread.
-  claim every thread in 0..@crew.size() {
-    if @crew.job_of(thread) is some(job) { @schedule.is_running(job) }
+  claim every thread in 0..@crew().size() {
+    if @crew().job_of(thread) is some(job) { @schedule.is_running(job) }
   }
   claim every job: Job {
     if @schedule.is_running(job) {
-      any thread in 0..@crew.size() { @crew.works_on(thread, job) }
+      any thread in 0..@crew().size() { @crew().works_on(thread, job) }
     }
   }
-  claim every a in 0..@crew.size(), b in 0..a {
-    @crew.job_of(a) is none or @crew.job_of(a) != @crew.job_of(b)
+  claim every a in 0..@crew().size(), b in 0..a {
+    @crew().job_of(a) is none or @crew().job_of(a) != @crew().job_of(b)
   }
   claim @kits.size == @schedule.steps.size and @totals.batches_drained == @schedule.drained()
   claim every step, kit in @kits { kit.lane_count() == @schedule.lane_count(step) }
   claim @pages.follow(@schedule)
   // A thread that's called for a job may never come, so the rest keep watch while one could start.
-  claim if @has_sleepers { @is_eager() and @is_all_taken() }
+  claim if @dispatcher.has_sleepers { @dispatcher.is_eager() and @schedule.is_all_taken() }
   claim every method { @has_failed or not old @has_failed }
   // Once a run has ended, no thread is needed again, and nothing changes how it ended.
   claim every method {
@@ -107,6 +98,12 @@ pub port type Ring<S: Owned, Source: Owned = (), Sink: Owned = ()> {
         and (@is_canceled or @schedule.stop == old @schedule.stop)
     }
   }
+
+spec fn Ring.crew(self) -> Crew { @dispatcher.crew }
+
+spec fn Ring.has_job_for(self, thread: Int) -> Bool {
+  @dispatcher.has_job_for(@schedule, @pages, thread)
+}
 
 spec fn Ring.has_ended(self) -> Bool { @is_canceled or @schedule.is_over() }
 
@@ -119,20 +116,11 @@ fn new_ring<S: Owned, Source: Owned, Sink: Owned>(
 ) -> Ring<S, Source, Sink> {
   require names.size == route.steps.size, kits.size == route.steps.size
 
-  step_count = route.steps.size
   steps = route.steps.map(step => route.layout.columns(step))
   schedule = Schedule.new(steps, kits.map(kit => kit.lane_count()), options.batches)
   pages = Pages.new(route.layout.widths, options.batch_size, options.batches)
-  Ring {
-    route,
-    schedule,
-    pages,
-    needs,
-    kits,
-    pace: Pace.new(step_count, options.batches),
-    alarm: tasks.Notify.new(),
-    names,
-  }
+  dispatcher = Dispatcher.new(schedule)
+  Ring { route, schedule, pages, needs, kits, dispatcher, alarm: tasks.Notify.new(), names }
 }
 
 // Returns the thread's number, and what it needs to know outside the lock.
@@ -141,79 +129,86 @@ internal fn Ring.join(
   bell: tasks.Notify,
   unit: tasks.UnitId,
 ) -> (Size, Route, tasks.Notify) {
-  (@crew.join(bell, unit), @route, @alarm)
+  (@dispatcher.join(bell, unit), @route, @alarm)
 }
 
 // Whether a panic or a limit has stopped a thread that the others might wait for.
 internal fn Ring.has_lost_thread(self) -> Bool uses tasks {
-  not (@is_canceled or @schedule.is_over()) and @crew.has_ended_member()
+  not (@is_canceled or @schedule.is_over()) and @dispatcher.crew.has_ended_member()
 }
 
-// Takes back a thread's last job, and gives it the next. Returns none if it has to wait.
+// Takes back a thread's last job, and gives it the next. Returns none if it's left idle.
+//
+// The claims say `2ms`, which is what users are promised. If they said dispatch.stet's
+// `stall_time`, a change to that could break the promise and still be proved.
 internal fn Ring.trade(edit self, edit hands: Hands<S, Source, Sink>) -> Turn? {
   claim match result {
-    // A thread only waits while another keeps the ring going, and it's listed to be woken.
-    none => @is_moving() and @crew.waits(hands.thread) and not @has_ended()
-    some(:work(job)) => @crew.works_on(hands.thread, job)
-    some(:leave) => @is_canceled or (@schedule.is_over() and not @crew.has_idle())
+    // A thread is only left idle while another keeps the ring going, and it's listed to be called.
+    none =>
+      @dispatcher.is_moving(@schedule, @pages) and @crew().idles(hands.thread) and not @has_ended()
+    some(:work(job)) => @crew().works_on(hands.thread, job)
+    some(:leave) => @is_canceled or (@schedule.is_over() and not @crew().has_idle())
   }
 
-  // Any job may stall, so a thread is never left to wait for a wake while there's one for it to do.
-  claim if result is none and not hands.keeps_watch { @has_sleepers }
+  // Any job may stall, so a thread is never left to sleep while there's one for it to do.
+  claim if result is none and hands.idling == :sleeps { @dispatcher.has_sleepers }
 
-  // Such a thread is woken before any job can start again.
-  claim if old @has_sleepers and (old @crew).works(hands.thread) {
-    every thread in 0..@crew.size() { thread == hands.thread or not @crew.waits(thread) }
+  // A sleeper is called before any job can start again.
+  claim if old @dispatcher.has_sleepers and (old self).crew().works(hands.thread) {
+    every thread in 0..@crew().size() { thread == hands.thread or not @crew().idles(thread) }
   }
 
-  claim if old @has_sleepers and not (old @crew).works(hands.thread) { @has_sleepers }
+  claim if old @dispatcher.has_sleepers and not (old self).crew().works(hands.thread) {
+    @dispatcher.has_sleepers
+  }
 
   // Once a job has run for 2 ms, a thread is only turned away if no other job can start.
-  claim if result is none and @crew.has_worked_since(hands.now - 2ms) { @is_all_taken() }
+  claim if result is none and @crew().has_worked_since(hands.now - 2ms) { @schedule.is_all_taken() }
 
   // Nor is a job kept from it for a thread that hasn't begun one for as long.
   claim if result is none {
-    @is_all_taken() or not @crew.keeps_batch_since(hands.now - 2ms)
+    @schedule.is_all_taken() or not @crew().keeps_batch_since(hands.now - 2ms)
   }
 
-  // An eager ring calls a waiting thread whenever it has a job left over.
-  claim if result is some(:work(_)) and @is_eager() and @crew.has_idle() {
-    @is_all_taken() or not hands.bells.is_empty()
+  // An eager ring calls an idle thread whenever it has a job left over.
+  claim if result is some(:work(_)) and @dispatcher.is_eager() and @crew().has_idle() {
+    @schedule.is_all_taken() or not hands.bells.is_empty()
   }
 
   // A thread that comes for a job that was kept for it isn't sent away.
-  claim if (old self).has_job_for(hands.thread) and not (old @crew).works(hands.thread) {
+  claim if (old self).has_job_for(hands.thread) and not (old self).crew().works(hands.thread) {
     result is not none
   }
 
   // No other thread is taken off the idle list without being woken.
-  claim every thread in 0..@crew.size() {
-    thread == hands.thread or @crew.remembers(thread, old @crew, hands.bells)
+  claim every thread in 0..@crew().size() {
+    thread == hands.thread or @crew().remembers(thread, (old self).crew(), hands.bells)
   }
 
-  last = @crew.job_of(hands.thread) else hands.last.take()
-  if @crew.job_of(hands.thread) is not none { @wake_sleepers(edit hands.bells) }
+  held = @dispatcher.crew.job_of(hands.thread)
+  last = held else hands.last.take()
+  if held is not none { @dispatcher.call_sleepers(edit hands.bells) }
   @take_back(edit hands)
   if @is_canceled { return :leave }
   if @schedule.is_over() {
-    @crew.call_all(edit hands.bells)
+    @dispatcher.call_all(edit hands.bells)
     return :leave
   }
 
   var turn: Turn? = none
-  if @find_job(hands.thread, last, hands.now) is some(job) {
+  if @dispatcher.find_job(@schedule, @pages, hands.thread, last, hands.now) is some(job) {
     @hand_out(job, edit hands)
     turn = :work(job)
   }
 
-  hands.is_solo = turn is not none and @is_solo() and hands.bells.is_empty()
-  if not hands.is_solo { @call_for_ready_jobs(edit hands.bells) }
+  hands.is_solo = turn is not none and @dispatcher.is_solo(@pages) and hands.bells.is_empty()
+  if not hands.is_solo {
+    @dispatcher.call_for_ready_jobs(@schedule, @pages, edit hands.bells)
+  }
 
   // This comes last, since a thread would miss a wake from itself.
   if turn is none {
-    @crew.set_idle(hands.thread)
-    hands.keeps_watch = not @is_eager() or @crew.has_job_after(hands.now - stall_time)
-    if not hands.keeps_watch { @has_sleepers = true }
+    hands.idling = @dispatcher.set_idle(hands.thread, hands.now)
     proof some_thread_can_move(self)
   }
 
@@ -224,52 +219,50 @@ internal fn Ring.trade(edit self, edit hands: Hands<S, Source, Sink>) -> Turn? {
 //
 // It's usually back at once, so no other thread is called for its next job. They're keeping watch.
 internal fn Ring.hand_back(edit self, edit hands: Hands<S, Source, Sink>) {
-  claim not @crew.works(hands.thread) and if @schedule.is_over() { not @crew.has_idle() }
-  claim if old @has_sleepers { not @crew.has_idle() }
-  claim every thread in 0..@crew.size() { @crew.remembers(thread, old @crew, hands.bells) }
+  claim not @crew().works(hands.thread) and if @schedule.is_over() { not @crew().has_idle() }
+  claim if old @dispatcher.has_sleepers { not @crew().has_idle() }
+  claim every thread in 0..@crew().size() {
+    @crew().remembers(thread, (old self).crew(), hands.bells)
+  }
 
-  hands.last = @crew.job_of(hands.thread)
-  @wake_sleepers(edit hands.bells)
+  hands.last = @dispatcher.crew.job_of(hands.thread)
+  @dispatcher.call_sleepers(edit hands.bells)
   @take_back(edit hands)
-  if @schedule.is_over() { @crew.call_all(edit hands.bells) }
+  if @schedule.is_over() { @dispatcher.call_all(edit hands.bells) }
 }
 
 // Returns where the run stopped, if it's over. A thread that leaves any sooner cancels it.
 internal fn Ring.leave(edit self, edit hands: Hands<S, Source, Sink>) -> Job? uses tasks {
   claim @is_canceled == (old @is_canceled or not (old @schedule).is_over())
   claim result == if @is_canceled { none } else { old @schedule.stop }
-  claim not @crew.has_idle() and wake_each called
-  claim before wake_each(bells) { (old @crew).is_all_woken_by(bells) }
+  claim not @crew().has_idle() and wake_each called
+  claim before wake_each(bells) { (old self).crew().is_all_woken_by(bells) }
 
   // This comes first, since the job in the thread's hands may have been cut short.
   if not @schedule.is_over() { @is_canceled = true }
-  @wake_sleepers(edit hands.bells)
+  @dispatcher.call_sleepers(edit hands.bells)
   @take_back(edit hands)
-  @crew.call_all(edit hands.bells)
+  @dispatcher.call_all(edit hands.bells)
   wake_each(edit hands.bells)
   if @is_canceled { none } else { @schedule.stop }
 }
 
-// The end of any job may let another start, so the waiting threads have to begin keeping watch.
-inline fn Ring.wake_sleepers(edit self, edit bells: List<tasks.Notify>) {
-  if not @has_sleepers { return }
-
-  @has_sleepers = false
-  @crew.call_all(edit bells)
-}
-
 inline fn Ring.hand_out(edit self, job: Job, edit hands: Hands<S, Source, Sink>) {
-  proved require @schedule.may_start(job), not @crew.works(hands.thread)
-  claim hands.thread == old hands.thread and @crew.works_on(hands.thread, job)
-  claim @crew.has_worked_since(old hands.now)
-  claim identical(hands.bells, old hands.bells) and @is_eager() == (old self).is_eager()
-  claim @crew.is_same_beside(hands.thread, old @crew)
+  proved require @schedule.may_start(job), not @crew().works(hands.thread)
+  claim hands.thread == old hands.thread and @crew().works_on(hands.thread, job)
+  claim @crew().has_worked_since(old hands.now)
+  claim identical(hands.bells, old hands.bells)
+    and @dispatcher.is_eager() == (old @dispatcher).is_eager()
+  claim @crew().is_same_beside(hands.thread, (old self).crew())
 
   @schedule.start(job)
   place = @schedule.page_of(job)
-  if job.step == 0 { @pages.open(place, job.batch, hands.thread, @crew.size()) }
+  if job.step == 0 {
+    @pages.open(place, job.batch, hands.thread, @dispatcher.crew.size())
+  }
+
   if @pages.carrier(place) != hands.thread { @pages.carrier(place) = hands.thread }
-  @crew.set_working(hands.thread, job, hands.now)
+  @dispatcher.start_job(hands.thread, job, hands.now)
 
   batch_size = @pages.batch_size
   edit page = @pages.page(place)
@@ -279,29 +272,25 @@ inline fn Ring.hand_out(edit self, job: Job, edit hands: Hands<S, Source, Sink>)
 }
 
 inline fn Ring.take_back(edit self, edit hands: Hands<S, Source, Sink>) {
-  proved require not (@has_sleepers and @crew.works(hands.thread))
-  claim hands.thread == old hands.thread and not @crew.works(hands.thread)
-  claim (old @crew).works(hands.thread) or identical(self, old self)
-  claim @crew.is_same_beside(hands.thread, old @crew)
+  proved require not (@dispatcher.has_sleepers and @crew().works(hands.thread))
+  claim hands.thread == old hands.thread and not @crew().works(hands.thread)
+  claim (old self).crew().works(hands.thread) or identical(self, old self)
+  claim @crew().is_same_beside(hands.thread, (old self).crew())
 
   // A job counts as finished just if the thread finished it, and its failure isn't forgotten.
-  claim if (old @crew).job_of(hands.thread) is some(held) and (old hands).done is some(told) {
+  claim if (old self).crew().job_of(hands.thread) is some(held) and (old hands).done is some(told) {
     @has_failed == (old @has_failed or told.outcome == :failed)
       and (told.outcome != :finished or @schedule.stop == old @schedule.stop)
       and @schedule.has_finished(held) == (told.outcome == :finished)
   }
 
-  job = @crew.job_of(hands.thread) else return
+  job = @dispatcher.crew.job_of(hands.thread) else return
   done = hands.done.take() else panic("a thread says how each job ended")
   (place, size, time) = (@schedule.page_of(job), hands.loan.size(), done.end - done.start)
   @pages.page(place).take_back(@needs[job.step], edit hands.loan)
   @kits[job.step].take_back(job.batch, edit hands.state, time)
   @totals.add_job(done.start, done.end)
-
-  // This comes before the drain makes room, so that a full ring is seen to be.
-  if @has_backlog or (time >= stall_time and job.step > 0) { @has_backlog = @is_behind() }
-  @crew.end_work(hands.thread)
-  if @stalled == job { @stalled = none }
+  @dispatcher.end_job(@schedule, @pages, hands.thread, job, time)
   if done.outcome == :failed { @has_failed = true }
   if done.outcome != :finished { return @schedule.stop_at(job) }
 
@@ -310,8 +299,6 @@ inline fn Ring.take_back(edit self, edit hands: Hands<S, Source, Sink>) {
   if job.step == @kits.size - 1 {
     @totals.add_drained_batch(size)
     @pages.close(place)
-    was_heavy = @pace.is_found_heavy()
-    @pace.review(@totals.elapsed, @totals.batches_drained, @crew.size(), step => @kits[step].usage)
-    if was_heavy and @pace.is_light { @has_backlog = @is_behind() }
+    @dispatcher.review_pace(@schedule, @pages, @totals.elapsed, step => @kits[step].usage)
   }
 }

@@ -122,6 +122,10 @@ pub spec fn Schedule.may_start(self, job: Job) -> Bool {
     and @is_clear(job)
 }
 
+pub spec fn Schedule.is_all_taken(self) -> Bool {
+  every job: Job { not @may_start(job) }
+}
+
 pub inline fn Schedule.is_ready(self, job: Job) -> Bool {
   claim result == @may_start(job)
 

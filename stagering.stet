@@ -5,7 +5,7 @@
 
 pub module
 
-part ring, dispatch, worker, results, proofs/plan, proofs/ring
+part ring, worker, results, proofs/plan, proofs/ring
 
 import ./batch
 import ./fields

@@ -7,7 +7,7 @@ part of stagering
 // How long the program has to pass on a lost thread's panic, which `Canceled` would otherwise hide.
 const time_to_report = 1s
 
-// How often an idle thread looks for a stall, or for a job that another hasn't come for.
+// How often a thread that keeps watch looks for a stall, or for a job that another hasn't come for.
 const watch_interval = 5ms
 
 // How often a thread offers its other tasks a turn. That costs too much to do after every job.
@@ -89,7 +89,7 @@ fn wait_for_turn<S: Owned, Source: Owned, Sink: Owned>(
       break
     }
 
-    timeout = if hands.keeps_watch { watch_interval } else { forever }
+    timeout = if hands.idling == :keeps_watch { watch_interval } else { forever }
     _ = tasks.cancel_on_wake(alarm, () => bell.wait(timeout))
     hands.now = Clock.monotonic()
   }

@@ -24,7 +24,7 @@ internal proof fn threads_never_clash(
 ) {
   spec route = ring.route
 
-  require a != b, ring.crew.works_on(a, ours), ring.crew.works_on(b, theirs)
+  require a != b, ring.crew().works_on(a, ours), ring.crew().works_on(b, theirs)
   require ours.step < route.steps.size, route.steps[ours.step].writes.has(written)
   require theirs.step < route.steps.size, layout.touches(route.steps[theirs.step], used)
   require ring.schedule.page_of(ours) == ring.schedule.page_of(theirs)
@@ -36,7 +36,7 @@ internal proof fn threads_never_clash(
 
 // No two threads have jobs in the same lane.
 internal proof fn a_lane_has_one_thread(ring: Ring<Int>, a: Size, b: Size, ours: Job, theirs: Job) {
-  require a != b, ring.crew.works_on(a, ours), ring.crew.works_on(b, theirs)
+  require a != b, ring.crew().works_on(a, ours), ring.crew().works_on(b, theirs)
   claim not ring.schedule.are_in_one_lane(ours, theirs)
 }
 
@@ -48,8 +48,8 @@ internal proof fn threads_keep_the_order(
   earlier: Size,
   later: Size,
 ) {
-  require ring.crew.holds(thread, later), order.has_to_wait(ring.route.steps, later, earlier)
-  claim ring.crew.job_of(thread) is some(job)
+  require ring.crew().holds(thread, later), order.has_to_wait(ring.route.steps, later, earlier)
+  claim ring.crew().job_of(thread) is some(job)
     and ring.schedule.has_finished(Job { batch: job.batch, step: earlier })
 }
 
@@ -65,10 +65,10 @@ internal proof fn threads_keep_the_waits(
   spec stages = plan.graph.stages
 
   require ring.route.steps == plan.steps, plan.graph.waits.has(wait)
-  require a < stages.size, stages[a].name == wait.stage, ring.crew.holds(thread, plan.step_at(a))
+  require a < stages.size, stages[a].name == wait.stage, ring.crew().holds(thread, plan.step_at(a))
   require b < stages.size, stages[b].name == wait.waits_for
 
-  claim ring.crew.job_of(thread) is some(job)
+  claim ring.crew().job_of(thread) is some(job)
     and ring.schedule.has_finished(Job { batch: job.batch, step: plan.step_at(b) })
 
   threads_keep_the_order(ring, thread, plan.step_at(b), plan.step_at(a))
@@ -84,12 +84,12 @@ internal proof fn batches_keep_their_pages(ring: Ring<Int>, begun: Job, unfinish
 }
 
 proof fn some_thread_can_move<S: Owned, Source: Owned, Sink: Owned>(ring: Ring<S, Source, Sink>) {
-  require not ring.has_ended(), ring.may_withhold_all()
-  require every thread in 0..ring.crew.size() {
-    not (ring.has_job_for(thread) and ring.crew.waits(thread))
+  require not ring.has_ended(), ring.dispatcher.may_withhold_all(ring.schedule, ring.pages)
+  require every thread in 0..ring.crew().size() {
+    not (ring.has_job_for(thread) and ring.crew().idles(thread))
   }
 
-  claim ring.is_moving()
+  claim ring.dispatcher.is_moving(ring.schedule, ring.pages)
 
   if every job: Job { not ring.schedule.is_running(job) } { is_never_stuck(ring.schedule) }
 }
