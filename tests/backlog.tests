@@ -3,8 +3,8 @@ import cores
 import sim
 import stagering { Graph, Options, Ring }
 import tasks
-import ./sketches { LaneCounts, Mixer, Sketch, WaitSketches, no_waits, single_lanes }
-import ./slow_clock { SlowClock }
+import ./helpers/sketches { FullSketch, Mixer }
+import ./helpers/ticks { SlowClock, spend }
 
 // Times are counted in ticks.
 const tick = 200us
@@ -18,10 +18,6 @@ locked port Steps = Ring<Mixer, (), Int>
 // The steps are the feed, the stages and the drain. A batch is one record.
 data Job { record: Int, step: Size }
 data Broken { record: Int }
-
-fn spend(ticks: Int) {
-  if ticks > 0 { _ = tasks.sleep(1ms * ticks) }
-}
 
 fn serve<E: Copy>(records: Int, drain: Size, work: concurrent fn(Job) fails E) {
   stagering.serve(
@@ -119,9 +115,7 @@ table Delay | records: Int | ticks: Int {
 }
 
 test "whatever leaves a backlog, the feed never pauses for 10 ms until the ring has been full" (
-  sketch: Sketch,
-  lanes: LaneCounts,
-  waits: WaitSketches,
+  sketch: FullSketch,
   takes_a_tick: [Bool; 9],
   threads: Threads,
   period: Period,
@@ -130,7 +124,7 @@ test "whatever leaves a backlog, the feed never pauses for 10 ms until the ring 
   first: Record,
 ) with Feed = FeedLog {} {
   sim.set_max_delay(0ms)
-  example = sketch.example(each(single_lanes, lanes)).with_waits(each(no_waits, waits))
+  example = sketch.each_example()
   batches = sim.one_of([100, 1000])
   drain = example.stages.size + 1
   last = Job { record: first + delay.records - 1, step: 1 + Int(pick) % drain }

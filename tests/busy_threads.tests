@@ -1,9 +1,9 @@
 // Runs in which a thread is busy elsewhere, between the ring's jobs.
-import cores
 import sim
 import stagering { Graph, Options, Ring }
 import tasks
-import ./sketches { Example, LaneCounts, Mixer, Sketch, WaitSketches, no_waits, single_lanes }
+import ./helpers/sketches { Example, FullSketch, Mixer }
+import ./helpers/ticks { compute, keep_busy, on_own_cores }
 
 // The drain keeps the millisecond at which it got each record.
 type Timed = Ring<Mixer, (), List<Int>>
@@ -15,19 +15,6 @@ locked port Second = Timed
 data Job { record: Int, step: Size }
 
 const drain = 9
-
-// Only in a simulated process does each thread have a core of its own.
-fn on_threads(count: Size, work: concurrent fn(Int)) {
-  sim.set_max_delay(0ms)
-  expect sim.process(() => {
-    cores.each(count, work)
-    0
-  }) == 0
-}
-
-fn compute(ms: Int) {
-  if ms > 0 { sim.block_core(1ms * ms) }
-}
 
 fn serve(ring: port Timed, records: Int, work: concurrent fn(Job)) {
   expect stagering.serve(
@@ -69,7 +56,7 @@ test "the ring goes on while another task computes on one of its threads"
     with First = two_stages() {
   (records, spacing) = each((1000, 1), (50_000, 100))
   busy = each(0..4)
-  on_threads(4, thread => {
+  on_own_cores(4, thread => {
     _ = tasks.all(
       () => serve(First, records, job => if job.step is 1 | 2 and job.record % spacing == 0 {
         compute(1)
@@ -85,7 +72,7 @@ test "the ring goes on while another task computes on one of its threads"
 test "a stall in one ring doesn't stop another that has the same threads"
     with First = two_stages(), Second = two_stages() {
   stalled = Job { record: each(100..104), step: each(1, 2) }
-  on_threads(4, _ => {
+  on_own_cores(4, _ => {
     _ = tasks.all(
       () => serve(First, 1000, job => if job.step is 1 | 2 {
         compute(if job == stalled { 500 } else { 1 })
@@ -141,21 +128,19 @@ fn Load.time_of(self, job: Job) -> Int {
 }
 
 test "however other threads are kept busy, the free ones start each job within 10 ms" (
-  sketch: Sketch,
-  lanes: LaneCounts,
-  waits: WaitSketches,
+  sketch: FullSketch,
   busy: BusyThreads,
   load: Load,
   batches: Batches,
   stalled_record: Late,
   pick: u8,
 ) with Ends = EndTimes {} {
-  example = sketch.example(each(single_lanes, lanes)).with_waits(each(no_waits, waits))
+  example = sketch.each_example()
   steps = List.filled_by(example.stages.size + 1, step => Size(step)) + [drain]
   stalled = Job { record: stalled_record, step: steps[Int(pick) % steps.size] }
   free = min(example.stages.sum(use => use.lanes), example.stages.size * batches) + 2
   with First = example.graph.plan().ring((), List<Int>(), Options { batch_size: 1, batches }) {
-    on_threads(busy.size + free, thread => {
+    on_own_cores(busy.size + free, thread => {
       _ = tasks.race(
         () => serve(First, 100, job => {
           expect Sim.now() - ready_time(example, job) <= 10
@@ -164,7 +149,7 @@ test "however other threads are kept busy, the free ones start each job within 1
           Ends.note(job, Sim.now())
         }),
         () => if busy.get(thread) is some(spells) {
-          while tasks.sleep(1ms * spells.rest) is :woke { compute(spells.length) }
+          keep_busy(spells.rest, spells.length)
         } else {
           _ = tasks.sleep(forever)
         },

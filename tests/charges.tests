@@ -1,9 +1,8 @@
 // What a report says of a run whose threads have other tasks too.
-import cores
 import sim
 import stagering { Graph, Options, Ring }
 import tasks
-import ./slow_clock { SlowClock }
+import ./helpers/ticks { SlowClock, compute, keep_busy, on_own_cores, spend }
 
 // Times are counted in ticks.
 const tick = 10us
@@ -44,14 +43,6 @@ fn serve(records: Int, work: concurrent fn(Size)) {
   )
 }
 
-fn compute(ticks: Int) {
-  if ticks > 0 { sim.block_core(1ms * ticks) }
-}
-
-fn keep_busy(rest: Int, ticks: Int) {
-  while tasks.sleep(1ms * rest) is :woke { compute(ticks) }
-}
-
 fn charges() -> List<Duration> { Steps.report().timings.map(timing => timing.busy) }
 
 test "no stage is charged for a busy task on its thread" with Steps = ring() {
@@ -79,20 +70,15 @@ test "each row has just the time inside its calls, whatever else the threads do"
   calls: [Call; 4],
   threads: Threads,
 ) with Steps = ring() {
-  // Only in a simulated process does each thread have a core of its own.
-  _ = sim.process(() => {
-    cores.each(threads.size, number => {
-      thread = threads[number]
-      _ = tasks.race(
-        () => tasks.each_index(thread.servers, _ => serve(60, step => {
-          compute(calls[step].computes)
-          if calls[step].waits > 0 { _ = tasks.sleep(1ms * calls[step].waits) }
-        })) catch _ {},
-        () => keep_busy(thread.rest, thread.burst),
-      )
-    })
-
-    0
+  on_own_cores(threads.size, number => {
+    thread = threads[number]
+    _ = tasks.race(
+      () => tasks.each_index(thread.servers, _ => serve(60, step => {
+        compute(calls[step].computes)
+        spend(calls[step].waits)
+      })) catch _ {},
+      () => keep_busy(thread.rest, thread.burst),
+    )
   })
 
   finished = Steps.collect()

@@ -3,7 +3,7 @@ import cores
 import sim
 import stagering { Canceled, Graph, Options, Ring, Unfinished }
 import tasks
-import ./slow_clock { SlowClock }
+import ./helpers/ticks { SlowClock }
 
 with Clock = SlowClock.new(tick: 25us)
 

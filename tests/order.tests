@@ -1,6 +1,6 @@
 // Which stages may run side by side.
 import stagering { Graph }
-import ./sketches { Example, Sketch, WaitSketch, WaitSketches }
+import ./helpers/sketches { Example, Sketch, WaitSketch, WaitSketches }
 
 test "the two sides of a diamond run side by side" {
   var graph = Graph<Int>.new()

@@ -3,10 +3,8 @@
 import cores
 import stagering { Options, Ring, Reads, Writes }
 import tasks
-import ./sketches {
-  Example, LaneCounts, Mixer, Sketch, WaitSketches, no_waits, single_lanes, starting_states,
-}
-import ./slow_clock { SlowClock }
+import ./helpers/sketches { Example, FullSketch, Mixer, starting_states }
+import ./helpers/ticks { SlowClock }
 
 // A record, as the bytes of each field.
 type Record = List<List<u8>>
@@ -130,29 +128,25 @@ type Few = Size where 1 <= it <= 4
 type Count = Size where it <= 30
 
 test "the results are a plain loop's" (
-  sketch: Sketch,
-  lanes: LaneCounts,
-  waits: WaitSketches,
+  sketch: FullSketch,
   count: Count,
   batch_size: Few,
   batches: Few,
   threads: Few,
 ) {
-  example = sketch.example(each(single_lanes, lanes)).with_waits(each(no_waits, waits))
+  example = sketch.each_example()
   options = Options { batch_size, batches }
   expect simulate(only: [], () => by_ring(example, count, options, threads))
     == by_plain_loop(example, count, batch_size)
 }
 
 test "so are they when the batches are light" (
-  sketch: Sketch,
-  lanes: LaneCounts,
-  waits: WaitSketches,
+  sketch: FullSketch,
   batch_size: Few,
   batches: Few,
   threads: Few,
 ) with Clock = SlowClock.new(tick: each(5us, 30us)) {
-  example = sketch.example(each(single_lanes, lanes)).with_waits(each(no_waits, waits))
+  example = sketch.each_example()
   options = Options { batch_size, batches }
   expect simulate(only: [], () => by_ring(example, 160, options, threads))
     == by_plain_loop(example, 160, batch_size)

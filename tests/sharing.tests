@@ -1,6 +1,6 @@
 // Which temporaries share bytes.
 import stagering { Field, Graph }
-import ./sketches { Example, Pick, Sketch, WaitSketches, Width, no_waits }
+import ./helpers/sketches { Example, Pick, Sketch, WaitSketches, Width, no_waits }
 
 // Each stage reads the temporary that the one before it wrote, and writes the next.
 fn chain(widths: [Int]) -> (Graph<Int>, List<Field>) {

@@ -3,8 +3,8 @@ import cores
 import sim
 import stagering { Graph, Options, Ring }
 import tasks
-import ./sketches { Example, FieldSketch, Mixer, Sketch, StageSketch, starting_states }
-import ./slow_clock { SlowClock }
+import ./helpers/sketches { Example, FieldSketch, Mixer, Sketch, StageSketch, starting_states }
+import ./helpers/ticks { SlowClock, spend }
 
 const tick = 100us
 
@@ -33,10 +33,6 @@ fn run(threads: Size, input: Int, work: concurrent fn(Job)) {
       drain: (edit _, _) => {},
     ),
   )
-}
-
-fn spend(ticks: Int) {
-  if ticks > 0 { _ = tasks.sleep(1ms * ticks) }
 }
 
 test "three side-by-side stages take as long as one of them" {

@@ -3,7 +3,7 @@ import cores
 import sim
 import stagering { Options, Ring }
 import tasks
-import ./sketches { Example, LaneCounts, Mixer, Sketch, WaitSketches, no_waits, single_lanes }
+import ./helpers/sketches { Example, FullSketch, Mixer }
 
 // The steps are the feed, the stages and the drain. A batch is one record.
 data Job { batch: Int, step: Size }
@@ -96,9 +96,7 @@ fn Stall.job(self, example: Example) -> Job {
 }
 
 test "within 10 ms of any stall, the steps that don't wait for it have filled the ring" (
-  sketch: Sketch,
-  lanes: LaneCounts,
-  waits: WaitSketches,
+  sketch: FullSketch,
   first: Stall,
   second: Stall,
   batches: Batches,
@@ -106,7 +104,7 @@ test "within 10 ms of any stall, the steps that don't wait for it have filled th
   input: Input,
 ) {
   sim.set_max_delay(0ms)
-  example = sketch.example(each(single_lanes, lanes)).with_waits(each(no_waits, waits))
+  example = sketch.each_example()
 
   // The second comes once the first is over, so that a thread is free.
   later = Job { ..second.job(example), batch: max(first.batch + batches, second.batch) }
@@ -122,14 +120,12 @@ test "within 10 ms of any stall, the steps that don't wait for it have filled th
 }
 
 test "so they have if the free thread only comes once the stall has begun" (
-  sketch: Sketch,
-  lanes: LaneCounts,
-  waits: WaitSketches,
+  sketch: FullSketch,
   only: Stall,
   batches: Batches,
 ) {
   sim.set_max_delay(0ms)
-  example = sketch.example(each(single_lanes, lanes)).with_waits(each(no_waits, waits))
+  example = sketch.each_example()
   with Steps = ring(example, batches), Progress = Tally.new(example) {
     cores.each(2, thread => {
       _ = tasks.sleep(5ms * thread)
@@ -143,14 +139,12 @@ test "so they have if the free thread only comes once the stall has begun" (
 }
 
 test "idle threads stop keeping watch while the feed is quiet, and begin again afterward" (
-  sketch: Sketch,
-  lanes: LaneCounts,
-  waits: WaitSketches,
+  sketch: FullSketch,
   only: Stall,
   threads: Threads,
 ) {
   sim.set_max_delay(0ms)
-  example = sketch.example(each(single_lanes, lanes)).with_waits(each(no_waits, waits))
+  example = sketch.each_example()
   with Steps = ring(example, 8), Progress = Tally.new(example) {
     cores.each(threads, _ => serve(example, 105, job => {
       // The test would run out of time if any thread were to poll through this.

@@ -23,7 +23,7 @@ pub data Sketch { fields: [FieldSketch; 8], stages: StageSketches, padding: Padd
 // How many lanes each stage has.
 pub type LaneCount = Size where 1 <= it <= 5
 pub type LaneCounts = [LaneCount; 8]
-pub const single_lanes: LaneCounts = [1; 8]
+const single_lanes: LaneCounts = [1; 8]
 
 // The numbers pick stages.
 pub data WaitSketch { stage: Pick, waits_for: Pick }
@@ -113,6 +113,13 @@ pub fn Example.with_waits(self, waits: [WaitSketch]) -> Example {
   }
 
   example
+}
+
+pub data FullSketch { plain: Sketch, lanes: LaneCounts, waits: WaitSketches }
+
+// The test runs four times: with the lanes and without, and with the waits and without.
+pub fn FullSketch.each_example(self) -> Example {
+  @plain.example(each(single_lanes, @lanes)).with_waits(each(no_waits, @waits))
 }
 
 // Whether a chain of stages leads from `from` to `to`. Each was told to wait for the one before it,
