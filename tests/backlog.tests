@@ -1,9 +1,9 @@
 // A live feed, and the backlog that a stall leaves in the ring.
-import cores
 import sim
-import stagering { Graph, Options, Ring }
-import tasks
-import ./helpers/sketches { FullSketch, Mixer }
+import ./helpers/jobs {
+  Broken, Job, JobRing, Step, Steps, all_steps, readers, ring_of, run, run_and_catch,
+}
+import ./helpers/sketches { FullSketch }
 import ./helpers/ticks { SlowClock, spend }
 
 // Times are counted in ticks.
@@ -12,79 +12,34 @@ const ten_ms = 50
 
 with Clock = SlowClock.new(tick)
 
-// The drain counts its records.
-locked port Steps = Ring<Mixer, (), Int>
-
-// The steps are the feed, the stages and the drain. A batch is one record.
-data Job { record: Int, step: Size }
-data Broken { record: Int }
-
-fn serve<E: Copy>(records: Int, drain: Size, work: concurrent fn(Job) fails E) {
-  stagering.serve(
-    Steps,
-    feed: (edit _, edit writes) => {
-      if writes.first == records { return 0 }
-      work(Job { record: writes.first, step: 0 })
-      1
-    },
-    work: (edit stage, reads, edit _) => work(Job {
-      record: reads.first,
-      step: stage.position + 1,
-    }),
-    drain: (edit count, reads) => {
-      expect reads.first == count
-      work(Job { record: reads.first, step: drain })
-      count += 1
-    },
-  )
-}
-
-fn journal_ring() -> Ring<Mixer, (), Int> {
-  sim.set_max_delay(0ms)
-  var graph = Graph<Mixer>.new()
-  graph.stage("journal", Mixer { position: 0 }, reads: [graph.input("message", 8)])
-  graph.plan().ring((), 0, Options { batch_size: 1, batches: 16_384 })
-}
+fn journal_ring() -> JobRing { ring_of(readers(lanes: [1]), batches: 16_384) }
 
 // A record is due every 400 microseconds. The slow step takes half of that, but once 2 seconds.
-fn do_journal_job(job: Job, slow_step: Size) {
-  if job.step == 0 {
-    spend(2 * job.record - Sim.now())
-    expect Sim.now() - 2 * job.record <= ten_ms
+fn do_journal_job(job: Job, slow_step: Step) {
+  if job.step == :feed {
+    spend(2 * job.batch - Sim.now())
+    expect Sim.now() - 2 * job.batch <= ten_ms
   }
 
   if job.step == slow_step {
-    spend(if job.record == 1000 { 10_000 } else { 1 })
+    spend(if job.batch == 1000 { 10_000 } else { 1 })
   }
 }
 
 test "no record is brought 10 ms late while a stall's backlog clears" with Steps = journal_ring() {
-  slow_step = each(1, 2)
-  cores.each(4, _ => serve(12_000, 2, job => do_journal_job(job, slow_step)))
+  slow_step: Step = each(:stage(0), :drain)
+  run(4, 12_000, job => do_journal_job(job, slow_step))
   expect Steps.collect().sink == 12_000
 }
 
-locked port Failures = Tally { add, all }
+test "a failure while it clears stops the run just there" with Steps = journal_ring() {
+  broken = Job { batch: 3000, step: :stage(0) }
+  exits = run_and_catch(4, 12_000, job => {
+    do_journal_job(job, slow_step: :stage(0))
+    if job == broken { fail Broken { job } }
+  })
 
-type Tally { failures: List<Broken> = [] }
-
-fn Tally.add(edit self, failure: Broken) { @failures.push(failure) }
-
-fn Tally.all(self) -> List<Broken> { @failures }
-
-test "a failure while it clears stops the run just there"
-    with Steps = journal_ring(), Failures = Tally {} {
-  cores.each(
-    4,
-    _ => serve(12_000, 2, job => {
-      do_journal_job(job, slow_step: 1)
-      if job == Job { record: 3000, step: 1 } { fail Broken { record: job.record } }
-    }) catch Broken(failure) {
-      Failures.add(failure)
-    },
-  )
-
-  expect Failures.all() == [Broken { record: 3000 }] and Steps.report().records == 3000
+  expect exits.filter_map(exit => exit.failure) == [broken] and Steps.report().records == 3000
 }
 
 locked port Feed = FeedLog { note_call, note_end_of_delay, pause }
@@ -123,27 +78,26 @@ test "whatever leaves a backlog, the feed never pauses for 10 ms until the ring 
   pick: u8,
   first: Record,
 ) with Feed = FeedLog {} {
-  sim.set_max_delay(0ms)
   example = sketch.each_example()
   batches = sim.one_of([100, 1000])
-  drain = example.stages.size + 1
-  last = Job { record: first + delay.records - 1, step: 1 + Int(pick) % drain }
+  after_feed = all_steps(example.stages.size)[1..]
+  last = Job { batch: first + delay.records - 1, step: after_feed[Int(pick) % after_feed.size] }
 
   // Without a stall, the feed is only owed a thread that has nothing else to do.
   crew = if delay == :slowness { example.stages.sum(use => use.lanes) + 2 } else { threads }
-  with Steps = example.graph.plan().ring((), 0, Options { batch_size: 1, batches: Size(batches) }) {
-    cores.each(crew, _ => serve(400, drain, job => {
-      if job.step == 0 {
+  with Steps = ring_of(example.graph, Size(batches)) {
+    run(crew, 400, job => {
+      if job.step == :feed {
         expect Feed.pause(Sim.now()) <= ten_ms
-        spend(period * job.record - Sim.now())
-        Feed.note_call(Sim.now(), is_full: job.record + 1 - Steps.report().batches == batches)
-      } else if job.step == last.step and first <= job.record <= last.record {
+        spend(period * job.batch - Sim.now())
+        Feed.note_call(Sim.now(), is_full: job.batch + 1 - Steps.report().batches == batches)
+      } else if job.step == last.step and first <= job.batch <= last.batch {
         spend(delay.ticks)
         if job == last { Feed.note_end_of_delay(Sim.now()) }
-      } else if takes_a_tick[job.step - 1] {
+      } else if after_feed.find(job.step) is some(at) and takes_a_tick[at] {
         spend(1)
       }
-    }))
+    })
 
     expect Steps.collect().sink == 400
   }

@@ -1,115 +1,70 @@
 // Runs in which a thread is busy elsewhere, between the ring's jobs.
 import sim
-import stagering { Graph, Options, Ring }
 import tasks
-import ./helpers/sketches { Example, FullSketch, Mixer }
+import ./helpers/history { History, JobLog, end_time, logged, ready_time }
+import ./helpers/jobs { Job, JobRing, Steps, all_steps, readers, ring_of, serve, serve_every_job }
+import ./helpers/sketches { Example, FullSketch }
 import ./helpers/ticks { compute, keep_busy, on_own_cores }
 
-// The drain keeps the millisecond at which it got each record.
-type Timed = Ring<Mixer, (), List<Int>>
+with History = JobLog.new()
 
-locked port First = Timed
-locked port Second = Timed
+fn two_stages() -> JobRing { ring_of(readers(lanes: [1, 1])) }
 
-// A batch is one record. The steps are the feed, up to eight stages and the drain.
-data Job { record: Int, step: Size }
-
-const drain = 9
-
-fn serve(ring: port Timed, records: Int, work: concurrent fn(Job)) {
-  expect stagering.serve(
-    ring,
-    feed: (edit _, edit writes) => {
-      work(Job { record: writes.first, step: 0 })
-      if writes.first < records { 1 } else { 0 }
-    },
-    work: (edit stage, reads, edit _) => work(Job {
-      record: reads.first,
-      step: stage.position + 1,
-    }),
-    drain: (edit times, reads) => {
-      expect reads.first == times.size
-      work(Job { record: reads.first, step: drain })
-      times.push(Sim.now())
-    },
-  ) succeeds
+// Each stage takes a millisecond for every `spacing` batches. A simulated call can't take less than
+// that, so quick stages take theirs in one go.
+fn serve_steadily(input: Int, spacing: Int) {
+  expect serve(Steps, input, job => match job.step {
+    :feed => {}
+    :stage(_) => if job.batch % spacing == 0 { compute(1) }
+    :drain => History.finish(job, Sim.now())
+  }) succeeds
 }
 
-fn longest_gap(times: [Int]) -> Int {
+fn longest_drain_gap() -> Int {
+  times = History.finished(:drain).map(batch => end_time(Job { batch, step: :drain }))
   var longest = 0
   for at in 1..times.size { longest = max(longest, times[at] - times[at - 1]) }
   longest
 }
 
-fn two_stages() -> Timed {
-  var graph = Graph<Mixer>.new()
-  raw = graph.input("raw", 8)
-  for position in 0..2 {
-    graph.stage("stage {position}", Mixer { position }, reads: [raw])
-  }
-
-  graph.plan().ring((), List<Int>(), Options { batch_size: 1, batches: 8 })
-}
-
-// A simulated call can't take less than a millisecond, so quick stages take theirs in one go.
 test "the ring goes on while another task computes on one of its threads"
-    with First = two_stages() {
-  (records, spacing) = each((1000, 1), (50_000, 100))
+    with Steps = two_stages() {
+  (input, spacing) = each((1000, 1), (50_000, 100))
   busy = each(0..4)
   on_own_cores(4, thread => {
     _ = tasks.all(
-      () => serve(First, records, job => if job.step is 1 | 2 and job.record % spacing == 0 {
-        compute(1)
-      }),
+      () => serve_steadily(input, spacing),
       () => if thread == busy and tasks.sleep(100ms) is :woke { compute(500) },
     )
   })
 
-  times = First.collect().sink
-  expect times.size == records and longest_gap(times) <= 10
+  expect Steps.collect().sink == input and longest_drain_gap() <= 10
 }
 
+locked port Stalling = JobRing
+
 test "a stall in one ring doesn't stop another that has the same threads"
-    with First = two_stages(), Second = two_stages() {
-  stalled = Job { record: each(100..104), step: each(1, 2) }
+    with Stalling = two_stages(), Steps = two_stages() {
+  stalled = Job { batch: each(100..104), step: :stage(each(0, 1)) }
   on_own_cores(4, _ => {
     _ = tasks.all(
-      () => serve(First, 1000, job => if job.step is 1 | 2 {
-        compute(if job == stalled { 500 } else { 1 })
-      }),
-      () => serve(Second, 1000, job => if job.step is 1 | 2 { compute(1) }),
+      () => {
+        expect serve(Stalling, 1000, job => if job.step is :stage(_) {
+          compute(if job == stalled { 500 } else { 1 })
+        }) succeeds
+      },
+      () => serve_steadily(1000, spacing: 1),
     )
   })
 
-  times = Second.collect().sink
-  expect First.collect().sink.size == 1000 and times.size == 1000 and longest_gap(times) <= 10
+  expect Stalling.collect().sink == 1000 and Steps.collect().sink == 1000
+  expect longest_drain_gap() <= 10
 }
 
-locked port Ends = EndTimes { note, time_of }
-
-type EndTimes { times: Map<Job, Int> = Map() }
-
-fn EndTimes.note(edit self, job: Job, time: Int) { @times[job] = time }
-
-fn EndTimes.time_of(self, job: Job) -> Int? { @times.get(job) }
-
-// When the last of the jobs that this one waits for had ended. A light ring may keep the feed
-// waiting until it's empty.
-fn ready_time(example: Example, job: Job) -> Int {
-  if job.step == 0 {
-    return Ends.time_of(Job { record: job.record - 1, step: drain }) else Sim.now()
-  }
-
-  is_drain = job.step == drain
-  lanes = if is_drain { 1 } else { example.stages[job.step - 1].lanes }
-  var time = Ends.time_of(Job { ..job, record: job.record - lanes }) else 0
-  for step in 0..=example.stages.size {
-    if step == 0 or is_drain or example.leads(step - 1, job.step - 1) {
-      time = max(time, Ends.time_of(Job { ..job, step }) else panic("the job hasn't ended"))
-    }
-  }
-
-  time
+// A light ring may keep the feed waiting until it's empty.
+fn due_time(example: Example, job: Job) -> Int {
+  if job.step != :feed { return ready_time(example.awaited_by(job)) }
+  History.end_of(Job { batch: job.batch - 1, step: :drain }) else Sim.now()
 }
 
 type Millis = Int where 1 <= it <= 40
@@ -124,7 +79,13 @@ type Load = heavy | light
 
 // One thread may do all of a light batch's jobs in turn, so together they take at most 1 ms.
 fn Load.time_of(self, job: Job) -> Int {
-  if self == :heavy or job.record % 10 == job.step { 1 } else { 0 }
+  turn = match job.step {
+    :feed => 0
+    :stage(position) => 1 + position
+    :drain => 9
+  }
+
+  if self == :heavy or job.batch % 10 == turn { 1 } else { 0 }
 }
 
 test "however other threads are kept busy, the free ones start each job within 10 ms" (
@@ -132,22 +93,23 @@ test "however other threads are kept busy, the free ones start each job within 1
   busy: BusyThreads,
   load: Load,
   batches: Batches,
-  stalled_record: Late,
+  stalled_batch: Late,
   pick: u8,
-) with Ends = EndTimes {} {
+) {
   example = sketch.each_example()
-  steps = List.filled_by(example.stages.size + 1, step => Size(step)) + [drain]
-  stalled = Job { record: stalled_record, step: steps[Int(pick) % steps.size] }
+  steps = all_steps(example.stages.size)
+  stalled = Job { batch: stalled_batch, step: steps[Int(pick) % steps.size] }
   free = min(example.stages.sum(use => use.lanes), example.stages.size * batches) + 2
-  with First = example.graph.plan().ring((), List<Int>(), Options { batch_size: 1, batches }) {
+  with Steps = ring_of(example.graph, batches) {
     on_own_cores(busy.size + free, thread => {
       _ = tasks.race(
-        () => serve(First, 100, job => {
-          expect Sim.now() - ready_time(example, job) <= 10
-          compute(load.time_of(job))
-          if job == stalled { stall(job, batches) }
-          Ends.note(job, Sim.now())
-        }),
+        () => {
+          expect serve_every_job(Steps, 100, job => logged(job, () => {
+            expect Sim.now() - due_time(example, job) <= 10
+            compute(load.time_of(job))
+            if job == stalled { stall(job, batches) }
+          })) succeeds
+        },
         () => if busy.get(thread) is some(spells) {
           keep_busy(spells.rest, spells.length)
         } else {
@@ -156,14 +118,14 @@ test "however other threads are kept busy, the free ones start each job within 1
       )
     })
 
-    expect First.collect().sink.size == 100
+    expect Steps.collect().sink == 100
   }
 }
 
 // A stall gives the feed time to fill the ring, even if each batch is kept waiting.
 fn stall(job: Job, batches: Size) {
   compute(200)
-  if job.step == 0 { return }
-  expect Ends.time_of(Job { record: job.record + batches - 1, step: 0 }) is not none
-  expect Ends.time_of(Job { record: job.record + batches, step: 0 }) is none
+  if job.step == :feed { return }
+  expect History.end_of(Job { batch: job.batch + batches - 1, step: :feed }) is not none
+  expect History.end_of(Job { batch: job.batch + batches, step: :feed }) is none
 }

@@ -3,13 +3,31 @@
 import cores
 import stagering { Options, Ring, Reads, Writes }
 import tasks
-import ./helpers/sketches { Example, FullSketch, Mixer, starting_states }
+import ./helpers/jobs { Lane, new_lanes }
+import ./helpers/sketches { Example, FullSketch }
 import ./helpers/ticks { SlowClock }
 
 // A record, as the bytes of each field.
 type Record = List<List<u8>>
 
-data Outcome { records: List<Record>, feed: Mixer, stages: List<List<Mixer>> }
+// `feed` and `stages` have the final memories.
+data Outcome { records: List<Record>, feed: u64, stages: List<List<Lane>> }
+
+// A lane's memory depends on every byte that it has seen, and on their order.
+fn see(edit memory: u64, bytes: [u8]) {
+  for byte in bytes {
+    memory = (memory ^ u64(byte)).rotate_left(23) *% 0x9e37_79b9_7f4a_7c15 +% 1
+  }
+}
+
+// Some bytes are left as they were, to show up whatever an earlier record or field left in them.
+fn change(edit memory: u64, edit bytes: [u8]) {
+  see(edit memory, bytes)
+  for edit byte in bytes {
+    see(edit memory, [0])
+    if (memory >> 40) % 3 != 0 { byte = u8.wrap(memory >> 48) }
+  }
+}
 
 // Every third batch or so isn't full.
 fn size_of_batch(first: Size, room: Size) -> Size {
@@ -18,9 +36,8 @@ fn size_of_batch(first: Size, room: Size) -> Size {
 
 // It ignores the waits that were given, since those mustn't change a result.
 fn by_plain_loop(example: Example, count: Size, batch_size: Size) -> Outcome {
-  var records = List<Record>(), feed = Mixer { position: 0 }
-  var stages =
-    List.filled_by(example.stages.size, at => starting_states(at, example.stages[at].lanes))
+  var records = List<Record>(), feed: u64 = 1
+  var stages = List.filled_by(example.stages.size, at => new_lanes(at, example.stages[at].lanes))
   var batch = 0, batch_end = size_of_batch(0, batch_size)
   for number in 0..count {
     if number == batch_end {
@@ -30,13 +47,13 @@ fn by_plain_loop(example: Example, count: Size, batch_size: Size) -> Outcome {
 
     var record = example.fields.map(field => List.filled(field.width, u8(0)))
     for field, kind in example.kinds {
-      if kind == :input { feed.change(edit record[field]) }
+      if kind == :input { change(edit feed, edit record[field]) }
     }
 
     for position, use in example.stages {
-      edit mixer = stages[position][batch % use.lanes]
-      for field in use.reads { mixer.see(record[field]) }
-      for field in use.writes { mixer.change(edit record[field]) }
+      edit memory = stages[position][batch % use.lanes].memory
+      for field in use.reads { see(edit memory, record[field]) }
+      for field in use.writes { change(edit memory, edit record[field]) }
     }
 
     for field, kind in example.kinds {
@@ -50,42 +67,43 @@ fn by_plain_loop(example: Example, count: Size, batch_size: Size) -> Outcome {
 }
 
 // Lets the other threads go on for a while, in the middle of a job.
-fn dawdle(mixer: Mixer) { _ = tasks.sleep(1ms * Int((mixer.memory >> 32) % 4)) }
+fn dawdle(memory: u64) { _ = tasks.sleep(1ms * Int((memory >> 32) % 4)) }
 
-fn feed(example: Example, count: Size, edit mixer: Mixer, edit writes: Writes) -> Size {
+fn feed(example: Example, count: Size, edit memory: u64, edit writes: Writes) -> Size {
   size = min(size_of_batch(writes.first, writes.size), count - writes.first)
   for record in 0..size {
     for field, kind in example.kinds {
       if kind == :input {
-        mixer.change(edit writes.bytes(example.fields[field], record))
+        change(edit memory, edit writes.bytes(example.fields[field], record))
       }
     }
   }
 
-  dawdle(mixer)
+  dawdle(memory)
   size
 }
 
-fn work(example: Example, edit mixer: Mixer, reads: Reads, edit writes: Writes) {
-  use = example.stages[mixer.position]
+fn work(example: Example, edit lane: Lane, reads: Reads, edit writes: Writes) {
+  use = example.stages[lane.position]
   for record in 0..reads.size {
     for number in use.reads {
       field = example.fields[number]
-      mixer.see(
+      see(
+        edit lane.memory,
         if use.writes.has(number) {
           writes.bytes(field, record)
         } else {
           reads.bytes(field, record)
-        }
+        },
       )
     }
 
     for number in use.writes {
-      mixer.change(edit writes.bytes(example.fields[number], record))
+      change(edit lane.memory, edit writes.bytes(example.fields[number], record))
     }
   }
 
-  dawdle(mixer)
+  dawdle(lane.memory)
 }
 
 fn drain(example: Example, edit records: List<Record>, reads: Reads) {
@@ -105,16 +123,16 @@ fn drain(example: Example, edit records: List<Record>, reads: Reads) {
   }
 }
 
-locked port Mixing = Ring<Mixer, Mixer, List<Record>>
+locked port Mixing = Ring<Lane, u64, List<Record>>
 
 fn by_ring(example: Example, count: Size, options: Options, threads: Size) -> Outcome {
-  with Mixing = example.graph.plan().ring(Mixer { position: 0 }, List<Record>(), options) {
+  with Mixing = example.graph.plan().ring(u64(1), List<Record>(), options) {
     cores.each(
       threads,
       _ => stagering.serve(
         Mixing,
-        feed: (edit mixer, edit writes) => feed(example, count, edit mixer, edit writes),
-        work: (edit mixer, reads, edit writes) => work(example, edit mixer, reads, edit writes),
+        feed: (edit memory, edit writes) => feed(example, count, edit memory, edit writes),
+        work: (edit lane, reads, edit writes) => work(example, edit lane, reads, edit writes),
         drain: (edit records, reads) => drain(example, edit records, reads),
       ),
     )

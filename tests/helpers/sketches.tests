@@ -1,5 +1,6 @@
 // Small graphs for generated tests.
 import stagering { Field, Graph }
+import ./jobs { Job, Lane, new_lanes }
 
 pub type Kind = input | output | temporary
 pub type Width = Int where 1 <= it <= 9
@@ -30,36 +31,13 @@ pub data WaitSketch { stage: Pick, waits_for: Pick }
 pub type WaitSketches = List<WaitSketch> where it.size <= 6
 pub const no_waits: WaitSketches = []
 
-// A lane's state.
-pub data Mixer { position: Size, memory: u64 = 1 }
-
-pub fn starting_states(position: Size, lanes: Size) -> List<Mixer> {
-  List.filled_by(lanes, lane => Mixer { position, memory: u64(lane + 1) })
-}
-
-// A lane's memory depends on every byte that it has seen, and on their order.
-pub fn Mixer.see(edit self, bytes: [u8]) {
-  for byte in bytes {
-    @memory = (@memory ^ u64(byte)).rotate_left(23) *% 0x9e37_79b9_7f4a_7c15 +% 1
-  }
-}
-
-// Some bytes are left as they were, to show up whatever an earlier record or field left in them.
-pub fn Mixer.change(edit self, edit bytes: [u8]) {
-  @see(bytes)
-  for edit byte in bytes {
-    @see([0])
-    if (@memory >> 40) % 3 != 0 { byte = u8.wrap(@memory >> 48) }
-  }
-}
-
 // A graph that can be planned.
-pub data Example { kinds: List<Kind>, fields: List<Field>, stages: List<Use>, graph: Graph<Mixer> }
+pub data Example { kinds: List<Kind>, fields: List<Field>, stages: List<Use>, graph: Graph<Lane> }
 pub data Use { reads: List<Size>, writes: List<Size>, lanes: Size, waits_for: List<Size> = [] }
 
 // Leaves out the reads that come too early, and makes an input of a field that nothing writes.
 pub fn Sketch.example(self, lanes: LaneCounts = single_lanes) -> Example {
-  var graph = Graph<Mixer>.new(), kinds = List<Kind>(), fields = List<Field>(), stages = List<Use>()
+  var graph = Graph<Lane>.new(), kinds = List<Kind>(), fields = List<Field>(), stages = List<Use>()
   for number in 0..@padding.count { _ = graph.input("unused {number}", 1) }
   for number, field in @fields {
     is_written = @stages.any(stage => stage.writes.any(pick => pick == number))
@@ -84,7 +62,7 @@ pub fn Sketch.example(self, lanes: LaneCounts = single_lanes) -> Example {
     reads = use.reads.map(number => fields[number])
     graph.stage_with_lanes(
       "stage {position}",
-      starting_states(position, use.lanes),
+      new_lanes(position, use.lanes),
       reads,
       use.writes.map(number => fields[number]),
     )
@@ -133,6 +111,23 @@ pub fn Example.leads(self, from: Size, to: Size) -> Bool {
   }
 
   false
+}
+
+// The jobs that have to end before this one can start, given room in the ring.
+pub fn Example.awaited_by(self, job: Job) -> List<Job> {
+  var awaited = List<Job>()
+  lanes = if job.step is :stage(position) { @stages[position].lanes } else { 1 }
+  if job.batch >= lanes { awaited.push(Job { ..job, batch: job.batch - lanes }) }
+  if job.step == :feed { return awaited }
+
+  awaited.push(Job { ..job, step: :feed })
+  for other in 0..@stages.size {
+    if job.step is not :stage(position) or @leads(other, position) {
+      awaited.push(Job { ..job, step: :stage(other) })
+    }
+  }
+
+  awaited
 }
 
 // The stages' positions in a plain loop, which runs the first that has nothing left to wait for.
