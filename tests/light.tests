@@ -3,60 +3,31 @@ import cores
 import sim
 import stagering { Canceled, Graph, Options, Ring, Unfinished }
 import tasks
-import ./helpers/ticks { SlowClock }
+import ./helpers/jobs { Broken, Job, Steps, all_steps, readers, ring_of, run, serve }
+import ./helpers/ticks { SlowClock, spend }
 
-with Clock = SlowClock.new(tick: 25us)
+with Clock = SlowClock.new(tick: 25us), Steps = ring_of(readers(lanes: [1, 1, 1]))
 
-// The steps are the feed, three stages that may run side by side, and the drain. Each counts the
-// batches that it has finished.
-type Step = Int where 0 <= it <= 4
+const steps = all_steps(3)
+
+type Row = Size where it <= 4
 type Threads = Size where 1 <= it <= 4
-data Broken {}
 
-locked port Steps = Ring<(Int, Int), Int, Int>
-
-fn ring() -> Ring<(Int, Int), Int, Int> {
-  var graph = Graph<(Int, Int)>.new()
-  for step in 1..=3 { graph.stage("stage {step}", (step, 0)) }
-  graph.plan().ring(0, 0, Options { batch_size: 1 })
-}
-
-// A job takes 50 us by the clock, and then whatever `extra` does, given its batch and step.
-fn run<E: Copy>(threads: Size, batches: Int, extra: concurrent fn(Int, Int) fails E) {
-  sim.set_max_delay(0ms)
-  cores.each(threads, _ => serve(batches, extra))
-}
-
-fn serve<E: Copy>(batches: Int, extra: concurrent fn(Int, Int) fails E) {
-  stagering.serve(
-    Steps,
-    feed: (edit count, edit writes) => {
-      if writes.first == batches { return 0 }
-      do_job(edit count, writes.first, () => extra(writes.first, 0))
-      1
-    },
-    work: (edit stage, reads, edit _) => {
-      step = stage.0
-      do_job(edit stage.1, reads.first, () => extra(reads.first, step))
-    },
-    drain: (edit count, reads) => do_job(edit count, reads.first, () => extra(reads.first, 4)),
-  )
-}
-
-fn do_job<E>(edit count: Int, batch: Int, extra: fn() fails E) {
-  expect batch == count
-  _ = tasks.sleep(2ms)
-  extra()
-  count += 1
+// A job takes 50 us by the clock, and then whatever `extra` does.
+fn run_lightly<E: Copy>(threads: Size, input: Int, extra: concurrent fn(Job) fails E) {
+  run(threads, input, job => {
+    spend(2)
+    extra(job)
+  })
 }
 
 test "a failure partway through a light batch stops the run just there" (
-  broken: Step,
+  row: Row,
   threads: Threads,
-) with Steps = ring() {
-  expect simulate(only: [], () => run(threads, 50, (batch, step) => {
-    if batch == 40 and step == broken { fail Broken {} }
-  })) fails Broken {}
+) {
+  expect simulate(only: [], () => run_lightly(threads, 50, job => {
+    if job == Job { batch: 40, step: steps[row] } { fail Broken { job } }
+  })) fails Broken { .. }
 
   expect Steps.report().batches == 40
   expect Steps.collect() fails Unfinished {}
@@ -64,76 +35,69 @@ test "a failure partway through a light batch stops the run just there" (
 
 // These batches come once the ring has settled on its pace.
 type Late = Int where 40 <= it <= 43
-data BrokenAt { batch: Late, step: Step }
 
 test "of several failures in light batches, the run ends with the one that a plain loop would meet" (
-  one: BrokenAt,
-  others: List<BrokenAt>,
+  one: (Late, Row),
+  others: List<(Late, Row)>,
   threads: Threads,
-) with Steps = ring() {
-  broken = others + [one]
-  first = broken.min_by(it => (it.batch, it.step)) else panic("there's at least one")
-  var failure: BrokenAt? = none
-  simulate(
-    only: [],
-    () => run(threads, 50, (batch, step) => {
-      here = broken.first_where(it => it.batch == batch and it.step == step) else return
+) {
+  broken = (others + [one]).sorted().map(((batch, row)) => Job { batch, step: steps[row] })
+  expect simulate(only: [], () => run_lightly(threads, 50, job => if broken.has(job) {
+    // This gives the later ones time to fail first.
+    if job == broken[0] { spend(50) }
+    fail Broken { job }
+  })) fails Broken(failure) and failure.job == broken[0]
 
-      // This gives the later ones time to fail first.
-      if here == first { _ = tasks.sleep(50ms) }
-      fail here
-    }) catch BrokenAt(it) {
-      failure = it
-    },
-  )
-
-  expect failure == first and Steps.report().batches == first.batch
+  expect Steps.report().batches == broken[0].batch
 }
 
-test "every batch is drained while a feed that was brief waits" with Steps = ring() {
-  pause_at = each(40..44)
-  run(each(1..=4), 50, (batch, step) => if batch == pause_at and step == 0 {
-    _ = tasks.sleep(1s)
-    expect Steps.report().batches == batch
+test "every batch is drained while a feed that was brief waits" {
+  pause = Job { batch: each(40..44), step: :feed }
+  run_lightly(each(1..=4), 50, job => if job == pause {
+    spend(1000)
+    expect Steps.report().batches == job.batch
   })
 
-  expect Steps.collect().stages == [(1, 50), (2, 50), (3, 50)]
+  expect Steps.collect().stages.map(lane => (lane.position, lane.next_batch))
+    == [(0, 50), (1, 50), (2, 50)]
 }
 
-test "a light ring holds at most a batch for each thread, before a stall and after it"
-    with Steps = ring() {
+test "a light ring holds at most a batch for each thread, before a stall and after it" {
   threads = each(1..=4)
-  run(threads, 80, (batch, step) => {
+  run_lightly(threads, 80, job => {
     drained = Steps.report().batches
-    if batch == 50 and step == 4 { _ = tasks.sleep(1s) }
-    if batch >= 40 and step == 0 and drained != 50 { expect batch - drained < threads }
+    if job == Job { batch: 50, step: :drain } { spend(1000) }
+    if job.batch >= 40 and job.step == :feed and drained != 50 {
+      expect job.batch - drained < threads
+    }
   })
 }
 
-test "stages that turn heavy are spread over the threads again" with Steps = ring() {
-  run(3, 80, (batch, step) => if batch >= 40 and 1 <= step <= 3 { _ = tasks.sleep(1s) })
+test "stages that turn heavy are spread over the threads again" {
+  run_lightly(3, 80, job => if job.batch >= 40 and job.step is :stage(_) { spend(1000) })
 
-  // One thread would need 120 s.
+  // One thread would need 120,000 ticks.
   expect Sim.now() < 50_000
 }
 
-test "each step of a light batch is charged its own time" with Steps = ring() {
-  run(each(1..=4), 100, (_, step) => if step == 2 { _ = tasks.sleep(2ms) })
+test "each step of a light batch is charged its own time" {
+  run_lightly(each(1..=4), 100, job => if job.step == :stage(1) { spend(2) })
   expect Steps.report().timings.map(timing => timing.busy) == [5ms, 5ms, 10ms, 5ms, 5ms]
 }
 
-test "no job starts once its thread is past its deadline" with Steps = ring() {
+test "no job starts once its thread is past its deadline" {
   limit = 401ms + 2ms * each(0..4)
-  expect tasks.within(limit, () => run(1, 100, (_, _) => {})) fails Canceled {}
+  expect tasks.within(limit, () => run_lightly(1, 100, _ => {})) fails Canceled {}
   expect Steps.report().batches == 40
 }
 
-test "a panic that the program contains cancels the threads that keep watch" with Steps = ring() {
-  buggy = each(0..=4)
+test "a panic that the program contains cancels the threads that keep watch" {
+  buggy = Job { batch: 40, step: each(steps) }
   sim.allow_panics(1)
   were_canceled = tasks.map_index(3, _ => {
-    tasks.isolated(() => serve(50, (batch, step) => {
-      if batch == 40 and step == buggy { panic("a bug") }
+    tasks.isolated(() => serve(Steps, 50, job => {
+      spend(2)
+      if job == buggy { panic("a bug") }
     })) catch problem {
       return problem is Canceled {}
     }

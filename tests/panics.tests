@@ -1,46 +1,31 @@
 // Runs that lose a thread to a panic, which the program contains.
 import cores
 import sim
-import stagering { Canceled, Graph, Options, Ring, Unfinished }
+import stagering { Canceled, Unfinished }
 import tasks
+import ./helpers/jobs { Job, Steps, all_steps, readers, ring_of, serve }
+import ./helpers/ticks { spend }
 
 const batch_count = 4
 
-// The steps are the feed, two stages that may run side by side, and the drain.
-type Step = Int where 0 <= it <= 3
+with Steps = ring_of(readers(lanes: [1, 1]), batches: 2)
+
+// Picks a job of the feed, either stage or the drain.
+data Bug { batch: Batch, row: Row }
 type Batch = Int where 0 <= it < batch_count
+type Row = Size where it <= 3
+
+fn Bug.job(self) -> Job { Job { batch: @batch, step: all_steps(2)[@row] } }
+
 type Threads = Size where 1 <= it <= 4
 type Millis = Size where it <= 20
-data Job { batch: Batch, step: Step }
-
 type Ending = finished | canceled | panicked
 
-locked port Steps = Ring<Int>
-
-with Steps = ring()
-
-fn ring() -> Ring<Int> {
-  var graph = Graph<Int>.new()
-  for step in 1..=2 { graph.stage("stage {step}", step) }
-  graph.plan().ring((), (), Options { batch_size: 1, batches: 2 })
-}
-
-fn do_job(batch: Int, step: Int, buggy: Job?) {
-  _ = tasks.sleep(1ms)
-  if buggy == Job { batch, step } { panic("a bug") }
-}
-
-fn serve(buggy: Job?) {
-  stagering.serve(
-    Steps,
-    feed: (edit _, edit writes) => {
-      if writes.first == batch_count { return 0 }
-      do_job(writes.first, 0, buggy)
-      1
-    },
-    work: (edit step, reads, edit _) => do_job(reads.first, step, buggy),
-    drain: (edit _, reads) => do_job(reads.first, 3, buggy),
-  )
+fn serve_with(bug: Bug?) {
+  serve(Steps, batch_count, job => {
+    spend(1)
+    if bug?.job() == job { panic("a bug") }
+  })
 }
 
 fn contain(thread: concurrent fn() fails Canceled) -> Ending {
@@ -51,9 +36,9 @@ fn contain(thread: concurrent fn() fails Canceled) -> Ending {
   :finished
 }
 
-test "a panic in any job cancels the other threads" (buggy: Job, threads: Threads) {
+test "a panic in any job cancels the other threads" (bug: Bug, threads: Threads) {
   sim.allow_panics(1)
-  endings = simulate(only: [], () => tasks.map_index(threads, _ => contain(() => serve(buggy))))
+  endings = simulate(only: [], () => tasks.map_index(threads, _ => contain(() => serve_with(bug))))
   expect endings.count(ending => ending == :canceled) == threads - 1 and endings.has(:panicked)
   expect Steps.collect() fails Unfinished {}
 }
@@ -66,9 +51,9 @@ test "a run that loses a thread at any moment either finishes or is canceled" (
   sim.allow_panics(1)
   sim.set_max_delay(0ms)
   endings = simulate(only: [], () => tasks.map_index(others + 1, thread => contain(() => {
-    if thread > 0 { return serve(none) }
+    if thread > 0 { return serve_with(bug: none) }
     _ = tasks.all(
-      () => serve(none),
+      () => serve_with(bug: none),
       () => {
         _ = tasks.sleep(1ms * after)
         panic("a bug")
@@ -87,12 +72,12 @@ test "a run that loses a thread at any moment either finishes or is canceled" (
 }
 
 test "a panic that's passed on isn't hidden by another thread's `Canceled`" (
-  buggy: Job,
+  bug: Bug,
   threads: Threads,
 ) {
   sim.allow_panics(1)
   expect simulate(only: [], () => cores.each(threads, _ => {
-    tasks.isolated(() => serve(buggy)) catch tasks.StopReport(report) {
+    tasks.isolated(() => serve_with(bug)) catch tasks.StopReport(report) {
       // The program may log it first.
       _ = tasks.sleep(10ms)
       fail report

@@ -3,10 +3,12 @@ import cores
 import sim
 import stagering { Graph, Lanes, Options, Report, Ring, Timing }
 import tasks
+import ./helpers/jobs { Lane, Steps, new_lanes, ring_of, run }
+import ./helpers/ticks { spend }
 
 const names: List<Text> = ["(feed)", "parse", "check", "(drain)"]
 
-locked port Steps = Ring<Int>
+locked port Parsing = Ring<Int>
 
 // Ten records go through in four batches. The slow step takes 5 ms for each, and the others 1 ms.
 fn report_on(slow: Int, threads: Size) -> Report {
@@ -15,11 +17,11 @@ fn report_on(slow: Int, threads: Size) -> Report {
   raw = graph.input("raw", 1)
   graph.stage("parse", 1, reads: [raw], writes: [raw])
   graph.stage("check", 2, reads: [raw])
-  with Steps = graph.plan().ring((), (), Options { batch_size: 3 }) {
+  with Parsing = graph.plan().ring((), (), Options { batch_size: 3 }) {
     cores.each(
       threads,
       _ => stagering.serve(
-        Steps,
+        Parsing,
         feed: (edit _, edit writes) => {
           if writes.first < 10 { spend_time(0, slow) }
           min(writes.size, 10 - writes.first)
@@ -29,7 +31,7 @@ fn report_on(slow: Int, threads: Size) -> Report {
       ),
     )
 
-    Steps.report()
+    Parsing.report()
   }
 }
 
@@ -71,24 +73,14 @@ test "the earliest of equally slow stages is named" {
 // A hundred batches go through "digest", which takes these times in rotation, and then through
 // "position", which takes 1 ms.
 fn report_on_lanes(lanes: Size, times: [Duration]) -> Report {
-  sim.set_max_delay(0ms)
-  var graph = Graph<Int>.new()
+  var graph = Graph<Lane>.new()
   digest = graph.output("digest", 8)
-  graph.stage_with_lanes("digest", List.filled(lanes, 1), writes: [digest])
-  graph.stage("position", 2, reads: [digest])
-  with Steps = graph.plan().ring((), (), Options { batch_size: 1 }) {
-    cores.each(
-      4,
-      _ => stagering.serve(
-        Steps,
-        feed: (edit _, edit writes) => if writes.first < 100 { 1 } else { 0 },
-        work: (edit step, reads, edit _) => {
-          time = if step == 1 { times[reads.first % times.size] } else { 1ms }
-          if time > 0s { _ = tasks.sleep(time) }
-        },
-        drain: (edit _, _) => {},
-      ),
-    )
+  graph.stage_with_lanes("digest", new_lanes(0, lanes), writes: [digest])
+  graph.stage_with_lanes("position", new_lanes(1), reads: [digest])
+  with Steps = ring_of(graph) {
+    run(4, 100, job => if job.step is :stage(position) {
+      spend(if position == 0 { times[job.batch % times.size].ms() } else { 1 })
+    })
 
     Steps.report()
   }

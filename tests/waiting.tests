@@ -3,130 +3,85 @@ import cores
 import sim
 import stagering { Graph, Options, Ring, Unfinished }
 import tasks
+import ./helpers/history { History, JobLog, first_batches, run_quickly }
+import ./helpers/jobs { Broken, Job, JobRing, Step, Steps, named_readers, ring_of }
 import ./waits { codec, two_chains }
 
-type Step = feed | journal | replicate | reply | drain
+with History = JobLog.new()
 
-// A batch is one record.
-data Job { step: Step, record: Int }
-data Broken { step: Step }
+const journal = Step.stage(0)
+const replicate = Step.stage(1)
+const reply = Step.stage(2)
 
-locked port Steps = Ring<Step>
-locked port Progress = History { start, finish, started, finished }
-
-type History { starts: List<Job> = [], ends: List<Job> = [] }
-
-fn History.start(edit self, job: Job) { @starts.push(job) }
-
-fn History.finish(edit self, job: Job) { @ends.push(job) }
-
-fn History.started(self, step: Step) -> List<Int> { records_of(@starts, step) }
-
-fn History.finished(self, step: Step) -> List<Int> { records_of(@ends, step) }
-
-fn records_of(jobs: [Job], step: Step) -> List<Int> {
-  jobs.filter(job => job.step == step).map(job => job.record)
-}
-
-with Progress = History {}
-
-fn first(count: Size) -> List<Int> { List.filled_by(count, record => record) }
-
-// Each stage only reads the message, and "reply" waits for the other two.
-fn ring(journal_lanes: Size = 1, reply_lanes: Size = 1) -> Ring<Step> {
-  var graph = Graph<Step>.new()
-  reads = [graph.input("message", 8)]
-  graph.stage_with_lanes("journal", List.filled(journal_lanes, Step.journal), reads)
-  graph.stage("replicate", :replicate, reads)
-  graph.stage_with_lanes("reply", List.filled(reply_lanes, Step.reply), reads)
+// Each stage only reads the input, and "reply" waits for the other two.
+fn ring(journal_lanes: Int = 1, reply_lanes: Int = 1) -> JobRing {
+  var graph = named_readers(["journal", "replicate", "reply"], [journal_lanes, 1, reply_lanes])
   for name in ["journal", "replicate"] { graph.add_wait("reply", waits_for: name) }
-  graph.plan().ring((), (), Options { batch_size: 1, batches: 8 })
-}
-
-fn run(input: Int, extra: concurrent fn(Job) fails Broken) {
-  sim.set_max_delay(0ms)
-  cores.each(
-    4,
-    _ => stagering.serve(
-      Steps,
-      feed: (edit _, edit writes) => {
-        if writes.first == input { return 0 }
-        do_job(Job { step: :feed, record: writes.first }, extra)
-        1
-      },
-      work: (edit step, reads, edit _) => do_job(Job { step, record: reads.first }, extra),
-      drain: (edit _, reads) => do_job(Job { step: :drain, record: reads.first }, extra),
-    ),
-  )
-}
-
-fn do_job(job: Job, extra: fn(Job) fails Broken) {
-  Progress.start(job)
-
-  // Without this no time would pass, and the ring would never learn that its batches are quick.
-  if job.step == :feed and job.record % 40 == 39 { _ = tasks.sleep(1ms) }
-  extra(job)
-  Progress.finish(job)
+  ring_of(graph)
 }
 
 // The journal stalls on record 1,000 of 2,000, and `look` is called just before it goes on.
 fn run_with_stall(look: concurrent fn()) {
-  run(2000, job => if job == Job { step: :journal, record: 1000 } {
+  run_quickly(4, 2000, job => if job == Job { batch: 1000, step: journal } {
     _ = tasks.sleep(200ms)
-    expect Progress.started(:feed) == first(1008) and Progress.finished(:feed) == first(1008)
-    expect Progress.finished(:replicate) == first(1008)
+    expect History.started(:feed) == first_batches(1008)
+    expect History.finished(:feed) == first_batches(1008)
+    expect History.finished(replicate) == first_batches(1008)
     look()
   })
 
-  expect Progress.finished(:drain) == first(2000)
+  expect History.finished(:drain) == first_batches(2000)
 }
 
 test "a stall holds up just the stage that waits for it" with Steps = ring() {
   run_with_stall(() => {
-    expect Progress.started(:reply) == first(1000) and Progress.finished(:reply) == first(1000)
+    expect History.started(reply) == first_batches(1000)
+    expect History.finished(reply) == first_batches(1000)
   })
 }
 
 test "a waiting stage's lanes go on with the batches that the other's lanes have finished" {
   lanes = each(3, 1)
-  replied = if lanes == 3 { first(1000) + [1001] } else { first(1000) }
+  replied = if lanes == 3 { first_batches(1000) + [1001] } else { first_batches(1000) }
   with Steps = ring(journal_lanes: 2, reply_lanes: lanes) {
     run_with_stall(() => {
-      expect Progress.finished(:journal).sorted() == first(1000) + [1001, 1003, 1005, 1007]
-      expect Progress.started(:reply).sorted() == replied
-      expect Progress.finished(:reply).sorted() == replied
+      expect History.finished(journal).sorted() == first_batches(1000) + [1001, 1003, 1005, 1007]
+      expect History.started(reply).sorted() == replied
+      expect History.finished(reply).sorted() == replied
     })
   }
 }
 
 test "a stage isn't given a batch on which one that it waits for fails" with Steps = ring() {
-  expect simulate(only: [], () => run(20, job => if job == Job { step: :journal, record: 5 } {
+  broken = Job { batch: 5, step: journal }
+  expect simulate(only: [], () => run_quickly(4, 20, job => if job == broken {
     _ = tasks.sleep(100ms)
-    fail Broken { step: job.step }
-  })) fails Broken { step: :journal }
+    fail Broken { job }
+  })) fails Broken(failure) and failure.job == broken
 
-  expect Progress.started(:reply) == first(5) and Progress.finished(:drain) == first(5)
+  expect History.started(reply) == first_batches(5) and History.finished(:drain) == first_batches(5)
   expect Steps.collect() fails Unfinished {}
 }
 
-// "reply" is declared first, has two lanes and waits for just the journal.
-fn ring_with_reply_first() -> Ring<Step> {
-  var graph = Graph<Step>.new()
-  graph.stage_with_lanes("reply", [:reply, :reply])
-  graph.stage("replicate", :replicate)
-  graph.stage("journal", :journal)
+// Here "reply" is declared first, has two lanes and waits for just the journal, which is last.
+const early_reply = Step.stage(0)
+const late_journal = Step.stage(2)
+
+fn ring_with_reply_first() -> JobRing {
+  var graph = named_readers(["reply", "replicate", "journal"], lanes: [2, 1, 1])
   graph.add_wait("reply", waits_for: "journal")
-  graph.plan().ring((), (), Options { batch_size: 1, batches: 8 })
+  ring_of(graph)
 }
 
 test "a stage that waits for a later one keeps its place in the results and the report" {
   with Steps = ring_with_reply_first() {
-    run(20, job => {
-      if job.step == :journal { _ = tasks.sleep(5ms) }
-      if job.step == :reply { expect Progress.finished(:journal).has(job.record) }
+    run_quickly(4, 20, job => {
+      if job.step == late_journal { _ = tasks.sleep(5ms) }
+      if job.step == early_reply { expect History.finished(late_journal).has(job.batch) }
     })
 
-    expect Steps.collect_lanes().stages == [[:reply, :reply], [:replicate], [:journal]]
+    expect Steps.collect_lanes().stages.map(lanes => lanes.map(lane => lane.position))
+      == [[0, 0], [1], [2]]
     report = Steps.report()
     expect report.timings[1..4].map(row => (row.name, row.busy, report.lanes_of(row).count))
       == [("reply", 0s, 2), ("replicate", 0s, 1), ("journal", 100ms, 1)]
@@ -134,14 +89,14 @@ test "a stage that waits for a later one keeps its place in the results and the 
 }
 
 test "its failure gives way to that of a stage which wasn't put off, whichever comes sooner" {
-  (other, slow) = (each(Step.reply, Step.journal), each(Step.reply, Step.replicate, Step.journal))
+  (other, slow) = (each(early_reply, late_journal), each(early_reply, replicate, late_journal))
   with Steps = ring_with_reply_first() {
-    expect run(20, job => if job.record == 5 {
+    expect run_quickly(4, 20, job => if job.batch == 5 {
       if job.step == slow { _ = tasks.sleep(100ms) }
-      if job.step == :replicate or job.step == other { fail Broken { step: job.step } }
-    }) fails Broken { step: :replicate }
+      if job.step == replicate or job.step == other { fail Broken { job } }
+    }) fails Broken(failure) and failure.job.step == replicate
 
-    expect Progress.finished(:drain) == first(5)
+    expect History.finished(:drain) == first_batches(5)
   }
 }
 

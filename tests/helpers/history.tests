@@ -1,4 +1,5 @@
 // Which jobs a run has started, and when each of them ended.
+import cores
 import sim
 import ./jobs { Job, Step, Steps, serve }
 import ./ticks { spend }
@@ -42,6 +43,12 @@ pub fn serve_quickly<E: Copy>(input: Int, work: concurrent fn(Job) fails E) {
     if job.step == :feed and job.batch % 40 == 39 { spend(1) }
     work(job)
   }))
+}
+
+// Does that on several threads, none of which is ever resumed late.
+pub fn run_quickly<E: Copy>(threads: Size, input: Int, work: concurrent fn(Job) fails E) {
+  sim.set_max_delay(0ms)
+  cores.each(threads, _ => serve_quickly(input, work))
 }
 
 pub fn end_time(job: Job) -> Int { History.end_of(job) else panic("the job hasn't ended") }
