@@ -54,7 +54,7 @@ spec fn Dispatcher.is_ready_for(
   thread: Int,
   job: Job,
 ) -> Bool {
-  job.step > 0
+  not job.is_feed()
     and schedule.may_start(job)
     and pages.is_carrier(thread, schedule.page_of(job))
     and @crew.was_last_on(thread, job.batch)
@@ -75,7 +75,7 @@ pub spec fn Dispatcher.is_moving(self, schedule: Schedule, pages: Pages) -> Bool
 // batch.
 spec fn Dispatcher.may_withhold(self, schedule: Schedule, pages: Pages, job: Job) -> Bool {
   if not schedule.may_start(job) { return true }
-  if job.step == 0 { return schedule.is_in_ring(schedule.drained()) }
+  if job.is_feed() { return schedule.is_in_ring(schedule.drained()) }
   any thread in 0..@crew.size() { @is_ready_for(schedule, pages, thread, job) }
 }
 
@@ -150,12 +150,12 @@ fn Dispatcher.job_for(self, schedule: Schedule, pages: Pages, thread: Size) -> J
   }
 
   // The feed may wait for long, so it's never put ahead of a job that this thread should do.
-  claim if result?.step == 0 {
+  claim if result is some(chosen) and chosen.is_feed() {
     not @has_job_for(schedule, pages, thread)
-      and every job: Job { job.step == 0 or @may_withhold(schedule, pages, job) }
+      and every job: Job { job.is_feed() or @may_withhold(schedule, pages, job) }
   }
 
-  var latest: Job? = none, from = Job { batch: 0, step: schedule.steps.size - 1 }
+  var latest: Job? = none, from = Job { batch: 0, step: schedule.drain() }
   while schedule.first_ready(from) is some(job) {
     invariant from.step < schedule.steps.size
       and if latest is some(found) { schedule.may_start(found) and found.outranks(from) }
@@ -178,7 +178,7 @@ fn Dispatcher.job_for(self, schedule: Schedule, pages: Pages, thread: Size) -> J
 // Whether a thread may start a ready job on a batch that isn't its own.
 fn Dispatcher.may_take(self, schedule: Schedule, pages: Pages, thread: Size, job: Job) -> Bool {
   if @is_eager() { return true }
-  if job.step > 0 { return @carrier(schedule, pages, job) is none }
+  if not job.is_feed() { return @carrier(schedule, pages, job) is none }
 
   has_batch = @crew.batch_of(thread) is some(batch) and batch >= schedule.drained()
   not has_batch and pages.in_use() < @pace.depth
@@ -195,7 +195,7 @@ fn Dispatcher.carrier(self, schedule: Schedule, pages: Pages, job: Job) -> Size?
     }
   }
 
-  if job.step == 0 { return none }
+  if job.is_feed() { return none }
   thread = pages.carrier(schedule.page_of(job))
   if @crew.batch_of(thread) == job.batch { thread } else { none }
 }
@@ -216,7 +216,7 @@ pub fn Dispatcher.call_for_ready_jobs(
   claim every bell in old bells { bells.has(bell) }
   claim if @is_eager() and @crew.has_idle() and bells.is_empty() { schedule.is_all_taken() }
 
-  var from = Job { batch: 0, step: schedule.steps.size - 1 }
+  var from = Job { batch: 0, step: schedule.drain() }
   while @crew.has_idle() and schedule.first_ready(from) is some(job) {
     invariant every thread in 0..@crew.size(), seen: Job {
       not (seen.outranks(from)
@@ -276,7 +276,10 @@ pub inline fn Dispatcher.end_job(
   proved require @crew.works_on(thread, job)
 
   // Batches pile up behind any stall but the feed's.
-  if @has_backlog or (time >= stall_time and job.step > 0) { @look_for_backlog(schedule, pages) }
+  if @has_backlog or (time >= stall_time and not job.is_feed()) {
+    @look_for_backlog(schedule, pages)
+  }
+
   @crew.end_work(thread)
   if @stalled == job { @stalled = none }
 }

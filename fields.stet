@@ -1,7 +1,5 @@
-// Fields, and which of them each step of a record's trip reads and writes.
-//
-// A *step* is the feed, one of the user's stages or the drain. They're numbered in that order,
-// and sequence.stet puts the stages in theirs.
+// Fields, and which of them the feed, each stage and the drain read and write.
+import ./numbering { drain_among, feed, row_count, stage_row }
 
 pub type Width = Size where it >= 1
 
@@ -48,15 +46,15 @@ pub fn add(edit fields: List<Declared>, name: Str, kind: Kind, width: Width) -> 
   Field { number, seat, key: first_key(width) + seat, width }
 }
 
-// What a step uses, by number. It may also read what it writes. `after` has the steps that it was
-// told to wait for.
+// The fields that a row or a step uses, by number. It may also read what it writes. `after` has the
+// rows or steps that it was told to wait for.
 pub data Access { reads: List<Size>, writes: List<Size>, after: List<Size> = [] }
 
 pub fn Access.uses(self, number: Int) -> Bool {
   @reads.any(read => read == number) or @writes.any(written => written == number)
 }
 
-// What a report calls the first step and the last.
+// What a report calls its first row and its last.
 pub const feed_name = "(feed)"
 pub const drain_name = "(drain)"
 
@@ -107,7 +105,7 @@ spec fn may_come_next(fields: [Declared], earlier: [Stage], stage: Stage) -> Boo
     }
 }
 
-// The steps have different names. The stages have lanes, list only declared fields, and read none
+// The rows have different names. The stages have lanes, list only declared fields, and read none
 // before it's written. Every field gets written.
 pub spec fn is_sound(fields: [Declared], stages: [Stage]) -> Bool {
   (every position, stage in stages { may_come_next(fields, stages[..position], stage) })
@@ -177,14 +175,14 @@ spec fn Access.is_of(self, stage: Stage) -> Bool {
 
 // Whether these are the feed, which writes just the inputs, then the stages, and then the drain,
 // which reads all but the temporaries.
-pub spec fn are_steps_of(all: [Access], fields: [Declared], stages: [Stage]) -> Bool {
-  all.size == stages.size + 2
-    and all[0].reads.is_empty()
-    and all[stages.size + 1].writes.is_empty()
-    and (every position, stage in stages { all[position + 1].is_of(stage) })
+pub spec fn are_rows_of(all: [Access], fields: [Declared], stages: [Stage]) -> Bool {
+  all.size == row_count(stages.size)
+    and all[feed].reads.is_empty()
+    and all[drain_among(all.size)].writes.is_empty()
+    and (every position, stage in stages { all[stage_row(position)].is_of(stage) })
     and every number: Size {
-      all[0].writes.has(number) == (number < fields.size and fields[number].kind == :input)
-        and all[stages.size + 1].reads.has(number)
+      all[feed].writes.has(number) == (number < fields.size and fields[number].kind == :input)
+        and all[drain_among(all.size)].reads.has(number)
           == (number < fields.size and fields[number].kind != :temporary)
     }
 }
@@ -200,29 +198,31 @@ pub spec fn is_written_before(all: [Access], step: Int, field: Size) -> Bool {
   any earlier, access in all { earlier < step and access.writes.has(field) }
 }
 
-pub proof fn sound_steps_write_first(all: [Access], fields: [Declared], stages: [Stage]) {
-  require is_sound(fields, stages), are_steps_of(all, fields, stages)
+pub proof fn sound_rows_write_first(all: [Access], fields: [Declared], stages: [Stage]) {
+  require is_sound(fields, stages), are_rows_of(all, fields, stages)
   claim writes_come_first(all)
 
   prove every position in 0..=stages.size, field in 0..fields.size {
-    if is_filled(fields, stages[..position], field) { is_written_before(all, position + 1, field) }
+    if is_filled(fields, stages[..position], field) {
+      is_written_before(all, stage_row(position), field)
+    }
   }
 }
 
-// Returns the fields that each step uses. No step has a field twice.
-pub fn steps(fields: [Declared], stages: [Stage]) -> List<Access> {
-  claim are_steps_of(result, fields, stages)
+// Returns the fields that each row uses. No row has a field twice.
+pub fn rows(fields: [Declared], stages: [Stage]) -> List<Access> {
+  claim are_rows_of(result, fields, stages)
   claim every access in result { has_no_repeats(access.writes) and access.after.is_empty() }
 
-  var feed = Access { reads: [], writes: [] }, drain = Access { reads: [], writes: [] }
+  var fed = List<Size>(), drained = List<Size>()
   for number, field in fields {
-    if field.kind == :input { feed.writes.push(number) }
-    if field.kind != :temporary { drain.reads.push(number) }
+    if field.kind == :input { fed.push(number) }
+    if field.kind != :temporary { drained.push(number) }
   }
 
-  var all: List<Access> = [feed]
+  var all: List<Access> = [Access { reads: [], writes: fed }]
   for stage in stages { all.push(stage.access()) }
-  all.push(drain)
+  all.push(Access { reads: drained, writes: [] })
   all
 }
 

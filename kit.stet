@@ -1,5 +1,6 @@
 // A step's *kit* has the state of each of its lanes, and the time that they've been busy.
 import ./dealt { Dealt }
+import ./numbering { row_count, stage_row }
 import ./pace { Usage }
 import ./report { Lanes }
 
@@ -25,14 +26,16 @@ fn Kit.new(take states: List<State<S, Source, Sink>>) -> Kit<S, Source, Sink> {
   Kit { lanes: Dealt.new(lanes) }
 }
 
-// Returns the feed's kit, each stage's and the drain's.
+// Returns a kit for each row.
 pub fn new_kits<S: Owned, Source: Owned, Sink: Owned>(
   take source: Source,
   take stages: List<List<S>>,
   take sink: Sink,
 ) -> List<Kit<S, Source, Sink>> {
-  claim result.size == old stages.size + 2
-  claim every position, states in old stages { result[position + 1].lane_count() == states.size }
+  claim result.size == row_count(old stages.size)
+  claim every position, states in old stages {
+    result[stage_row(position)].lane_count() == states.size
+  }
 
   var kits: List<Kit<S, Source, Sink>> = [Kit.new([:source(source)])]
   for at, stage in take stages {

@@ -1,5 +1,6 @@
 // Works out which steps have to finish a batch before another may start on it.
 import ./fields { Access }
+import ./numbering { drain_among, feed }
 
 // Whether two steps use the same thing, and either writes it.
 pub spec fn contend(a: Access, b: Access) -> Bool {
@@ -11,8 +12,8 @@ pub spec fn contend(a: Access, b: Access) -> Bool {
 // waits for the feed, and the drain waits for all.
 pub spec fn has_to_wait(steps: [Access], step: Int, earlier: Int) -> Bool {
   0 <= earlier < step < steps.size
-    and (earlier == 0
-      or step == steps.size - 1
+    and (earlier == feed
+      or step == drain_among(steps.size)
       or contend(steps[earlier], steps[step])
       or steps[step].after.has(earlier))
 }
@@ -49,8 +50,8 @@ pub fn must_wait(steps: [Access], step: Size, earlier: Size) -> Bool {
   require earlier < step < steps.size
   claim result == has_to_wait(steps, step, earlier)
 
-  earlier == 0
-    or step == steps.size - 1
+  earlier == feed
+    or step == drain_among(steps.size)
     or clash(steps[earlier], steps[step])
     or steps[step].after.has(earlier)
 }
@@ -71,15 +72,16 @@ pub fn waits_for(steps: [Access], step: Size) -> List<Size> {
   found
 }
 
-// Who waits for whom, directly or by way of other steps. Row n has a cell for each step before n.
+// Who waits for whom, directly or by way of other steps. A step's trail has a cell for each earlier
+// one.
 pub type Order { trails: List<List<Bool>> }
 
 pub spec fn Order.is_of(self, steps: [Access]) -> Bool {
-  @trails.size == steps.size and every step, row in @trails { is_row_of(row, steps, step) }
+  @trails.size == steps.size and every step, trail in @trails { is_trail_of(trail, steps, step) }
 }
 
-spec fn is_row_of(row: [Bool], steps: [Access], step: Int) -> Bool {
-  row.size == step and every earlier in 0..step { row[earlier] == leads(steps, earlier, step) }
+spec fn is_trail_of(trail: [Bool], steps: [Access], step: Int) -> Bool {
+  trail.size == step and every earlier in 0..step { trail[earlier] == leads(steps, earlier, step) }
 }
 
 pub fn Order.new(steps: [Access]) -> Order {
@@ -87,24 +89,25 @@ pub fn Order.new(steps: [Access]) -> Order {
 
   var trails = List<List<Bool>>()
   for step in 0..steps.size {
-    invariant trails.size == step and every done, row in trails { is_row_of(row, steps, done) }
+    invariant trails.size == step
+      and every done, trail in trails { is_trail_of(trail, steps, done) }
 
-    trails.push(next_row(steps, trails))
+    trails.push(next_trail(steps, trails))
   }
 
   Order { trails }
 }
 
-fn next_row(steps: [Access], trails: [List<Bool>]) -> List<Bool> {
-  proved require every step, row in trails { is_row_of(row, steps, step) }
-  claim is_row_of(result, steps, trails.size)
+fn next_trail(steps: [Access], trails: [List<Bool>]) -> List<Bool> {
+  proved require every step, trail in trails { is_trail_of(trail, steps, step) }
+  claim is_trail_of(result, steps, trails.size)
 
   step = trails.size
   awaited = waits_for(steps, step)
-  var row = List.filled(step, false)
+  var trail = List.filled(step, false)
   for at, earlier in awaited {
     invariant every other in 0..step {
-      row[other] == any done in awaited[..at] { done == other or leads(steps, other, done) }
+      trail[other] == any done in awaited[..at] { done == other or leads(steps, other, done) }
     }
 
     // A later step has brought this one in already, along with all that it trails.
@@ -114,15 +117,15 @@ fn next_row(steps: [Access], trails: [List<Bool>]) -> List<Bool> {
       chains_join(steps, other, earlier, done)
     }
 
-    if row[earlier] { continue }
+    if trail[earlier] { continue }
 
-    row[earlier] = true
+    trail[earlier] = true
     for next, is_trailed in trails[earlier] {
-      if is_trailed { row[next] = true }
+      if is_trailed { trail[next] = true }
     }
   }
 
-  row
+  trail
 }
 
 pub spec fn Order.has(self, a: Size, b: Size) -> Bool {

@@ -3,6 +3,7 @@
 // Passing a stage to another core can cost more than the stage's work on a batch. So a ring of
 // light batches keeps only as many of them going at once as it finds to be fastest. None of this
 // can change a result.
+import ./numbering { just_stages }
 
 // A Duration has only whole microseconds, and a step may take less than one on a batch.
 type Micros = F64
@@ -111,7 +112,7 @@ pub fn Pace.review(
 // This leaves out the feed and the drain, which are never side by side with another step. One
 // timing will do, since several stages seldom look slow by chance.
 fn Pace.stages_taking(self, least: Micros) -> Int {
-  @meters[1..@meters.size - 1].count(meter => meter.last >= least)
+  just_stages(@meters).count(meter => meter.last >= least)
 }
 
 fn Pace.choose_depth(edit self, batch_time: Micros, most: Size) {

@@ -33,13 +33,13 @@ pub fn Report.slowest(self) -> Timing {
   claim every timing in @timings { @lanes_of(timing).busiest <= longest }
   claim @timings.first_where(timing => @lanes_of(timing).busiest == longest) == result
 
-  @timings[@slowest_position()]
+  @timings[@slowest_row()]
 }
 
-fn Report.slowest_position(self) -> Size {
+fn Report.slowest_row(self) -> Size {
   var slowest: Size = 0
-  for position, timing in @timings {
-    if @lanes_of(timing).busiest > @lanes_of(@timings[slowest]).busiest { slowest = position }
+  for row, timing in @timings {
+    if @lanes_of(timing).busiest > @lanes_of(@timings[slowest]).busiest { slowest = row }
   }
 
   slowest
@@ -47,19 +47,19 @@ fn Report.slowest_position(self) -> Size {
 
 Report is Shown {
   fn text(self) -> Text {
-    slowest = @slowest_position()
+    slowest = @slowest_row()
     var rows = List<List<Text>>()
-    for position, timing in @timings {
-      var row: List<Text> = [timing.name, milliseconds(timing.busy)]
+    for row, timing in @timings {
+      var cells: List<Text> = [timing.name, milliseconds(timing.busy)]
       var notes = List<Text>()
-      if position == slowest { notes.push("slowest") }
+      if row == slowest { notes.push("slowest") }
       Lanes { count, busiest } = @lanes_of(timing)
       if count > 1 {
         notes.push("{count} lanes, the busiest {milliseconds(busiest)}")
       }
 
-      if not notes.is_empty() { row.push(notes.join("; ")) }
-      rows.push(row)
+      if not notes.is_empty() { cells.push(notes.join("; ")) }
+      rows.push(cells)
     }
 
     "{@records.with_noun("record", "records")} in {@batches.with_noun("batch", "batches")}, "

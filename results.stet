@@ -52,22 +52,22 @@ pub fn Ring.collect_lanes(edit self) -> Finished<List<S>, Source, Sink> fails Un
   if @has_failed or @is_canceled or not @schedule.is_over() { fail Unfinished {} }
 
   var source: Source? = none, sink: Sink? = none
-  var stages = List.filled_by(@kits.size - 2, _ => List<S>())
+  var stages = just_stages(@kits).map(_ => List<S>())
   for row, step in @route.sequence.step_of {
     edit kit = @kits[step]
     for lane in 0..kit.lane_count() {
       state = kit.collect(lane) else fail Unfinished {}
       match take state {
         :source(it) => source = it
-        :stage(it) => stages[row - 1].push(it)
+        :stage(it) => stages[stage_position(row)].push(it)
         :sink(it) => sink = it
       }
     }
   }
 
   Finished {
-    source: source else panic("the first step is the feed"),
+    source: source else panic("a ring has a feed"),
     stages,
-    sink: sink else panic("the last step is the drain"),
+    sink: sink else panic("a ring has a drain"),
   }
 }

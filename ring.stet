@@ -195,24 +195,22 @@ internal fn Ring.trade(edit self, edit hands: Hands<S, Source, Sink>) -> Turn? {
     return :leave
   }
 
-  var turn: Turn? = none
-  if @dispatcher.find_job(@schedule, @pages, hands.thread, last, hands.now) is some(job) {
-    @hand_out(job, edit hands)
-    turn = :work(job)
+  job = @dispatcher.find_job(@schedule, @pages, hands.thread, last, hands.now) else {
+    // The calls come first, since a thread would miss one from itself.
+    @dispatcher.call_for_ready_jobs(@schedule, @pages, edit hands.bells)
+    hands.idling = @dispatcher.set_idle(hands.thread, hands.now)
+    hands.is_solo = false
+    proof some_thread_can_move(self)
+    return none
   }
 
-  hands.is_solo = turn is not none and @dispatcher.is_solo(@pages) and hands.bells.is_empty()
+  @hand_out(job, edit hands)
+  hands.is_solo = @dispatcher.is_solo(@pages) and hands.bells.is_empty()
   if not hands.is_solo {
     @dispatcher.call_for_ready_jobs(@schedule, @pages, edit hands.bells)
   }
 
-  // This comes last, since a thread would miss a wake from itself.
-  if turn is none {
-    hands.idling = @dispatcher.set_idle(hands.thread, hands.now)
-    proof some_thread_can_move(self)
-  }
-
-  turn
+  :work(job)
 }
 
 // Takes back the job of a thread that's about to run its other tasks, which may take any time.
@@ -257,7 +255,7 @@ inline fn Ring.hand_out(edit self, job: Job, edit hands: Hands<S, Source, Sink>)
 
   @schedule.start(job)
   place = @schedule.page_of(job)
-  if job.step == 0 {
+  if job.is_feed() {
     @pages.open(place, job.batch, hands.thread, @dispatcher.crew.size())
   }
 
@@ -266,7 +264,7 @@ inline fn Ring.hand_out(edit self, job: Job, edit hands: Hands<S, Source, Sink>)
 
   batch_size = @pages.batch_size
   edit page = @pages.page(place)
-  if job.step == 0 { (page.first, page.size) = (@totals.records_fed, batch_size) }
+  if job.is_feed() { (page.first, page.size) = (@totals.records_fed, batch_size) }
   page.lend(@needs[job.step], edit hands.loan)
   @kits[job.step].lend(job.batch, edit hands.state)
 }
@@ -295,8 +293,8 @@ inline fn Ring.take_back(edit self, edit hands: Hands<S, Source, Sink>) {
   if done.outcome != :finished { return @schedule.stop_at(job) }
 
   @schedule.finish(job)
-  if job.step == 0 { @totals.add_fed_batch(size) }
-  if job.step == @kits.size - 1 {
+  if job.is_feed() { @totals.add_fed_batch(size) }
+  if job.step == @schedule.drain() {
     @totals.add_drained_batch(size)
     @pages.close(place)
     @dispatcher.review_pace(@schedule, @pages, @totals.elapsed, step => @kits[step].usage)

@@ -6,10 +6,13 @@ part proofs/schedule
 
 import ./cursors { Cursors }
 import ./fields { Access }
+import ./numbering { drain_among, feed }
 import ./order { contend, has_to_wait }
 
 // One step's work on one batch.
 pub data Job { batch: Size, step: Size }
+
+pub inline fn Job.is_feed(self) -> Bool { @step == feed }
 
 // The order in which a plain loop would do the jobs.
 pub fn Job.is_before(self, other: Job) -> Bool {
@@ -31,7 +34,7 @@ pub type Schedule {
   pub readonly stop: Job?,
   tracks: List<Track>,
 } where pages >= 1, tracks.size >= 2, tracks.size == steps.size
-  claim @lane_count(0) == 1 and @lane_count(@tracks.size - 1) == 1
+  claim @lane_count(feed) == 1 and @lane_count(@drain()) == 1
   // A step's track lists just the steps that it has to wait for.
   claim every step, track in @tracks {
     (every earlier in track.waits_for { has_to_wait(@steps, step, earlier) })
@@ -60,16 +63,19 @@ pub spec fn Schedule.are_in_one_lane(self, a: Job, b: Job) -> Bool {
     and a.batch % @lane_count(a.step) == b.batch % @lane_count(a.step)
 }
 
+// The drain's step.
+pub inline fn Schedule.drain(self) -> Size { drain_among(@tracks.size) }
+
 pub fn Schedule.page_of(self, job: Job) -> Size { job.batch % @pages }
 
-fn Schedule.fed(self) -> Size { @tracks[0].cursors.oldest }
+fn Schedule.fed(self) -> Size { @tracks[feed].cursors.oldest }
 
-pub fn Schedule.drained(self) -> Size { @tracks[@tracks.size - 1].cursors.oldest }
+pub fn Schedule.drained(self) -> Size { @tracks[@drain()].cursors.oldest }
 
 // Whether every page holds a batch that has been fed.
 pub fn Schedule.is_full(self) -> Bool { @fed() - @drained() == @pages }
 
-pub fn Schedule.next_feed(self) -> Job { Job { batch: @fed(), step: 0 } }
+pub fn Schedule.next_feed(self) -> Job { Job { batch: @fed(), step: feed } }
 
 // Whether the feed has started on a batch, and the drain hasn't finished it.
 pub spec fn Schedule.is_in_ring(self, batch: Int) -> Bool {
@@ -94,7 +100,7 @@ spec fn Schedule.has_started(self, job: Job) -> Bool { @is_running(job) or @has_
 // `lanes` has each step's number of lanes.
 pub fn Schedule.new(take steps: List<Access>, lanes: [Size], pages: Size) -> Schedule {
   require steps.size >= 2, pages >= 1
-  require lanes.size == steps.size, lanes[0] == 1, lanes[lanes.size - 1] == 1
+  require lanes.size == steps.size, lanes[feed] == 1, lanes[drain_among(lanes.size)] == 1
   claim result.steps == steps and result.pages == pages and result.stop is none
   claim every step, count in lanes { result.lane_count(step) == count }
   claim every job: Job { not result.is_running(job) and not result.has_finished(job) }
@@ -110,7 +116,7 @@ pub fn Schedule.new(take steps: List<Access>, lanes: [Size], pages: Size) -> Sch
 // The feed needs a free page, and any other step needs those that it waits for to have finished the
 // batch. They may still be on earlier ones.
 spec fn Schedule.is_clear(self, job: Job) -> Bool {
-  (job.step > 0 or job.batch < @drained() + @pages) and every earlier in 0..job.step {
+  (not job.is_feed() or job.batch < @drained() + @pages) and every earlier in 0..job.step {
     if has_to_wait(@steps, job.step, earlier) { @has_finished(Job { ..job, step: earlier }) }
   }
 }
@@ -131,7 +137,7 @@ pub inline fn Schedule.is_ready(self, job: Job) -> Bool {
 
   track = @tracks.get(job.step) else return false
   if not track.cursors.is_due(job.batch) or not @is_wanted(job) { return false }
-  if job.step == 0 { return job.batch - @drained() < @pages }
+  if job.is_feed() { return job.batch - @drained() < @pages }
 
   track.waits_for.all(earlier => @tracks[earlier].cursors.has_finished(job.batch))
 }
@@ -169,7 +175,7 @@ inline fn Schedule.oldest_ready(self, step: Size, from: Size) -> Job? {
 
 // This only looks at the lanes of the batches in the ring, however many others there are.
 fn Schedule.search_lanes(self, step: Size, from: Size) -> Job? {
-  require 0 < step < @tracks.size
+  require feed < step < @tracks.size
   claim @is_oldest_ready(result, step, from)
 
   cursors = @tracks[step].cursors
@@ -218,7 +224,7 @@ fn Schedule.is_wanted(self, job: Job) -> Bool {
 pub fn Schedule.start(edit self, job: Job) {
   proved require @may_start(job)
   claim @stop == old @stop and @fed() == (old self).fed() and @drained() == (old self).drained()
-  claim @is_in_ring(job.batch) and (job.step == 0) == (job.batch == @fed())
+  claim @is_in_ring(job.batch) and (job.is_feed()) == (job.batch == @fed())
   claim not (old self).is_running(job) and not @has_finished(job)
   claim every other: Job {
     @is_running(other) == ((old self).is_running(other) or other == job)
@@ -233,8 +239,8 @@ pub fn Schedule.start(edit self, job: Job) {
 pub fn Schedule.finish(edit self, job: Job) {
   proved require @is_running(job)
   claim @stop == old @stop
-  claim @fed() == (old self).fed() + if job.step == 0 { 1 } else { 0 }
-  claim @drained() == (old self).drained() + if job.step == @steps.size - 1 { 1 } else { 0 }
+  claim @fed() == (old self).fed() + if job.is_feed() { 1 } else { 0 }
+  claim @drained() == (old self).drained() + if job.step == @drain() { 1 } else { 0 }
   claim every other: Job {
     @is_running(other) == ((old self).is_running(other) and other != job)
   }
@@ -267,7 +273,7 @@ pub fn Schedule.is_over(self) -> Bool {
     if job.step < @steps.size and @is_wanted(job) { @has_finished(job) }
   }
 
-  prove not @has_finished(Job { batch: @drained(), step: @steps.size - 1 })
+  prove not @has_finished(Job { batch: @drained(), step: @drain() })
   stop = @stop else return false
   if @drained() < stop.batch { return false }
 

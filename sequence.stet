@@ -1,7 +1,6 @@
 // Puts the steps in the order of a plain loop, in which each comes after all that it waits for.
 //
-// A step's *row* is its number in the order of declaration, as in a report. That's its number in
-// the loop too, unless some stage was told to wait for a later one.
+// A step's number is that of its row, unless some stage was told to wait for a later one.
 
 part proofs/sequence
 

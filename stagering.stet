@@ -10,6 +10,7 @@ part ring, worker, results, proofs/plan, proofs/ring
 import ./batch
 import ./fields
 import ./layout { Layout, ends_before }
+import ./numbering { drain_among, just_stages, row_count, stage_position, stage_row }
 import ./order { Order, has_to_wait, leads }
 import ./report
 import ./sequence { Circle, Sequence, awaits, keeps_the_waits, keeps_writes_first }
@@ -85,7 +86,7 @@ pub fn Graph.add_wait(edit self, stage: Str, waits_for: Str) {
   @waits.push(Wait { stage, waits_for })
 }
 
-// A graph that has been checked. `rows` has its steps in the order that they were declared.
+// A graph that has been checked. `rows` and `steps` both give the fields that are used.
 pub type Plan<S: Owned> {
   graph: Graph<S>,
   rows: ProofOnly<List<fields.Access>>,
@@ -95,9 +96,9 @@ pub type Plan<S: Owned> {
   layout: Layout,
 }
   claim fields.is_sound(@graph.declared, @graph.stages)
-  claim fields.are_steps_of(@rows, @graph.declared, @graph.stages)
+  claim fields.are_rows_of(@rows, @graph.declared, @graph.stages)
   claim @sequence.arranges(@rows, @steps)
-  claim @sequence.step_of[0] == 0 and @sequence.step_of[@steps.size - 1] == @steps.size - 1
+  claim every end in [numbering.feed, drain_among(@steps.size)] { @sequence.step_of[end] == end }
   // A stage waits for just those that a field or the program has told it to.
   claim every a in 0..@graph.stages.size, b in 0..@graph.stages.size {
     has_to_wait(@steps, @step_at(a), @step_at(b)) == must_follow(@graph.stages, @graph.waits, a, b)
@@ -119,7 +120,7 @@ pub fn Graph.plan(take self) -> Plan<S> fails Problem {
   }
 
   fields.check(@declared, @stages)
-  plain_rows = fields.steps(@declared, @stages)
+  plain_rows = fields.rows(@declared, @stages)
   var rows = copy plain_rows
   waits.add_all(edit rows, @stages, @waits)
   proof rows_wait_as_stages_do(rows, @declared, @stages, @waits)
@@ -128,14 +129,14 @@ pub fn Graph.plan(take self) -> Plan<S> fails Problem {
       stages_rank_the_rows(rows, @stages, @waits, ranks)
     }
 
-    fail :circular_wait(@stages[row - 1].name, @stages[waits_for - 1].name)
+    fail :circular_wait(@stages[stage_position(row)].name, @stages[stage_position(waits_for)].name)
   }
 
   steps = sequence.steps(rows)
-  proof fields.sound_steps_write_first(rows, @declared, @stages)
+  proof fields.sound_rows_write_first(rows, @declared, @stages)
   proof keeps_writes_first(sequence, rows, steps)
   proof keeps_the_waits(sequence, rows, steps)
-  prove waits.are_ranked(@stages, @waits, sequence.step_of[1..rows.size - 1])
+  prove waits.are_ranked(@stages, @waits, just_stages(sequence.step_of))
   order = Order.new(steps)
   var layout = Layout.new(@declared, steps, order)
 
@@ -169,7 +170,7 @@ pub fn Plan.are_side_by_side(self, a: Size, b: Size) -> Bool {
   a != b and not @order.is_before(min(@step_at(a), @step_at(b)), max(@step_at(a), @step_at(b)))
 }
 
-fn Plan.step_at(self, position: Size) -> Size { @sequence.step_of[position + 1] }
+fn Plan.step_at(self, position: Size) -> Size { @sequence.step_of[stage_row(position)] }
 
 // Whether two fields are kept in the same bytes.
 pub fn Plan.share_bytes(self, a: Field, b: Field) -> Bool {

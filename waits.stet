@@ -1,5 +1,6 @@
 // The waits that a program gives by its stages' names, besides those that come from fields.
 import ./fields { Access, Problem, Stage, lists }
+import ./numbering { row_count, stage_position, stage_row }
 
 pub data Wait { stage: Text, waits_for: Text }
 
@@ -47,7 +48,7 @@ pub spec fn has_no_circle(stages: [Stage], waits: [Wait]) -> Bool {
 // Whether the rows have just these waits.
 pub spec fn are_in(rows: [Access], stages: [Stage], waits: [Wait]) -> Bool {
   every row in 0..rows.size, other: Size {
-    rows[row].after.has(other) == is_told(stages, waits, row - 1, other - 1)
+    rows[row].after.has(other) == is_told(stages, waits, stage_position(row), stage_position(other))
   }
 }
 
@@ -59,26 +60,28 @@ spec fn have_same_fields(rows: [Access], former: [Access]) -> Bool {
 
 // Puts each wait in its stage's row. Fails with the first name that isn't a stage's.
 pub fn add_all(edit rows: [Access], stages: [Stage], waits: [Wait]) fails Problem {
-  proved require rows.size == stages.size + 2, every row in rows { row.after.is_empty() }
+  proved require rows.size == row_count(stages.size), every row in rows { row.after.is_empty() }
   proved require every a in 0..stages.size, b in 0..a { stages[a].name != stages[b].name }
   claim succeeds == are_known(stages, waits)
   claim have_same_fields(rows, old rows) and if succeeds { are_in(rows, stages, waits) }
 
-  var row_of = Map<Text, Size>()
+  var position_of = Map<Text, Size>()
   for position, stage in stages {
-    invariant every earlier in 0..position { row_of.get(stages[earlier].name) == earlier + 1 }
+    invariant every earlier in 0..position { position_of.get(stages[earlier].name) == earlier }
     invariant every name: Text {
-      if row_of.get(name) is some(row) { 1 <= row <= position and stages[row - 1].name == name }
+      if position_of.get(name) is some(earlier) {
+        earlier < position and stages[earlier].name == name
+      }
     }
 
-    row_of[stage.name] = position + 1
+    position_of[stage.name] = position
   }
 
   for at, wait in waits {
     invariant are_known(stages, waits[..at]) and are_in(rows, stages, waits[..at])
 
-    row = row_of.get(wait.stage) else fail :unknown_stage(wait.stage)
-    awaited = row_of.get(wait.waits_for) else fail :unknown_stage(wait.waits_for)
-    rows[row].after.push_unique(awaited)
+    waiting = position_of.get(wait.stage) else fail :unknown_stage(wait.stage)
+    awaited = position_of.get(wait.waits_for) else fail :unknown_stage(wait.waits_for)
+    rows[stage_row(waiting)].after.push_unique(stage_row(awaited))
   }
 }

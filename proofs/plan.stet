@@ -4,8 +4,8 @@
 part of stagering
 
 spec fn wait_alike(rows: [Access], stages: [fields.Stage], given: [Wait]) -> Bool {
-  rows.size == stages.size + 2 and every a in 0..stages.size, b in 0..stages.size {
-    awaits(rows, a + 1, b + 1) == must_follow(stages, given, a, b)
+  rows.size == row_count(stages.size) and every a in 0..stages.size, b in 0..stages.size {
+    awaits(rows, stage_row(a), stage_row(b)) == must_follow(stages, given, a, b)
   }
 }
 
@@ -15,7 +15,7 @@ proof fn rows_wait_as_stages_do(
   stages: [fields.Stage],
   given: [Wait],
 ) {
-  require fields.are_steps_of(rows, declared, stages), waits.are_in(rows, stages, given)
+  require fields.are_rows_of(rows, declared, stages), waits.are_in(rows, stages, given)
   claim wait_alike(rows, stages, given)
 }
 

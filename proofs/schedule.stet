@@ -44,7 +44,7 @@ pub proof fn lanes_take_turns(schedule: Schedule, earlier: Job, later: Job) {
 // A lane is held up by no other lane of its step, nor by earlier batches of the steps that it waits
 // for.
 pub proof fn lanes_go_ahead(schedule: Schedule, job: Job) {
-  require 0 < job.step < schedule.steps.size, schedule.is_wanted(job)
+  require feed < job.step < schedule.steps.size, schedule.is_wanted(job)
   require not schedule.is_running(job), not schedule.has_finished(job)
   require job.batch < schedule.lane_count(job.step)
     or schedule.has_finished(Job { ..job, batch: job.batch - schedule.lane_count(job.step) })
@@ -60,7 +60,7 @@ pub proof fn no_job_is_dropped(schedule: Schedule, job: Job) {
   require schedule.is_over(), job.step < schedule.steps.size
   claim schedule.stop is some(stop) and if job.is_before(stop) { schedule.has_finished(job) }
 
-  prove not schedule.has_finished(Job { batch: schedule.drained(), step: schedule.steps.size - 1 })
+  prove not schedule.has_finished(Job { batch: schedule.drained(), step: schedule.drain() })
 }
 
 // Whether a job on the oldest batch can start.
