@@ -73,7 +73,10 @@ pub inline fn Reads.number(self, field: Field, record: Int) -> u64 {
   @views.number(field, record)
 }
 
-// It's empty unless the stage writes the field.
+// A field's column, which is empty unless the stage writes the field.
+//
+// The methods that run for each record don't call this. They choose near or far themselves, so that
+// each branch is compiled for its own kind of column. Each says what calling this would cost.
 inline fn Writes.home(self, field: Size) -> edit Column {
   if field < near_count { @near[field] } else { @far[field - near_count] }
 }
@@ -86,6 +89,7 @@ pub fn Writes.column(self, field: Field) -> edit [u8] {
 
 // A field of one record, to be changed in place.
 pub inline fn Writes.bytes(self, field: Field, record: Int) -> edit [u8] {
+  // `home` would add 2% to the instructions of bench/market.
   if field.number < near_count {
     @near[field.number].check(field)
     return @near[field.number].at(record)
@@ -101,6 +105,7 @@ pub inline fn Writes.number(self, field: Field, record: Int) -> u64 {
   claim @records(field.number).holds(record, result)
 
   load_near(@near, field, record, () => {
+    // `home` would take half as long again for a far field, in bench/fields.
     if field.number < near_count {
       @near[field.number].check(field)
       return @near[field.number].number(record)
@@ -118,6 +123,9 @@ pub inline fn Writes.set_number(edit self, field: Field, record: Int, number: u6
   claim @is_same_but_for(field.number, record, old self)
 
   if store_near(edit @near, field, record, number) { return }
+
+  // `home` would take a fifth longer for a far field, and two fifths for an odd width, in
+  // bench/fields.
   if field.number < near_count {
     @near[field.number].check(field)
     return @near[field.number].store_odd(record, number)

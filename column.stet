@@ -119,10 +119,17 @@ pub inline fn Column.at(self, record: Int) -> edit [u8] {
 pub inline fn Column.number(self, record: Int) -> u64 {
   claim @records().holds(record, result)
 
-  if 0 <= record < @shape.eights { return @bytes.load_le64(8 * record) }
-  if 0 <= record < @shape.fours { return @bytes.load_le32(4 * record) }
-  if 0 <= record < @shape.twos { return @bytes.load_le16(2 * record) }
-  load_odd(@at(record))
+  load_whole(@bytes, @shape, record, () => load_odd(@at(record)))
+}
+
+// Calls `otherwise` unless the record is here, and has 8, 4 or 2 bytes.
+inline fn load_whole(bytes: [u8], shape: Shape, record: Int, otherwise: fn() -> u64) -> u64 {
+  proved require shape.fits(bytes.size)
+
+  if 0 <= record < shape.eights { return bytes.load_le64(8 * record) }
+  if 0 <= record < shape.fours { return bytes.load_le32(4 * record) }
+  if 0 <= record < shape.twos { return bytes.load_le16(2 * record) }
+  otherwise()
 }
 
 pub inline fn Column.set_number(edit self, record: Int, number: u64) {
@@ -273,6 +280,8 @@ pub inline fn Views.at(self, field: Field, record: Int) -> [u8] {
   record_in(@far, field.number - near_count, field, record)
 }
 
+// This starts as `load_near` does. A View isn't a Column, so they could only share that through a
+// trait, which adds an instruction a record to bench/market.
 pub inline fn Views.number(self, field: Field, record: Int) -> u64 {
   if field.key < fours_key {
     seat = field.key
@@ -304,11 +313,12 @@ inline fn record_in(views: [View], at: Size, field: Field, record: Int) -> [u8] 
 }
 
 inline fn number_in(views: [View], at: Size, field: Field, record: Int) -> u64 {
-  bytes = bytes_in(views, at, field)
-  if 0 <= record < views[at].shape.eights { return bytes.load_le64(8 * record) }
-  if 0 <= record < views[at].shape.fours { return bytes.load_le32(4 * record) }
-  if 0 <= record < views[at].shape.twos { return bytes.load_le16(2 * record) }
-  load_odd(record_in(views, at, field, record))
+  load_whole(
+    bytes_in(views, at, field),
+    views[at].shape,
+    record,
+    () => load_odd(record_in(views, at, field, record)),
+  )
 }
 
 inline fn refuse(views: [View], at: Size, field: Field) -> never {
