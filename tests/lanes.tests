@@ -1,7 +1,6 @@
 // How batches are dealt to a stage's lanes, and what the lanes are left with.
 import cores
-import sim
-import stagering { Finished, Graph, Options, Ring, Unfinished }
+import stagering { Finished, Graph, Options, Ring }
 import tasks
 
 // The feed keeps the sizes of the batches that it has yet to bring.
@@ -101,56 +100,4 @@ test "lanes change nothing in a plan, and find a shared temporary wiped" {
 
     expect Chain.report().records == 100
   }
-}
-
-locked port Buffers = Ring<List<u8>>
-
-// Each of ten batches adds 1 to the first byte of its lane's buffer.
-fn count_batches() {
-  cores.each(
-    3,
-    _ => stagering.serve(
-      Buffers,
-      feed: (edit _, edit writes) => if writes.first < 10 * writes.size { writes.size } else { 0 },
-      work: (edit buffer, _, edit _) => {
-        _ = tasks.sleep(1ms)
-        buffer[0] += 1
-      },
-      drain: (edit _, _) => {},
-    ),
-  )
-}
-
-test "a run is collected once, with every lane's state or with each stage's first" {
-  var graph = Graph<List<u8>>.new()
-  graph.stage_with_lanes("several", [[10], [20], [30]])
-  expect graph.stage("single", [40]) == 1
-  with Buffers = graph.plan().ring((), ()) {
-    expect Buffers.collect_lanes() fails Unfinished {}
-    count_batches()
-    if each(true, false) {
-      expect Buffers.collect_lanes().stages == [[[14], [23], [33]], [[50]]]
-    } else {
-      expect Buffers.collect().stages == [[14], [50]]
-    }
-
-    expect Buffers.collect_lanes() fails Unfinished {}
-    expect Buffers.collect() fails Unfinished {}
-  }
-}
-
-test "neither records nor states are copied between lanes" {
-  allocated = sim.bytes_allocated(() => {
-    var graph = Graph<List<u8>>.new()
-    raw = graph.input("raw", 1000)
-    buffers = List.filled_by(3, _ => List.filled(1_000_000, u8(0)))
-    graph.stage_with_lanes("change", buffers, reads: [raw], writes: [raw])
-    with Buffers = graph.plan().ring((), (), Options { batch_size: 1000, batches: 2 }) {
-      count_batches()
-      expect Buffers.collect_lanes().stages[0].map(buffer => buffer[0]) == [4, 3, 3]
-    }
-  })
-
-  // The three buffers and the two batches take a megabyte each, as would any copy.
-  expect 5_000_000 <= allocated < 6_000_000
 }

@@ -5,7 +5,7 @@ import stagering { Graph, Options, Ring, Unfinished }
 import tasks
 import ./helpers/history { History, JobLog, first_batches, run_quickly }
 import ./helpers/jobs { Broken, Job, JobRing, Step, Steps, named_readers, ring_of }
-import ./waits { codec, two_chains }
+import ./waits_in_plans { codec, two_chains }
 
 with History = JobLog.new()
 

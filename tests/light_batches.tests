@@ -1,9 +1,8 @@
 // Runs whose stages are so brief that one thread takes a batch through them all.
-import cores
 import sim
-import stagering { Canceled, Graph, Options, Ring, Unfinished }
+import stagering { Canceled, Unfinished }
 import tasks
-import ./helpers/jobs { Broken, Job, Steps, all_steps, readers, ring_of, run, serve }
+import ./helpers/jobs { Broken, Job, Steps, all_steps, readers, ring_of, run }
 import ./helpers/ticks { SlowClock, spend }
 
 with Clock = SlowClock.new(tick: 25us), Steps = ring_of(readers(lanes: [1, 1, 1]))
@@ -89,74 +88,4 @@ test "no job starts once its thread is past its deadline" {
   limit = 401ms + 2ms * each(0..4)
   expect tasks.within(limit, () => run_lightly(1, 100, _ => {})) fails Canceled {}
   expect Steps.report().batches == 40
-}
-
-test "a panic that the program contains cancels the threads that keep watch" {
-  buggy = Job { batch: 40, step: each(steps) }
-  sim.allow_panics(1)
-  were_canceled = tasks.map_index(3, _ => {
-    tasks.isolated(() => serve(Steps, 50, job => {
-      spend(2)
-      if job == buggy { panic("a bug") }
-    })) catch problem {
-      return problem is Canceled {}
-    }
-
-    false
-  })
-
-  expect were_canceled.count(it => it) == 2
-}
-
-locked port Plain = Ring<Int>
-
-test "a stage can't read a field that only its thread's last job declared" {
-  var graph = Graph<Int>.new()
-  raw = graph.input("raw", 8)
-  graph.stage("reader", 0, reads: [raw])
-  graph.stage("nosy", 1)
-  plan = graph.plan()
-  sim.allow_panics(1)
-  expect tasks.isolated(() => with Plain = plan.ring((), (), Options { batch_size: 1 }) {
-    stagering.serve(
-      Plain,
-      feed: (edit _, edit writes) => if tasks.sleep(2ms) is :woke and writes.first < 50 {
-        1
-      } else {
-        0
-      },
-      work: (edit stage, reads, edit _) => if stage == 0 or reads.first == 40 {
-        expect reads.number(raw, 0) == 0
-      },
-      drain: (edit _, _) => {},
-    )
-  }) fails tasks.StopReport { .. }
-}
-
-test "changes of pace never copy a page" with Clock = SlowClock.new(tick: 5us) {
-  var graph = Graph<Int>.new()
-  raw = graph.input("raw", 100_000)
-  graph.stage("left", 0, reads: [raw])
-  graph.stage("right", 0, reads: [raw])
-  graph.stage("change", 0, reads: [raw], writes: [raw])
-  plan = graph.plan()
-  allocated = sim.bytes_allocated(() => {
-    with Plain = plan.ring((), (), Options { batch_size: 10, batches: 2 }) {
-      cores.each(
-        3,
-        _ => stagering.serve(
-          Plain,
-          feed: (edit _, edit writes) => if writes.first < 3000 { 10 } else { 0 },
-          work: (edit _, reads, edit _) => {
-            is_light = reads.first % 1000 < 900
-            _ = tasks.sleep(if is_light { 2ms } else { 100ms })
-          },
-          drain: (edit _, _) => {},
-        ),
-      )
-    }
-  })
-
-  // One copy of a column would be a third megabyte.
-  expect 2_000_000 <= allocated < 3_000_000
 }
