@@ -3,7 +3,8 @@ import cores
 import stagering { Canceled, Unfinished }
 import tasks
 import ./helpers/full_batches { Timed, serve_batches, timed }
-import ./helpers/jobs { readers }
+import ./helpers/history { History, JobLog, run_quickly }
+import ./helpers/jobs { Broken, Job, Steps, named_readers, readers, ring_of }
 
 with Timed = timed(readers(lanes: [1, 1]))
 
@@ -57,4 +58,15 @@ test "whenever a deadline passes, the threads and `collect` agree on whether the
   } else {
     expect Timed.collect() fails Unfinished {}
   }
+}
+
+test "a deadline hides a failure that's waiting for an earlier batch"
+    with Steps = ring_of(named_readers(["journal", "check"], lanes: [1, 1])),
+      History = JobLog.new() {
+  expect tasks.limit_waits(200ms, () => run_quickly(4, 20, job => {
+    if job == Job { batch: 4, step: :stage(0) } { _ = tasks.sleep(1s) }
+    if job == Job { batch: 5, step: :stage(1) } { fail Broken { job } }
+  })) fails Canceled {}
+
+  expect History.started(:stage(1)).last() == 5
 }

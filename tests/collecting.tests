@@ -68,3 +68,16 @@ test "states needn't be copyable, and the results can be taken apart and compare
     expect report == Report { records: 3, batches: 3, elapsed: 0s, timings }
   }
 }
+
+test "with no input, only the feed is called, and the lanes keep their starting states" {
+  var graph = Graph<Lane>.new()
+  lanes = new_lanes(0, 2).map(lane => Lane { ..lane, memory: lane.memory + 6 })
+  graph.stage_with_lanes("only", lanes, reads: [graph.input("n", 8)])
+  with Steps = ring_of(graph) {
+    expect simulate(only: [], () => run(4, 0, _ => {})) succeeds
+    Finished { source: feed_calls, stages, sink: drain_calls } = Steps.collect_lanes()
+    expect feed_calls == 1 and drain_calls == 0
+    expect stages == [lanes] and stages[0].map(lane => lane.memory) == [7, 8]
+    expect Steps.report().records == 0 and Steps.report().batches == 0
+  }
+}

@@ -2,8 +2,11 @@
 import cores
 import stagering { Unfinished }
 import tasks
-import ./helpers/history { History, JobLog, first_batches, logged }
-import ./helpers/jobs { Broken, Job, Steps, all_steps, readers, ring_of, serve, serve_and_catch }
+import ./helpers/history { History, JobLog, first_batches, logged, run_quickly }
+import ./helpers/jobs {
+  Broken, Job, Steps, all_steps, named_readers, readers, ring_of, run_and_catch, serve,
+  serve_and_catch,
+}
 import ./helpers/ticks { spend }
 
 with History = JobLog.new()
@@ -58,4 +61,36 @@ test "a lane's failure gives way to a slower one on an earlier batch"
   expect failures.filter_map(job => job?.batch) == [5]
   expect History.finished(:drain) == [0, 1, 2, 3, 4]
   expect Steps.collect_lanes() fails Unfinished {}
+}
+
+test "lanes work past a failure, on batches that are never drained" {
+  var graph = named_readers(["journal", "reply"], lanes: [2, 2])
+  graph.add_wait("reply", waits_for: "journal")
+  broken = Job { batch: 5, step: :stage(0) }
+  with Steps = ring_of(graph) {
+    expect run_quickly(4, 20, job => if job == broken {
+      spend(100)
+      expect History.finished(:stage(1)).sorted() == [0, 1, 2, 3, 4, 6, 8, 10, 12]
+      fail Broken { job }
+    }) fails Broken { .. }
+
+    expect History.finished(:drain) == [0, 1, 2, 3, 4]
+  }
+}
+
+test "a failure doesn't interrupt a waiting feed, if each thread catches its own"
+    with Steps = ring_of(readers(lanes: [1])) {
+  broken = Job { batch: 5, step: :stage(0) }
+  exits = run_and_catch(4, 20, job => {
+    if job == Job { batch: 6, step: :feed } { spend(3000) }
+    if job != broken { return }
+
+    spend(20)
+    fail Broken { job }
+  })
+
+  expect exits.filter_map(exit => exit.failure) == [broken]
+  expect exits.map(exit => exit.time) == [20, 20, 20, 3000]
+  expect Steps.report().records == 5
+  expect Steps.collect() fails Unfinished {}
 }

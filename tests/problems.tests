@@ -62,6 +62,19 @@ test "a field that this graph doesn't have is refused" {
   expect graph.plan() fails :foreign_field("parse")
 }
 
+test "of one stage's problems, a repeated name comes first, then no lanes, and then its fields" {
+  (name, lanes, expected) = each(
+    ("parse", 0, "two stages are named parse"),
+    ("check", 0, "stage check has no lanes"),
+    ("check", 1, "stage check reads t before anything writes it"),
+  )
+
+  var graph = Graph<Int>.new()
+  graph.stage("parse", 0, reads: [graph.input("n", 8)])
+  graph.stage_with_lanes(name, List.filled(lanes, 0), reads: [graph.temporary("t", 8)])
+  expect graph.plan() fails problem and "{problem}" == expected
+}
+
 test "a problem names the stage and the field" {
   problems: List<stagering.Problem> = [
     :duplicate_stage("add"),

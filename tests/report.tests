@@ -3,7 +3,7 @@ import cores
 import sim
 import stagering { Graph, Lanes, Options, Report, Ring, Timing }
 import tasks
-import ./helpers/jobs { Lane, Steps, new_lanes, ring_of, run }
+import ./helpers/jobs { Job, Lane, Steps, named_readers, new_lanes, ring_of, run }
 import ./helpers/ticks { spend }
 
 const names: List<Text> = ["(feed)", "parse", "check", "(drain)"]
@@ -115,4 +115,24 @@ test "a row shows its stage's lanes if there are several" {
 
   expect "{report_on_lanes(2, [3ms])}".lines()[2]
     == "digest    300.0 ms  slowest; 2 lanes, the busiest 150.0 ms"
+}
+
+test "a report that's taken during a stall leaves the stall out" {
+  var graph = named_readers(["journal", "reply"], lanes: [1, 1])
+  graph.add_wait("reply", waits_for: "journal")
+  with Steps = ring_of(graph) {
+    run(4, 200, job => {
+      if job.step == :stage(1) { spend(1) }
+      if job != Job { batch: 100, step: :stage(0) } { return }
+
+      spend(200)
+      during = Steps.report()
+      expect during.records == 100 and during.timings[1] == Timing { name: "journal", busy: 0s }
+      expect during.slowest() == Timing { name: "reply", busy: 100ms }
+      spend(300)
+    })
+
+    expect Steps.report().slowest() == Timing { name: "journal", busy: 500ms }
+    expect Steps.report().timings[2] == Timing { name: "reply", busy: 200ms }
+  }
 }

@@ -1,7 +1,7 @@
 // The ring against a plain loop, which gives each field its own bytes and does one record at a
 // time.
 import cores
-import stagering { Options, Ring, Reads, Writes }
+import stagering { Graph, Options, Ring, Reads, Writes }
 import tasks
 import ./helpers/jobs { Lane, new_lanes }
 import ./helpers/sketches { Example, FullSketch }
@@ -168,4 +168,31 @@ test "so are they when the batches are light" (
   options = Options { batch_size, batches }
   expect simulate(only: [], () => by_ring(example, 160, options, threads))
     == by_plain_loop(example, 160, batch_size)
+}
+
+locked port Numbers = Ring<(), (), List<u64>>
+
+test "a graph with no stages drains just what it's fed" {
+  var graph = Graph<()>.new()
+  n = graph.input("n", 8)
+  with Numbers = graph.plan().ring((), List<u64>(), Options { batch_size: 2 }) {
+    cores.each(
+      4,
+      _ => stagering.serve(
+        Numbers,
+        feed: (edit _, edit writes) => {
+          size = min(writes.size, 5 - writes.first)
+          for i in 0..size { writes.set_number(n, i, u64(10 + writes.first + i)) }
+          size
+        },
+        work: (edit _, _, edit _) => {},
+        drain: (edit seen, reads) => for i in 0..reads.size { seen.push(reads.number(n, i)) },
+      ),
+    )
+
+    expect Numbers.collect().sink == [10, 11, 12, 13, 14]
+    report = Numbers.report()
+    expect report.records == 5 and report.batches == 3
+    expect report.timings.map(timing => timing.name) == ["(feed)", "(drain)"]
+  }
 }

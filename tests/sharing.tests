@@ -37,6 +37,16 @@ test "each temporary takes the free bytes that fit it best" {
   expect plan.slot_size() == 135
 }
 
+test "two narrow temporaries don't split a wide one's bytes" {
+  var graph = Graph<Int>.new()
+  (n, x) = (graph.input("n", 8), graph.output("x", 8))
+  (w, p, q) = (graph.temporary("w", 16), graph.temporary("p", 8), graph.temporary("q", 4))
+  graph.stage("first", 0, reads: [n], writes: [w, x])
+  graph.stage("second", 0, reads: [x], writes: [p, q])
+  plan = graph.plan()
+  expect plan.share_bytes(p, w) and not plan.share_bytes(q, w) and plan.slot_size() == 36
+}
+
 test "stages that run side by side don't share their scratch space" {
   var graph = Graph<Int>.new()
   graph.stage("left", 0, writes: [graph.temporary("left", 8)])
