@@ -5,18 +5,13 @@
 
 part proofs/layout
 
-import ./fields { Access, Declared, writes_come_first }
+import ./fields { Access, Declared, is_written_before, writes_come_first }
 import ./order { Order, chains_join, has_to_wait, leads }
 
-// `widths` has the bytes that each column takes for a record. The other lists go by field.
-pub data Layout { column_of: List<Size>, first_writer: List<Size>, widths: List<Size> }
+// `column_of` goes by field, and `widths` has the bytes that each column takes for a record.
+pub data Layout { column_of: List<Size>, widths: List<Size> }
 
 pub fn Layout.slot_size(self) -> Size { @widths.sum() }
-
-// Takes another layout's columns for the same fields, if those need fewer bytes.
-pub fn Layout.shrink_to(edit self, other: Layout) {
-  if other.slot_size() < @slot_size() { (@column_of, @widths) = (other.column_of, other.widths) }
-}
 
 pub spec fn Layout.are_columns_of(self, columns: [Size], fields: [Size]) -> Bool {
   columns.size == fields.size
@@ -59,8 +54,8 @@ spec fn Life.precedes(self, next: Life, order: Order) -> Bool {
   @is_temporary and next.is_temporary and every user in @users { order.has(user, next.users[0]) }
 }
 
-// A column, and the latest field to be given it.
-type Column { width: Size, tenant: Size }
+// A column's width, and the latest field to be given it.
+type Tenancy { width: Size, tenant: Size }
 
 pub spec fn touches(access: Access, field: Size) -> Bool {
   access.reads.has(field) or access.writes.has(field)
@@ -88,27 +83,58 @@ spec fn is_first_writer(steps: [Access], step: Size, field: Size) -> Bool {
     and every earlier in 0..step { not touches(steps[earlier], field) }
 }
 
-// Each field has room in its column. It's wiped by its first writer, so it starts as zeros and
-// nothing that's stored in it is lost.
-pub spec fn Layout.serves(self, fields: [Declared], steps: [Access]) -> Bool {
-  @column_of.size == fields.size
-    and @first_writer.size == fields.size
-    and every number, field in fields {
-      @column_of[number] < @widths.size
-        and @widths[@column_of[number]] >= field.width
-        and is_first_writer(steps, @first_writer[number], number)
+// Whether this has, for each field, the step that writes it before any other uses it.
+pub spec fn are_first_writers(writers: [Size], steps: [Access]) -> Bool {
+  every field, step in writers { is_first_writer(steps, step, field) }
+}
+
+// Returns each field's first writer, which wipes it. So a field starts as zeros, whatever was in
+// its column, and nothing that's stored in it is lost.
+pub fn first_writers(field_count: Size, steps: [Access]) -> List<Size> {
+  proved require writes_come_first(steps)
+  claim result.size == field_count and are_first_writers(result, steps)
+
+  var writers = List<Size?>.filled(field_count, none)
+  for step, access in steps {
+    invariant every field, writer in writers { is_first_so_far(writer, steps, step, field) }
+
+    for at, written in access.writes {
+      invariant every field, writer in writers { is_first_so_far(writer, steps, step, field) }
+      invariant every field in access.writes[..at] {
+        field < writers.size and writers[field] is not none
+      }
+
+      if writers[written] is none { writers[written] = step }
     }
+  }
+
+  writers.map(writer => writer else panic("every field is written"))
+}
+
+// Whether this is a field's first writer, or else none of the first `count` steps writes it.
+spec fn is_first_so_far(writer: Size?, steps: [Access], count: Int, field: Size) -> Bool {
+  if writer is some(step) {
+    is_first_writer(steps, step, field)
+  } else {
+    not is_written_before(steps, count, field)
+  }
+}
+
+pub spec fn Layout.has_room_for(self, fields: [Declared]) -> Bool {
+  @column_of.size == fields.size and every number, field in fields {
+    @column_of[number] < @widths.size and @widths[@column_of[number]] >= field.width
+  }
 }
 
 pub fn Layout.new(fields: [Declared], steps: [Access], order: Order) -> Layout {
   proved require order.is_of(steps), writes_come_first(steps)
-  claim result.shares_safely(fields, steps) and result.serves(fields, steps)
+  claim result.shares_safely(fields, steps) and result.has_room_for(fields)
 
   lives = List.filled_by(fields.size, field => life_of(fields, steps, field))
   var by_birth = List.filled_by(fields.size, field => Size(field))
   by_birth.sort_by(field => (lives[field].users[0], -fields[field].width))
 
-  var column_of = List<Size>.filled(fields.size, 0), columns = List<Column>()
+  var column_of = List<Size>.filled(fields.size, 0), columns = List<Tenancy>()
   for at, field in by_birth {
     invariant every placed in by_birth[..at] {
       placed < fields.size
@@ -128,10 +154,10 @@ pub fn Layout.new(fields: [Declared], steps: [Access], order: Order) -> Layout {
     if best_vacancy(columns, lives, field, width, order) is some(column) {
       proof tenants_take_turns(lives, lives[columns[column].tenant], lives[field], order, steps)
       column_of[field] = column
-      columns[column] = Column { width: max(width, columns[column].width), tenant: field }
+      columns[column] = Tenancy { width: max(width, columns[column].width), tenant: field }
     } else {
       column_of[field] = columns.size
-      columns.push(Column { width, tenant: field })
+      columns.push(Tenancy { width, tenant: field })
     }
   }
 
@@ -141,11 +167,7 @@ pub fn Layout.new(fields: [Declared], steps: [Access], order: Order) -> Layout {
     all_users_wait(lives, a, b, order, steps)
   }
 
-  Layout {
-    column_of,
-    first_writer: lives.map(life => life.users[0]),
-    widths: columns.map(column => column.width),
-  }
+  Layout { column_of, widths: columns.map(column => column.width) }
 }
 
 fn life_of(fields: [Declared], steps: [Access], field: Size) -> Life {
@@ -163,7 +185,13 @@ fn life_of(fields: [Declared], steps: [Access], field: Size) -> Life {
 
 // Of the columns that a field may take over, returns the narrowest that holds it, or else the
 // widest.
-fn best_vacancy(columns: [Column], lives: [Life], field: Size, width: Size, order: Order) -> Size? {
+fn best_vacancy(
+  columns: [Tenancy],
+  lives: [Life],
+  field: Size,
+  width: Size,
+  order: Order,
+) -> Size? {
   claim if result is some(number) {
     number < columns.size and lives[columns[number].tenant].precedes(lives[field], order)
   }

@@ -28,7 +28,13 @@ Canceled is Shown {
 }
 
 // What a plan has worked out. The steps give the fields that they use.
-type Route { declared: List<Declared>, sequence: Sequence, steps: List<Access>, layout: Layout }
+type Route {
+  declared: List<Declared>,
+  sequence: Sequence,
+  steps: List<Access>,
+  layout: Layout,
+  first_writers: List<Size>,
+}
   claim @layout.shares_safely(@declared, @steps)
   claim @sequence.step_of.size == @steps.size
 

@@ -9,7 +9,7 @@ part ring, worker, results, proofs/plan, proofs/ring
 
 import ./batch
 import ./fields
-import ./layout { Layout, ends_before }
+import ./layout { Layout, are_first_writers, ends_before }
 import ./numbering { drain_among, just_stages, row_count, stage_position, stage_row }
 import ./order { Order, has_to_wait, leads }
 import ./report
@@ -94,6 +94,7 @@ pub type Plan<S: Owned> {
   steps: List<fields.Access>,
   order: Order,
   layout: Layout,
+  first_writers: List<Size>,  // By field.
 }
   claim fields.is_sound(@graph.declared, @graph.stages)
   claim fields.are_rows_of(@rows, @graph.declared, @graph.stages)
@@ -104,7 +105,8 @@ pub type Plan<S: Owned> {
     has_to_wait(@steps, @step_at(a), @step_at(b)) == must_follow(@graph.stages, @graph.waits, a, b)
   }
   claim @order.is_of(@steps)
-  claim @layout.shares_safely(@graph.declared, @steps) and @layout.serves(@graph.declared, @steps)
+  claim @layout.shares_safely(@graph.declared, @steps) and @layout.has_room_for(@graph.declared)
+  claim @first_writers.size == @graph.declared.size and are_first_writers(@first_writers, @steps)
 
 // Checks who owns each field, and works out which stages wait for which, and which temporaries
 // share bytes.
@@ -138,17 +140,41 @@ pub fn Graph.plan(take self) -> Plan<S> fails Problem {
   proof keeps_the_waits(sequence, rows, steps)
   prove waits.are_ranked(@stages, @waits, just_stages(sequence.step_of))
   order = Order.new(steps)
-  var layout = Layout.new(@declared, steps, order)
-
-  // A wait can free a column for a field that makes poor use of it. Waits only add to the order, so
-  // the columns that the graph would have without them are still safe.
-  if not @waits.is_empty() {
-    plain_layout = Layout.new(@declared, plain_rows, Order.new(plain_rows))
-    proof waits_keep_sharing_safe(plain_layout, @declared, plain_rows, sequence, steps)
-    layout.shrink_to(plain_layout)
+  first_writers = layout.first_writers(@declared.size, steps)
+  smallest = @smallest_layout(plain_rows, proof_only(sequence), steps, order)
+  Plan {
+    graph: self,
+    rows: proof_only(rows),
+    sequence,
+    steps,
+    order,
+    layout: smallest,
+    first_writers,
   }
+}
 
-  Plan { graph: self, rows: proof_only(rows), sequence, steps, order, layout }
+// Lays the fields out with the program's waits and without them, and returns the smaller layout, or
+// the first in a tie. `plain_rows` has none of those waits.
+//
+// A wait usually saves bytes, but it can free a column for a field that makes poor use of it. Waits
+// only add to the order, so the layout that has none is safe with them too.
+fn Graph.smallest_layout(
+  self,
+  plain_rows: [Access],
+  sequence: ProofOnly<Sequence>,
+  steps: [Access],
+  order: Order,
+) -> Layout {
+  proved require only_add_waits(plain_rows, sequence, steps), order.is_of(steps)
+  proved require fields.writes_come_first(plain_rows), fields.writes_come_first(steps)
+  claim result.shares_safely(@declared, steps) and result.has_room_for(@declared)
+
+  with_waits = Layout.new(@declared, steps, order)
+  if @waits.is_empty() { return with_waits }
+
+  without = Layout.new(@declared, plain_rows, Order.new(plain_rows))
+  proof waits_keep_sharing_safe(without, @declared, plain_rows, sequence, steps)
+  if without.slot_size() < with_waits.slot_size() { without } else { with_waits }
 }
 
 // Whether the stages at two positions may work on the same records at the same time.
@@ -218,7 +244,7 @@ pub fn Plan.ring<S: Owned, Source: Owned, Sink: Owned>(
 ) -> Ring<S, Source, Sink> uses tasks {
   claim result.route.steps == old @steps and result.route.layout == old @layout
   claim result.route.declared == old @graph.declared and result.schedule.pages == options.batches
-  claim result.route.sequence == old @sequence
+  claim result.route.sequence == old @sequence and result.route.first_writers == old @first_writers
   claim every position, states in old @graph.states {
     result.schedule.lane_count((old self).step_at(position)) == states.size
   }
@@ -239,6 +265,7 @@ pub fn Plan.ring<S: Owned, Source: Owned, Sink: Owned>(
     sequence: take @sequence,
     steps: take @steps,
     layout: take @layout,
+    first_writers: take @first_writers,
   }
 
   new_ring(route, needs, names, kits, options)

@@ -161,7 +161,7 @@ simd fn do_job<T: Owned, E>(
 
   written = route.steps[step].writes[..]
   for field in written {
-    if route.layout.first_writer[field] == step { loan.zero(field, route.declared[field].width) }
+    if route.first_writers[field] == step { loan.zero(field, route.declared[field].width) }
   }
 
   size = loan.use(

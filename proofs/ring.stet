@@ -40,8 +40,9 @@ internal proof fn a_lane_has_one_thread(ring: Ring<Int>, a: Size, b: Size, ours:
   claim not ring.schedule.are_in_one_lane(ours, theirs)
 }
 
-// If a thread has a job, each earlier step that contends with it for a field has finished that
-// batch.
+// If a thread has a job, each step that it has to wait for has finished that batch. That covers
+// the waits that come from fields and those that a program gave, as well as every step's wait for
+// the feed and the drain's for every step.
 internal proof fn threads_keep_the_order(
   ring: Ring<Int>,
   thread: Size,
