@@ -275,7 +275,7 @@ pub fn Page.new(widths: [Size], batch_size: Size) -> Page {
   Page { columns: widths.map(width => Holding.own(Box.of(Column.with_room(batch_size * width)))) }
 }
 
-pub fn Page.lend(edit self, needs: Needs, edit loan: Loan) {
+pub inline fn Page.lend(edit self, needs: Needs, edit loan: Loan) {
   (loan.writes.first, loan.writes.size) = (@first, @size)
   for number in needs.shared { loan.held[number] = @columns[number].share() }
 
