@@ -48,7 +48,6 @@
 
 **Threads**
 - Stages that are side by side are in no order, and nor are their other effects, such as printing.
-- No stage or lane may wait for another to make progress.
 - Stages that may run side by side, and that each take 100 microseconds or more on a batch, do so
   when there are free threads. So do lanes that take that long, if the ring has room. The ring goes
   by stages' mean times, and takes about 2 ms to notice that those have changed. For lanes it goes

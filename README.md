@@ -1,13 +1,22 @@
 # stagering
 
-A ring whose records stay put while a graph of stages works on them, on several threads. Each stage
-says which fields it reads and writes. From that the package works out, before any thread starts,
-which stages may run side by side and which temporary fields can share bytes. You get the results of
-running the stages one after another on each record, and a report that names the slowest.
+stagering is a Stet package for passing a stream of records through several processing stages, on
+several threads. A queue between each two stages would copy every record again and again. Here the
+records stay put in one ring of slots, and the stages come to them, a batch at a time.
+
+You say which fields of a record each stage reads and writes. From that the package works out,
+before any thread starts, which stages may run side by side and which temporary fields can share
+bytes. You get the results of running the stages one after another on each record, and a report that
+names the slowest stage.
 
 ## Using it
 Add the package with `stet add PATH/TO/THIS/FOLDER me/stagering`, and put `may use Clock, tasks`
 under its entry in your package.stet.
+
+A program declares its fields and stages in a graph, makes a ring from that, and calls `serve` on
+each thread. It gives `serve` three functions: the *feed* brings records in, `work` does a stage's
+work on a batch, and the *drain* takes the results out. This program adds up the squares and cubes
+of the numbers below 10,000. Save it as src/main.stet, and run it with `stet run src/main.stet`.
 
 ```stet
 import cores
@@ -60,13 +69,14 @@ fn main() {
   can keep state in its case, as `discount(given: u64)` does in the demo. A field that's changed in
   place goes in both lists, and is reached through `writes`.
 - **`plan`** fails if a stage reads a field before anything writes it, a field is never written, a
-  stage has no lanes, a wait can't be kept, or two stages have one name. `(feed)` and `(drain)`
-  count as taken. A plan can tell you `are_side_by_side`, `share_bytes` and `slot_size`.
+  stage has no lanes or lists a field that the graph doesn't have, a wait can't be kept, or two
+  stages have one name. `(feed)` and `(drain)` count as taken. A plan can tell you
+  `are_side_by_side`, `share_bytes` and `slot_size`.
 - **`Reads` and `Writes`** give a field as a `number`, as one record's `bytes`, or as a `column`
   for the whole batch, which is the fastest. `Writes.edit_two` lends two columns at once.
 - **`ring`** also takes `Options { batch_size: 4096, batches: 8 }`, which set its size.
   Its memory is taken a batch at a time, as it's needed, but for some 50 bytes a batch at the start.
-- **Stalls.** If a lane or the drain stalls, free threads go on with the feed and with every lane
+- **Stalls.** If a stage or the drain stalls, free threads go on with the feed and with all the work
   that doesn't wait for it, until the ring holds `batches` batches. They start within about 10 ms.
   Once the stall ends, a free thread goes on reading the feed, with no longer a pause than that,
   until the backlog has cleared or the ring is full. So a feed that's always ready fills the ring
@@ -74,14 +84,27 @@ fn main() {
   cleared,** so give a live feed more `batches` than can arrive in your longest stall.
 - **Other tasks** can share a thread with `serve`, and get their turns between its jobs. If one
   keeps that thread busy, the free threads take over its work within about 10 ms.
-- **Failures.** The feed, a stage or the drain may fail. The earlier batches are still drained, and
-  the later ones aren't. Then one of the calls of `serve` fails with the first stage's failure in
-  the first batch that has one. The others return as usual, and so does a later call, since a ring
-  runs only once. So go by `collect` to know that all of the input went through.
+- **The report** has a row for the feed, each stage and the drain. A stage's time includes wiping
+  the fields that it's the first to write. A call is only counted once it returns, so a report
+  that's taken during a stall leaves the stall out, and may name another stage as the slowest.
 
 demo/main.stet prices a million orders in five stages, and prints a whole report:
 
     stet build demo/main.stet -o tmp/demo && tmp/demo
+
+## Failures
+The feed, a stage or the drain may fail. The earlier batches are still drained, and the later ones
+aren't. Then one of the calls of `serve` fails with the first stage's failure in the first batch
+that has one. The others return as usual, and so does a later call, since a ring runs only once. So
+go by `collect` to know that all of the input went through.
+
+- **A failed run's states can't be collected,** so whatever the drain kept in its state is lost.
+- **Stages may already have worked on later batches,** which are never drained. With lanes, so may
+  a stage that waits for the one that failed. If you resume from the failure, that work is repeated.
+- **A deadline can hide a failure.** If it passes while earlier batches are still being finished,
+  the run ends with `Canceled`, and the failure is lost.
+- **The ring doesn't interrupt a feed that's waiting for input.** If each thread catches its own
+  `serve`'s failure, the feed's thread only leaves once that call of the feed has returned.
 
 ## Waits
 Stages that only read the same fields run side by side, so a reply could go out before its message
@@ -134,7 +157,7 @@ each lane would silently total just its own batches.
 - **Order.** A lane takes its batches in order and one at a time. It can start the next once the
   stages that it waits for have finished that batch, even if they're still on an earlier one. A
   stage of one lane and the drain still get every batch in order, and a run fails just as it would
-  without lanes. Don't have one lane wait for another to make progress.
+  without lanes. No stage or lane may wait for another to make progress.
 - **Results.** `collect_lanes` gives every lane's state, as `stages[position][lane]`. Call it in
   place of `collect`, which gives only each stage's lane 0 and drops the others.
 - **The report** has one row for a stage, whose `busy` is the sum over its lanes.
@@ -165,9 +188,7 @@ four cores they gave these nanoseconds a record, in about 4 MB of memory:
 | Load | 1 thread | 2 threads | 4 threads |
 |-|-|-|-|
 | The market, with the default options | 12.0 | 6.9 | 4.0 |
-| The same, if fields' widths weren't checked | 11.1 | 6.6 | 3.8 |
 | The market, in batches of 256 | 16.5 | 13 to 17 | 17.5 |
-| The same, if fields' widths weren't checked | 15.1 | 13 to 16 | 16 |
 | Three stages of 1 multiplication (a plain loop takes 1.2) | 3.2 | 2.0 | 1.6 |
 | Three stages of 16 multiplications (a plain loop takes 17) | 25 | 13 | 10 |
 
@@ -175,8 +196,8 @@ four cores they gave these nanoseconds a record, in about 4 MB of memory:
 
 - The ring beats a plain loop only if the stages have real work to do.
 - Keep batches large. Passing a stage to another core can take a few microseconds, so small batches
-  gain only from cores that share a cache. The ring times itself as it runs, and leaves idle any
-  threads that would slow it down.
+  gain only from cores that share a cache. In a small graph of quick stages, the ring times itself
+  as it runs, and leaves idle the threads that it finds don't help.
 - Side-by-side stages that take 100 microseconds a batch get a thread each. In bench/side_by_side,
   three of them finish 2,000 batches in 210 ms, or in 615 ms if they take 300 microseconds.
 - Threads that are left idle look for a stall or a busy thread every 5 ms, so don't start many more
@@ -187,108 +208,55 @@ four cores they gave these nanoseconds a record, in about 4 MB of memory:
 - A lane has one thread at a time, so give the slowest stage more lanes, or split it, to go faster.
 - Even a million lanes hardly add to the ring's own time on a batch. The exception is a stall in a
   ring with thousands of both lanes and batches: with 10,000 of each, it took 0.5 s to fill.
-- Checking a field's width costs the market about 8%, and up to 35% in a loop that does nothing but
-  reach fields. A `column` is checked only once.
 - Numbers of 8, 4 or 2 bytes are the quickest to reach. A field past a graph's 31st takes over
   twice as long a record, so declare the busiest first, or take it as a `column`.
 - A whole batch's inputs are wiped before each call of the feed. If it only brings a few records at
   a time, make `batch_size` small too.
-- The ring's own time on a batch grows with the square of the number of stages, to as much as
-  2 ms for 1,000.
+- **More threads can make a very large graph much slower.** The ring's own time on a batch grows
+  with the numbers of stages, waits and threads. With 500 brief stages that each wait for 500
+  others, a batch takes about 2 ms on one thread, and 50 to 100 ms on four.
+- **A wait for a later stage can make a huge graph slow to plan.** Two chains of 1,500 stages take
+  up to about 20 seconds with one, and under 0.1 without. bench/large times both of these graphs.
 - In a server's request or an isolated task, only serve a ring that was provided inside it.
   Otherwise Stet copies fields and states for each job, so a sink that grows takes quadratic time.
 
-## What's proved
-**The plan**
-- A graph is accepted exactly when all of these hold:
-  - Its stages, feed and drain have different names.
-  - Each stage has a lane, and lists only declared fields, going by position and width.
-  - Every field is written, and none is read before that.
-  - Every wait names declared stages, and the waits, yours and the fields', make no circle.
-- A stage waits directly for another exactly when you told it to, or when it's declared later and
-  one of them writes a field that the other uses. Two stages `are_side_by_side` exactly when no
-  chain of such waits leads from one to the other.
-- Two fields share bytes only if both are temporaries, and every stage that uses one waits for every
-  stage that uses the other. Each field has room for its width. That any bytes do get shared, how
-  small a slot is, and that waits never make it larger, are only tested.
-- A ring orders its stages just as its plan says, so sharing bytes never adds a wait. It gives each
-  stage as many lanes as it has starting states.
+## What's proved and what's only tested
+The package makes three promises. Its proofs hold however the threads are timed.
 
-**The threads.** A *job* is the work of one stage, the feed or the drain on one batch. A thread holds
-one job at a time. These hold however the threads are timed:
-- Two threads never hold jobs on the same bytes if either job writes them.
-- A stage is only given a batch once each stage that it waits for has finished that batch. That goes
-  for your waits and the fields'.
-- Once they have, and its lane has finished its earlier batches, the job can start, unless it comes
-  after a failure.
-- A lane takes its batches in order and one at a time, so two threads never hold jobs in one lane.
-- A thread does its job once. The job only counts as finished if it didn't fail or end the input.
-- A batch's memory is kept for it until every stage has finished it. A ring never sets up memory for
-  more batches than `Options.batches`.
+1. **The results equal running the stages one after another on each record.** The order of the work
+   is proved: a stage only gets a batch once every stage that it waits for has finished that batch,
+   and each lane takes its batches in order and one at a time. That the results and the final states
+   then equal a plain loop's is only tested, with random graphs on simulated threads and real ones.
+2. **Two stages never work on the same bytes at once if either writes them.** It's proved that the
+   ring never gives two threads such work. Moving just the right bytes to each thread is only
+   tested.
+3. **A slot is reused only after every stage has finished with it.** This is proved, and so is that
+   a ring never sets up memory for more batches than `Options.batches`.
 
-**Waiting for work.** These are about what the ring tells its threads. That a thread does wake, and
-how soon, are only tested.
-- A thread is only told to wait while another is working, or is on its way to a job that's kept for
-  it.
-- The ring never forgets a waiting thread, and calls them all when the run ends.
-- A job that has run for 2 ms has stalled. While it runs on, a thread that asks for work gets some
-  if any job can start.
-- During a stall or a backlog that it has noticed, or while it finds the batches slow, the ring
-  calls a waiting thread whenever it hands out one job and has another ready.
-- At other times it may hold jobs back for speed. But a thread that asks for work is never refused
-  a job because it's kept for another that has begun none for 2 ms.
-- A thread is only told to wait without a timer if no job can start, and it's called before one can.
+These are proved too:
+- `plan` accepts a graph exactly when it has none of the problems above. Which of several problems
+  it reports is only tested.
+- Two stages are side by side exactly when no chain of waits links them. A stage waits for another
+  if you told it to, or if it's declared later and one of them writes a field that the other uses.
+- Only temporaries share bytes, and only if every stage that uses one waits for every stage that
+  uses the other. Sharing never adds a wait. How small a slot is, and that your waits never make it
+  larger, are only tested.
+- A number reads back as it was stored, and storing it leaves other records and fields alone. No
+  field's bytes are reached through a field of another width.
+- The ring only leaves a thread idle while another is working, or is on its way to work. Once a call
+  has run for 2 ms, a thread that asks for work gets some if any can start.
+- `collect` only succeeds if every batch was drained and nothing failed. That it does succeed after
+  a good run is only tested.
+- `slowest` names the stage whose busiest lane has the longest time in the report.
 
-**The end of a run**
-- A run is only *over* once every job before the end of the input, or before the first failure, is
-  finished. A thread that leaves sooner cancels the ring. Once a run is over, nothing can cancel it.
-- `serve` only succeeds if the run is over, which a failed run can be too. `collect` only succeeds
-  if the run is over and no job has failed. That one `serve` does report a failure, and that
-  `collect` does succeed after a good run, are only tested.
-
-**The fields**, whatever their widths and however many there are
-- A number reads back as it was stored, and `Reads` and `Writes` give the same number for the same
-  bytes. Storing a number, or changing a record's `bytes`, leaves other records and fields alone.
-- `Reads` shows a stage just the fields that it only reads, each from its own column. That it's
-  handed the right stage's list of fields is only tested.
-- `Reads` and `Writes` never reach a field's bytes through a field of another width. `share_bytes`
-  only answers for fields whose widths and positions the graph has.
-
-**The report**
-- `slowest` names the stage whose busiest lane has the longest time in the report, or the first of
-  them in a tie. The times themselves are only tested.
-- A ring starts with a different name for each row of its report.
-
-## What's only tested
-Each proof is about a call that returns, either under the ring's lock or on one thread. That a valid
-call doesn't panic is only tested, and so is the code between the proved parts:
-- recording the fields, stages and waits that you declare in the graph that `plan` then checks
-- moving a batch's columns and its lane's state to a thread and back, wiping a field before its
-  first write, which also gives its column the declared width, shortening a batch, and `edit_two`
-- collecting each lane's state, and adding up the lanes' times and finding the busiest
-- giving each stage its own states when a wait has put one off
-- passing each job to the right one of `feed`, `work` and `drain`
-- the lock, and getting a wake from that list to the thread that waits for it
-- a thread's telling the ring the time, and coming back when its timer runs out
-- a thread's handing its job back before its other tasks get a turn
-- noticing that a panic has stopped a thread, which the proofs count as still working.
-
-Which problem `plan` reports for a graph that it refuses is only tested.
-
-A whole run is only tested too:
-- The results and every lane's final state equal a plain loop's. Random graphs, with lanes and
-  waits and without, are tried on simulated threads and on real ones.
-- Records aren't copied. Simulated threads count their allocations, and real ones their peak memory,
-  on Linux. Nor are lanes' states, on simulated threads.
-- Which failure a run ends with, and cancellation, on simulated threads and on real ones.
-- That a stall fills the ring, within 10 ms on simulated threads, and untimed on real ones. Later
-  stalls fill a large ring too, within 5 s on real threads.
-- That the feed is read while a backlog clears, on simulated threads.
-- That free threads take over from a busy one, within 10 ms on simulated threads, and untimed on
-  real ones.
-- That a report's rows have just the time inside their calls, on simulated threads with other tasks.
-- That free threads do take up lanes and stages that may run side by side, the timings themselves,
-  and how the ring chooses its pace from them.
+The rest is only tested:
+- Records and states aren't copied, and a field is wiped before it's first written.
+- Threads do wake when they're needed. All of the times in this file are only tested or measured,
+  as are those in a report.
+- A run ends with the right failure, and stops if a thread is canceled or panics.
+- The code between the proved parts is right. It records what you declare, takes the lock, and calls
+  the right one of your functions with the right fields and state.
+- A valid call doesn't panic. Each proof is only about calls that return.
 
 ## What's checked as it runs
 A stage panics if it reaches for a field that it didn't declare or a record outside its batch, or

@@ -2,8 +2,9 @@
 import unicode
 
 // `busy` is the time spent in the stage's calls, in all of its lanes, including any waits inside
-// them. It leaves out the time spent waiting for other stages, or for a thread, and any that a
-// thread gives to its other tasks between calls.
+// them, and in wiping the fields that it's the first to write. It leaves out a call that hasn't
+// returned yet, the time spent waiting for other stages or for a thread, and any that a thread
+// gives to its other tasks between calls.
 pub data Timing { name: Text, busy: Duration = 0s }
 
 // How many lanes a stage has, and the longest that any of them was busy.
