@@ -13,6 +13,7 @@ pub data Finished<S, Source, Sink> { source: Source, stages: List<S>, sink: Sink
 
 // Where the time has gone so far. It can be called while the ring runs, and however that ended.
 pub fn Ring.report(self) -> Report {
+  claim result.batches == @schedule.drained()
   claim every row, step in @route.sequence.step_of {
     result.timings[row] == Timing { name: @names[row], busy: @kits[step].usage.busy }
   }
