@@ -99,7 +99,6 @@ pub fn first_writers(field_count: Size, steps: [Access]) -> List<Size> {
     invariant every field, writer in writers { is_first_so_far(writer, steps, step, field) }
 
     for at, written in access.writes {
-      invariant every field, writer in writers { is_first_so_far(writer, steps, step, field) }
       invariant every field in access.writes[..at] {
         field < writers.size and writers[field] is not none
       }
@@ -164,6 +163,7 @@ pub fn Layout.new(fields: [Declared], steps: [Access], order: Order) -> Layout {
   prove every a in 0..fields.size, b in 0..fields.size {
     if lives[a].precedes(lives[b], order) { ends_before(steps, a, b) }
   } by {
+    // `precedes` only speaks of the first step that uses b, and this extends it to the rest.
     all_users_wait(lives, a, b, order, steps)
   }
 
