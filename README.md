@@ -243,8 +243,8 @@ These are proved too:
   larger, are only tested.
 - A number reads back as it was stored, and storing it leaves other records and fields alone. No
   field's bytes are reached through a field of another width.
-- The ring only leaves a thread idle while another is working, or is on its way to work. Once a call
-  has run for 2 ms, a thread that asks for work gets some if any can start.
+- The ring only leaves a thread idle while another is working, or is on its way to work. While a call
+  runs on past 2 ms, a thread that asks for work gets some if any can start.
 - `collect` only succeeds if every batch was drained and nothing failed. That it does succeed after
   a good run is only tested.
 - `slowest` names the stage whose busiest lane has the longest time in the report.
